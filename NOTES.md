@@ -1,0 +1,21 @@
+# Notes
+
+## Open questions
+SPEC.md leaves the machine to be invented. Each choice below takes the side on which more sequences
+are unsafe, and the owner should compare them with the hardware that they care about.
+
+- **When does an entry count as stale?** Every update has a moment when cores still use the old
+  entry, so that alone can't be a violation. Here it's one once the kernel relies on the update: at
+  the end of the sequence, and at each `check` in it.
+- **How weak is the ordering?** Writes become visible in any order until a `barrier`, and cores carry
+  out flushes in any order until a `wait`. Neither instruction does the other's job.
+- **How much may a core remember?** All that it has read, until a flush drops it. So a safe sequence
+  is safe for caches of any size, but a trace may need a cache that some hardware doesn't have.
+- **Do walks write?** No: there are no accessed or dirty bits.
+
+## Rules that must always hold
+1. Every trace that's reported replays, step by step, to the violation that it names.
+2. No shorter trace reaches any violation.
+3. A sequence is called safe only if the search finished, and no interleaving reaches a violation.
+4. Reaching the state limit is always reported as inconclusive.
+5. A file with a mistake in it gets no verdict, so a typo is never called safe.
