@@ -1,0 +1,140 @@
+// Reads a scenario from text. README.md describes the format.
+import ./scenario { Access, CoreCount, Entry, PageId, Scenario, Table }
+
+// A mistake that's in no one line, such as a missing declaration, has no line number.
+pub data Mistake { line_number: Size?, message: Text }
+
+// A line that isn't blank, without its comment.
+type Line { number: Size, words: List<Str> }
+
+// The pages that are declared. A table's level is at the position of its id.
+type Pages { ids: Map<Text, PageId> = Map(), levels: List<Size> = [] }
+
+const name_bytes = ascii_set_where(byte => byte is 'a'..='z' | 'A'..='Z' | '0'..='9' | '_')
+
+pub fn scenario_from(text: Str) -> Scenario {
+  lines = lines_of(text)
+  for line in lines {
+    if line.words[0] is not "cores" | "frames" | "table" {
+      fail line.mistake("a line can't begin with '{line.words[0]}'")
+    }
+  }
+
+  cores = core_count(lines)
+
+  // Every name is declared before any entry is read, so that a line may use a later one's name.
+  var pages = Pages {}
+  table_lines = lines.filter(line => line.words[0] == "table")
+  for line in table_lines { pages.declare_table(line) }
+  for line in lines.filter(line => line.words[0] == "frames") { pages.declare_frames(line) }
+
+  tables = pages.tables(table_lines)
+  Scenario { cores, names: pages.ids.keys(), tables }
+}
+
+fn lines_of(text: Str) -> List<Line> {
+  var lines = List<Line>()
+  for index, line in text.lines() {
+    words = line.cut('#').0.words().list()
+    if not words.is_empty() { lines.push(Line { number: index + 1, words }) }
+  }
+
+  lines
+}
+
+fn Line.mistake(self, message: Str) -> Mistake { Mistake { line_number: @number, message } }
+
+fn number_in(word: Str, low: Size, high: Size) -> Size? {
+  number = try word.parse_digits(10)
+  if low <= number <= high { Size(number) } else { none }
+}
+
+fn core_count(lines: [Line]) -> CoreCount {
+  var cores: CoreCount? = none
+  for line in lines.filter(line => line.words[0] == "cores") {
+    if cores is not none { fail line.mistake("the cores are declared twice") }
+    [_, word] = line.words else fail line.mistake("expected 'cores COUNT'")
+    count = number_in(word, 1, scenario.max_cores)
+      else fail line.mistake("a machine has from 1 to {scenario.max_cores} cores")
+    cores = count
+  }
+
+  cores else fail Mistake { line_number: none, message: "there's no 'cores' line" }
+}
+
+fn Pages.declare(edit self, line: Line, name: Str) {
+  if name is "empty" | "junk" or name.skip(0, name_bytes) < name.size {
+    fail line.mistake("'{name}' can't be a name")
+  }
+
+  if @ids.has(name) { fail line.mistake("'{name}' is declared twice") }
+  @ids[name] = @ids.size
+}
+
+fn Pages.declare_table(edit self, line: Line) {
+  [_, name, "level", word, "=", _, ..] =
+    line.words else fail line.mistake("expected 'table NAME level LEVEL = ENTRY...'")
+
+  level = if @levels.is_empty() {
+    number_in(word, 1, 1) else fail line.mistake("the first table is the root, at level 1")
+  } else {
+    deepest = @levels.max() else panic("the root has a level")
+    number_in(word, 2, deepest + 1)
+      else fail line.mistake("expected a level from 2 to {deepest + 1}")
+  }
+
+  @declare(line, name)
+  @levels.push(level)
+}
+
+fn Pages.declare_frames(edit self, line: Line) {
+  if line.words.size == 1 { fail line.mistake("expected 'frames NAME...'") }
+  for name in line.words[1..] { @declare(line, name) }
+}
+
+fn Pages.tables(self, table_lines: [Line]) -> List<Table> {
+  if table_lines.is_empty() {
+    fail Mistake { line_number: none, message: "there's no table" }
+  }
+
+  var tables = List<Table>()
+  for id, line in table_lines {
+    level = @levels[id]
+    tables.push(Table { level, entries: line.words[5..].map(word => @entry(line, word, level)) })
+  }
+
+  bits = scenario.level_sizes(tables).sum(size => scenario.bits_for(size))
+  if bits > scenario.max_address_bits {
+    message = "an address would take {bits} bits, and the machine has {scenario.max_address_bits}"
+    fail Mistake { line_number: none, message }
+  }
+
+  tables
+}
+
+fn Pages.id(self, line: Line, name: Str) -> PageId {
+  @ids.get(name) else fail line.mistake("there's no table or frame named '{name}'")
+}
+
+// Reads an entry for a table at the given level.
+fn Pages.entry(self, line: Line, word: Str, level: Size) -> Entry {
+  if word == "empty" { return :empty }
+  if word == "junk" { return :junk }
+
+  (name, suffix) = word.cut(':')
+  id = @id(line, name)
+  if @levels.get(id) is some(target_level) {
+    if suffix is not none { fail line.mistake("only a frame can be followed by ':ro'") }
+    if target_level != level + 1 {
+      fail line.mistake("a table at level {level} can't lead to '{name}', at level {target_level}")
+    }
+
+    return :to_table(id)
+  }
+
+  match suffix {
+    none => :to_frame(id, :read_write)
+    some("ro") => :to_frame(id, :read_only)
+    else => fail line.mistake("expected '{name}' or '{name}:ro'")
+  }
+}

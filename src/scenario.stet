@@ -1,0 +1,41 @@
+// What the user supplies: a machine's cores and page tables.
+
+// A set of cores fits in a word, and so does an address.
+pub const max_cores = 64
+pub const max_address_bits = 64
+
+pub type CoreCount = Int where 1 <= it <= max_cores
+
+// A position in `Scenario.names`. The tables come first, so a table's id is also its position in
+// `Scenario.tables`.
+pub type PageId = Size
+
+pub const root: PageId = 0
+
+pub type Access = read_only | read_write
+
+// Junk is whatever a page held before it became a table, so it may lead anywhere.
+pub type Entry = empty | junk | to_table(PageId) | to_frame(PageId, Access)
+
+// The root is at level 1, and an entry only leads to a frame or to a table of the next level.
+pub data Table { level: Size, entries: List<Entry> }
+
+pub data Scenario { cores: CoreCount, names: List<Text>, tables: List<Table> }
+
+// Returns the size of the largest table at each level, from the root down.
+pub fn level_sizes(tables: [Table]) -> List<Size> {
+  var sizes = List<Size>()
+  for each_table in tables {
+    sizes.grow_to(each_table.level, 0)
+    sizes[each_table.level - 1] = max(sizes[each_table.level - 1], each_table.entries.size)
+  }
+
+  sizes
+}
+
+// Returns how many bits it takes to tell this many values apart.
+pub fn bits_for(count: Size) -> Int {
+  if count <= 1 { 0 } else { u64(count - 1).bit_width() }
+}
+
+expect [1, 2, 3, 4, 5, 512].map(count => bits_for(count)) == [0, 1, 2, 2, 3, 9]
