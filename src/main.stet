@@ -33,6 +33,6 @@ fn main() -> u8 {
     return report_error("{place}: {mistake.message}")
   }
 
-  Console.print("{scenario.cores} cores and {scenario.tables.size} tables")
+  Console.print("{scenario.tables.size} tables and {scenario.sequence.size} instructions")
   0
 }

@@ -17,7 +17,7 @@ test "a file that can't be read gets no verdict" with scenarios {
 }
 
 test "a mistake is reported with its place, and gets no verdict" with scenarios {
-  with_file("cores 1\n\nbarier\n", () => {
+  with_file("cores 1\ntable root level 1 = empty\nbarier\n", () => {
     expect run_command("in") == refusal("in:3: a line can't begin with 'barier'")
     expect run_command("-", input: "cores 1") == refusal("-: there's no table")
   })

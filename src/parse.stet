@@ -1,5 +1,7 @@
 // Reads a scenario from text. README.md describes the format.
-import ./scenario { Access, CoreCount, Entry, PageId, Scenario, Table }
+import ./scenario {
+  Action, CoreCount, Entry, Flush, Instruction, PageId, Place, Prefix, Scenario, Table,
+}
 
 // A mistake that's in no one line, such as a missing declaration, has no line number.
 pub data Mistake { line_number: Size?, message: Text }
@@ -14,12 +16,6 @@ const name_bytes = ascii_set_where(byte => byte is 'a'..='z' | 'A'..='Z' | '0'..
 
 pub fn scenario_from(text: Str) -> Scenario {
   lines = lines_of(text)
-  for line in lines {
-    if line.words[0] is not "cores" | "frames" | "table" {
-      fail line.mistake("a line can't begin with '{line.words[0]}'")
-    }
-  }
-
   cores = core_count(lines)
 
   // Every name is declared before any entry is read, so that a line may use a later one's name.
@@ -29,7 +25,12 @@ pub fn scenario_from(text: Str) -> Scenario {
   for line in lines.filter(line => line.words[0] == "frames") { pages.declare_frames(line) }
 
   tables = pages.tables(table_lines)
-  Scenario { cores, names: pages.ids.keys(), tables }
+  var reader = SequenceReader { pages, tables, cores, level_sizes: scenario.level_sizes(tables) }
+  sequence = lines
+    .filter(line => line.words[0] is not "cores" | "frames" | "table")
+    .map(line => reader.instruction(line))
+
+  Scenario { cores, names: pages.ids.keys(), tables, sequence }
 }
 
 fn lines_of(text: Str) -> List<Line> {
@@ -137,4 +138,90 @@ fn Pages.entry(self, line: Line, word: Str, level: Size) -> Entry {
     some("ro") => :to_frame(id, :read_only)
     else => fail line.mistake("expected '{name}' or '{name}:ro'")
   }
+}
+
+// Reads the kernel's instructions in order, once all that they can name has been declared.
+type SequenceReader {
+  pages: Pages,
+  tables: List<Table>,
+  cores: CoreCount,
+  level_sizes: List<Size>,
+  freed: Set<PageId> = Set(),
+}
+
+fn SequenceReader.instruction(edit self, line: Line) -> Instruction {
+  action: Action = match line.words {
+    ["write", place, "=", entry] => @write(line, place, entry)
+    ["write", ..] => fail line.mistake("expected 'write TABLE[INDEX] = ENTRY'")
+    ["flush", _, ..] => :flush(@flush(line))
+    ["flush"] => fail line.mistake(flush_usage)
+    ["free", name] => @free(line, name)
+    ["free", ..] => fail line.mistake("expected 'free NAME'")
+    ["barrier"] => :barrier
+    ["wait"] => :wait
+    ["check"] => :check
+    ["barrier" | "wait" | "check", ..] => fail line.mistake("nothing can follow '{line.words[0]}'")
+    else => fail line.mistake("a line can't begin with '{line.words[0]}'")
+  }
+
+  Instruction { action, line_number: line.number, text: line.words.join(" ") }
+}
+
+fn SequenceReader.write(self, line: Line, place: Str, entry: Str) -> Action {
+  (name, rest) = place.cut('[')
+  digits = rest?.strip_suffix("]") else fail line.mistake("expected TABLE[INDEX], not '{place}'")
+  page = @pages.id(line, name)
+  written = @tables.get(page) else fail line.mistake("'{name}' is a frame, not a table")
+  if @freed.has(page) { fail line.mistake("'{name}' is written after it's freed") }
+
+  last = written.entries.size - 1
+  index = number_in(digits, 0, last) else fail line.mistake("'{name}' has entries 0 to {last}")
+  :write(Place { page, index }, @pages.entry(line, entry, written.level))
+}
+
+fn SequenceReader.free(edit self, line: Line, name: Str) -> Action {
+  page = @pages.id(line, name)
+  if @freed.has(page) { fail line.mistake("'{name}' is freed twice") }
+  @freed.add(page)
+  :free(page)
+}
+
+const flush_usage = "expected 'flush ADDRESS [leaves] [on CORE...]'"
+
+fn SequenceReader.flush(self, line: Line) -> Flush {
+  prefix = @prefix(line, line.words[1])
+  is_leaves_only = line.words is [_, _, "leaves", ..]
+  rest = line.words[if is_leaves_only { 3 } else { 2 }..]
+  cores = match rest {
+    [] => u64.max_value() >> (scenario.max_cores - @cores)
+    ["on", _, ..] => @core_set(line, rest[1..])
+    else => fail line.mistake(flush_usage)
+  }
+
+  Flush { prefix, is_leaves_only, cores }
+}
+
+fn SequenceReader.prefix(self, line: Line, word: Str) -> Prefix {
+  var prefix = Prefix()
+  if word == "all" { return prefix }
+  for digits in word.split('.') {
+    size = @level_sizes.get(prefix.size)
+      else fail line.mistake("'{word}' has more parts than there are levels")
+    index = number_in(digits, 0, size - 1)
+      else fail line.mistake("part {prefix.size + 1} of '{word}' has to be from 0 to {size - 1}")
+    prefix.push(index)
+  }
+
+  prefix
+}
+
+fn SequenceReader.core_set(self, line: Line, words: [Str]) -> u64 {
+  var cores = u64(0)
+  for word in words {
+    number = number_in(word, 1, @cores)
+      else fail line.mistake("expected a core from 1 to {@cores}, not '{word}'")
+    cores |= u64(1) << (number - 1)
+  }
+
+  cores
 }

@@ -68,3 +68,57 @@ test "an address has at most 64 bits" {
   expect mistake_in(text + "table wide level 2 = empty empty empty")
     == "an address would take 65 bits, and the machine has 64"
 }
+
+fn action_of(line: Str) -> Action { scenario_from("{declarations}\n{line}").sequence[0].action }
+
+test "each kind of instruction is read" {
+  expect action_of("write leaf[2] = data:ro")
+    == :write(Place { page: 1, index: 2 }, :to_frame(2, :read_only))
+  expect ["barrier", "wait", "check", "free other"].map(line => action_of(line))
+    == [:barrier, :wait, :check, :free(3)]
+  expect action_of("flush all") == :flush(Flush { prefix: [], is_leaves_only: false, cores: 0b11 })
+  expect action_of("flush 1.2 leaves on 2")
+    == :flush(Flush { prefix: [1, 2], is_leaves_only: true, cores: 0b10 })
+}
+
+test "an instruction keeps its line number and its words" {
+  expect scenario_from("{declarations}\n\n free   data # gone").sequence
+    == [Instruction { action: :free(2), line_number: 6, text: "free data" }]
+}
+
+test "a flush can reach the 64th core" {
+  parsed = scenario_from("cores 64\ntable root level 1 = empty\nflush 0 {each("", "on 64")}")
+  expect parsed.sequence[0].action is :flush(flush) and flush.is_sent_to(63)
+}
+
+test "a bad write or free is refused" {
+  expect mistake_after("write leaf[0] empty") == "5: expected 'write TABLE[INDEX] = ENTRY'"
+  expect mistake_after("write leaf[0 = empty") == "5: expected TABLE[INDEX], not 'leaf[0'"
+  expect mistake_after("write leaf[{each("3", "-1", "")}] = empty")
+    == "5: 'leaf' has entries 0 to 2"
+  expect mistake_after("write data[0] = empty") == "5: 'data' is a frame, not a table"
+  expect mistake_after("write root[0] = root")
+    == "5: a table at level 1 can't lead to 'root', at level 1"
+  expect mistake_after("free leaf\nwrite leaf[0] = empty")
+    == "6: 'leaf' is written after it's freed"
+  expect mistake_after("free data\nfree data") == "6: 'data' is freed twice"
+  expect mistake_after("free data other") == "5: expected 'free NAME'"
+}
+
+test "a bad flush or barrier is refused" {
+  expect mistake_after("flush {each("", "0 on", "0 leaf", "all leaves 1")}") == "5: {flush_usage}"
+  expect mistake_after("flush 0.0.0") == "5: '0.0.0' has more parts than there are levels"
+  expect mistake_after("flush 0.3") == "5: part 2 of '0.3' has to be from 0 to 2"
+  expect mistake_after("flush 0.") == "5: part 2 of '0.' has to be from 0 to 2"
+  expect mistake_after("flush all on 1 3") == "5: expected a core from 1 to 2, not '3'"
+  expect mistake_after("barrier all") == "5: nothing can follow 'barrier'"
+}
+
+// Changes one byte of a file that has every part of the format, or cuts the file there.
+test "a damaged file is read or refused, and never crashes" (position: u8, new_byte: u8?) {
+  sequence = "write leaf[1] = data:ro\nbarrier\nflush 0.1 leaves on 1 2\nwait\ncheck\nfree other"
+  var bytes = concat([declarations, "\n", sequence])
+  index = Int(position) % bytes.size
+  if new_byte is some(byte) { bytes[index] = byte } else { bytes.truncate(index) }
+  _ = mistake_in(bytes.utf8_lossy())
+}

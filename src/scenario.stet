@@ -1,4 +1,4 @@
-// What the user supplies: a machine's cores and page tables.
+// What the user supplies: a machine's cores and page tables, and the kernel's update to them.
 
 // A set of cores fits in a word, and so does an address.
 pub const max_cores = 64
@@ -20,7 +20,28 @@ pub type Entry = empty | junk | to_table(PageId) | to_frame(PageId, Access)
 // The root is at level 1, and an entry only leads to a frame or to a table of the next level.
 pub data Table { level: Size, entries: List<Entry> }
 
-pub data Scenario { cores: CoreCount, names: List<Text>, tables: List<Table> }
+// Where an entry is stored.
+pub data Place { page: PageId, index: Size }
+
+// An address is the index that a walk takes at each level. A prefix of one stands for all the
+// addresses that begin with it.
+pub type Prefix = List<Size>
+
+// Cores are numbered from 0 here, and from 1 for the user. Core n is bit n of `cores`.
+pub data Flush { prefix: Prefix, is_leaves_only: Bool, cores: u64 }
+
+pub fn Flush.is_sent_to(self, core: Size) -> Bool { (@cores >> core) & 1 == 1 }
+
+pub type Action = write(Place, Entry) | barrier | flush(Flush) | wait | free(PageId) | check
+
+pub data Instruction { action: Action, line_number: Size, text: Text }
+
+pub data Scenario {
+  cores: CoreCount,
+  names: List<Text>,
+  tables: List<Table>,
+  sequence: List<Instruction>,
+}
 
 // Returns the size of the largest table at each level, from the root down.
 pub fn level_sizes(tables: [Table]) -> List<Size> {
