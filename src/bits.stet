@@ -1,0 +1,62 @@
+// Packs numbers and flags into a state, which is a short run of words.
+
+const word_bits = 64
+
+type Shift = Int where 0 <= it < word_bits
+
+// A number's bits. They're all in one word, and `mask` covers them before they're shifted.
+pub type Field { word: Size, shift: Shift, mask: u64 }
+
+// A row of single bits, which may cross from one word into the next.
+pub type Flags { first_bit: Size }
+
+// Hands out a state's bits, from the lowest up. Bit 0 is kept back and always set, so that a hash
+// table can tell a state from an empty slot.
+pub type Layout { pub readonly bit_count: Size }
+
+pub fn Layout.new() -> Layout { Layout { bit_count: 1 } }
+
+pub fn Layout.add_field(edit self, width: Int) -> Field {
+  require 0 <= width <= word_bits
+
+  if width == 0 { return Field { word: 0, shift: 0, mask: 0 } }
+  if @bit_count % word_bits + width > word_bits { @bit_count = @bit_count.round_up(word_bits) }
+  start = @bit_count
+  @bit_count += width
+  mask = u64.max_value() >> (word_bits - width)
+  Field { word: start / word_bits, shift: start % word_bits, mask }
+}
+
+pub fn Layout.add_flags(edit self, count: Size) -> Flags {
+  flags = Flags { first_bit: @bit_count }
+  @bit_count += count
+  flags
+}
+
+pub fn Layout.word_count(self) -> Size { @bit_count.ceil_div(word_bits) }
+
+// Returns the state in which every field is 0 and no flag is set.
+pub fn Layout.blank_state(self) -> List<u64> {
+  var state = List.filled(@word_count(), u64(0))
+  state[0] = 1
+  state
+}
+
+pub inline fn Field.get(self, state: [u64]) -> u64 { (state[@word] >> @shift) & @mask }
+
+pub inline fn Field.set(self, edit state: [u64], value: u64) {
+  // A value that didn't fit would merge two states, and the search would skip one of them.
+  require value & ~@mask == 0
+
+  state[@word] = (state[@word] & ~(@mask << @shift)) | (value << @shift)
+}
+
+pub inline fn Flags.has(self, state: [u64], index: Size) -> Bool {
+  bit = @first_bit + index
+  (state[bit / word_bits] >> (bit % word_bits)) & 1 == 1
+}
+
+pub inline fn Flags.flip(self, edit state: [u64], index: Size) {
+  bit = @first_bit + index
+  state[bit / word_bits] ^= u64(1) << (bit % word_bits)
+}
