@@ -1,0 +1,137 @@
+// Numbers a scenario's entries, writes and flushes, and works out what the search asks about each,
+// so that a state only needs a few small numbers and a flag for whatever is under way.
+import ./scenario { Entry, Flush, Prefix, Scenario }
+
+// An entry's value, together with how many levels a walk has read once it has read that entry.
+pub data Target { depth: Size, entry: Entry }
+
+// A position in `Plan.targets`.
+pub type TargetId = Size
+
+pub const root_target: TargetId = 0
+
+// One entry of one table, with the numbers of the writes to it, in order.
+pub data Cell { initial: TargetId, writes: List<Size> }
+
+// `previous` is the number of the last write to the same cell before this one.
+pub data Write { instruction: Size, target: TargetId, previous: Size? }
+
+// A packed prefix holds each level's index in its own bits, with the root's lowest.
+pub data Level { shift: Size, mask: u64 }
+
+// `prefix` is packed, and `mask` covers the levels that it gives.
+pub data PackedFlush { instruction: Size, flush: Flush, prefix: u64, mask: u64 }
+
+// The `count` numbers from `first` on.
+pub data Window { first: Size, count: Size }
+
+// What holds while the kernel stands before one instruction, or at the end. The windows have the
+// writes since the last barrier and the flushes since the last wait. Only those can be under way.
+pub data Stage { writes: Window, flushes: Window, is_checking: Bool }
+
+pub data Plan {
+  targets: List<Target>,
+  cells: List<List<Cell>>,  // by table, and then by index
+  writes: List<Write>,
+  flushes: List<PackedFlush>,
+  levels: List<Level>,
+  prefix_masks: List<u64>,  // by depth
+  stages: List<Stage>,
+  freed_by: List<Size?>,  // the instruction that frees each page
+}
+
+pub fn Plan.new(given: Scenario) -> Plan {
+  var target_ids = Map<Target, TargetId>()
+  target_ids[Target { depth: 0, entry: :to_table(scenario.root) }] = root_target
+
+  var plan = Plan {
+    targets: [],
+    cells: [],
+    writes: [],
+    flushes: [],
+    levels: [],
+    prefix_masks: [0],
+    stages: [],
+    freed_by: given.names.map(_ => none),
+  }
+
+  for size in scenario.level_sizes(given.tables) { plan.add_level(scenario.bits_for(size)) }
+  for each_table in given.tables {
+    plan.cells.push(each_table.entries.map(entry => {
+      Cell {
+        initial: id_of(edit target_ids, Target { depth: each_table.level, entry }),
+        writes: [],
+      }
+    }))
+  }
+
+  plan.add_sequence(given, edit target_ids)
+  plan.targets = target_ids.keys()
+  plan
+}
+
+fn id_of(edit ids: Map<Target, TargetId>, target: Target) -> TargetId {
+  next_id = ids.size
+  ids.get_or_insert(target, next_id)
+}
+
+fn Plan.add_level(edit self, width: Int) {
+  above = @prefix_masks[@levels.size]
+
+  // A level of one-entry tables takes no bits, so it can come after all 64 are used.
+  shift = if width == 0 { 0 } else { above.count_ones() }
+  mask = ((u64(1) << width) - 1) << shift
+  @levels.push(Level { shift, mask })
+  @prefix_masks.push(above | mask)
+}
+
+fn Plan.add_sequence(edit self, given: Scenario, edit target_ids: Map<Target, TargetId>) {
+  var writes = Window { first: 0, count: 0 }, flushes = Window { first: 0, count: 0 }
+  for position, instruction in given.sequence {
+    @stages.push(Stage { writes, flushes, is_checking: instruction.action == :check })
+    match instruction.action {
+      :write(place, entry) => {
+        target = id_of(edit target_ids, Target { depth: given.tables[place.page].level, entry })
+        edit cell = @cells[place.page][place.index]
+        @writes.push(Write { instruction: position, target, previous: cell.writes.last() })
+        cell.writes.push(@writes.size - 1)
+        writes.count += 1
+      }
+      :flush(flush) => {
+        prefix = @pack(flush.prefix)
+        mask = @prefix_masks[flush.prefix.size]
+        @flushes.push(PackedFlush { instruction: position, flush, prefix, mask })
+        flushes.count += 1
+      }
+      :barrier => writes = Window { first: @writes.size, count: 0 }
+      :wait => flushes = Window { first: @flushes.size, count: 0 }
+      :free(page) => @freed_by[page] = position
+      :check => {}
+    }
+  }
+
+  @stages.push(Stage { writes, flushes, is_checking: true })
+}
+
+// Returns a packed prefix of the given depth, with one more index on its end.
+pub inline fn Plan.extended(self, prefix: u64, depth: Size, index: Size) -> u64 {
+  prefix | (u64(index) << @levels[depth].shift)
+}
+
+// Returns the index that a packed prefix takes after the given number of levels.
+pub inline fn Plan.index_at(self, prefix: u64, depth: Size) -> Size {
+  level = @levels[depth]
+  Size((prefix & level.mask) >> level.shift)
+}
+
+fn Plan.pack(self, prefix: Prefix) -> u64 {
+  var packed = u64(0)
+  for depth, index in prefix { packed = @extended(packed, depth, index) }
+  packed
+}
+
+pub fn Plan.unpack(self, prefix: u64, depth: Size) -> Prefix {
+  List.filled_by(depth, level => @index_at(prefix, level))
+}
+
+pub fn Plan.address_bits(self) -> Int { @prefix_masks[@levels.size].count_ones() }
