@@ -1,0 +1,256 @@
+// The machine's rules on packed states.
+//
+// A shortest trace has no step that it can do without, so the search leaves out those that can
+// never be needed. All of this rests on one fact: a walk changes nothing but its own core's links,
+// and no link ever keeps a step from being taken.
+// - Only one core walks: the walker, which commits the violation. Each core gets a turn as the
+//   walker, unless it's sent the same flushes as an earlier one.
+// - The violation uses one link, which came from one other, and so on back to the root. So a state
+//   holds only the latest link of that chain, and a flush that would drop it is a dead end.
+// - The other cores only hold up a wait. So they carry out their flushes when the kernel is at one,
+//   after the walker and in a fixed order.
+//
+// What's left has a useful shape. A state shows how many instructions, landings, flushes and reads
+// led to it, so it's only ever found at one depth.
+import ./bits { Field, Flags, Layout }
+import ./machine { Link, Step }
+import ./plan { Cell, PackedFlush, Plan, Stage, TargetId }
+import ./scenario { Scenario }
+
+// A step, without what can be told from the state that it's taken in.
+pub type Move =
+  | run
+  | land(instruction: Size)
+  | flush(core: Size, instruction: Size)
+  | read(index: Size)
+  | access
+
+pub type Space {
+  given: Scenario,
+  plan: Plan,
+  walkers: List<Size>,
+  pub readonly layout: Layout,
+  next: Field,             // the kernel's next instruction
+  walker: Field,           // a position in `walkers`
+  prefix: Field,           // the prefix of the walker's link
+  target: Field,           // where that link leads
+  others_done: Field,      // how many flushes the other cores have carried out for this wait
+  pending_writes: Flags,   // by position in the stage's window
+  pending_flushes: Flags,  // the same, for the walker
+}
+
+pub fn Space.new(given: Scenario) -> Space {
+  plan = Plan.new(given)
+  walkers = distinct_cores(given.cores, plan.flushes)
+  var most_writes = 0, most_flushes = 0
+  for stage in plan.stages {
+    most_writes = max(most_writes, stage.writes.count)
+    most_flushes = max(most_flushes, stage.flushes.count)
+  }
+
+  var layout = Layout.new()
+  next = layout.add_field(scenario.bits_for(plan.stages.size))
+  walker = layout.add_field(scenario.bits_for(walkers.size))
+  target = layout.add_field(scenario.bits_for(plan.targets.size))
+  others_done = layout.add_field(scenario.bits_for(most_flushes * (given.cores - 1) + 1))
+  prefix = layout.add_field(plan.address_bits())
+  pending_writes = layout.add_flags(most_writes)
+  pending_flushes = layout.add_flags(most_flushes)
+  Space {
+    given,
+    plan,
+    walkers,
+    layout,
+    next,
+    walker,
+    prefix,
+    target,
+    others_done,
+    pending_writes,
+    pending_flushes,
+  }
+}
+
+// Returns the first core of each group that's sent the same flushes.
+fn distinct_cores(count: Size, flushes: [PackedFlush]) -> List<Size> {
+  var seen = Set<List<Bool>>(), cores = List<Size>()
+  for core in 0..count {
+    if seen.add(flushes.map(packed => packed.flush.is_sent_to(core))) { cores.push(core) }
+  }
+
+  cores
+}
+
+// Returns the states that the search starts from, one after another.
+pub fn Space.first_states(self) -> List<u64> {
+  var states = List<u64>()
+  for position in 0..@walkers.size {
+    var state = @layout.blank_state()
+    @walker.set(edit state, u64(position))
+    @target.set(edit state, u64(plan.root_target))
+    states.append(state)
+  }
+
+  states
+}
+
+// Adds each state that's one step further on to `out`, and calls `on_move` with how it was reached.
+// The state must have no violation.
+pub inline fn Space.expand(self, state: [u64], edit out: List<u64>, on_move: fn(Move)) {
+  next = Size(@next.get(state))
+  stage = @plan.stages[next]
+  @add_reads(state, stage, edit out, on_move)
+  has_pending_write = @add_landings(state, stage, edit out, on_move)
+  has_pending_flush = @add_flushes(state, stage, edit out, on_move)
+
+  instruction = @given.sequence.get(next) else return
+  if instruction.action is :barrier and has_pending_write { return }
+  if instruction.action is :wait {
+    if has_pending_flush { return }
+    if @next_other_flush(state, stage) is some(move) {
+      @others_done.set(edit push_copy(edit out, state), @others_done.get(state) + 1)
+      on_move(move)
+      return
+    }
+  }
+
+  edit after = push_copy(edit out, state)
+  @next.set(edit after, u64(next + 1))
+  match instruction.action {
+    :write(_, _) => @pending_writes.flip(edit after, stage.writes.count)
+    :flush(flush) => if flush.is_sent_to(@walking_core(state)) {
+      @pending_flushes.flip(edit after, stage.flushes.count)
+    }
+    :wait => @others_done.set(edit after, 0)
+    :barrier | :free(_) | :check => {}
+  }
+
+  on_move(:run)
+}
+
+inline fn push_copy(edit out: List<u64>, state: [u64]) -> edit [u64] {
+  start = out.size
+  out.extend(state)
+  out[start..]
+}
+
+inline fn Space.walking_core(self, state: [u64]) -> Size { @walkers[Size(@walker.get(state))] }
+
+inline fn Space.add_reads(
+  self,
+  state: [u64],
+  stage: Stage,
+  edit out: List<u64>,
+  on_move: fn(Move),
+) {
+  held = @plan.targets[Size(@target.get(state))]
+  :to_table(page) = held.entry else return
+  for index, cell in @plan.cells[page] {
+    found = @visible_target(state, stage, cell)
+    if @plan.targets[found].entry is :empty { continue }
+    edit after = push_copy(edit out, state)
+    @target.set(edit after, u64(found))
+    @prefix.set(edit after, @plan.extended(@prefix.get(state), held.depth, index))
+    on_move(:read(index))
+  }
+}
+
+// Returns whether any write is pending.
+inline fn Space.add_landings(
+  self,
+  state: [u64],
+  stage: Stage,
+  edit out: List<u64>,
+  on_move: fn(Move),
+) -> Bool {
+  var is_any_pending = false
+  for slot in 0..stage.writes.count {
+    if not @pending_writes.has(state, slot) { continue }
+    is_any_pending = true
+    write = @plan.writes[stage.writes.first + slot]
+    if write.previous is some(previous) and not @has_landed(state, stage, previous) { continue }
+    @pending_writes.flip(edit push_copy(edit out, state), slot)
+    on_move(:land(write.instruction))
+  }
+
+  is_any_pending
+}
+
+// Returns whether the walker has any flush pending.
+inline fn Space.add_flushes(
+  self,
+  state: [u64],
+  stage: Stage,
+  edit out: List<u64>,
+  on_move: fn(Move),
+) -> Bool {
+  var is_any_pending = false
+  for slot in 0..stage.flushes.count {
+    if not @pending_flushes.has(state, slot) { continue }
+    is_any_pending = true
+    packed = @plan.flushes[stage.flushes.first + slot]
+    if @is_link_dropped(state, packed) { continue }
+    @pending_flushes.flip(edit push_copy(edit out, state), slot)
+    on_move(:flush(@walking_core(state), packed.instruction))
+  }
+
+  is_any_pending
+}
+
+inline fn Space.is_link_dropped(self, state: [u64], packed: PackedFlush) -> Bool {
+  held = @plan.targets[Size(@target.get(state))]
+  if held.depth == 0 or (packed.flush.is_leaves_only and held.entry is :to_table(_)) {
+    return false
+  }
+
+  (@prefix.get(state) ^ packed.prefix) & packed.mask & @plan.prefix_masks[held.depth] == 0
+}
+
+// Returns the next flush that a core other than the walker has to carry out before a wait can end.
+fn Space.next_other_flush(self, state: [u64], stage: Stage) -> Move? {
+  var done = Int(@others_done.get(state))
+  for slot in 0..stage.flushes.count {
+    packed = @plan.flushes[stage.flushes.first + slot]
+    var cores = packed.flush.cores & ~(u64(1) << @walking_core(state))
+    if done < cores.count_ones() {
+      for _ in 0..done { cores &= cores - 1 }  // This clears the lowest bit that's set.
+      return :flush(cores.trailing_zeros(), packed.instruction)
+    }
+
+    done -= cores.count_ones()
+  }
+
+  none
+}
+
+inline fn Space.has_landed(self, state: [u64], stage: Stage, write: Size) -> Bool {
+  slot = write - stage.writes.first
+  slot < 0 or (slot < stage.writes.count and not @pending_writes.has(state, slot))
+}
+
+// Returns what a walk finds in a cell.
+inline fn Space.visible_target(self, state: [u64], stage: Stage, cell: Cell) -> TargetId {
+  @target_after(cell, cell.writes.partition_point(write => @has_landed(state, stage, write)))
+}
+
+inline fn Space.target_after(self, cell: Cell, write_count: Size) -> TargetId {
+  if write_count == 0 { cell.initial } else { @plan.writes[cell.writes[write_count - 1]].target }
+}
+
+// Spells out a move that's made from this state.
+pub fn Space.step(self, state: [u64], move: Move) -> Step {
+  next = Size(@next.get(state))
+  held = @plan.targets[Size(@target.get(state))]
+  link = Link { prefix: @plan.unpack(@prefix.get(state), held.depth), entry: held.entry }
+  match move {
+    :run => :run(next)
+    :land(instruction) => :land(instruction)
+    :flush(core, instruction) => :flush(core, instruction)
+    :access => :access(@walking_core(state), link)
+    :read(index) => {
+      :to_table(page) = held.entry else panic("only a table is read")
+      found = @visible_target(state, @plan.stages[next], @plan.cells[page][index])
+      :read(@walking_core(state), link, index, @plan.targets[found].entry)
+    }
+  }
+}

@@ -1,0 +1,82 @@
+import ./parse
+
+fn space_with(sequence: Str) -> Space {
+  Space.new(parse.scenario_from("""
+    cores 3
+    frames data
+    table root level 1 = leaf empty
+    table leaf level 2 = empty data
+    {sequence.replace("; ", "\n")}
+    """))
+}
+
+// Takes these moves from the first walker's first state, and returns those that can come next.
+fn moves_after(sequence: Str, taken: [Move]) -> List<Move> {
+  space = space_with(sequence)
+  width = space.layout.word_count()
+  var state = copy space.first_states()[..width], moves = List<Move>()
+  for turn in 0..=taken.size {
+    var states = List<u64>()
+    moves.clear()
+    space.expand(state, edit states, move => moves.push(move))
+    expect states.size == moves.size * width
+    if turn == taken.size { break }
+    position = moves.find(taken[turn]) else panic("move {turn} can't be taken")
+    state = copy states[position * width..(position + 1) * width]
+  }
+
+  moves
+}
+
+test "a walk reads one level at a time, and skips empty entries" {
+  expect moves_after("", []) == [:read(0)]
+  expect moves_after("", [:read(0)]) == [:read(1)]
+  expect moves_after("", [:read(0), :read(1)]).is_empty()
+}
+
+test "a walk sees a write once it has landed, and a barrier waits for that" {
+  sequence = "write root[0] = empty; barrier"
+  expect moves_after(sequence, [:run]) == [:read(0), :land(0)]
+  expect moves_after(sequence, [:run, :land(0)]) == [:run]
+  expect moves_after(sequence, [:run, :land(0), :run]).is_empty()
+}
+
+test "only writes to the same entry land in order" {
+  sequence = "write leaf[0] = data; write leaf[1] = empty; write leaf[0] = empty"
+  expect moves_after(sequence, [:run, :run, :run]) == [:read(0), :land(0), :land(1)]
+  expect moves_after(sequence, [:run, :run, :run, :land(0)]) == [:read(0), :land(1), :land(2)]
+}
+
+test "a flush that would drop the link isn't tried" {
+  expect moves_after(each("flush all", "flush 0.0"), [:read(0), :run]) == [:read(1)]
+  expect moves_after(each("flush 0 leaves", "flush 1"), [:read(0), :run])
+    == [:read(1), :flush(0, 0)]
+}
+
+test "at a wait, the other cores carry out their flushes after the walker" {
+  sequence = "flush 1; flush 1 on 3; wait"
+  order: List<Move> = [:flush(0, 0), :flush(1, 0), :flush(2, 0), :flush(2, 1), :run]
+  start: List<Move> = [:read(0), :read(1), :run, :run]
+  for turn, move in order {
+    expect moves_after(sequence, start + order[..turn]) == [move]
+  }
+}
+
+test "cores that are sent the same flushes share a walker" {
+  expect space_with("flush all").walkers == [0]
+  expect space_with("flush all on 1 2").walkers == [0, 2]
+  expect space_with("flush all on 1 2; flush 0 on 2").walkers == [0, 1, 2]
+}
+
+test "the state of an ordinary update takes 13 bits" {
+  space = space_with("write root[0] = empty; barrier; flush 0; wait; free leaf")
+  expect space.layout.bit_count == 1 + 3 + 3 + 2 + 2 + 1 + 1
+}
+
+test "a move is spelled out with the walker's link" {
+  space = space_with("")
+  var states = List<u64>()
+  space.expand(space.first_states(), edit states, _ => {})
+  expect space.step(states, :read(1))
+    == :read(0, Link { prefix: [0], entry: :to_table(1) }, 1, :to_frame(2, :read_write))
+}
