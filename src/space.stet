@@ -13,9 +13,9 @@
 // What's left has a useful shape. A state shows how many instructions, landings, flushes and reads
 // led to it, so it's only ever found at one depth.
 import ./bits { Field, Flags, Layout }
-import ./machine { Link, Step }
-import ./plan { Cell, PackedFlush, Plan, Stage, TargetId }
-import ./scenario { Scenario }
+import ./machine { Link, Step, Violation }
+import ./plan { Cell, PackedFlush, Plan, Stage, Target, TargetId }
+import ./scenario { PageId, Scenario }
 
 // A step, without what can be told from the state that it's taken in.
 pub type Move =
@@ -235,6 +235,53 @@ inline fn Space.visible_target(self, state: [u64], stage: Stage, cell: Cell) -> 
 
 inline fn Space.target_after(self, cell: Cell, write_count: Size) -> TargetId {
   if write_count == 0 { cell.initial } else { @plan.writes[cell.writes[write_count - 1]].target }
+}
+
+// Returns a move that would be a violation in this state, if there is one.
+pub inline fn Space.violation(self, state: [u64]) -> (Move, Violation)? {
+  next = Size(@next.get(state))
+  stage = @plan.stages[next]
+  held = @plan.targets[Size(@target.get(state))]
+  match held.entry {
+    :to_frame(page, _) => {
+      if @is_freed(page, next) { return (:access, :freed_frame(page)) }
+      if @is_stale(state, stage, held) { return (:access, :stale_entry) }
+      none
+    }
+    :to_table(page) => {
+      if @is_freed(page, next) { return (:read(0), :freed_table(page)) }
+      if @is_stale(state, stage, held) { return (:read(0), :stale_entry) }
+      index = try @plan.cells[page].find_where(cell => {
+        @plan.targets[@visible_target(state, stage, cell)].entry is :junk
+      })
+
+      (:read(index), :junk_entry)
+    }
+    :empty | :junk => panic("a link leads to a page")
+  }
+}
+
+inline fn Space.is_freed(self, page: PageId, next: Size) -> Bool {
+  @plan.freed_by[page] is some(instruction) and instruction < next
+}
+
+// Follows the link's prefix through the tables as the kernel has written them, landed or not.
+fn Space.is_stale(self, state: [u64], stage: Stage, held: Target) -> Bool {
+  if not stage.is_checking { return false }
+
+  write_count = stage.writes.first + stage.writes.count
+  var current = @plan.targets[plan.root_target].entry
+  for depth in 0..held.depth {
+    :to_table(page) = current else return true
+    cell = @plan.cells[page].get(@plan.index_at(@prefix.get(state), depth)) else return true
+    written = @target_after(cell, cell.writes.partition_point(write => write < write_count))
+    current = @plan.targets[written].entry
+  }
+
+  match (held.entry, current) {
+    (:to_frame(page, :read_only), :to_frame(current_page, _)) => page != current_page
+    else => held.entry != current
+  }
 }
 
 // Spells out a move that's made from this state.

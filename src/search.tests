@@ -1,0 +1,98 @@
+import ./parse
+
+const leaf = 1
+const frame = 3
+
+fn scenario_with(sequence: Str) -> Scenario {
+  parse.scenario_from("""
+    cores 2
+    frames data other
+    table root level 1 = leaf empty
+    table leaf level 2 = data other:ro
+    table fresh level 2 = junk
+    {sequence.replace("; ", "\n")}
+    """)
+}
+
+// Returns the violation and the length of its trace, or none if the sequence is safe.
+fn shortest(sequence: Str) -> (Violation, Size)? {
+  match explore(scenario_with(sequence), 100_000).verdict {
+    :safe => none
+    :violated(trace) => (trace.violation, trace.steps.size)
+    :inconclusive(_) => panic("the limit is far above these searches")
+  }
+}
+
+test "unmapping a frame needs a barrier, a flush on every core and a wait" {
+  unmap = "write leaf[0] = empty"
+  freed = Violation.freed_frame(frame)
+  expect shortest("{unmap}; barrier; flush 0.0; wait; free data") is none
+  expect shortest("{unmap}; flush 0.0; wait; free data") == (freed, 9)
+  expect shortest("{unmap}; barrier; wait; free data") == (freed, 8)
+  expect shortest("{unmap}; barrier; flush 0.0; free data") == (freed, 8)
+  expect shortest("{unmap}; barrier; flush 0.0 on {each(1, 2)}; wait; free data") == (freed, 10)
+  expect shortest("{unmap}; barrier; flush 0.1; wait; free data") == (freed, 11)
+}
+
+test "freeing a table needs a flush of its partial results, and of all its translations" {
+  unlink = "write root[0] = empty; barrier"
+  expect shortest("{unlink}; flush 0; wait; free leaf") is none
+  expect shortest("{unlink}; flush 0 leaves; wait; free leaf") == (:freed_table(leaf), 10)
+  expect shortest("{unlink}; flush 0.0; wait; free leaf") == (:stale_entry, 11)
+}
+
+test "flushes can overtake each other unless a wait is between them" {
+  start = "write root[0] = empty; barrier; flush 0.0"
+  expect shortest("{start}; flush 0.1 leaves; wait") == (:stale_entry, 13)
+  expect shortest("{start}; wait; flush 0.1 leaves; wait") is none
+}
+
+test "a new table has to be filled before it's linked" {
+  expect shortest("write fresh[0] = data; barrier; write root[1] = fresh") is none
+  expect shortest("write fresh[0] = data; write root[1] = fresh") == (:junk_entry, 5)
+}
+
+test "taking a right away needs a flush, and giving one doesn't" {
+  expect shortest("write leaf[0] = data:ro") == (:stale_entry, 4)
+  expect shortest("write leaf[1] = other") is none
+}
+
+test "a check finds an entry that's flushed too late" {
+  expect shortest("write leaf[0] = empty; barrier; flush all; wait") is none
+  expect shortest("write leaf[0] = empty; barrier; flush all; check; wait") == (:stale_entry, 7)
+}
+
+test "an empty sequence is safe, and freeing the root isn't" {
+  expect shortest("") is none
+  expect shortest("free root") == (:freed_table(0), 2)
+}
+
+test "every limit that the search reaches makes it inconclusive, and no other changes anything" {
+  given = scenario_with("write leaf[0] = empty; {each("", "barrier")}; flush 0; wait; free data")
+  whole = explore(given, 100_000)
+  expect whole.verdict is not :inconclusive(_)
+  for limit in 1..=whole.state_count {
+    cut = explore(given, limit)
+    :inconclusive(cleared) = cut.verdict else panic("a limit of {limit} is reached")
+    expect cut.state_count == limit
+    if whole.verdict is :violated(trace) { expect cleared < trace.steps.size }
+  }
+
+  expect explore(given, whole.state_count + 1) == whole
+}
+
+// The walker is at the root, at the leaf table or at one of two frames, whatever the kernel has
+// done, and after n writes to an unlinked table, any of the 2^n sets of them may have landed.
+test "a search that takes many batches finds every state" {
+  var sequence = "table spare level 2 = {"empty ".repeat(13)}"
+  for index in 0..13 { sequence.add("; write spare[{index}] = data") }
+  finding = explore(scenario_with(sequence), 100_000)
+  expect finding.verdict == :safe and finding.state_count == 4 * ((1 << 14) - 1)
+}
+
+test "a state can take several words" {
+  writes = "write fresh[0] = data; ".repeat(70)
+  expect explore(scenario_with(writes), 1).state_bits > 64
+  expect shortest("{writes} barrier; write root[1] = fresh") is none
+  expect shortest("{writes} write root[1] = fresh") == (:junk_entry, 74)
+}
