@@ -1,19 +1,23 @@
-// walkcheck FILE
+// walkcheck [--max-states N] FILE
 //
-// Reads a scenario, and says what it declares.
+// Reads a scenario, searches it, and prints the verdict.
 import cli
 import io
 import system
 import ./parse
+import ./report
+import ./search
 
 const error_code = 2
 
 // Checks a page table update against the table walks of other cores.
+// Exits with 0 if it's safe, 1 if it's unsafe, 2 on an error and 3 if it's inconclusive.
 data Options {
-  file: cli.FileOrDash,  // the tables and the update, or - for standard input
+  file: cli.FileOrDash,                        // the tables and the update, or - for standard input
+  max_states: search.StateLimit = 20_000_000,  // give up as inconclusive at this many states
 }
 
-Options is cli.Cli { file as "FILE" }
+Options is cli.Cli { file as "FILE", max_states as "--max-states N" }
 
 // Prints the message on standard error, with any control characters escaped.
 fn report_error(message: Str) -> u8 {
@@ -33,6 +37,10 @@ fn main() -> u8 {
     return report_error("{place}: {mistake.message}")
   }
 
-  Console.print("{scenario.tables.size} tables and {scenario.sequence.size} instructions")
-  0
+  finding = search.explore(scenario, options.max_states)
+  io.write_stdout(report.text(scenario, finding)) catch e {
+    return report_error("the verdict couldn't be written: {e.unquoted()}")
+  }
+
+  report.exit_code(finding.verdict)
 }

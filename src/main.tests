@@ -22,3 +22,62 @@ test "a mistake is reported with its place, and gets no verdict" with scenarios 
     expect run_command("-", input: "cores 1") == refusal("-: there's no table")
   })
 }
+
+const unmap: [u8] = embed "../examples/unmap.txt"
+const split_block: [u8] = embed "../examples/split-block.txt"
+const free_table: [u8] = embed "../examples/free-table.txt"
+const new_table: [u8] = embed "../examples/new-table.txt"
+const write_protect: [u8] = embed "../examples/write-protect.txt"
+
+test "a safe sequence exits with 0" with scenarios {
+  with_file(unmap, () => {
+    stdout = "safe: no interleaving reaches forbidden memory\n"
+      + "The search finished after 23 states of 12 bits.\n"
+    expect run_command("in") == CommandResult { stdout }
+    expect run_command("in --max-states {Int.max_value()}") == CommandResult { stdout }
+    expect run_command("-", input: split_block).exit_code == 0
+  })
+}
+
+test "an unsafe sequence prints its trace, and exits with 1" with scenarios {
+  stdout = """
+    unsafe: core 1 walks through the freed table leaf
+       1. core 1 reads root[0] for 0, and finds leaf
+       2. kernel runs line 7: write root[0] = empty
+       3. memory shows line 7: write root[0] = empty
+       4. kernel runs line 8: barrier
+       5. kernel runs line 9: flush 0 leaves
+       6. core 1 carries out line 9: flush 0 leaves
+       7. core 2 carries out line 9: flush 0 leaves
+       8. kernel runs line 10: wait
+       9. kernel runs line 11: free leaf
+      10. core 1 reads leaf[0] for 0.0, and finds data
+    No trace is shorter. The search stopped after 26 states of 12 bits.
+    """
+  with_file(free_table, () => {
+    expect run_command("in") == CommandResult { exit_code: 1, stdout: "{stdout}\n" }
+  })
+}
+
+fn headline(input: [u8]) -> Text { run_command("-", input: input).stdout.cut('\n').0 }
+
+test "each kind of violation is named" with scenarios {
+  with_file("", () => {
+    expect headline(new_table) == "unsafe: core 1 follows junk in fresh[0]"
+    expect headline(write_protect)
+      == "unsafe: core 3 uses a stale entry, which leads from 0.1 to data"
+    expect headline(unmap.replace("wait\n", "")) == "unsafe: core 1 accesses the freed frame data"
+  })
+}
+
+test "reaching the state limit is inconclusive, and exits with 3" with scenarios {
+  with_file(unmap, () => {
+    stdout = "inconclusive: the search reached its limit of 9 states of 12 bits\n"
+      + "Any trace has more than 3 steps. To go on, raise --max-states.\n"
+    expect run_command("in --max-states 9") == CommandResult { exit_code: 3, stdout }
+    expect run_command("in --max-states 23").exit_code == 3
+    expect run_command("in --max-states 24").exit_code == 0
+    expect run_command("in --max-states 0")
+      == refusal("--max-states must be at least 1 (see --help)")
+  })
+}

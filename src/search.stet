@@ -8,7 +8,7 @@ import ./space { Move, Space }
 // Successors are added in batches, so that the hash table can fetch several slots at once.
 const batch_words = 2048
 
-pub type StateLimit = Size where it >= 1
+pub type StateLimit = Int where it >= 1
 
 // The last step is the one that commits the violation.
 pub data Trace { steps: List<Step>, violation: Violation }
@@ -52,7 +52,7 @@ pub fn explore(given: Scenario, limit: StateLimit) -> Finding {
 }
 
 // Returns all the states that are one step further on, or else at least `room` of them.
-fn next_layer(packed: Space, frontier: [u64], room: Size) -> List<u64> {
+fn next_layer(packed: Space, frontier: [u64], room: Int) -> List<u64> {
   width = packed.layout.word_count()
   var found = Layer.new(width, min(frontier.size / width, room)), batch = List<u64>()
   for state in frontier.chunks(width) {

@@ -20,3 +20,25 @@ expect_text 'no such file or folder'
 
 expect_exit 0 --help
 expect_text usage
+
+cat > in <<'END'
+cores 2
+frames data
+table root level 1 = data
+write root[0] = empty
+END
+expect_exit 1 in
+expect_text 'unsafe: core 1 uses a stale entry'
+
+printf 'barrier\nflush 0\nwait\n' >> in
+expect_exit 0 - < in
+expect_text 'safe: no interleaving'
+
+expect_exit 3 --max-states 2 in
+expect_text inconclusive
+
+# A verdict that's lost isn't a success.
+code=0
+"$PROGRAM" in > /dev/full 2> out || code=$?
+[ "$code" = 2 ]
+expect_text "the verdict couldn't be written"
