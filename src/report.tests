@@ -1,0 +1,32 @@
+// These tests take a scenario's text to the report's, and hold that against the model.
+import ./model
+import ./parse
+import ./worlds
+
+// Returns the report's first line, once the model has agreed with all of it.
+fn checked_headline(world: model.World) -> Text {
+  given = parse.scenario_from(world.text())
+  printed = text(given, search.explore(given, 1_000_000))
+  lines = printed.lines()
+  steps = lines[1..lines.size - 1].map(line => line.cut_text(". ").1 else panic("it's numbered"))
+  if lines[0].starts_with("safe:") {
+    expect model.shortest_trace(world) is none
+  } else {
+    expect model.replay_printed(world, steps) == lines[0]
+    expect model.shortest_trace(world) == steps.size
+  }
+
+  lines[0]
+}
+
+test "the model agrees with the verdict, and replays the trace, and has none shorter" (seed: u64) {
+  set_time_limit(120s)
+  _ = checked_headline(worlds.random_world(seed))
+}
+
+test "the random worlds come to every verdict, often" {
+  set_time_limit(120s)
+  headlines = List.filled_by(500, seed => checked_headline(worlds.random_world(u64(seed))))
+  kinds = ["no interleaving", "freed table", "freed frame", "stale", "junk", "core 2", "core 3"]
+  for kind in kinds { expect headlines.count(line => line.contains(kind)) >= 5 }
+}
