@@ -24,12 +24,16 @@ pub fn Layer.new(width: Width, expected_size: Size) -> Layer {
 
 // Adds each state of the batch that the layer doesn't have yet.
 pub fn Layer.add_all(edit self, batch: [u64]) {
-  width = @width
-  while 3 * (@size + batch.size / width) > 2 * @slot_count { @grow() }
-  insert_all(edit @slots, width, batch, state => {
-    @states.extend(state)
-    @size += 1
-  })
+  while 3 * (@size + batch.size / @width) > 2 * @slot_count { @grow() }
+
+  // Most states are one word, and a literal width gets its own code, with no inner loops.
+  if @width == 1 {
+    insert_all(edit @slots, 1, batch, state => @states.push(state[0]))
+  } else {
+    insert_all(edit @slots, @width, batch, state => @states.extend(state))
+  }
+
+  @size = @states.size / @width
 }
 
 // Returns the states one after another, and lets go of the hash table.
