@@ -45,10 +45,18 @@ pub fn Layout.blank_state(self) -> List<u64> {
 pub inline fn Field.get(self, state: [u64]) -> u64 { (state[@word] >> @shift) & @mask }
 
 pub inline fn Field.set(self, edit state: [u64], value: u64) {
-  // A value that didn't fit would merge two states, and the search would skip one of them.
-  require value & ~@mask == 0
+  state[@word] = with_bits(state[@word], @shift, @mask, value)
+}
 
-  state[@word] = (state[@word] & ~(@mask << @shift)) | (value << @shift)
+inline fn with_bits(word: u64, shift: Shift, mask: u64, value: u64) -> u64 {
+  // A value that didn't fit would merge two states, and the search would skip one of them.
+  require value & ~mask == 0
+
+  // The value reads back, and no bit outside the field changes.
+  claim (result >> shift) & mask == value by bits
+  claim (result ^ word) & ~(mask <<% shift) == 0 by bits
+
+  (word & ~(mask << shift)) | (value << shift)
 }
 
 pub inline fn Flags.has(self, state: [u64], index: Size) -> Bool {

@@ -129,6 +129,13 @@ fn Machine.read(
   index: Size,
   found: Entry,
 ) -> Outcome {
+  // A walk changes nothing but its own core's links. The search's shortcuts depend on that.
+  claim identical(self, Machine { ..old self, cores: @cores }) and @cores.size == (old @cores).size
+  claim every number, after in @cores {
+    after.pending_flushes == (old @cores)[number].pending_flushes
+      and (number == core or after.links == (old @cores)[number].links)
+  }
+
   :to_table(page) = link.entry else return :impossible
   if not @has_link(core, link) { return :impossible }
   if @visible[page].entries.get(index) != found { return :impossible }

@@ -24,8 +24,12 @@ fn report_error(message: Str) -> u8 {
   io.report(error_code, "walkcheck: {system.unquoted_line(message)}")
 }
 
-fn main() -> u8 {
-  options = cli.read<Options>("walkcheck") catch e { return cli.report(e) }
+fn check_file(options: Options) -> u8 {
+  // No error, and no other verdict, is ever taken for success.
+  claim if result == 0 {
+    last search.explore returned finding and finding.verdict is :safe
+  }
+
   name = options.file.text()
   input = io.reader_or_stdin(options.file.path()).read_all() catch e {
     return report_error(e.unquoted())
@@ -43,4 +47,9 @@ fn main() -> u8 {
   }
 
   report.exit_code(finding.verdict)
+}
+
+fn main() -> u8 {
+  options = cli.read<Options>("walkcheck") catch e { return cli.report(e) }
+  check_file(options)
 }

@@ -19,8 +19,10 @@ pub type Verdict = safe | violated(Trace) | inconclusive(steps_cleared: Size)
 pub data Finding { verdict: Verdict, state_count: Size, state_bits: Size }
 
 pub fn explore(given: Scenario, limit: StateLimit) -> Finding {
-  // A search that reaches the limit is inconclusive, whatever it might have found next.
+  // A search that reaches the limit is inconclusive, whatever it might have found next, and a safe
+  // one ran out of states.
   claim (result.verdict is :inconclusive(_)) == (result.state_count >= limit)
+  claim if result.verdict is :safe { last next_layer returned states and states.is_empty() }
   claim if result.verdict is :violated(trace) {
     machine.replay(given, trace.steps) == trace.violation
   }
@@ -32,8 +34,6 @@ pub fn explore(given: Scenario, limit: StateLimit) -> Finding {
   state_bits = packed.layout.bit_count
 
   while state_count < limit {
-    if frontier.is_empty() { return Finding { verdict: :safe, state_count, state_bits } }
-
     // A whole layer is looked at before the next is begun, so the first trace is a shortest one.
     if find_trace(packed, layers, frontier) is some(trace) {
       if machine.replay(given, trace.steps) != trace.violation {
@@ -44,6 +44,7 @@ pub fn explore(given: Scenario, limit: StateLimit) -> Finding {
     }
 
     next = next_layer(packed, frontier, limit - state_count)
+    if next.is_empty() { return Finding { verdict: :safe, state_count, state_bits } }
     state_count += next.size / width
     layers.push(replace(edit frontier, next))
   }
