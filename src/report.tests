@@ -30,3 +30,18 @@ test "the random worlds come to every verdict, often" {
   kinds = ["no interleaving", "freed table", "freed frame", "stale", "junk", "core 2", "core 3"]
   for kind in kinds { expect headlines.count(line => line.contains(kind)) >= 5 }
 }
+
+// Tables that nothing leads to make an address some 60 bits long, and change nothing else.
+test "a state of several words gives the same verdict as one of a single word" (seed: u64) {
+  world = worlds.random_world(seed)
+  var padded = world.text()
+  deepest = world.tables.map(each_table => each_table.level).max() else panic("there's a root")
+  for level in deepest + 1..=60 { padded.add("table pad{level} level {level} = empty empty\n") }
+
+  narrow = search.explore(parse.scenario_from(world.text()), 1_000_000)
+  wide_scenario = parse.scenario_from(padded)
+  wide = search.explore(wide_scenario, 1_000_000)
+  expect narrow.state_bits <= 64 < wide.state_bits and wide.state_count == narrow.state_count
+  expect text(wide_scenario, Finding { ..wide, state_bits: 1 })
+    == text(parse.scenario_from(world.text()), Finding { ..narrow, state_bits: 1 })
+}

@@ -96,3 +96,9 @@ test "a state can take several words" {
   expect shortest("{writes} barrier; write root[1] = fresh") is none
   expect shortest("{writes} write root[1] = fresh") == (:junk_entry, 74)
 }
+
+test "an address is stale if the table that replaces its own is too small to have it" {
+  switch = "write fresh[0] = data; barrier; write root[0] = fresh; barrier"
+  expect shortest("{switch}; flush 0.0; wait") == (:stale_entry, 13)
+  expect shortest("{switch}; flush 0; wait") is none
+}

@@ -1,0 +1,34 @@
+#!/bin/sh
+# Runs searches that come near the default state limit, or reach it, through the built $PROGRAM.
+set -eu
+
+# Prints a scenario that fills a new table of $1 entries, runs the lines $2, and links the table.
+fill_table() {
+  printf 'cores 4\nframes data\ntable root level 1 = empty\ntable fresh level 2 ='
+  for _ in $(seq "$1"); do printf ' junk'; done
+  echo
+  for index in $(seq 0 $(($1 - 1))); do echo "write fresh[$index] = data"; done
+  printf '%b\nwrite root[0] = fresh\n' "$2"
+}
+
+# Runs the program on the file in, and checks its exit code and a part of what it prints.
+expect() {
+  code=0
+  "$PROGRAM" in > out || code=$?
+  if [ "$code" != "$1" ] || ! grep -qF -- "$2" out; then
+    echo "expected $1 and '$2', but got $code: $(cat out)"
+    exit 1
+  fi
+}
+
+# The 23 writes make 2^24 - 1 states, and linking and walking the table make 4 + 23 more.
+fill_table 23 barrier > in
+expect 0 'finished after 16,777,242 states'
+
+# This trace is found by going back through millions of states: 21 writes, their 21 landings, and
+# the barrier, the free, the link, its landing and two reads.
+fill_table 21 'barrier\nfree fresh' > in
+expect 1 '48. core 1 reads fresh[0] for 0.0, and finds data'
+
+fill_table 24 barrier > in
+expect 3 'reached its limit of 20,000,000 states'
