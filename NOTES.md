@@ -11,7 +11,8 @@ are unsafe, and the owner should compare them with the hardware that they care a
   out flushes in any order until a `wait`. Neither instruction does the other's job.
 - **How much may a core remember?** All that it has read, until a flush drops it. So a safe sequence
   is safe for caches of any size, but a trace may need a cache that some hardware doesn't have.
-- **Do walks write?** No: there are no accessed or dirty bits.
+- **Do walks write?** No: there are no accessed or dirty bits. The search's shortcuts depend on
+  that, so adding them would mean searching all the cores together.
 
 ## Rules that must always hold
 1. Every trace that's reported replays, step by step, to the violation that it names.
@@ -19,3 +20,13 @@ are unsafe, and the owner should compare them with the hardware that they care a
 3. A sequence is called safe only if the search finished, and no interleaving reaches a violation.
 4. Reaching the state limit is always reported as inconclusive.
 5. A file with a mistake in it gets no verdict, so a typo is never called safe.
+
+## Other rules
+- A search that finds exactly as many states as the limit has reached it, and is inconclusive.
+- If several traces are shortest, the same one is printed on every run.
+- Writing to a table after freeing it, or freeing a page twice, is a mistake in the file. A freed page
+  is never used again.
+- Declarations may come anywhere, but a table has to come after some table of the level above it.
+- Tables may differ in size, and several entries may lead to the same table or frame.
+- Each index of a flush's address has to fit the largest table at its level.
+- A file with no instructions is checked as it stands, so junk that a walk can reach is unsafe.
