@@ -1,4 +1,7 @@
 import ./parse
+import ./plain
+import ./tangles
+import ./worlds
 
 const leaf = 1
 const frame = 3
@@ -101,4 +104,43 @@ test "an address is stale if the table that replaces its own is too small to hav
   switch = "write fresh[0] = data; barrier; write root[0] = fresh; barrier"
   expect shortest("{switch}; flush 0.0; wait") == (:stale_entry, 13)
   expect shortest("{switch}; flush 0; wait") is none
+}
+
+fn finding_as_plain(given: Scenario, limit: StateLimit) -> Finding {
+  finding = explore(given, limit)
+  expect finding == plain.explore(given, limit)
+  finding
+}
+
+test "the finding is the plain search's, at any limit" (seed: u64, cut: u16) {
+  set_time_limit(120s)
+  given = each(tangles.random_scenario(seed), parse.scenario_from(worlds.random_world(seed).text()))
+  whole = finding_as_plain(given, 3000)
+  _ = finding_as_plain(given, Int(cut) % whole.state_count + 1)
+}
+
+test "the finding is the plain search's on tangles that come to every verdict, often" {
+  set_time_limit(120s)
+  verdicts = List.filled_by(400, seed => {
+    finding_as_plain(tangles.random_scenario(u64(seed)), 3000).verdict
+  })
+
+  expect verdicts.count(verdict => verdict is :safe) >= 20
+  expect verdicts.count(verdict => verdict is :inconclusive(_)) >= 10
+  violations = verdicts.filter_map(verdict => {
+    if verdict is :violated(trace) { trace.violation } else { none }
+  })
+
+  expect violations.count(violation => violation is :freed_table(_)) >= 5
+  expect violations.count(violation => violation is :freed_frame(_)) >= 5
+  expect violations.count(violation => violation is :stale_entry) >= 5
+  expect violations.count(violation => violation is :junk_entry) >= 5
+}
+
+const examples = embed "../examples/"
+
+test "the finding is the plain search's on the examples" {
+  for (_, bytes) in examples {
+    _ = finding_as_plain(parse.scenario_from(bytes.utf8() else panic("it's text")), 100_000)
+  }
 }

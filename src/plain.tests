@@ -1,0 +1,74 @@
+// The plain search, for tests. It visits every state, one at a time, and keeps them all. The
+// program's search has to give the same finding: the same verdict, trace and count of states.
+import ./machine { Step }
+import ./scenario { Scenario }
+import ./search { Finding, StateLimit, Trace }
+import ./space { Move, Space }
+
+pub type State = List<u64>
+
+pub fn explore(given: Scenario, limit: StateLimit) -> Finding {
+  packed = Space.new(given)
+  state_bits = packed.layout.bit_count
+  var layers = List<List<State>>(), frontier = first_layer(packed)
+  var state_count = frontier.size
+
+  while state_count < limit {
+    if find_trace(packed, layers, frontier) is some(trace) {
+      return Finding { verdict: :violated(trace), state_count, state_bits }
+    }
+
+    next = next_layer(packed, frontier)
+    if next.is_empty() { return Finding { verdict: :safe, state_count, state_bits } }
+    state_count += next.size
+    layers.push(replace(edit frontier, next))
+  }
+
+  Finding { verdict: :inconclusive(layers.size), state_count: limit, state_bits }
+}
+
+pub fn first_layer(packed: Space) -> List<State> { split(packed, packed.first_states()) }
+
+// Returns the states that are one step further on, in the order that they're found.
+pub fn next_layer(packed: Space, frontier: [State]) -> List<State> {
+  var found = Set<State>()
+  for state in frontier { found.extend(successors(packed, state)) }
+  found.keys()
+}
+
+pub fn successors(packed: Space, state: [u64]) -> List<State> {
+  var words = List<u64>()
+  packed.expand(state, edit words, _ => {})
+  split(packed, words)
+}
+
+pub fn split(packed: Space, words: [u64]) -> List<State> {
+  words.chunks(packed.layout.word_count()).map(state => copy state)
+}
+
+// Returns a trace through the layers to the first violation in the frontier, if it has one.
+fn find_trace(packed: Space, layers: [List<State>], frontier: [State]) -> Trace? {
+  for state in frontier {
+    (move, violation) = packed.violation(state) else continue
+    var steps: List<Step> = [packed.step(state, move)], later = copy state
+    for earlier_layer in reverse layers { steps.push(step_back(packed, earlier_layer, edit later)) }
+    steps.reverse()
+    return Trace { steps, violation }
+  }
+
+  none
+}
+
+// Replaces a state with the first in the layer before that leads to it, and returns the step
+// between them.
+fn step_back(packed: Space, earlier_layer: [State], edit state: State) -> Step {
+  for earlier in earlier_layer {
+    position = successors(packed, earlier).find(state) else continue
+    var words = List<u64>(), moves = List<Move>()
+    packed.expand(earlier, edit words, move => moves.push(move))
+    state = earlier
+    return packed.step(earlier, moves[position])
+  }
+
+  panic("every state came from one in the layer before")
+}

@@ -1,0 +1,83 @@
+// Makes random scenarios that are too large for the model, and small enough for the plain search.
+// They favor what the search's groups could get wrong: many steps under way at once, entries that
+// are written again and again, and several ways to come by the same link.
+import random { Rng }
+import ./parse
+import ./scenario { Scenario }
+
+// Each level has two tables, such as a2 and b2, apart from the root, which is a1.
+type Maker { rng: Rng, cores: Int, levels: Int, entries: Int, junk_chance: F64 }
+
+pub fn random_scenario(seed: u64) -> Scenario { parse.scenario_from(random_text(seed)) }
+
+pub fn random_text(seed: u64) -> Text {
+  var rng = random.new(seed)
+  (cores, levels, entries) = (rng.between(1, 4), rng.between(1, 4), rng.between(1, 2))
+  junk_chance = if rng.chance(0.2) { 0.1 } else { 0.0 }
+  var maker = Maker { rng, cores, levels, entries, junk_chance }
+  maker.declarations() + maker.sequence()
+}
+
+fn Maker.declarations(edit self) -> Text {
+  var text = "cores {@cores}\nframes x y\n"
+  for level in 1..=@levels {
+    for name in ["a", "b"].first_items(min(level, 2)) {
+      entries = List.filled_by(@entries, _ => @entry(level))
+      text.add("table {name}{level} level {level} = {entries.join(" ")}\n")
+    }
+  }
+
+  // Tables that nothing leads to make an address longer, which moves the flags across a word's end.
+  if @rng.chance(0.3) {
+    for level in @levels + 1..=@rng.between(36, 60) {
+      text.add("table pad{level} level {level} = empty empty\n")
+    }
+  }
+
+  text
+}
+
+fn Maker.sequence(edit self) -> Text {
+  var text = ""
+  write_chance = 0.2 + 0.5 * @rng.float()
+  for _ in 0..@rng.between(0, 14) {
+    line: Text = if @rng.chance(write_chance) {
+      level = @rng.between(1, @levels)
+      "write {@table_at(level)}[{@rng.below(@entries)}] = {@entry(level)}"
+    } else if @rng.chance(0.55) {
+      @flush()
+    } else {
+      ["barrier", "barrier", "barrier", "wait", "wait", "wait", "wait", "check"][@rng.below(8)]
+    }
+
+    text.add("{line}\n")
+  }
+
+  if @rng.chance(0.6) { text.add("barrier\nflush all\nwait\n") }
+  if @rng.chance(0.3) {
+    text.add("free {["x", "y", @table_at(@levels)][@rng.below(3)]}\n")
+  }
+
+  text
+}
+
+fn Maker.table_at(edit self, level: Int) -> Text {
+  if level > 1 and @rng.chance(0.5) { "b{level}" } else { "a{level}" }
+}
+
+fn Maker.entry(edit self, level: Int) -> Text {
+  if @rng.chance(@junk_chance) { return "junk" }
+  if level < @levels and @rng.chance(0.75) { return @table_at(level + 1) }
+  ["empty", "x", "x", "x", "x:ro", "y"][@rng.below(6)]
+}
+
+fn Maker.flush(edit self) -> Text {
+  indexes = List.filled_by(@rng.between(0, @levels), _ => "{@rng.below(@entries)}")
+  var line = "flush {if indexes.is_empty() { "all" } else { indexes.join(".") }}"
+  if @rng.chance(0.4) { line.add(" leaves") }
+  if @rng.chance(0.3) {
+    line.add(" on {@rng.between(1, @cores)} {@rng.between(1, @cores)}")
+  }
+
+  line
+}

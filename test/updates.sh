@@ -1,0 +1,77 @@
+#!/bin/sh
+# Runs updates of 6 to 20 million states through the built $PROGRAM, on a machine with 8 cores and
+# four levels. The answers are those of a search that visits the states one by one. The files are
+# left in the working folder, for timing.
+set -eu
+
+# Prints the line $2 for each number below $1, with that number in place of each @.
+numbered() { seq 0 $(($1 - 1)) | awk -v line="$2" '{ s = line; gsub("@", $1, s); print s }'; }
+
+# Prints the table $1 at level $2, with the entries $4 and then empty ones, up to $3 in all.
+table() {
+  echo "table $1 level $2 =" $4 $(numbered $(($3 - $(echo "$4" | wc -w))) empty)
+}
+
+# Prints a machine whose tables have $1 entries, with a large page and 20 small ones.
+machine() {
+  echo 'cores 8'
+  echo frames large $(numbered 20 p@)
+  table root 1 "$1" upper
+  table upper 2 "$1" middle
+  table middle 3 "$1" 'leaf large'
+  table leaf 4 "$1" "$(numbered 20 p@)"
+}
+
+# Unmaps $1 pages, and adds $2 to the last flush.
+unmap() {
+  machine 32
+  numbered "$1" 'write leaf[@] = empty'
+  echo barrier
+  numbered $(($1 - 1)) 'flush 0.0.0.@'
+  printf 'flush 0.0.0.%s\nwait\n' "$(($1 - 1))$2"
+  numbered "$1" 'free p@'
+}
+
+protect() {
+  machine 32
+  numbered 16 'write leaf[@] = p@:ro\nbarrier\nflush 0.0.0.@'
+  echo wait
+}
+
+# On a machine with tables of $1 entries, splits the large page into $2, and runs $3 in the break.
+split() {
+  machine "$1"
+  echo frames $(numbered "$2" s@)
+  table fresh 4 "$2" "$(numbered "$2" junk)"
+  numbered "$2" 'write fresh[@] = s@'
+  printf 'write middle[1] = empty\n%b\nwrite middle[1] = fresh\n' "$3"
+}
+
+# Runs the program on the file $1, and checks its exit code, a part of what it prints, and the
+# checksum of all of it.
+expect() {
+  code=0
+  "$PROGRAM" "$1" > out || code=$?
+  if [ "$code" != "$2" ] || ! grep -qF -- "$3" out || [ "$(cksum < out)" != "$4" ]; then
+    echo "$1: expected $2, '$3' and $4, but got $code and $(cksum < out): $(cat out)"
+    exit 1
+  fi
+}
+
+unmap 17 '' > unmap
+expect unmap 0 'after 11,011,093 states of 73 bits' '609610724 103'
+
+unmap 16 ' on 1 2 3 4 5 6 7' > missed-core
+expect missed-core 1 'after 10,602,788 states of 72 bits' '2789796264 9537'
+
+protect > protect
+expect protect 0 'after 10,685,095 states of 57 bits' '2075892026 103'
+
+split 32 16 'barrier\nflush 0.0.1\nwait\ncheck' > split
+expect split 0 'after 6,553,930 states of 53 bits' '333314141 102'
+
+split 32 16 'flush 0.0.1\nwait' > no-barrier
+expect no-barrier 1 'after 13,138,131 states of 54 bits' '3050464176 1644'
+
+split 512 512 'barrier\nflush 0.0.1\nwait\ncheck' > large-split
+expect large-split 3 'limit of 20,000,000 states of 574 bits' '3929819279 140'
