@@ -68,3 +68,33 @@ pub inline fn Flags.flip(self, edit state: [u64], index: Size) {
   bit = @first_bit + index
   state[bit / word_bits] ^= u64(1) << (bit % word_bits)
 }
+
+// Returns how many of the first `count` flags are set.
+pub inline fn Flags.count(self, state: [u64], count: Size) -> Size {
+  var total = 0
+  @each_word(count, (word, mask) => { total += (state[word] & mask).count_ones() })
+  total
+}
+
+// Clears the first `count` flags.
+pub inline fn Flags.clear(self, edit state: [u64], count: Size) {
+  @each_word(count, (word, mask) => { state[word] &= ~mask })
+}
+
+// Calls `visit` with each word that has any of the first `count` flags, and their bits in it.
+inline fn Flags.each_word(self, count: Size, visit: fn(Size, u64)) {
+  end = @first_bit + count
+  var bit = @first_bit
+  while bit < end {
+    width = min(end - bit, word_bits - bit % word_bits)
+    visit(bit / word_bits, (u64.max_value() >> (word_bits - width)) << (bit % word_bits))
+    bit += width
+  }
+}
+
+// Adds a copy of a state to the end of a list of them, and returns the copy.
+pub inline fn push_copy(edit out: List<u64>, state: [u64]) -> edit [u64] {
+  start = out.size
+  out.extend(state)
+  out[start..]
+}

@@ -27,11 +27,19 @@ pub data Window { first: Size, count: Size }
 
 // What holds while the kernel stands before one instruction, or at the end. The windows have the
 // writes since the last barrier and the flushes since the last wait. Only those can be under way.
-pub data Stage { writes: Window, flushes: Window, is_checking: Bool }
+pub data Stage {
+  writes: Window = Window { first: 0, count: 0 },
+  flushes: Window = Window { first: 0, count: 0 },
+  depth: Size = 0,            // the fewest steps that bring the kernel here
+  deliveries: Size = 0,       // how many steps it takes all the cores to carry out those flushes
+  has_rewrite: Bool = false,  // whether two of those writes are to one cell
+  is_checking: Bool = true,
+}
 
 pub data Plan {
   targets: List<Target>,
   cells: List<List<Cell>>,  // by table, and then by index
+  used: List<List<Size>>,   // for each table, the indexes of the cells that aren't always empty
   writes: List<Write>,
   flushes: List<PackedFlush>,
   levels: List<Level>,
@@ -47,6 +55,7 @@ pub fn Plan.new(given: Scenario) -> Plan {
   var plan = Plan {
     targets: [],
     cells: [],
+    used: [],
     writes: [],
     flushes: [],
     levels: [],
@@ -67,7 +76,17 @@ pub fn Plan.new(given: Scenario) -> Plan {
 
   plan.add_sequence(given, edit target_ids)
   plan.targets = target_ids.keys()
+  plan.used = plan.cells.map(cells => plan.used_indexes(cells))
   plan
+}
+
+fn Plan.used_indexes(self, cells: [Cell]) -> List<Size> {
+  var indexes = List<Size>()
+  for index, cell in cells {
+    if @targets[cell.initial].entry != :empty or not cell.writes.is_empty() { indexes.push(index) }
+  }
+
+  indexes
 }
 
 fn id_of(edit ids: Map<Target, TargetId>, target: Target) -> TargetId {
@@ -86,31 +105,43 @@ fn Plan.add_level(edit self, width: Int) {
 }
 
 fn Plan.add_sequence(edit self, given: Scenario, edit target_ids: Map<Target, TargetId>) {
-  var writes = Window { first: 0, count: 0 }, flushes = Window { first: 0, count: 0 }
+  var stage = Stage {}
   for position, instruction in given.sequence {
-    @stages.push(Stage { writes, flushes, is_checking: instruction.action == :check })
+    @stages.push(Stage { ..stage, is_checking: instruction.action == :check })
+    stage.depth += 1
     match instruction.action {
       :write(place, entry) => {
         target = id_of(edit target_ids, Target { depth: given.tables[place.page].level, entry })
         edit cell = @cells[place.page][place.index]
-        @writes.push(Write { instruction: position, target, previous: cell.writes.last() })
+        previous = cell.writes.last()
+        if previous is some(write) and write >= stage.writes.first { stage.has_rewrite = true }
+        @writes.push(Write { instruction: position, target, previous })
         cell.writes.push(@writes.size - 1)
-        writes.count += 1
+        stage.writes.count += 1
       }
       :flush(flush) => {
         prefix = @pack(flush.prefix)
         mask = @prefix_masks[flush.prefix.size]
         @flushes.push(PackedFlush { instruction: position, flush, prefix, mask })
-        flushes.count += 1
+        stage.flushes.count += 1
+        stage.deliveries += flush.cores.count_ones()
       }
-      :barrier => writes = Window { first: @writes.size, count: 0 }
-      :wait => flushes = Window { first: @flushes.size, count: 0 }
+      :barrier => {
+        stage.depth += stage.writes.count
+        stage.writes = Window { first: @writes.size, count: 0 }
+        stage.has_rewrite = false
+      }
+      :wait => {
+        stage.depth += stage.deliveries
+        stage.flushes = Window { first: @flushes.size, count: 0 }
+        stage.deliveries = 0
+      }
       :free(page) => @freed_by[page] = position
       :check => {}
     }
   }
 
-  @stages.push(Stage { writes, flushes, is_checking: true })
+  @stages.push(stage)
 }
 
 // Returns a packed prefix of the given depth, with one more index on its end.

@@ -45,3 +45,14 @@ test "a prefix can fill a word, and go on through a table of one entry" {
   prefix: Prefix = List.filled_by(65, depth => if depth < 64 { 1 } else { 0 })
   expect plan.pack(prefix) == u64.max_value() and plan.unpack(u64.max_value(), 65) == prefix
 }
+
+test "a stage's depth counts the landings and flushes that a barrier or a wait has forced" {
+  write = "write leaf[0] = empty"
+  stages = plan_with("{write}; {write}; flush all; barrier; {write}; wait").stages
+  expect stages.map(stage => stage.depth) == [0, 1, 2, 3, 6, 7, 9]
+  expect stages.map(stage => stage.has_rewrite) == [false, false, true, true, false, false, false]
+}
+
+test "a cell is used unless it's always empty" {
+  expect plan_with("write leaf[4] = data").used == [[0, 1, 2], [0], [0, 1, 4]]
+}

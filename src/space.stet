@@ -12,7 +12,7 @@
 //
 // What's left has a useful shape. A state shows how many instructions, landings, flushes and reads
 // led to it, so it's only ever found at one depth.
-import ./bits { Field, Flags, Layout }
+import ./bits { Field, Flags, Layout, push_copy }
 import ./machine { Link, Step, Violation }
 import ./plan { Cell, PackedFlush, Plan, Stage, Target, TargetId }
 import ./scenario { PageId, Scenario }
@@ -26,17 +26,17 @@ pub type Move =
   | access
 
 pub type Space {
-  given: Scenario,
-  plan: Plan,
+  pub readonly given: Scenario,
+  pub readonly plan: Plan,
   walkers: List<Size>,
   pub readonly layout: Layout,
-  next: Field,             // the kernel's next instruction
-  walker: Field,           // a position in `walkers`
-  prefix: Field,           // the prefix of the walker's link
-  target: Field,           // where that link leads
-  others_done: Field,      // how many flushes the other cores have carried out for this wait
-  pending_writes: Flags,   // by position in the stage's window
-  pending_flushes: Flags,  // the same, for the walker
+  pub readonly next: Field,             // the kernel's next instruction
+  pub readonly walker: Field,           // a position in `walkers`
+  pub readonly prefix: Field,           // the prefix of the walker's link
+  pub readonly target: Field,           // where that link leads
+  pub readonly others_done: Field,      // the flushes that other cores have done for this wait
+  pub readonly pending_writes: Flags,   // by position in the stage's window
+  pub readonly pending_flushes: Flags,  // the same, for the walker
 }
 
 pub fn Space.new(given: Scenario) -> Space {
@@ -128,13 +128,12 @@ pub inline fn Space.expand(self, state: [u64], edit out: List<u64>, on_move: fn(
   on_move(:run)
 }
 
-inline fn push_copy(edit out: List<u64>, state: [u64]) -> edit [u64] {
-  start = out.size
-  out.extend(state)
-  out[start..]
-}
+pub inline fn Space.stage(self, state: [u64]) -> Stage { @plan.stages[Size(@next.get(state))] }
 
-inline fn Space.walking_core(self, state: [u64]) -> Size { @walkers[Size(@walker.get(state))] }
+// Returns where the walker's link leads.
+pub inline fn Space.held(self, state: [u64]) -> Target { @plan.targets[Size(@target.get(state))] }
+
+pub inline fn Space.walking_core(self, state: [u64]) -> Size { @walkers[Size(@walker.get(state))] }
 
 inline fn Space.add_reads(
   self,
@@ -143,7 +142,7 @@ inline fn Space.add_reads(
   edit out: List<u64>,
   on_move: fn(Move),
 ) {
-  held = @plan.targets[Size(@target.get(state))]
+  held = @held(state)
   :to_table(page) = held.entry else return
   for index, cell in @plan.cells[page] {
     found = @visible_target(state, stage, cell)
@@ -197,8 +196,8 @@ inline fn Space.add_flushes(
   is_any_pending
 }
 
-inline fn Space.is_link_dropped(self, state: [u64], packed: PackedFlush) -> Bool {
-  held = @plan.targets[Size(@target.get(state))]
+pub inline fn Space.is_link_dropped(self, state: [u64], packed: PackedFlush) -> Bool {
+  held = @held(state)
   if held.depth == 0 or (packed.flush.is_leaves_only and held.entry is :to_table(_)) {
     return false
   }
@@ -230,10 +229,14 @@ inline fn Space.has_landed(self, state: [u64], stage: Stage, write: Size) -> Boo
 
 // Returns what a walk finds in a cell.
 inline fn Space.visible_target(self, state: [u64], stage: Stage, cell: Cell) -> TargetId {
-  @target_after(cell, cell.writes.partition_point(write => @has_landed(state, stage, write)))
+  @target_after(cell, @landed_count(state, stage, cell))
 }
 
-inline fn Space.target_after(self, cell: Cell, write_count: Size) -> TargetId {
+pub inline fn Space.landed_count(self, state: [u64], stage: Stage, cell: Cell) -> Size {
+  cell.writes.partition_point(write => @has_landed(state, stage, write))
+}
+
+pub inline fn Space.target_after(self, cell: Cell, write_count: Size) -> TargetId {
   if write_count == 0 { cell.initial } else { @plan.writes[cell.writes[write_count - 1]].target }
 }
 
@@ -241,7 +244,7 @@ inline fn Space.target_after(self, cell: Cell, write_count: Size) -> TargetId {
 pub inline fn Space.violation(self, state: [u64]) -> (Move, Violation)? {
   next = Size(@next.get(state))
   stage = @plan.stages[next]
-  held = @plan.targets[Size(@target.get(state))]
+  held = @held(state)
   match held.entry {
     :to_frame(page, _) => {
       if @is_freed(page, next) { return (:access, :freed_frame(page)) }
@@ -261,12 +264,12 @@ pub inline fn Space.violation(self, state: [u64]) -> (Move, Violation)? {
   }
 }
 
-inline fn Space.is_freed(self, page: PageId, next: Size) -> Bool {
+pub inline fn Space.is_freed(self, page: PageId, next: Size) -> Bool {
   @plan.freed_by[page] is some(instruction) and instruction < next
 }
 
 // Follows the link's prefix through the tables as the kernel has written them, landed or not.
-fn Space.is_stale(self, state: [u64], stage: Stage, held: Target) -> Bool {
+pub fn Space.is_stale(self, state: [u64], stage: Stage, held: Target) -> Bool {
   if not stage.is_checking { return false }
 
   write_count = stage.writes.first + stage.writes.count
@@ -287,7 +290,7 @@ fn Space.is_stale(self, state: [u64], stage: Stage, held: Target) -> Bool {
 // Spells out a move that's made from this state.
 pub fn Space.step(self, state: [u64], move: Move) -> Step {
   next = Size(@next.get(state))
-  held = @plan.targets[Size(@target.get(state))]
+  held = @held(state)
   link = Link { prefix: @plan.unpack(@prefix.get(state), held.depth), entry: held.entry }
   match move {
     :run => :run(next)

@@ -1,0 +1,70 @@
+import ./parse
+import ./plain { State }
+import ./tangles
+
+fn space_with(sequence: Str) -> Space {
+  Space.new(parse.scenario_from("""
+    cores 3
+    frames data
+    table root level 1 = leaf empty
+    table leaf level 2 = empty data
+    {sequence.replace("; ", "\n")}
+    """))
+}
+
+fn leaps(packed: Space, group: [u64]) -> List<State> {
+  var words = List<u64>()
+  add_leaps(packed, group, edit words)
+  plain.split(packed, words)
+}
+
+// Takes the leaps at these positions, and returns the depths of those that can come next.
+fn depths_after(sequence: Str, taken: [Size]) -> List<Size> {
+  packed = space_with(sequence)
+  var group = plain.first_layer(packed)[0]
+  for position in taken { group = leaps(packed, group)[position] }
+  leaps(packed, group).map(later => depth(packed, later))
+}
+
+test "a barrier takes its landings with it, and a wait its flushes" {
+  expect depths_after("write leaf[0] = data; write leaf[1] = data; barrier", [0, 0]) == [5, 3]
+  expect depths_after("flush all; flush 1 on 2; wait", [0, 0]) == [7, 3]
+}
+
+test "a read finds each value that a cell's open writes can leave in it" {
+  sequence = "write root[1] = data; write root[1] = empty; write root[1] = leaf"
+  expect depths_after(sequence, [0, 0, 0]) == [4, 5, 7]
+}
+
+test "a stuck flush holds up a wait, until the walk reads a link that it spares" {
+  expect depths_after("flush 0.0; wait", [1, 0]) == [3]
+  expect depths_after("flush 0.0; wait", [1, 0, 0]) == [7]
+  expect depths_after("flush 0; wait", [1, 0, 0]).is_empty()
+}
+
+// Returns the depth of the nearest violation that leaps can find, if it's no deeper than `most`.
+fn nearest_violation(packed: Space, most: Size) -> Size? {
+  var seen = Set.of(plain.first_layer(packed)), depths = List<Size>()
+  var waiting = seen.keys()
+  while waiting.pop() is some(group) {
+    if steps_to_violation(packed, group) is some(steps) {
+      depths.push(depth(packed, group) + steps)
+    }
+
+    for later in leaps(packed, group) {
+      if depth(packed, later) <= most and seen.add(later) { waiting.push(later) }
+    }
+  }
+
+  depths.filter(found => found <= most).min()
+}
+
+test "leaps find a violation at the depth that single steps do" (seed: u64) {
+  given = tangles.random_scenario(seed)
+  packed = Space.new(given)
+  match plain.explore(given, 2000).verdict {
+    :safe => expect nearest_violation(packed, 1000) is none
+    :violated(trace) => expect nearest_violation(packed, 1000) == trace.steps.size - 1
+    :inconclusive(cleared) => expect nearest_violation(packed, cleared - 1) is none
+  }
+}
