@@ -1,0 +1,98 @@
+// A set of groups, in which those that overlap can be found together.
+//
+// Two groups overlap if they differ only in their flags. One covers the other, and has all of its
+// states, if it also has all of its flags.
+
+const min_slots = 16
+
+// `slots` is a hash table with open addressing, whose slots are as long as a group. It holds the
+// groups themselves, so a lookup usually touches one cache line. A group's first word is never 0,
+// so that marks an empty slot. At least a third of the slots are empty, so a probe soon reaches
+// one. Only the bits in `key_mask` are hashed, which are all but the flags.
+pub type GroupSet { key_mask: List<u64>, slot_count: Size, slots: List<u64>, size: Size }
+
+pub fn GroupSet.new(take key_mask: List<u64>) -> GroupSet {
+  slots = List.filled(min_slots * key_mask.size, u64(0))
+  GroupSet { key_mask, slot_count: min_slots, slots, size: 0 }
+}
+
+// Given two groups that overlap, returns whether the first covers the second.
+pub inline fn covers(larger: [u64], smaller: [u64]) -> Bool {
+  for i, word in smaller {
+    if word & ~larger[i] != 0 { return false }
+  }
+
+  true
+}
+
+// Adds a group and returns true, unless one in the set covers it. In that case `rivals` means
+// nothing, and otherwise it's left with the others that the group overlaps, one after another.
+pub inline fn GroupSet.add(edit self, group: [u64], edit rivals: List<u64>) -> Bool {
+  if 3 * @size >= 2 * @slot_count { @grow() }
+
+  rivals.clear()
+  at = @probe(group, other => {
+    if covers(other, group) { return true }
+    rivals.extend(other)
+    false
+  })
+
+  if @slots[at] != 0 { return false }
+  @slots[at..at + group.size].copy_from(group)
+  @size += 1
+  true
+}
+
+pub fn GroupSet.has_one_covering(self, group: [u64]) -> Bool {
+  @slots[@probe(group, other => covers(other, group))] != 0
+}
+
+pub fn GroupSet.has_one_covered_by(self, group: [u64]) -> Bool {
+  @slots[@probe(group, other => covers(group, other))] != 0
+}
+
+// Returns where the first wanted group begins, among those that overlap this one, or else where the
+// empty slot after them does.
+inline fn GroupSet.probe(self, group: [u64], is_wanted: fn([u64]) -> Bool) -> Size {
+  require group.size == @key_mask.size and group[0] != 0
+
+  var at = @home(group)
+  while @slots[at] != 0 {
+    other = @slots[at..at + group.size]
+    if @overlap(other, group) and is_wanted(other) { break }
+    at += group.size
+    if at == @slots.size { at = 0 }
+  }
+
+  at
+}
+
+inline fn GroupSet.overlap(self, one: [u64], other: [u64]) -> Bool {
+  for i, mask in @key_mask {
+    if (one[i] ^ other[i]) & mask != 0 { return false }
+  }
+
+  true
+}
+
+inline fn GroupSet.home(self, group: [u64]) -> Size {
+  factor = u64(0x9e37_79b9_7f4a_7c15)  // This is 2^64 over the golden ratio.
+  var hash = u64(0)
+  for i, mask in @key_mask {
+    word = hash ^ (group[i] & mask)
+    hash = (word *% factor) ^ word.mul_high(factor)
+  }
+
+  Size((hash *% factor).mul_high(u64(@slot_count))) * group.size
+}
+
+fn GroupSet.grow(edit self) {
+  width = @key_mask.size
+  @slot_count *= 2
+  old_slots = replace(edit @slots, List.filled(@slot_count * width, u64(0)))
+  for group in old_slots.chunks(width) {
+    if group[0] == 0 { continue }
+    at = @probe(group, _ => false)
+    @slots[at..at + width].copy_from(group)
+  }
+}

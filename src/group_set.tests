@@ -1,0 +1,41 @@
+// The two lowest bits are in the key, and the two above them are flags.
+type Word = u64 where 1 <= it <= 15
+
+fn key_of(group: [u64]) -> List<u64> { group.map(word => word & 3) }
+
+fn has_bits_of(larger: [u64], smaller: [u64]) -> Bool {
+  List.filled_by(larger.size, i => larger[i] | smaller[i]) == larger
+}
+
+test "it finds the groups that a search of a list does" (drawn: List<[Word; 3]>) {
+  width = each(1, 2, 3)
+  var set = GroupSet.new(List.filled(width, u64(3)))
+  var model = List<List<u64>>(), rivals = List<u64>()
+  for words in drawn {
+    group = words[..width].map(word => u64(word))
+    overlapping = model.filter(other => key_of(other) == key_of(group))
+    is_covered = overlapping.any(other => has_bits_of(other, group))
+    expect set.has_one_covering(group) == is_covered
+    expect set.has_one_covered_by(group) == overlapping.any(other => has_bits_of(group, other))
+    expect set.add(group, edit rivals) != is_covered
+    if is_covered { continue }
+    expect rivals.chunks(width).map(rival => copy rival).sorted() == overlapping.sorted()
+    model.push(group)
+  }
+}
+
+test "no group is lost or doubled as the table grows" {
+  width = each(1, 2)
+  words = List.filled_by(20_000, i => u64(i + 1))
+  var set = GroupSet.new(List.filled(width, u64.max_value())), rivals = List<u64>()
+  for is_new in [true, false] {
+    for group in words.chunks(width) { expect set.add(group, edit rivals) == is_new }
+  }
+}
+
+test "a probe wraps around from the last slot to the first" {
+  var set = GroupSet.new([u64.max_value()]), rivals = List<u64>()
+  colliding = List.filled_by(200, i => u64(i + 1)).filter(word => set.home([word]) == min_slots - 1)
+  for word in colliding[..3] + colliding[..3] { _ = set.add([word], edit rivals) }
+  expect set.size == 3 and set.slots[..2] == colliding[1..3]
+}
