@@ -23,6 +23,17 @@ pub inline fn depth(packed: Space, group: [u64]) -> Size {
   stage.depth + packed.held(group).depth + landed
 }
 
+// Returns the bits that say which groups overlap, which are all but the flags.
+pub fn key_mask(packed: Space) -> List<u64> {
+  var mask = List.filled(packed.layout.word_count(), u64.max_value())
+  for stage in packed.plan.stages {
+    packed.pending_writes.clear(edit mask, stage.writes.count)
+    packed.pending_flushes.clear(edit mask, stage.flushes.count)
+  }
+
+  mask
+}
+
 // Returns the group of a state, which has it and all that its landings and flushes can lead to.
 pub fn of_state(packed: Space, state: [u64]) -> List<u64> {
   stage = packed.stage(state)

@@ -1,0 +1,62 @@
+import ./parse
+import ./plain
+import ./scenario { Scenario }
+import ./tangles
+
+// Goes on until a layer is empty or has a violation, or until some thousands of states are found.
+fn expect_plain_layers(given: Scenario) {
+  packed = Space.new(given)
+  var frontier = Frontier.new(packed), states = plain.first_layer(packed), total = 0
+  while not states.is_empty() and total < 5000 {
+    expect frontier.size(1_000_000) == states.size
+    if states.first_where(state => packed.violation(state) is not none) is some(state) {
+      walker = Size(packed.walker.get(state))
+      expect frontier.nearest == Sighting { depth: frontier.depth, walker }
+      return
+    }
+
+    expect frontier.nearest?.depth != frontier.depth
+    total += states.size
+    states = plain.next_layer(packed, states)
+    expect frontier.advance(packed, 1_000_000) == states.size
+  }
+}
+
+test "each layer has as many states as the plain search's, and its violation" (seed: u64) {
+  set_time_limit(120s)
+  expect_plain_layers(tangles.random_scenario(seed))
+}
+
+test "a state that's in several groups is counted once" {
+  ways = each(
+    // The frame is found through any of three tables, each of which needs its own write.
+    "write root[0] = a; write a[0] = x; write root[0] = b; write b[0] = x; write root[0] = c",
+    // It's found either before the flushes, which are then stuck, or after them and two writes.
+    "write c[0] = empty; barrier; flush 0; write c[0] = y; flush 0.0 leaves; write c[0] = x",
+    // Its cell is written again and again, on both sides of a flush.
+    "write c[0] = y; flush all; write root[0] = b; write b[0] = y; write b[0] = x; write c[0] = x",
+  )
+
+  ending = each("", "wait", "flush 0 on 2; wait; write a[0] = y; barrier")
+  expect_plain_layers(parse.scenario_from("""
+    cores 3
+    frames x y
+    table root level 1 = c
+    table a level 2 = empty
+    table b level 2 = empty
+    table c level 2 = x
+    {"{ways}; {ending}; barrier; flush all; wait".replace("; ", "\n")}
+    """))
+}
+
+test "a layer that's far larger than the room for it is cut short" {
+  var text = "cores 1\nframes t3\n"
+  for level in 1..=2 {
+    text.add("table t{level} level {level} ={" t{level + 1}".repeat(1000)}\n")
+  }
+
+  packed = Space.new(parse.scenario_from(text))
+  var frontier = Frontier.new(packed)
+  expect frontier.advance(packed, 5000) == 1000
+  expect frontier.advance(packed, 4000) == 4000 and frontier.groups.size < 10_000
+}
