@@ -24,9 +24,7 @@ pub inline fn count(packed: Space, found: [u64], rivals: [u64], edit census: Cen
     count_unshared(packed, Part { open: found }, rivals.chunks(found.size).list(), edit census)
   }
 
-  if packed.given.sequence.get(Size(packed.next.get(found)))?.action is some(:wait) {
-    count_waiting(packed, found, rivals, edit census)
-  }
+  if packed.is_at_wait(found) { count_waiting(packed, found, rivals, edit census) }
 }
 
 // Counts the states in which the other cores have begun on their flushes.
@@ -71,7 +69,9 @@ fn count_unshared(packed: Space, take part: Part, rivals: [[u64]], edit census: 
     if rivals.any(other => covers(other, part.open)) { return }
     packed.pending_flushes.flip(edit part.open, slot)
     sharing = rivals.filter(other => packed.pending_flushes.has(other, slot))
-    count_unshared(packed, Part { ..part, delay: part.delay + 1 }, sharing, edit census)
+    var flushed = copy part
+    flushed.delay += 1
+    count_unshared(packed, flushed, sharing, edit census)
   }
 }
 

@@ -1,8 +1,9 @@
 // The plain search, for tests. It visits every state, one at a time, and keeps them all. The
 // program's search has to give the same finding: the same verdict, trace and count of states.
 import ./machine { Step }
+import ./route { Trace }
 import ./scenario { Scenario }
-import ./search { Finding, StateLimit, Trace }
+import ./search { Finding, StateLimit }
 import ./space { Move, Space }
 
 pub type State = List<u64>

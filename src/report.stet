@@ -1,7 +1,8 @@
 // Puts what the search found into words.
 import ./machine { Link, Step }
+import ./route { Trace }
 import ./scenario { Entry, Instruction, Prefix, Scenario }
-import ./search { Finding, Trace, Verdict }
+import ./search { Finding, Verdict }
 
 pub fn exit_code(verdict: Verdict) -> u8 {
   // A script that only asks whether the command succeeded never takes an unfinished search as safe.

@@ -1,7 +1,8 @@
 // The breadth-first search. A state is only ever found at one depth, so duplicates are looked for
 // within a layer, and a finished layer keeps nothing but its states.
 import ./layer { Layer }
-import ./machine { Step, Violation }
+import ./machine { Step }
+import ./route { Trace }
 import ./scenario { Scenario }
 import ./space { Move, Space }
 
@@ -9,9 +10,6 @@ import ./space { Move, Space }
 const batch_words = 2048
 
 pub type StateLimit = Int where it >= 1
-
-// The last step is the one that commits the violation.
-pub data Trace { steps: List<Step>, violation: Violation }
 
 // An inconclusive search has still shown that no trace of up to `steps_cleared` steps exists.
 pub type Verdict = safe | violated(Trace) | inconclusive(steps_cleared: Size)

@@ -1,3 +1,4 @@
+import ./machine { Violation }
 import ./parse
 import ./plain
 import ./tangles

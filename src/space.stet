@@ -130,6 +130,10 @@ pub inline fn Space.expand(self, state: [u64], edit out: List<u64>, on_move: fn(
 
 pub inline fn Space.stage(self, state: [u64]) -> Stage { @plan.stages[Size(@next.get(state))] }
 
+pub inline fn Space.is_at_wait(self, state: [u64]) -> Bool {
+  @given.sequence.get(Size(@next.get(state))) is some(instruction) and instruction.action is :wait
+}
+
 // Returns where the walker's link leads.
 pub inline fn Space.held(self, state: [u64]) -> Target { @plan.targets[Size(@target.get(state))] }
 

@@ -1,0 +1,128 @@
+// Finds the steps to a violation that the search has sighted.
+//
+// The search keeps no layer once it has passed it, so the trace is made going forward, one state at
+// a time. Of the moves that still leave a way to a violation at the sighting's depth, it always
+// takes the first. That's the trace which a search of single states would come to first.
+import ./frontier { Sighting }
+import ./group
+import ./group_set { GroupSet }
+import ./machine { Step, Violation }
+import ./space { Move, Space }
+
+// The last step is the one that commits the violation.
+pub data Trace { steps: List<Step>, violation: Violation }
+
+// The sighting has to be the nearest one.
+pub fn trace_to(packed: Space, sighting: Sighting) -> Trace {
+  width = packed.layout.word_count()
+  var scout = Scout.new(packed, sighting.depth), steps = List<Step>(), owes_wait = false
+  var state = copy packed.first_states().chunk(sighting.walker, width)
+  var successors = List<u64>(), moves = List<Move>()
+  for _ in 0..sighting.depth {
+    successors.clear()
+    moves.clear()
+    packed.expand(state, edit successors, move => moves.push(move))
+
+    // One of the moves leads on, so the last needn't be tried.
+    var choice = 0
+    while choice < moves.size - 1 {
+      owes = owes_wait_after(packed, state, moves[choice], owes_wait)
+      if scout.leads_on(packed, group.of_state(packed, successors.chunk(choice, width)), owes) {
+        break
+      }
+
+      choice += 1
+    }
+
+    steps.push(packed.step(state, moves[choice]))
+    owes_wait = owes_wait_after(packed, state, moves[choice], owes_wait)
+    state.copy_from(successors.chunk(choice, width))
+  }
+
+  (move, violation) = packed.violation(state) else panic("the route ends at a violation")
+  steps.push(packed.step(state, move))
+  Trace { steps, violation }
+}
+
+// Carrying out a flush is a wasted step unless the kernel goes on to pass its next wait, so a
+// shortest trace that has taken one owes that wait.
+fn owes_wait_after(packed: Space, state: [u64], move: Move, owed: Bool) -> Bool {
+  match move {
+    :flush(_, _) => true
+    :run => owed and not packed.is_at_wait(state)
+    :land(_) | :read(_) | :access => owed
+  }
+}
+
+// Groups that are known to lead to a violation in time, and groups that are known not to. A group
+// can go wherever one that it covers can.
+type Known { alive: GroupSet, dead: GroupSet }
+
+// Looks ahead by leaps, as far as `depth`. `known` is indexed by whether a wait is owed.
+type Scout { depth: Size, known: [Known; 2] }
+
+// A group on the scout's stack. If it has been left, the groups that it leaps to are above it.
+type Visit { owes_wait: Bool, is_left: Bool = false }
+
+fn Scout.new(packed: Space, depth: Size) -> Scout {
+  empty = GroupSet.new(group.key_mask(packed))
+  Scout { depth, known: [Known { alive: empty, dead: empty }, Known { alive: empty, dead: empty }] }
+}
+
+// Returns whether a violation can be reached in time from a group. A sequence can be of any length,
+// so this keeps its own stack.
+fn Scout.leads_on(edit self, packed: Space, take start: List<u64>, owes_wait: Bool) -> Bool {
+  width = start.size
+  var groups = start, visits: List<Visit> = [Visit { owes_wait }]
+  var leaps = List<u64>(), rivals = List<u64>()
+  while visits.last() is some(visit) {
+    top = groups.last_items(width)
+    answer = if visit.is_left {
+      _ = @known[Int(visit.owes_wait)].dead.add(top, edit rivals)
+      false
+    } else {
+      @quick_answer(packed, top, visit.owes_wait)
+    }
+
+    match answer {
+      some(true) => break
+      some(false) => {
+        _ = visits.pop()
+        groups.truncate(groups.size - width)
+      }
+      none => {
+        leaps.clear()
+        group.add_leaps(packed, top, edit leaps)
+        (owed, is_at_wait, next) = (visit.owes_wait, packed.is_at_wait(top), packed.next.get(top))
+        visits[visits.size - 1].is_left = true
+
+        // The trace asks about low indexes first, so those go on top.
+        for position in reverse 0..leaps.size / width {
+          later = leaps.chunk(position, width)
+          groups.extend(later)
+          visits.push(Visit {
+            owes_wait: owed and not (is_at_wait and packed.next.get(later) > next),
+          })
+        }
+      }
+    }
+  }
+
+  for position, visit in visits {
+    if visit.is_left {
+      _ = @known[Int(visit.owes_wait)].alive.add(groups.chunk(position, width), edit rivals)
+    }
+  }
+
+  not visits.is_empty()
+}
+
+// Returns none if it takes a look at the group's leaps to tell.
+inline fn Scout.quick_answer(self, packed: Space, found: [u64], owes_wait: Bool) -> Bool? {
+  spare_steps = @depth - group.depth(packed, found)
+  known = @known[Int(owes_wait)]
+  if spare_steps < 0 or known.dead.has_one_covering(found) { return false }
+  if known.alive.has_one_covered_by(found) { return true }
+  if not owes_wait and group.steps_to_violation(packed, found) == spare_steps { return true }
+  none
+}

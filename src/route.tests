@@ -1,0 +1,40 @@
+import ./frontier { Frontier }
+import ./parse
+import ./plain
+import ./scenario { Scenario }
+import ./tangles
+
+fn expect_plain_trace(given: Scenario) {
+  :violated(expected) = plain.explore(given, 5000).verdict else return
+  packed = Space.new(given)
+  var layer = Frontier.new(packed)
+  for _ in 1..expected.steps.size { _ = layer.advance(packed, 5000) }
+  expect trace_to(packed, layer.nearest else panic("there's a violation")) == expected
+}
+
+test "the trace is the plain search's" (seed: u64) {
+  set_time_limit(120s)
+  expect_plain_trace(tangles.random_scenario(seed))
+}
+
+// The frame is freed before the wait, and the root after it, and both traces have 8 steps. The
+// first to be found reads the frame, and could carry out the flush but mustn't.
+test "a flush is only carried out on the way to a wait" {
+  given = parse.scenario_from("""
+    cores 1
+    frames data
+    table root level 1 = a empty
+    table a level 2 = b
+    table b level 3 = c
+    table c level 4 = data
+    flush 1
+    check
+    free data
+    wait
+    check
+    free root
+    """)
+
+  expect plain.explore(given, 5000).verdict is :violated(trace) and trace.steps.size == 8
+  expect_plain_trace(given)
+}
