@@ -31,7 +31,7 @@ pub fn text(given: Scenario, finding: Finding) -> Text {
   }
 }
 
-fn counted(count: Size, noun: Str) -> Text {
+fn counted(count: Int, noun: Str) -> Text {
   "{count.with_commas()} {noun}{if count == 1 { "" } else { "s" }}"
 }
 
