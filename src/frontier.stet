@@ -53,7 +53,7 @@ pub fn Frontier.advance(edit self, packed: Space, room: Int) -> Int {
   // first. It is, if a group's run comes before its reads, and the longer leaps come last.
   var batch = List<u64>()
   for found in earlier.chunks(@key_mask.size) {
-    group.add_leaps(packed, found, edit batch)
+    group.add_new_leaps(packed, found, edit batch)
     if batch.size < batch_words { continue }
     @add_all(packed, batch)
     batch.clear()

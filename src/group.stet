@@ -59,6 +59,35 @@ pub inline fn add_leaps(packed: Space, group: [u64], edit out: List<u64>) {
   add_reads(packed, group, stage, edit out)
 }
 
+// Does the same, but leaves out reads that could have been made before the last instruction. A
+// search from the start makes them there, and running the instruction leads to the same groups.
+pub inline fn add_new_leaps(packed: Space, group: [u64], edit out: List<u64>) {
+  stage = packed.stage(group)
+  add_run(packed, group, stage, edit out)
+  :to_table(page) = packed.held(group).entry else return
+  last = packed.given.sequence.get(Size(packed.next.get(group)) - 1) else {
+    add_reads(packed, group, stage, edit out)
+    return
+  }
+
+  match last.action {
+    :write(place, _) => if not packed.pending_writes.has(group, stage.writes.count - 1) {
+      add_reads(packed, group, stage, edit out)
+    } else if place.page == page {
+      cell = packed.plan.cells[page][place.index]
+      landed = packed.landed_count(group, stage, cell)
+      landings = cell.writes[landed..stage.run_count(cell)]
+      found = packed.target_after(cell, landed + landings.size)
+      add_read(packed, group, stage, place.index, found, landings, true, edit out)
+    }
+    :flush(_) => if packed.pending_flushes.has(group, stage.flushes.count - 1) {
+      add_reads(packed, group, stage, edit out)
+    }
+    :wait => add_reads(packed, group, stage, edit out)
+    :barrier | :free(_) | :check => {}
+  }
+}
+
 inline fn add_run(packed: Space, group: [u64], stage: Stage, edit out: List<u64>) {
   next = Size(packed.next.get(group))
   instruction = packed.given.sequence.get(next) else return
@@ -75,25 +104,37 @@ inline fn add_run(packed: Space, group: [u64], stage: Stage, edit out: List<u64>
   }
 }
 
-inline fn add_reads(packed: Space, group: [u64], stage: Stage, edit out: List<u64>) {
-  held = packed.held(group)
-  :to_table(page) = held.entry else return
-  is_any_stuck = has_stuck_flush(packed, group, stage)
+fn add_reads(packed: Space, group: [u64], stage: Stage, edit out: List<u64>) {
+  :to_table(page) = packed.held(group).entry else return
+  may_be_stuck = has_stuck_flush(packed, group, stage)
   for index in packed.plan.used[page] {
     each_value(packed, group, stage, packed.plan.cells[page][index], (found, landings) => {
-      if packed.plan.targets[found].entry is :empty | :junk { return }
-      edit after = push_copy(edit out, group)
-      packed.target.set(edit after, u64(found))
-      prefix = packed.plan.extended(packed.prefix.get(group), held.depth, index)
-      packed.prefix.set(edit after, prefix)
-      for write in landings {
-        packed.pending_writes.flip(edit after, write - stage.writes.first)
-      }
-
-      if is_any_stuck {
-        for slot in 0..stage.flushes.count { open_flush(packed, edit after, stage, slot) }
-      }
+      add_read(packed, group, stage, index, found, landings, may_be_stuck, edit out)
     })
+  }
+}
+
+inline fn add_read(
+  packed: Space,
+  group: [u64],
+  stage: Stage,
+  index: Size,
+  found: TargetId,
+  landings: [Size],
+  may_be_stuck: Bool,
+  edit out: List<u64>,
+) {
+  if packed.plan.targets[found].entry is :empty | :junk { return }
+  edit after = push_copy(edit out, group)
+  packed.target.set(edit after, u64(found))
+  prefix = packed.plan.extended(packed.prefix.get(group), packed.held(group).depth, index)
+  packed.prefix.set(edit after, prefix)
+  for write in landings {
+    packed.pending_writes.flip(edit after, write - stage.writes.first)
+  }
+
+  if may_be_stuck {
+    for slot in 0..stage.flushes.count { open_flush(packed, edit after, stage, slot) }
   }
 }
 
@@ -107,8 +148,7 @@ inline fn each_value(
   visit: fn(TargetId, [Size]),
 ) {
   landed = packed.landed_count(group, stage, cell)
-  for count in landed..=cell.writes.size {
-    if count > 0 and cell.writes[count - 1] >= stage.writes.first + stage.writes.count { break }
+  for count in landed..=stage.run_count(cell) {
     visit(packed.target_after(cell, count), cell.writes[landed..count])
   }
 }

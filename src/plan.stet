@@ -36,6 +36,11 @@ pub data Stage {
   is_checking: Bool = true,
 }
 
+// Returns how many of the writes to a cell the kernel has run.
+pub inline fn Stage.run_count(self, cell: Cell) -> Size {
+  cell.writes.partition_point(write => write < @writes.first + @writes.count)
+}
+
 pub data Plan {
   targets: List<Target>,
   cells: List<List<Cell>>,  // by table, and then by index

@@ -276,12 +276,11 @@ pub inline fn Space.is_freed(self, page: PageId, next: Size) -> Bool {
 pub fn Space.is_stale(self, state: [u64], stage: Stage, held: Target) -> Bool {
   if not stage.is_checking { return false }
 
-  write_count = stage.writes.first + stage.writes.count
   var current = @plan.targets[plan.root_target].entry
   for depth in 0..held.depth {
     :to_table(page) = current else return true
     cell = @plan.cells[page].get(@plan.index_at(@prefix.get(state), depth)) else return true
-    written = @target_after(cell, cell.writes.partition_point(write => write < write_count))
+    written = @target_after(cell, stage.run_count(cell))
     current = @plan.targets[written].entry
   }
 
