@@ -69,6 +69,16 @@ pub inline fn Flags.flip(self, edit state: [u64], index: Size) {
   state[bit / word_bits] ^= u64(1) << (bit % word_bits)
 }
 
+// Returns how many words it takes to reach the end of the first `count` flags.
+pub fn Flags.word_count(self, count: Size) -> Size { (@first_bit + count).ceil_div(word_bits) }
+
+// Returns a mask of all the bits before the first flag, in as few words as that takes.
+pub fn Flags.mask_before(self) -> List<u64> {
+  var mask = List.filled(@word_count(0), u64(0))
+  Flags { first_bit: 0 }.each_word(@first_bit, (word, bits) => { mask[word] = bits })
+  mask
+}
+
 // Returns how many of the first `count` flags are set.
 pub inline fn Flags.count(self, state: [u64], count: Size) -> Size {
   var total = 0
@@ -90,6 +100,17 @@ inline fn Flags.each_word(self, count: Size, visit: fn(Size, u64)) {
     visit(bit / word_bits, (u64.max_value() >> (word_bits - width)) << (bit % word_bits))
     bit += width
   }
+}
+
+// Cuts each state in a list from one width to another, or adds words of 0 to it.
+pub fn resize_all(edit states: List<u64>, from: Size, to: Size) {
+  var resized = List.filled(states.size / from * to, u64(0))
+  kept = min(from, to)
+  for position in 0..states.size / from {
+    resized.chunk(position, to)[..kept].copy_from(states.chunk(position, from)[..kept])
+  }
+
+  states = resized
 }
 
 // Adds a copy of a state to the end of a list of them, and returns the copy.

@@ -1,13 +1,15 @@
 // One layer of the breadth-first search: the states at one depth. It holds only the groups whose
 // first states are there, and its census knows how many more the earlier groups have.
+import ./bits
 import ./census { Census }
 import ./group
 import ./group_set { GroupSet }
 import ./members
 import ./space { Space }
 
-// Leaps are gathered in batches of about this size.
-const batch_words = 1024
+// Leaps are added in batches, so that a hash table can fetch several slots at once.
+const batch_words = 512
+const prefetch_distance = 12
 
 // The depth of a state that has a violation, and its walker's position among the walkers.
 pub data Sighting { depth: Size, walker: Size }
@@ -20,12 +22,16 @@ pub type Frontier {
   seen: Deque<GroupSet> = Deque(),    // the groups at each stage, from `first_stage` on
   first_stage: Size = 0,
   census: Census = Census.new(),
+  expected_size: Size = 0,  // for the next new stage: the size of the last to be forgotten
   key_mask: List<u64>,
+  width: Size,  // the words in each group, which grow with the flags that are used
 }
 
 pub fn Frontier.new(packed: Space) -> Frontier {
-  var frontier = Frontier { key_mask: group.key_mask(packed) }
-  frontier.add_all(packed, packed.first_states())
+  key_mask = group.key_mask(packed)
+  var frontier = Frontier { width: key_mask.size, key_mask }, first = packed.first_states()
+  bits.resize_all(edit first, packed.layout.word_count(), frontier.width)
+  frontier.add_all(packed, first)
   frontier
 }
 
@@ -46,13 +52,17 @@ pub fn Frontier.advance(edit self, packed: Space, room: Int) -> Int {
   @depth += 1
   @census.advance()
   @forget_passed_stages(packed)
+  if packed.plan.stages.get(@first_stage + @seen.size) is some(unreached) {
+    @widen(group.width_at(packed, unreached))
+  }
+
   arrivals = @later.pop_front() else []
   earlier = @groups.take()
 
   // A link that has just been read tends to cover one that has been held, so it should be found
   // first. It is, if a group's run comes before its reads, and the longer leaps come last.
   var batch = List<u64>()
-  for found in earlier.chunks(@key_mask.size) {
+  for found in earlier.chunks(@width) {
     group.add_new_leaps(packed, found, edit batch)
     if batch.size < batch_words { continue }
     @add_all(packed, batch)
@@ -70,14 +80,25 @@ fn Frontier.forget_passed_stages(edit self, packed: Space) {
   while not @seen.is_empty() {
     stage = packed.plan.stages[@first_stage]
     if stage.depth + packed.plan.levels.size + stage.writes.count >= @depth { return }
+    @expected_size = @seen[0].size
     _ = @seen.pop_front()
     @first_stage += 1
   }
 }
 
+fn Frontier.widen(edit self, width: Size) {
+  if width <= @width { return }
+  bits.resize_all(edit @groups, @width, width)
+  for position in 0..@later.size { bits.resize_all(edit @later[position], @width, width) }
+  for position in 0..@seen.size { @seen[position].widen(width) }
+  @width = width
+}
+
 fn Frontier.add_all(edit self, packed: Space, batch: [u64]) {
   var rivals = List<u64>()
-  for found in batch.chunks(@key_mask.size) {
+  width = @width
+  for start in 0..batch.size by width {
+    found = batch[start..start + width]
     delay = group.depth(packed, found) - @depth
     if delay > 0 {
       while @later.size < delay { @later.push_back([]) }
@@ -86,8 +107,14 @@ fn Frontier.add_all(edit self, packed: Space, batch: [u64]) {
     }
 
     position = Size(packed.next.get(found)) - @first_stage
-    while @seen.size <= position { @seen.push_back(GroupSet.new(@key_mask)) }
-    if not @seen[position].add(found, edit rivals) { continue }
+    while @seen.size <= position {
+      @seen.push_back(GroupSet.new(@key_mask, width, replace(edit @expected_size, 0)))
+    }
+
+    edit seen = @seen[position]
+    ahead = start + prefetch_distance * width
+    if ahead < batch.size { seen.prefetch(batch[ahead..ahead + width]) }
+    if not seen.add(found, edit rivals) { continue }
     @groups.extend(found)
     members.count(packed, found, rivals, edit @census)
     if group.steps_to_violation(packed, found) is some(steps) {

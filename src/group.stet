@@ -23,15 +23,16 @@ pub inline fn depth(packed: Space, group: [u64]) -> Size {
   stage.depth + packed.held(group).depth + landed
 }
 
-// Returns the bits that say which groups overlap, which are all but the flags.
-pub fn key_mask(packed: Space) -> List<u64> {
-  var mask = List.filled(packed.layout.word_count(), u64.max_value())
-  for stage in packed.plan.stages {
-    packed.pending_writes.clear(edit mask, stage.writes.count)
-    packed.pending_flushes.clear(edit mask, stage.flushes.count)
-  }
+// Returns the bits that say which groups overlap, which are all those before the flags.
+pub fn key_mask(packed: Space) -> List<u64> { packed.pending_writes.mask_before() }
 
-  mask
+// Returns how many words a group needs at this stage. A state's other words are 0 there.
+pub fn width_at(packed: Space, stage: Stage) -> Size {
+  if stage.flushes.count > 0 {
+    packed.pending_flushes.word_count(stage.flushes.count)
+  } else {
+    packed.pending_writes.word_count(stage.writes.count)
+  }
 }
 
 // Returns the group of a state, which has it and all that its landings and flushes can lead to.

@@ -2,18 +2,37 @@
 //
 // Two groups overlap if they differ only in their flags. One covers the other, and has all of its
 // states, if it also has all of its flags.
+import ./bits
 
 const min_slots = 16
+const cached_words = 8192
 
-// `slots` is a hash table with open addressing, whose slots are as long as a group. It holds the
+// `slots` is a hash table with open addressing, whose slots are `width` words each. It holds the
 // groups themselves, so a lookup usually touches one cache line. A group's first word is never 0,
 // so that marks an empty slot. At least a third of the slots are empty, so a probe soon reaches
 // one. Only the bits in `key_mask` are hashed, which are all but the flags.
-pub type GroupSet { key_mask: List<u64>, slot_count: Size, slots: List<u64>, size: Size }
+pub type GroupSet {
+  key_mask: List<u64>,
+  width: Size,
+  slot_count: Size,
+  slots: List<u64>,
+  pub readonly size: Size,
+}
 
-pub fn GroupSet.new(take key_mask: List<u64>) -> GroupSet {
-  slots = List.filled(min_slots * key_mask.size, u64(0))
-  GroupSet { key_mask, slot_count: min_slots, slots, size: 0 }
+pub fn GroupSet.new(take key_mask: List<u64>, width: Size, expected_size: Size = 0) -> GroupSet {
+  slot_count = max(2 * expected_size, min_slots)
+  GroupSet { key_mask, width, slot_count, slots: List.filled(slot_count * width, u64(0)), size: 0 }
+}
+
+// Adds words of 0 to each group, which doesn't change its slot.
+pub fn GroupSet.widen(edit self, width: Size) {
+  bits.resize_all(edit @slots, @width, width)
+  @width = width
+}
+
+// Starts fetching a group's slot, if the table is too large to be in the cache.
+pub inline fn GroupSet.prefetch(self, group: [u64]) {
+  if @slots.size > cached_words { @slots.prefetch(@home(group)) }
 }
 
 // Given two groups that overlap, returns whether the first covers the second.
@@ -54,7 +73,7 @@ pub fn GroupSet.has_one_covered_by(self, group: [u64]) -> Bool {
 // Returns where the first wanted group begins, among those that overlap this one, or else where the
 // empty slot after them does.
 inline fn GroupSet.probe(self, group: [u64], is_wanted: fn([u64]) -> Bool) -> Size {
-  require group.size == @key_mask.size and group[0] != 0
+  require group.size == @width and group[0] != 0
 
   var at = @home(group)
   while @slots[at] != 0 {
@@ -87,7 +106,7 @@ inline fn GroupSet.home(self, group: [u64]) -> Size {
 }
 
 fn GroupSet.grow(edit self) {
-  width = @key_mask.size
+  width = @width
   @slot_count *= 2
   old_slots = replace(edit @slots, List.filled(@slot_count * width, u64(0)))
   for group in old_slots.chunks(width) {

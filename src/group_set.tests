@@ -9,7 +9,7 @@ fn has_bits_of(larger: [u64], smaller: [u64]) -> Bool {
 
 test "it finds the groups that a search of a list does" (drawn: List<[Word; 3]>) {
   width = each(1, 2, 3)
-  var set = GroupSet.new(List.filled(width, u64(3)))
+  var set = GroupSet.new(List.filled(width, u64(3)), width)
   var model = List<List<u64>>(), rivals = List<u64>()
   for words in drawn {
     group = words[..width].map(word => u64(word))
@@ -27,14 +27,24 @@ test "it finds the groups that a search of a list does" (drawn: List<[Word; 3]>)
 test "no group is lost or doubled as the table grows" {
   width = each(1, 2)
   words = List.filled_by(20_000, i => u64(i + 1))
-  var set = GroupSet.new(List.filled(width, u64.max_value())), rivals = List<u64>()
+  var set = GroupSet.new(List.filled(width, u64.max_value()), width), rivals = List<u64>()
   for is_new in [true, false] {
     for group in words.chunks(width) { expect set.add(group, edit rivals) == is_new }
   }
 }
 
+test "a set that's widened keeps its groups" {
+  var set = GroupSet.new([0xff], 1), rivals = List<u64>()
+  for key in 1..100 { _ = set.add([u64(key)], edit rivals) }
+  set.widen(3)
+  for key in 1..100 {
+    expect not set.add([u64(key), 0, 0], edit rivals)
+    expect set.add([u64(key), 0, 1], edit rivals) and rivals == [u64(key), 0, 0]
+  }
+}
+
 test "a probe wraps around from the last slot to the first" {
-  var set = GroupSet.new([u64.max_value()]), rivals = List<u64>()
+  var set = GroupSet.new([u64.max_value()], 1), rivals = List<u64>()
   colliding = List.filled_by(200, i => u64(i + 1)).filter(word => set.home([word]) == min_slots - 1)
   for word in colliding[..3] + colliding[..3] { _ = set.add([word], edit rivals) }
   expect set.size == 3 and set.slots[..2] == colliding[1..3]

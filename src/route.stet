@@ -65,7 +65,7 @@ type Scout { depth: Size, known: [Known; 2] }
 type Visit { owes_wait: Bool, is_left: Bool = false }
 
 fn Scout.new(packed: Space, depth: Size) -> Scout {
-  empty = GroupSet.new(group.key_mask(packed))
+  empty = GroupSet.new(group.key_mask(packed), packed.layout.word_count())
   Scout { depth, known: [Known { alive: empty, dead: empty }, Known { alive: empty, dead: empty }] }
 }
 
