@@ -5,14 +5,16 @@ import ./census { Census }
 import ./group
 import ./group_set { GroupSet }
 import ./members
+import ./plan { TargetId }
 import ./space { Space }
 
 // Leaps are added in batches, so that a hash table can fetch several slots at once.
 const batch_words = 512
 const prefetch_distance = 12
 
-// The depth of a state that has a violation, and its walker's position among the walkers.
-pub data Sighting { depth: Size, walker: Size }
+// A depth at which some states have a violation, the position of the first walker that has one
+// there, and where its link leads in those states.
+pub data Sighting { depth: Size, walker: Size, targets: Set<TargetId> }
 
 pub type Frontier {
   pub readonly depth: Size = 0,
@@ -118,15 +120,15 @@ fn Frontier.add_all(edit self, packed: Space, batch: [u64]) {
     @groups.extend(found)
     members.count(packed, found, rivals, edit @census)
     if group.steps_to_violation(packed, found) is some(steps) {
-      @note(Sighting { depth: @depth + steps, walker: Size(packed.walker.get(found)) })
+      @note(@depth + steps, Size(packed.walker.get(found)), Size(packed.target.get(found)))
     }
   }
 }
 
-fn Frontier.note(edit self, sighting: Sighting) {
-  if @nearest is some(known) and (known.depth, known.walker) <= (sighting.depth, sighting.walker) {
-    return
+fn Frontier.note(edit self, depth: Size, walker: Size, target: TargetId) {
+  if edit @nearest is some(known) and (known.depth, known.walker) <= (depth, walker) {
+    if (known.depth, known.walker) == (depth, walker) { known.targets.add(target) }
+  } else {
+    @nearest = Sighting { depth, walker, targets: Set.of([target]) }
   }
-
-  @nearest = sighting
 }

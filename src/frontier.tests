@@ -11,7 +11,14 @@ fn expect_plain_layers(given: Scenario) {
     expect frontier.size(1_000_000) == states.size
     if states.first_where(state => packed.violation(state) is not none) is some(state) {
       walker = Size(packed.walker.get(state))
-      expect frontier.nearest == Sighting { depth: frontier.depth, walker }
+      targets = Set.of(
+        states
+          .filter(
+            other => packed.walker.get(other) == walker and packed.violation(other) is not none
+          )
+          .map(other => Size(packed.target.get(other)))
+      )
+      expect frontier.nearest == Sighting { depth: frontier.depth, walker, targets }
       return
     }
 

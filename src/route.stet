@@ -15,7 +15,7 @@ pub data Trace { steps: List<Step>, violation: Violation }
 // The sighting has to be the nearest one.
 pub fn trace_to(packed: Space, sighting: Sighting) -> Trace {
   width = packed.layout.word_count()
-  var scout = Scout.new(packed, sighting.depth), steps = List<Step>(), owes_wait = false
+  var scout = Scout.new(packed, sighting), steps = List<Step>(), owes_wait = false
   var state = copy packed.first_states().chunk(sighting.walker, width)
   var successors = List<u64>(), moves = List<Move>()
   for _ in 0..sighting.depth {
@@ -58,20 +58,28 @@ fn owes_wait_after(packed: Space, state: [u64], move: Move, owed: Bool) -> Bool 
 // can go wherever one that it covers can.
 type Known { alive: GroupSet, dead: GroupSet }
 
-// Looks ahead by leaps, as far as `depth`. `known` is indexed by whether a wait is owed.
-type Scout { depth: Size, known: [Known; 2] }
+// Looks ahead by leaps, as far as `depth`. `is_dead_end` is indexed by target, and marks the frames
+// that have no part in the sighting. `known` is indexed by whether a wait is owed.
+type Scout { depth: Size, is_dead_end: List<Bool>, known: [Known; 2] }
 
 // A group on the scout's stack. If it has been left, the groups that it leaps to are above it.
 type Visit { owes_wait: Bool, is_left: Bool = false }
 
-fn Scout.new(packed: Space, depth: Size) -> Scout {
+fn Scout.new(packed: Space, sighting: Sighting) -> Scout {
+  is_dead_end = List.filled_by(packed.plan.targets.size, id => {
+    packed.plan.targets[id].entry is :to_frame(_, _) and not sighting.targets.has(id)
+  })
+
   empty = GroupSet.new(group.key_mask(packed), packed.layout.word_count())
-  Scout { depth, known: [Known { alive: empty, dead: empty }, Known { alive: empty, dead: empty }] }
+  nothing = Known { alive: empty, dead: empty }
+  Scout { depth: sighting.depth, is_dead_end, known: [nothing, nothing] }
 }
 
 // Returns whether a violation can be reached in time from a group. A sequence can be of any length,
 // so this keeps its own stack.
 fn Scout.leads_on(edit self, packed: Space, take start: List<u64>, owes_wait: Bool) -> Bool {
+  if @is_dead_end[Size(packed.target.get(start))] { return false }
+
   width = start.size
   var groups = start, visits: List<Visit> = [Visit { owes_wait }]
   var leaps = List<u64>(), rivals = List<u64>()
@@ -95,10 +103,9 @@ fn Scout.leads_on(edit self, packed: Space, take start: List<u64>, owes_wait: Bo
         group.add_leaps(packed, top, edit leaps)
         (owed, is_at_wait, next) = (visit.owes_wait, packed.is_at_wait(top), packed.next.get(top))
         visits[visits.size - 1].is_left = true
-
-        // The trace asks about low indexes first, so those go on top.
-        for position in reverse 0..leaps.size / width {
-          later = leaps.chunk(position, width)
+        for later in leaps.chunks(width) {
+          if @is_dead_end[Size(packed.target.get(later))] { continue }
+          @known[Int(owed)].dead.prefetch(later)
           groups.extend(later)
           visits.push(Visit {
             owes_wait: owed and not (is_at_wait and packed.next.get(later) > next),
