@@ -66,12 +66,12 @@ pub inline fn add_new_leaps(packed: Space, group: [u64], edit out: List<u64>) {
   stage = packed.stage(group)
   add_run(packed, group, stage, edit out)
   :to_table(page) = packed.held(group).entry else return
-  last = packed.given.sequence.get(Size(packed.next.get(group)) - 1) else {
+  last = packed.plan.actions.get(Size(packed.next.get(group)) - 1) else {
     add_reads(packed, group, stage, edit out)
     return
   }
 
-  match last.action {
+  match last {
     :write(place, _) => if not packed.pending_writes.has(group, stage.writes.count - 1) {
       add_reads(packed, group, stage, edit out)
     } else if place.page == page {
@@ -91,12 +91,12 @@ pub inline fn add_new_leaps(packed: Space, group: [u64], edit out: List<u64>) {
 
 inline fn add_run(packed: Space, group: [u64], stage: Stage, edit out: List<u64>) {
   next = Size(packed.next.get(group))
-  instruction = packed.given.sequence.get(next) else return
-  if instruction.action is :wait and has_stuck_flush(packed, group, stage) { return }
+  action = packed.plan.actions.get(next) else return
+  if action is :wait and has_stuck_flush(packed, group, stage) { return }
 
   edit after = push_copy(edit out, group)
   packed.next.set(edit after, u64(next + 1))
-  match instruction.action {
+  match action {
     :write(_, _) => packed.pending_writes.flip(edit after, stage.writes.count)
     :flush(_) => open_flush(packed, edit after, stage, stage.flushes.count)
     :barrier => packed.pending_writes.clear(edit after, stage.writes.count)

@@ -9,38 +9,51 @@ pub data Mistake { line_number: Size?, message: Text }
 // A line that isn't blank, without its comment.
 type Line { number: Size, words: List<Str> }
 
+// A file's lines, sorted by their first word.
+type Sections {
+  cores: List<Line> = [],
+  frames: List<Line> = [],
+  tables: List<Line> = [],
+  sequence: List<Line> = [],
+}
+
 // The pages that are declared. A table's level is at the position of its id.
 type Pages { ids: Map<Text, PageId> = Map(), levels: List<Size> = [] }
 
 const name_bytes = ascii_set_where(byte => byte is 'a'..='z' | 'A'..='Z' | '0'..='9' | '_')
 
 pub fn scenario_from(text: Str) -> Scenario {
-  lines = lines_of(text)
-  cores = core_count(lines)
+  lines = sections_of(text)
+  cores = core_count(lines.cores)
 
   // Every name is declared before any entry is read, so that a line may use a later one's name.
   var pages = Pages {}
-  table_lines = lines.filter(line => line.words[0] == "table")
-  for line in table_lines { pages.declare_table(line) }
-  for line in lines.filter(line => line.words[0] == "frames") { pages.declare_frames(line) }
+  for line in lines.tables { pages.declare_table(line) }
+  for line in lines.frames { pages.declare_frames(line) }
 
-  tables = pages.tables(table_lines)
+  tables = pages.tables(lines.tables)
   var reader = SequenceReader { pages, tables, cores, level_sizes: scenario.level_sizes(tables) }
-  sequence = lines
-    .filter(line => line.words[0] is not "cores" | "frames" | "table")
-    .map(line => reader.instruction(line))
-
+  sequence = lines.sequence.map(line => reader.instruction(line))
   Scenario { cores, names: pages.ids.keys(), tables, sequence }
 }
 
-fn lines_of(text: Str) -> List<Line> {
-  var lines = List<Line>()
-  for index, line in text.lines() {
-    words = line.cut('#').0.words().list()
-    if not words.is_empty() { lines.push(Line { number: index + 1, words }) }
+fn sections_of(text: Str) -> Sections {
+  // The words are gathered in one list, so that each line's own is made at its final size.
+  var sections = Sections {}, words = List<Str>()
+  for index, whole in text.lines() {
+    words.clear()
+    for word in whole.cut('#').0.words() { words.push(word) }
+    first = words.first() else continue
+    line = Line { number: index + 1, words: copy words }
+    match first {
+      "cores" => sections.cores.push(line)
+      "frames" => sections.frames.push(line)
+      "table" => sections.tables.push(line)
+      else => sections.sequence.push(line)
+    }
   }
 
-  lines
+  sections
 }
 
 fn Line.mistake(self, message: Str) -> Mistake { Mistake { line_number: @number, message } }
@@ -52,7 +65,7 @@ fn number_in(word: Str, low: Size, high: Size) -> Size? {
 
 fn core_count(lines: [Line]) -> CoreCount {
   var cores: CoreCount? = none
-  for line in lines.filter(line => line.words[0] == "cores") {
+  for line in lines {
     if cores is not none { fail line.mistake("the cores are declared twice") }
     [_, word] = line.words else fail line.mistake("expected 'cores COUNT'")
     count = number_in(word, 1, scenario.max_cores)
@@ -142,8 +155,8 @@ fn Pages.entry(self, line: Line, word: Str, level: Size) -> Entry {
 
 // Reads the kernel's instructions in order, once all that they can name has been declared.
 type SequenceReader {
-  pages: Pages,
-  tables: List<Table>,
+  pages: read Pages,
+  tables: [Table],
   cores: CoreCount,
   level_sizes: List<Size>,
   freed: Set<PageId> = Set(),

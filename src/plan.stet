@@ -1,6 +1,6 @@
 // Numbers a scenario's entries, writes and flushes, and works out what the search asks about each,
 // so that a state only needs a few small numbers and a flag for whatever is under way.
-import ./scenario { Entry, Flush, Prefix, Scenario }
+import ./scenario { Action, Entry, Flush, Prefix, Scenario, Table }
 
 // An entry's value, together with how many levels a walk has read once it has read that entry.
 pub data Target { depth: Size, entry: Entry }
@@ -42,6 +42,7 @@ pub inline fn Stage.run_count(self, cell: Cell) -> Size {
 }
 
 pub data Plan {
+  actions: List<Action>,
   targets: List<Target>,
   cells: List<List<Cell>>,  // by table, and then by index
   used: List<List<Size>>,   // for each table, the indexes of the cells that aren't always empty
@@ -58,6 +59,7 @@ pub fn Plan.new(given: Scenario) -> Plan {
   target_ids[Target { depth: 0, entry: :to_table(scenario.root) }] = root_target
 
   var plan = Plan {
+    actions: given.sequence.map(instruction => instruction.action),
     targets: [],
     cells: [],
     used: [],
@@ -70,19 +72,24 @@ pub fn Plan.new(given: Scenario) -> Plan {
   }
 
   for size in scenario.level_sizes(given.tables) { plan.add_level(scenario.bits_for(size)) }
-  for each_table in given.tables {
-    plan.cells.push(each_table.entries.map(entry => {
-      Cell {
-        initial: id_of(edit target_ids, Target { depth: each_table.level, entry }),
-        writes: [],
-      }
-    }))
-  }
-
+  for each_table in given.tables { plan.cells.push(cells_of(each_table, edit target_ids)) }
   plan.add_sequence(given, edit target_ids)
   plan.targets = target_ids.keys()
   plan.used = plan.cells.map(cells => plan.used_indexes(cells))
   plan
+}
+
+// A large table is mostly runs of one entry, and a run's target is only looked up once.
+fn cells_of(given: Table, edit target_ids: Map<Target, TargetId>) -> List<Cell> {
+  var initial = root_target
+  List.filled_by(given.entries.size, index => {
+    entry = given.entries[index]
+    if index == 0 or entry != given.entries[index - 1] {
+      initial = id_of(edit target_ids, Target { depth: given.level, entry })
+    }
+
+    Cell { initial, writes: [] }
+  })
 }
 
 fn Plan.used_indexes(self, cells: [Cell]) -> List<Size> {
@@ -111,6 +118,7 @@ fn Plan.add_level(edit self, width: Int) {
 
 fn Plan.add_sequence(edit self, given: Scenario, edit target_ids: Map<Target, TargetId>) {
   var stage = Stage {}
+  @stages.reserve_exact(given.sequence.size + 1)
   for position, instruction in given.sequence {
     @stages.push(Stage { ..stage, is_checking: instruction.action == :check })
     stage.depth += 1

@@ -26,7 +26,6 @@ pub type Move =
   | access
 
 pub type Space {
-  pub readonly given: Scenario,
   pub readonly plan: Plan,
   walkers: List<Size>,
   pub readonly layout: Layout,
@@ -57,7 +56,6 @@ pub fn Space.new(given: Scenario) -> Space {
   pending_writes = layout.add_flags(most_writes)
   pending_flushes = layout.add_flags(most_flushes)
   Space {
-    given,
     plan,
     walkers,
     layout,
@@ -103,9 +101,9 @@ pub inline fn Space.expand(self, state: [u64], edit out: List<u64>, on_move: fn(
   has_pending_write = @add_landings(state, stage, edit out, on_move)
   has_pending_flush = @add_flushes(state, stage, edit out, on_move)
 
-  instruction = @given.sequence.get(next) else return
-  if instruction.action is :barrier and has_pending_write { return }
-  if instruction.action is :wait {
+  action = @plan.actions.get(next) else return
+  if action is :barrier and has_pending_write { return }
+  if action is :wait {
     if has_pending_flush { return }
     if @next_other_flush(state, stage) is some(move) {
       @others_done.set(edit push_copy(edit out, state), @others_done.get(state) + 1)
@@ -116,7 +114,7 @@ pub inline fn Space.expand(self, state: [u64], edit out: List<u64>, on_move: fn(
 
   edit after = push_copy(edit out, state)
   @next.set(edit after, u64(next + 1))
-  match instruction.action {
+  match action {
     :write(_, _) => @pending_writes.flip(edit after, stage.writes.count)
     :flush(flush) => if flush.is_sent_to(@walking_core(state)) {
       @pending_flushes.flip(edit after, stage.flushes.count)
@@ -131,7 +129,7 @@ pub inline fn Space.expand(self, state: [u64], edit out: List<u64>, on_move: fn(
 pub inline fn Space.stage(self, state: [u64]) -> Stage { @plan.stages[Size(@next.get(state))] }
 
 pub inline fn Space.is_at_wait(self, state: [u64]) -> Bool {
-  @given.sequence.get(Size(@next.get(state))) is some(instruction) and instruction.action is :wait
+  @plan.actions.get(Size(@next.get(state))) is some(:wait)
 }
 
 // Returns where the walker's link leads.
