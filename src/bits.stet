@@ -7,8 +7,9 @@ type Shift = Int where 0 <= it < word_bits
 // A number's bits. They're all in one word, and `mask` covers them before they're shifted.
 pub type Field { word: Size, shift: Shift, mask: u64 }
 
-// A row of single bits, which may cross from one word into the next.
-pub type Flags { first_bit: Size }
+// A row of single bits, which may cross from one word into the next. `mask` covers them, and ends
+// where they do.
+pub type Flags { first_bit: Size, mask: List<u64> }
 
 // Hands out a state's bits, from the lowest up. Bit 0 is kept back and always set, so that a hash
 // table can tell a state from an empty slot.
@@ -28,7 +29,7 @@ pub fn Layout.add_field(edit self, width: Int) -> Field {
 }
 
 pub fn Layout.add_flags(edit self, count: Size) -> Flags {
-  flags = Flags { first_bit: @bit_count }
+  flags = Flags { first_bit: @bit_count, mask: mask_of(@bit_count, @bit_count + count) }
   @bit_count += count
   flags
 }
@@ -73,33 +74,23 @@ pub inline fn Flags.flip(self, edit state: [u64], index: Size) {
 pub fn Flags.word_count(self, count: Size) -> Size { (@first_bit + count).ceil_div(word_bits) }
 
 // Returns a mask of all the bits before the first flag, in as few words as that takes.
-pub fn Flags.mask_before(self) -> List<u64> {
-  var mask = List.filled(@word_count(0), u64(0))
-  Flags { first_bit: 0 }.each_word(@first_bit, (word, bits) => { mask[word] = bits })
+pub fn Flags.mask_before(self) -> List<u64> { mask_of(0, @first_bit) }
+
+fn mask_of(first_bit: Size, end_bit: Size) -> List<u64> {
+  var mask = List.filled(end_bit.ceil_div(word_bits), u64(0))
+  for bit in first_bit..end_bit { mask[bit / word_bits] |= u64(1) << (bit % word_bits) }
   mask
 }
 
-// Returns how many of the first `count` flags are set.
-pub inline fn Flags.count(self, state: [u64], count: Size) -> Size {
+// Returns how many of the flags are set. Here and in `clear`, the state may have been cut short.
+pub inline fn Flags.count(self, state: [u64]) -> Size {
   var total = 0
-  @each_word(count, (word, mask) => { total += (state[word] & mask).count_ones() })
+  for i, word in state.first_items(@mask.size) { total += (word & @mask[i]).count_ones() }
   total
 }
 
-// Clears the first `count` flags.
-pub inline fn Flags.clear(self, edit state: [u64], count: Size) {
-  @each_word(count, (word, mask) => { state[word] &= ~mask })
-}
-
-// Calls `visit` with each word that has any of the first `count` flags, and their bits in it.
-inline fn Flags.each_word(self, count: Size, visit: fn(Size, u64)) {
-  end = @first_bit + count
-  var bit = @first_bit
-  while bit < end {
-    width = min(end - bit, word_bits - bit % word_bits)
-    visit(bit / word_bits, (u64.max_value() >> (word_bits - width)) << (bit % word_bits))
-    bit += width
-  }
+pub inline fn Flags.clear(self, edit state: [u64]) {
+  for i, edit word in state.first_items(@mask.size) { word &= ~@mask[i] }
 }
 
 // Cuts each state in a list from one width to another, or adds words of 0 to it.

@@ -30,18 +30,19 @@ test "a word is filled before another is begun" {
   expect layout.word_count() == 2
 }
 
-test "a run of flags is counted and cleared, and no others are" (marks: [Bool; 150], cut: u8) {
+test "a row of flags is counted and cleared, and no other is" (marks: [Bool; 150], cut: u8) {
+  count = Int(cut) % (marks.size + 1)
   var layout = Layout.new()
   _ = layout.add_field(each(0, 17, 63))
-  flags = layout.add_flags(marks.size)
+  (first, second) = (layout.add_flags(count), layout.add_flags(marks.size - count))
   var state = layout.blank_state()
   for i, mark in marks {
-    if mark { flags.flip(edit state, i) }
+    if mark { first.flip(edit state, i) }
   }
 
-  count = Int(cut) % (marks.size + 1)
-  expect flags.count(state, count) == marks[..count].count(mark => mark)
-  flags.clear(edit state, count)
+  expect first.count(state) == marks[..count].count(mark => mark)
+  expect second.count(state) == marks[count..].count(mark => mark)
+  first.clear(edit state)
   expect state[0] & 1 == 1
-  for i, mark in marks { expect flags.has(state, i) == (mark and i >= count) }
+  for i, mark in marks { expect first.has(state, i) == (mark and i >= count) }
 }

@@ -19,7 +19,7 @@ import ./space { Space }
 // Returns the depth of the group's first state.
 pub inline fn depth(packed: Space, group: [u64]) -> Size {
   stage = packed.stage(group)
-  landed = stage.writes.count - packed.pending_writes.count(group, stage.writes.count)
+  landed = stage.writes.count - packed.pending_writes.count(group)
   stage.depth + packed.held(group).depth + landed
 }
 
@@ -40,7 +40,7 @@ pub fn of_state(packed: Space, state: [u64]) -> List<u64> {
   stage = packed.stage(state)
   var group = copy state
   packed.others_done.set(edit group, 0)
-  packed.pending_flushes.clear(edit group, stage.flushes.count)
+  packed.pending_flushes.clear(edit group)
   for slot in 0..stage.flushes.count {
     if not is_sent(packed, state, stage, slot) { continue }
     if packed.pending_flushes.has(state, slot) and would_drop(packed, state, stage, slot) {
@@ -99,8 +99,8 @@ inline fn add_run(packed: Space, group: [u64], stage: Stage, edit out: List<u64>
   match action {
     :write(_, _) => packed.pending_writes.flip(edit after, stage.writes.count)
     :flush(_) => open_flush(packed, edit after, stage, stage.flushes.count)
-    :barrier => packed.pending_writes.clear(edit after, stage.writes.count)
-    :wait => packed.pending_flushes.clear(edit after, stage.flushes.count)
+    :barrier => packed.pending_writes.clear(edit after)
+    :wait => packed.pending_flushes.clear(edit after)
     :free(_) | :check => {}
   }
 }

@@ -18,8 +18,8 @@ type Part { open: List<u64>, delay: Size = 0, other_steps: Size = 0 }
 pub inline fn count(packed: Space, found: [u64], rivals: [u64], edit census: Census) {
   stage = packed.stage(found)
   if rivals.is_empty() and not stage.has_rewrite {
-    writes = packed.pending_writes.count(found, stage.writes.count)
-    census.add(0, writes + packed.pending_flushes.count(found, stage.flushes.count))
+    writes = packed.pending_writes.count(found)
+    census.add(0, writes + packed.pending_flushes.count(found))
   } else {
     count_unshared(packed, Part { open: found }, rivals.chunks(found.size).list(), edit census)
   }
@@ -30,11 +30,11 @@ pub inline fn count(packed: Space, found: [u64], rivals: [u64], edit census: Cen
 // Counts the states in which the other cores have begun on their flushes.
 fn count_waiting(packed: Space, found: [u64], rivals: [u64], edit census: Census) {
   stage = packed.stage(found)
-  own = packed.pending_flushes.count(found, stage.flushes.count)
+  own = packed.pending_flushes.count(found)
   if own == stage.deliveries or group.has_stuck_flush(packed, found, stage) { return }
 
   var part = Part { open: found, delay: own + 1, other_steps: stage.deliveries - own - 1 }
-  packed.pending_flushes.clear(edit part.open, stage.flushes.count)
+  packed.pending_flushes.clear(edit part.open)
   waiting =
     rivals.chunks(found.size).filter(rival => { not group.has_stuck_flush(packed, rival, stage) })
 
@@ -99,7 +99,7 @@ fn queue_lengths(packed: Space, stage: Stage, part: Part) -> List<Size> {
     }
   }
 
-  lengths.grow_by(packed.pending_flushes.count(part.open, stage.flushes.count), 1)
+  lengths.grow_by(packed.pending_flushes.count(part.open), 1)
   lengths.push(part.other_steps)
   lengths
 }

@@ -105,7 +105,6 @@ fn Scout.leads_on(edit self, packed: Space, take start: List<u64>, owes_wait: Bo
         visits[visits.size - 1].is_left = true
         for later in leaps.chunks(width) {
           if @is_dead_end[Size(packed.target.get(later))] { continue }
-          @known[Int(owed)].dead.prefetch(later)
           groups.extend(later)
           visits.push(Visit {
             owes_wait: owed and not (is_at_wait and packed.next.get(later) > next),
