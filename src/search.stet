@@ -17,9 +17,9 @@ pub data Finding { verdict: Verdict, state_count: Int, state_bits: Size }
 pub fn explore(given: Scenario, limit: StateLimit) -> Finding {
   // A search that reaches the limit is inconclusive, whatever it might have found next, and a safe
   // one ran out of states.
-  tested claim (result.verdict is :inconclusive(_)) == (result.state_count >= limit)
-  tested claim if result.verdict is :safe { last Frontier.advance returned 0 }
-  tested claim if result.verdict is :violated(trace) {
+  claim (result.verdict is :inconclusive(_)) == (result.state_count >= limit)
+  claim if result.verdict is :safe { last Frontier.advance returned 0 }
+  claim if result.verdict is :violated(trace) {
     machine.replay(given, trace.steps) == trace.violation
   }
 

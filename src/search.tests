@@ -94,6 +94,16 @@ test "a search that takes many batches finds every state" {
   expect finding.verdict == :safe and finding.state_count == 4 * ((1 << 14) - 1)
 }
 
+test "the count is exact up to the largest limit, and reaches it" {
+  var sequence = "table spare level 2 = {"empty ".repeat(61)}"
+  for index in 0..60 { sequence.add("; write spare[{index}] = data") }
+  finding = explore(scenario_with(sequence), Int.max_value())
+  expect finding.verdict == :safe and finding.state_count == 4 * ((1 << 61) - 1)
+
+  one_more = explore(scenario_with("{sequence}; write spare[60] = data"), Int.max_value())
+  expect one_more.verdict is :inconclusive(_) and one_more.state_count == Int.max_value()
+}
+
 test "a state can take several words" {
   writes = "write fresh[0] = data; ".repeat(70)
   expect explore(scenario_with(writes), 1).state_bits > 64

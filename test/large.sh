@@ -25,10 +25,18 @@ expect() {
 fill_table 23 barrier > in
 expect 0 'finished after 16,777,242 states'
 
-# This trace is found by going back through millions of states: 21 writes, their 21 landings, and
+# This trace lies beyond millions of states: 21 writes, their 21 landings, and
 # the barrier, the free, the link, its landing and two reads.
 fill_table 21 'barrier\nfree fresh' > in
 expect 1 '48. core 1 reads fresh[0] for 0.0, and finds data'
 
 fill_table 24 barrier > in
 expect 3 'reached its limit of 20,000,000 states'
+
+# The look-ahead for this trace goes through 40,000 instructions, with 7 steps to each 4 of them.
+{
+  printf 'cores 2\nframes data\ntable root level 1 = data empty\n'
+  seq 10000 | awk '{ print "write root[1] = empty\nbarrier\nflush 1\nwait" }'
+  echo 'free data'
+} > in
+expect 1 '70003. core 1 accesses data at 0'
