@@ -36,12 +36,15 @@ test "each layer has as many states as the plain search's, and its violation" (s
 
 test "a state that's in several groups is counted once" {
   ways = each(
-    // The frame is found through any of three tables, each of which needs its own write.
-    "write root[0] = a; write a[0] = x; write root[0] = b; write b[0] = x; write root[0] = c",
+    // A frame is found through either of two tables, each of which needs its own write.
+    "write root[0] = a; write a[0] = y; write root[0] = b; write b[0] = y; write root[0] = c",
     // It's found either before the flushes, which are then stuck, or after them and two writes.
     "write c[0] = empty; barrier; flush 0; write c[0] = y; flush 0.0 leaves; write c[0] = x",
     // Its cell is written again and again, on both sides of a flush.
     "write c[0] = y; flush all; write root[0] = b; write b[0] = y; write b[0] = x; write c[0] = x",
+    // The first way to it needs the first of three writes to one cell, and the second needs none.
+    "write root[0] = a; write a[0] = y; write a[0] = x; write a[0] = x; write root[0] = b; "
+      + "write b[0] = y; write root[0] = empty",
   )
 
   ending = each("", "wait", "flush 0 on 2; wait; write a[0] = y; barrier")
@@ -53,6 +56,31 @@ test "a state that's in several groups is counted once" {
     table b level 2 = empty
     table c level 2 = x
     {"{ways}; {ending}; barrier; flush all; wait".replace("; ", "\n")}
+    """))
+}
+
+test "a link that's read from a new write opens the flushes that spare it" {
+  expect_plain_layers(parse.scenario_from("""
+    cores 1
+    frames x
+    table root level 1 = a
+    table a level 2 = empty empty
+    write root[0] = empty
+    barrier
+    flush 0.0
+    write a[1] = x
+    wait
+    """))
+}
+
+test "junk is sighted after the fewest landings that show it" {
+  expect_plain_layers(parse.scenario_from("""
+    cores 1
+    table root level 1 = empty
+    table a level 2 = empty
+    write a[0] = junk
+    write a[0] = junk
+    write root[0] = a
     """))
 }
 

@@ -72,6 +72,7 @@ pub inline fn add_new_leaps(packed: Space, group: [u64], edit out: List<u64>) {
   }
 
   match last {
+    // Only a walk that has seen the write, or sees it now, is new.
     :write(place, _) => if not packed.pending_writes.has(group, stage.writes.count - 1) {
       add_reads(packed, group, stage, edit out)
     } else if place.page == page {
@@ -81,11 +82,12 @@ pub inline fn add_new_leaps(packed: Space, group: [u64], edit out: List<u64>) {
       found = packed.target_after(cell, landed + landings.size)
       add_read(packed, group, stage, place.index, found, landings, true, edit out)
     }
+    // Only a walk that has carried out the flush is new.
     :flush(_) => if packed.pending_flushes.has(group, stage.flushes.count - 1) {
       add_reads(packed, group, stage, edit out)
     }
-    :wait => add_reads(packed, group, stage, edit out)
-    :barrier | :free(_) | :check => {}
+    // A group that has passed a wait had no flush stuck, and so neither had what it could read.
+    :barrier | :wait | :free(_) | :check => {}
   }
 }
 

@@ -38,3 +38,22 @@ test "a flush is only carried out on the way to a wait" {
   expect plain.explore(given, 5000).verdict is :violated(trace) and trace.steps.size == 8
   expect_plain_trace(given)
 }
+
+// Both traces have 7 steps. This time the flush comes first, which leaves no step to spare for the
+// write's landing, although the kernel has run more instructions since.
+test "a flush that has been carried out rules out a violation before the wait" {
+  given = parse.scenario_from("""
+    cores 1
+    frames data
+    table root level 1 = empty
+    table leaf level 2 = data
+    flush all
+    write root[0] = leaf
+    free data
+    wait
+    free root
+    """)
+
+  expect plain.explore(given, 5000).verdict is :violated(trace) and trace.steps.size == 7
+  expect_plain_trace(given)
+}
