@@ -14,6 +14,10 @@ are unsafe, and the owner should compare them with the hardware that they care a
 - **Do walks write?** No: there are no accessed or dirty bits. The search's shortcuts depend on
   that, so adding them would mean searching all the cores together.
 
+**May the breadth-first search take states in groups?** SPEC.md calls for packed states and a
+breadth-first search. This one goes depth by depth, but packs a whole group of states into the bits
+of one, and counts them without visiting each. Its answers are those of a search that visits each.
+
 ## Rules that must always hold
 1. Every trace that's reported replays, step by step, to the violation that it names.
 2. No shorter trace reaches any violation.
