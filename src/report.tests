@@ -1,19 +1,22 @@
-// These tests take a scenario's text to the report's, and hold that against the model.
+// These tests take a scenario's text to the report's, and hold that against the models.
 import ./model
 import ./parse
+import ./sweep
 import ./worlds
 
-// Returns the report's first line, once the model has agreed with all of it.
+// Returns the report's first line, once both models have agreed with all of it.
 fn checked_headline(world: model.World) -> Text {
   given = parse.scenario_from(world.text())
   printed = text(given, search.explore(given, 1_000_000))
   lines = printed.lines()
   steps = lines[1..lines.size - 1].map(line => line.cut_text(". ").1 else panic("it's numbered"))
+  swept = sweep.shortest_traces(world)
   if lines[0].starts_with("safe:") {
-    expect model.shortest_trace(world) is none
+    expect model.shortest_trace(world) is none and swept is none
   } else {
     expect model.replay_printed(world, steps) == lines[0]
     expect model.shortest_trace(world) == steps.size
+    expect swept is some(traces) and traces.length == steps.size and traces.headlines.has(lines[0])
   }
 
   lines[0]
