@@ -14,22 +14,26 @@ pub type Op =
   | check
   | free(name: Text)
 
-// The frames are always x and y. There are at most three cores, numbered from 1.
-pub data World { cores: Int, tables: List<Table>, ops: List<Op> }
+// Cores are numbered from 1. This model can take three of them, and ten entries to a table.
+pub data World { cores: Int, tables: List<Table>, ops: List<Op>, frames: List<Text> = ["x", "y"] }
 
 // The ops come first, so that each one's line number is its position plus 1.
 pub fn World.text(self) -> Text {
   tables = @tables.map(t => "table {t.name} level {t.level} = {t.entries.join(" ")}")
-  (@ops.map(op => op_text(op)) + tables).join("\n") + "\ncores {@cores}\nframes x y\n"
+  lines = @ops.map(op => @op_text(op)) + tables
+  "{lines.join("\n")}\ncores {@cores}\nframes {@frames.join(" ")}\n"
 }
 
-fn op_text(op: Op) -> Text {
+fn World.op_text(self, op: Op) -> Text {
   match op {
     :write(name, index, entry) => "write {name}[{index}] = {entry}"
     :barrier => "barrier"
     :flush(address, is_leaves_only, cores) => {
-      targets = cores.map(core => "{core}").join(" ")
-      "flush {address}{if is_leaves_only { " leaves" } else { "" }} on {targets}"
+      line = "flush {address}{if is_leaves_only { " leaves" } else { "" }}"
+
+      // A flush that goes to every core can be written in two ways, and both get tried.
+      if cores.size == @cores and not is_leaves_only { return line }
+      "{line} on {cores.map(core => "{core}").join(" ")}"
     }
     :wait => "wait"
     :check => "check"
@@ -201,7 +205,7 @@ fn Model.describe(self, state: State, move: Move) -> Text {
 }
 
 fn Model.quoted(self, position: Int) -> Text {
-  "line {position + 1}: {op_text(@world.ops[position])}"
+  "line {position + 1}: {@world.op_text(@world.ops[position])}"
 }
 
 // Returns the length of a shortest trace, or none if the world is safe.

@@ -2,6 +2,7 @@
 import ./model
 import ./parse
 import ./sweep
+import ./updates
 import ./worlds
 
 // Returns the report's first line, once both models have agreed with all of it.
@@ -47,4 +48,45 @@ test "a state of several words gives the same verdict as one of a single word" (
   expect narrow.state_bits <= 64 < wide.state_bits and wide.state_count == narrow.state_count
   expect text(wide_scenario, Finding { ..wide, state_bits: 1 })
     == text(parse.scenario_from(world.text()), Finding { ..narrow, state_bits: 1 })
+}
+
+// Returns the report's first line and the count of states, once the sweep has agreed with the
+// finding. `cut` chooses a limit for a second search, which has to reach it.
+fn swept_outcome(world: model.World, cut: u8) -> (Text, Int) {
+  given = parse.scenario_from(world.text())
+  swept = sweep.shortest_traces(world)
+  finding = search.explore(given, Int.max_value())
+  headline: Text = text(given, finding).cut('\n').0
+  match finding.verdict {
+    :safe => expect swept is none
+    :violated(trace) => {
+      expect swept?.length == trace.steps.size
+      expect swept is some(traces) and traces.headlines.has(headline)
+    }
+    :inconclusive(cleared) => expect cleared < (swept?.length else Int.max_value())
+  }
+
+  limit = max(finding.state_count >> (cut % 4 * 5), 1)
+  expect search.explore(given, limit).verdict is :inconclusive(cleared)
+    and cleared < (swept?.length else Int.max_value())
+  (headline, finding.state_count)
+}
+
+test "the sweep agrees with the finding on updates of a real size" (seed: u64, cut: u8) {
+  set_time_limit(120s)
+  _ = swept_outcome(updates.random_update(seed), cut)
+}
+
+test "the sweep agrees with the finding on tangles of a real size" (seed: u64, cut: u8) {
+  set_time_limit(120s)
+  _ = swept_outcome(updates.random_tangle(seed), cut)
+}
+
+test "updates of a real size come to every verdict after billions of states" {
+  set_time_limit(120s)
+  outcomes = List.filled_by(200, seed => swept_outcome(updates.random_update(u64(seed)), u8(seed)))
+  large = outcomes.filter(((_, state_count)) => state_count > 2_000_000_000)
+  for kind in ["no interleaving", "freed table", "freed frame", "stale", "junk", "core 64"] {
+    expect large.any(((headline, _)) => headline.contains(kind))
+  }
 }

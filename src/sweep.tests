@@ -112,8 +112,12 @@ pub fn dotted(address: [Int]) -> Text { address.map(index => "{index}").join("."
 fn Sweep.drops(self, position: Int, link: Link) -> Bool {
   :flush(flushed, is_leaves_only, _) = @world.ops[position] else panic("it's a flush")
   if link.address.is_empty() or (is_leaves_only and @values.has(link.entry)) { return false }
-  (one, other) = ("{flushed}.", "{dotted(link.address)}.")
-  flushed == "all" or one.starts_with(other) or other.starts_with(one)
+  if flushed == "all" { return true }
+  for level, digits in flushed.split('.') {
+    if link.address.get(level) is some(index) and digits.to_int() != index { return false }
+  }
+
+  true
 }
 
 fn Sweep.note(edit self, link: Link, way: Way, deed: Str) {

@@ -85,7 +85,7 @@ fn random_flush(edit rng: Rng, targets: [Int], tables: [Table]) -> Op {
 }
 
 // A scenario can't write to a page that it has freed, or free it again.
-fn without_dead_pages(ops: [Op]) -> List<Op> {
+pub fn without_dead_pages(ops: [Op]) -> List<Op> {
   var kept = List<Op>()
   for op in ops {
     if op is :write(name, _, _) | :free(name) and kept.has(:free(name)) { continue }
