@@ -11,7 +11,7 @@ fn checked_headline(world: model.World) -> Text {
   printed = text(given, search.explore(given, 1_000_000))
   lines = printed.lines()
   steps = lines[1..lines.size - 1].map(line => line.cut_text(". ").1 else panic("it's numbered"))
-  swept = sweep.shortest_traces(world)
+  swept = sweep.answer(world).shortest
   if lines[0].starts_with("safe:") {
     expect model.shortest_trace(world) is none and swept is none
   } else {
@@ -50,26 +50,37 @@ test "a state of several words gives the same verdict as one of a single word" (
     == text(parse.scenario_from(world.text()), Finding { ..narrow, state_bits: 1 })
 }
 
-// Returns the report's first line and the count of states, once the sweep has agreed with the
-// finding. `cut` chooses a limit for a second search, which has to reach it.
-fn swept_outcome(world: model.World, cut: u8) -> (Text, Int) {
-  given = parse.scenario_from(world.text())
-  swept = sweep.shortest_traces(world)
-  finding = search.explore(given, Int.max_value())
-  headline: Text = text(given, finding).cut('\n').0
-  match finding.verdict {
-    :safe => expect swept is none
-    :violated(trace) => {
-      expect swept?.length == trace.steps.size
-      expect swept is some(traces) and traces.headlines.has(headline)
+// Holds all of a finding against the sweep's answer, apart from the steps of its trace.
+fn expect_as_swept(given: Scenario, finding: Finding, limit: Int, answer: sweep.Answer) {
+  var total = i128(0)
+  for depth, size in answer.layer_sizes {
+    total += size
+    if total >= limit {
+      expect finding.verdict == :inconclusive(depth) and finding.state_count == limit
+      return
     }
-    :inconclusive(cleared) => expect cleared < (swept?.length else Int.max_value())
+
+    if answer.shortest is some(traces) and traces.length == depth + 1 {
+      expect finding.verdict is :violated(trace) and trace.steps.size == traces.length
+      expect traces.headlines.has(text(given, finding).cut('\n').0)
+      expect finding.state_count == total
+      return
+    }
   }
 
-  limit = max(finding.state_count >> (cut % 4 * 5), 1)
-  expect search.explore(given, limit).verdict is :inconclusive(cleared)
-    and cleared < (swept?.length else Int.max_value())
-  (headline, finding.state_count)
+  expect answer.shortest is none and finding.verdict == :safe and finding.state_count == total
+}
+
+// Returns the report's first line and the count of states at the largest limit. `cut` chooses a
+// limit for a second search, which reaches it.
+fn swept_outcome(world: model.World, cut: u8) -> (Text, Int) {
+  given = parse.scenario_from(world.text())
+  answer = sweep.answer(world)
+  whole = search.explore(given, Int.max_value())
+  expect_as_swept(given, whole, Int.max_value(), answer)
+  limit = max(whole.state_count >> (cut % 4 * 5), 1)
+  expect_as_swept(given, search.explore(given, limit), limit, answer)
+  (text(given, whole).cut('\n').0, whole.state_count)
 }
 
 test "the sweep agrees with the finding on updates of a real size" (seed: u64, cut: u8) {

@@ -5,13 +5,14 @@
 // It takes for granted that only one core needs to walk, so report.tests holds it against the
 // first.
 import ./model { Op, World }
+import ./shapes { Shape }
 
 data Place { name: Text, index: Int }
 data Link { address: List<Int>, entry: Text }
 
-// How a core came by a link. `landed` says how many of the writes since the last barrier it had to
-// see in each place. `put_off` has the flushes that it hasn't had a chance to carry out, because
-// each would have dropped every link that the walk has had since it was sent.
+// How a core came by a link. `landed` has the writes since the last barrier that had to land, each
+// as its place and its turn there. `put_off` has the flushes that the core hasn't had a chance to
+// carry out, because each would have dropped every link that the walk has had since it was sent.
 data Way { landed: List<(Place, Int)> = [], put_off: List<Int> = [] }
 
 // The length of the shortest traces, and the report's first line for each, without its core.
@@ -19,6 +20,10 @@ data Nearest { length: Int, deeds: Set<Text> }
 
 // The same for all the cores, with whole lines.
 pub data Shortest { length: Int, headlines: Set<Text> }
+
+// `shortest` is none if the world is safe. `layer_sizes` has the number of states at each depth, as
+// space.stet defines them, and is right as far as the first violation.
+pub data Answer { shortest: Shortest?, layer_sizes: List<i128> }
 
 // `values` has what each place held at the last barrier, and then what has been written to it. A
 // place that has always been empty is left out.
@@ -72,8 +77,8 @@ fn Sweep.use_link(edit self, link: Link) {
       if entry == "empty" { continue }
       for way in ways {
         var further = copy way
-        if count > 0 {
-          further.landed.push((Place { name: link.entry, index }, count))
+        for turn in 0..count {
+          further.landed.push((Place { name: link.entry, index }, turn))
         }
 
         if entry == "junk" {
@@ -121,7 +126,7 @@ fn Sweep.drops(self, position: Int, link: Link) -> Bool {
 }
 
 fn Sweep.note(edit self, link: Link, way: Way, deed: Str) {
-  length = @forced_steps + way.landed.sum(((_, count)) => count) + link.address.size + 1
+  length = @forced_steps + way.landed.size + link.address.size + 1
   if edit @nearest is some(known) and known.length <= length {
     if known.length == length { known.deeds.add(deed) }
   } else {
@@ -165,30 +170,92 @@ fn Sweep.run(edit self, op: Op) {
   @next += 1
 }
 
-fn swept(world: World, sent: [Int]) -> Sweep {
-  var sweep = Sweep.new(world, sent)
-  sweep.walk()
-  for op in world.ops {
-    sweep.run(op)
-    if sweep.nearest is some(known) and known.length <= sweep.forced_steps { break }
-    sweep.walk()
+// Counts the states in which the kernel stands where it is.
+fn Sweep.count(self, edit counted: Map<Shape, Int>) {
+  var writes = List<(Place, Int)>()
+  for name, places in @values {
+    for index, values in places {
+      if values.size > 1 { writes.push((Place { name, index }, values.size - 1)) }
+    }
   }
 
-  sweep
+  last_wait = @world.ops[..@next].find_last_where(op => op is :wait) else 0
+  own = @sent.count(position => last_wait <= position < @next)
+  for link, ways in @ways {
+    depth = @forced_steps + link.address.size
+    for (way, sign) in terms(ways) {
+      var shape = way.shape(depth, writes)
+      shape.queues.grow_by(own - way.put_off.size, 1)
+      counted.get_or_insert(shape, 0) += sign
+    }
+
+    // At a wait, the other cores carry out their flushes in turn, once this one has done its own.
+    if @world.ops.get(@next) is not some(:wait) or own == @undelivered { continue }
+    for (way, sign) in terms(ways.filter(way => way.put_off.is_empty())) {
+      var shape = way.shape(depth + own + 1, writes)
+      shape.queues.push(@undelivered - own - 1)
+      counted.get_or_insert(shape, 0) += sign
+    }
+  }
 }
 
-// Returns none if the world is safe.
-pub fn shortest_traces(world: World) -> Shortest? {
-  var sweeps = Map<List<Int>, Sweep>(), found = List<(Int, Text)>()
+// `writes` says how many writes to each place there have been since the last barrier.
+fn Way.shape(self, depth: Int, writes: [(Place, Int)]) -> Shape {
+  queues = writes.map(((place, count)) => count - @landed.count(write => write.0 == place))
+  Shape { depth: depth + @landed.size, queues: queues.filter(length => length > 0) }
+}
+
+// Inclusion and exclusion: returns ways whose states, each added or taken away as its sign says,
+// come to the states of any of the given ways.
+fn terms(ways: [Way]) -> List<(Way, Int)> {
+  var found = List<(Way, Int)>(), earlier = List<Way>()
+  for way in ways.sorted_by(way => way.landed.size + way.put_off.size) {
+    shared = earlier.map(other => way.joined(other))
+    if shared.has(way) { continue }
+    found.push((way, 1))
+    for (part, sign) in terms(shared) { found.push((part, -sign)) }
+    earlier.push(way)
+  }
+
+  found
+}
+
+// Returns the way whose states are those that both have.
+fn Way.joined(self, other: Way) -> Way {
+  var both = copy self
+  for write in other.landed { both.landed.push_unique(write) }
+  for position in other.put_off { both.put_off.push_unique(position) }
+  both
+}
+
+fn nearest_for(world: World, sent: [Int], edit counted: Map<Shape, Int>) -> Nearest? {
+  var sweep = Sweep.new(world, sent)
+  while sweep.forced_steps < (sweep.nearest?.length else Int.max_value()) {
+    sweep.walk()
+    sweep.count(edit counted)
+    op = world.ops.get(sweep.next) else break
+    sweep.run(op)
+  }
+
+  sweep.nearest
+}
+
+pub fn answer(world: World) -> Answer {
+  var sweeps = Map<List<Int>, Nearest?>(), counted = Map<Shape, Int>(), found = List<(Int, Text)>()
   for core in 1..=world.cores {
     sent = List
       .filled_by(world.ops.size, position => position)
       .filter(position => world.ops[position] is :flush(_, _, cores) and cores.has(core))
-    nearest = sweeps.get_or_insert_by(sent, () => swept(world, sent)).nearest else continue
+    nearest =
+      sweeps.get_or_insert_by(sent, () => nearest_for(world, sent, edit counted)) else continue
     for deed in nearest.deeds { found.push((nearest.length, "unsafe: core {core} {deed}")) }
   }
 
-  length = try found.map(trace => trace.0).min()
-  headlines = Set.of(found.filter(trace => trace.0 == length).map(trace => trace.1))
+  Answer { shortest: shortest_of(found), layer_sizes: shapes.layer_sizes(counted) }
+}
+
+fn shortest_of(traces: [(Int, Text)]) -> Shortest? {
+  length = try traces.map(found => found.0).min()
+  headlines = Set.of(traces.filter(found => found.0 == length).map(found => found.1))
   Shortest { length, headlines }
 }
