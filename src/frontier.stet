@@ -34,6 +34,7 @@ pub fn Frontier.new(packed: Space) -> Frontier {
   var frontier = Frontier { width: key_mask.size, key_mask }, first = packed.first_states()
   bits.resize_all(edit first, packed.layout.word_count(), frontier.width)
   frontier.add_all(packed, first)
+  frontier.inspect(packed)
   frontier
 }
 
@@ -74,6 +75,7 @@ pub fn Frontier.advance(edit self, packed: Space, room: Int) -> Int {
 
   @add_all(packed, batch)
   @add_all(packed, arrivals)
+  @inspect(packed)
   @size(room)
 }
 
@@ -119,9 +121,16 @@ fn Frontier.add_all(edit self, packed: Space, batch: [u64]) {
     if not seen.add(found, edit rivals) { continue }
     @groups.extend(found)
     members.count(packed, found, rivals, edit @census)
-    if group.steps_to_violation(packed, found) is some(steps) {
-      @note(@depth + steps, Size(packed.walker.get(found)), Size(packed.target.get(found)))
-    }
+  }
+}
+
+// Looks for violations in the layer's groups.
+fn Frontier.inspect(edit self, packed: Space) {
+  for position in 0..@groups.size / @width {
+    found = @groups.chunk(position, @width)
+    steps = group.steps_to_violation(packed, found) else continue
+    (walker, target) = (Size(packed.walker.get(found)), Size(packed.target.get(found)))
+    @note(@depth + steps, walker, target)
   }
 }
 

@@ -196,7 +196,7 @@ pub inline fn steps_to_violation(packed: Space, group: [u64]) -> Size? {
 
   if held.entry is :to_frame(_, _) { return none }
   var fewest: Size? = none
-  for index in packed.plan.used[page] {
+  for index in packed.plan.junk[page] {
     each_value(packed, group, stage, packed.plan.cells[page][index], (found, landings) => {
       if packed.plan.targets[found].entry is :junk {
         fewest = min(fewest else landings.size, landings.size)

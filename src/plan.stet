@@ -46,6 +46,7 @@ pub data Plan {
   targets: List<Target>,
   cells: List<List<Cell>>,  // by table, and then by index
   used: List<List<Size>>,   // for each table, the indexes of the cells that aren't always empty
+  junk: List<List<Size>>,   // and of those that ever hold junk
   writes: List<Write>,
   flushes: List<PackedFlush>,
   levels: List<Level>,
@@ -63,6 +64,7 @@ pub fn Plan.new(given: Scenario) -> Plan {
     targets: [],
     cells: [],
     used: [],
+    junk: [],
     writes: [],
     flushes: [],
     levels: [],
@@ -76,6 +78,7 @@ pub fn Plan.new(given: Scenario) -> Plan {
   plan.add_sequence(given, edit target_ids)
   plan.targets = target_ids.keys()
   plan.used = plan.cells.map(cells => plan.used_indexes(cells))
+  plan.junk = List.filled_by(plan.cells.size, page => plan.junk_indexes(page))
   plan
 }
 
@@ -99,6 +102,14 @@ fn Plan.used_indexes(self, cells: [Cell]) -> List<Size> {
   }
 
   indexes
+}
+
+fn Plan.junk_indexes(self, page: Size) -> List<Size> {
+  @used[page].filter(index => {
+    cell = @cells[page][index]
+    @targets[cell.initial].entry is :junk
+      or cell.writes.any(write => @targets[@writes[write].target].entry is :junk)
+  })
 }
 
 fn id_of(edit ids: Map<Target, TargetId>, target: Target) -> TargetId {

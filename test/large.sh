@@ -40,3 +40,32 @@ expect 3 'reached its limit of 20,000,000 states'
   echo 'free data'
 } > in
 expect 1 '70003. core 1 accesses data at 0'
+
+# Prints the table t$1, at level $1, whose 512 entries are all $2.
+full_table() { echo "table t$1 level $1 =" $(seq 512 | sed "s/.*/$2/"); }
+
+# These reach the limit at 20 million links to one table. Each takes a second or two, and took 25 or
+# more when that table was searched for junk at every link.
+ulimit -t 15
+{
+  printf 'cores 2\nframes t5\n'
+  for level in 1 2 3 4; do full_table $level t$((level + 1)); done
+} > in
+expect 3 'Any trace has more than 3 steps'
+
+{
+  printf 'cores 2\nframes data\ntable root level 1 = empty\n'
+  for level in 2 3 4; do full_table $level t$((level + 1)); done
+  full_table 5 junk
+  seq 0 511 | awk '{ print "write t5[" $1 "] = data\nbarrier" }'
+  echo 'write root[0] = t2'
+} > in
+expect 3 'Any trace has more than 1,542 steps'
+
+# Here the layer of 19 million links is whole, so each is looked at. The limit comes in the next.
+{
+  printf 'cores 2\nframes t5\n'
+  echo 'table root level 1 =' $(seq 72 | sed 's/.*/t2/')
+  for level in 2 3 4; do full_table $level t$((level + 1)); done
+} > in
+expect 3 'Any trace has more than 4 steps'
