@@ -16,6 +16,9 @@ const prefetch_distance = 12
 // there, and where its link leads in those states.
 pub data Sighting { depth: Size, walker: Size, targets: Set<TargetId> }
 
+// A whole layer as it was, for claims about all that a search has been through.
+pub data Layer { groups: List<u64>, width: Size, state_count: u64 }
+
 pub type Frontier {
   pub readonly depth: Size = 0,
   pub readonly nearest: Sighting? = none,  // the first violation in any group so far
@@ -27,9 +30,37 @@ pub type Frontier {
   expected_size: Size = 0,  // for the next new stage: the size of the last to be forgotten
   key_mask: List<u64>,
   width: Size,  // the words in each group, which grow with the flags that are used
+  pub readonly layers: ProofOnly<List<Layer>> = proof_only([]),  // by depth
+}
+
+spec fn Frontier.layer(self) -> Layer {
+  Layer { groups: @groups, width: @width, state_count: @census.size }
+}
+
+// No group of this layer, which is at `depth`, has a violation before `end`. With no end, none has
+// one at all.
+spec fn Layer.is_clear(self, packed: Space, depth: Int, end: Int?) -> Bool {
+  @width == 0 or every position in 0..@groups.size / @width {
+    if group.steps_to_violation(packed, @groups.chunk(position, @width)) is some(steps) {
+      end is some(first) and depth + steps >= first
+    }
+  }
+}
+
+// The same for all the layers so far.
+pub spec fn Frontier.is_clear(self, packed: Space, end: Int?) -> Bool {
+  every depth, layer in @layers { layer.is_clear(packed, depth, end) }
+}
+
+// No group is left to leap from or waits at a later depth, and no state is left to count.
+pub spec fn Frontier.has_nothing_left(self) -> Bool {
+  @groups.is_empty() and @later.is_empty() and every ahead: Size { @census.count_at(ahead) == 0 }
 }
 
 pub fn Frontier.new(packed: Space) -> Frontier {
+  claim result.depth == 0 and result.layers == [result.layer()]
+  claim result.is_clear(packed, result.nearest?.depth)
+
   key_mask = group.key_mask(packed)
   var frontier = Frontier { width: key_mask.size, key_mask }, first = packed.first_states()
   bits.resize_all(edit first, packed.layout.word_count(), frontier.width)
@@ -41,16 +72,29 @@ pub fn Frontier.new(packed: Space) -> Frontier {
 // Returns how many states the layer has, or `most` if it has more.
 pub fn Frontier.size(self, most: Int) -> Int {
   require most >= 1
-  claim 0 <= result <= most
+  claim 0 <= result <= most and result == min(@census.size, most)
 
   Int(min(@census.size, u64(most)))
+}
+
+// An empty layer ought to be the last, but the verdict doesn't rest on that, or on a count.
+pub fn Frontier.is_finished(self) -> Bool {
+  claim if result { @has_nothing_left() and @nearest is none }
+
+  @groups.is_empty() and @later.is_empty() and @census.is_spent() and @nearest is none
 }
 
 // Moves on to the next layer, and returns its size. It stops once that reaches `room`, and the
 // search can't go on from there.
 pub fn Frontier.advance(edit self, packed: Space, room: Int) -> Int {
   require room >= 1
-  claim 0 <= result <= room
+  proved require @layers.size == @depth + 1
+  claim 0 <= result <= room and result == min(@census.size, room) and @depth == old @depth + 1
+  claim @layers == if result < room { old @layers + [@layer()] } else { old @layers }
+
+  // No violation is missed or forgotten, and none is sighted at a depth that has been passed.
+  claim if (old self).is_clear(packed, (old @nearest)?.depth) { @is_clear(packed, @nearest?.depth) }
+  claim if @nearest is some(now) { now.depth >= @depth or now.depth == (old @nearest)?.depth }
 
   @depth += 1
   @census.advance()
@@ -75,7 +119,7 @@ pub fn Frontier.advance(edit self, packed: Space, room: Int) -> Int {
 
   @add_all(packed, batch)
   @add_all(packed, arrivals)
-  @inspect(packed)
+  if @size(room) < room { @inspect(packed) }
   @size(room)
 }
 
@@ -124,9 +168,20 @@ fn Frontier.add_all(edit self, packed: Space, batch: [u64]) {
   }
 }
 
-// Looks for violations in the layer's groups.
+// Looks for violations in the groups of a layer, once it's whole.
 fn Frontier.inspect(edit self, packed: Space) {
+  claim @layers == old @layers + [@layer()] and @layer().is_clear(packed, @depth, @nearest?.depth)
+  claim has_come_nearer(old @nearest, @nearest, @depth)
+
+  @layers = proof_only(@layers + [@layer()])
   for position in 0..@groups.size / @width {
+    invariant has_come_nearer(old @nearest, @nearest, @depth)
+    invariant every done in 0..position {
+      if group.steps_to_violation(packed, @groups.chunk(done, @width)) is some(more) {
+        @nearest is some(known) and @depth + more >= known.depth
+      }
+    }
+
     found = @groups.chunk(position, @width)
     steps = group.steps_to_violation(packed, found) else continue
     (walker, target) = (Size(packed.walker.get(found)), Size(packed.target.get(found)))
@@ -134,7 +189,16 @@ fn Frontier.inspect(edit self, packed: Space) {
   }
 }
 
+// The nearest violation is where it was, or else it's nearer but not before `depth`.
+spec fn has_come_nearer(before: Sighting?, after: Sighting?, depth: Int) -> Bool {
+  now = after else return before is none
+  was = before else return now.depth >= depth
+  now.depth == was.depth or depth <= now.depth < was.depth
+}
+
 fn Frontier.note(edit self, depth: Size, walker: Size, target: TargetId) {
+  claim @nearest?.depth == min((old @nearest)?.depth else depth, depth)
+
   if edit @nearest is some(known) and (known.depth, known.walker) <= (depth, walker) {
     if (known.depth, known.walker) == (depth, walker) { known.targets.add(target) }
   } else {

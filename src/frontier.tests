@@ -95,3 +95,18 @@ test "a layer that's far larger than the room for it is cut short" {
   expect frontier.advance(packed, 5000) == 1000
   expect frontier.advance(packed, 4000) == 4000 and frontier.groups.size < 10_000
 }
+
+test "an empty layer doesn't finish the search while anything is left" {
+  packed = Space.new(parse.scenario_from("cores 1\ntable root level 1 = empty"))
+  var frontier = Frontier.new(packed)
+  expect not frontier.is_finished()
+  expect frontier.advance(packed, 10) == 0 and frontier.is_finished()
+  match each(0..4) {
+    0 => frontier.groups = packed.first_states()
+    1 => frontier.later.push_back(packed.first_states())
+    2 => frontier.census.add(2, 0)
+    else => frontier.note(5, 0, 0)
+  }
+
+  expect frontier.size(10) == 0 and not frontier.is_finished()
+}

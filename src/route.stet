@@ -14,6 +14,8 @@ pub data Trace { steps: List<Step>, violation: Violation }
 
 // The sighting has to be the nearest one.
 pub fn trace_to(packed: Space, sighting: Sighting) -> Trace {
+  claim result.steps.size == sighting.depth + 1
+
   width = packed.layout.word_count()
   var scout = Scout.new(packed, sighting), steps = List<Step>(), owes_wait = false
   var state = copy packed.first_states().chunk(sighting.walker, width)

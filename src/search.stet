@@ -15,34 +15,81 @@ pub type Verdict = safe | violated(Trace) | inconclusive(steps_cleared: Size)
 pub data Finding { verdict: Verdict, state_count: Int, state_bits: Size }
 
 pub fn explore(given: Scenario, limit: StateLimit) -> Finding {
-  // A search that reaches the limit is inconclusive, whatever it might have found next, and a safe
-  // one ran out of states.
+  // A search that reaches the limit is inconclusive, whatever it might have found next.
   claim (result.verdict is :inconclusive(_)) == (result.state_count >= limit)
-  claim if result.verdict is :safe { last Frontier.advance returned 0 }
   claim if result.verdict is :violated(trace) {
     machine.replay(given, trace.steps) == trace.violation
   }
 
+  claim last search returned ending and result == ending.finding
+
   packed = Space.new(given)
-  var layer = Frontier.new(packed)
-  var state_count = layer.size(limit)
+  finding = search(packed, limit).finding
+  if finding.verdict is :violated(trace) and machine.replay(given, trace.steps) != trace.violation {
+    panic("the search found a trace that doesn't replay")
+  }
+
+  finding
+}
+
+// A finding, and the layer at which the search came to it.
+type Ending { finding: Finding, frontier: Frontier }
+
+fn search(packed: Space, limit: StateLimit) -> Ending {
+  spec verdict = result.finding.verdict
+  spec layers = result.frontier.layers
+
+  claim (verdict is :inconclusive(_)) == (result.finding.state_count >= limit)
+  claim if verdict is not :inconclusive(_) {
+    result.finding.state_count == layers.sum(layer => layer.state_count)
+  }
+
+  // A safe search has finished, and no group in any of its layers has a violation.
+  claim if verdict is :safe {
+    result.frontier.has_nothing_left()
+      and layers.size == result.frontier.depth + 1
+      and result.frontier.is_clear(packed, none)
+  }
+
+  // A violation at depth n takes n + 1 steps. Every layer that could have a shorter trace than the
+  // verdict allows was looked at whole, and none of them has one.
+  claim if verdict is :violated(trace) {
+    layers.size == trace.steps.size and result.frontier.is_clear(packed, trace.steps.size - 1)
+  }
+
+  claim if verdict is :inconclusive(cleared) {
+    layers.size >= cleared and result.frontier.is_clear(packed, cleared)
+  }
+
+  var frontier = Frontier.new(packed)
+  var state_count = frontier.size(limit)
   state_bits = packed.layout.bit_count
 
   while state_count < limit {
-    // A whole layer is looked at before the next is begun, so the first trace is a shortest one.
-    if layer.nearest is some(sighting) and sighting.depth == layer.depth {
-      trace = route.trace_to(packed, sighting)
-      if machine.replay(given, trace.steps) != trace.violation {
-        panic("the search found a trace that doesn't replay")
-      }
-
-      return Finding { verdict: :violated(trace), state_count, state_bits }
+    invariant frontier.is_clear(packed, frontier.nearest?.depth)
+    invariant if frontier.nearest is some(known) { known.depth >= frontier.depth }
+    invariant frontier.layers.size >= frontier.depth
+    invariant if state_count < limit {
+      frontier.layers.size == frontier.depth + 1
+        and state_count == frontier.layers.sum(layer => layer.state_count)
     }
 
-    found = layer.advance(packed, limit - state_count)
-    if found == 0 { return Finding { verdict: :safe, state_count, state_bits } }
-    state_count += found
+    // A whole layer is looked at before the next is begun, so the first trace is a shortest one.
+    if frontier.nearest is some(sighting) and sighting.depth == frontier.depth {
+      trace = route.trace_to(packed, sighting)
+      return Ending {
+        finding: Finding { verdict: :violated(trace), state_count, state_bits },
+        frontier,
+      }
+    }
+
+    if frontier.is_finished() {
+      return Ending { finding: Finding { verdict: :safe, state_count, state_bits }, frontier }
+    }
+
+    state_count += frontier.advance(packed, limit - state_count)
   }
 
-  Finding { verdict: :inconclusive(layer.depth), state_count: limit, state_bits }
+  finding = Finding { verdict: :inconclusive(frontier.depth), state_count: limit, state_bits }
+  Ending { finding, frontier }
 }
