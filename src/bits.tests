@@ -5,7 +5,7 @@ test "fields and flags keep their own values" (numbers: List<(Width, u64)>, mark
   fields = numbers.map(((width, _)) => layout.add_field(width))
   flags = layout.add_flags(marks.size)
 
-  var state = layout.blank_state()
+  var state = blank_state(layout.word_count())
   for field in fields { field.set(edit state, field.mask) }
   for i, field in fields { field.set(edit state, numbers[i].1 & field.mask) }
   for i, mark in marks {
@@ -35,14 +35,23 @@ test "a row of flags is counted and cleared, and no other is" (marks: [Bool; 150
   var layout = Layout.new()
   _ = layout.add_field(each(0, 17, 63))
   (first, second) = (layout.add_flags(count), layout.add_flags(marks.size - count))
-  var state = layout.blank_state()
+  var state = blank_state(layout.word_count())
   for i, mark in marks {
-    if mark { first.flip(edit state, i) }
+    if not mark { continue }
+    if i < count { first.flip(edit state, i) } else { second.flip(edit state, i - count) }
   }
 
   expect first.count(state) == marks[..count].count(mark => mark)
   expect second.count(state) == marks[count..].count(mark => mark)
   first.clear(edit state)
   expect state[0] & 1 == 1
-  for i, mark in marks { expect first.has(state, i) == (mark and i >= count) }
+  for i in 0..count { expect not first.has(state, i) }
+  for i, mark in marks[count..] { expect second.has(state, i) == mark }
+}
+
+test "widened states keep their words, and their new ones are 0" (states: List<[u64; 3]>) {
+  (from, more) = (each(1, 2, 3), each(0, 1, 2))
+  var words = states.flat_map(state => copy state[..from])
+  widen_all(edit words, from, from + more)
+  expect words == states.flat_map(state => state[..from] + List.filled(more, u64(0)))
 }

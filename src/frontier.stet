@@ -62,8 +62,8 @@ pub fn Frontier.new(packed: Space) -> Frontier {
   claim result.is_clear(packed, result.nearest?.depth)
 
   key_mask = group.key_mask(packed)
-  var frontier = Frontier { width: key_mask.size, key_mask }, first = packed.first_states()
-  bits.resize_all(edit first, packed.layout.word_count(), frontier.width)
+  var frontier = Frontier { width: key_mask.size, key_mask }
+  first = packed.first_states_in(frontier.width)
   frontier.add_all(packed, first)
   frontier.inspect(packed)
   frontier
@@ -136,8 +136,8 @@ fn Frontier.forget_passed_stages(edit self, packed: Space) {
 
 fn Frontier.widen(edit self, width: Size) {
   if width <= @width { return }
-  bits.resize_all(edit @groups, @width, width)
-  for position in 0..@later.size { bits.resize_all(edit @later[position], @width, width) }
+  bits.widen_all(edit @groups, @width, width)
+  for position in 0..@later.size { bits.widen_all(edit @later[position], @width, width) }
   for position in 0..@seen.size { @seen[position].widen(width) }
   @width = width
 }

@@ -24,10 +24,22 @@ pub inline fn depth(packed: Space, group: [u64]) -> Size {
 }
 
 // Returns the bits that say which groups overlap, which are all those before the flags.
-pub fn key_mask(packed: Space) -> List<u64> { packed.pending_writes.mask_before() }
+pub fn key_mask(packed: Space) -> List<u64> {
+  claim every bit: Size {
+    bits.is_set(result, bit) == (bit < packed.pending_writes.first_bit)
+  }
+
+  packed.pending_writes.mask_before()
+}
 
 // Returns how many words a group needs at this stage. A state's other words are 0 there.
 pub fn width_at(packed: Space, stage: Stage) -> Size {
+  // They reach past the fields, and past the flag of each write and flush that can be under way.
+  claim result * 64
+    >= packed.pending_writes.first_bit + min(stage.writes.count, packed.pending_writes.size)
+  claim stage.flushes.count == 0
+    or result * 64 >= packed.pending_flushes.first_bit + stage.flushes.count
+
   if stage.flushes.count > 0 {
     packed.pending_flushes.word_count(stage.flushes.count)
   } else {

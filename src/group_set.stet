@@ -26,7 +26,7 @@ pub fn GroupSet.new(take key_mask: List<u64>, width: Size, expected_size: Size =
 
 // Adds words of 0 to each group, which doesn't change its slot.
 pub fn GroupSet.widen(edit self, width: Size) {
-  bits.resize_all(edit @slots, @width, width)
+  bits.widen_all(edit @slots, @width, width)
   @width = width
 }
 

@@ -37,6 +37,22 @@ pub type Space {
   pub readonly pending_writes: Flags,   // by position in the stage's window
   pub readonly pending_flushes: Flags,  // the same, for the walker
 }
+  // No two fields share a bit, none has bit 0, and the two rows of flags come after them all.
+  claim every bit: Size {
+    Int(@next.owns(bit))
+        + Int(@walker.owns(bit))
+        + Int(@prefix.owns(bit))
+        + Int(@target.owns(bit))
+        + Int(@others_done.owns(bit))
+      <= Int(0 < bit < @pending_writes.first_bit)
+  }
+  claim @pending_writes.first_bit > 0 and @pending_writes.end() == @pending_flushes.first_bit
+  claim @pending_flushes.end() == @layout.bit_count
+
+  // Whatever can be under way has a flag.
+  claim every stage in @plan.stages {
+    stage.writes.count <= @pending_writes.size and stage.flushes.count <= @pending_flushes.size
+  }
 
 pub fn Space.new(given: Scenario) -> Space {
   plan = Plan.new(given)
@@ -80,10 +96,13 @@ fn distinct_cores(count: Size, flushes: [PackedFlush]) -> List<Size> {
 }
 
 // Returns the states that the search starts from, one after another.
-pub fn Space.first_states(self) -> List<u64> {
+pub fn Space.first_states(self) -> List<u64> { @first_states_in(@layout.word_count()) }
+
+// Does the same with this many words to each, which have to be enough for the fields.
+pub fn Space.first_states_in(self, word_count: Size) -> List<u64> {
   var states = List<u64>()
   for position in 0..@walkers.size {
-    var state = @layout.blank_state()
+    var state = bits.blank_state(word_count)
     @walker.set(edit state, u64(position))
     @target.set(edit state, u64(plan.root_target))
     states.append(state)
