@@ -30,6 +30,20 @@ fn check_file(options: Options) -> u8 {
     last search.explore returned finding and finding.verdict is :safe
   }
 
+  // A file with a mistake in it gets no verdict.
+  claim if parse.scenario_from failed _ { result == error_code and io.write_stdout never called }
+
+  // What's searched is the file's scenario, with the user's limit, and what's printed is its
+  // report.
+  claim before search.explore(searched, limit) {
+    limit == options.max_states and last parse.scenario_from returned parsed and parsed == searched
+  }
+
+  claim before report.text(_, reported) { last search.explore returned found and found == reported }
+  claim before io.write_stdout(bytes) { last report.text returned words and words.bytes == bytes }
+  claim result == error_code
+    or (last search.explore returned found and result == report.exit_code(found.verdict))
+
   name = options.file.text()
   input = io.reader_or_stdin(options.file.path()).read_all() catch e {
     return report_error(e.unquoted())

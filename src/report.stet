@@ -17,6 +17,9 @@ pub fn exit_code(verdict: Verdict) -> u8 {
 }
 
 pub fn text(given: Scenario, finding: Finding) -> Text {
+  claim result.starts_with("safe: ") == (finding.verdict is :safe)
+  claim result.starts_with("inconclusive: ") == (finding.verdict is :inconclusive(_))
+
   states = "{counted(finding.state_count, "state")} of {counted(finding.state_bits, "bit")}"
   match finding.verdict {
     :safe => "safe: no interleaving reaches forbidden memory\nThe search finished after {states}.\n"

@@ -35,6 +35,34 @@ test "the random worlds come to every verdict, often" {
   for kind in kinds { expect headlines.count(line => line.contains(kind)) >= 5 }
 }
 
+// The plain machine is all that vouches for a printed trace, so it has to refuse a wrong one.
+test "the plain machine and the model judge a damaged trace alike" (seed: u64) {
+  set_time_limit(120s)
+  world = worlds.random_world(seed)
+  given = parse.scenario_from(world.text())
+  :violated(found) = search.explore(given, 1_000_000).verdict else return
+  for position in 0..found.steps.size {
+    for steps in damaged(found.steps, position) {
+      headline = machine.replay(given, steps)
+        .map(violation => "unsafe: {violation_text(given, Trace { steps, violation })}")
+      lines = steps.map(step => "{actor(step)} {step_text(given, step)}")
+      expect headline == model.replay_printed(world, lines.map(line => line[..]))
+    }
+  }
+}
+
+// Returns the steps with one of them left out, or moved or repeated anywhere.
+fn damaged(steps: [Step], position: Size) -> List<List<Step>> {
+  without = steps[..position] + steps[position + 1..]
+  var versions: List<List<Step>> = [without]
+  for at in 0..steps.size {
+    versions.push(without[..at] + [steps[position]] + without[at..])
+    versions.push(steps[..at] + [steps[position]] + steps[at..])
+  }
+
+  versions
+}
+
 // Tables that nothing leads to make an address some 60 bits long, and change nothing else.
 test "a state of several words gives the same verdict as one of a single word" (seed: u64) {
   world = worlds.random_world(seed)

@@ -117,6 +117,23 @@ test "an address is stale if the table that replaces its own is too small to hav
   expect shortest("{switch}; flush 0; wait") is none
 }
 
+test "each of an address's 64 bits decides whether a flush drops its link" {
+  var text = "cores 64\nframes t65\nwrite t64[1] = empty\nbarrier\n"
+  for level in 1..=64 {
+    text.add("table t{level} level {level} = empty t{level + 1}\n")
+  }
+
+  wrong_bit = each(0..=64)
+  address = List.filled_by(64, bit => "{Int(bit != wrong_bit)}").join(".")
+  verdict = explore(parse.scenario_from("{text}flush {address}\nwait"), 100_000).verdict
+  if wrong_bit == 64 {
+    expect verdict == :safe
+  } else {
+    // There are 64 reads and 64 flushes, four instructions, a landing and the access.
+    expect verdict is :violated(trace) and trace.steps.size == 134
+  }
+}
+
 fn finding_as_plain(given: Scenario, limit: StateLimit) -> Finding {
   finding = explore(given, limit)
   expect finding == plain.explore(given, limit)
