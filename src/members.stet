@@ -41,11 +41,12 @@ fn count_waiting(packed: Space, found: [u64], rivals: [u64], edit census: Census
   count_unshared(packed, part, waiting, edit census)
 }
 
-// Splits the part in two at each open step that its first rival lacks. One half has nothing in
-// common with that rival, and in the end the other is covered by it.
+// Splits the part in two at each open step that its closest rival lacks. One half has nothing in
+// common with that rival, and in the end the other is covered by it. Any rival would give the same
+// count, but the closest also disposes of all those that it covers, whose splits would multiply.
 fn count_unshared(packed: Space, take part: Part, rivals: [[u64]], edit census: Census) {
   stage = packed.stage(part.open)
-  rival = rivals.first() else {
+  rival = rivals.min_by(other => lacking_count(other, part.open)) else {
     census.add_queues(part.delay, queue_lengths(packed, stage, part))
     return
   }
@@ -73,6 +74,13 @@ fn count_unshared(packed: Space, take part: Part, rivals: [[u64]], edit census: 
     flushed.delay += 1
     count_unshared(packed, flushed, sharing, edit census)
   }
+}
+
+// Returns how many of the open steps a rival lacks.
+fn lacking_count(rival: [u64], open: [u64]) -> Int {
+  var total = 0
+  for i, word in open { total += (word & ~rival[i]).count_ones() }
+  total
 }
 
 // Closes an open write that doesn't land, and those to the same cell that wait behind it.

@@ -172,3 +172,13 @@ test "the finding is the plain search's on the examples" {
     _ = finding_as_plain(parse.scenario_from(bytes.utf8() else panic("it's text")), 100_000)
   }
 }
+
+const knot: [u8] = embed "../test/knot.txt"
+
+// This took minutes when a group was split against its rivals in the order that they were found.
+// The count is the sweep's.
+test "a link with dozens of overlapping groups is counted in time" {
+  set_time_limit(120s)
+  finding = explore(parse.scenario_from(knot.utf8() else panic("it's text")), Int.max_value())
+  expect finding.verdict == :safe and finding.state_count == 311_219_318_193_580
+}
