@@ -86,7 +86,6 @@ pub proof fn field_reads_only_its_bits(field: Field, one: [u64], other: [u64]) {
   if difference != 0 {
     place = field.shift + difference.trailing_zeros()
     differing_bit(one[field.word], other[field.word], field.shift, field.width)
-    prove field.owns(field.word * word_bits + place)
     prove is_set(one, field.word * word_bits + place)
       != is_set(other, field.word * word_bits + place)
   }
@@ -144,11 +143,7 @@ fn mask_of(first_bit: Size, end_bit: Size) -> List<u64> {
   claim every bit: Size { is_set(result, bit) == (first_bit <= bit < end_bit) }
 
   var mask = List.filled(end_bit.ceil_div(word_bits), u64(0))
-  for bit in first_bit..end_bit {
-    invariant every other: Size { is_set(mask, other) == (first_bit <= other < bit) }
-
-    mask[bit / word_bits] |= u64(1) << (bit % word_bits)
-  }
+  for bit in first_bit..end_bit { mask[bit / word_bits] |= u64(1) << (bit % word_bits) }
 
   mask
 }

@@ -97,7 +97,6 @@ inline fn add_later(edit later: Deque<Tally>, delay: Size, open: Size, count: u6
   }
 
   while later.size < delay {
-    invariant later.size >= (old later).size
     invariant every i in 0..later.size {
       if i < (old later).size { later[i] == (old later)[i] } else { later[i].size == 0 }
     }
@@ -162,8 +161,8 @@ fn ways_through(lengths: [Size]) -> (List<u64>, Size) {
   claim stands_for(result.0, result.1, lengths)
 
   var ways: List<u64> = [1], open: Size = 0
-  proof no_queues(ways, lengths[..0])
   for done, length in lengths {
+    // Together, they give as many ways to take each number of steps as the queues so far do.
     invariant stands_for(ways, open, lengths[..done])
 
     spec shorter = ways
@@ -182,10 +181,8 @@ fn with_queue(ways: [u64], length: Size) -> List<u64> {
   claim every steps, count in result { count == capped(window(ways, length, steps)) }
 
   var longer = List.filled(ways.size + length, u64(0)), sum = i128(0)
-  proof window_is_empty(ways, length, -1)
   for steps in 0..longer.size {
     invariant sum == window(ways, length, steps - 1)
-    invariant every done in 0..steps { longer[done] == capped(window(ways, length, done)) }
 
     proof window_slides(ways, length, steps)
     if steps < ways.size { sum += i128(ways[steps]) }
@@ -206,7 +203,6 @@ pub fn Census.advance(edit self) {
   arrivals = @later.pop_front() else return
   spec stepped = @current
   for open, count in arrivals {
-    invariant @size == capped(reached(@current, @current.size, 0))
     invariant every ahead: Size {
       capped(reached(@current, @current.size, ahead))
         == capped(reached(stepped, stepped.size, ahead) + reached(arrivals, open, ahead))

@@ -175,7 +175,6 @@ fn Frontier.inspect(edit self, packed: Space) {
 
   @layers = proof_only(@layers + [@layer()])
   for position in 0..@groups.size / @width {
-    invariant has_come_nearer(old @nearest, @nearest, @depth)
     invariant every done in 0..position {
       if group.steps_to_violation(packed, @groups.chunk(done, @width)) is some(more) {
         @nearest is some(known) and @depth + more >= known.depth

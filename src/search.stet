@@ -68,7 +68,6 @@ fn search(packed: Space, limit: StateLimit) -> Ending {
   while state_count < limit {
     invariant frontier.is_clear(packed, frontier.nearest?.depth)
     invariant if frontier.nearest is some(known) { known.depth >= frontier.depth }
-    invariant frontier.layers.size >= frontier.depth
     invariant if state_count < limit {
       frontier.layers.size == frontier.depth + 1
         and state_count == frontier.layers.sum(layer => layer.state_count)

@@ -1,7 +1,7 @@
 // Lemmas for the census's claims. Each goes by induction on how much of a sum has been added up.
 part of census
 
-spec fn at(ways: [u64], steps: Int) -> Int {
+spec fn ways_at(ways: [u64], steps: Int) -> Int {
   if 0 <= steps < ways.size { ways[steps] } else { 0 }
 }
 
@@ -10,7 +10,7 @@ spec fn window(ways: [u64], most: Int, steps: Int) -> Int {
   decreases most + 1
   claim result >= 0
 
-  if most < 0 { 0 } else { window(ways, most - 1, steps) + at(ways, steps - most) }
+  if most < 0 { 0 } else { window(ways, most - 1, steps) + ways_at(ways, steps - most) }
 }
 
 // The ways to take some steps, fewer than `end` of them as `ways` allows and the rest from those
@@ -20,7 +20,7 @@ spec fn spread(ways: [u64], end: Int, open: Int, taken: Int) -> Int {
   claim result >= 0 and (taken >= 0 or result == 0)
 
   if end <= 0 { return 0 }
-  spread(ways, end - 1, open, taken) + at(ways, end - 1) * choose(open, taken - (end - 1))
+  spread(ways, end - 1, open, taken) + ways_at(ways, end - 1) * choose(open, taken - (end - 1))
 }
 
 // The same, with up to `most` of the steps taken from one more queue.
@@ -43,22 +43,11 @@ proof fn capped_product(count: Int, factor: Int) {
   claim capped(capped(count) * factor) == capped(count * factor)
 }
 
-proof fn none_reached_earlier(tally: [u64], end: Int, steps: Int) {
-  require steps < 0
-  decreases end
-  claim reached(tally, end, steps) == 0
-
-  if end > 0 { none_reached_earlier(tally, end - 1, steps) }
-}
-
 proof fn none_reached_yet(later: Deque<Tally>, end: Int) {
   require 0 <= end <= later.size
   claim reached_later(later, end, 0) == 0
 
-  if end > 0 {
-    none_reached_yet(later, end - 1)
-    none_reached_earlier(later[end - 1], later[end - 1].size, -end)
-  }
+  if end > 0 { none_reached_yet(later, end - 1) }
 }
 
 proof fn reached_at_once(tally: [u64], end: Int) {
@@ -71,7 +60,7 @@ proof fn reached_at_once(tally: [u64], end: Int) {
 proof fn one_count_grows(before: [u64], after: [u64], end: Int, open: Int, count: Int, steps: Int) {
   require 0 <= end <= after.size, before.size <= after.size, open >= 0, count >= 0
   require every i in 0..after.size {
-    after[i] == if i == open { capped(at(before, i) + count) } else { at(before, i) }
+    after[i] == if i == open { capped(ways_at(before, i) + count) } else { ways_at(before, i) }
   }
 
   claim capped(reached(after, end, steps)) == capped(
@@ -81,7 +70,7 @@ proof fn one_count_grows(before: [u64], after: [u64], end: Int, open: Int, count
 
   if end > 0 {
     one_count_grows(before, after, end - 1, open, count, steps)
-    capped_product(at(before, open) + count, choose(open, steps))
+    capped_product(ways_at(before, open) + count, choose(open, steps))
   }
 }
 
@@ -129,12 +118,7 @@ proof fn step_keeps_states(before: [u64], after: [u64], end: Int, steps: Int) {
   claim capped(reached(after, end, steps))
     == capped(reached(before, end, steps + 1) + before[end..].sum() * choose(end, steps + 1))
 
-  if end > 0 {
-    step_keeps_states(before, after, end - 1, steps)
-    capped_product(before[end..].sum(), choose(end - 1, steps))
-    prove before[end - 1..].sum() == before[end - 1] + before[end..].sum()
-    prove choose(end, steps + 1) == choose(end - 1, steps + 1) + choose(end - 1, steps)
-  }
+  if end > 0 { step_keeps_states(before, after, end - 1, steps) }
 }
 
 proof fn window_is_empty(ways: [u64], most: Int, steps: Int) {
@@ -149,14 +133,14 @@ proof fn window_slides(ways: [u64], most: Int, steps: Int) {
   require most >= -1
   decreases most + 1
   claim window(ways, most, steps)
-    == window(ways, most, steps - 1) + at(ways, steps) - at(ways, steps - most - 1)
+    == window(ways, most, steps - 1) + ways_at(ways, steps) - ways_at(ways, steps - most - 1)
 
   if most >= 0 { window_slides(ways, most - 1, steps) }
 }
 
 proof fn spread_with_none_open(ways: [u64], end: Int, taken: Int) {
   require end >= 0
-  claim spread(ways, end, 0, taken) == if taken < end { at(ways, taken) } else { 0 }
+  claim spread(ways, end, 0, taken) == if taken < end { ways_at(ways, taken) } else { 0 }
 
   if end > 0 { spread_with_none_open(ways, end - 1, taken) }
 }
@@ -166,11 +150,7 @@ proof fn spread_with_one_more(ways: [u64], end: Int, open: Int, taken: Int) {
   claim spread(ways, end, open + 1, taken)
     == spread(ways, end, open, taken) + spread(ways, end, open, taken - 1)
 
-  if end > 0 {
-    spread_with_one_more(ways, end - 1, open, taken)
-    rest = taken - (end - 1)
-    prove choose(open + 1, rest) == choose(open, rest) + choose(open, rest - 1)
-  }
+  if end > 0 { spread_with_one_more(ways, end - 1, open, taken) }
 }
 
 proof fn spread_up_to_with_none_open(ways: [u64], most: Int, taken: Int) {
@@ -223,17 +203,6 @@ proof fn sums_agree(ways: [u64], open: Int, lengths: [Size], most: Int, taken: I
   if most >= 0 { sums_agree(ways, open, lengths, most - 1, taken) }
 }
 
-proof fn no_queues(ways: [u64], lengths: [Size]) {
-  require ways == [1], lengths.size == 0
-  claim stands_for(ways, 0, lengths)
-
-  prove every taken: Int {
-    spread(ways, ways.size, 0, taken) == choose_queued(lengths, taken)
-  } by {
-    spread_with_none_open(ways, ways.size, taken)
-  }
-}
-
 proof fn one_more_queue(ways: [u64], longer: [u64], open: Int, fewer: [Size], lengths: [Size]) {
   require open >= 0,
     lengths.size > 0,
@@ -257,10 +226,6 @@ proof fn one_more_queue(ways: [u64], longer: [u64], open: Int, fewer: [Size], le
   } by {
     sums_agree(ways, open, fewer, length, taken)
     spread_with_one_more(ways, ways.size, open, taken)
-    if length > 1 {
-      queue_comes_last(ways, longer, open, length, taken)
-    } else {
-      unfold spread_up_to(ways, open, length, taken) 3
-    }
+    if length > 1 { queue_comes_last(ways, longer, open, length, taken) }
   }
 }
