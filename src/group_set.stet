@@ -36,7 +36,7 @@ pub inline fn GroupSet.prefetch(self, group: [u64]) {
 }
 
 // Given two groups that overlap, returns whether the first covers the second.
-pub inline fn covers(larger: [u64], smaller: [u64]) -> Bool {
+inline fn covers(larger: [u64], smaller: [u64]) -> Bool {
   for i, word in smaller {
     if word & ~larger[i] != 0 { return false }
   }

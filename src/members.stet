@@ -6,7 +6,6 @@
 // and only the rival's open flushes are done.
 import ./census { Census }
 import ./group
-import ./group_set { covers }
 import ./plan { Stage }
 import ./space { Space }
 
@@ -55,7 +54,6 @@ fn count_unshared(packed: Space, take part: Part, rivals: [[u64]], edit census: 
   for slot in 0..stage.writes.count {
     if not packed.pending_writes.has(part.open, slot) { continue }
     if packed.pending_writes.has(rival, slot) { continue }
-    if rivals.any(other => covers(other, part.open)) { return }
     var unlanded = copy part
     close_queue(packed, stage, edit unlanded.open, slot)
     sharing = rivals.filter(other => packed.pending_writes.has(other, slot))
@@ -67,7 +65,6 @@ fn count_unshared(packed: Space, take part: Part, rivals: [[u64]], edit census: 
   for slot in 0..stage.flushes.count {
     if not packed.pending_flushes.has(part.open, slot) { continue }
     if packed.pending_flushes.has(rival, slot) { continue }
-    if rivals.any(other => covers(other, part.open)) { return }
     packed.pending_flushes.flip(edit part.open, slot)
     sharing = rivals.filter(other => packed.pending_flushes.has(other, slot))
     var flushed = copy part
