@@ -23,6 +23,15 @@ test "a mistake is reported with its place, and gets no verdict" with scenarios 
   })
 }
 
+test "an instruction that follows a lone CR isn't passed over" with scenarios {
+  tables = "cores 2\ntable root level 1 = data\n"
+  message = "a line break has to be LF or CR LF"
+  with_file("{tables}frames data\n# Give it back.\rfree data\r", () => {
+    expect run_command("in") == refusal("in:4: {message}")
+    expect run_command("-", input: "{tables}frames data\rcheck\n") == refusal("-:3: {message}")
+  })
+}
+
 const unmap: [u8] = embed "../examples/unmap.txt"
 const split_block: [u8] = embed "../examples/split-block.txt"
 const free_table: [u8] = embed "../examples/free-table.txt"
