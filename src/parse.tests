@@ -31,6 +31,37 @@ test "comments, blank lines, tabs and CR LF change nothing" {
   expect scenario_from(untidy) == scenario_from(declarations)
 }
 
+// These are all the ways in which Unicode ends a line, and so those that an editor may show as one.
+const line_breaks: List<Text> = [
+  "\n",
+  "\r\n",
+  "\r",
+  "\u{b}",
+  "\u{c}",
+  "\u{85}",
+  "\u{2028}",
+  "\u{2029}",
+]
+
+test "a file is read as the lines that a person sees, or else refused" (has_comment: [Bool; 9]) {
+  lines = declarations.lines() + ["frames spare", "check", "", "flush all", "free data"]
+  (odd_position, odd_break) = (each(0..lines.size), each(line_breaks))
+  var text = ""
+  for position, line in lines {
+    text.add(if has_comment[position] { "{line} # note" } else { copy line })
+    text.add(if position == odd_position { odd_break } else { "\n" })
+  }
+
+  parsed = scenario_from(text) catch _ {
+    expect odd_break is not "\n" | "\r\n"
+    return
+  }
+
+  intended = scenario_from(lines.join("\n"))
+  expect parsed.names == intended.names and parsed.tables == intended.tables
+  expect parsed.sequence.map(step => step.action) == intended.sequence.map(step => step.action)
+}
+
 test "the cores are declared once, and there are from 1 to 64" {
   expect mistake_in("") == "there's no 'cores' line"
   expect mistake_in("cores") == "1: expected 'cores COUNT'"
