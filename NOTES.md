@@ -30,6 +30,8 @@ of one, and counts them without visiting each. Its answers are those of a search
 - If several traces are shortest, the same one is printed on every run.
 - Writing to a table after freeing it, or freeing a page twice, is a mistake in the file. A freed page
   is never used again.
+- Lines end with LF or CR LF. Any other line break inside a line, such as a lone CR, is a mistake in the
+  file, even in a comment.
 - Declarations may come anywhere, but a table has to come after some table of the level above it.
 - Tables may differ in size, and several entries may lead to the same table or frame.
 - Each index of a flush's address has to fit the largest table at its level.

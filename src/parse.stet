@@ -41,6 +41,10 @@ fn sections_of(text: Str) -> Sections {
   // The words are gathered in one list, so that each line's own is made at its final size.
   var sections = Sections {}, words = List<Str>()
   for index, whole in text.lines() {
+    if has_inner_break(whole) {
+      fail Mistake { line_number: index + 1, message: "a line break has to be LF or CR LF" }
+    }
+
     words.clear()
     for word in whole.cut('#').0.words() { words.push(word) }
     first = words.first() else continue
@@ -54,6 +58,16 @@ fn sections_of(text: Str) -> Sections {
   }
 
   sections
+}
+
+// An editor may show one of these as a line's end. What follows would look like a line of its own,
+// and yet be read as more of a comment, or of a list of names.
+fn has_inner_break(line: Str) -> Bool {
+  for char in line.trim().chars {
+    if char is '\r' | '\u{b}' | '\u{c}' | '\u{85}' | '\u{2028}' | '\u{2029}' { return true }
+  }
+
+  false
 }
 
 fn Line.mistake(self, message: Str) -> Mistake { Mistake { line_number: @number, message } }

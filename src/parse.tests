@@ -31,6 +31,11 @@ test "comments, blank lines, tabs and CR LF change nothing" {
   expect scenario_from(untidy) == scenario_from(declarations)
 }
 
+test "a form feed between lines, or a doubled CR, hides nothing and is allowed" {
+  expect scenario_from(declarations.replace("\n", each("\n\u{c}\n", "\r\r\n")))
+    == scenario_from(declarations)
+}
+
 // These are all the ways in which Unicode ends a line, and so those that an editor may show as one.
 const line_breaks: List<Text> = [
   "\n",
