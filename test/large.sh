@@ -69,3 +69,22 @@ expect 3 'Any trace has more than 1,542 steps'
   for level in 2 3 4; do full_table $level t$((level + 1)); done
 } > in
 expect 3 'Any trace has more than 4 steps'
+
+# These searches take milliseconds, and so should their traces. In the first, a walk that's let in
+# by the last write can come by the frame in 61^3 ways.
+{
+  printf 'cores 2\nframes t5\ntable t1 level 1 = empty\n'
+  for level in 2 3 4; do
+    echo "table t$level level $level = t$((level + 1))"
+    seq 60 | sed "s/.*/write t$level[0] = t$((level + 1))/"
+  done
+  printf 'write t1[0] = t2\nbarrier\nflush all\nwait\nfree t5\n'
+} > in
+expect 1 '373. core 1 accesses t5 at 0.0.0.0'
+
+{
+  printf 'cores 2\nframes x y z\ntable root level 1 = x\n'
+  seq 500 | awk '{ print "write root[0] = y\nwrite root[0] = x" }'
+  printf 'write root[0] = z\nbarrier\nflush all\nwait\nfree z\n'
+} > in
+expect 1 '2010. core 1 accesses z at 0'
