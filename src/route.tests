@@ -17,6 +17,19 @@ test "the trace is the plain search's" (seed: u64) {
   expect_plain_trace(tangles.random_scenario(seed))
 }
 
+// No violation is this deep, so the scout has to go everywhere. A walk's ways to a link only differ
+// for the better in how many of its reads came before the last barrier.
+test "the scout comes by each link in only a few ways, however many there are" (seed: u64) {
+  set_time_limit(120s)
+  packed = Space.new(tangles.random_pile(seed, most_writes: 40).scenario)
+  targets = Set.of(List.filled_by(packed.plan.targets.size, id => Size(id)))
+  var scout = Scout.new(packed, Sighting { depth: 1000, walker: 0, targets })
+  expect not scout.leads_on(packed, packed.first_states(), false)
+
+  links = packed.plan.stages.size * targets.size
+  expect scout.known[0].dead.size <= links * (packed.plan.levels.size + 1)
+}
+
 // The frame is freed before the wait, and the root after it, and both traces have 8 steps. The
 // first to be found reads the frame, and could carry out the flush but mustn't.
 test "a flush is only carried out on the way to a wait" {

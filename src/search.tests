@@ -165,6 +165,13 @@ test "the finding is the plain search's on tangles that come to every verdict, o
   expect violations.count(violation => violation is :junk_entry) >= 5
 }
 
+test "a trace through hundreds of writes to a few entries is made in time" (seed: u64) {
+  set_time_limit(120s)
+  pile = tangles.random_pile(seed, most_writes: 1000)
+  verdict = explore(pile.scenario, Int.max_value()).verdict
+  expect verdict is :violated(trace) and trace.steps.size == pile.trace_size
+}
+
 const examples = embed "../examples/"
 
 test "the finding is the plain search's on the examples" {

@@ -81,3 +81,46 @@ fn Maker.flush(edit self) -> Text {
 
   line
 }
+
+// An update whose last instruction frees a page that's still mapped, and the length of its trace.
+pub data Pile { scenario: Scenario, trace_size: Size }
+
+// Piles up writes to the entries of one path, so that a walk has a great many ways to each link.
+pub fn random_pile(seed: u64, most_writes: Int) -> Pile {
+  var rng = random.new(seed)
+  levels = rng.between(1, 4)
+  var declarations = "cores 1\nframes x t{levels + 1}\n", lines = List<Text>()
+  for level in 1..=levels { declarations.add("table t{level} level {level} = empty\n") }
+
+  // A path that's written from the bottom up opens all of its ways at once.
+  var written = List.filled_by(rng.between(0, most_writes), _ => rng.between(1, levels))
+  if rng.chance(0.5) { written.sort_by(level => -level) }
+  for level in written {
+    entry: Text = if rng.chance(0.7) {
+      "t{level + 1}"
+    } else if rng.chance(0.5) {
+      "x"
+    } else {
+      "empty"
+    }
+
+    lines.push("write t{level}[0] = {entry}")
+  }
+
+  others: List<Text> = ["flush 0", "flush 0 leaves", "barrier", "wait"]
+  for _ in 0..rng.between(0, 6) {
+    at = rng.between(0, lines.size)
+    lines.insert(at, others[rng.below(others.size)])
+  }
+
+  for level in 1..=levels { lines.push("write t{level}[0] = t{level + 1}") }
+  reads = rng.between(0, levels)
+  lines.append(["barrier", "flush all", "wait", "free t{reads + 1}"])
+
+  // Each write has to land, and each flush to be carried out, before the page is freed and used.
+  delayed = lines.count(line => line.starts_with("write") or line.starts_with("flush"))
+  Pile {
+    scenario: parse.scenario_from(declarations + lines.join("\n")),
+    trace_size: lines.size + delayed + reads + 1,
+  }
+}
