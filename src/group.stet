@@ -65,15 +65,9 @@ pub fn of_state(packed: Space, state: [u64]) -> List<u64> {
   group
 }
 
-// Adds each group that's one leap further on to `out`.
-pub inline fn add_leaps(packed: Space, group: [u64], edit out: List<u64>) {
-  stage = packed.stage(group)
-  add_run(packed, group, stage, edit out)
-  add_reads(packed, group, stage, edit out)
-}
-
-// Does the same, but leaves out reads that could have been made before the last instruction. A
-// search from the start makes them there, and running the instruction leads to the same groups.
+// Adds each group that's one leap further on to `out`, apart from reads that could have been made
+// before the last instruction. A search from the start makes them there, and running the
+// instruction leads to the same groups.
 pub inline fn add_new_leaps(packed: Space, group: [u64], edit out: List<u64>) {
   stage = packed.stage(group)
   add_run(packed, group, stage, edit out)
@@ -103,7 +97,8 @@ pub inline fn add_new_leaps(packed: Space, group: [u64], edit out: List<u64>) {
   }
 }
 
-inline fn add_run(packed: Space, group: [u64], stage: Stage, edit out: List<u64>) {
+// Adds the group that the next instruction leads to, if it can be run.
+pub inline fn add_run(packed: Space, group: [u64], stage: Stage, edit out: List<u64>) {
   next = Size(packed.next.get(group))
   action = packed.plan.actions.get(next) else return
   if action is :wait and has_stuck_flush(packed, group, stage) { return }
@@ -119,7 +114,8 @@ inline fn add_run(packed: Space, group: [u64], stage: Stage, edit out: List<u64>
   }
 }
 
-fn add_reads(packed: Space, group: [u64], stage: Stage, edit out: List<u64>) {
+// Adds the groups that all its reads lead to. Those of one cell are in order of their landings.
+pub fn add_reads(packed: Space, group: [u64], stage: Stage, edit out: List<u64>) {
   :to_table(page) = packed.held(group).entry else return
   may_be_stuck = has_stuck_flush(packed, group, stage)
   for index in packed.plan.used[page] {

@@ -64,8 +64,9 @@ type Known { alive: GroupSet, dead: GroupSet }
 // that have no part in the sighting. `known` is indexed by whether a wait is owed.
 type Scout { depth: Size, is_dead_end: List<Bool>, known: [Known; 2] }
 
-// A group on the scout's stack. If it has been left, the groups that it leaps to are above it.
-type Visit { owes_wait: Bool, is_left: Bool = false }
+// A group on the scout's stack. The groups above it come of the leaps that it's trying.
+type Visit { owes_wait: Bool, trying: Leaps? = none }
+type Leaps = run | reads
 
 fn Scout.new(packed: Space, sighting: Sighting) -> Scout {
   is_dead_end = List.filled_by(packed.plan.targets.size, id => {
@@ -79,6 +80,11 @@ fn Scout.new(packed: Space, sighting: Sighting) -> Scout {
 
 // Returns whether a violation can be reached in time from a group. A sequence can be of any length,
 // so this keeps its own stack.
+//
+// A walk can come by one link in a great many ways, most of which another covers. Those are only
+// skipped if that one is known first. So a group's run is tried before its reads, since a later
+// read has fewer flushes stuck, and a cell's values are tried from the one that takes the fewest
+// landings.
 fn Scout.leads_on(edit self, packed: Space, take start: List<u64>, owes_wait: Bool) -> Bool {
   if @is_dead_end[Size(packed.target.get(start))] { return false }
 
@@ -87,11 +93,13 @@ fn Scout.leads_on(edit self, packed: Space, take start: List<u64>, owes_wait: Bo
   var leaps = List<u64>(), rivals = List<u64>()
   while visits.last() is some(visit) {
     top = groups.last_items(width)
-    answer = if visit.is_left {
-      _ = @known[Int(visit.owes_wait)].dead.add(top, edit rivals)
-      false
-    } else {
-      @quick_answer(packed, top, visit.owes_wait)
+    answer: Bool? = match visit.trying {
+      none => @quick_answer(packed, top, visit.owes_wait)
+      some(:run) => none
+      some(:reads) => {
+        _ = @known[Int(visit.owes_wait)].dead.add(top, edit rivals)
+        false
+      }
     }
 
     match answer {
@@ -102,22 +110,28 @@ fn Scout.leads_on(edit self, packed: Space, take start: List<u64>, owes_wait: Bo
       }
       none => {
         leaps.clear()
-        group.add_leaps(packed, top, edit leaps)
-        (owed, is_at_wait, next) = (visit.owes_wait, packed.is_at_wait(top), packed.next.get(top))
-        visits[visits.size - 1].is_left = true
-        for later in leaps.chunks(width) {
+        var owed = visit.owes_wait
+        if visit.trying is none {
+          group.add_run(packed, top, packed.stage(top), edit leaps)
+          owed = owes_wait_after(packed, top, :run, owed)
+          visits[visits.size - 1].trying = :run
+        } else {
+          group.add_reads(packed, top, packed.stage(top), edit leaps)
+          visits[visits.size - 1].trying = :reads
+        }
+
+        for position in reverse 0..leaps.size / width {
+          later = leaps.chunk(position, width)
           if @is_dead_end[Size(packed.target.get(later))] { continue }
           groups.extend(later)
-          visits.push(Visit {
-            owes_wait: owed and not (is_at_wait and packed.next.get(later) > next),
-          })
+          visits.push(Visit { owes_wait: owed })
         }
       }
     }
   }
 
   for position, visit in visits {
-    if visit.is_left {
+    if visit.trying is not none {
       _ = @known[Int(visit.owes_wait)].alive.add(groups.chunk(position, width), edit rivals)
     }
   }
