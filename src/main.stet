@@ -39,8 +39,12 @@ fn check_file(options: Options) -> u8 {
     limit == options.max_states and last parse.scenario_from returned parsed and parsed == searched
   }
 
-  claim before report.text(_, reported) { last search.explore returned found and found == reported }
+  claim before report.text(described, reported) {
+    last search.explore(described) returned found and found == reported
+  }
+
   claim before io.write_stdout(bytes) { last report.text returned words and words.bytes == bytes }
+  claim result == error_code or io.write_stdout returned _
   claim result == error_code
     or (last search.explore returned found and result == report.exit_code(found.verdict))
 

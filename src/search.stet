@@ -21,7 +21,11 @@ pub fn explore(given: Scenario, limit: StateLimit) -> Finding {
     machine.replay(given, trace.steps) == trace.violation
   }
 
+  // The finding is that of a search of this scenario, with this limit.
   claim last search returned ending and result == ending.finding
+  claim before search(searched, most) {
+    most == limit and last Space.new(given) returned made and made == searched
+  }
 
   packed = Space.new(given)
   finding = search(packed, limit).finding
@@ -42,6 +46,11 @@ fn search(packed: Space, limit: StateLimit) -> Ending {
   claim (verdict is :inconclusive(_)) == (result.finding.state_count >= limit)
   claim if verdict is not :inconclusive(_) {
     result.finding.state_count == layers.sum(layer => layer.state_count)
+  }
+
+  // It only gives up once the states that it has counted come to the limit.
+  claim if verdict is :inconclusive(cleared) {
+    layers[..cleared].sum(layer => layer.state_count) + result.frontier.size(limit) >= limit
   }
 
   // A safe search has finished, and no group in any of its layers has a violation.
