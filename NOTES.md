@@ -18,6 +18,17 @@ are unsafe, and the owner should compare them with the hardware that they care a
 breadth-first search. This one goes depth by depth, but packs a whole group of states into the bits
 of one, and counts them without visiting each. Its answers are those of a search that visits each.
 
+**Should the limit be on the search's work, and not on states?** A limit on groups and on the work of
+counting would deal with all three of these, but would change what `--max-states` means and which
+files are inconclusive, and the printed count would no longer be exact.
+- Filling a table of 512 entries before one barrier is inconclusive at every limit, though the
+  search has little to do. The report still says to raise the limit.
+- At a raised limit, the exact count can take minutes on a file of under 100 instructions.
+- At the default limit, tables whose entries all lead to one table can take over 4 GB.
+
+**Should a file have to mark its end?** Today it needn't. So a file that's cut short between two
+lines, as when the program that pipes it dies, is checked as far as it goes, and may be called safe.
+
 ## Rules that must always hold
 1. Every trace that's reported replays, step by step, to the violation that it names.
 2. No shorter trace reaches any violation.
