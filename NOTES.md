@@ -1,33 +1,7 @@
 # Notes
 
 ## Open questions
-SPEC.md leaves the machine to be invented. Each choice below takes the side on which more sequences
-are unsafe, and the owner should compare them with the hardware that they care about.
-
-- **When does an entry count as stale?** Every update has a moment when cores still use the old
-  entry, so that alone can't be a violation. Here it's one once the kernel relies on the update: at
-  the end of the sequence, and at each `check` in it.
-- **How weak is the ordering?** Writes become visible in any order until a `barrier`, and cores carry
-  out flushes in any order until a `wait`. Neither instruction does the other's job.
-- **How much may a core remember?** All that it has read, until a flush drops it. So a safe sequence
-  is safe for caches of any size, but a trace may need a cache that some hardware doesn't have.
-- **Do walks write?** No: there are no accessed or dirty bits. The search's shortcuts depend on
-  that, so adding them would mean searching all the cores together.
-
-**May the breadth-first search take states in groups?** SPEC.md calls for packed states and a
-breadth-first search. This one goes depth by depth, but packs a whole group of states into the bits
-of one, and counts them without visiting each. Its answers are those of a search that visits each.
-
-**Should the limit be on the search's work, and not on states?** A limit on groups and on the work of
-counting would deal with all three of these, but would change what `--max-states` means and which
-files are inconclusive, and the printed count would no longer be exact.
-- Filling a table of 512 entries before one barrier is inconclusive at every limit, though the
-  search has little to do. The report still says to raise the limit.
-- At a raised limit, the exact count can take minutes on a file of under 100 instructions.
-- At the default limit, tables whose entries all lead to one table can take over 4 GB.
-
-**Should a file have to mark its end?** Today it needn't. So a file that's cut short between two
-lines, as when the program that pipes it dies, is checked as far as it goes, and may be called safe.
+There are none.
 
 ## Rules that must always hold
 1. Every trace that's reported replays, step by step, to the violation that it names.
@@ -35,9 +9,24 @@ lines, as when the program that pipes it dies, is checked as far as it goes, and
 3. A sequence is called safe only if the search finished, and no interleaving reaches a violation.
 4. Reaching the state limit is always reported as inconclusive.
 5. A file with a mistake in it gets no verdict, so a typo is never called safe.
+6. If a search finishes with a count of N, it's inconclusive at every limit up to N, and gives the same
+   report at every higher one.
+7. "Any trace has more than N steps" is always true.
 
 ## Other rules
-- A search that finds exactly as many states as the limit has reached it, and is inconclusive.
+- An entry is stale only at a `check` or at the end of the sequence.
+- Ordering is weak. Writes show in any order until a `barrier`, and flushes are carried out in any order
+  until a `wait`. Neither instruction does the other's job.
+- A core may remember all that it reads. So a safe sequence is safe for caches of any size, but a trace
+  may need a cache that some hardware doesn't have.
+- Walks don't write: there are no accessed or dirty bits. The search's shortcuts depend on that.
+- The search may go by groups of states, so long as its verdicts and traces are those of a search that
+  visits each state.
+- A machine has at most 64 cores, and an address at most 64 bits.
+- A file needn't mark its end. One that's cut between lines is checked as far as it goes.
+- Filling, splitting, unmapping or write-protecting 512 entries, on up to 64 cores, gets its verdict at
+  the default limit within 10 seconds. So does the trace, if a barrier, a flush or a wait is left out.
+- The count of states is the same on every run, and is only printed with `--stats`.
 - If several traces are shortest, the same one is printed on every run.
 - Writing to a table after freeing it, or freeing a page twice, is a mistake in the file. A freed page
   is never used again.
