@@ -1,4 +1,4 @@
-// walkcheck [--max-states N] FILE
+// walkcheck [--max-states N] [--stats] FILE
 //
 // Reads a scenario, searches it, and prints the verdict.
 import cli
@@ -15,6 +15,7 @@ const error_code = 2
 data Options {
   file: cli.FileOrDash,                        // the tables and the update, or - for standard input
   max_states: search.StateLimit = 20_000_000,  // give up as inconclusive at this many states
+  stats: Bool,                                 // also print how many states the search took
 }
 
 Options is cli.Cli { file as "FILE", max_states as "--max-states N" }
@@ -39,8 +40,10 @@ fn check_file(options: Options) -> u8 {
     limit == options.max_states and last parse.scenario_from returned parsed and parsed == searched
   }
 
-  claim before report.text(described, reported) {
-    last search.explore(described) returned found and found == reported
+  claim before report.text(described, reported, has_stats) {
+    has_stats == options.stats
+      and last search.explore(described) returned found
+      and found == reported
   }
 
   claim before io.write_stdout(bytes) { last report.text returned words and words.bytes == bytes }
@@ -60,7 +63,7 @@ fn check_file(options: Options) -> u8 {
   }
 
   finding = search.explore(scenario, options.max_states)
-  io.write_stdout(report.text(scenario, finding)) catch e {
+  io.write_stdout(report.text(scenario, finding, options.stats)) catch e {
     return report_error("the verdict couldn't be written: {e.unquoted()}")
   }
 

@@ -40,8 +40,7 @@ const write_protect: [u8] = embed "../examples/write-protect.txt"
 
 test "a safe sequence exits with 0" with scenarios {
   with_file(unmap, () => {
-    stdout = "safe: no interleaving reaches forbidden memory\n"
-      + "The search finished after 23 states of 12 bits.\n"
+    stdout = "safe: no interleaving reaches forbidden memory\nThe search finished.\n"
     expect run_command("in") == CommandResult { stdout }
     expect run_command("in --max-states {Int.max_value()}") == CommandResult { stdout }
     expect run_command("-", input: split_block).exit_code == 0
@@ -61,7 +60,7 @@ test "an unsafe sequence prints its trace, and exits with 1" with scenarios {
        8. kernel runs line 10: wait
        9. kernel runs line 11: free leaf
       10. core 1 reads leaf[0] for 0.0, and finds data
-    No trace is shorter. The search stopped after 26 states of 12 bits.
+    No trace is shorter.
     """
   with_file(free_table, () => {
     expect run_command("in") == CommandResult { exit_code: 1, stdout: "{stdout}\n" }
@@ -81,12 +80,47 @@ test "each kind of violation is named" with scenarios {
 
 test "reaching the state limit is inconclusive, and exits with 3" with scenarios {
   with_file(unmap, () => {
-    stdout = "inconclusive: the search reached its limit of 9 states of 12 bits\n"
+    stdout = "inconclusive: the search reached its limit of 9 states\n"
       + "Any trace has more than 3 steps. To go on, raise --max-states.\n"
     expect run_command("in --max-states 9") == CommandResult { exit_code: 3, stdout }
     expect run_command("in --max-states 23").exit_code == 3
     expect run_command("in --max-states 24").exit_code == 0
     expect run_command("in --max-states 0")
       == refusal("--max-states must be at least 1 (see --help)")
+  })
+}
+
+test "--stats adds a last line to each kind of report" with scenarios {
+  (input, options, states) = each(
+    (unmap, "", "23 states"),
+    (free_table, "", "26 states"),
+    (unmap, " --max-states 9", "9 states"),
+  )
+
+  with_file(input, () => {
+    usual = run_command("in{options}")
+    stdout = "{usual.stdout}The search took {states} of 12 bits.\n"
+    expect run_command("in --stats{options}") == CommandResult { ..usual, stdout }
+  })
+}
+
+test "a limit of one state is reached at once" with scenarios {
+  stdout = """
+    inconclusive: the search reached its limit of 1 state
+    Any trace has more than 0 steps. To go on, raise --max-states.
+    The search took 1 state of 12 bits.
+    """
+  with_file(free_table, () => {
+    expect run_command("--stats --max-states 1 in")
+      == CommandResult { exit_code: 3, stdout: "{stdout}\n" }
+  })
+}
+
+test "a file that's cut between lines is checked as far as it goes" with scenarios {
+  input = "cores 2\nframes data\ntable root level 1 = data\nwrite root[0] = empty\nbarrier\nflush 0\nwait\n"
+  stdout = "safe: no interleaving reaches forbidden memory\nThe search finished.\n"
+  with_file("", () => {
+    expect run_command("-", input: input) == CommandResult { stdout }
+    expect run_command("-", input: "{input}free root\n").exit_code == 1
   })
 }

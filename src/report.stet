@@ -16,22 +16,28 @@ pub fn exit_code(verdict: Verdict) -> u8 {
   }
 }
 
-pub fn text(given: Scenario, finding: Finding) -> Text {
+pub fn text(given: Scenario, finding: Finding, has_stats: Bool = false) -> Text {
   claim result.starts_with("safe: ") == (finding.verdict is :safe)
   claim result.starts_with("inconclusive: ") == (finding.verdict is :inconclusive(_))
 
-  states = "{counted(finding.state_count, "state")} of {counted(finding.state_bits, "bit")}"
-  match finding.verdict {
-    :safe => "safe: no interleaving reaches forbidden memory\nThe search finished after {states}.\n"
+  states = counted(finding.state_count, "state")
+  var lines: Text = match finding.verdict {
+    :safe => "safe: no interleaving reaches forbidden memory\nThe search finished.\n"
     :violated(trace) => {
       "unsafe: {violation_text(given, trace)}\n{steps_text(given, trace.steps)}"
-        + "No trace is shorter. The search stopped after {states}.\n"
+        + "No trace is shorter.\n"
     }
     :inconclusive(cleared) => {
       "inconclusive: the search reached its limit of {states}\n"
         + "Any trace has more than {counted(cleared, "step")}. To go on, raise --max-states.\n"
     }
   }
+
+  if has_stats {
+    lines.add("The search took {states} of {counted(finding.state_bits, "bit")}.\n")
+  }
+
+  lines
 }
 
 fn counted(count: Int, noun: Str) -> Text {

@@ -74,8 +74,7 @@ test "a state of several words gives the same verdict as one of a single word" (
   wide_scenario = parse.scenario_from(padded)
   wide = search.explore(wide_scenario, 1_000_000)
   expect narrow.state_bits <= 64 < wide.state_bits and wide.state_count == narrow.state_count
-  expect text(wide_scenario, Finding { ..wide, state_bits: 1 })
-    == text(parse.scenario_from(world.text()), Finding { ..narrow, state_bits: 1 })
+  expect text(wide_scenario, wide) == text(parse.scenario_from(world.text()), narrow)
 }
 
 // Holds all of a finding against the sweep's answer, apart from the steps of its trace.

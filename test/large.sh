@@ -14,7 +14,7 @@ fill_table() {
 # Runs the program on the file in, and checks its exit code and a part of what it prints.
 expect() {
   code=0
-  "$PROGRAM" in > out || code=$?
+  "$PROGRAM" --stats in > out || code=$?
   if [ "$code" != "$1" ] || ! grep -qF -- "$2" out; then
     echo "expected $1 and '$2', but got $code: $(cat out)"
     exit 1
@@ -23,7 +23,7 @@ expect() {
 
 # The 23 writes make 2^24 - 1 states, and linking and walking the table make 4 + 23 more.
 fill_table 23 barrier > in
-expect 0 'finished after 16,777,242 states'
+expect 0 'took 16,777,242 states'
 
 # This trace lies beyond millions of states: 21 writes, their 21 landings, and
 # the barrier, the free, the link, its landing and two reads.

@@ -48,30 +48,31 @@ split() {
 }
 
 # Runs the program on the file $1, and checks its exit code, a part of what it prints, and the
-# checksum of all of it.
+# checksum of its report.
 expect() {
   code=0
-  "$PROGRAM" "$1" > out || code=$?
-  if [ "$code" != "$2" ] || ! grep -qF -- "$3" out || [ "$(cksum < out)" != "$4" ]; then
-    echo "$1: expected $2, '$3' and $4, but got $code and $(cksum < out): $(cat out)"
+  "$PROGRAM" --stats "$1" > all || code=$?
+  sed '$d' all > out
+  if [ "$code" != "$2" ] || ! grep -qF -- "$3" all || [ "$(cksum < out)" != "$4" ]; then
+    echo "$1: expected $2, '$3' and $4, but got $code and $(cksum < out): $(cat all)"
     exit 1
   fi
 }
 
 unmap 17 '' > unmap
-expect unmap 0 'after 11,011,093 states of 73 bits' '609610724 103'
+expect unmap 0 'took 11,011,093 states of 73 bits' '2069989109 68'
 
 unmap 16 ' on 1 2 3 4 5 6 7' > missed-core
-expect missed-core 1 'after 10,602,788 states of 72 bits' '2789796264 9537'
+expect missed-core 1 'took 10,602,788 states of 72 bits' '2919253381 9482'
 
 protect > protect
-expect protect 0 'after 10,685,095 states of 57 bits' '2075892026 103'
+expect protect 0 'took 10,685,095 states of 57 bits' '2069989109 68'
 
 split 32 16 'barrier\nflush 0.0.1\nwait\ncheck' > split
-expect split 0 'after 6,553,930 states of 53 bits' '333314141 102'
+expect split 0 'took 6,553,930 states of 53 bits' '2069989109 68'
 
 split 32 16 'flush 0.0.1\nwait' > no-barrier
-expect no-barrier 1 'after 13,138,131 states of 54 bits' '3050464176 1644'
+expect no-barrier 1 'took 13,138,131 states of 54 bits' '217922285 1589'
 
 split 512 512 'barrier\nflush 0.0.1\nwait\ncheck' > large-split
-expect large-split 3 'limit of 20,000,000 states of 574 bits' '3929819279 140'
+expect large-split 3 'took 20,000,000 states of 574 bits' '1196822129 128'
