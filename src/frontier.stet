@@ -22,14 +22,14 @@ pub data Layer { groups: List<u64>, width: Size, state_count: u64 }
 pub type Frontier {
   pub readonly depth: Size = 0,
   pub readonly nearest: Sighting? = none,  // the first violation in any group so far
-  groups: List<u64> = [],
+  pub readonly groups: List<u64> = [],
   later: Deque<List<u64>> = Deque(),  // where longer leaps have led, from the next depth on
   seen: Deque<GroupSet> = Deque(),    // the groups at each stage, from `first_stage` on
   first_stage: Size = 0,
   census: Census = Census.new(),
   expected_size: Size = 0,  // for the next new stage: the size of the last to be forgotten
   key_mask: List<u64>,
-  width: Size,  // the words in each group, which grow with the flags that are used
+  pub readonly width: Size,  // the words in each group, which grow with the flags that are used
   pub readonly layers: ProofOnly<List<Layer>> = proof_only([]),  // by depth
 }
 

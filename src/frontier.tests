@@ -1,3 +1,4 @@
+import ./coverage
 import ./parse
 import ./plain
 import ./scenario { Scenario }
@@ -7,6 +8,7 @@ import ./tangles
 fn expect_plain_layers(given: Scenario) {
   packed = Space.new(given)
   var frontier = Frontier.new(packed), states = plain.first_layer(packed), total = 0
+  var layers: List<List<plain.State>> = [states]
   while not states.is_empty() and total < 5000 {
     expect frontier.size(1_000_000) == states.size
     if states.first_where(state => packed.violation(state) is not none) is some(state) {
@@ -19,17 +21,20 @@ fn expect_plain_layers(given: Scenario) {
           .map(other => Size(packed.target.get(other)))
       )
       expect frontier.nearest == Sighting { depth: frontier.depth, walker, targets }
-      return
+      break
     }
 
     expect frontier.nearest?.depth != frontier.depth
     total += states.size
     states = plain.next_layer(packed, states)
     expect frontier.advance(packed, 1_000_000) == states.size
+    layers.push(states)
   }
+
+  coverage.expect_plain_states(packed, layers)
 }
 
-test "each layer has as many states as the plain search's, and its violation" (seed: u64) {
+test "each layer has the plain search's states, and its violation" (seed: u64) {
   set_time_limit(120s)
   expect_plain_layers(tangles.random_scenario(seed))
 }

@@ -43,6 +43,14 @@ pub fn successors(packed: Space, state: [u64]) -> List<State> {
   split(packed, words)
 }
 
+// Returns each move that can be made from a state, with the state that it leads to.
+pub fn moves(packed: Space, state: [u64]) -> List<(Move, State)> {
+  var words = List<u64>(), made = List<Move>()
+  packed.expand(state, edit words, move => made.push(move))
+  states = split(packed, words)
+  List.filled_by(made.size, position => (made[position], copy states[position]))
+}
+
 pub fn split(packed: Space, words: [u64]) -> List<State> {
   words.chunks(packed.layout.word_count()).map(state => copy state)
 }

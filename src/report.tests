@@ -1,4 +1,5 @@
 // These tests take a scenario's text to the report's, and hold that against the models.
+import ./coverage
 import ./model
 import ./parse
 import ./sweep
@@ -105,6 +106,13 @@ fn swept_outcome(world: model.World, cut: u8) -> (Text, Int) {
   answer = sweep.answer(world)
   whole = search.explore(given, Int.max_value())
   expect_as_swept(given, whole, Int.max_value(), answer)
+  end = if whole.verdict is :inconclusive(cleared) {
+    cleared
+  } else {
+    answer.shortest?.length else 1_000_000
+  }
+
+  coverage.expect_swept_ways(given, answer, Size(end))
   limit = max(whole.state_count >> (cut % 4 * 5), 1)
   expect_as_swept(given, search.explore(given, limit), limit, answer)
   (text(given, whole).cut('\n').0, whole.state_count)

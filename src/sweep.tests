@@ -8,12 +8,22 @@ import ./model { Op, World }
 import ./shapes { Shape }
 
 data Place { name: Text, index: Int }
-data Link { address: List<Int>, entry: Text }
+pub data Link { address: List<Int>, entry: Text }
 
-// How a core came by a link. `landed` has the writes since the last barrier that had to land, each
-// as its place and its turn there. `put_off` has the flushes that the core hasn't had a chance to
+// How a core came by a link. `landed` has the writes since the last barrier that had to land.
+// `put_off` has the flushes that the core hasn't had a chance to
 // carry out, because each would have dropped every link that the walk has had since it was sent.
-data Way { landed: List<(Place, Int)> = [], put_off: List<Int> = [] }
+// Both are positions of ops.
+pub data Way { landed: List<Int> = [], put_off: List<Int> = [] }
+
+// Returns whether this way has all of the other's states.
+pub fn Way.covers(self, other: Way) -> Bool {
+  @landed.all(write => other.landed.has(write)) and @put_off.all(flush => other.put_off.has(flush))
+}
+
+// A core holds a link while the kernel stands before the op `next`. That takes `fewest_steps`, and
+// one more for each write that has to land.
+pub data Situation { core: Int, next: Int, link: Link, fewest_steps: Int }
 
 // The length of the shortest traces, and the report's first line for each, without its core.
 data Nearest { length: Int, deeds: Set<Text> }
@@ -22,8 +32,9 @@ data Nearest { length: Int, deeds: Set<Text> }
 pub data Shortest { length: Int, headlines: Set<Text> }
 
 // `shortest` is none if the world is safe. `layer_sizes` has the number of states at each depth, as
-// space.stet defines them, and is right as far as the first violation.
-pub data Answer { shortest: Shortest?, layer_sizes: List<i128> }
+// space.stet defines them, and is right as far as the first violation. So is `ways`, which leaves
+// out each core that's sent the same flushes as an earlier one.
+pub data Answer { shortest: Shortest?, layer_sizes: List<i128>, ways: Map<Situation, List<Way>> }
 
 // `values` has what each place held at the last barrier, and then what has been written to it. A
 // place that has always been empty is left out.
@@ -33,10 +44,10 @@ type Sweep {
   values: Map<Text, Map<Int, List<Text>>>,
   ways: Map<Link, List<Way>>,
   next: Int = 0,
+  unlanded: Map<Place, List<Int>> = Map(),  // the writes that the next barrier will force to land
   freed: Set<Text> = Set(),
   forced_steps: Int = 0,  // those that any trace takes to bring the kernel here
-  unlanded: Int = 0,      // the steps that the next barrier will force
-  undelivered: Int = 0,   // and the next wait
+  undelivered: Int = 0,   // the steps that the next wait will force
   nearest: Nearest? = none,
 }
 
@@ -77,8 +88,8 @@ fn Sweep.use_link(edit self, link: Link) {
       if entry == "empty" { continue }
       for way in ways {
         var further = copy way
-        for turn in 0..count {
-          further.landed.push((Place { name: link.entry, index }, turn))
+        if @unlanded.get(Place { name: link.entry, index }) is some(writes) {
+          further.landed.extend(writes[..count])
         }
 
         if entry == "junk" {
@@ -138,10 +149,10 @@ fn Sweep.run(edit self, op: Op) {
   match op {
     :write(name, index, entry) => {
       @values.get_or_insert(name, Map()).get_or_insert(index, ["empty"]).push(entry)
-      @unlanded += 1
+      @unlanded.get_or_insert(Place { name, index }, []).push(@next)
     }
     :barrier => {
-      @forced_steps += replace(edit @unlanded, 0)
+      @forced_steps += replace(edit @unlanded, Map()).values().sum(writes => writes.size)
       for _, edit places in @values {
         for _, edit values in places { values.remove_range(0, values.size - 1) }
       }
@@ -172,13 +183,7 @@ fn Sweep.run(edit self, op: Op) {
 
 // Counts the states in which the kernel stands where it is.
 fn Sweep.count(self, edit counted: Map<Shape, Int>) {
-  var writes = List<(Place, Int)>()
-  for name, places in @values {
-    for index, values in places {
-      if values.size > 1 { writes.push((Place { name, index }, values.size - 1)) }
-    }
-  }
-
+  writes = @unlanded.values()
   last_wait = @world.ops[..@next].find_last_where(op => op is :wait) else 0
   own = @sent.count(position => last_wait <= position < @next)
   for link, ways in @ways {
@@ -199,9 +204,9 @@ fn Sweep.count(self, edit counted: Map<Shape, Int>) {
   }
 }
 
-// `writes` says how many writes to each place there have been since the last barrier.
-fn Way.shape(self, depth: Int, writes: [(Place, Int)]) -> Shape {
-  queues = writes.map(((place, count)) => count - @landed.count(write => write.0 == place))
+// `writes` has the writes to each place since the last barrier.
+fn Way.shape(self, depth: Int, writes: [List<Int>]) -> Shape {
+  queues = writes.map(queue => queue.count(write => not @landed.has(write)))
   Shape { depth: depth + @landed.size, queues: queues.filter(length => length > 0) }
 }
 
@@ -228,11 +233,22 @@ fn Way.joined(self, other: Way) -> Way {
   both
 }
 
-fn nearest_for(world: World, sent: [Int], edit counted: Map<Shape, Int>) -> Nearest? {
+fn nearest_for(
+  world: World,
+  core: Int,
+  sent: [Int],
+  edit counted: Map<Shape, Int>,
+  edit all_ways: Map<Situation, List<Way>>,
+) -> Nearest? {
   var sweep = Sweep.new(world, sent)
   while sweep.forced_steps < (sweep.nearest?.length else Int.max_value()) {
     sweep.walk()
     sweep.count(edit counted)
+    for link, ways in sweep.ways {
+      fewest_steps = sweep.forced_steps + link.address.size
+      all_ways[Situation { core, next: sweep.next, link, fewest_steps }] = ways
+    }
+
     op = world.ops.get(sweep.next) else break
     sweep.run(op)
   }
@@ -242,16 +258,19 @@ fn nearest_for(world: World, sent: [Int], edit counted: Map<Shape, Int>) -> Near
 
 pub fn answer(world: World) -> Answer {
   var sweeps = Map<List<Int>, Nearest?>(), counted = Map<Shape, Int>(), found = List<(Int, Text)>()
+  var ways = Map<Situation, List<Way>>()
   for core in 1..=world.cores {
     sent = List
       .filled_by(world.ops.size, position => position)
       .filter(position => world.ops[position] is :flush(_, _, cores) and cores.has(core))
-    nearest =
-      sweeps.get_or_insert_by(sent, () => nearest_for(world, sent, edit counted)) else continue
+    nearest = sweeps.get_or_insert_by(
+      sent,
+      () => nearest_for(world, core, sent, edit counted, edit ways),
+    ) else continue
     for deed in nearest.deeds { found.push((nearest.length, "unsafe: core {core} {deed}")) }
   }
 
-  Answer { shortest: shortest_of(found), layer_sizes: shapes.layer_sizes(counted) }
+  Answer { shortest: shortest_of(found), layer_sizes: shapes.layer_sizes(counted), ways }
 }
 
 fn shortest_of(traces: [(Int, Text)]) -> Shortest? {
