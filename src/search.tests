@@ -189,3 +189,14 @@ test "a link with dozens of overlapping groups is counted in time" {
   finding = explore(parse.scenario_from(knot.utf8() else panic("it's text")), Int.max_value())
   expect finding.verdict == :safe and finding.state_count == 311_219_318_193_580
 }
+
+test "switching one entry among 28 subtrees is safe at the largest limit" {
+  var tables = "table root level 1 = empty\n", writes = ""
+  for i in 0..28 {
+    tables.add("table a{i} level 2 = empty\ntable b{i} level 3 = empty\n")
+    writes.add("write b{i}[0] = data\nwrite a{i}[0] = b{i}\nwrite root[0] = a{i}\n")
+  }
+
+  given = parse.scenario_from("cores 2\nframes data\n{tables}{writes}barrier\nflush all\nwait")
+  expect explore(given, Int.max_value()).verdict == :safe
+}
