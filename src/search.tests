@@ -200,3 +200,13 @@ test "switching one entry among 28 subtrees is safe at the largest limit" {
   given = parse.scenario_from("cores 2\nframes data\n{tables}{writes}barrier\nflush all\nwait")
   expect explore(given, Int.max_value()).verdict == :safe
 }
+
+test "a search with a few dozen ways to a link finishes in time, at the largest limit" (seed: u64) {
+  given = tangles.random_maze(seed, most_tables: 40, most_levels: 4, forks: 1)
+  expect explore(given, Int.max_value()).verdict == :safe
+}
+
+test "the limit stops a search in time, however many ways there are to a link" (seed: u64) {
+  given = tangles.random_maze(seed, most_tables: 4, most_levels: 30, forks: 2)
+  expect explore(given, 50_000).verdict is :safe | :inconclusive(_)
+}

@@ -124,3 +124,25 @@ pub fn random_pile(seed: u64, most_writes: Int) -> Pile {
     trace_size: lines.size + delayed + reads + 1,
   }
 }
+
+// Returns a safe update that gives a walk many unrelated ways to one frame. Each level below the root
+// has as many tables, and the root is switched among them. Each is itself switched among `forks` of
+// the next level's, so with more than one, the ways multiply at each level.
+pub fn random_maze(seed: u64, most_tables: Int, most_levels: Int, forks: Int) -> Scenario {
+  var rng = random.new(seed)
+  (tables, levels) = (rng.between(2, most_tables), rng.between(2, most_levels))
+  var declarations = "cores 2\nframes x\ntable root level 1 = empty\n", lines = List<Text>()
+  for level in 2..=levels {
+    for i in 0..tables {
+      declarations.add("table t{level}_{i} level {level} = empty\n")
+      for fork in 0..forks {
+        entry: Text = if level == levels { "x" } else { "t{level + 1}_{(i + fork) % tables}" }
+        lines.push("write t{level}_{i}[0] = {entry}")
+      }
+    }
+  }
+
+  for i in 0..tables { lines.push("write root[0] = t2_{i}") }
+  if rng.chance(0.5) { rng.shuffle(edit lines) }
+  parse.scenario_from("{declarations}{lines.join("\n")}\nbarrier\nflush all\nwait")
+}
