@@ -15,7 +15,7 @@ fn groups_before(packed: Space, end: Size) -> List<State> {
       groups.push(found + List.filled(packed.layout.word_count() - found.size, u64(0)))
     }
 
-    _ = frontier.advance(packed, Int.max_value())
+    frontier.advance(packed, Int.max_value())
   }
 
   groups

@@ -1,10 +1,7 @@
-// One layer of the breadth-first search: the states at one depth. It holds only the groups whose
-// first states are there, and its census knows how many more the earlier groups have.
+// One layer of the breadth-first search: the groups whose first states are at one depth.
 import ./bits
-import ./census { Census }
 import ./group
 import ./group_set { GroupSet }
-import ./members
 import ./plan { TargetId }
 import ./space { Space }
 
@@ -17,25 +14,24 @@ const prefetch_distance = 12
 pub data Sighting { depth: Size, walker: Size, targets: Set<TargetId> }
 
 // A whole layer as it was, for claims about all that a search has been through.
-pub data Layer { groups: List<u64>, width: Size, state_count: u64 }
+pub data Layer { groups: List<u64>, width: Size }
 
 pub type Frontier {
   pub readonly depth: Size = 0,
+  // each group that's made, and each rival that one is compared with
+  pub readonly state_count: Int = 0,
   pub readonly nearest: Sighting? = none,  // the first violation in any group so far
   pub readonly groups: List<u64> = [],
   later: Deque<List<u64>> = Deque(),  // where longer leaps have led, from the next depth on
   seen: Deque<GroupSet> = Deque(),    // the groups at each stage, from `first_stage` on
   first_stage: Size = 0,
-  census: Census = Census.new(),
   expected_size: Size = 0,  // for the next new stage: the size of the last to be forgotten
   key_mask: List<u64>,
   pub readonly width: Size,  // the words in each group, which grow with the flags that are used
   pub readonly layers: ProofOnly<List<Layer>> = proof_only([]),  // by depth
 }
 
-spec fn Frontier.layer(self) -> Layer {
-  Layer { groups: @groups, width: @width, state_count: @census.size }
-}
+spec fn Frontier.layer(self) -> Layer { Layer { groups: @groups, width: @width } }
 
 // No group of this layer, which is at `depth`, has a violation before `end`. With no end, none has
 // one at all.
@@ -52,10 +48,8 @@ pub spec fn Frontier.is_clear(self, packed: Space, end: Int?) -> Bool {
   every depth, layer in @layers { layer.is_clear(packed, depth, end) }
 }
 
-// No group is left to leap from or waits at a later depth, and no state is left to count.
-pub spec fn Frontier.has_nothing_left(self) -> Bool {
-  @groups.is_empty() and @later.is_empty() and every ahead: Size { @census.count_at(ahead) == 0 }
-}
+// No group is left to leap from or waits at a later depth.
+pub spec fn Frontier.has_nothing_left(self) -> Bool { @groups.is_empty() and @later.is_empty() }
 
 pub fn Frontier.new(packed: Space) -> Frontier {
   claim result.depth == 0 and result.layers == [result.layer()]
@@ -64,40 +58,29 @@ pub fn Frontier.new(packed: Space) -> Frontier {
   key_mask = group.key_mask(packed)
   var frontier = Frontier { width: key_mask.size, key_mask }
   first = packed.first_states_in(frontier.width)
-  frontier.add_all(packed, first)
+  frontier.add_made(packed, first, Int.max_value())
   frontier.inspect(packed)
   frontier
 }
 
-// Returns how many states the layer has, or `most` if it has more.
-pub fn Frontier.size(self, most: Int) -> Int {
-  require most >= 1
-  claim 0 <= result <= most and result == min(@census.size, most)
-
-  Int(min(@census.size, u64(most)))
-}
-
-// An empty layer ought to be the last, but the verdict doesn't rest on that, or on a count.
 pub fn Frontier.is_finished(self) -> Bool {
   claim if result { @has_nothing_left() and @nearest is none }
 
-  @groups.is_empty() and @later.is_empty() and @census.is_spent() and @nearest is none
+  @groups.is_empty() and @later.is_empty() and @nearest is none
 }
 
-// Moves on to the next layer, and returns its size. It stops once that reaches `room`, and the
-// search can't go on from there.
-pub fn Frontier.advance(edit self, packed: Space, room: Int) -> Int {
-  require room >= 1
+// Moves on to the next layer. It stops once the count reaches the limit, and the search can't go on
+// from there.
+pub fn Frontier.advance(edit self, packed: Space, limit: Int) {
   proved require @layers.size == @depth + 1
-  claim 0 <= result <= room and result == min(@census.size, room) and @depth == old @depth + 1
-  claim @layers == if result < room { old @layers + [@layer()] } else { old @layers }
+  claim @depth == old @depth + 1
+  claim @layers == if @state_count < limit { old @layers + [@layer()] } else { old @layers }
 
   // No violation is missed or forgotten, and none is sighted at a depth that has been passed.
   claim if (old self).is_clear(packed, (old @nearest)?.depth) { @is_clear(packed, @nearest?.depth) }
   claim if @nearest is some(now) { now.depth >= @depth or now.depth == (old @nearest)?.depth }
 
   @depth += 1
-  @census.advance()
   @forget_passed_stages(packed)
   if packed.plan.stages.get(@first_stage + @seen.size) is some(unreached) {
     @widen(group.width_at(packed, unreached))
@@ -112,15 +95,14 @@ pub fn Frontier.advance(edit self, packed: Space, room: Int) -> Int {
   for found in earlier.chunks(@width) {
     group.add_new_leaps(packed, found, edit batch)
     if batch.size < batch_words { continue }
-    @add_all(packed, batch)
+    @add_made(packed, batch, limit)
     batch.clear()
-    if @size(room) == room { return room }
+    if @state_count >= limit { return }
   }
 
-  @add_all(packed, batch)
-  @add_all(packed, arrivals)
-  if @size(room) < room { @inspect(packed) }
-  @size(room)
+  @add_made(packed, batch, limit)
+  @add_all(packed, arrivals, limit)
+  if @state_count < limit { @inspect(packed) }
 }
 
 // Lets go of each stage whose groups all begin at earlier depths.
@@ -142,8 +124,12 @@ fn Frontier.widen(edit self, width: Size) {
   @width = width
 }
 
-fn Frontier.add_all(edit self, packed: Space, batch: [u64]) {
-  var rivals = List<u64>()
+fn Frontier.add_made(edit self, packed: Space, batch: [u64], limit: Int) {
+  @state_count += batch.size / @width
+  @add_all(packed, batch, limit)
+}
+
+fn Frontier.add_all(edit self, packed: Space, batch: [u64], limit: Int) {
   width = @width
   for start in 0..batch.size by width {
     found = batch[start..start + width]
@@ -162,9 +148,10 @@ fn Frontier.add_all(edit self, packed: Space, batch: [u64]) {
     edit seen = @seen[position]
     ahead = start + prefetch_distance * width
     if ahead < batch.size { seen.prefetch(batch[ahead..ahead + width]) }
-    if not seen.add(found, edit rivals) { continue }
-    @groups.extend(found)
-    members.count(packed, found, rivals, edit @census)
+    (is_new, rival_count) = seen.add(found)
+    if is_new { @groups.extend(found) }
+    @state_count += rival_count
+    if @state_count >= limit { return }
   }
 }
 

@@ -10,7 +10,6 @@ fn expect_plain_layers(given: Scenario) {
   var frontier = Frontier.new(packed), states = plain.first_layer(packed), total = 0
   var layers: List<List<plain.State>> = [states]
   while not states.is_empty() and total < 5000 {
-    expect frontier.size(1_000_000) == states.size
     if states.first_where(state => packed.violation(state) is not none) is some(state) {
       walker = Size(packed.walker.get(state))
       targets = Set.of(
@@ -27,7 +26,7 @@ fn expect_plain_layers(given: Scenario) {
     expect frontier.nearest?.depth != frontier.depth
     total += states.size
     states = plain.next_layer(packed, states)
-    expect frontier.advance(packed, 1_000_000) == states.size
+    frontier.advance(packed, Int.max_value())
     layers.push(states)
   }
 
@@ -39,7 +38,7 @@ test "each layer has the plain search's states, and its violation" (seed: u64) {
   expect_plain_layers(tangles.random_scenario(seed))
 }
 
-test "a state that's in several groups is counted once" {
+test "groups that overlap have the plain search's states between them" {
   ways = each(
     // A frame is found through either of two tables, each of which needs its own write.
     "write root[0] = a; write a[0] = y; write root[0] = b; write b[0] = y; write root[0] = c",
@@ -97,21 +96,23 @@ test "a layer that's far larger than the room for it is cut short" {
 
   packed = Space.new(parse.scenario_from(text))
   var frontier = Frontier.new(packed)
-  expect frontier.advance(packed, 5000) == 1000
-  expect frontier.advance(packed, 4000) == 4000 and frontier.groups.size < 10_000
+  frontier.advance(packed, 5000)
+  expect frontier.state_count == 1001
+  frontier.advance(packed, 5000)
+  expect 5000 <= frontier.state_count < 10_000 and frontier.groups.size < 10_000
 }
 
 test "an empty layer doesn't finish the search while anything is left" {
   packed = Space.new(parse.scenario_from("cores 1\ntable root level 1 = empty"))
   var frontier = Frontier.new(packed)
   expect not frontier.is_finished()
-  expect frontier.advance(packed, 10) == 0 and frontier.is_finished()
-  match each(0..4) {
+  frontier.advance(packed, 10)
+  expect frontier.is_finished()
+  match each(0..3) {
     0 => frontier.groups = packed.first_states()
     1 => frontier.later.push_back(packed.first_states())
-    2 => frontier.census.add(2, 0)
     else => frontier.note(5, 0, 0)
   }
 
-  expect frontier.size(10) == 0 and not frontier.is_finished()
+  expect not frontier.is_finished()
 }

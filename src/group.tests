@@ -63,7 +63,7 @@ fn nearest_violation(packed: Space, most: Size) -> Size? {
 test "leaps find a violation at the depth that single steps do" (seed: u64) {
   given = tangles.random_scenario(seed)
   packed = Space.new(given)
-  match plain.explore(given, 2000).verdict {
+  match plain.verdict(given, 2000) {
     :safe => expect nearest_violation(packed, 1000) is none
     :violated(trace) => expect nearest_violation(packed, 1000) == trace.steps.size - 1
     :inconclusive(cleared) => expect nearest_violation(packed, cleared - 1) is none

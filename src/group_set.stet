@@ -1,7 +1,7 @@
 // A set of groups, in which those that overlap can be found together.
 //
 // Two groups overlap if they differ only in their flags. One covers the other, and has all of its
-// states, if it also has all of its flags.
+// states, if it also has all of its flags. Otherwise it's the other's rival.
 import ./bits
 
 const min_slots = 16
@@ -44,22 +44,22 @@ inline fn covers(larger: [u64], smaller: [u64]) -> Bool {
   true
 }
 
-// Adds a group and returns true, unless one in the set covers it. In that case `rivals` means
-// nothing, and otherwise it's left with the others that the group overlaps, one after another.
-pub inline fn GroupSet.add(edit self, group: [u64], edit rivals: List<u64>) -> Bool {
+// Adds a group, unless one in the set covers it. Returns whether it was added, and how many rivals
+// it was compared with to find that out.
+pub inline fn GroupSet.add(edit self, group: [u64]) -> (Bool, Int) {
   if 3 * @size >= 2 * @slot_count { @grow() }
 
-  rivals.clear()
+  var rival_count = 0
   at = @probe(group, other => {
     if covers(other, group) { return true }
-    rivals.extend(other)
+    rival_count += 1
     false
   })
 
-  if @slots[at] != 0 { return false }
+  if @slots[at] != 0 { return (false, rival_count) }
   @slots[at..at + group.size].copy_from(group)
   @size += 1
-  true
+  (true, rival_count)
 }
 
 pub fn GroupSet.has_one_covering(self, group: [u64]) -> Bool {

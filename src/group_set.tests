@@ -10,16 +10,17 @@ fn has_bits_of(larger: [u64], smaller: [u64]) -> Bool {
 test "it finds the groups that a search of a list does" (drawn: List<[Word; 3]>) {
   width = each(1, 2, 3)
   var set = GroupSet.new(List.filled(width, u64(3)), width)
-  var model = List<List<u64>>(), rivals = List<u64>()
+  var model = List<List<u64>>()
   for words in drawn {
     group = words[..width].map(word => u64(word))
     overlapping = model.filter(other => key_of(other) == key_of(group))
     is_covered = overlapping.any(other => has_bits_of(other, group))
     expect set.has_one_covering(group) == is_covered
     expect set.has_one_covered_by(group) == overlapping.any(other => has_bits_of(group, other))
-    expect set.add(group, edit rivals) != is_covered
+    (is_new, rival_count) = set.add(group)
+    expect is_new != is_covered and rival_count <= overlapping.size
     if is_covered { continue }
-    expect rivals.chunks(width).map(rival => copy rival).sorted() == overlapping.sorted()
+    expect rival_count == overlapping.size
     model.push(group)
   }
 }
@@ -27,25 +28,25 @@ test "it finds the groups that a search of a list does" (drawn: List<[Word; 3]>)
 test "no group is lost or doubled as the table grows" {
   width = each(1, 2)
   words = List.filled_by(20_000, i => u64(i + 1))
-  var set = GroupSet.new(List.filled(width, u64.max_value()), width), rivals = List<u64>()
+  var set = GroupSet.new(List.filled(width, u64.max_value()), width)
   for is_new in [true, false] {
-    for group in words.chunks(width) { expect set.add(group, edit rivals) == is_new }
+    for group in words.chunks(width) { expect set.add(group).0 == is_new }
   }
 }
 
 test "a set that's widened keeps its groups" {
-  var set = GroupSet.new([0xff], 1), rivals = List<u64>()
-  for key in 1..100 { _ = set.add([u64(key)], edit rivals) }
+  var set = GroupSet.new([0xff], 1)
+  for key in 1..100 { _ = set.add([u64(key)]) }
   set.widen(3)
   for key in 1..100 {
-    expect not set.add([u64(key), 0, 0], edit rivals)
-    expect set.add([u64(key), 0, 1], edit rivals) and rivals == [u64(key), 0, 0]
+    expect not set.add([u64(key), 0, 0]).0
+    expect set.add([u64(key), 0, 1]) == (true, 1)
   }
 }
 
 test "a probe wraps around from the last slot to the first" {
-  var set = GroupSet.new([u64.max_value()], 1), rivals = List<u64>()
+  var set = GroupSet.new([u64.max_value()], 1)
   colliding = List.filled_by(200, i => u64(i + 1)).filter(word => set.home([word]) == min_slots - 1)
-  for word in colliding[..3] + colliding[..3] { _ = set.add([word], edit rivals) }
+  for word in colliding[..3] + colliding[..3] { _ = set.add([word]) }
   expect set.size == 3 and set.slots[..2] == colliding[1..3]
 }

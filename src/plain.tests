@@ -1,31 +1,29 @@
 // The plain search, for tests. It visits every state, one at a time, and keeps them all. The
-// program's search has to give the same finding: the same verdict, trace and count of states.
+// program's search has to give the same verdict and the same trace.
 import ./machine { Step }
 import ./route { Trace }
 import ./scenario { Scenario }
-import ./search { Finding, StateLimit }
+import ./search { Verdict }
 import ./space { Move, Space }
 
 pub type State = List<u64>
 
-pub fn explore(given: Scenario, limit: StateLimit) -> Finding {
+// It gives up once it has found `limit` states.
+pub fn verdict(given: Scenario, limit: Int) -> Verdict {
   packed = Space.new(given)
-  state_bits = packed.layout.bit_count
   var layers = List<List<State>>(), frontier = first_layer(packed)
   var state_count = frontier.size
 
   while state_count < limit {
-    if find_trace(packed, layers, frontier) is some(trace) {
-      return Finding { verdict: :violated(trace), state_count, state_bits }
-    }
+    if find_trace(packed, layers, frontier) is some(trace) { return :violated(trace) }
 
     next = next_layer(packed, frontier)
-    if next.is_empty() { return Finding { verdict: :safe, state_count, state_bits } }
+    if next.is_empty() { return :safe }
     state_count += next.size
     layers.push(replace(edit frontier, next))
   }
 
-  Finding { verdict: :inconclusive(layers.size), state_count: limit, state_bits }
+  :inconclusive(layers.size)
 }
 
 pub fn first_layer(packed: Space) -> List<State> { split(packed, packed.first_states()) }

@@ -30,9 +30,7 @@ pub data Window { first: Size, count: Size }
 pub data Stage {
   writes: Window = Window { first: 0, count: 0 },
   flushes: Window = Window { first: 0, count: 0 },
-  depth: Size = 0,            // the fewest steps that bring the kernel here
-  deliveries: Size = 0,       // how many steps it takes all the cores to carry out those flushes
-  has_rewrite: Bool = false,  // whether two of those writes are to one cell
+  depth: Size = 0,  // the fewest steps that bring the kernel here
   is_checking: Bool = true,
 }
 
@@ -129,6 +127,7 @@ fn Plan.add_level(edit self, width: Int) {
 
 fn Plan.add_sequence(edit self, given: Scenario, edit target_ids: Map<Target, TargetId>) {
   var stage = Stage {}
+  var deliveries = 0  // the steps that it takes all the cores to carry out the stage's flushes
   @stages.reserve_exact(given.sequence.size + 1)
   for position, instruction in given.sequence {
     @stages.push(Stage { ..stage, is_checking: instruction.action == :check })
@@ -138,7 +137,6 @@ fn Plan.add_sequence(edit self, given: Scenario, edit target_ids: Map<Target, Ta
         target = id_of(edit target_ids, Target { depth: given.tables[place.page].level, entry })
         edit cell = @cells[place.page][place.index]
         previous = cell.writes.last()
-        if previous is some(write) and write >= stage.writes.first { stage.has_rewrite = true }
         @writes.push(Write { instruction: position, target, previous })
         cell.writes.push(@writes.size - 1)
         stage.writes.count += 1
@@ -148,17 +146,16 @@ fn Plan.add_sequence(edit self, given: Scenario, edit target_ids: Map<Target, Ta
         mask = @prefix_masks[flush.prefix.size]
         @flushes.push(PackedFlush { instruction: position, flush, prefix, mask })
         stage.flushes.count += 1
-        stage.deliveries += flush.cores.count_ones()
+        deliveries += flush.cores.count_ones()
       }
       :barrier => {
         stage.depth += stage.writes.count
         stage.writes = Window { first: @writes.size, count: 0 }
-        stage.has_rewrite = false
       }
       :wait => {
-        stage.depth += stage.deliveries
+        stage.depth += deliveries
         stage.flushes = Window { first: @flushes.size, count: 0 }
-        stage.deliveries = 0
+        deliveries = 0
       }
       :free(page) => @freed_by[page] = position
       :check => {}

@@ -50,7 +50,6 @@ test "a stage's depth counts the landings and flushes that a barrier or a wait h
   write = "write leaf[0] = empty"
   stages = plan_with("{write}; {write}; flush all; barrier; {write}; wait").stages
   expect stages.map(stage => stage.depth) == [0, 1, 2, 3, 6, 7, 9]
-  expect stages.map(stage => stage.has_rewrite) == [false, false, true, true, false, false, false]
 }
 
 test "a cell is used unless it's always empty" {

@@ -78,61 +78,53 @@ test "a state of several words gives the same verdict as one of a single word" (
   expect text(wide_scenario, wide) == text(parse.scenario_from(world.text()), narrow)
 }
 
-// Holds all of a finding against the sweep's answer, apart from the steps of its trace.
-fn expect_as_swept(given: Scenario, finding: Finding, limit: Int, answer: sweep.Answer) {
-  var total = i128(0)
-  for depth, size in answer.layer_sizes {
-    total += size
-    if total >= limit {
-      expect finding.verdict == :inconclusive(depth) and finding.state_count == limit
-      return
-    }
-
-    if answer.shortest is some(traces) and traces.length == depth + 1 {
-      expect finding.verdict is :violated(trace) and trace.steps.size == traces.length
-      expect traces.headlines.has(text(given, finding).cut('\n').0)
-      expect finding.state_count == total
-      return
-    }
-  }
-
-  expect answer.shortest is none and finding.verdict == :safe and finding.state_count == total
-}
-
-// Returns the report's first line and the count of states at the largest limit. `cut` chooses a
-// limit for a second search, which reaches it.
-fn swept_outcome(world: model.World, cut: u8) -> (Text, Int) {
+// Holds a search against the sweep, apart from the steps of its trace, and returns the report's
+// first line. `cut` chooses a limit for a second search, which reaches it.
+fn swept_headline(world: model.World, cut: u8) -> Text {
   given = parse.scenario_from(world.text())
   answer = sweep.answer(world)
   whole = search.explore(given, Int.max_value())
-  expect_as_swept(given, whole, Int.max_value(), answer)
-  end = if whole.verdict is :inconclusive(cleared) {
-    cleared
+  headline = copy text(given, whole).cut('\n').0
+  if answer.shortest is some(traces) {
+    expect whole.verdict is :violated(trace) and trace.steps.size == traces.length
+    expect traces.headlines.has(headline)
   } else {
-    answer.shortest?.length else 1_000_000
+    expect whole.verdict == :safe
   }
 
-  coverage.expect_swept_ways(given, answer, Size(end))
-  limit = max(whole.state_count >> (cut % 4 * 5), 1)
-  expect_as_swept(given, search.explore(given, limit), limit, answer)
-  (text(given, whole).cut('\n').0, whole.state_count)
+  end = Size(answer.shortest?.length else 1_000_000)
+  coverage.expect_swept_ways(given, answer, end)
+
+  limit = max(whole.state_count >> (cut % 4 * 2), 1)
+  stopped = search.explore(given, limit)
+  expect stopped.verdict is :inconclusive(cleared) and cleared < end
+  expect stopped.state_count == limit
+  headline
 }
 
 test "the sweep agrees with the finding on updates of a real size" (seed: u64, cut: u8) {
   set_time_limit(120s)
-  _ = swept_outcome(updates.random_update(seed), cut)
+  _ = swept_headline(updates.random_update(seed), cut)
 }
 
 test "the sweep agrees with the finding on tangles of a real size" (seed: u64, cut: u8) {
   set_time_limit(120s)
-  _ = swept_outcome(updates.random_tangle(seed), cut)
+  _ = swept_headline(updates.random_tangle(seed), cut)
 }
 
-test "updates of a real size come to every verdict after billions of states" {
+test "updates of a real size come to every verdict, with dozens of steps under way" {
   set_time_limit(120s)
-  outcomes = List.filled_by(200, seed => swept_outcome(updates.random_update(u64(seed)), u8(seed)))
-  large = outcomes.filter(((_, state_count)) => state_count > 2_000_000_000)
+  var headlines = List<Text>()
+  for seed in 0..200 {
+    world = updates.random_update(u64(seed))
+    headline = swept_headline(world, u8(seed))
+    if world.ops.count(op => op is :write(_, _, _)) > 30
+        or world.ops.count(op => op is :flush(_, _, _)) > 30 {
+      headlines.push(headline)
+    }
+  }
+
   for kind in ["no interleaving", "freed table", "freed frame", "stale", "junk", "core 64"] {
-    expect large.any(((headline, _)) => headline.contains(kind))
+    expect headlines.any(headline => headline.contains(kind))
   }
 }

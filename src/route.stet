@@ -90,14 +90,14 @@ fn Scout.leads_on(edit self, packed: Space, take start: List<u64>, owes_wait: Bo
 
   width = start.size
   var groups = start, visits: List<Visit> = [Visit { owes_wait }]
-  var leaps = List<u64>(), rivals = List<u64>()
+  var leaps = List<u64>()
   while visits.last() is some(visit) {
     top = groups.last_items(width)
     answer: Bool? = match visit.trying {
       none => @quick_answer(packed, top, visit.owes_wait)
       some(:run) => none
       some(:reads) => {
-        _ = @known[Int(visit.owes_wait)].dead.add(top, edit rivals)
+        _ = @known[Int(visit.owes_wait)].dead.add(top)
         false
       }
     }
@@ -132,7 +132,7 @@ fn Scout.leads_on(edit self, packed: Space, take start: List<u64>, owes_wait: Bo
 
   for position, visit in visits {
     if visit.trying is not none {
-      _ = @known[Int(visit.owes_wait)].alive.add(groups.chunk(position, width), edit rivals)
+      _ = @known[Int(visit.owes_wait)].alive.add(groups.chunk(position, width))
     }
   }
 

@@ -5,10 +5,10 @@ import ./scenario { Scenario }
 import ./tangles
 
 fn expect_plain_trace(given: Scenario) {
-  :violated(expected) = plain.explore(given, 5000).verdict else return
+  :violated(expected) = plain.verdict(given, 5000) else return
   packed = Space.new(given)
   var layer = Frontier.new(packed)
-  for _ in 1..expected.steps.size { _ = layer.advance(packed, 5000) }
+  for _ in 1..expected.steps.size { layer.advance(packed, Int.max_value()) }
   expect trace_to(packed, layer.nearest else panic("there's a violation")) == expected
 }
 
@@ -48,7 +48,7 @@ test "a flush is only carried out on the way to a wait" {
     free root
     """)
 
-  expect plain.explore(given, 5000).verdict is :violated(trace) and trace.steps.size == 8
+  expect plain.verdict(given, 5000) is :violated(trace) and trace.steps.size == 8
   expect_plain_trace(given)
 }
 
@@ -67,6 +67,6 @@ test "a flush that has been carried out rules out a violation before the wait" {
     free root
     """)
 
-  expect plain.explore(given, 5000).verdict is :violated(trace) and trace.steps.size == 7
+  expect plain.verdict(given, 5000) is :violated(trace) and trace.steps.size == 7
   expect_plain_trace(given)
 }

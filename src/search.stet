@@ -1,5 +1,5 @@
 // The breadth-first search. A state is only ever found at one depth, so the search goes a layer at
-// a time, and adds up their sizes.
+// a time.
 import ./frontier { Frontier }
 import ./machine
 import ./route { Trace }
@@ -11,7 +11,7 @@ pub type StateLimit = Int where it >= 1
 // An inconclusive search has still shown that no trace of up to `steps_cleared` steps exists.
 pub type Verdict = safe | violated(Trace) | inconclusive(steps_cleared: Size)
 
-// A raised limit can let a search count more states than any list could hold.
+// `state_count` is of the packed states that the search handled, each of which is a whole group.
 pub data Finding { verdict: Verdict, state_count: Int, state_bits: Size }
 
 pub fn explore(given: Scenario, limit: StateLimit) -> Finding {
@@ -43,15 +43,9 @@ fn search(packed: Space, limit: StateLimit) -> Ending {
   spec verdict = result.finding.verdict
   spec layers = result.frontier.layers
 
-  claim (verdict is :inconclusive(_)) == (result.finding.state_count >= limit)
-  claim if verdict is not :inconclusive(_) {
-    result.finding.state_count == layers.sum(layer => layer.state_count)
-  }
-
-  // It only gives up once the states that it has counted come to the limit.
-  claim if verdict is :inconclusive(cleared) {
-    layers[..cleared].sum(layer => layer.state_count) + result.frontier.size(limit) >= limit
-  }
+  // It gives up just if the states that it has counted come to the limit.
+  claim (verdict is :inconclusive(_)) == (result.frontier.state_count >= limit)
+  claim result.finding.state_count == min(result.frontier.state_count, limit)
 
   // A safe search has finished, and no group in any of its layers has a violation.
   claim if verdict is :safe {
@@ -71,16 +65,14 @@ fn search(packed: Space, limit: StateLimit) -> Ending {
   }
 
   var frontier = Frontier.new(packed)
-  var state_count = frontier.size(limit)
   state_bits = packed.layout.bit_count
 
-  while state_count < limit {
+  while frontier.state_count < limit {
     invariant frontier.is_clear(packed, frontier.nearest?.depth)
     invariant if frontier.nearest is some(known) { known.depth >= frontier.depth }
-    invariant if state_count < limit {
-      frontier.layers.size == frontier.depth + 1
-        and state_count == frontier.layers.sum(layer => layer.state_count)
-    }
+    invariant if frontier.state_count < limit { frontier.layers.size == frontier.depth + 1 }
+
+    state_count = frontier.state_count
 
     // A whole layer is looked at before the next is begun, so the first trace is a shortest one.
     if frontier.nearest is some(sighting) and sighting.depth == frontier.depth {
@@ -95,7 +87,7 @@ fn search(packed: Space, limit: StateLimit) -> Ending {
       return Ending { finding: Finding { verdict: :safe, state_count, state_bits }, frontier }
     }
 
-    state_count += frontier.advance(packed, limit - state_count)
+    frontier.advance(packed, limit)
   }
 
   finding = Finding { verdict: :inconclusive(frontier.depth), state_count: limit, state_bits }

@@ -86,22 +86,13 @@ test "every limit that the search reaches makes it inconclusive, and no other ch
 }
 
 // The walker is at the root, at the leaf table or at one of two frames, whatever the kernel has
-// done, and after n writes to an unlinked table, any of the 2^n sets of them may have landed.
-test "a search that takes many batches finds every state" {
-  var sequence = "table spare level 2 = {"empty ".repeat(13)}"
-  for index in 0..13 { sequence.add("; write spare[{index}] = data") }
+// done. After n writes to an unlinked table, any of the 2^n sets of them may have landed.
+test "a group counts once, however many states it stands for" {
+  writes = each(13, 40)
+  var sequence = "table spare level 2 = {"empty ".repeat(writes)}"
+  for index in 0..writes { sequence.add("; write spare[{index}] = data") }
   finding = explore(scenario_with(sequence), 100_000)
-  expect finding.verdict == :safe and finding.state_count == 4 * ((1 << 14) - 1)
-}
-
-test "the count is exact up to the largest limit, and reaches it" {
-  var sequence = "table spare level 2 = {"empty ".repeat(61)}"
-  for index in 0..60 { sequence.add("; write spare[{index}] = data") }
-  finding = explore(scenario_with(sequence), Int.max_value())
-  expect finding.verdict == :safe and finding.state_count == 4 * ((1 << 61) - 1)
-
-  one_more = explore(scenario_with("{sequence}; write spare[60] = data"), Int.max_value())
-  expect one_more.verdict is :inconclusive(_) and one_more.state_count == Int.max_value()
+  expect finding.verdict == :safe and finding.state_count == 4 * (writes + 1)
 }
 
 test "a state can take several words" {
@@ -134,24 +125,38 @@ test "each of an address's 64 bits decides whether a flush drops its link" {
   }
 }
 
-fn finding_as_plain(given: Scenario, limit: StateLimit) -> Finding {
-  finding = explore(given, limit)
-  expect finding == plain.explore(given, limit)
-  finding
+// Returns the plain search's verdict, once the program's has agreed with it as far as it got.
+fn verdict_as_plain(given: Scenario, plain_limit: Int) -> Verdict {
+  verdict = explore(given, Int.max_value()).verdict
+  expected = plain.verdict(given, plain_limit)
+  if expected is :inconclusive(cleared) {
+    expect verdict is :safe or (verdict is :violated(trace) and trace.steps.size > cleared)
+  } else {
+    expect verdict == expected
+  }
+
+  expected
 }
 
-test "the finding is the plain search's, at any limit" (seed: u64, cut: u16) {
+test "the verdict is the plain search's, at any limit that isn't reached" (seed: u64, cut: u16) {
   set_time_limit(120s)
   given = each(tangles.random_scenario(seed), parse.scenario_from(worlds.random_world(seed).text()))
-  whole = finding_as_plain(given, 3000)
-  _ = finding_as_plain(given, Int(cut) % whole.state_count + 1)
+  _ = verdict_as_plain(given, 3000)
+
+  whole = explore(given, Int.max_value())
+  for limit in [Int(cut) % whole.state_count + 1, whole.state_count] {
+    stopped = explore(given, limit)
+    :inconclusive(cleared) = stopped.verdict else panic("a limit of {limit} is reached")
+    expect stopped.state_count == limit
+    if whole.verdict is :violated(trace) { expect cleared < trace.steps.size }
+  }
+
+  for more in [0, Int(cut)] { expect explore(given, whole.state_count + 1 + more) == whole }
 }
 
-test "the finding is the plain search's on tangles that come to every verdict, often" {
+test "the verdict is the plain search's on tangles that come to every verdict, often" {
   set_time_limit(120s)
-  verdicts = List.filled_by(400, seed => {
-    finding_as_plain(tangles.random_scenario(u64(seed)), 3000).verdict
-  })
+  verdicts = List.filled_by(400, seed => verdict_as_plain(tangles.random_scenario(u64(seed)), 3000))
 
   expect verdicts.count(verdict => verdict is :safe) >= 20
   expect verdicts.count(verdict => verdict is :inconclusive(_)) >= 10
@@ -174,20 +179,18 @@ test "a trace through hundreds of writes to a few entries is made in time" (seed
 
 const examples = embed "../examples/"
 
-test "the finding is the plain search's on the examples" {
+test "the verdict is the plain search's on the examples" {
   for (_, bytes) in examples {
-    _ = finding_as_plain(parse.scenario_from(bytes.utf8() else panic("it's text")), 100_000)
+    _ = verdict_as_plain(parse.scenario_from(bytes.utf8() else panic("it's text")), 100_000)
   }
 }
 
 const knot: [u8] = embed "../test/knot.txt"
 
-// This took minutes when a group was split against its rivals in the order that they were found.
-// The count is the sweep's.
-test "a link with dozens of overlapping groups is counted in time" {
+test "a link with dozens of overlapping groups is searched in time" {
   set_time_limit(120s)
   finding = explore(parse.scenario_from(knot.utf8() else panic("it's text")), Int.max_value())
-  expect finding.verdict == :safe and finding.state_count == 311_219_318_193_580
+  expect finding.verdict == :safe
 }
 
 test "switching one entry among 28 subtrees is safe at the largest limit" {

@@ -5,7 +5,6 @@
 // It takes for granted that only one core needs to walk, so report.tests holds it against the
 // first.
 import ./model { Op, World }
-import ./shapes { Shape }
 
 data Place { name: Text, index: Int }
 pub data Link { address: List<Int>, entry: Text }
@@ -31,10 +30,9 @@ data Nearest { length: Int, deeds: Set<Text> }
 // The same for all the cores, with whole lines.
 pub data Shortest { length: Int, headlines: Set<Text> }
 
-// `shortest` is none if the world is safe. `layer_sizes` has the number of states at each depth, as
-// space.stet defines them, and is right as far as the first violation. So is `ways`, which leaves
-// out each core that's sent the same flushes as an earlier one.
-pub data Answer { shortest: Shortest?, layer_sizes: List<i128>, ways: Map<Situation, List<Way>> }
+// `shortest` is none if the world is safe. `ways` is right as far as the first violation, and
+// leaves out each core that's sent the same flushes as an earlier one.
+pub data Answer { shortest: Shortest?, ways: Map<Situation, List<Way>> }
 
 // `values` has what each place held at the last barrier, and then what has been written to it. A
 // place that has always been empty is left out.
@@ -181,69 +179,15 @@ fn Sweep.run(edit self, op: Op) {
   @next += 1
 }
 
-// Counts the states in which the kernel stands where it is.
-fn Sweep.count(self, edit counted: Map<Shape, Int>) {
-  writes = @unlanded.values()
-  last_wait = @world.ops[..@next].find_last_where(op => op is :wait) else 0
-  own = @sent.count(position => last_wait <= position < @next)
-  for link, ways in @ways {
-    depth = @forced_steps + link.address.size
-    for (way, sign) in terms(ways) {
-      var shape = way.shape(depth, writes)
-      shape.queues.grow_by(own - way.put_off.size, 1)
-      counted.get_or_insert(shape, 0) += sign
-    }
-
-    // At a wait, the other cores carry out their flushes in turn, once this one has done its own.
-    if @world.ops.get(@next) is not some(:wait) or own == @undelivered { continue }
-    for (way, sign) in terms(ways.filter(way => way.put_off.is_empty())) {
-      var shape = way.shape(depth + own + 1, writes)
-      shape.queues.push(@undelivered - own - 1)
-      counted.get_or_insert(shape, 0) += sign
-    }
-  }
-}
-
-// `writes` has the writes to each place since the last barrier.
-fn Way.shape(self, depth: Int, writes: [List<Int>]) -> Shape {
-  queues = writes.map(queue => queue.count(write => not @landed.has(write)))
-  Shape { depth: depth + @landed.size, queues: queues.filter(length => length > 0) }
-}
-
-// Inclusion and exclusion: returns ways whose states, each added or taken away as its sign says,
-// come to the states of any of the given ways.
-fn terms(ways: [Way]) -> List<(Way, Int)> {
-  var found = List<(Way, Int)>(), earlier = List<Way>()
-  for way in ways.sorted_by(way => way.landed.size + way.put_off.size) {
-    shared = earlier.map(other => way.joined(other))
-    if shared.has(way) { continue }
-    found.push((way, 1))
-    for (part, sign) in terms(shared) { found.push((part, -sign)) }
-    earlier.push(way)
-  }
-
-  found
-}
-
-// Returns the way whose states are those that both have.
-fn Way.joined(self, other: Way) -> Way {
-  var both = copy self
-  for write in other.landed { both.landed.push_unique(write) }
-  for position in other.put_off { both.put_off.push_unique(position) }
-  both
-}
-
 fn nearest_for(
   world: World,
   core: Int,
   sent: [Int],
-  edit counted: Map<Shape, Int>,
   edit all_ways: Map<Situation, List<Way>>,
 ) -> Nearest? {
   var sweep = Sweep.new(world, sent)
   while sweep.forced_steps < (sweep.nearest?.length else Int.max_value()) {
     sweep.walk()
-    sweep.count(edit counted)
     for link, ways in sweep.ways {
       fewest_steps = sweep.forced_steps + link.address.size
       all_ways[Situation { core, next: sweep.next, link, fewest_steps }] = ways
@@ -257,20 +201,18 @@ fn nearest_for(
 }
 
 pub fn answer(world: World) -> Answer {
-  var sweeps = Map<List<Int>, Nearest?>(), counted = Map<Shape, Int>(), found = List<(Int, Text)>()
+  var sweeps = Map<List<Int>, Nearest?>(), found = List<(Int, Text)>()
   var ways = Map<Situation, List<Way>>()
   for core in 1..=world.cores {
     sent = List
       .filled_by(world.ops.size, position => position)
       .filter(position => world.ops[position] is :flush(_, _, cores) and cores.has(core))
-    nearest = sweeps.get_or_insert_by(
-      sent,
-      () => nearest_for(world, core, sent, edit counted, edit ways),
-    ) else continue
+    nearest =
+      sweeps.get_or_insert_by(sent, () => nearest_for(world, core, sent, edit ways)) else continue
     for deed in nearest.deeds { found.push((nearest.length, "unsafe: core {core} {deed}")) }
   }
 
-  Answer { shortest: shortest_of(found), layer_sizes: shapes.layer_sizes(counted), ways }
+  Answer { shortest: shortest_of(found), ways }
 }
 
 fn shortest_of(traces: [(Int, Text)]) -> Shortest? {

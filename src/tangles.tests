@@ -125,9 +125,9 @@ pub fn random_pile(seed: u64, most_writes: Int) -> Pile {
   }
 }
 
-// Returns a safe update that gives a walk many unrelated ways to one frame. Each level below the root
-// has as many tables, and the root is switched among them. Each is itself switched among `forks` of
-// the next level's, so with more than one, the ways multiply at each level.
+// Returns a safe update that gives a walk many unrelated ways to one frame. Each level below the
+// root has as many tables, and the root is switched among them. Each is itself switched among
+// `forks` of the next level's, so with more than one, the ways multiply at each level.
 pub fn random_maze(seed: u64, most_tables: Int, most_levels: Int, forks: Int) -> Scenario {
   var rng = random.new(seed)
   (tables, levels) = (rng.between(2, most_tables), rng.between(2, most_levels))

@@ -14,24 +14,20 @@ fill_table() {
 # Runs the program on the file in, and checks its exit code and a part of what it prints.
 expect() {
   code=0
-  "$PROGRAM" --stats in > out || code=$?
+  "$PROGRAM" in > out || code=$?
   if [ "$code" != "$1" ] || ! grep -qF -- "$2" out; then
     echo "expected $1 and '$2', but got $code: $(cat out)"
     exit 1
   fi
 }
 
-# The 23 writes make 2^24 - 1 states, and linking and walking the table make 4 + 23 more.
-fill_table 23 barrier > in
-expect 0 'took 16,777,242 states'
+fill_table 24 barrier > in
+expect 0 'The search finished.'
 
 # This trace lies beyond millions of states: 21 writes, their 21 landings, and
 # the barrier, the free, the link, its landing and two reads.
 fill_table 21 'barrier\nfree fresh' > in
 expect 1 '48. core 1 reads fresh[0] for 0.0, and finds data'
-
-fill_table 24 barrier > in
-expect 3 'reached its limit of 20,000,000 states'
 
 # The look-ahead for this trace goes through 40,000 instructions, with 7 steps to each 4 of them.
 {

@@ -1,5 +1,5 @@
 #!/bin/sh
-# Runs updates of 6 to 20 million states through the built $PROGRAM, on a machine with 8 cores and
+# Runs updates of 6 million single states or more through the built $PROGRAM, on a machine with 8 cores and
 # four levels. The answers are those of a search that visits the states one by one. The files are
 # left in the working folder, for timing.
 set -eu
@@ -48,31 +48,30 @@ split() {
 }
 
 # Runs the program on the file $1, and checks its exit code, a part of what it prints, and the
-# checksum of its report.
+# checksum of all of it.
 expect() {
   code=0
-  "$PROGRAM" --stats "$1" > all || code=$?
-  sed '$d' all > out
-  if [ "$code" != "$2" ] || ! grep -qF -- "$3" all || [ "$(cksum < out)" != "$4" ]; then
-    echo "$1: expected $2, '$3' and $4, but got $code and $(cksum < out): $(cat all)"
+  "$PROGRAM" "$1" > out || code=$?
+  if [ "$code" != "$2" ] || ! grep -qF -- "$3" out || [ "$(cksum < out)" != "$4" ]; then
+    echo "$1: expected $2, '$3' and $4, but got $code and $(cksum < out): $(cat out)"
     exit 1
   fi
 }
 
 unmap 17 '' > unmap
-expect unmap 0 'took 11,011,093 states of 73 bits' '2069989109 68'
+expect unmap 0 'safe: no' '2069989109 68'
 
 unmap 16 ' on 1 2 3 4 5 6 7' > missed-core
-expect missed-core 1 'took 10,602,788 states of 72 bits' '2919253381 9482'
+expect missed-core 1 'core 8 accesses the freed frame p15' '2919253381 9482'
 
 protect > protect
-expect protect 0 'took 10,685,095 states of 57 bits' '2069989109 68'
+expect protect 0 'safe: no' '2069989109 68'
 
 split 32 16 'barrier\nflush 0.0.1\nwait\ncheck' > split
-expect split 0 'took 6,553,930 states of 53 bits' '2069989109 68'
+expect split 0 'safe: no' '2069989109 68'
 
 split 32 16 'flush 0.0.1\nwait' > no-barrier
-expect no-barrier 1 'took 13,138,131 states of 54 bits' '217922285 1589'
+expect no-barrier 1 'stale entry, which leads from 0.0.1 to large' '217922285 1589'
 
 split 512 512 'barrier\nflush 0.0.1\nwait\ncheck' > large-split
-expect large-split 3 'took 20,000,000 states of 574 bits' '1196822129 128'
+expect large-split 0 'safe: no' '2069989109 68'
