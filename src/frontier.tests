@@ -116,3 +116,27 @@ test "an empty layer doesn't finish the search while anything is left" {
 
   expect not frontier.is_finished()
 }
+
+fn Frontier.word_count(self) -> Int {
+  @groups.size + @later.map(groups => groups.size).sum() + @seen.map(set => set.word_count()).sum()
+}
+
+// At the default limit, six words for each state come to 960 MB.
+fn expect_memory_within_limit(given: Scenario, limit: Int) {
+  packed = Space.new(given)
+  var frontier = Frontier.new(packed)
+  while frontier.state_count < limit and not frontier.is_finished() {
+    frontier.advance(packed, limit)
+    expect frontier.word_count() <= 6 * limit
+  }
+}
+
+test "tables that all lead to the next, with 512 writes under way, take no more than the limit allows" {
+  var text = "cores 2\nframes t6\ntable t1 level 1 = empty\n"
+  for level in 2..=5 {
+    text.add("table t{level} level {level} ={" t{level + 1}".repeat(512)}\n")
+  }
+
+  text.add("{"write t5[0] = t6\n".repeat(512)}write t1[0] = t2")
+  expect_memory_within_limit(parse.scenario_from(text), 100_000)
+}

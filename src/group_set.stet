@@ -24,6 +24,8 @@ pub fn GroupSet.new(take key_mask: List<u64>, width: Size, expected_size: Size =
   GroupSet { key_mask, width, slot_count, slots: List.filled(slot_count * width, u64(0)), size: 0 }
 }
 
+pub fn GroupSet.word_count(self) -> Size { @slots.size }
+
 // Adds words of 0 to each group, which doesn't change its slot.
 pub fn GroupSet.widen(edit self, width: Size) {
   bits.widen_all(edit @slots, @width, width)

@@ -84,3 +84,13 @@ expect 1 '373. core 1 accesses t5 at 0.0.0.0'
   printf 'write root[0] = z\nbarrier\nflush all\nwait\nfree z\n'
 } > in
 expect 1 '2010. core 1 accesses z at 0'
+
+# Here the states are wide, since 512 writes are under way when the tables are linked.
+ulimit -t 10
+{
+  printf 'cores 2\nframes t6\ntable t1 level 1 = empty\n'
+  for level in 2 3 4 5; do full_table $level t$((level + 1)); done
+  seq 512 | sed 's/.*/write t5[0] = t6/'
+  echo 'write t1[0] = t2'
+} > in
+expect 3 'Any trace has more than 518 steps'
