@@ -140,3 +140,8 @@ test "tables that all lead to the next, with 512 writes under way, take no more 
   text.add("{"write t5[0] = t6\n".repeat(512)}write t1[0] = t2")
   expect_memory_within_limit(parse.scenario_from(text), 100_000)
 }
+
+test "the limit bounds the memory, however wide the states are and however many links" (seed: u64) {
+  set_time_limit(120s)
+  expect_memory_within_limit(tangles.random_funnel(seed), 5000)
+}

@@ -146,3 +146,23 @@ pub fn random_maze(seed: u64, most_tables: Int, most_levels: Int, forks: Int) ->
   if rng.chance(0.5) { rng.shuffle(edit lines) }
   parse.scenario_from("{declarations}{lines.join("\n")}\nbarrier\nflush all\nwait")
 }
+
+// Returns tables whose entries all lead to the next, so that there are a great many links, and an
+// update that has up to a thousand writes and flushes under way.
+pub fn random_funnel(seed: u64) -> Scenario {
+  var rng = random.new(seed)
+  (levels, entries) = (rng.between(1, 4), [1, 8, 64, 2000][rng.below(4)])
+  var text = "cores 2\nframes t{levels + 2}\ntable t1 level 1 = {["empty", "t2"][rng.below(2)]}\n"
+  for level in 2..=levels + 1 {
+    text.add("table t{level} level {level} ={" t{level + 1}".repeat(entries)}\n")
+  }
+
+  for _ in 0..rng.between(1, 4) {
+    level = rng.between(1, levels + 1)
+    line: Text = if rng.chance(0.6) { "write t{level}[0] = t{level + 1}" } else { "flush 0" }
+    text.add("{line}\n".repeat(rng.between(0, 250)))
+    if rng.chance(0.3) { text.add(["barrier\n", "wait\n"][rng.below(2)]) }
+  }
+
+  parse.scenario_from("{text}write t1[0] = t2")
+}
