@@ -129,9 +129,6 @@ pub inline fn Flags.flip(self, edit state: [u64], index: Size) {
   state[bit / word_bits] ^= u64(1) << (bit % word_bits)
 }
 
-// Returns how many words it takes to reach the end of the first `count` flags.
-pub fn Flags.word_count(self, count: Size) -> Size { (@first_bit + count).ceil_div(word_bits) }
-
 // Returns a mask of all the bits before the first flag, in as few words as that takes.
 pub fn Flags.mask_before(self) -> List<u64> {
   claim every bit: Size { is_set(result, bit) == (bit < @first_bit) }
@@ -148,7 +145,7 @@ fn mask_of(first_bit: Size, end_bit: Size) -> List<u64> {
   mask
 }
 
-// Returns how many of the flags are set. Here and in `clear`, the state may have been cut short.
+// Returns how many of the flags are set.
 pub inline fn Flags.count(self, state: [u64]) -> Size {
   var total = 0
   for i, word in state.first_items(@mask.size) { total += (word & @mask[i]).count_ones() }
@@ -169,18 +166,6 @@ pub inline fn Flags.clear(self, edit state: [u64]) {
 
     state[i] &= ~@mask[i]
   }
-}
-
-// Adds words of 0 to each state in a list. Nothing ever takes words away.
-pub fn widen_all(edit states: List<u64>, from: Size, to: Size) {
-  require from <= to
-
-  var widened = List.filled(states.size / from * to, u64(0))
-  for position in 0..states.size / from {
-    widened.chunk(position, to)[..from].copy_from(states.chunk(position, from))
-  }
-
-  states = widened
 }
 
 // Adds a copy of a state to the end of a list of them, and returns the copy.

@@ -48,10 +48,3 @@ test "a row of flags is counted and cleared, and no other is" (marks: [Bool; 150
   for i in 0..count { expect not first.has(state, i) }
   for i, mark in marks[count..] { expect second.has(state, i) == mark }
 }
-
-test "widened states keep their words, and their new ones are 0" (states: List<[u64; 3]>) {
-  (from, more) = (each(1, 2, 3), each(0, 1, 2))
-  var words = states.flat_map(state => copy state[..from])
-  widen_all(edit words, from, from + more)
-  expect words == states.flat_map(state => state[..from] + List.filled(more, u64(0)))
-}

@@ -11,10 +11,7 @@ import ./sweep { Link, Situation, Way }
 fn groups_before(packed: Space, end: Size) -> List<State> {
   var frontier = Frontier.new(packed), groups = List<State>()
   while frontier.depth < end and not frontier.is_finished() {
-    for found in frontier.groups.chunks(frontier.width) {
-      groups.push(found + List.filled(packed.layout.word_count() - found.size, u64(0)))
-    }
-
+    groups.append(plain.split(packed, frontier.groups))
     frontier.advance(packed, Int.max_value())
   }
 

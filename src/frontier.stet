@@ -1,12 +1,10 @@
 // One layer of the breadth-first search: the groups whose first states are at one depth.
-import ./bits
 import ./group
 import ./group_set { GroupSet }
 import ./plan { TargetId }
 import ./space { Space }
 
-// Leaps are added in batches, so that a hash table can fetch several slots at once.
-const batch_words = 512
+// A hash table can fetch several slots at once.
 const prefetch_distance = 12
 
 // A depth at which some states have a violation, the position of the first walker that has one
@@ -16,18 +14,19 @@ pub data Sighting { depth: Size, walker: Size, targets: Set<TargetId> }
 // A whole layer as it was, for claims about all that a search has been through.
 pub data Layer { groups: List<u64>, width: Size }
 
+// `state_count` is what the limit is on. It has each word of each group that's made, and of each
+// rival that a group is compared with, so it bounds both the memory and the work.
 pub type Frontier {
   pub readonly depth: Size = 0,
-  // each group that's made, and each rival that one is compared with
   pub readonly state_count: Int = 0,
   pub readonly nearest: Sighting? = none,  // the first violation in any group so far
   pub readonly groups: List<u64> = [],
-  later: Deque<List<u64>> = Deque(),  // where longer leaps have led, from the next depth on
-  seen: Deque<GroupSet> = Deque(),    // the groups at each stage, from `first_stage` on
+  later: Deque<List<u64>> = Deque(),  // where leaps have led, from the next depth on
+  seen: Map<Size, GroupSet> = Map(),  // the groups at each stage, from `first_stage` on
   first_stage: Size = 0,
   expected_size: Size = 0,  // for the next new stage: the size of the last to be forgotten
   key_mask: List<u64>,
-  pub readonly width: Size,  // the words in each group, which grow with the flags that are used
+  width: Size,                                                   // the words in each group
   pub readonly layers: ProofOnly<List<Layer>> = proof_only([]),  // by depth
 }
 
@@ -55,10 +54,14 @@ pub fn Frontier.new(packed: Space) -> Frontier {
   claim result.depth == 0 and result.layers == [result.layer()]
   claim result.is_clear(packed, result.nearest?.depth)
 
-  key_mask = group.key_mask(packed)
-  var frontier = Frontier { width: key_mask.size, key_mask }
-  first = packed.first_states_in(frontier.width)
-  frontier.add_made(packed, first, Int.max_value())
+  first = packed.first_states()
+  var frontier = Frontier {
+    state_count: first.size,
+    key_mask: group.key_mask(packed),
+    width: packed.layout.word_count(),
+  }
+
+  frontier.take_in(packed, first, Int.max_value())
   frontier.inspect(packed)
   frontier
 }
@@ -80,78 +83,58 @@ pub fn Frontier.advance(edit self, packed: Space, limit: Int) {
   claim if (old self).is_clear(packed, (old @nearest)?.depth) { @is_clear(packed, @nearest?.depth) }
   claim if @nearest is some(now) { now.depth >= @depth or now.depth == (old @nearest)?.depth }
 
+  @leap(packed, limit)
   @depth += 1
   @forget_passed_stages(packed)
-  if packed.plan.stages.get(@first_stage + @seen.size) is some(unreached) {
-    @widen(group.width_at(packed, unreached))
-  }
-
   arrivals = @later.pop_front() else []
-  earlier = @groups.take()
-
-  // A link that has just been read tends to cover one that has been held, so it should be found
-  // first. It is, if a group's run comes before its reads, and the longer leaps come last.
-  var batch = List<u64>()
-  for found in earlier.chunks(@width) {
-    group.add_new_leaps(packed, found, edit batch)
-    if batch.size < batch_words { continue }
-    @add_made(packed, batch, limit)
-    batch.clear()
-    if @state_count >= limit { return }
-  }
-
-  @add_made(packed, batch, limit)
-  @add_all(packed, arrivals, limit)
+  @take_in(packed, arrivals, limit)
   if @state_count < limit { @inspect(packed) }
+}
+
+// Replaces the layer's groups with those that they lead to.
+fn Frontier.leap(edit self, packed: Space, limit: Int) {
+  earlier = @groups.take()
+  var leaps = List<u64>()
+  for found in earlier.chunks(@width) {
+    leaps.clear()
+    group.add_new_leaps(packed, found, limit - @state_count, edit leaps)
+    @state_count += leaps.size
+    if @state_count >= limit { return }
+    for after in leaps.chunks(@width) {
+      delay = group.depth(packed, after) - @depth
+      while @later.size < delay { @later.push_back([]) }
+      @later[delay - 1].extend(after)
+    }
+  }
 }
 
 // Lets go of each stage whose groups all begin at earlier depths.
 fn Frontier.forget_passed_stages(edit self, packed: Space) {
-  while not @seen.is_empty() {
-    stage = packed.plan.stages[@first_stage]
+  while packed.plan.stages.get(@first_stage) is some(stage) {
     if stage.depth + packed.plan.levels.size + stage.writes.count >= @depth { return }
-    @expected_size = @seen[0].size
-    _ = @seen.pop_front()
+    if @seen.swap_remove(@first_stage) is some(passed) { @expected_size = passed.size }
     @first_stage += 1
   }
 }
 
-fn Frontier.widen(edit self, width: Size) {
-  if width <= @width { return }
-  bits.widen_all(edit @groups, @width, width)
-  for position in 0..@later.size { bits.widen_all(edit @later[position], @width, width) }
-  for position in 0..@seen.size { @seen[position].widen(width) }
-  @width = width
-}
-
-fn Frontier.add_made(edit self, packed: Space, batch: [u64], limit: Int) {
-  @state_count += batch.size / @width
-  @add_all(packed, batch, limit)
-}
-
-fn Frontier.add_all(edit self, packed: Space, batch: [u64], limit: Int) {
+// Makes a layer of the arrivals that no other group covers. A link that has just been read tends to
+// cover one that has been held, so the latest are taken first.
+fn Frontier.take_in(edit self, packed: Space, arrivals: [u64], limit: Int) {
   width = @width
-  for start in 0..batch.size by width {
-    found = batch[start..start + width]
-    delay = group.depth(packed, found) - @depth
-    if delay > 0 {
-      while @later.size < delay { @later.push_back([]) }
-      @later[delay - 1].extend(found)
-      continue
+  for position in reverse 0..arrivals.size / width {
+    if @state_count >= limit { return }
+    found = arrivals.chunk(position, width)
+    edit seen = @seen.get_or_insert_by(Size(packed.next.get(found)), () => {
+      GroupSet.new(@key_mask, width, replace(edit @expected_size, 0))
+    })
+
+    if position >= prefetch_distance {
+      seen.prefetch(arrivals.chunk(position - prefetch_distance, width))
     }
 
-    position = Size(packed.next.get(found)) - @first_stage
-    while @seen.size <= position {
-      @seen.push_back(GroupSet.new(@key_mask, width, replace(edit @expected_size, 0)))
-    }
-
-    edit seen = @seen[position]
-    ahead = start + prefetch_distance * width
-    if ahead < batch.size { seen.prefetch(batch[ahead..ahead + width]) }
     (is_new, rival_count) = seen.add(found)
     if is_new { @groups.extend(found) }
-    @state_count += rival_count
-    if @state_count >= limit { return }
+    @state_count += rival_count * width
   }
 }
 

@@ -99,7 +99,7 @@ test "a layer that's far larger than the room for it is cut short" {
   frontier.advance(packed, 5000)
   expect frontier.state_count == 1001
   frontier.advance(packed, 5000)
-  expect 5000 <= frontier.state_count < 10_000 and frontier.groups.size < 10_000
+  expect frontier.state_count == 5000 and frontier.groups.is_empty()
 }
 
 test "an empty layer doesn't finish the search while anything is left" {
@@ -118,7 +118,9 @@ test "an empty layer doesn't finish the search while anything is left" {
 }
 
 fn Frontier.word_count(self) -> Int {
-  @groups.size + @later.map(groups => groups.size).sum() + @seen.map(set => set.word_count()).sum()
+  @groups.size
+    + @later.map(groups => groups.size).sum()
+    + @seen.map((_, set) => set.word_count()).sum()
 }
 
 // At the default limit, six words for each state come to 960 MB.

@@ -32,21 +32,6 @@ pub fn key_mask(packed: Space) -> List<u64> {
   packed.pending_writes.mask_before()
 }
 
-// Returns how many words a group needs at this stage. A state's other words are 0 there.
-pub fn width_at(packed: Space, stage: Stage) -> Size {
-  // They reach past the fields, and past the flag of each write and flush that can be under way.
-  claim result * 64
-    >= packed.pending_writes.first_bit + min(stage.writes.count, packed.pending_writes.size)
-  claim stage.flushes.count == 0
-    or result * 64 >= packed.pending_flushes.first_bit + stage.flushes.count
-
-  if stage.flushes.count > 0 {
-    packed.pending_flushes.word_count(stage.flushes.count)
-  } else {
-    packed.pending_writes.word_count(stage.writes.count)
-  }
-}
-
 // Returns the group of a state, which has it and all that its landings and flushes can lead to.
 pub fn of_state(packed: Space, state: [u64]) -> List<u64> {
   stage = packed.stage(state)
@@ -67,20 +52,20 @@ pub fn of_state(packed: Space, state: [u64]) -> List<u64> {
 
 // Adds each group that's one leap further on to `out`, apart from reads that could have been made
 // before the last instruction. A search from the start makes them there, and running the
-// instruction leads to the same groups.
-pub inline fn add_new_leaps(packed: Space, group: [u64], edit out: List<u64>) {
+// instruction leads to the same groups. It may stop once `out` has `most_words`.
+pub inline fn add_new_leaps(packed: Space, group: [u64], most_words: Int, edit out: List<u64>) {
   stage = packed.stage(group)
   add_run(packed, group, stage, edit out)
   :to_table(page) = packed.held(group).entry else return
   last = packed.plan.actions.get(Size(packed.next.get(group)) - 1) else {
-    add_reads(packed, group, stage, edit out)
+    add_reads(packed, group, stage, most_words, edit out)
     return
   }
 
   match last {
     // Only a walk that has seen the write, or sees it now, is new.
     :write(place, _) => if not packed.pending_writes.has(group, stage.writes.count - 1) {
-      add_reads(packed, group, stage, edit out)
+      add_reads(packed, group, stage, most_words, edit out)
     } else if place.page == page {
       cell = packed.plan.cells[page][place.index]
       landed = packed.landed_count(group, stage, cell)
@@ -90,7 +75,7 @@ pub inline fn add_new_leaps(packed: Space, group: [u64], edit out: List<u64>) {
     }
     // Only a walk that has carried out the flush is new.
     :flush(_) => if packed.pending_flushes.has(group, stage.flushes.count - 1) {
-      add_reads(packed, group, stage, edit out)
+      add_reads(packed, group, stage, most_words, edit out)
     }
     // A group that has passed a wait had no flush stuck, and so neither had what it could read.
     :barrier | :wait | :free(_) | :check => {}
@@ -114,12 +99,14 @@ pub inline fn add_run(packed: Space, group: [u64], stage: Stage, edit out: List<
   }
 }
 
-// Adds the groups that all its reads lead to. Those of one cell are in order of their landings.
-pub fn add_reads(packed: Space, group: [u64], stage: Stage, edit out: List<u64>) {
+// Adds the groups that all its reads lead to. Those of one cell are in order of their landings. It
+// stops once `out` has `most_words`.
+pub fn add_reads(packed: Space, group: [u64], stage: Stage, most_words: Int, edit out: List<u64>) {
   :to_table(page) = packed.held(group).entry else return
   may_be_stuck = has_stuck_flush(packed, group, stage)
   for index in packed.plan.used[page] {
     each_value(packed, group, stage, packed.plan.cells[page][index], (found, landings) => {
+      if out.size >= most_words { return }
       add_read(packed, group, stage, index, found, landings, may_be_stuck, edit out)
     })
   }

@@ -15,7 +15,7 @@ fn space_with(sequence: Str) -> Space {
 fn leaps(packed: Space, group: [u64]) -> List<State> {
   var words = List<u64>()
   add_run(packed, group, packed.stage(group), edit words)
-  add_reads(packed, group, packed.stage(group), edit words)
+  add_reads(packed, group, packed.stage(group), Int.max_value(), edit words)
   plain.split(packed, words)
 }
 

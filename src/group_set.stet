@@ -2,9 +2,8 @@
 //
 // Two groups overlap if they differ only in their flags. One covers the other, and has all of its
 // states, if it also has all of its flags. Otherwise it's the other's rival.
-import ./bits
 
-const min_slots = 16
+const min_slots = 4
 const cached_words = 8192
 
 // `slots` is a hash table with open addressing, whose slots are `width` words each. It holds the
@@ -26,12 +25,6 @@ pub fn GroupSet.new(take key_mask: List<u64>, width: Size, expected_size: Size =
 
 pub fn GroupSet.word_count(self) -> Size { @slots.size }
 
-// Adds words of 0 to each group, which doesn't change its slot.
-pub fn GroupSet.widen(edit self, width: Size) {
-  bits.widen_all(edit @slots, @width, width)
-  @width = width
-}
-
 // Starts fetching a group's slot, if the table is too large to be in the cache.
 pub inline fn GroupSet.prefetch(self, group: [u64]) {
   if @slots.size > cached_words { @slots.prefetch(@home(group)) }
@@ -47,18 +40,17 @@ inline fn covers(larger: [u64], smaller: [u64]) -> Bool {
 }
 
 // Adds a group, unless one in the set covers it. Returns whether it was added, and how many rivals
-// it was compared with to find that out.
+// it has there.
 pub inline fn GroupSet.add(edit self, group: [u64]) -> (Bool, Int) {
   if 3 * @size >= 2 * @slot_count { @grow() }
 
-  var rival_count = 0
+  var is_covered = false, rival_count = 0
   at = @probe(group, other => {
-    if covers(other, group) { return true }
-    rival_count += 1
+    if covers(other, group) { is_covered = true } else { rival_count += 1 }
     false
   })
 
-  if @slots[at] != 0 { return (false, rival_count) }
+  if is_covered { return (false, rival_count) }
   @slots[at..at + group.size].copy_from(group)
   @size += 1
   (true, rival_count)

@@ -17,11 +17,9 @@ test "it finds the groups that a search of a list does" (drawn: List<[Word; 3]>)
     is_covered = overlapping.any(other => has_bits_of(other, group))
     expect set.has_one_covering(group) == is_covered
     expect set.has_one_covered_by(group) == overlapping.any(other => has_bits_of(group, other))
-    (is_new, rival_count) = set.add(group)
-    expect is_new != is_covered and rival_count <= overlapping.size
-    if is_covered { continue }
-    expect rival_count == overlapping.size
-    model.push(group)
+    rival_count = overlapping.count(other => not has_bits_of(other, group))
+    expect set.add(group) == (not is_covered, rival_count)
+    if not is_covered { model.push(group) }
   }
 }
 
@@ -34,19 +32,10 @@ test "no group is lost or doubled as the table grows" {
   }
 }
 
-test "a set that's widened keeps its groups" {
-  var set = GroupSet.new([0xff], 1)
-  for key in 1..100 { _ = set.add([u64(key)]) }
-  set.widen(3)
-  for key in 1..100 {
-    expect not set.add([u64(key), 0, 0]).0
-    expect set.add([u64(key), 0, 1]) == (true, 1)
-  }
-}
-
 test "a probe wraps around from the last slot to the first" {
-  var set = GroupSet.new([u64.max_value()], 1)
-  colliding = List.filled_by(200, i => u64(i + 1)).filter(word => set.home([word]) == min_slots - 1)
+  var set = GroupSet.new([u64.max_value()], 1, expected_size: 8)
+  colliding =
+    List.filled_by(200, i => u64(i + 1)).filter(word => set.home([word]) == set.slot_count - 1)
   for word in colliding[..3] + colliding[..3] { _ = set.add([word]) }
   expect set.size == 3 and set.slots[..2] == colliding[1..3]
 }

@@ -83,8 +83,8 @@ test "reaching the state limit is inconclusive, and exits with 3" with scenarios
     stdout = "inconclusive: the search reached its limit of 9 states\n"
       + "Any trace has more than 4 steps. To go on, raise --max-states.\n"
     expect run_command("in --max-states 9") == CommandResult { exit_code: 3, stdout }
-    expect run_command("in --max-states 17").exit_code == 3
-    expect run_command("in --max-states 18").exit_code == 0
+    expect run_command("in --max-states 18").exit_code == 3
+    expect run_command("in --max-states 19").exit_code == 0
     expect run_command("in --max-states 0")
       == refusal("--max-states must be at least 1 (see --help)")
   })
@@ -92,8 +92,8 @@ test "reaching the state limit is inconclusive, and exits with 3" with scenarios
 
 test "--stats adds a last line to each kind of report" with scenarios {
   (input, options, states) = each(
-    (unmap, "", "17 states"),
-    (free_table, "", "18 states"),
+    (unmap, "", "18 states"),
+    (free_table, "", "19 states"),
     (unmap, " --max-states 9", "9 states"),
   )
 

@@ -74,7 +74,8 @@ test "a state of several words gives the same verdict as one of a single word" (
   narrow = search.explore(parse.scenario_from(world.text()), 1_000_000)
   wide_scenario = parse.scenario_from(padded)
   wide = search.explore(wide_scenario, 1_000_000)
-  expect narrow.state_bits <= 64 < wide.state_bits and wide.state_count == narrow.state_count
+  expect narrow.state_bits <= 64 < wide.state_bits
+    and wide.state_count == wide.state_bits.ceil_div(64) * narrow.state_count
   expect text(wide_scenario, wide) == text(parse.scenario_from(world.text()), narrow)
 }
 

@@ -116,7 +116,7 @@ fn Scout.leads_on(edit self, packed: Space, take start: List<u64>, owes_wait: Bo
           owed = owes_wait_after(packed, top, :run, owed)
           visits[visits.size - 1].trying = :run
         } else {
-          group.add_reads(packed, top, packed.stage(top), edit leaps)
+          group.add_reads(packed, top, packed.stage(top), Int.max_value(), edit leaps)
           visits[visits.size - 1].trying = :reads
         }
 

@@ -12,6 +12,7 @@ pub type StateLimit = Int where it >= 1
 pub type Verdict = safe | violated(Trace) | inconclusive(steps_cleared: Size)
 
 // `state_count` is of the packed states that the search handled, each of which is a whole group.
+// One that takes several words counts once for each.
 pub data Finding { verdict: Verdict, state_count: Int, state_bits: Size }
 
 pub fn explore(given: Scenario, limit: StateLimit) -> Finding {

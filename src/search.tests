@@ -87,12 +87,13 @@ test "every limit that the search reaches makes it inconclusive, and no other ch
 
 // The walker is at the root, at the leaf table or at one of two frames, whatever the kernel has
 // done. After n writes to an unlinked table, any of the 2^n sets of them may have landed.
-test "a group counts once, however many states it stands for" {
-  writes = each(13, 40)
+test "a group counts once for each 64 bits, however many states it stands for" {
+  (writes, words) = each((13, 1), (40, 1), (60, 2), (200, 4))
   var sequence = "table spare level 2 = {"empty ".repeat(writes)}"
   for index in 0..writes { sequence.add("; write spare[{index}] = data") }
   finding = explore(scenario_with(sequence), 100_000)
-  expect finding.verdict == :safe and finding.state_count == 4 * (writes + 1)
+  expect finding.verdict == :safe and finding.state_count == 4 * (writes + 1) * words
+  expect finding.state_bits.ceil_div(64) == words
 }
 
 test "a state can take several words" {

@@ -96,13 +96,10 @@ fn distinct_cores(count: Size, flushes: [PackedFlush]) -> List<Size> {
 }
 
 // Returns the states that the search starts from, one after another.
-pub fn Space.first_states(self) -> List<u64> { @first_states_in(@layout.word_count()) }
-
-// Does the same with this many words to each, which have to be enough for the fields.
-pub fn Space.first_states_in(self, word_count: Size) -> List<u64> {
+pub fn Space.first_states(self) -> List<u64> {
   var states = List<u64>()
   for position in 0..@walkers.size {
-    var state = bits.blank_state(word_count)
+    var state = bits.blank_state(@layout.word_count())
     @walker.set(edit state, u64(position))
     @target.set(edit state, u64(plan.root_target))
     states.append(state)
