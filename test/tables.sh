@@ -1,20 +1,111 @@
 #!/bin/sh
-# Runs updates of a whole table, on 64 cores, through the built $PROGRAM at the default limit.
+# Runs updates of a whole table, on 64 cores, through the built $PROGRAM at the default limit. Each
+# has 10 seconds of CPU.
 set -eu
 ulimit -t 10
 
-# Unmaps 512 pages and flushes them one by one, with no barrier.
-{
-  echo 'cores 64'
-  echo frames $(seq 0 511 | sed 's/^/p/')
-  echo 'table root level 1 = leaf'
-  echo 'table leaf level 2 =' $(seq 0 511 | sed 's/^/p/')
-  seq 0 511 | awk '{ print "write leaf[" $1 "] = empty\nflush 0." $1 }'
-  echo wait
-  echo 'free p511'
-} > in
+# Prints an update of $1 entries, on a machine with four levels and a full table beside them.
+#   $2  fill, split, unmap or protect
+#   $3  what follows each write: nothing (batch), a barrier and a flush (flush), or a wait too (wait)
+#   $4  what a flush names: a page, its leaves, or all
+#   $5  whom it's sent to: all cores (together), or each in turn (apart)
+#   $6  what's left out: nothing, each barrier, flush or wait, the last such, or the last core
+update() {
+  awk -v n="$1" -v kind="$2" -v order="$3" -v scope="$4" -v cores="$5" -v slip="$6" '
+    function row(head, word, i) {
+      for (i = 0; i < n; i++) head = head " " word (word ~ /^[pq]$/ ? i : "")
+      print head
+    }
 
-code=0
-"$PROGRAM" in > out || code=$?
-[ "$code" = 1 ]
-grep -qF '33797. core 1 accesses p511 at 0.511' out
+    function is_kept(word, is_last) { return slip != word && !(is_last && slip == "last-" word) }
+    function step(word, is_last) { if (is_kept(word, is_last)) print word }
+
+    function flush(address, is_last, line, core, list) {
+      if (!is_kept("flush", is_last)) return
+      line = "flush " (scope == "all" ? "all" : address) (scope == "leaves" ? " leaves" : "")
+      for (core = 1; core <= 64; core++) {
+        if (core == 64 && is_last && slip == "last-core") break
+        if (cores == "apart") print line " on " core
+        list = list " " core
+      }
+
+      if (cores == "together") print line " on" list
+    }
+
+    function link_table(i) {
+      for (i = 0; i < n; i++) {
+        print "write leaf[" i "] = p" i
+        if (order != "batch" || i == n - 1) step("barrier", i == n - 1)
+      }
+
+      if (kind == "split") {
+        print "write middle[0] = empty"
+        step("barrier", 1); flush("0.0.0", 1); step("wait", 1)
+      }
+
+      print "write middle[0] = leaf"
+    }
+
+    function change_pages(i) {
+      for (i = 0; i < n; i++) {
+        print "write leaf[" i "] = " (kind == "unmap" ? "empty" : "p" i ":ro")
+        if (order != "batch" || i == n - 1) step("barrier", i == n - 1)
+        if (order != "batch") flush("0.0.0." i, i == n - 1)
+        if (order == "wait") step("wait", i == n - 1)
+      }
+
+      if (order == "batch") for (i = 0; i < n; i++) flush("0.0.0." i, i == n - 1)
+      if (order != "wait") step("wait", 1)
+      if (kind == "unmap") for (i = 0; i < n; i++) print "free p" i
+    }
+
+    BEGIN {
+      is_new = kind == "fill" || kind == "split"
+      print "cores 64"
+      row("frames large", "p"); row("frames", "q")
+      row("table root level 1 = upper", "empty"); row("table upper level 2 = middle", "empty")
+      print "table middle level 3 =", (kind == "fill" ? "empty" : is_new ? "large" : "leaf"), "other"
+      row("table leaf level 4 =", is_new ? "junk" : "p"); row("table other level 4 =", "q")
+      if (is_new) link_table(); else change_pages()
+    }'
+}
+
+# Sets `code` to the program's exit code on an update, and `lines` to the length of its report.
+run() {
+  update "$@" > in
+  code=0
+  "$PROGRAM" in > out || code=$?
+  lines=$(wc -l < out)
+}
+
+# A trace's length is linear in the number of entries. So two small updates, of a size at which the
+# tests compare the program with their references, say how long it is for 512.
+check() {
+  run 4 "$@"
+  small=$lines
+  run 8 "$@"
+  expected="$([ "$5" = nothing ] && echo 0 || echo 1) $((small + (lines - small) * 127))"
+  run 512 "$@"
+  if [ "$code $lines" != "$expected" ]; then
+    echo "$*: expected the exit code and lines $expected, but got $code $lines: $(head -1 out)"
+    exit 1
+  fi
+}
+
+for slip in nothing barrier last-barrier; do check fill batch page together $slip; done
+for slip in nothing barrier flush wait last-barrier last-flush last-wait last-core; do
+  for cores in together apart; do
+    check split batch page $cores $slip
+    for order in batch flush wait; do
+      check unmap $order page $cores $slip
+      check protect $order leaves $cores $slip
+    done
+  done
+
+  for order in flush wait; do check protect $order all together $slip; done
+done
+
+# Only the last page is freed here, so the walker has to wait at the root for its flush.
+update 512 unmap flush page together barrier | sed '/^free p511/!{/^free/d;}' > in
+"$PROGRAM" in > out || [ $? = 1 ]
+grep -qF '33799. core 1 accesses p511 at 0.0.0.511' out
