@@ -7,11 +7,20 @@ import ./scenario { Scenario }
 import ./space { Move, Space }
 import ./sweep { Link, Situation, Way }
 
-// Returns the groups that the search takes in before the depth `end`.
+// Returns the groups that the search takes in before the depth `end`, and those that they pass on
+// the way to their stops.
 fn groups_before(packed: Space, end: Size) -> List<State> {
   var frontier = Frontier.new(packed), groups = List<State>()
   while frontier.depth < end and not frontier.is_finished() {
-    groups.append(plain.split(packed, frontier.groups))
+    for found in plain.split(packed, frontier.groups) {
+      var words = copy found
+      for stage in Size(packed.next.get(found)) + 1..(group.next_stop(packed, found) else 0) {
+        group.add_run(packed, found, stage, edit words)
+      }
+
+      groups.append(plain.split(packed, words))
+    }
+
     frontier.advance(packed, Int.max_value())
   }
 

@@ -11,7 +11,10 @@
 //   its flushes, and the other cores have done some of theirs.
 //
 // A group's first state is the one in which no open step has been taken. A leap from one group to
-// another is a read or an instruction, together with the open steps that have to come before it.
+// another is a read or a run of instructions, together with the open steps that have to come before
+// it. Most instructions mean nothing to most links, so a run goes on to the group's next stop. The
+// groups at the stages that it passes are never made, but the one that it starts from stands for
+// them.
 import ./bits { push_copy }
 import ./plan { Cell, Stage, TargetId }
 import ./space { Space }
@@ -38,34 +41,38 @@ pub fn of_state(packed: Space, state: [u64]) -> List<u64> {
   var group = copy state
   packed.others_done.set(edit group, 0)
   packed.pending_flushes.clear(edit group)
-  for slot in 0..stage.flushes.count {
-    if not is_sent(packed, state, stage, slot) { continue }
-    if packed.pending_flushes.has(state, slot) and would_drop(packed, state, stage, slot) {
-      continue
-    }
-
+  for number in sent_between(
+    packed,
+    packed.walker.get(state),
+    stage.flushes.first,
+    stage.flushes.end(),
+  ) {
+    slot = number - stage.flushes.first
+    if packed.pending_flushes.has(state, slot) and would_drop(packed, state, number) { continue }
     packed.pending_flushes.flip(edit group, slot)
   }
 
   group
 }
 
-// Adds each group that's one leap further on to `out`, apart from reads that could have been made
-// before the last instruction. A search from the start makes them there, and running the
-// instruction leads to the same groups. It may stop once `out` has `most_words`.
+// Adds each group that's one leap further on to `out`, apart from reads that gain nothing by coming
+// after the last instruction. A search from the start makes them before it, and a run leads to the
+// same groups. It may stop once `out` has `most_words`.
 pub inline fn add_new_leaps(packed: Space, group: [u64], most_words: Int, edit out: List<u64>) {
+  if next_stop(packed, group) is some(stop) { add_run(packed, group, stop, edit out) }
+
   stage = packed.stage(group)
-  add_run(packed, group, stage, edit out)
-  :to_table(page) = packed.held(group).entry else return
+  held = packed.held(group)
+  :to_table(page) = held.entry else return
   last = packed.plan.actions.get(Size(packed.next.get(group)) - 1) else {
-    add_reads(packed, group, stage, most_words, edit out)
+    add_reads(packed, group, packed.plan.used[page], most_words, edit out)
     return
   }
 
   match last {
     // Only a walk that has seen the write, or sees it now, is new.
     :write(place, _) => if not packed.pending_writes.has(group, stage.writes.count - 1) {
-      add_reads(packed, group, stage, most_words, edit out)
+      add_reads(packed, group, packed.plan.used[page], most_words, edit out)
     } else if place.page == page {
       cell = packed.plan.cells[page][place.index]
       landed = packed.landed_count(group, stage, cell)
@@ -73,38 +80,85 @@ pub inline fn add_new_leaps(packed: Space, group: [u64], most_words: Int, edit o
       found = packed.target_after(cell, landed + landings.size)
       add_read(packed, group, stage, place.index, found, landings, true, edit out)
     }
-    // Only a walk that has carried out the flush is new.
-    :flush(_) => if packed.pending_flushes.has(group, stage.flushes.count - 1) {
-      add_reads(packed, group, stage, most_words, edit out)
+    // Only a walk to one of the flush's addresses is new, and only if it has carried out the flush.
+    :flush(flush) => {
+      if not packed.pending_flushes.has(group, stage.flushes.count - 1) { return }
+      if not packed.shares_address(group, packed.plan.flushes[stage.flushes.end() - 1]) { return }
+      match flush.prefix.get(held.depth) {
+        none => add_reads(packed, group, packed.plan.used[page], most_words, edit out)
+        some(index) => if index < packed.plan.cells[page].size {
+          add_reads(packed, group, [index], most_words, edit out)
+        }
+      }
     }
     // A group that has passed a wait had no flush stuck, and so neither had what it could read.
     :barrier | :wait | :free(_) | :check => {}
   }
 }
 
-// Adds the group that the next instruction leads to, if it can be run.
-pub inline fn add_run(packed: Space, group: [u64], stage: Stage, edit out: List<u64>) {
+// Returns the next stage at which the group could have a new violation or a new read, or none at
+// the end of the sequence.
+pub inline fn next_stop(packed: Space, group: [u64]) -> Size? {
   next = Size(packed.next.get(group))
-  action = packed.plan.actions.get(next) else return
-  if action is :wait and has_stuck_flush(packed, group, stage) { return }
-
-  edit after = push_copy(edit out, group)
-  packed.next.set(edit after, u64(next + 1))
-  match action {
-    :write(_, _) => packed.pending_writes.flip(edit after, stage.writes.count)
-    :flush(_) => open_flush(packed, edit after, stage, stage.flushes.count)
-    :barrier => packed.pending_writes.clear(edit after)
-    :wait => packed.pending_flushes.clear(edit after)
-    :free(_) | :check => {}
+  var stop = try first_from(packed.plan.checks, next + 1)
+  held = packed.held(group).entry
+  (:to_table(page) | :to_frame(page, _)) = held else panic("a link leads to a page")
+  if packed.plan.freed_by[page] is some(free) and free >= next { stop = min(stop, free + 1) }
+  if held is :to_table(_) and first_from(packed.plan.written_by[page], next) is some(write) {
+    stop = min(stop, write + 1)
   }
+
+  // A table can be read again after each flush. A frame only stops now and then, so that no leap
+  // has more work to do than the limit counts it for.
+  spacing = if held is :to_table(_) { 1 } else { packed.layout.bit_count }
+  sent = packed.sent_flushes(packed.walker.get(group))
+  passed = count_below(sent, packed.stage(group).flushes.end())
+  if sent.get((passed + 1).round_up(spacing) - 1) is some(number) {
+    stop = min(stop, packed.plan.flushes[number].instruction + 1)
+  }
+
+  stop
 }
 
-// Adds the groups that all its reads lead to. Those of one cell are in order of their landings. It
-// stops once `out` has `most_words`.
-pub fn add_reads(packed: Space, group: [u64], stage: Stage, most_words: Int, edit out: List<u64>) {
-  :to_table(page) = packed.held(group).entry else return
+// Adds the group that comes of running the instructions before `stop`, unless a wait on the way has
+// a flush stuck.
+pub inline fn add_run(packed: Space, group: [u64], stop: Size, edit out: List<u64>) {
+  (from, to) = (packed.stage(group), packed.plan.stages[stop])
+  for number in sent_between(
+    packed,
+    packed.walker.get(group),
+    from.flushes.first,
+    to.flushes.first,
+  ) {
+    was_open =
+      number < from.flushes.end() and packed.pending_flushes.has(group, number - from.flushes.first)
+    if not was_open and would_drop(packed, group, number) { return }
+  }
+
+  edit after = push_copy(edit out, group)
+  packed.next.set(edit after, u64(stop))
+  if to.writes.first != from.writes.first { packed.pending_writes.clear(edit after) }
+  for write in max(from.writes.end(), to.writes.first)..to.writes.end() {
+    packed.pending_writes.flip(edit after, write - to.writes.first)
+  }
+
+  if to.flushes.first != from.flushes.first { packed.pending_flushes.clear(edit after) }
+  open_flushes(packed, edit after, to, max(from.flushes.end(), to.flushes.first))
+}
+
+// Adds the groups that come of reading these indexes of the group's table. Those of one cell are in
+// order of their landings. It stops once `out` has `most_words`.
+pub fn add_reads(
+  packed: Space,
+  group: [u64],
+  indexes: [Size],
+  most_words: Int,
+  edit out: List<u64>,
+) {
+  :to_table(page) = packed.held(group).entry else panic("only a table is read")
+  stage = packed.stage(group)
   may_be_stuck = has_stuck_flush(packed, group, stage)
-  for index in packed.plan.used[page] {
+  for index in indexes {
     each_value(packed, group, stage, packed.plan.cells[page][index], (found, landings) => {
       if out.size >= most_words { return }
       add_read(packed, group, stage, index, found, landings, may_be_stuck, edit out)
@@ -131,9 +185,7 @@ inline fn add_read(
     packed.pending_writes.flip(edit after, write - stage.writes.first)
   }
 
-  if may_be_stuck {
-    for slot in 0..stage.flushes.count { open_flush(packed, edit after, stage, slot) }
-  }
+  if may_be_stuck { open_flushes(packed, edit after, stage, stage.flushes.first) }
 }
 
 // Calls `visit` with each value that a walk can find in a cell, and the open writes that have to
@@ -151,30 +203,36 @@ inline fn each_value(
   }
 }
 
-inline fn is_sent(packed: Space, group: [u64], stage: Stage, slot: Size) -> Bool {
-  packed.plan.flushes[stage.flushes.first + slot].flush.is_sent_to(packed.walking_core(group))
+inline fn count_below(sorted: [Size], bound: Size) -> Size {
+  sorted.partition_point(number => number < bound)
 }
 
-inline fn would_drop(packed: Space, group: [u64], stage: Stage, slot: Size) -> Bool {
-  packed.is_link_dropped(group, packed.plan.flushes[stage.flushes.first + slot])
+// Returns the first of some sorted numbers that's `least` or more.
+pub inline fn first_from(sorted: [Size], least: Size) -> Size? {
+  sorted.get(count_below(sorted, least))
+}
+
+// Returns the numbers of a walker's flushes, from `first` up to `end`.
+inline fn sent_between(packed: Space, walker: u64, first: Size, end: Size) -> [Size] {
+  sent = packed.sent_flushes(walker)
+  sent[count_below(sent, first)..count_below(sent, end)]
+}
+
+inline fn would_drop(packed: Space, group: [u64], number: Size) -> Bool {
+  packed.is_link_dropped(group, packed.plan.flushes[number])
 }
 
 // Returns whether the walker has been sent a flush that isn't open.
-inline fn is_stuck(packed: Space, group: [u64], stage: Stage, slot: Size) -> Bool {
-  not packed.pending_flushes.has(group, slot) and is_sent(packed, group, stage, slot)
+fn has_stuck_flush(packed: Space, group: [u64], stage: Stage) -> Bool {
+  sent = sent_between(packed, packed.walker.get(group), stage.flushes.first, stage.flushes.end())
+  packed.pending_flushes.count(group) < sent.size
 }
 
-pub fn has_stuck_flush(packed: Space, group: [u64], stage: Stage) -> Bool {
-  for slot in 0..stage.flushes.count {
-    if is_stuck(packed, group, stage, slot) { return true }
-  }
-
-  false
-}
-
-// Opens a flush that's stuck, if the walker can carry it out and keep its link.
-inline fn open_flush(packed: Space, edit group: [u64], stage: Stage, slot: Size) {
-  if is_stuck(packed, group, stage, slot) and not would_drop(packed, group, stage, slot) {
+// Opens each of the walker's flushes from `first` on, if it can carry that out and keep its link.
+inline fn open_flushes(packed: Space, edit group: [u64], stage: Stage, first: Size) {
+  for number in sent_between(packed, packed.walker.get(group), first, stage.flushes.end()) {
+    slot = number - stage.flushes.first
+    if packed.pending_flushes.has(group, slot) or would_drop(packed, group, number) { continue }
     packed.pending_flushes.flip(edit group, slot)
   }
 }

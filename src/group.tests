@@ -14,8 +14,12 @@ fn space_with(sequence: Str) -> Space {
 
 fn leaps(packed: Space, group: [u64]) -> List<State> {
   var words = List<u64>()
-  add_run(packed, group, packed.stage(group), edit words)
-  add_reads(packed, group, packed.stage(group), Int.max_value(), edit words)
+  next = Size(packed.next.get(group))
+  if next < packed.plan.actions.size { add_run(packed, group, next + 1, edit words) }
+  if packed.held(group).entry is :to_table(page) {
+    add_reads(packed, group, packed.plan.used[page], Int.max_value(), edit words)
+  }
+
   plain.split(packed, words)
 }
 
@@ -41,6 +45,49 @@ test "a stuck flush holds up a wait, until the walk reads a link that it spares"
   expect depths_after("flush 0.0; wait", [1, 0]) == [3]
   expect depths_after("flush 0.0; wait", [1, 0, 0]) == [7]
   expect depths_after("flush 0; wait", [1, 0, 0]).is_empty()
+}
+
+// Returns where the root, the leaf table and the frame stop, from the first stage.
+fn first_stops(sequence: Str) -> List<Size?> {
+  packed = space_with(sequence)
+  var group = plain.first_layer(packed)[0], stops: List<Size?> = [next_stop(packed, group)]
+  for _ in 0..2 {
+    group = leaps(packed, group).last() else panic("there's a read")
+    stops.push(next_stop(packed, group))
+  }
+
+  stops
+}
+
+test "a group only stops at a check, or after what could change its reads or free its page" {
+  expect first_stops("") == [none, none, none]
+  expect first_stops("barrier; wait; check; barrier") == [2, 2, 2]
+  expect first_stops("write leaf[0] = data; free data; barrier; wait") == [4, 1, 2]
+  expect first_stops("flush all on 2; flush all; wait") == [2, 2, 3]
+}
+
+test "a frame stops after as many flushes as it has bits" {
+  sequence = "flush 1; wait; ".repeat(50)
+  expect first_stops(sequence)[2] == 2 * space_with(sequence).layout.bit_count - 1
+}
+
+test "a run leads where its instructions do one at a time" (seed: u64, choices: [u8; 8]) {
+  packed = Space.new(tangles.random_scenario(seed))
+  var group = plain.first_layer(packed)[0]
+  for choice in choices {
+    var stepped = copy group
+    for stop in Size(packed.next.get(group)) + 1..packed.plan.stages.size {
+      var at_once = List<u64>(), further = List<u64>()
+      add_run(packed, group, stop, edit at_once)
+      if not stepped.is_empty() { add_run(packed, stepped, stop, edit further) }
+      expect at_once == further
+      stepped = further
+    }
+
+    later = leaps(packed, group)
+    if later.is_empty() { return }
+    group = later[Int(choice) % later.size]
+  }
 }
 
 // Returns the depth of the nearest violation that leaps can find, if it's no deeper than `most`.

@@ -81,10 +81,10 @@ test "each kind of violation is named" with scenarios {
 test "reaching the state limit is inconclusive, and exits with 3" with scenarios {
   with_file(unmap, () => {
     stdout = "inconclusive: the search reached its limit of 9 states\n"
-      + "Any trace has more than 4 steps. To go on, raise --max-states.\n"
+      + "Any trace has more than 6 steps. To go on, raise --max-states.\n"
     expect run_command("in --max-states 9") == CommandResult { exit_code: 3, stdout }
-    expect run_command("in --max-states 18").exit_code == 3
-    expect run_command("in --max-states 19").exit_code == 0
+    expect run_command("in --max-states 9").exit_code == 3
+    expect run_command("in --max-states 10").exit_code == 0
     expect run_command("in --max-states 0")
       == refusal("--max-states must be at least 1 (see --help)")
   })
@@ -92,8 +92,8 @@ test "reaching the state limit is inconclusive, and exits with 3" with scenarios
 
 test "--stats adds a last line to each kind of report" with scenarios {
   (input, options, states) = each(
-    (unmap, "", "18 states"),
-    (free_table, "", "19 states"),
+    (unmap, "", "9 states"),
+    (free_table, "", "10 states"),
     (unmap, " --max-states 9", "9 states"),
   )
 

@@ -25,6 +25,8 @@ pub data PackedFlush { instruction: Size, flush: Flush, prefix: u64, mask: u64 }
 // The `count` numbers from `first` on.
 pub data Window { first: Size, count: Size }
 
+pub inline fn Window.end(self) -> Size { @first + @count }
+
 // What holds while the kernel stands before one instruction, or at the end. The windows have the
 // writes since the last barrier and the flushes since the last wait. Only those can be under way.
 pub data Stage {
@@ -36,7 +38,7 @@ pub data Stage {
 
 // Returns how many of the writes to a cell the kernel has run.
 pub inline fn Stage.run_count(self, cell: Cell) -> Size {
-  cell.writes.partition_point(write => write < @writes.first + @writes.count)
+  cell.writes.partition_point(write => write < @writes.end())
 }
 
 pub data Plan {
@@ -50,7 +52,9 @@ pub data Plan {
   levels: List<Level>,
   prefix_masks: List<u64>,  // by depth
   stages: List<Stage>,
-  freed_by: List<Size?>,  // the instruction that frees each page
+  freed_by: List<Size?>,         // the instruction that frees each page
+  written_by: List<List<Size>>,  // the instructions that write to each table
+  checks: List<Size>,            // the stages at which the kernel is checking
 }
 
 pub fn Plan.new(given: Scenario) -> Plan {
@@ -69,6 +73,8 @@ pub fn Plan.new(given: Scenario) -> Plan {
     prefix_masks: [0],
     stages: [],
     freed_by: given.names.map(_ => none),
+    written_by: given.tables.map(_ => List<Size>()),
+    checks: [],
   }
 
   for size in scenario.level_sizes(given.tables) { plan.add_level(scenario.bits_for(size)) }
@@ -139,6 +145,7 @@ fn Plan.add_sequence(edit self, given: Scenario, edit target_ids: Map<Target, Ta
         previous = cell.writes.last()
         @writes.push(Write { instruction: position, target, previous })
         cell.writes.push(@writes.size - 1)
+        @written_by[place.page].push(position)
         stage.writes.count += 1
       }
       :flush(flush) => {
@@ -158,11 +165,12 @@ fn Plan.add_sequence(edit self, given: Scenario, edit target_ids: Map<Target, Ta
         deliveries = 0
       }
       :free(page) => @freed_by[page] = position
-      :check => {}
+      :check => @checks.push(position)
     }
   }
 
   @stages.push(stage)
+  @checks.push(given.sequence.size)
 }
 
 // Returns a packed prefix of the given depth, with one more index on its end.

@@ -112,11 +112,15 @@ fn Scout.leads_on(edit self, packed: Space, take start: List<u64>, owes_wait: Bo
         leaps.clear()
         var owed = visit.owes_wait
         if visit.trying is none {
-          group.add_run(packed, top, packed.stage(top), edit leaps)
+          next = Size(packed.next.get(top))
+          if next < packed.plan.actions.size { group.add_run(packed, top, next + 1, edit leaps) }
           owed = owes_wait_after(packed, top, :run, owed)
           visits[visits.size - 1].trying = :run
         } else {
-          group.add_reads(packed, top, packed.stage(top), Int.max_value(), edit leaps)
+          if packed.held(top).entry is :to_table(page) {
+            group.add_reads(packed, top, packed.plan.used[page], Int.max_value(), edit leaps)
+          }
+
           visits[visits.size - 1].trying = :reads
         }
 

@@ -28,6 +28,7 @@ pub type Move =
 pub type Space {
   pub readonly plan: Plan,
   walkers: List<Size>,
+  sent: List<List<Size>>,  // the numbers of the flushes that are sent to each walker
   pub readonly layout: Layout,
   pub readonly next: Field,             // the kernel's next instruction
   pub readonly walker: Field,           // a position in `walkers`
@@ -57,6 +58,7 @@ pub type Space {
 pub fn Space.new(given: Scenario) -> Space {
   plan = Plan.new(given)
   walkers = distinct_cores(given.cores, plan.flushes)
+  sent = walkers.map(core => flushes_sent_to(core, plan.flushes))
   var most_writes = 0, most_flushes = 0
   for stage in plan.stages {
     most_writes = max(most_writes, stage.writes.count)
@@ -74,6 +76,7 @@ pub fn Space.new(given: Scenario) -> Space {
   Space {
     plan,
     walkers,
+    sent,
     layout,
     next,
     walker,
@@ -87,12 +90,21 @@ pub fn Space.new(given: Scenario) -> Space {
 
 // Returns the first core of each group that's sent the same flushes.
 fn distinct_cores(count: Size, flushes: [PackedFlush]) -> List<Size> {
-  var seen = Set<List<Bool>>(), cores = List<Size>()
+  var seen = Set<List<Size>>(), cores = List<Size>()
   for core in 0..count {
-    if seen.add(flushes.map(packed => packed.flush.is_sent_to(core))) { cores.push(core) }
+    if seen.add(flushes_sent_to(core, flushes)) { cores.push(core) }
   }
 
   cores
+}
+
+fn flushes_sent_to(core: Size, flushes: [PackedFlush]) -> List<Size> {
+  var numbers = List<Size>()
+  for number, packed in flushes {
+    if packed.flush.is_sent_to(core) { numbers.push(number) }
+  }
+
+  numbers
 }
 
 // Returns the states that the search starts from, one after another.
@@ -152,6 +164,9 @@ pub inline fn Space.is_at_wait(self, state: [u64]) -> Bool {
 pub inline fn Space.held(self, state: [u64]) -> Target { @plan.targets[Size(@target.get(state))] }
 
 pub inline fn Space.walking_core(self, state: [u64]) -> Size { @walkers[Size(@walker.get(state))] }
+
+// Returns the numbers of all the flushes that are ever sent to a walker, in order.
+pub inline fn Space.sent_flushes(self, walker: u64) -> [Size] { @sent[Size(walker)] }
 
 inline fn Space.add_reads(
   self,
@@ -220,7 +235,12 @@ pub inline fn Space.is_link_dropped(self, state: [u64], packed: PackedFlush) -> 
     return false
   }
 
-  (@prefix.get(state) ^ packed.prefix) & packed.mask & @plan.prefix_masks[held.depth] == 0
+  @shares_address(state, packed)
+}
+
+// Returns whether the walker's link stands for any of a flush's addresses.
+pub inline fn Space.shares_address(self, state: [u64], packed: PackedFlush) -> Bool {
+  (@prefix.get(state) ^ packed.prefix) & packed.mask & @plan.prefix_masks[@held(state).depth] == 0
 }
 
 // Returns the next flush that a core other than the walker has to carry out before a wait can end.
