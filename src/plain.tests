@@ -4,7 +4,7 @@ import ./machine { Step }
 import ./route { Trace }
 import ./scenario { Scenario }
 import ./search { Verdict }
-import ./space { Move, Space }
+import ./space { Move, Space, Untried }
 
 pub type State = List<u64>
 
@@ -31,22 +31,19 @@ pub fn first_layer(packed: Space) -> List<State> { split(packed, packed.first_st
 // Returns the states that are one step further on, in the order that they're found.
 pub fn next_layer(packed: Space, frontier: [State]) -> List<State> {
   var found = Set<State>()
-  for state in frontier { found.extend(successors(packed, state)) }
-  found.keys()
-}
+  for state in frontier {
+    found.extend(moves(packed, state).map(((_, after)) => copy after))
+  }
 
-pub fn successors(packed: Space, state: [u64]) -> List<State> {
-  var words = List<u64>()
-  packed.expand(state, edit words, _ => {})
-  split(packed, words)
+  found.keys()
 }
 
 // Returns each move that can be made from a state, with the state that it leads to.
 pub fn moves(packed: Space, state: [u64]) -> List<(Move, State)> {
-  var words = List<u64>(), made = List<Move>()
-  packed.expand(state, edit words, move => made.push(move))
-  states = split(packed, words)
-  List.filled_by(made.size, position => (made[position], copy states[position]))
+  var made = List<Move>(), untried = Untried {}
+  while packed.next_move(state, edit untried) is some(move) { made.push(move) }
+  if packed.last_move(state) is some(move) { made.push(move) }
+  made.map(move => (move, packed.after(state, move)))
 }
 
 pub fn split(packed: Space, words: [u64]) -> List<State> {
@@ -70,11 +67,10 @@ fn find_trace(packed: Space, layers: [List<State>], frontier: [State]) -> Trace?
 // between them.
 fn step_back(packed: Space, earlier_layer: [State], edit state: State) -> Step {
   for earlier in earlier_layer {
-    position = successors(packed, earlier).find(state) else continue
-    var words = List<u64>(), moves = List<Move>()
-    packed.expand(earlier, edit words, move => moves.push(move))
+    (move, _) =
+      copy (moves(packed, earlier).first_where(((_, after)) => after == state) else continue)
     state = earlier
-    return packed.step(earlier, moves[position])
+    return packed.step(earlier, move)
   }
 
   panic("every state came from one in the layer before")

@@ -7,7 +7,7 @@ import ./frontier { Sighting }
 import ./group
 import ./group_set { GroupSet }
 import ./machine { Step, Violation }
-import ./space { Move, Space }
+import ./space { Move, Space, Untried }
 
 // The last step is the one that commits the violation.
 pub data Trace { steps: List<Step>, violation: Violation }
@@ -19,26 +19,12 @@ pub fn trace_to(packed: Space, sighting: Sighting) -> Trace {
   width = packed.layout.word_count()
   var scout = Scout.new(packed, sighting), steps = List<Step>(), owes_wait = false
   var state = copy packed.first_states().chunk(sighting.walker, width)
-  var successors = List<u64>(), moves = List<Move>()
+  var untried = Untried {}
   for _ in 0..sighting.depth {
-    successors.clear()
-    moves.clear()
-    packed.expand(state, edit successors, move => moves.push(move))
-
-    // One of the moves leads on, so the last needn't be tried.
-    var choice = 0
-    while choice < moves.size - 1 {
-      owes = owes_wait_after(packed, state, moves[choice], owes_wait)
-      if scout.leads_on(packed, group.of_state(packed, successors.chunk(choice, width)), owes) {
-        break
-      }
-
-      choice += 1
-    }
-
-    steps.push(packed.step(state, moves[choice]))
-    owes_wait = owes_wait_after(packed, state, moves[choice], owes_wait)
-    state.copy_from(successors.chunk(choice, width))
+    move = scout.choose(packed, state, owes_wait, edit untried)
+    steps.push(packed.step(state, move))
+    owes_wait = owes_wait_after(packed, state, move, owes_wait)
+    state = packed.after(state, move)
   }
 
   (move, violation) = packed.violation(state) else panic("the route ends at a violation")
@@ -76,6 +62,28 @@ fn Scout.new(packed: Space, sighting: Sighting) -> Scout {
   empty = GroupSet.new(group.key_mask(packed), packed.layout.word_count())
   nothing = Known { alive: empty, dead: empty }
   Scout { depth: sighting.depth, is_dead_end, known: [nothing, nothing] }
+}
+
+// Returns the first move that leads on.
+//
+// A move that didn't lead on can't do so after a step that it could just as well have come before.
+// So a landing or a flush is only tried again after a read, and a read after a landing or a flush
+// of the walker's.
+fn Scout.choose(
+  edit self,
+  packed: Space,
+  state: [u64],
+  owes_wait: Bool,
+  edit untried: Untried,
+) -> Move {
+  while packed.next_move(state, edit untried) is some(move) {
+    owes = owes_wait_after(packed, state, move, owes_wait)
+    if not @leads_on(packed, group.of_state(packed, packed.after(state, move)), owes) { continue }
+    untried = if move is :read(_) { Untried {} } else { Untried { ..untried, cell: 0 } }
+    return move
+  }
+
+  packed.last_move(state) else panic("some move leads on")
 }
 
 // Returns whether a violation can be reached in time from a group. A sequence can be of any length,

@@ -12,7 +12,7 @@
 //
 // What's left has a useful shape. A state shows how many instructions, landings, flushes and reads
 // led to it, so it's only ever found at one depth.
-import ./bits { Field, Flags, Layout, push_copy }
+import ./bits { Field, Flags, Layout }
 import ./machine { Link, Step, Violation }
 import ./plan { Cell, PackedFlush, Plan, Stage, Target, TargetId }
 import ./scenario { PageId, Scenario }
@@ -24,6 +24,10 @@ pub type Move =
   | flush(core: Size, instruction: Size)
   | read(index: Size)
   | access
+
+// How far a look through a state's moves has got: a position among the used cells of the walker's
+// table, and the numbers of a write and of a flush.
+pub data Untried { cell: Size = 0, write: Size = 0, flush: Size = 0 }
 
 pub type Space {
   pub readonly plan: Plan,
@@ -120,38 +124,61 @@ pub fn Space.first_states(self) -> List<u64> {
   states
 }
 
-// Adds each state that's one step further on to `out`, and calls `on_move` with how it was reached.
-// The state must have no violation.
-pub inline fn Space.expand(self, state: [u64], edit out: List<u64>, on_move: fn(Move)) {
-  next = Size(@next.get(state))
-  stage = @plan.stages[next]
-  @add_reads(state, stage, edit out, on_move)
-  has_pending_write = @add_landings(state, stage, edit out, on_move)
-  has_pending_flush = @add_flushes(state, stage, edit out, on_move)
+// Returns the next of a state's reads, landings and walker's flushes, in that order, and moves
+// `untried` past it. The state must have no violation.
+pub fn Space.next_move(self, state: [u64], edit untried: Untried) -> Move? {
+  stage = @stage(state)
+  @next_read(state, stage, edit untried)
+    else @next_landing(state, stage, edit untried)
+    else @next_flush(state, stage, edit untried)
+}
 
-  action = @plan.actions.get(next) else return
-  if action is :barrier and has_pending_write { return }
-  if action is :wait {
-    if has_pending_flush { return }
-    if @next_other_flush(state, stage) is some(move) {
-      @others_done.set(edit push_copy(edit out, state), @others_done.get(state) + 1)
-      on_move(move)
-      return
+// Returns the move that comes after those: the kernel's, or another core's that it's waiting for.
+pub fn Space.last_move(self, state: [u64]) -> Move? {
+  action = try @plan.actions.get(Size(@next.get(state)))
+  if action is :barrier and @pending_writes.count(state) > 0 { return none }
+  if action is not :wait { return :run }
+  if @pending_flushes.count(state) > 0 { return none }
+  @next_other_flush(state, @stage(state)) else :run
+}
+
+// Returns the state that one of those moves leads to.
+pub fn Space.after(self, state: [u64], move: Move) -> List<u64> {
+  stage = @stage(state)
+  var later = copy state
+  match move {
+    :run => @run(edit later, stage)
+    :land(instruction) => {
+      @pending_writes.flip(edit later, @plan.stages[instruction].writes.end() - stage.writes.first)
     }
+    :flush(core, instruction) if core == @walking_core(state) => {
+      @pending_flushes.flip(
+        edit later,
+        @plan.stages[instruction].flushes.end() - stage.flushes.first,
+      )
+    }
+    :flush(_, _) => @others_done.set(edit later, @others_done.get(state) + 1)
+    :read(index) => {
+      @target.set(edit later, u64(@found_by_read(state, index)))
+      @prefix.set(edit later, @plan.extended(@prefix.get(state), @held(state).depth, index))
+    }
+    :access => {}
   }
 
-  edit after = push_copy(edit out, state)
-  @next.set(edit after, u64(next + 1))
-  match action {
-    :write(_, _) => @pending_writes.flip(edit after, stage.writes.count)
+  later
+}
+
+fn Space.run(self, edit state: [u64], stage: Stage) {
+  next = Size(@next.get(state))
+  @next.set(edit state, u64(next + 1))
+  match @plan.actions[next] {
+    :write(_, _) => @pending_writes.flip(edit state, stage.writes.count)
     :flush(flush) => if flush.is_sent_to(@walking_core(state)) {
-      @pending_flushes.flip(edit after, stage.flushes.count)
+      @pending_flushes.flip(edit state, stage.flushes.count)
     }
-    :wait => @others_done.set(edit after, 0)
+    :wait => @others_done.set(edit state, 0)
     :barrier | :free(_) | :check => {}
   }
-
-  on_move(:run)
 }
 
 pub inline fn Space.stage(self, state: [u64]) -> Stage { @plan.stages[Size(@next.get(state))] }
@@ -168,65 +195,39 @@ pub inline fn Space.walking_core(self, state: [u64]) -> Size { @walkers[Size(@wa
 // Returns the numbers of all the flushes that are ever sent to a walker, in order.
 pub inline fn Space.sent_flushes(self, walker: u64) -> [Size] { @sent[Size(walker)] }
 
-inline fn Space.add_reads(
-  self,
-  state: [u64],
-  stage: Stage,
-  edit out: List<u64>,
-  on_move: fn(Move),
-) {
-  held = @held(state)
-  :to_table(page) = held.entry else return
-  for index, cell in @plan.cells[page] {
-    found = @visible_target(state, stage, cell)
-    if @plan.targets[found].entry is :empty { continue }
-    edit after = push_copy(edit out, state)
-    @target.set(edit after, u64(found))
-    @prefix.set(edit after, @plan.extended(@prefix.get(state), held.depth, index))
-    on_move(:read(index))
+fn Space.next_read(self, state: [u64], stage: Stage, edit untried: Untried) -> Move? {
+  :to_table(page) = @held(state).entry else return none
+  while @plan.used[page].get(untried.cell) is some(index) {
+    untried.cell += 1
+    found = @visible_target(state, stage, @plan.cells[page][index])
+    if @plan.targets[found].entry is not :empty { return :read(index) }
   }
+
+  none
 }
 
-// Returns whether any write is pending.
-inline fn Space.add_landings(
-  self,
-  state: [u64],
-  stage: Stage,
-  edit out: List<u64>,
-  on_move: fn(Move),
-) -> Bool {
-  var is_any_pending = false
-  for slot in 0..stage.writes.count {
-    if not @pending_writes.has(state, slot) { continue }
-    is_any_pending = true
-    write = @plan.writes[stage.writes.first + slot]
+fn Space.next_landing(self, state: [u64], stage: Stage, edit untried: Untried) -> Move? {
+  for number in max(untried.write, stage.writes.first)..stage.writes.end() {
+    untried.write = number + 1
+    write = @plan.writes[number]
+    if @has_landed(state, stage, number) { continue }
     if write.previous is some(previous) and not @has_landed(state, stage, previous) { continue }
-    @pending_writes.flip(edit push_copy(edit out, state), slot)
-    on_move(:land(write.instruction))
+    return :land(write.instruction)
   }
 
-  is_any_pending
+  none
 }
 
-// Returns whether the walker has any flush pending.
-inline fn Space.add_flushes(
-  self,
-  state: [u64],
-  stage: Stage,
-  edit out: List<u64>,
-  on_move: fn(Move),
-) -> Bool {
-  var is_any_pending = false
-  for slot in 0..stage.flushes.count {
-    if not @pending_flushes.has(state, slot) { continue }
-    is_any_pending = true
-    packed = @plan.flushes[stage.flushes.first + slot]
+fn Space.next_flush(self, state: [u64], stage: Stage, edit untried: Untried) -> Move? {
+  for number in max(untried.flush, stage.flushes.first)..stage.flushes.end() {
+    untried.flush = number + 1
+    packed = @plan.flushes[number]
+    if not @pending_flushes.has(state, number - stage.flushes.first) { continue }
     if @is_link_dropped(state, packed) { continue }
-    @pending_flushes.flip(edit push_copy(edit out, state), slot)
-    on_move(:flush(@walking_core(state), packed.instruction))
+    return :flush(@walking_core(state), packed.instruction)
   }
 
-  is_any_pending
+  none
 }
 
 pub inline fn Space.is_link_dropped(self, state: [u64], packed: PackedFlush) -> Bool {
@@ -263,6 +264,11 @@ fn Space.next_other_flush(self, state: [u64], stage: Stage) -> Move? {
 inline fn Space.has_landed(self, state: [u64], stage: Stage, write: Size) -> Bool {
   slot = write - stage.writes.first
   slot < 0 or (slot < stage.writes.count and not @pending_writes.has(state, slot))
+}
+
+fn Space.found_by_read(self, state: [u64], index: Size) -> TargetId {
+  :to_table(page) = @held(state).entry else panic("only a table is read")
+  @visible_target(state, @stage(state), @plan.cells[page][index])
 }
 
 // Returns what a walk finds in a cell.
@@ -335,9 +341,7 @@ pub fn Space.step(self, state: [u64], move: Move) -> Step {
     :flush(core, instruction) => :flush(core, instruction)
     :access => :access(@walking_core(state), link)
     :read(index) => {
-      :to_table(page) = held.entry else panic("only a table is read")
-      found = @visible_target(state, @plan.stages[next], @plan.cells[page][index])
-      :read(@walking_core(state), link, index, @plan.targets[found].entry)
+      :read(@walking_core(state), link, index, @plan.targets[@found_by_read(state, index)].entry)
     }
   }
 }

@@ -1,4 +1,5 @@
 import ./parse
+import ./plain
 
 fn space_with(sequence: Str) -> Space {
   Space.new(parse.scenario_from("""
@@ -13,19 +14,13 @@ fn space_with(sequence: Str) -> Space {
 // Takes these moves from the first walker's first state, and returns those that can come next.
 fn moves_after(sequence: Str, taken: [Move]) -> List<Move> {
   space = space_with(sequence)
-  width = space.layout.word_count()
-  var state = copy space.first_states()[..width], moves = List<Move>()
-  for turn in 0..=taken.size {
-    var states = List<u64>()
-    moves.clear()
-    space.expand(state, edit states, move => moves.push(move))
-    expect states.size == moves.size * width
-    if turn == taken.size { break }
-    position = moves.find(taken[turn]) else panic("move {turn} can't be taken")
-    state = copy states[position * width..(position + 1) * width]
+  var state = plain.first_layer(space)[0]
+  for move in taken {
+    expect plain.moves(space, state).any(((possible, _)) => possible == move)
+    state = space.after(state, move)
   }
 
-  moves
+  plain.moves(space, state).map(((move, _)) => move)
 }
 
 test "a walk reads one level at a time, and skips empty entries" {
@@ -75,8 +70,6 @@ test "the state of an ordinary update takes 13 bits" {
 
 test "a move is spelled out with the walker's link" {
   space = space_with("")
-  var states = List<u64>()
-  space.expand(space.first_states(), edit states, _ => {})
-  expect space.step(states, :read(1))
+  expect space.step(space.after(space.first_states(), :read(0)), :read(1))
     == :read(0, Link { prefix: [0], entry: :to_table(1) }, 1, :to_frame(2, :read_write))
 }
