@@ -1,15 +1,14 @@
 // One layer of the breadth-first search: the groups whose first states are at one depth.
 import ./group
 import ./group_set { GroupSet }
-import ./plan { TargetId }
 import ./space { Space }
 
 // A hash table can fetch several slots at once.
 const prefetch_distance = 12
 
 // A depth at which some states have a violation, the position of the first walker that has one
-// there, and where its link leads in those states.
-pub data Sighting { depth: Size, walker: Size, targets: Set<TargetId> }
+// there, and that walker's groups that have them.
+pub data Sighting { depth: Size, walker: Size, groups: List<u64> }
 
 // A whole layer as it was, for claims about all that a search has been through.
 pub data Layer { groups: List<u64>, width: Size }
@@ -153,8 +152,7 @@ fn Frontier.inspect(edit self, packed: Space) {
 
     found = @groups.chunk(position, @width)
     steps = group.steps_to_violation(packed, found) else continue
-    (walker, target) = (Size(packed.walker.get(found)), Size(packed.target.get(found)))
-    @note(@depth + steps, walker, target)
+    note(edit @nearest, @depth + steps, Size(packed.walker.get(found)), found)
   }
 }
 
@@ -165,12 +163,12 @@ spec fn has_come_nearer(before: Sighting?, after: Sighting?, depth: Int) -> Bool
   now.depth == was.depth or depth <= now.depth < was.depth
 }
 
-fn Frontier.note(edit self, depth: Size, walker: Size, target: TargetId) {
-  claim @nearest?.depth == min((old @nearest)?.depth else depth, depth)
+fn note(edit nearest: Sighting?, depth: Size, walker: Size, found: [u64]) {
+  claim nearest?.depth == min((old nearest)?.depth else depth, depth)
 
-  if edit @nearest is some(known) and (known.depth, known.walker) <= (depth, walker) {
-    if (known.depth, known.walker) == (depth, walker) { known.targets.add(target) }
+  if edit nearest is some(known) and (known.depth, known.walker) <= (depth, walker) {
+    if (known.depth, known.walker) == (depth, walker) { known.groups.extend(found) }
   } else {
-    @nearest = Sighting { depth, walker, targets: Set.of([target]) }
+    nearest = Sighting { depth, walker, groups: found }
   }
 }

@@ -4,6 +4,15 @@ import ./plain
 import ./scenario { Scenario }
 import ./tangles
 
+// Returns each stage and link that any of the states has.
+fn links_of(packed: Space, states: [plain.State]) -> Set<[u64; 3]> {
+  Set.of(states.map(state => [
+    packed.next.get(state),
+    packed.prefix.get(state),
+    packed.target.get(state),
+  ]))
+}
+
 // Goes on until a layer is empty or has a violation, or until some thousands of states are found.
 fn expect_plain_layers(given: Scenario) {
   packed = Space.new(given)
@@ -12,14 +21,12 @@ fn expect_plain_layers(given: Scenario) {
   while not states.is_empty() and total < 5000 {
     if states.first_where(state => packed.violation(state) is not none) is some(state) {
       walker = Size(packed.walker.get(state))
-      targets = Set.of(
-        states
-          .filter(
-            other => packed.walker.get(other) == walker and packed.violation(other) is not none
-          )
-          .map(other => Size(packed.target.get(other)))
+      violating = states.filter(
+        other => packed.walker.get(other) == walker and packed.violation(other) is not none
       )
-      expect frontier.nearest == Sighting { depth: frontier.depth, walker, targets }
+      sighting = frontier.nearest else panic("there's a violation")
+      expect sighting.depth == frontier.depth and sighting.walker == walker
+      expect links_of(packed, plain.split(packed, sighting.groups)) == links_of(packed, violating)
       break
     }
 
@@ -111,7 +118,7 @@ test "an empty layer doesn't finish the search while anything is left" {
   match each(0..3) {
     0 => frontier.groups = packed.first_states()
     1 => frontier.later.push_back(packed.first_states())
-    else => frontier.note(5, 0, 0)
+    else => note(edit frontier.nearest, 5, 0, packed.first_states())
   }
 
   expect not frontier.is_finished()

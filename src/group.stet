@@ -146,8 +146,8 @@ pub inline fn add_run(packed: Space, group: [u64], stop: Size, edit out: List<u6
   open_flushes(packed, edit after, to, max(from.flushes.end(), to.flushes.first))
 }
 
-// Adds the groups that come of reading these indexes of the group's table. Those of one cell are in
-// order of their landings. It stops once `out` has `most_words`.
+// Adds the groups that come of reading these indexes, if the group holds a table. Those of one cell
+// are in order of their landings. It stops once `out` has `most_words`.
 pub fn add_reads(
   packed: Space,
   group: [u64],
@@ -155,7 +155,7 @@ pub fn add_reads(
   most_words: Int,
   edit out: List<u64>,
 ) {
-  :to_table(page) = packed.held(group).entry else panic("only a table is read")
+  :to_table(page) = packed.held(group).entry else return
   stage = packed.stage(group)
   may_be_stuck = has_stuck_flush(packed, group, stage)
   for index in indexes {

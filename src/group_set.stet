@@ -39,40 +39,47 @@ inline fn covers(larger: [u64], smaller: [u64]) -> Bool {
   true
 }
 
-// Adds a group, unless one in the set covers it. Returns whether it was added, and how many rivals
-// it has there.
+// Adds a group, unless one in the set covers it. If it covers any there, it takes the place of one.
+// Returns whether it was added, and how many rivals it had there.
 pub inline fn GroupSet.add(edit self, group: [u64]) -> (Bool, Int) {
   if 3 * @size >= 2 * @slot_count { @grow() }
 
-  var is_covered = false, rival_count = 0
-  at = @probe(group, other => {
-    if covers(other, group) { is_covered = true } else { rival_count += 1 }
+  var is_covered = false, rival_count = 0, replaced: Size? = none
+  free = @probe(group, (at, other) => {
+    if covers(other, group) {
+      is_covered = true
+    } else {
+      rival_count += 1
+      if covers(group, other) { replaced = at }
+    }
+
     false
   })
 
   if is_covered { return (false, rival_count) }
-  @slots[at..at + group.size].copy_from(group)
-  @size += 1
+  if replaced is none { @size += 1 }
+  start = replaced else free
+  @slots[start..start + group.size].copy_from(group)
   (true, rival_count)
 }
 
 pub fn GroupSet.has_one_covering(self, group: [u64]) -> Bool {
-  @slots[@probe(group, other => covers(other, group))] != 0
+  @slots[@probe(group, (_, other) => covers(other, group))] != 0
 }
 
 pub fn GroupSet.has_one_covered_by(self, group: [u64]) -> Bool {
-  @slots[@probe(group, other => covers(group, other))] != 0
+  @slots[@probe(group, (_, other) => covers(group, other))] != 0
 }
 
 // Returns where the first wanted group begins, among those that overlap this one, or else where the
 // empty slot after them does.
-inline fn GroupSet.probe(self, group: [u64], is_wanted: fn([u64]) -> Bool) -> Size {
+inline fn GroupSet.probe(self, group: [u64], is_wanted: fn(Size, [u64]) -> Bool) -> Size {
   require group.size == @width and group[0] != 0
 
   var at = @home(group)
   while @slots[at] != 0 {
     other = @slots[at..at + group.size]
-    if @overlap(other, group) and is_wanted(other) { break }
+    if @overlap(other, group) and is_wanted(at, other) { break }
     at += group.size
     if at == @slots.size { at = 0 }
   }
@@ -103,9 +110,16 @@ fn GroupSet.grow(edit self) {
   width = @width
   @slot_count *= 2
   old_slots = replace(edit @slots, List.filled(@slot_count * width, u64(0)))
-  for group in old_slots.chunks(width) {
-    if group[0] == 0 { continue }
-    at = @probe(group, _ => false)
-    @slots[at..at + width].copy_from(group)
+
+  // Starting from an empty slot keeps overlapping groups in their order, so no count depends on a
+  // hash.
+  var gap = 0
+  while old_slots[gap] != 0 { gap += width }
+  for part in [old_slots[gap..], old_slots[..gap]] {
+    for group in part.chunks(width) {
+      if group[0] == 0 { continue }
+      at = @probe(group, (_, _) => false)
+      @slots[at..at + width].copy_from(group)
+    }
   }
 }

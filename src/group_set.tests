@@ -19,7 +19,13 @@ test "it finds the groups that a search of a list does" (drawn: List<[Word; 3]>)
     expect set.has_one_covered_by(group) == overlapping.any(other => has_bits_of(group, other))
     rival_count = overlapping.count(other => not has_bits_of(other, group))
     expect set.add(group) == (not is_covered, rival_count)
-    if not is_covered { model.push(group) }
+    if is_covered { continue }
+    match model.find_last_where(
+      other => key_of(other) == key_of(group) and has_bits_of(group, other)
+    ) {
+      some(position) => model[position] = group
+      none => model.push(group)
+    }
   }
 }
 

@@ -4,6 +4,7 @@
 // a time. Of the moves that still leave a way to a violation at the sighting's depth, it always
 // takes the first. That's the trace which a search of single states would come to first.
 import ./frontier { Sighting }
+import ./goal { Goal }
 import ./group
 import ./group_set { GroupSet }
 import ./machine { Step, Violation }
@@ -46,22 +47,17 @@ fn owes_wait_after(packed: Space, state: [u64], move: Move, owed: Bool) -> Bool 
 // can go wherever one that it covers can.
 type Known { alive: GroupSet, dead: GroupSet }
 
-// Looks ahead by leaps, as far as `depth`. `is_dead_end` is indexed by target, and marks the frames
-// that have no part in the sighting. `known` is indexed by whether a wait is owed.
-type Scout { depth: Size, is_dead_end: List<Bool>, known: [Known; 2] }
+// Looks ahead by leaps. `known` is indexed by whether a wait is owed.
+type Scout { goal: Goal, known: [Known; 2] }
 
 // A group on the scout's stack. The groups above it come of the leaps that it's trying.
 type Visit { owes_wait: Bool, trying: Leaps? = none }
 type Leaps = run | reads
 
 fn Scout.new(packed: Space, sighting: Sighting) -> Scout {
-  is_dead_end = List.filled_by(packed.plan.targets.size, id => {
-    packed.plan.targets[id].entry is :to_frame(_, _) and not sighting.targets.has(id)
-  })
-
   empty = GroupSet.new(group.key_mask(packed), packed.layout.word_count())
   nothing = Known { alive: empty, dead: empty }
-  Scout { depth: sighting.depth, is_dead_end, known: [nothing, nothing] }
+  Scout { goal: Goal.new(packed, sighting), known: [nothing, nothing] }
 }
 
 // Returns the first move that leads on.
@@ -77,6 +73,7 @@ fn Scout.choose(
   edit untried: Untried,
 ) -> Move {
   while packed.next_move(state, edit untried) is some(move) {
+    if not @goal.allows(packed, state, move) { continue }
     owes = owes_wait_after(packed, state, move, owes_wait)
     if not @leads_on(packed, group.of_state(packed, packed.after(state, move)), owes) { continue }
     untried = if move is :read(_) { Untried {} } else { Untried { ..untried, cell: 0 } }
@@ -94,7 +91,7 @@ fn Scout.choose(
 // read has fewer flushes stuck, and a cell's values are tried from the one that takes the fewest
 // landings.
 fn Scout.leads_on(edit self, packed: Space, take start: List<u64>, owes_wait: Bool) -> Bool {
-  if @is_dead_end[Size(packed.target.get(start))] { return false }
+  if @goal.is_dead_end(packed, start) { return false }
 
   width = start.size
   var groups = start, visits: List<Visit> = [Visit { owes_wait }]
@@ -120,21 +117,21 @@ fn Scout.leads_on(edit self, packed: Space, take start: List<u64>, owes_wait: Bo
         leaps.clear()
         var owed = visit.owes_wait
         if visit.trying is none {
-          next = Size(packed.next.get(top))
-          if next < packed.plan.actions.size { group.add_run(packed, top, next + 1, edit leaps) }
-          owed = owes_wait_after(packed, top, :run, owed)
-          visits[visits.size - 1].trying = :run
-        } else {
-          if packed.held(top).entry is :to_table(page) {
-            group.add_reads(packed, top, packed.plan.used[page], Int.max_value(), edit leaps)
+          if @goal.next_stop(packed, top) is some(stop) {
+            group.add_run(packed, top, stop, edit leaps)
+            has_waited = packed.plan.stages[stop].flushes.first > packed.stage(top).flushes.first
+            owed = owed and not has_waited
           }
 
+          visits[visits.size - 1].trying = :run
+        } else {
+          group.add_reads(packed, top, @goal.indexes_for(packed, top), Int.max_value(), edit leaps)
           visits[visits.size - 1].trying = :reads
         }
 
         for position in reverse 0..leaps.size / width {
           later = leaps.chunk(position, width)
-          if @is_dead_end[Size(packed.target.get(later))] { continue }
+          if @goal.is_dead_end(packed, later) { continue }
           groups.extend(later)
           visits.push(Visit { owes_wait: owed })
         }
@@ -153,7 +150,7 @@ fn Scout.leads_on(edit self, packed: Space, take start: List<u64>, owes_wait: Bo
 
 // Returns none if it takes a look at the group's leaps to tell.
 inline fn Scout.quick_answer(self, packed: Space, found: [u64], owes_wait: Bool) -> Bool? {
-  spare_steps = @depth - group.depth(packed, found)
+  spare_steps = @goal.depth - group.depth(packed, found)
   known = @known[Int(owes_wait)]
   if spare_steps < 0 or known.dead.has_one_covering(found) { return false }
   if known.alive.has_one_covered_by(found) { return true }

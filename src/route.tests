@@ -17,16 +17,26 @@ test "the trace is the plain search's" (seed: u64) {
   expect_plain_trace(tangles.random_scenario(seed))
 }
 
-// No violation is this deep, so the scout has to go everywhere. A walk's ways to a link only differ
-// for the better in how many of its reads came before the last barrier.
+// Any stage and link may end the trace, but no violation is this deep, so the scout has to go
+// everywhere. A walk's ways to a link only differ for the better in how many of its reads came
+// before the last barrier.
 test "the scout comes by each link in only a few ways, however many there are" (seed: u64) {
   set_time_limit(120s)
   packed = Space.new(tangles.random_pile(seed, most_writes: 40).scenario)
-  targets = Set.of(List.filled_by(packed.plan.targets.size, id => Size(id)))
-  var scout = Scout.new(packed, Sighting { depth: 1000, walker: 0, targets })
+  var groups = List<u64>()
+  for stage in 0..packed.plan.stages.size {
+    for target in 0..packed.plan.targets.size {
+      var found = packed.first_states()
+      packed.next.set(edit found, u64(stage))
+      packed.target.set(edit found, u64(target))
+      groups.append(found)
+    }
+  }
+
+  var scout = Scout.new(packed, Sighting { depth: 1000, walker: 0, groups })
   expect not scout.leads_on(packed, packed.first_states(), false)
 
-  links = packed.plan.stages.size * targets.size
+  links = packed.plan.stages.size * packed.plan.targets.size
   expect scout.known[0].dead.size <= links * (packed.plan.levels.size + 1)
 }
 

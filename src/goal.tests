@@ -1,0 +1,29 @@
+import ./frontier { Frontier }
+import ./parse
+
+fn goal_of(sequence: Str) -> Goal {
+  packed = Space.new(parse.scenario_from("""
+    cores 1
+    frames x y
+    table root level 1 = leaf empty
+    table leaf level 2 = x y
+    table fresh level 2 = empty
+    {sequence.replace("; ", "\n")}
+    """))
+
+  var frontier = Frontier.new(packed)
+  while frontier.nearest?.depth != frontier.depth { frontier.advance(packed, Int.max_value()) }
+  Goal.new(packed, frontier.nearest else panic("it was just found"))
+}
+
+test "a read is only worth making at an end, a wait, or a barrier that changes the walk's path" {
+  goal = goal_of("write root[1] = x; barrier; wait; write leaf[1] = x; barrier; free y; wait")
+  expect goal.indexes == [[0], [1]] and goal.ends == [6] and goal.turns == [2, 4, 6]
+}
+
+test "a write is only worth landing for a barrier, for the walk or for junk" {
+  expect goal_of("write leaf[0] = y; barrier; write leaf[1] = x; free y").may_land == [true, false]
+  junk = "write fresh[0] = x; write fresh[0] = junk; write fresh[0] = x"
+  expect goal_of("{junk}; write root[1] = empty; write root[1] = fresh").may_land
+    == [true, true, false, true, true]
+}
