@@ -10,7 +10,7 @@ import ./sweep { Link, Situation, Way }
 // Returns the groups that the search takes in before the depth `end`, and those that they pass on
 // the way to their stops.
 fn groups_before(packed: Space, end: Size) -> List<State> {
-  var frontier = Frontier.new(packed), groups = List<State>()
+  var frontier = Frontier.new(packed, packed.first_states()), groups = List<State>()
   while frontier.depth < end and not frontier.is_finished() {
     for found in plain.split(packed, frontier.groups) {
       var words = copy found

@@ -49,11 +49,10 @@ pub spec fn Frontier.is_clear(self, packed: Space, end: Int?) -> Bool {
 // No group is left to leap from or waits at a later depth.
 pub spec fn Frontier.has_nothing_left(self) -> Bool { @groups.is_empty() and @later.is_empty() }
 
-pub fn Frontier.new(packed: Space) -> Frontier {
+pub fn Frontier.new(packed: Space, first: [u64]) -> Frontier {
   claim result.depth == 0 and result.layers == [result.layer()]
   claim result.is_clear(packed, result.nearest?.depth)
 
-  first = packed.first_states()
   var frontier = Frontier {
     state_count: first.size,
     key_mask: group.key_mask(packed),

@@ -16,7 +16,9 @@ fn links_of(packed: Space, states: [plain.State]) -> Set<[u64; 3]> {
 // Goes on until a layer is empty or has a violation, or until some thousands of states are found.
 fn expect_plain_layers(given: Scenario) {
   packed = Space.new(given)
-  var frontier = Frontier.new(packed), states = plain.first_layer(packed), total = 0
+  var frontier = Frontier.new(packed, packed.first_states())
+  var states = plain.first_layer(packed)
+  var total = 0
   var layers: List<List<plain.State>> = [states]
   while not states.is_empty() and total < 5000 {
     if states.first_where(state => packed.violation(state) is not none) is some(state) {
@@ -102,7 +104,7 @@ test "a layer that's far larger than the room for it is cut short" {
   }
 
   packed = Space.new(parse.scenario_from(text))
-  var frontier = Frontier.new(packed)
+  var frontier = Frontier.new(packed, packed.first_states())
   frontier.advance(packed, 5000)
   expect frontier.state_count == 1001
   frontier.advance(packed, 5000)
@@ -111,7 +113,7 @@ test "a layer that's far larger than the room for it is cut short" {
 
 test "an empty layer doesn't finish the search while anything is left" {
   packed = Space.new(parse.scenario_from("cores 1\ntable root level 1 = empty"))
-  var frontier = Frontier.new(packed)
+  var frontier = Frontier.new(packed, packed.first_states())
   expect not frontier.is_finished()
   frontier.advance(packed, 10)
   expect frontier.is_finished()
@@ -133,7 +135,7 @@ fn Frontier.word_count(self) -> Int {
 // At the default limit, six words for each state come to 960 MB.
 fn expect_memory_within_limit(given: Scenario, limit: Int) {
   packed = Space.new(given)
-  var frontier = Frontier.new(packed)
+  var frontier = Frontier.new(packed, packed.first_states())
   while frontier.state_count < limit and not frontier.is_finished() {
     frontier.advance(packed, limit)
     expect frontier.word_count() <= 6 * limit
@@ -153,4 +155,35 @@ test "tables that all lead to the next, with 512 writes under way, take no more 
 test "the limit bounds the memory, however wide the states are and however many links" (seed: u64) {
   set_time_limit(120s)
   expect_memory_within_limit(tangles.random_funnel(seed), 5000)
+}
+
+// Returns the depth of the nearest violation.
+fn nearest_from(packed: Space, first: [u64]) -> Size? {
+  var frontier = Frontier.new(packed, first)
+  while not frontier.is_finished() and frontier.nearest?.depth != frontier.depth {
+    frontier.advance(packed, Int.max_value())
+  }
+
+  frontier.nearest?.depth
+}
+
+test "a walker that's left out has just the nearest violation that an earlier one has" {
+  set_time_limit(120s)
+  var left_out = 0
+  for seed in 0..1000 {
+    packed = Space.new(tangles.random_shootdown(u64(seed)))
+    kept = plain.split(packed, group.first_groups(packed))
+    var depths = List<Size?>()
+    for state in plain.first_layer(packed) {
+      depth = nearest_from(packed, state)
+      if kept.has(state) {
+        depths.push(depth)
+      } else {
+        expect depths.has(depth)
+        left_out += 1
+      }
+    }
+  }
+
+  expect left_out >= 300
 }

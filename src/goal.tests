@@ -11,7 +11,7 @@ fn goal_of(sequence: Str) -> Goal {
     {sequence.replace("; ", "\n")}
     """))
 
-  var frontier = Frontier.new(packed)
+  var frontier = Frontier.new(packed, packed.first_states())
   while frontier.nearest?.depth != frontier.depth { frontier.advance(packed, Int.max_value()) }
   Goal.new(packed, frontier.nearest else panic("it was just found"))
 }

@@ -35,6 +35,25 @@ pub fn key_mask(packed: Space) -> List<u64> {
   packed.pending_writes.mask_before()
 }
 
+// Returns the groups that the search starts from. No shortest trace needs to read between two
+// flushes in a row, so their order doesn't matter. A walker is left out if each row of flushes
+// drops the same links for an earlier one, whose traces are then as short and come first.
+pub fn first_groups(packed: Space) -> List<u64> {
+  var seen = Set<List<(Size, u64, u64, Bool)>>(), groups = List<u64>()
+  for state in packed.first_states().chunks(packed.layout.word_count()) {
+    var drops = packed.sent_flushes(packed.walker.get(state)).map(number => {
+      sent = packed.plan.flushes[number]
+      row = Size(sent.instruction - number)  // This is how many other instructions come before it.
+      (row, sent.prefix, sent.mask, sent.flush.is_leaves_only)
+    })
+
+    drops.sort()
+    if seen.add(drops) { groups.extend(state) }
+  }
+
+  groups
+}
+
 // Returns the group of a state, which has it and all that its landings and flushes can lead to.
 pub fn of_state(packed: Space, state: [u64]) -> List<u64> {
   stage = packed.stage(state)

@@ -7,7 +7,7 @@ import ./tangles
 fn expect_plain_trace(given: Scenario) {
   :violated(expected) = plain.verdict(given, 5000) else return
   packed = Space.new(given)
-  var layer = Frontier.new(packed)
+  var layer = Frontier.new(packed, packed.first_states())
   for _ in 1..expected.steps.size { layer.advance(packed, Int.max_value()) }
   expect trace_to(packed, layer.nearest else panic("there's a violation")) == expected
 }

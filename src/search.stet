@@ -1,6 +1,7 @@
 // The breadth-first search. A state is only ever found at one depth, so the search goes a layer at
 // a time.
 import ./frontier { Frontier }
+import ./group
 import ./machine
 import ./route { Trace }
 import ./scenario { Scenario }
@@ -65,7 +66,7 @@ fn search(packed: Space, limit: StateLimit) -> Ending {
     layers.size >= cleared and result.frontier.is_clear(packed, cleared)
   }
 
-  var frontier = Frontier.new(packed)
+  var frontier = Frontier.new(packed, group.first_groups(packed))
   state_bits = packed.layout.bit_count
 
   while frontier.state_count < limit {

@@ -141,7 +141,11 @@ fn verdict_as_plain(given: Scenario, plain_limit: Int) -> Verdict {
 
 test "the verdict is the plain search's, at any limit that isn't reached" (seed: u64, cut: u16) {
   set_time_limit(120s)
-  given = each(tangles.random_scenario(seed), parse.scenario_from(worlds.random_world(seed).text()))
+  given = each(
+    tangles.random_scenario(seed),
+    tangles.random_shootdown(seed),
+    parse.scenario_from(worlds.random_world(seed).text()),
+  )
   _ = verdict_as_plain(given, 3000)
 
   whole = explore(given, Int.max_value())

@@ -166,3 +166,33 @@ pub fn random_funnel(seed: u64) -> Scenario {
 
   parse.scenario_from("{text}write t1[0] = t2")
 }
+
+// Returns a tangle whose flushes are sent to one core at a time, in any order. Now and then one is
+// left out, changed, or moved past the next line.
+pub fn random_shootdown(seed: u64) -> Scenario {
+  var rng = random.new(seed), lines = List<Text>()
+  cores = random_scenario(seed).cores
+  for line in random_text(seed).lines() {
+    if not line.starts_with("flush") {
+      is_early = lines.last() is some(last) and last.starts_with("flush") and rng.chance(0.2)
+      lines.insert(lines.size - Int(is_early), line)
+      continue
+    }
+
+    var sent = List<Text>()
+    for core in 1..=cores {
+      flush: Text = if rng.chance(0.05) {
+        ["flush 0", "flush all leaves"][rng.below(2)]
+      } else {
+        line.cut_text(" on").0
+      }
+
+      if rng.chance(0.95) { sent.push("{flush} on {core}") }
+    }
+
+    rng.shuffle(edit sent)
+    lines.append(sent)
+  }
+
+  parse.scenario_from(lines.join("\n"))
+}
