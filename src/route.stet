@@ -139,8 +139,10 @@ fn Scout.leads_on(edit self, packed: Space, take start: List<u64>, owes_wait: Bo
     }
   }
 
+  // The route never comes back to the start, and keeping one for each step would take a lot of
+  // room.
   for position, visit in visits {
-    if visit.trying is not none {
+    if position > 0 and visit.trying is not none {
       _ = @known[Int(visit.owes_wait)].alive.add(groups.chunk(position, width))
     }
   }

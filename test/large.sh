@@ -94,3 +94,11 @@ ulimit -t 10
   echo 'write t1[0] = t2'
 } > in
 expect 3 'Any trace has more than 518 steps'
+
+# The look-ahead for this trace starts from 100,000 states of 12 KB each.
+{
+  printf 'cores 2\nframes data\ntable root level 1 = data\ntable spare level 2 = data\n'
+  seq 100000 | sed 's/.*/write spare[0] = data/'
+  printf 'barrier\nfree data\n'
+} > in
+expect 1 '200004. core 1 accesses data at 0'
