@@ -1,8 +1,9 @@
 #!/bin/sh
 # Runs updates of a whole table, on 64 cores, through the built $PROGRAM at the default limit. Each
-# has 10 seconds of CPU.
+# has 10 seconds of CPU. With the argument "apart", each flush is sent to one core at a time.
 set -eu
 ulimit -t 10
+cores=${1:-together}
 
 # Prints an update of $1 entries, on a machine with four levels and a full table beside them.
 #   $2  fill, split, unmap or protect
@@ -94,18 +95,20 @@ check() {
 
 for slip in nothing barrier last-barrier; do check fill batch page together $slip; done
 for slip in nothing barrier flush wait last-barrier last-flush last-wait last-core; do
-  for cores in together apart; do
-    check split batch page $cores $slip
-    for order in batch flush wait; do
-      check unmap $order page $cores $slip
-      check protect $order leaves $cores $slip
-    done
+  check split batch page "$cores" $slip
+  for order in batch flush wait; do
+    check unmap $order page "$cores" $slip
+    check protect $order leaves "$cores" $slip
   done
 
   for order in flush wait; do check protect $order all together $slip; done
 done
 
-# Only the last page is freed here, so the walker has to wait at the root for its flush.
-update 512 unmap flush page together barrier | sed '/^free p511/!{/^free/d;}' > in
+for slip in nothing barrier; do check unmap batch page apart $slip; done
+
+# Only the last page is freed here, and the end is far off, so the walker has to wait at the root for
+# the last flush.
+update 512 unmap flush page together barrier | sed '/^free/d' > in
+printf 'free p511\nbarrier\n' >> in
 "$PROGRAM" in > out || [ $? = 1 ]
 grep -qF '33799. core 1 accesses p511 at 0.0.0.511' out
