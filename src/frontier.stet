@@ -2,6 +2,7 @@
 import ./group
 import ./group_set { GroupSet }
 import ./space { Space }
+import ./survey { View }
 
 // A hash table can fetch several slots at once.
 const prefetch_distance = 12
@@ -31,11 +32,18 @@ pub type Frontier {
 
 spec fn Frontier.layer(self) -> Layer { Layer { groups: @groups, width: @width } }
 
+// The steps from the first state of a layer's group to its nearest violation. The walk hasn't read
+// the table that it holds, so no write there has had to land.
+fn steps_to_violation(packed: Space, found: [u64]) -> Size? {
+  if group.is_forbidden(packed, found) { return 0 }
+  survey.steps_to_junk(packed.plan, try group.view_of(packed, found))
+}
+
 // No group of this layer, which is at `depth`, has a violation before `end`. With no end, none has
 // one at all.
 spec fn Layer.is_clear(self, packed: Space, depth: Int, end: Int?) -> Bool {
   @width == 0 or every position in 0..@groups.size / @width {
-    if group.steps_to_violation(packed, @groups.chunk(position, @width)) is some(steps) {
+    if steps_to_violation(packed, @groups.chunk(position, @width)) is some(steps) {
       end is some(first) and depth + steps >= first
     }
   }
@@ -92,10 +100,10 @@ pub fn Frontier.advance(edit self, packed: Space, limit: Int) {
 // Replaces the layer's groups with those that they lead to.
 fn Frontier.leap(edit self, packed: Space, limit: Int) {
   earlier = @groups.take()
-  var leaps = List<u64>()
+  var leaps = List<u64>(), live = Map<View, List<Size>>()
   for found in earlier.chunks(@width) {
     leaps.clear()
-    group.add_new_leaps(packed, found, limit - @state_count, edit leaps)
+    group.add_new_leaps(packed, found, limit - @state_count, edit live, edit leaps)
     @state_count += leaps.size
     if @state_count >= limit { return }
     for after in leaps.chunks(@width) {
@@ -142,15 +150,23 @@ fn Frontier.inspect(edit self, packed: Space) {
   claim has_come_nearer(old @nearest, @nearest, @depth)
 
   @layers = proof_only(@layers + [@layer()])
+  var junk = Map<View, Size?>()
   for position in 0..@groups.size / @width {
+    invariant every key, known in junk { known == survey.steps_to_junk(packed.plan, key) }
     invariant every done in 0..position {
-      if group.steps_to_violation(packed, @groups.chunk(done, @width)) is some(more) {
+      if steps_to_violation(packed, @groups.chunk(done, @width)) is some(more) {
         @nearest is some(known) and @depth + more >= known.depth
       }
     }
 
     found = @groups.chunk(position, @width)
-    steps = group.steps_to_violation(packed, found) else continue
+    var steps: Size = 0
+    if not group.is_forbidden(packed, found) {
+      view = group.view_of(packed, found) else continue
+      steps =
+        junk.get_or_insert_by(view, () => survey.steps_to_junk(packed.plan, view)) else continue
+    }
+
     note(edit @nearest, @depth + steps, Size(packed.walker.get(found)), found)
   }
 }

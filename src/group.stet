@@ -18,6 +18,7 @@
 import ./bits { push_copy }
 import ./plan { Cell, Stage, TargetId }
 import ./space { Space }
+import ./survey { View }
 
 // Returns the depth of the group's first state.
 pub inline fn depth(packed: Space, group: [u64]) -> Size {
@@ -76,27 +77,33 @@ pub fn of_state(packed: Space, state: [u64]) -> List<u64> {
 
 // Adds each group that's one leap further on to `out`, apart from reads that gain nothing by coming
 // after the last instruction. A search from the start makes them before it, and a run leads to the
-// same groups. It may stop once `out` has `most_words`.
-pub inline fn add_new_leaps(packed: Space, group: [u64], most_words: Int, edit out: List<u64>) {
+// same groups. It may stop once `out` has `most_words`. `live` keeps the surveys that it makes.
+pub inline fn add_new_leaps(
+  packed: Space,
+  group: [u64],
+  most_words: Int,
+  edit live: Map<View, List<Size>>,
+  edit out: List<u64>,
+) {
   if next_stop(packed, group) is some(stop) { add_run(packed, group, stop, edit out) }
 
   stage = packed.stage(group)
   held = packed.held(group)
   :to_table(page) = held.entry else return
   last = packed.plan.actions.get(Size(packed.next.get(group)) - 1) else {
-    add_reads(packed, group, packed.plan.used[page], most_words, edit out)
+    add_all_reads(packed, group, most_words, edit live, edit out)
     return
   }
 
   match last {
     // Only a walk that has seen the write, or sees it now, is new.
     :write(place, _) => if not packed.pending_writes.has(group, stage.writes.count - 1) {
-      add_reads(packed, group, packed.plan.used[page], most_words, edit out)
+      add_all_reads(packed, group, most_words, edit live, edit out)
     } else if place.page == page {
       cell = packed.plan.cells[page][place.index]
       landed = packed.landed_count(group, stage, cell)
       landings = cell.writes[landed..stage.run_count(cell)]
-      found = packed.target_after(cell, landed + landings.size)
+      found = packed.plan.target_after(cell, landed + landings.size)
       add_read(packed, group, stage, place.index, found, landings, true, edit out)
     }
     // Only a walk to one of the flush's addresses is new, and only if it has carried out the flush.
@@ -104,7 +111,7 @@ pub inline fn add_new_leaps(packed: Space, group: [u64], most_words: Int, edit o
       if not packed.pending_flushes.has(group, stage.flushes.count - 1) { return }
       if not packed.shares_address(group, packed.plan.flushes[stage.flushes.end() - 1]) { return }
       match flush.prefix.get(held.depth) {
-        none => add_reads(packed, group, packed.plan.used[page], most_words, edit out)
+        none => add_all_reads(packed, group, most_words, edit live, edit out)
         some(index) => if index < packed.plan.cells[page].size {
           add_reads(packed, group, [index], most_words, edit out)
         }
@@ -113,6 +120,24 @@ pub inline fn add_new_leaps(packed: Space, group: [u64], most_words: Int, edit o
     // A group that has passed a wait had no flush stuck, and so neither had what it could read.
     :barrier | :wait | :free(_) | :check => {}
   }
+}
+
+inline fn add_all_reads(
+  packed: Space,
+  group: [u64],
+  most_words: Int,
+  edit live: Map<View, List<Size>>,
+  edit out: List<u64>,
+) {
+  view = view_of(packed, group) else return
+  indexes = live.get_or_insert_by(view, () => survey.live_indexes(packed.plan, view))
+  add_reads(packed, group, indexes, most_words, edit out)
+}
+
+// Returns none if the group holds a frame.
+pub inline fn view_of(packed: Space, group: [u64]) -> View? {
+  :to_table(page) = packed.held(group).entry else return none
+  View { next: Size(packed.next.get(group)), page }
 }
 
 // Returns the next stage at which the group could have a new violation or a new read, or none at
@@ -218,7 +243,7 @@ inline fn each_value(
 ) {
   landed = packed.landed_count(group, stage, cell)
   for count in landed..=stage.run_count(cell) {
-    visit(packed.target_after(cell, count), cell.writes[landed..count])
+    visit(packed.plan.target_after(cell, count), cell.writes[landed..count])
   }
 }
 
@@ -256,17 +281,21 @@ inline fn open_flushes(packed: Space, edit group: [u64], stage: Stage, first: Si
   }
 }
 
-// Returns how many steps it is from the group's first state to its nearest one that has a
-// violation, if any has. Only junk can take some landings to show.
-pub inline fn steps_to_violation(packed: Space, group: [u64]) -> Size? {
-  stage = packed.stage(group)
+// Returns whether the group's link is stale, or leads to a page that has been freed.
+pub inline fn is_forbidden(packed: Space, group: [u64]) -> Bool {
   held = packed.held(group)
   (:to_table(page) | :to_frame(page, _)) = held.entry else panic("a link leads to a page")
-  if packed.is_freed(page, Size(packed.next.get(group))) or packed.is_stale(group, stage, held) {
-    return 0
-  }
+  packed.is_freed(page, Size(packed.next.get(group)))
+    or packed.is_stale(group, packed.stage(group), held)
+}
 
-  if held.entry is :to_frame(_, _) { return none }
+// Returns how many steps it is from the group's first state to its nearest one that has a
+// violation, if any has. Only junk can take some landings to show. Unlike a survey, this allows for
+// writes that have landed in the table before the walk reads it, as they may have on a route.
+pub inline fn steps_to_violation(packed: Space, group: [u64]) -> Size? {
+  if is_forbidden(packed, group) { return 0 }
+  :to_table(page) = packed.held(group).entry else return none
+  stage = packed.stage(group)
   var fewest: Size? = none
   for index in packed.plan.junk[page] {
     each_value(packed, group, stage, packed.plan.cells[page][index], (found, landings) => {

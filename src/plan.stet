@@ -173,6 +173,11 @@ fn Plan.add_sequence(edit self, given: Scenario, edit target_ids: Map<Target, Ta
   @checks.push(given.sequence.size)
 }
 
+// Returns what a cell holds after this many of the writes to it.
+pub inline fn Plan.target_after(self, cell: Cell, write_count: Size) -> TargetId {
+  if write_count == 0 { cell.initial } else { @writes[cell.writes[write_count - 1]].target }
+}
+
 // Returns a packed prefix of the given depth, with one more index on its end.
 pub inline fn Plan.extended(self, prefix: u64, depth: Size, index: Size) -> u64 {
   prefix | (u64(index) << @levels[depth].shift)

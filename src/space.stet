@@ -273,15 +273,11 @@ fn Space.found_by_read(self, state: [u64], index: Size) -> TargetId {
 
 // Returns what a walk finds in a cell.
 inline fn Space.visible_target(self, state: [u64], stage: Stage, cell: Cell) -> TargetId {
-  @target_after(cell, @landed_count(state, stage, cell))
+  @plan.target_after(cell, @landed_count(state, stage, cell))
 }
 
 pub inline fn Space.landed_count(self, state: [u64], stage: Stage, cell: Cell) -> Size {
   cell.writes.partition_point(write => @has_landed(state, stage, write))
-}
-
-pub inline fn Space.target_after(self, cell: Cell, write_count: Size) -> TargetId {
-  if write_count == 0 { cell.initial } else { @plan.writes[cell.writes[write_count - 1]].target }
 }
 
 // Returns a move that would be a violation in this state, if there is one.
@@ -320,7 +316,7 @@ pub fn Space.is_stale(self, state: [u64], stage: Stage, held: Target) -> Bool {
   for depth in 0..held.depth {
     :to_table(page) = current else return true
     cell = @plan.cells[page].get(@plan.index_at(@prefix.get(state), depth)) else return true
-    written = @target_after(cell, stage.run_count(cell))
+    written = @plan.target_after(cell, stage.run_count(cell))
     current = @plan.targets[written].entry
   }
 

@@ -102,3 +102,17 @@ expect 3 'Any trace has more than 518 steps'
   printf 'barrier\nfree data\n'
 } > in
 expect 1 '200004. core 1 accesses data at 0'
+
+# Millions of links lead to a table whose entries have all been emptied. None has a state to show for
+# a look at each entry, so the limit wouldn't count such looks.
+for before in junk data; do
+  {
+    printf 'cores 2\nframes data\ntable root level 1 = empty\n'
+    echo 'table t2 level 2 =' $(seq 16 | sed 's/.*/t3/')
+    for level in 3 4; do full_table $level t$((level + 1)); done
+    full_table 5 $before
+    seq 0 511 | awk '{ print "write t5[" $1 "] = empty\nbarrier" }'
+    echo 'write root[0] = t2'
+  } > in
+  expect 0 'The search finished.'
+done
