@@ -40,7 +40,7 @@ const write_protect: [u8] = embed "../examples/write-protect.txt"
 
 test "a safe sequence exits with 0" with scenarios {
   with_file(unmap, () => {
-    stdout = "safe: no interleaving reaches forbidden memory\nThe search finished.\n"
+    stdout = safe_report
     expect run_command("in") == CommandResult { stdout }
     expect run_command("in --max-states {Int.max_value()}") == CommandResult { stdout }
     expect run_command("-", input: split_block).exit_code == 0
@@ -118,9 +118,63 @@ test "a limit of one state is reached at once" with scenarios {
 
 test "a file that's cut between lines is checked as far as it goes" with scenarios {
   input = "cores 2\nframes data\ntable root level 1 = data\nwrite root[0] = empty\nbarrier\nflush 0\nwait\n"
-  stdout = "safe: no interleaving reaches forbidden memory\nThe search finished.\n"
   with_file("", () => {
-    expect run_command("-", input: input) == CommandResult { stdout }
+    expect run_command("-", input: input) == CommandResult { stdout: safe_report }
     expect run_command("-", input: "{input}free root\n").exit_code == 1
+  })
+}
+
+const safe_report = "safe: no interleaving reaches forbidden memory\nThe search finished.\n"
+
+// Returns a line for each number below `count`.
+fn numbered(count: Size, line: fn(Int) -> Text) -> Text {
+  List.filled_by(count, number => "{line(number)}\n").join("")
+}
+
+fn filling(entries: Size, barrier: Str) -> Text {
+  "cores 2\nframes data\ntable root level 1 = empty\ntable fresh level 2 ={" junk".repeat(entries)}\n"
+    + numbered(entries, index => "write fresh[{index}] = data")
+    + "{barrier}write root[0] = fresh\n"
+}
+
+test "filling a table of 512 entries is safe" with scenarios {
+  with_file(filling(512, "barrier\n"), () => {
+    expect run_command("in") == CommandResult { stdout: safe_report }
+  })
+}
+
+test "filling a table of 64 entries with no barrier has its trace" with scenarios {
+  writes = numbered(64, index => {
+    "{"{index + 1}".pad_start(4)}. kernel runs line {index + 5}: write fresh[{index}] = data"
+  })
+
+  stdout = """
+    unsafe: core 1 follows junk in fresh[0]
+    {writes}  65. kernel runs line 69: write root[0] = fresh
+      66. memory shows line 69: write root[0] = fresh
+      67. core 1 reads root[0] for 0, and finds fresh
+      68. core 1 reads fresh[0] for 0.0, and finds junk
+    No trace is shorter.
+    """
+  with_file(filling(64, ""), () => {
+    expect run_command("in") == CommandResult { exit_code: 1, stdout: "{stdout}\n" }
+  })
+}
+
+test "unmapping 512 pages on 64 cores is safe" with scenarios {
+  pages = List.filled_by(512, index => "p{index}").join(" ")
+  input = """
+    cores 64
+    frames big {pages}
+    table pgd level 1 = pud{" empty".repeat(511)}
+    table pud level 2 = pmd{" empty".repeat(511)}
+    table pmd level 3 = pte big{" empty".repeat(510)}
+    table pte level 4 = {pages}
+    {numbered(512, index => "write pte[{index}] = empty")}barrier
+    {numbered(512, index => "flush 0.0.0.{index} leaves")}wait
+    {numbered(512, index => "free p{index}")}
+    """
+  with_file(input, () => {
+    expect run_command("in") == CommandResult { stdout: safe_report }
   })
 }

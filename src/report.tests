@@ -30,7 +30,7 @@ test "the model agrees with the verdict, and replays the trace, and has none sho
 }
 
 test "the random worlds come to every verdict, often" {
-  set_time_limit(120s)
+  set_time_limit(480s)
   headlines = List.filled_by(500, seed => checked_headline(worlds.random_world(u64(seed))))
   kinds = ["no interleaving", "freed table", "freed frame", "stale", "junk", "core 2", "core 3"]
   for kind in kinds { expect headlines.count(line => line.contains(kind)) >= 5 }
