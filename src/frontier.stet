@@ -57,7 +57,15 @@ pub spec fn Frontier.is_clear(self, packed: Space, end: Int?) -> Bool {
 // No group is left to leap from or waits at a later depth.
 pub spec fn Frontier.has_nothing_left(self) -> Bool { @groups.is_empty() and @later.is_empty() }
 
+// The words of the groups in all the layers so far, and of those that wait at later depths.
+pub spec fn Frontier.words_kept(self) -> Int {
+  @layers.sum(layer => layer.groups.size) + waiting_words(@later)
+}
+
+spec fn waiting_words(later: Deque<List<u64>>) -> Int { later.map(groups => groups.size).sum() }
+
 pub fn Frontier.new(packed: Space, first: [u64]) -> Frontier {
+  claim result.words_kept() <= result.state_count
   claim result.depth == 0 and result.layers == [result.layer()]
   claim result.is_clear(packed, result.nearest?.depth)
 
@@ -85,6 +93,8 @@ pub fn Frontier.advance(edit self, packed: Space, limit: Int) {
   claim @depth == old @depth + 1
   claim @layers == if @state_count < limit { old @layers + [@layer()] } else { old @layers }
 
+  claim @words_kept() - (old self).words_kept() <= @state_count - old @state_count
+
   // No violation is missed or forgotten, and none is sighted at a depth that has been passed.
   claim if (old self).is_clear(packed, (old @nearest)?.depth) { @is_clear(packed, @nearest?.depth) }
   claim if @nearest is some(now) { now.depth >= @depth or now.depth == (old @nearest)?.depth }
@@ -99,19 +109,44 @@ pub fn Frontier.advance(edit self, packed: Space, limit: Int) {
 
 // Replaces the layer's groups with those that they lead to.
 fn Frontier.leap(edit self, packed: Space, limit: Int) {
+  claim @groups.is_empty()
+  claim waiting_words(@later) - waiting_words(old @later) <= @state_count - old @state_count
+
   earlier = @groups.take()
   var leaps = List<u64>(), live = Map<View, List<Size>>()
   for found in earlier.chunks(@width) {
+    invariant waiting_words(@later) - waiting_words(old @later) <= @state_count - old @state_count
+
     leaps.clear()
     group.add_new_leaps(packed, found, limit - @state_count, edit live, edit leaps)
     @state_count += leaps.size
     if @state_count >= limit { return }
-    for after in leaps.chunks(@width) {
-      delay = group.depth(packed, after) - @depth
-      while @later.size < delay { @later.push_back([]) }
-      @later[delay - 1].extend(after)
-    }
+    put_off(packed, @depth, leaps, @width, edit @later)
   }
+}
+
+// Adds groups to those that wait for the layers after `depth`.
+fn put_off(packed: Space, depth: Size, leaps: [u64], width: Size, edit later: Deque<List<u64>>) {
+  claim waiting_words(later) <= waiting_words(old later) + leaps.size
+
+  for position in 0..leaps.size / width {
+    invariant waiting_words(later) == waiting_words(old later) + position * width
+
+    after = leaps.chunk(position, width)
+    add_later(edit later, group.depth(packed, after) - depth, after)
+  }
+}
+
+fn add_later(edit later: Deque<List<u64>>, delay: Int, found: [u64]) {
+  claim waiting_words(later) == waiting_words(old later) + found.size
+
+  while later.size < delay {
+    invariant waiting_words(later) == waiting_words(old later)
+
+    later.push_back([])
+  }
+
+  later[delay - 1].extend(found)
 }
 
 // Lets go of each stage whose groups all begin at earlier depths.
@@ -126,8 +161,12 @@ fn Frontier.forget_passed_stages(edit self, packed: Space) {
 // Makes a layer of the arrivals that no other group covers. A link that has just been read tends to
 // cover one that has been held, so the latest are taken first.
 fn Frontier.take_in(edit self, packed: Space, arrivals: [u64], limit: Int) {
+  claim @groups.size <= (old @groups).size + arrivals.size and @state_count >= old @state_count
+
   width = @width
   for position in reverse 0..arrivals.size / width {
+    invariant @groups.size + position * width <= (old @groups).size + arrivals.size
+
     if @state_count >= limit { return }
     found = arrivals.chunk(position, width)
     edit seen = @seen.get_or_insert_by(Size(packed.next.get(found)), () => {

@@ -61,12 +61,8 @@ pub fn of_state(packed: Space, state: [u64]) -> List<u64> {
   var group = copy state
   packed.others_done.set(edit group, 0)
   packed.pending_flushes.clear(edit group)
-  for number in sent_between(
-    packed,
-    packed.walker.get(state),
-    stage.flushes.first,
-    stage.flushes.end(),
-  ) {
+  walker = packed.walker.get(state)
+  for number in sent_between(packed, walker, stage.flushes.first, stage.flushes.end()) {
     slot = number - stage.flushes.first
     if packed.pending_flushes.has(state, slot) and would_drop(packed, state, number) { continue }
     packed.pending_flushes.flip(edit group, slot)
@@ -168,12 +164,8 @@ pub inline fn next_stop(packed: Space, group: [u64]) -> Size? {
 // a flush stuck.
 pub inline fn add_run(packed: Space, group: [u64], stop: Size, edit out: List<u64>) {
   (from, to) = (packed.stage(group), packed.plan.stages[stop])
-  for number in sent_between(
-    packed,
-    packed.walker.get(group),
-    from.flushes.first,
-    to.flushes.first,
-  ) {
+  walker = packed.walker.get(group)
+  for number in sent_between(packed, walker, from.flushes.first, to.flushes.first) {
     was_open =
       number < from.flushes.end() and packed.pending_flushes.has(group, number - from.flushes.first)
     if not was_open and would_drop(packed, group, number) { return }

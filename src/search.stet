@@ -49,6 +49,9 @@ fn search(packed: Space, limit: StateLimit) -> Ending {
   claim (verdict is :inconclusive(_)) == (result.frontier.state_count >= limit)
   claim result.finding.state_count == min(result.frontier.state_count, limit)
 
+  // The count leaves out no word of any group that it kept, however wide they are.
+  claim result.frontier.words_kept() <= result.frontier.state_count
+
   // A safe search has finished, and no group in any of its layers has a violation.
   claim if verdict is :safe {
     result.frontier.has_nothing_left()
@@ -70,6 +73,7 @@ fn search(packed: Space, limit: StateLimit) -> Ending {
   state_bits = packed.layout.bit_count
 
   while frontier.state_count < limit {
+    invariant frontier.words_kept() <= frontier.state_count
     invariant frontier.is_clear(packed, frontier.nearest?.depth)
     invariant if frontier.nearest is some(known) { known.depth >= frontier.depth }
     invariant if frontier.state_count < limit { frontier.layers.size == frontier.depth + 1 }
