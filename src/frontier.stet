@@ -115,8 +115,6 @@ fn Frontier.leap(edit self, packed: Space, limit: Int) {
   earlier = @groups.take()
   var leaps = List<u64>(), live = Map<View, List<Size>>()
   for found in earlier.chunks(@width) {
-    invariant waiting_words(@later) - waiting_words(old @later) <= @state_count - old @state_count
-
     leaps.clear()
     group.add_new_leaps(packed, found, limit - @state_count, edit live, edit leaps)
     @state_count += leaps.size

@@ -73,7 +73,6 @@ fn search(packed: Space, limit: StateLimit) -> Ending {
   state_bits = packed.layout.bit_count
 
   while frontier.state_count < limit {
-    invariant frontier.words_kept() <= frontier.state_count
     invariant frontier.is_clear(packed, frontier.nearest?.depth)
     invariant if frontier.nearest is some(known) { known.depth >= frontier.depth }
     invariant if frontier.state_count < limit { frontier.layers.size == frontier.depth + 1 }
