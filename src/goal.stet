@@ -12,14 +12,18 @@ pub type Goal {
   indexes: List<List<Size>>,  // those that its walk may take, by depth
   is_ending: List<Bool>,      // by target: whether its last link may lead there
   may_land: List<Bool>,       // by write
+  last_window: Size,          // the first write that no barrier forces on any trace
+  most_landed: Size,          // how many writes a trace may have landed since its last barrier
 }
 
 pub fn Goal.new(packed: Space, sighting: Sighting) -> Goal {
   var stages = Set<Size>(), indexes = List.filled(packed.plan.levels.size, Set<Size>())
-  var is_ending = List.filled(packed.plan.targets.size, false)
+  var is_ending = List.filled(packed.plan.targets.size, false), most_landed = 0
   for found in sighting.groups.chunks(packed.layout.word_count()) {
     stages.add(Size(packed.next.get(found)))
     is_ending[Size(packed.target.get(found))] = true
+    most_landed =
+      max(most_landed, sighting.depth - packed.stage(found).depth - packed.held(found).depth)
     for depth in 0..packed.held(found).depth {
       indexes[depth].add(packed.plan.index_at(packed.prefix.get(found), depth))
     }
@@ -27,13 +31,16 @@ pub fn Goal.new(packed: Space, sighting: Sighting) -> Goal {
 
   ends = stages.keys().sorted()
   last = ends.last() else panic("a sighting has a group")
+  last_window = packed.plan.stages[last].writes.first
   Goal {
     depth: sighting.depth,
     ends,
     turns: turns_before(packed, last, stages, indexes),
     indexes: indexes.map(taken => taken.keys().sorted()),
     is_ending,
-    may_land: useful_landings(packed, sighting, last),
+    may_land: useful_landings(packed, sighting, last_window),
+    last_window,
+    most_landed,
   }
 }
 
@@ -59,9 +66,8 @@ fn turns_before(packed: Space, last: Size, ends: Set<Size>, indexes: [Set<Size>]
 
 // A landing is a wasted step unless a barrier forces it, the walk sees it, or it helps junk to
 // show.
-fn useful_landings(packed: Space, sighting: Sighting, last_stage: Size) -> List<Bool> {
-  forced = packed.plan.stages[last_stage].writes.first
-  var is_useful = List.filled_by(packed.plan.writes.size, number => number < forced)
+fn useful_landings(packed: Space, sighting: Sighting, last_window: Size) -> List<Bool> {
+  var is_useful = List.filled_by(packed.plan.writes.size, number => number < last_window)
   for found in sighting.groups.chunks(packed.layout.word_count()) {
     window = packed.stage(found).writes
     for slot in 0..window.count {
@@ -86,16 +92,31 @@ pub fn Goal.allows(self, packed: Space, state: [u64], move: Move) -> Bool {
   }
 }
 
-// Returns the indexes that are worth a group's reading now, before it goes on to its next stop.
+// Returns the indexes that a group has to read now if it's to read them at all.
 pub fn Goal.indexes_for(self, packed: Space, found: [u64]) -> List<Size> {
-  held = packed.held(found)
+  (held, stage, next) = (packed.held(found), packed.stage(found), Size(packed.next.get(found)))
   :to_table(page) = held.entry else return []
-  next = Size(packed.next.get(found))
   if group.first_from(@turns, next) != next { return [] }
-  @indexes[held.depth].filter(index => index < packed.plan.cells[page].size)
+
+  is_last_chance = group.first_from(@ends, next) == next
+    or (packed.is_at_wait(found) and group.has_stuck_flush(packed, found, stage))
+  if packed.is_at_wait(found) and not is_last_chance { return [] }
+  @indexes[held.depth].filter(index => {
+    cell = packed.plan.cells[page].get(index) else return false
+    if is_last_chance { return true }
+
+    // A barrier only takes away what's being overwritten, here or further down.
+    landed = packed.landed_count(found, stage, cell)
+    landed < stage.run_count(cell)
+      or packed.plan.targets[packed.plan.target_after(cell, landed)].entry is :to_table(_)
+  })
 }
 
+// Returns true for a group that has landed too much, or holds a frame that no trace ends at.
 pub inline fn Goal.is_dead_end(self, packed: Space, found: [u64]) -> Bool {
+  window = packed.stage(found).writes
+  landed = window.count - packed.pending_writes.count(found)
+  if window.first == @last_window and landed > @most_landed { return true }
   packed.held(found).entry is :to_frame(_, _) and not @is_ending[Size(packed.target.get(found))]
 }
 

@@ -259,7 +259,7 @@ inline fn would_drop(packed: Space, group: [u64], number: Size) -> Bool {
 }
 
 // Returns whether the walker has been sent a flush that isn't open.
-fn has_stuck_flush(packed: Space, group: [u64], stage: Stage) -> Bool {
+pub fn has_stuck_flush(packed: Space, group: [u64], stage: Stage) -> Bool {
   sent = sent_between(packed, packed.walker.get(group), stage.flushes.first, stage.flushes.end())
   packed.pending_flushes.count(group) < sent.size
 }

@@ -63,8 +63,8 @@ fn Scout.new(packed: Space, sighting: Sighting) -> Scout {
 // Returns the first move that leads on.
 //
 // A move that didn't lead on can't do so after a step that it could just as well have come before.
-// So a landing or a flush is only tried again after a read, and a read after a landing or a flush
-// of the walker's.
+// So a landing or a flush is only tried again after a read, and a read after a landing in its table
+// or a flush of the walker's.
 fn Scout.choose(
   edit self,
   packed: Space,
@@ -76,7 +76,15 @@ fn Scout.choose(
     if not @goal.allows(packed, state, move) { continue }
     owes = owes_wait_after(packed, state, move, owes_wait)
     if not @leads_on(packed, group.of_state(packed, packed.after(state, move)), owes) { continue }
-    untried = if move is :read(_) { Untried {} } else { Untried { ..untried, cell: 0 } }
+    match move {
+      :read(_) => untried = Untried {}
+      :land(instruction) => if packed.plan.actions[instruction] is :write(place, _)
+          and packed.held(state).entry == :to_table(place.page) {
+        untried.cell = 0
+      }
+      else => untried.cell = 0
+    }
+
     return move
   }
 

@@ -116,3 +116,14 @@ for before in junk data; do
   } > in
   expect 0 'The search finished.'
 done
+
+# Each of these 1,024 pages is mapped and unmapped with no barrier, so each has a shortest trace with
+# a landing of its own.
+{
+  printf 'cores 2\nframes data\ntable root level 1 = leaf\n'
+  echo 'table leaf level 2 =' $(seq 1024 | sed 's/.*/empty/')
+  seq 0 1023 | awk '{ print "write leaf[" $1 "] = data" }'
+  seq 0 1023 | awk '{ print "write leaf[" $1 "] = empty\nflush 0." $1 }'
+  echo wait
+} > in
+expect 1 '5125. core 1 accesses data at 0.0'

@@ -112,3 +112,10 @@ update 512 unmap flush page together barrier | sed '/^free/d' > in
 printf 'free p511\nbarrier\n' >> in
 "$PROGRAM" in > out || [ $? = 1 ]
 grep -qF '33799. core 1 accesses p511 at 0.0.0.511' out
+
+# Every address leads to one frame, which is freed while it's mapped. Each has a shortest trace, and
+# none can begin before the last flush.
+update 512 protect flush all together nothing | sed 's/p[0-9]*:ro/large/' > in
+echo 'free large' >> in
+"$PROGRAM" in > out || [ $? = 1 ]
+grep -qF '34823. core 1 accesses large at 0.0.0.0' out
