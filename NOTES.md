@@ -26,6 +26,7 @@ There are none.
 - A file needn't mark its end. One that's cut between lines is checked as far as it goes.
 - Filling, splitting, unmapping or write-protecting 512 entries, on up to 64 cores, gets its verdict at
   the default limit within 10 seconds. So does the trace, if a barrier, a flush or a wait is left out.
+  The exception is a `flush all` after every page, and README.md says when that needs a higher limit.
 - The count of states is the same on every run, and is only printed with `--stats`.
 - If several traces are shortest, the same one is printed on every run.
 - Writing to a table after freeing it, or freeing a page twice, is a mistake in the file. A freed page

@@ -1,5 +1,5 @@
 #!/bin/sh
-# Runs searches that come near the default state limit, or reach it, through the built $PROGRAM.
+# Runs large searches, some of which reach the default state limit, through the built $PROGRAM.
 set -eu
 
 # Prints a scenario that fills a new table of $1 entries, runs the lines $2, and links the table.
