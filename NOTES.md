@@ -11,7 +11,11 @@ There are none.
 5. A file with a mistake in it gets no verdict, so a typo is never called safe.
 6. If a search finishes with a count of N, it's inconclusive at every limit up to N, and gives the same
    report at every higher one.
-7. "Any trace has more than N steps" is always true.
+7. "Any trace has more than N steps" is always true, of traces to conflicts too.
+8. A file is called safe only if no interleaving lets a core hold a pair of translations that it forbids.
+9. A trace to a conflict ends with both of its translations remembered.
+10. Adding a `forbid` line at a file's end changes its verdict or trace only if a conflict has a strictly
+    shorter trace, or the limit is reached.
 
 ## Other rules
 - An entry is stale only at a `check` or at the end of the sequence.
@@ -27,8 +31,15 @@ There are none.
 - Filling, splitting, unmapping or write-protecting 512 entries, on up to 64 cores, gets its verdict at
   the default limit within 10 seconds. So does the trace, if a barrier, a flush or a wait is left out.
   The exception is a `flush all` after every page, and README.md says when that needs a higher limit.
+- With both kinds of conflict forbidden, the same goes for moving 512 pages to new frames, in one batch
+  or page by page, for splitting a large page into 512, and for collapsing 512 into one.
 - The count of states is the same on every run, and is only printed with `--stats`.
-- If several traces are shortest, the same one is printed on every run.
+- If several traces are shortest, the same one is printed on every run. A conflict loses a tie to any
+  other violation, on any core. Among conflicts, it's the lowest core, reading as early as it can, and
+  the lower address first. An address is lower than the longer ones that it begins. If two tables can
+  be read for one address, the one that's declared first is read first.
+- A `forbid` line with no word, or with an unknown or repeated one, is a mistake in the file. So is a
+  second `forbid` line.
 - Writing to a table after freeing it, or freeing a page twice, is a mistake in the file. A freed page
   is never used again.
 - Lines end with LF or CR LF. Any other line break inside a line, such as a lone CR, is a mistake in the
