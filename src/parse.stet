@@ -1,6 +1,6 @@
 // Reads a scenario from text. README.md describes the format.
 import ./scenario {
-  Action, CoreCount, Entry, Flush, Instruction, PageId, Place, Prefix, Scenario, Table,
+  Action, Conflict, CoreCount, Entry, Flush, Instruction, PageId, Place, Prefix, Scenario, Table,
 }
 
 // A mistake that's in no one line, such as a missing declaration, has no line number.
@@ -12,6 +12,7 @@ type Line { number: Size, words: List<Str> }
 // A file's lines, sorted by their first word.
 type Sections {
   cores: List<Line> = [],
+  forbid: List<Line> = [],
   frames: List<Line> = [],
   tables: List<Line> = [],
   sequence: List<Line> = [],
@@ -25,6 +26,7 @@ const name_bytes = ascii_set_where(byte => byte is 'a'..='z' | 'A'..='Z' | '0'..
 pub fn scenario_from(text: Str) -> Scenario {
   lines = sections_of(text)
   cores = core_count(lines.cores)
+  forbidden = conflicts(lines.forbid)
 
   // Every name is declared before any entry is read, so that a line may use a later one's name.
   var pages = Pages {}
@@ -34,7 +36,7 @@ pub fn scenario_from(text: Str) -> Scenario {
   tables = pages.tables(lines.tables)
   var reader = SequenceReader { pages, tables, cores, level_sizes: scenario.level_sizes(tables) }
   sequence = lines.sequence.map(line => reader.instruction(line))
-  Scenario { cores, names: pages.ids.keys(), tables, sequence }
+  Scenario { cores, forbidden, names: pages.ids.keys(), tables, sequence }
 }
 
 fn sections_of(text: Str) -> Sections {
@@ -51,6 +53,7 @@ fn sections_of(text: Str) -> Sections {
     line = Line { number: index + 1, words: copy words }
     match first {
       "cores" => sections.cores.push(line)
+      "forbid" => sections.forbid.push(line)
       "frames" => sections.frames.push(line)
       "table" => sections.tables.push(line)
       else => sections.sequence.push(line)
@@ -88,6 +91,25 @@ fn core_count(lines: [Line]) -> CoreCount {
   }
 
   cores else fail Mistake { line_number: none, message: "there's no 'cores' line" }
+}
+
+fn conflicts(lines: [Line]) -> List<Conflict> {
+  var kinds = List<Conflict>()
+  for line in lines {
+    if not kinds.is_empty() { fail line.mistake("there's already a 'forbid' line") }
+    if line.words.size == 1 {
+      fail line.mistake("expected 'remap' or 'resize' after 'forbid'")
+    }
+
+    for word in line.words[1..] {
+      kind = Conflict.from_name(word)
+        else fail line.mistake("expected 'remap' or 'resize', not '{word}'")
+      if kinds.has(kind) { fail line.mistake("'{word}' is forbidden twice") }
+      kinds.push(kind)
+    }
+  }
+
+  kinds
 }
 
 fn Pages.declare(edit self, line: Line, name: Str) {

@@ -150,10 +150,27 @@ test "a bad flush or barrier is refused" {
   expect mistake_after("barrier all") == "5: nothing can follow 'barrier'"
 }
 
+test "a forbid line names one kind of conflict or both, and may come anywhere" {
+  expect scenario_from(declarations).forbidden.is_empty()
+  expect scenario_from("forbid remap\n{declarations}").forbidden == [:remap]
+  expect scenario_from("{declarations}\nwait\nforbid resize # why\nwait").forbidden == [:resize]
+  both = scenario_from("{declarations}\nforbid {each("remap resize", "resize remap")}")
+  expect both.forbidden.has(:remap) and both.forbidden.has(:resize) and both.sequence.is_empty()
+}
+
+test "a bad forbid line is refused, and so is a second" {
+  expect mistake_after("forbid # remap") == "5: expected 'remap' or 'resize' after 'forbid'"
+  expect mistake_after("forbid remap resise") == "5: expected 'remap' or 'resize', not 'resise'"
+  expect mistake_after("forbid Remap") == "5: expected 'remap' or 'resize', not 'Remap'"
+  expect mistake_after("forbid remap resize remap") == "5: 'remap' is forbidden twice"
+  expect mistake_after("forbid remap\nforbid {each("remap", "resize", "")}")
+    == "6: there's already a 'forbid' line"
+}
+
 // Changes one byte of a file that has every part of the format, or cuts the file there.
 test "a damaged file is read or refused, and never crashes" (position: u8, new_byte: u8?) {
   sequence = "write leaf[1] = data:ro\nbarrier\nflush 0.1 leaves on 1 2\nwait\ncheck\nfree other"
-  var bytes = concat([declarations, "\n", sequence])
+  var bytes = concat([declarations, "\nforbid remap resize\n", sequence])
   index = Int(position) % bytes.size
   if new_byte is some(byte) { bytes[index] = byte } else { bytes.truncate(index) }
   _ = mistake_in(bytes.utf8_lossy())

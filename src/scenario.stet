@@ -36,8 +36,13 @@ pub type Action = write(Place, Entry) | barrier | flush(Flush) | wait | free(Pag
 
 pub data Instruction { action: Action, line_number: Size, text: Text }
 
+// The ways in which two whole translations can conflict. A remap is one address that leads to two
+// frames, and a resize is an address that begins a longer one.
+pub type Conflict = remap | resize
+
 pub data Scenario {
   cores: CoreCount,
+  forbidden: List<Conflict>,
   names: List<Text>,
   tables: List<Table>,
   sequence: List<Instruction>,
