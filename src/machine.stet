@@ -1,7 +1,7 @@
 // The invented machine, written plainly: which steps it can take, and which of them are violations.
 // The search has its own packed version of these rules, and this one judges the traces that it
 // finds.
-import ./scenario { Entry, Flush, PageId, Place, Prefix, Scenario, Table }
+import ./scenario { Conflict, Entry, Flush, PageId, Place, Prefix, Scenario, Table }
 
 // What a walk has found out: the addresses with this prefix lead to this entry. A link to a table
 // is a partial result, from which the walk can go on, and a link to a frame is a whole translation.
@@ -18,7 +18,12 @@ pub type Step =
   | read(core: Size, link: Link, index: Size, found: Entry)  // a walk reads one level
   | access(core: Size, link: Link)                           // a core touches a frame
 
-pub type Violation = freed_table(PageId) | freed_frame(PageId) | stale_entry | junk_entry
+pub type Violation =
+  | freed_table(PageId)
+  | freed_frame(PageId)
+  | stale_entry
+  | junk_entry
+  | conflict(remembered: Link)  // the other translation is the one that the step finds
 
 pub type Outcome = taken | impossible | violated(Violation)
 
@@ -117,8 +122,13 @@ fn Machine.flush(edit self, given: Scenario, number: Size, instruction: Size) ->
 // A flush drops the links that could be used to translate any of its addresses.
 fn is_dropped_by(link: Link, flush: Flush) -> Bool {
   if flush.is_leaves_only and link.entry is :to_table(_) { return false }
-  shared_size = min(link.prefix.size, flush.prefix.size)
-  link.prefix[..shared_size] == flush.prefix[..shared_size]
+  is_overlap(link.prefix, flush.prefix)
+}
+
+// Returns whether either prefix begins the other.
+fn is_overlap(one: Prefix, other: Prefix) -> Bool {
+  shared_size = min(one.size, other.size)
+  one[..shared_size] == other[..shared_size]
 }
 
 fn Machine.read(
@@ -136,6 +146,14 @@ fn Machine.read(
       and (number == core or after.links == (old @cores)[number].links)
   }
 
+  // A conflict is with something that the core remembers, and no other read gives it such a pair.
+  claim if result is :violated(:conflict(remembered)) { (old @cores)[core].links.has(remembered) }
+  claim if result == :taken {
+    every held in (old @cores)[core].links {
+      not is_forbidden_pair(given, held, Link { prefix: link.prefix + [index], entry: found })
+    }
+  }
+
   :to_table(page) = link.entry else return :impossible
   if not @has_link(core, link) { return :impossible }
   if @visible[page].entries.get(index) != found { return :impossible }
@@ -145,11 +163,26 @@ fn Machine.read(
   if found == :junk { return :violated(:junk_entry) }
 
   // An empty entry ends the walk with a fault, which does no harm and isn't remembered.
-  if found != :empty {
-    @cores[core].links.push_unique(Link { prefix: link.prefix + [index], entry: found })
+  if found == :empty { return :taken }
+
+  learned = Link { prefix: link.prefix + [index], entry: found }
+  if @cores[core].links.first_where(held => is_forbidden_pair(given, held, learned)) is some(held) {
+    return :violated(:conflict(held))
   }
 
+  @cores[core].links.push_unique(learned)
   :taken
+}
+
+fn is_forbidden_pair(given: Scenario, one: Link, other: Link) -> Bool {
+  conflict_between(one, other) is some(kind) and given.forbidden.has(kind)
+}
+
+fn conflict_between(one: Link, other: Link) -> Conflict? {
+  (:to_frame(page, _), :to_frame(other_page, _)) = (one.entry, other.entry) else return none
+  if not is_overlap(one.prefix, other.prefix) { return none }
+  if one.prefix.size != other.prefix.size { return :resize }
+  if page != other_page { :remap } else { none }
 }
 
 fn Machine.access(self, given: Scenario, core: Size, link: Link) -> Outcome {

@@ -1,4 +1,5 @@
 import ./parse
+import ./scenario { Access }
 
 const leaf: PageId = 1
 const frame: PageId = 2
@@ -108,4 +109,55 @@ test "a replay has to end at its first violation, with no impossible step" {
   expect replay(given, [read_root(), :run(0)]) is none
   expect replay(given, [read_root(), :land(0), :run(0), read_leaf()]) is none
   expect replay(given, [read_root(), :run(0), read_leaf(), read_leaf()]) is none
+}
+
+// Core 1 reads 0.0, and then the write lands.
+fn outcome_after_write(forbid: Str, write: Str, steps: [Step]) -> Outcome {
+  start: List<Step> = [read_root(), read_leaf(), :run(0), :land(0)]
+  outcome("frames other; {forbid}; {write}; flush 0.0 leaves", start + steps)
+}
+
+fn conflict_with_data() -> Outcome {
+  :violated(:conflict(Link { prefix: [0, 0], entry: writable }))
+}
+
+test "a remap is one address with two frames, whatever their permissions" {
+  (entry, access) = each(("other", Access.read_write), ("other:ro", Access.read_only))
+  write = "write leaf[0] = {entry}"
+  again = Step.read(0, leaf_link(), 0, :to_frame(3, access))
+  expect outcome_after_write("forbid remap", write, [again]) == conflict_with_data()
+  expect outcome_after_write(each("", "forbid resize"), write, [again]) == :taken
+
+  protected = Step.read(0, leaf_link(), 0, :to_frame(frame, :read_only))
+  expect outcome_after_write("forbid remap resize", "write leaf[0] = data:ro", [protected])
+    == :taken
+}
+
+test "a resize is an address that begins another, whatever their frames" {
+  (entry, page) = each(("data", frame), ("other", 3))
+  write = "write root[0] = {entry}"
+  large = Step.read(0, root_link(), 0, :to_frame(page, :read_write))
+  expect outcome_after_write("forbid resize", write, [large]) == conflict_with_data()
+  expect outcome_after_write(each("", "forbid remap"), write, [large]) == :taken
+}
+
+test "there's no conflict with another address, another core or what has been forgotten" {
+  (both, other) = ("forbid remap resize", Entry.to_frame(3, :read_write))
+  expect outcome_after_write(both, "write leaf[1] = other", [:read(0, leaf_link(), 1, other)])
+    == :taken
+  expect outcome_after_write(both, "write root[0] = other", [:read(1, root_link(), 0, other)])
+    == :taken
+
+  flushed: List<Step> = [:run(1), :flush(0, 1), :read(0, leaf_link(), 0, other)]
+  expect outcome_after_write(both, "write leaf[0] = other", flushed) == :taken
+}
+
+test "a partial result is no conflict, and a read that's another violation too is named for that" {
+  large = Step.read(0, root_link(), 0, writable)
+  steps: List<Step> = [read_root(), :run(0), :land(0), large]
+  sequence = "forbid remap resize; write root[0] = data"
+  expect outcome(sequence, steps) == :taken
+  expect outcome(sequence, steps + [read_leaf()]) == :violated(:stale_entry)
+  expect outcome("{sequence}; wait", steps + [read_leaf()])
+    == :violated(:conflict(Link { prefix: [0], entry: writable }))
 }

@@ -15,13 +15,20 @@ pub type Op =
   | free(name: Text)
 
 // Cores are numbered from 1. This model can take three of them, and ten entries to a table.
-pub data World { cores: Int, tables: List<Table>, ops: List<Op>, frames: List<Text> = ["x", "y"] }
+pub data World {
+  cores: Int,
+  tables: List<Table>,
+  ops: List<Op>,
+  frames: List<Text> = ["x", "y"],
+  forbidden: List<Text> = [],
+}
 
 // The ops come first, so that each one's line number is its position plus 1.
 pub fn World.text(self) -> Text {
   tables = @tables.map(t => "table {t.name} level {t.level} = {t.entries.join(" ")}")
   lines = @ops.map(op => @op_text(op)) + tables
-  "{lines.join("\n")}\ncores {@cores}\nframes {@frames.join(" ")}\n"
+  forbid: Text = if @forbidden.is_empty() { "" } else { "forbid {@forbidden.join(" ")}\n" }
+  "{lines.join("\n")}\ncores {@cores}\nframes {@frames.join(" ")}\n{forbid}"
 }
 
 fn World.op_text(self, op: Op) -> Text {
@@ -188,6 +195,27 @@ fn Model.violation(self, state: State, move: Move) -> Text? {
     return "unsafe: core {core} follows junk in {entry}[{index}]"
   }
 
+  @conflict(state, move)
+}
+
+// Returns the report's first line, if the move gives its core a pair that's forbidden.
+fn Model.conflict(self, state: State, move: Move) -> Text? {
+  if @world.forbidden.is_empty() { return none }
+  :read(core, id, index) = move else return none
+  (address, entry) = @found(state, id, index)
+  if entry is "empty" | "junk" or @table_named(entry) is not none { return none }
+
+  for held_id, (held_address, held) in @links {
+    if state.links[core] & bit(held_id) == 0 or @table_named(held) is not none { continue }
+    is_remap = held_address == address and held.cut(':').0 != entry.cut(':').0
+    is_resize = address.starts_with("{held_address}.") or held_address.starts_with("{address}.")
+    if (is_remap and @world.forbidden.has("remap"))
+        or (is_resize and @world.forbidden.has("resize")) {
+      pair = "from {held_address} to {held} and from {address} to {entry}"
+      return "unsafe: core {core} holds conflicting translations, {pair}"
+    }
+  }
+
   none
 }
 
@@ -229,6 +257,81 @@ pub fn shortest_trace(world: World) -> Int? {
   none
 }
 
+// A report's first line, and its steps without their numbers.
+pub data Printed { headline: Text, steps: List<Text> }
+
+// Returns the shortest trace to a conflict that comes first in a tie, as if there were no other
+// violation. Only one core walks, and only to one address, but it keeps all of its links.
+pub fn first_conflict(world: World) -> Printed? {
+  traces = List.filled_by(world.cores, index => first_conflict_of(world, index + 1))
+  copy (try traces.filter_map(found => found).min_by(found => found.steps.size))
+}
+
+fn first_conflict_of(world: World, core: Int) -> Printed? {
+  var model = Model.new(world), states: List<State> = [State {}]
+  var parents = Map<State, (State, Move)>(), position = 0
+  while states.get(position) is some(state) {
+    for move in model.moves_in_order(state, core) {
+      if model.conflict(state, move) is some(headline) {
+        var steps: List<Text> = [model.describe(state, move)], later = state
+        while parents.get(later) is some((earlier, step)) {
+          steps.push(model.describe(earlier, step))
+          later = earlier
+        }
+
+        return Printed { headline, steps: steps.reversed() }
+      }
+
+      next = model.after(state, move)
+      if next != states[0] and not parents.has(next) {
+        parents[next] = (state, move)
+        states.push(next)
+      }
+    }
+
+    position += 1
+  }
+
+  none
+}
+
+// Reads come first, by their address. Then come landings, the walker's flushes and the kernel.
+// The other cores only carry out their flushes when the kernel waits for nothing else.
+fn Model.moves_in_order(self, state: State, walker: Int) -> List<Move> {
+  all = @moves(state)
+  var reads = List<(Text, Int, Move)>()
+  for move in all {
+    :read(core, id, index) = move else continue
+    (address, entry) = @found(state, id, index)
+    if core != walker or entry is "empty" | "junk" or not @is_on_one_path(state, core, address) {
+      continue
+    }
+
+    declared = @world.tables.find_where(t => t.name == @links[id].1) else panic("it's a table")
+    reads.push((address, declared, move))
+  }
+
+  reads.sort_by(((address, declared, _)) => (address[..], declared))
+  var moves = reads.map(((_, _, move)) => move)
+    + all.filter(move => move is :land(_))
+    + all.filter(move => move is :flush(core, _) and core == walker)
+    + all.filter(move => move is :run)
+  if @world.ops.get(state.next) is some(:wait) and state.flushes[walker] == 0 {
+    if all.first_where(move => move is :flush(_, _)) is some(move) { moves.push(move) }
+  }
+
+  moves
+}
+
+fn Model.is_on_one_path(self, state: State, core: Int, address: Str) -> Bool {
+  for id, (held, _) in @links {
+    is_apart = not address.starts_with(held) and not held.starts_with(address)
+    if is_apart and state.links[core] & bit(id) != 0 { return false }
+  }
+
+  true
+}
+
 // Follows a trace's printed steps, and returns the violation that its last step, and no other,
 // commits.
 pub fn replay_printed(world: World, steps: [Str]) -> Text? {
@@ -259,4 +362,23 @@ test "the model finds a missing wait, and only replays a real trace" {
   ]
   expect replay_printed(world, steps) == "unsafe: core 1 accesses the freed frame x"
   expect replay_printed(world, steps[1..]) is none and replay_printed(world, steps[..2]) is none
+}
+
+test "the model finds a conflict of a kind that's forbidden, reading as early as it can" {
+  tables: List<Table> = [Table { name: "root", level: 1, entries: ["x"] }]
+  ops: List<Op> = [:write("root", 0, "y:ro"), :barrier, :flush("0", false, [1]), :wait]
+  resize = World { cores: 1, tables, ops, forbidden: ["resize"] }
+  expect shortest_trace(resize) is none and first_conflict(resize) is none
+
+  remap = World { ..resize, forbidden: ["remap"] }
+  expect shortest_trace(remap) == 4
+  expect first_conflict(remap) == Printed {
+    headline: "unsafe: core 1 holds conflicting translations, from 0 to x and from 0 to y:ro",
+    steps: [
+      "core 1 reads root[0] for 0, and finds x",
+      "kernel runs line 1: write root[0] = y:ro",
+      "memory shows line 1: write root[0] = y:ro",
+      "core 1 reads root[0] for 0, and finds y:ro",
+    ],
+  }
 }

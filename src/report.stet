@@ -50,7 +50,11 @@ fn violation_text(given: Scenario, trace: Trace) -> Text {
     (:freed_table(page), _) => "walks through the freed table {given.names[page]}"
     (:freed_frame(page), _) => "accesses the freed frame {given.names[page]}"
     (:stale_entry, :read(_, link, _, _) | :access(_, link)) => {
-      "uses a stale entry, which leads from {address(link.prefix)} to {entry_text(given, link.entry)}"
+      "uses a stale entry, which leads {link_text(given, link)}"
+    }
+    (:conflict(remembered), :read(_, link, index, entry)) => {
+      found = Link { prefix: link.prefix + [index], entry }
+      "holds conflicting translations, {link_text(given, remembered)} and {link_text(given, found)}"
     }
     (:junk_entry, :read(_, link, index, _)) => "follows junk in {place(given, link, index)}"
     else => panic("only a read or an access is a violation")
@@ -93,6 +97,10 @@ fn quoted(instruction: Instruction) -> Text { "line {instruction.line_number}: {
 
 fn place(given: Scenario, link: Link, index: Size) -> Text {
   "{entry_text(given, link.entry)}[{index}]"
+}
+
+fn link_text(given: Scenario, link: Link) -> Text {
+  "from {address(link.prefix)} to {entry_text(given, link.entry)}"
 }
 
 fn address(prefix: Prefix) -> Text { prefix.map(index => "{index}").join(".") }
