@@ -86,7 +86,9 @@ fn useful_landings(packed: Space, sighting: Sighting, last_window: Size) -> List
 // Returns false for a move that no shortest trace makes from this state.
 pub fn Goal.allows(self, packed: Space, state: [u64], move: Move) -> Bool {
   match move {
-    :read(index) => group.first_from(@indexes[packed.held(state).depth], index) == index
+    :read(walk, index) => {
+      group.first_from(@indexes[packed.held_by(state, walk).depth], index) == index
+    }
     :land(instruction) => @may_land[packed.plan.stages[instruction].writes.end()]
     :run | :flush(_, _) | :access => true
   }

@@ -24,7 +24,7 @@ import ./survey { View }
 pub inline fn depth(packed: Space, group: [u64]) -> Size {
   stage = packed.stage(group)
   landed = stage.writes.count - packed.pending_writes.count(group)
-  stage.depth + packed.held(group).depth + landed
+  stage.depth + packed.read_count(group) + landed
 }
 
 // Returns the bits that say which groups overlap, which are all those before the flags.
@@ -105,7 +105,8 @@ pub inline fn add_new_leaps(
     // Only a walk to one of the flush's addresses is new, and only if it has carried out the flush.
     :flush(flush) => {
       if not packed.pending_flushes.has(group, stage.flushes.count - 1) { return }
-      if not packed.shares_address(group, packed.plan.flushes[stage.flushes.end() - 1]) { return }
+      sent = packed.plan.flushes[stage.flushes.end() - 1]
+      if not packed.shares_address(group, held, sent) { return }
       match flush.prefix.get(held.depth) {
         none => add_all_reads(packed, group, most_words, edit live, edit out)
         some(index) => if index < packed.plan.cells[page].size {

@@ -46,6 +46,36 @@ pub fn moves(packed: Space, state: [u64]) -> List<(Move, State)> {
   made.map(move => (move, packed.after(state, move)))
 }
 
+// Returns how few steps it takes to have a conflict, and the states that do after so few.
+pub fn first_conflicts(packed: Space) -> (Size, List<State>)? {
+  var frontier = List<State>(), steps: Size = 0
+  for first in first_layer(packed) {
+    for shared in 0..packed.plan.levels.size {
+      var state = copy first
+      packed.shared.set(edit state, u64(shared))
+      frontier.push(state)
+    }
+  }
+
+  while not frontier.is_empty() {
+    conflicts = frontier.filter(state => packed.has_conflict(state))
+    if not conflicts.is_empty() { return (steps, conflicts) }
+
+    var found = Set<State>()
+    for state in frontier {
+      var made = packed.pair_reads(state), untried = Untried {}
+      while packed.next_delayed_move(state, edit untried) is some(move) { made.push(move) }
+      if packed.last_move(state) is some(move) { made.push(move) }
+      found.extend(made.map(move => packed.after(state, move)))
+    }
+
+    frontier = found.keys()
+    steps += 1
+  }
+
+  none
+}
+
 pub fn split(packed: Space, words: [u64]) -> List<State> {
   words.chunks(packed.layout.word_count()).map(state => copy state)
 }

@@ -1,6 +1,6 @@
 // Numbers a scenario's entries, writes and flushes, and works out what the search asks about each,
 // so that a state only needs a few small numbers and a flag for whatever is under way.
-import ./scenario { Action, Entry, Flush, Prefix, Scenario, Table }
+import ./scenario { Action, Conflict, Entry, Flush, Prefix, Scenario, Table }
 
 // An entry's value, together with how many levels a walk has read once it has read that entry.
 pub data Target { depth: Size, entry: Entry }
@@ -42,6 +42,7 @@ pub inline fn Stage.run_count(self, cell: Cell) -> Size {
 }
 
 pub data Plan {
+  forbidden: List<Conflict>,
   actions: List<Action>,
   targets: List<Target>,
   cells: List<List<Cell>>,  // by table, and then by index
@@ -62,6 +63,7 @@ pub fn Plan.new(given: Scenario) -> Plan {
   target_ids[Target { depth: 0, entry: :to_table(scenario.root) }] = root_target
 
   var plan = Plan {
+    forbidden: given.forbidden,
     actions: given.sequence.map(instruction => instruction.action),
     targets: [],
     cells: [],
@@ -176,6 +178,23 @@ fn Plan.add_sequence(edit self, given: Scenario, edit target_ids: Map<Target, Ta
 // Returns what a cell holds after this many of the writes to it.
 pub inline fn Plan.target_after(self, cell: Cell, write_count: Size) -> TargetId {
   if write_count == 0 { cell.initial } else { @writes[cell.writes[write_count - 1]].target }
+}
+
+// Given where two walks to one address have got to, returns whether they have a forbidden pair of
+// translations, or could go on to one. Two that are at the same table don't count, since a core has
+// no need to read a link that it holds.
+pub fn Plan.may_conflict(self, one: Target, other: Target) -> Bool {
+  (shorter, longer) = if one.depth <= other.depth { (one, other) } else { (other, one) }
+  is_level = one.depth == other.depth
+  match (shorter.entry, longer.entry) {
+    (:empty | :junk, _) | (_, :empty | :junk) => false
+    (:to_frame(page, _), :to_frame(other_page, _)) if is_level => {
+      page != other_page and @forbidden.has(:remap)
+    }
+    (:to_frame(_, _), _) => @forbidden.has(:resize)
+    (:to_table(_), :to_frame(_, _)) => not is_level or @forbidden.has(:resize)
+    (:to_table(_), :to_table(_)) => one != other
+  }
 }
 
 // Returns a packed prefix of the given depth, with one more index on its end.

@@ -39,7 +39,7 @@ fn owes_wait_after(packed: Space, state: [u64], move: Move, owed: Bool) -> Bool 
   match move {
     :flush(_, _) => true
     :run => owed and not packed.is_at_wait(state)
-    :land(_) | :read(_) | :access => owed
+    :land(_) | :read(_, _) | :access => owed
   }
 }
 
@@ -77,7 +77,7 @@ fn Scout.choose(
     owes = owes_wait_after(packed, state, move, owes_wait)
     if not @leads_on(packed, group.of_state(packed, packed.after(state, move)), owes) { continue }
     match move {
-      :read(_) => untried = Untried {}
+      :read(_, _) => untried = Untried {}
       :land(instruction) => if packed.plan.actions[instruction] is :write(place, _)
           and packed.held(state).entry == :to_table(place.page) {
         untried.cell = 0

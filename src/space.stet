@@ -9,6 +9,8 @@
 //   holds only the latest link of that chain, and a flush that would drop it is a dead end.
 // - The other cores only hold up a wait. So they carry out their flushes when the kernel is at one,
 //   after the walker and in a fixed order.
+// - A conflict takes two such chains, which follow one address and may share their first reads. So
+//   a state can hold a second link. For a single walk that's the root's, which every core has.
 //
 // What's left has a useful shape. A state shows how many instructions, landings, flushes and reads
 // led to it, so it's only ever found at one depth.
@@ -17,12 +19,18 @@ import ./machine { Link, Step, Violation }
 import ./plan { Cell, PackedFlush, Plan, Stage, Target, TargetId }
 import ./scenario { PageId, Scenario }
 
+pub type Walk = first | second
+
+pub fn Walk.other(self) -> Walk {
+  if self is :first { :second } else { :first }
+}
+
 // A step, without what can be told from the state that it's taken in.
 pub type Move =
   | run
   | land(instruction: Size)
   | flush(core: Size, instruction: Size)
-  | read(index: Size)
+  | read(Walk, index: Size)
   | access
 
 // How far a look through a state's moves has got: a position among the used cells of the walker's
@@ -36,8 +44,10 @@ pub type Space {
   pub readonly layout: Layout,
   pub readonly next: Field,             // the kernel's next instruction
   pub readonly walker: Field,           // a position in `walkers`
-  pub readonly prefix: Field,           // the prefix of the walker's link
-  pub readonly target: Field,           // where that link leads
+  pub readonly prefix: Field,           // the prefix of the walker's link, or of its longer one
+  pub readonly target: Field,           // where the link leads
+  pub readonly second: Field,           // and where the second does, if any conflict is forbidden
+  pub readonly shared: Field,           // how many of their first reads the two walks make as one
   pub readonly others_done: Field,      // the flushes that other cores have done for this wait
   pub readonly pending_writes: Flags,   // by position in the stage's window
   pub readonly pending_flushes: Flags,  // the same, for the walker
@@ -48,6 +58,8 @@ pub type Space {
         + Int(@walker.owns(bit))
         + Int(@prefix.owns(bit))
         + Int(@target.owns(bit))
+        + Int(@second.owns(bit))
+        + Int(@shared.owns(bit))
         + Int(@others_done.owns(bit))
       <= Int(0 < bit < @pending_writes.first_bit)
   }
@@ -75,6 +87,9 @@ pub fn Space.new(given: Scenario) -> Space {
   target = layout.add_field(scenario.bits_for(plan.targets.size))
   others_done = layout.add_field(scenario.bits_for(most_flushes * (given.cores - 1) + 1))
   prefix = layout.add_field(plan.address_bits())
+  has_pairs = not plan.forbidden.is_empty()
+  second = layout.add_field(if has_pairs { scenario.bits_for(plan.targets.size) } else { 0 })
+  shared = layout.add_field(if has_pairs { scenario.bits_for(plan.levels.size) } else { 0 })
   pending_writes = layout.add_flags(most_writes)
   pending_flushes = layout.add_flags(most_flushes)
   Space {
@@ -86,6 +101,8 @@ pub fn Space.new(given: Scenario) -> Space {
     walker,
     prefix,
     target,
+    second,
+    shared,
     others_done,
     pending_writes,
     pending_flushes,
@@ -127,10 +144,43 @@ pub fn Space.first_states(self) -> List<u64> {
 // Returns the next of a state's reads, landings and walker's flushes, in that order, and moves
 // `untried` past it. The state must have no violation.
 pub fn Space.next_move(self, state: [u64], edit untried: Untried) -> Move? {
+  @next_read(state, @stage(state), edit untried) else @next_delayed_move(state, edit untried)
+}
+
+// The same, without the reads.
+pub fn Space.next_delayed_move(self, state: [u64], edit untried: Untried) -> Move? {
   stage = @stage(state)
-  @next_read(state, stage, edit untried)
-    else @next_landing(state, stage, edit untried)
-    else @next_flush(state, stage, edit untried)
+  @next_landing(state, stage, edit untried) else @next_flush(state, stage, edit untried)
+}
+
+// Returns the reads of both walks, for a trace to a conflict. The lower address comes first, and
+// then the table that was declared first.
+pub fn Space.pair_reads(self, state: [u64]) -> List<Move> {
+  var reads = List<((Size, Size, PageId), Move)>()
+  for walk in @distinct_walks(state) {
+    held = @held_by(state, walk)
+    :to_table(page) = held.entry else continue
+    forced = @forced_index(state, walk)
+    for index in @plan.used[page] {
+      if (forced else index) != index { continue }
+      if @plan.targets[@found_by_read(state, walk, index)].entry is :empty | :junk { continue }
+      reads.push(((held.depth, index, page), :read(walk, index)))
+    }
+  }
+
+  reads.sort_by(((order, _)) => order)
+  reads.map(((_, move)) => move)
+}
+
+// While the two walks hold the same link, the first stands for both.
+pub fn Space.distinct_walks(self, state: [u64]) -> List<Walk> {
+  if @target.get(state) == @second.get(state) { [:first] } else { [:first, :second] }
+}
+
+// Returns the index that a walk has to read next, if the other has gone further.
+pub fn Space.forced_index(self, state: [u64], walk: Walk) -> Size? {
+  depth = @held_by(state, walk).depth
+  if depth < @address_size(state) { @plan.index_at(@prefix.get(state), depth) } else { none }
 }
 
 // Returns the move that comes after those: the kernel's, or another core's that it's waiting for.
@@ -158,14 +208,20 @@ pub fn Space.after(self, state: [u64], move: Move) -> List<u64> {
       )
     }
     :flush(_, _) => @others_done.set(edit later, @others_done.get(state) + 1)
-    :read(index) => {
-      @target.set(edit later, u64(@found_by_read(state, index)))
-      @prefix.set(edit later, @plan.extended(@prefix.get(state), @held(state).depth, index))
-    }
+    :read(walk, index) => @take_link(edit later, walk, index, @found_by_read(state, walk, index))
     :access => {}
   }
 
   later
+}
+
+// Moves a walk on by one level, or both if they share this read.
+pub fn Space.take_link(self, edit state: [u64], walk: Walk, index: Size, found: TargetId) {
+  depth = @held_by(state, walk).depth
+  is_shared = u64(depth) < @shared.get(state)
+  if walk is :first or is_shared { @target.set(edit state, u64(found)) }
+  if walk is :second or is_shared { @second.set(edit state, u64(found)) }
+  @prefix.set(edit state, @plan.extended(@prefix.get(state), depth, index))
 }
 
 fn Space.run(self, edit state: [u64], stage: Stage) {
@@ -190,6 +246,33 @@ pub inline fn Space.is_at_wait(self, state: [u64]) -> Bool {
 // Returns where the walker's link leads.
 pub inline fn Space.held(self, state: [u64]) -> Target { @plan.targets[Size(@target.get(state))] }
 
+pub inline fn Space.held_by(self, state: [u64], walk: Walk) -> Target {
+  if walk is :first { @held(state) } else { @plan.targets[Size(@second.get(state))] }
+}
+
+// Returns whether the second walk is still at the root.
+pub inline fn Space.is_single(self, state: [u64]) -> Bool {
+  @second.get(state) == u64(plan.root_target)
+}
+
+// Returns how many indexes of their address the walks have chosen.
+pub fn Space.address_size(self, state: [u64]) -> Size {
+  max(@held(state).depth, @held_by(state, :second).depth)
+}
+
+pub inline fn Space.read_count(self, state: [u64]) -> Size {
+  if @is_single(state) { return @held(state).depth }
+  @held(state).depth + max(@held_by(state, :second).depth - Int(@shared.get(state)), 0)
+}
+
+// Returns whether the two links are a forbidden pair, so that the last read was a violation.
+pub fn Space.has_conflict(self, state: [u64]) -> Bool {
+  (first, second) = (@held(state), @held_by(state, :second))
+  first.entry is :to_frame(_, _)
+    and second.entry is :to_frame(_, _)
+    and @plan.may_conflict(first, second)
+}
+
 pub inline fn Space.walking_core(self, state: [u64]) -> Size { @walkers[Size(@walker.get(state))] }
 
 // Returns the numbers of all the flushes that are ever sent to a walker, in order.
@@ -200,7 +283,7 @@ fn Space.next_read(self, state: [u64], stage: Stage, edit untried: Untried) -> M
   while @plan.used[page].get(untried.cell) is some(index) {
     untried.cell += 1
     found = @visible_target(state, stage, @plan.cells[page][index])
-    if @plan.targets[found].entry is not :empty { return :read(index) }
+    if @plan.targets[found].entry is not :empty { return :read(:first, index) }
   }
 
   none
@@ -230,18 +313,23 @@ fn Space.next_flush(self, state: [u64], stage: Stage, edit untried: Untried) -> 
   none
 }
 
+// Returns whether a flush would drop either of the walker's links.
 pub inline fn Space.is_link_dropped(self, state: [u64], packed: PackedFlush) -> Bool {
-  held = @held(state)
+  @is_dropped(state, @held(state), packed)
+    or (not @is_single(state) and @is_dropped(state, @held_by(state, :second), packed))
+}
+
+pub inline fn Space.is_dropped(self, state: [u64], held: Target, packed: PackedFlush) -> Bool {
   if held.depth == 0 or (packed.flush.is_leaves_only and held.entry is :to_table(_)) {
     return false
   }
 
-  @shares_address(state, packed)
+  @shares_address(state, held, packed)
 }
 
-// Returns whether the walker's link stands for any of a flush's addresses.
-pub inline fn Space.shares_address(self, state: [u64], packed: PackedFlush) -> Bool {
-  (@prefix.get(state) ^ packed.prefix) & packed.mask & @plan.prefix_masks[@held(state).depth] == 0
+// Returns whether one of the walker's links stands for any of a flush's addresses.
+pub inline fn Space.shares_address(self, state: [u64], held: Target, packed: PackedFlush) -> Bool {
+  (@prefix.get(state) ^ packed.prefix) & packed.mask & @plan.prefix_masks[held.depth] == 0
 }
 
 // Returns the next flush that a core other than the walker has to carry out before a wait can end.
@@ -266,8 +354,8 @@ inline fn Space.has_landed(self, state: [u64], stage: Stage, write: Size) -> Boo
   slot < 0 or (slot < stage.writes.count and not @pending_writes.has(state, slot))
 }
 
-fn Space.found_by_read(self, state: [u64], index: Size) -> TargetId {
-  :to_table(page) = @held(state).entry else panic("only a table is read")
+fn Space.found_by_read(self, state: [u64], walk: Walk, index: Size) -> TargetId {
+  :to_table(page) = @held_by(state, walk).entry else panic("only a table is read")
   @visible_target(state, @stage(state), @plan.cells[page][index])
 }
 
@@ -280,7 +368,7 @@ pub inline fn Space.landed_count(self, state: [u64], stage: Stage, cell: Cell) -
   cell.writes.partition_point(write => @has_landed(state, stage, write))
 }
 
-// Returns a move that would be a violation in this state, if there is one.
+// Returns a move of the first walk's that would be a violation by itself, if there is one.
 pub inline fn Space.violation(self, state: [u64]) -> (Move, Violation)? {
   next = Size(@next.get(state))
   stage = @plan.stages[next]
@@ -292,13 +380,13 @@ pub inline fn Space.violation(self, state: [u64]) -> (Move, Violation)? {
       none
     }
     :to_table(page) => {
-      if @is_freed(page, next) { return (:read(0), :freed_table(page)) }
-      if @is_stale(state, stage, held) { return (:read(0), :stale_entry) }
+      if @is_freed(page, next) { return (:read(:first, 0), :freed_table(page)) }
+      if @is_stale(state, stage, held) { return (:read(:first, 0), :stale_entry) }
       index = try @plan.cells[page].find_where(cell => {
         @plan.targets[@visible_target(state, stage, cell)].entry is :junk
       })
 
-      (:read(index), :junk_entry)
+      (:read(:first, index), :junk_entry)
     }
     :empty | :junk => panic("a link leads to a page")
   }
@@ -328,16 +416,19 @@ pub fn Space.is_stale(self, state: [u64], stage: Stage, held: Target) -> Bool {
 
 // Spells out a move that's made from this state.
 pub fn Space.step(self, state: [u64], move: Move) -> Step {
-  next = Size(@next.get(state))
-  held = @held(state)
-  link = Link { prefix: @plan.unpack(@prefix.get(state), held.depth), entry: held.entry }
   match move {
-    :run => :run(next)
+    :run => :run(Size(@next.get(state)))
     :land(instruction) => :land(instruction)
     :flush(core, instruction) => :flush(core, instruction)
-    :access => :access(@walking_core(state), link)
-    :read(index) => {
-      :read(@walking_core(state), link, index, @plan.targets[@found_by_read(state, index)].entry)
+    :access => :access(@walking_core(state), @link(state, :first))
+    :read(walk, index) => {
+      found = @plan.targets[@found_by_read(state, walk, index)].entry
+      :read(@walking_core(state), @link(state, walk), index, found)
     }
   }
+}
+
+pub fn Space.link(self, state: [u64], walk: Walk) -> Link {
+  held = @held_by(state, walk)
+  Link { prefix: @plan.unpack(@prefix.get(state), held.depth), entry: held.entry }
 }
