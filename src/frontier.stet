@@ -8,8 +8,9 @@ import ./survey { View }
 const prefetch_distance = 12
 
 // A depth at which some states have a violation, the position of the first walker that has one
-// there, and that walker's groups that have them.
-pub data Sighting { depth: Size, walker: Size, groups: List<u64> }
+// there, and that walker's groups that have them. The groups of a conflict have made the read that
+// commits it, so they're one step deeper.
+pub data Sighting { depth: Size, walker: Size, groups: List<u64>, is_conflict: Bool = false }
 
 // A whole layer as it was, for claims about all that a search has been through.
 pub data Layer { groups: List<u64>, width: Size }

@@ -2,15 +2,16 @@
 // spares the route's scout from looking anywhere else.
 import ./frontier { Sighting }
 import ./group
-import ./space { Move, Space }
+import ./space { Move, Space, Walk }
 
 // The lists of numbers are sorted.
 pub type Goal {
-  pub readonly depth: Size,
+  pub readonly depth: Size,  // that of the states which show the violation
+  pub readonly is_conflict: Bool,
   ends: List<Size>,           // the stages at which a trace may end
   turns: List<Size>,          // those, and the earlier ones at which a read may be needed
   indexes: List<List<Size>>,  // those that its walk may take, by depth
-  is_ending: List<Bool>,      // by target: whether its last link may lead there
+  is_ending: List<Bool>,      // by target: whether a last link may lead there
   may_land: List<Bool>,       // by write
   last_window: Size,          // the first write that no barrier forces on any trace
   most_landed: Size,          // how many writes a trace may have landed since its last barrier
@@ -19,12 +20,14 @@ pub type Goal {
 pub fn Goal.new(packed: Space, sighting: Sighting) -> Goal {
   var stages = Set<Size>(), indexes = List.filled(packed.plan.levels.size, Set<Size>())
   var is_ending = List.filled(packed.plan.targets.size, false), most_landed = 0
+  last_depth = sighting.depth + Int(sighting.is_conflict)
   for found in sighting.groups.chunks(packed.layout.word_count()) {
     stages.add(Size(packed.next.get(found)))
     is_ending[Size(packed.target.get(found))] = true
+    is_ending[Size(packed.second.get(found))] = true
     most_landed =
-      max(most_landed, sighting.depth - packed.stage(found).depth - packed.held(found).depth)
-    for depth in 0..packed.held(found).depth {
+      max(most_landed, last_depth - packed.stage(found).depth - packed.read_count(found))
+    for depth in 0..packed.address_size(found) {
       indexes[depth].add(packed.plan.index_at(packed.prefix.get(found), depth))
     }
   }
@@ -33,7 +36,8 @@ pub fn Goal.new(packed: Space, sighting: Sighting) -> Goal {
   last = ends.last() else panic("a sighting has a group")
   last_window = packed.plan.stages[last].writes.first
   Goal {
-    depth: sighting.depth,
+    depth: last_depth,
+    is_conflict: sighting.is_conflict,
     ends,
     turns: turns_before(packed, last, stages, indexes),
     indexes: indexes.map(taken => taken.keys().sorted()),
@@ -94,15 +98,19 @@ pub fn Goal.allows(self, packed: Space, state: [u64], move: Move) -> Bool {
   }
 }
 
-// Returns the indexes that a group has to read now if it's to read them at all.
-pub fn Goal.indexes_for(self, packed: Space, found: [u64]) -> List<Size> {
-  (held, stage, next) = (packed.held(found), packed.stage(found), Size(packed.next.get(found)))
+// Returns the indexes that a walk has to read now if it's to read them at all.
+pub fn Goal.indexes_for(self, packed: Space, found: [u64], walk: Walk) -> List<Size> {
+  (stage, next) = (packed.stage(found), Size(packed.next.get(found)))
+  held = packed.held_by(found, walk)
   :to_table(page) = held.entry else return []
   if group.first_from(@turns, next) != next { return [] }
 
+  // A flush may have to be opened before a wait, or before a second walk leaves the root.
+  may_open = packed.is_at_wait(found) or (@is_conflict and packed.is_single(found))
   is_last_chance = group.first_from(@ends, next) == next
-    or (packed.is_at_wait(found) and group.has_stuck_flush(packed, found, stage))
+    or (may_open and group.has_stuck_flush(packed, found, stage))
   if packed.is_at_wait(found) and not is_last_chance { return [] }
+  if packed.forced_index(found, walk) is some(index) { return [index] }
   @indexes[held.depth].filter(index => {
     cell = packed.plan.cells[page].get(index) else return false
     if is_last_chance { return true }
@@ -119,11 +127,17 @@ pub inline fn Goal.is_dead_end(self, packed: Space, found: [u64]) -> Bool {
   window = packed.stage(found).writes
   landed = window.count - packed.pending_writes.count(found)
   if window.first == @last_window and landed > @most_landed { return true }
-  packed.held(found).entry is :to_frame(_, _) and not @is_ending[Size(packed.target.get(found))]
+  @is_wrong_frame(packed, Size(packed.target.get(found)))
+    or (@is_conflict and @is_wrong_frame(packed, Size(packed.second.get(found))))
+}
+
+inline fn Goal.is_wrong_frame(self, packed: Space, target: Size) -> Bool {
+  packed.plan.targets[target].entry is :to_frame(_, _) and not @is_ending[target]
 }
 
 // Returns the next stage at which a group is worth a look, if any is.
 pub fn Goal.next_stop(self, packed: Space, found: [u64]) -> Size? {
   later = Size(packed.next.get(found)) + 1
-  group.first_from(if packed.held(found).entry is :to_table(_) { @turns } else { @ends }, later)
+  may_read = @is_conflict or packed.held(found).entry is :to_table(_)
+  group.first_from(if may_read { @turns } else { @ends }, later)
 }

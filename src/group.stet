@@ -227,7 +227,7 @@ inline fn add_read(
 
 // Calls `visit` with each value that a walk can find in a cell, and the open writes that have to
 // land first.
-inline fn each_value(
+pub inline fn each_value(
   packed: Space,
   group: [u64],
   stage: Stage,
@@ -266,7 +266,7 @@ pub fn has_stuck_flush(packed: Space, group: [u64], stage: Stage) -> Bool {
 }
 
 // Opens each of the walker's flushes from `first` on, if it can carry that out and keep its link.
-inline fn open_flushes(packed: Space, edit group: [u64], stage: Stage, first: Size) {
+pub inline fn open_flushes(packed: Space, edit group: [u64], stage: Stage, first: Size) {
   for number in sent_between(packed, packed.walker.get(group), first, stage.flushes.end()) {
     slot = number - stage.flushes.first
     if packed.pending_flushes.has(group, slot) or would_drop(packed, group, number) { continue }

@@ -1,7 +1,12 @@
 // These tests take a scenario's text to the report's, and hold that against the models.
 import ./coverage
+import ./frontier { Sighting }
 import ./model
 import ./parse
+import ./plain
+import ./route
+import ./space { Space }
+import ./swaps
 import ./sweep
 import ./updates
 import ./worlds
@@ -127,5 +132,24 @@ test "updates of a real size come to every verdict, with dozens of steps under w
 
   for kind in ["no interleaving", "freed table", "freed frame", "stale", "junk", "core 64"] {
     expect headlines.any(headline => headline.contains(kind))
+  }
+}
+
+test "the route to the plain search's conflicts is the model's first trace" (seed: u64) {
+  set_time_limit(120s)
+  world = swaps.random_swaps(seed)
+  given = parse.scenario_from(world.text())
+  packed = Space.new(given)
+  (steps, states) = plain.first_conflicts(packed) else return
+  walker = packed.walker.get(states[0])
+  groups = states.filter(state => packed.walker.get(state) == walker).flat_map(state => copy state)
+  sighting = Sighting { depth: steps - 1, walker: Size(walker), groups, is_conflict: true }
+  expect printed(given, route.trace_to(packed, sighting)) == model.first_conflict(world)
+}
+
+fn printed(given: Scenario, trace: Trace) -> model.Printed {
+  model.Printed {
+    headline: "unsafe: {violation_text(given, trace)}",
+    steps: trace.steps.map(step => "{actor(step)} {step_text(given, step)}"),
   }
 }

@@ -8,7 +8,8 @@ import ./goal { Goal }
 import ./group
 import ./group_set { GroupSet }
 import ./machine { Step, Violation }
-import ./space { Move, Space, Untried }
+import ./pair
+import ./space { Move, Space, Untried, Walk }
 
 // The last step is the one that commits the violation.
 pub data Trace { steps: List<Step>, violation: Violation }
@@ -17,9 +18,41 @@ pub data Trace { steps: List<Step>, violation: Violation }
 pub fn trace_to(packed: Space, sighting: Sighting) -> Trace {
   claim result.steps.size == sighting.depth + 1
 
+  // A state says from the start how many reads its walks will share, so each number gets its trace.
+  var ways = Map<u64, List<u64>>(), first: Trace? = none
+  for found in sighting.groups.chunks(packed.layout.word_count()) {
+    ways.get_or_insert(packed.shared.get(found), []).extend(found)
+  }
+
+  for shared, groups in ways {
+    trace = trace_sharing(packed, Sighting { ..sighting, groups }, shared)
+    if first is some(known) and ranks(known) <= ranks(trace) { continue }
+    first = trace
+  }
+
+  first else panic("a sighting has a group")
+}
+
+// Of two traces by one core, the one with the lower ranks takes the first move where they part.
+fn ranks(trace: Trace) -> List<(Size, List<Size>, Size)> {
+  trace.steps.map(step => match step {
+    :read(_, link, index, _) => {
+      :to_table(page) = link.entry else panic("only a table is read")
+      (0, link.prefix + [index], page)
+    }
+    :land(instruction) => (1, [], instruction)
+    :flush(_, instruction) => (2, [], instruction)
+    :run(_) | :access(_, _) => (3, [], 0)
+  })
+}
+
+fn trace_sharing(packed: Space, sighting: Sighting, shared: u64) -> Trace {
+  claim result.steps.size == sighting.depth + 1
+
   width = packed.layout.word_count()
   var scout = Scout.new(packed, sighting), steps = List<Step>(), owes_wait = false
   var state = copy packed.first_states().chunk(sighting.walker, width)
+  packed.shared.set(edit state, shared)
   var untried = Untried {}
   for _ in 0..sighting.depth {
     move = scout.choose(packed, state, owes_wait, edit untried)
@@ -28,7 +61,14 @@ pub fn trace_to(packed: Space, sighting: Sighting) -> Trace {
     state = packed.after(state, move)
   }
 
-  (move, violation) = packed.violation(state) else panic("the route ends at a violation")
+  (move, violation) = if sighting.is_conflict {
+    last = scout.choose(packed, state, owes_wait, edit untried)
+    :read(walk, _) = last else panic("a read commits a conflict")
+    (last, Violation.conflict(packed.link(state, walk.other())))
+  } else {
+    packed.violation(state) else panic("the route ends at a violation")
+  }
+
   steps.push(packed.step(state, move))
   Trace { steps, violation }
 }
@@ -72,14 +112,23 @@ fn Scout.choose(
   owes_wait: Bool,
   edit untried: Untried,
 ) -> Move {
+  // Two walks' reads are tried all at once, which leaves none for `next_move`.
+  if @goal.is_conflict and untried.cell == 0 {
+    for move in packed.pair_reads(state) {
+      if not @is_on_route(packed, state, move, owes_wait) { continue }
+      untried = Untried {}
+      return move
+    }
+
+    untried.cell = Size.largest()
+  }
+
   while packed.next_move(state, edit untried) is some(move) {
-    if not @goal.allows(packed, state, move) { continue }
-    owes = owes_wait_after(packed, state, move, owes_wait)
-    if not @leads_on(packed, group.of_state(packed, packed.after(state, move)), owes) { continue }
+    if not @is_on_route(packed, state, move, owes_wait) { continue }
     match move {
       :read(_, _) => untried = Untried {}
       :land(instruction) => if packed.plan.actions[instruction] is :write(place, _)
-          and packed.held(state).entry == :to_table(place.page) {
+          and Walk.all.any(walk => packed.held_by(state, walk).entry == :to_table(place.page)) {
         untried.cell = 0
       }
       else => untried.cell = 0
@@ -89,6 +138,18 @@ fn Scout.choose(
   }
 
   packed.last_move(state) else panic("some move leads on")
+}
+
+inline fn Scout.is_on_route(
+  edit self,
+  packed: Space,
+  state: [u64],
+  move: Move,
+  owed: Bool,
+) -> Bool {
+  if not @goal.allows(packed, state, move) { return false }
+  owes_wait = owes_wait_after(packed, state, move, owed)
+  @leads_on(packed, group.of_state(packed, packed.after(state, move)), owes_wait)
 }
 
 // Returns whether a violation can be reached in time from a group. A sequence can be of any length,
@@ -133,7 +194,7 @@ fn Scout.leads_on(edit self, packed: Space, take start: List<u64>, owes_wait: Bo
 
           visits[visits.size - 1].trying = :run
         } else {
-          group.add_reads(packed, top, @goal.indexes_for(packed, top), Int.max_value(), edit leaps)
+          @add_reads(packed, top, edit leaps)
           visits[visits.size - 1].trying = :reads
         }
 
@@ -158,12 +219,42 @@ fn Scout.leads_on(edit self, packed: Space, take start: List<u64>, owes_wait: Bo
   not visits.is_empty()
 }
 
+inline fn Scout.add_reads(self, packed: Space, found: [u64], edit out: List<u64>) {
+  if not @goal.is_conflict {
+    group.add_reads(
+      packed,
+      found,
+      @goal.indexes_for(packed, found, :first),
+      Int.max_value(),
+      edit out,
+    )
+    return
+  }
+
+  for walk in packed.distinct_walks(found) {
+    pair.add_reads(
+      packed,
+      found,
+      walk,
+      @goal.indexes_for(packed, found, walk),
+      Int.max_value(),
+      edit out,
+    )
+  }
+}
+
 // Returns none if it takes a look at the group's leaps to tell.
 inline fn Scout.quick_answer(self, packed: Space, found: [u64], owes_wait: Bool) -> Bool? {
   spare_steps = @goal.depth - group.depth(packed, found)
   known = @known[Int(owes_wait)]
   if spare_steps < 0 or known.dead.has_one_covering(found) { return false }
   if known.alive.has_one_covered_by(found) { return true }
-  if not owes_wait and group.steps_to_violation(packed, found) == spare_steps { return true }
-  none
+  if owes_wait { return none }
+  is_there = if @goal.is_conflict {
+    spare_steps == 0 and packed.has_conflict(found)
+  } else {
+    group.steps_to_violation(packed, found) == spare_steps
+  }
+
+  if is_there { true } else { none }
 }
