@@ -9,9 +9,11 @@ pub data View { next: Size, page: PageId }
 
 // Returns the indexes at which a walk can find a table or a frame.
 pub fn live_indexes(plan: Plan, view: View) -> List<Size> {
-  plan.used[view.page].filter(index => {
-    fewest_landings(plan, view, index, entry => entry is :to_table(_) | :to_frame(_, _)) is not none
-  })
+  plan.used[view.page].filter(index => is_live(plan, view, index))
+}
+
+pub inline fn is_live(plan: Plan, view: View, index: Size) -> Bool {
+  fewest_landings(plan, view, index, entry => entry is :to_table(_) | :to_frame(_, _)) is not none
 }
 
 // Returns the fewest landings after which the table shows junk, if it can.

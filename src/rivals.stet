@@ -1,0 +1,215 @@
+// Where and when two walks can come apart, as far as that can be told from the file alone. It keeps
+// the search from trying a second walk anywhere else.
+//
+// The walks of a conflict have the same links up to some cell, in which the first finds one value
+// and the second finds a later one. A value's rival is the first later write to its cell that could
+// lead to a conflict in that way.
+import ./group { first_from }
+import ./plan { Cell, Plan, TargetId }
+import ./scenario { Entry, PageId, Place }
+import ./survey { View }
+
+// The stages that matter to walks through some cells: those just after a write of a table or a
+// frame, where a conflict's trace can end, and those of the barriers that land any write.
+type Stages { ends: List<Size> = [], barriers: List<Size> = [] }
+
+// A stage at which a walk may have to read. If it isn't an end, it's a barrier's.
+pub data Turn { stage: Size, is_end: Bool }
+
+// What some walks are waiting for: a rival that's run before the stage `from` at the earliest.
+// Until then, they only have to read ahead of writes to the first `early_levels` levels.
+pub data Prospect { from: Size, early_levels: Size }
+
+// Writes are named by their numbers, and the lists of numbers are sorted.
+pub type Rivals {
+  of_overwritten: List<Size?>,  // by write: the rival of the value that it overwrites
+  of_target: List<Size?>,       // the first rival of it, or of a link on any way to it
+  in_table: List<List<Size>>,   // the rivals that are written to each table
+  unlinks: List<List<Size>>,    // each table's writes that overwrite a link to a table
+  branches: List<List<Size>>,   // each table's indexes that ever hold one
+  by_level: List<Stages>,
+  by_index: Map<(Size, Size), Stages> = Map(),  // by level, and then index
+  waits: List<Size> = [],
+}
+
+pub fn Rivals.new(plan: Plan) -> Rivals {
+  by_table = plan.cells.map(_ => List<Size>())
+  var rivals = Rivals {
+    of_overwritten: plan.writes.map(_ => none),
+    of_target: plan.targets.map(_ => none),
+    in_table: by_table,
+    unlinks: by_table,
+    branches: by_table,
+    by_level: plan.levels.map(_ => Stages {}),
+  }
+
+  for page in 0..plan.cells.size { rivals.add_table(plan, page) }
+  rivals.pass_down(plan)
+  rivals.add_stages(plan)
+  rivals
+}
+
+fn Rivals.add_table(edit self, plan: Plan, page: PageId) {
+  for index in plan.used[page] {
+    cell = plan.cells[page][index]
+    @add_rivals(plan, page, cell)
+    for count in 0..=cell.writes.size {
+      if plan.targets[plan.target_after(cell, count)].entry is not :to_table(_) { continue }
+      if @branches[page].last() != index { @branches[page].push(index) }
+      if cell.writes.get(count) is some(write) { @unlinks[page].push(write) }
+    }
+  }
+
+  @in_table[page].sort()
+  @unlinks[page].sort()
+}
+
+// The frames that have no rival yet don't conflict with each other, so one can stand for them all.
+// The same goes for the tables.
+fn Rivals.add_rivals(edit self, plan: Plan, page: PageId, cell: Cell) {
+  var unrivaled = [List<Size>(), List<Size>()]
+  for count, write in cell.writes {
+    overwritten = plan.targets[plan.target_after(cell, count)].entry
+    if is_page(overwritten) { unrivaled[Int(overwritten is :to_table(_))].push(count) }
+
+    written = plan.targets[plan.writes[write].target]
+    for edit counts in unrivaled {
+      first = counts.first() else continue
+      if not plan.may_conflict(plan.targets[plan.target_after(cell, first)], written) { continue }
+      @in_table[page].push(write)
+      for earlier in counts.take() {
+        @of_overwritten[cell.writes[earlier]] = write
+        @note(plan.target_after(cell, earlier), write)
+      }
+    }
+  }
+}
+
+fn is_page(entry: Entry) -> Bool { entry is :to_table(_) | :to_frame(_, _) }
+
+fn Rivals.note(edit self, target: TargetId, rival: Size) {
+  @of_target[target] = min(@of_target[target] else rival, rival)
+}
+
+// Gives each table's rival to all that can be found in it.
+fn Rivals.pass_down(edit self, plan: Plan) {
+  ids = List.filled_by(plan.targets.size, id => id).sorted_by(id => plan.targets[id].depth)
+  for id in ids {
+    (:to_table(page), some(rival)) = (plan.targets[id].entry, @of_target[id]) else continue
+    for cell in plan.cells[page] {
+      for count in 0..=cell.writes.size { @note(plan.target_after(cell, count), rival) }
+    }
+  }
+}
+
+fn Rivals.add_stages(edit self, plan: Plan) {
+  for stage, action in plan.actions {
+    window = plan.stages[stage].writes
+    match action {
+      :write(_, entry) => if is_page(entry) {
+        @edit_stages(plan, window.end(), stages => stages.ends.push(stage + 1))
+      }
+      :barrier => for write in window.first..window.end() {
+        @edit_stages(plan, write, stages => stages.barriers.push(stage))
+      }
+      :wait => @waits.push(stage)
+      :flush(_) | :free(_) | :check => {}
+    }
+  }
+}
+
+fn Rivals.edit_stages(edit self, plan: Plan, write: Size, change: fn(edit Stages)) {
+  level = Size(plan.targets[plan.writes[write].target].depth - 1)
+  change(edit @by_level[level])
+  change(edit @by_index.get_or_insert((level, place_of(plan, write).index), Stages {}))
+}
+
+fn place_of(plan: Plan, write: Size) -> Place {
+  :write(place, _) = plan.actions[plan.writes[write].instruction] else panic("it's a write")
+  place
+}
+
+// Returns the first stage at which a rival of this target, or of a link before it, has been run.
+pub fn Rivals.stage_against(self, plan: Plan, target: TargetId) -> Size? {
+  plan.writes[try @of_target[target]].instruction + 1
+}
+
+// The same for the rivals in a table that no barrier has landed yet.
+pub fn Rivals.stage_within(self, plan: Plan, view: View) -> Size? {
+  rival = try first_from(@in_table[view.page], plan.stages[view.next].writes.first)
+  plan.writes[rival].instruction + 1
+}
+
+// Returns the stage of the wait that a flush holds up, if one does come.
+pub fn Rivals.wait_for(self, plan: Plan, flush: Size) -> Size? {
+  first_from(@waits, plan.flushes[flush].instruction)
+}
+
+// Returns the first turn from `stage` on, for walks to any address with a packed prefix of `size`
+// indexes. There's none once the last end has passed.
+pub fn Rivals.first_turn(
+  self,
+  plan: Plan,
+  prefix: u64,
+  size: Size,
+  prospect: Prospect,
+  stage: Size,
+) -> Turn? {
+  var end: Size? = none, barrier: Size? = none
+  late = max(stage, prospect.from)
+  for level, whole in @by_level {
+    stages = if level < size {
+      @by_index.get((level, plan.index_at(prefix, level))) else continue
+    } else {
+      whole
+    }
+
+    end = earlier(end, first_from(stages.ends, late))
+    least = if level < prospect.early_levels { stage } else { late }
+    barrier = earlier(barrier, first_from(stages.barriers, least))
+  }
+
+  first = min(try end, barrier else Int.max_value())
+  Turn { stage: Size(first), is_end: first == end }
+}
+
+pub fn earlier(one: Size?, other: Size?) -> Size? {
+  if (one, other) is (some(first), some(second)) { min(first, second) } else { one else other }
+}
+
+// Returns the indexes of a table at which two walks may have to come apart now. Either the second
+// can find a rival there, or a barrier is about to take away what the first has to find, there or
+// further down.
+pub fn Rivals.fork_indexes(self, plan: Plan, view: View) -> List<Size> {
+  window = plan.stages[view.next].writes
+  is_at_barrier = plan.actions.get(view.next) is some(:barrier)
+  var writes = open_writes(plan, view)
+  if is_at_barrier {
+    unlinks = @unlinks[view.page]
+    for write in unlinks[unlinks.partition_point(write => write < window.end())..] {
+      if not (plan.writes[write].previous is some(previous) and previous >= window.end()) {
+        writes.push(write)
+      }
+    }
+  }
+
+  writes.retain(
+    write => @of_overwritten[write] is some(rival) and (is_at_barrier or rival < window.end())
+  )
+  Set.of(writes.map(write => place_of(plan, write).index)).keys()
+}
+
+// Returns the indexes of a table at which a barrier could take something away, there or further
+// down.
+pub fn Rivals.urgent_indexes(self, plan: Plan, view: View) -> List<Size> {
+  written = open_writes(plan, view).map(write => place_of(plan, write).index)
+  Set.of(written + @branches[view.page]).keys().filter(index => survey.is_live(plan, view, index))
+}
+
+// Returns the writes to a table since the last barrier.
+fn open_writes(plan: Plan, view: View) -> List<Size> {
+  window = plan.stages[view.next].writes
+  List
+    .filled_by(window.count, slot => Size(window.first + slot))
+    .filter(write => place_of(plan, write).page == view.page)
+}
