@@ -1,6 +1,7 @@
 // One layer of the breadth-first search: the groups whose first states are at one depth.
 import ./group
 import ./group_set { GroupSet }
+import ./pair { Surveys }
 import ./space { Space }
 import ./survey { View }
 
@@ -11,6 +12,9 @@ const prefetch_distance = 12
 // there, and that walker's groups that have them. The groups of a conflict have made the read that
 // commits it, so they're one step deeper.
 pub data Sighting { depth: Size, walker: Size, groups: List<u64>, is_conflict: Bool = false }
+
+// The sighting with the lowest rank is the one to report. A conflict loses a tie on any core.
+fn Sighting.rank(self) -> (Size, Bool, Size) { (@depth, @is_conflict, @walker) }
 
 // A whole layer as it was, for claims about all that a search has been through.
 pub data Layer { groups: List<u64>, width: Size }
@@ -34,8 +38,13 @@ pub type Frontier {
 spec fn Frontier.layer(self) -> Layer { Layer { groups: @groups, width: @width } }
 
 // The steps from the first state of a layer's group to its nearest violation. The walk hasn't read
-// the table that it holds, so no write there has had to land.
-fn steps_to_violation(packed: Space, found: [u64]) -> Size? {
+// the table that it holds, so no write there has had to land. A conflict's is one step back. Two
+// walks are never the shortest way to any other violation.
+fn steps_to_violation(packed: Space, found: [u64]) -> Int? {
+  if packed.rivals is not none and not packed.is_single(found) {
+    return if packed.has_conflict(found) { -1 } else { none }
+  }
+
   if group.is_forbidden(packed, found) { return 0 }
   survey.steps_to_junk(packed.plan, try group.view_of(packed, found))
 }
@@ -98,7 +107,9 @@ pub fn Frontier.advance(edit self, packed: Space, limit: Int) {
 
   // No violation is missed or forgotten, and none is sighted at a depth that has been passed.
   claim if (old self).is_clear(packed, (old @nearest)?.depth) { @is_clear(packed, @nearest?.depth) }
-  claim if @nearest is some(now) { now.depth >= @depth or now.depth == (old @nearest)?.depth }
+  claim if @nearest is some(now) {
+    now.depth >= @depth - packed.lag() or now.depth == (old @nearest)?.depth
+  }
 
   @leap(packed, limit)
   @depth += 1
@@ -114,10 +125,15 @@ fn Frontier.leap(edit self, packed: Space, limit: Int) {
   claim waiting_words(@later) - waiting_words(old @later) <= @state_count - old @state_count
 
   earlier = @groups.take()
-  var leaps = List<u64>(), live = Map<View, List<Size>>()
+  var leaps = List<u64>(), surveys = Surveys {}
   for found in earlier.chunks(@width) {
     leaps.clear()
-    group.add_new_leaps(packed, found, limit - @state_count, edit live, edit leaps)
+    if packed.rivals is some(rivals) {
+      pair.add_leaps(packed, rivals, found, limit - @state_count, edit surveys, edit leaps)
+    } else {
+      group.add_new_leaps(packed, found, limit - @state_count, edit surveys.live, edit leaps)
+    }
+
     @state_count += leaps.size
     if @state_count >= limit { return }
     put_off(packed, @depth, leaps, @width, edit @later)
@@ -150,8 +166,9 @@ fn add_later(edit later: Deque<List<u64>>, delay: Int, found: [u64]) {
 
 // Lets go of each stage whose groups all begin at earlier depths.
 fn Frontier.forget_passed_stages(edit self, packed: Space) {
+  most_reads = packed.plan.levels.size * if packed.rivals is none { 1 } else { 2 }
   while packed.plan.stages.get(@first_stage) is some(stage) {
-    if stage.depth + packed.plan.levels.size + stage.writes.count >= @depth { return }
+    if stage.depth + most_reads + stage.writes.count >= @depth { return }
     if @seen.swap_remove(@first_stage) is some(passed) { @expected_size = passed.size }
     @first_stage += 1
   }
@@ -185,7 +202,7 @@ fn Frontier.take_in(edit self, packed: Space, arrivals: [u64], limit: Int) {
 // Looks for violations in the groups of a layer, once it's whole.
 fn Frontier.inspect(edit self, packed: Space) {
   claim @layers == old @layers + [@layer()] and @layer().is_clear(packed, @depth, @nearest?.depth)
-  claim has_come_nearer(old @nearest, @nearest, @depth)
+  claim has_come_nearer(old @nearest, @nearest, @depth - packed.lag())
 
   @layers = proof_only(@layers + [@layer()])
   var junk = Map<View, Size?>()
@@ -198,14 +215,17 @@ fn Frontier.inspect(edit self, packed: Space) {
     }
 
     found = @groups.chunk(position, @width)
-    var steps: Size = 0
-    if not group.is_forbidden(packed, found) {
+    var steps = 0
+    if packed.rivals is not none and not packed.is_single(found) {
+      if not packed.has_conflict(found) { continue }
+      steps = -1
+    } else if not group.is_forbidden(packed, found) {
       view = group.view_of(packed, found) else continue
       steps =
         junk.get_or_insert_by(view, () => survey.steps_to_junk(packed.plan, view)) else continue
     }
 
-    note(edit @nearest, @depth + steps, Size(packed.walker.get(found)), found)
+    note(edit @nearest, @depth + steps, Size(packed.walker.get(found)), found, steps < 0)
   }
 }
 
@@ -216,12 +236,19 @@ spec fn has_come_nearer(before: Sighting?, after: Sighting?, depth: Int) -> Bool
   now.depth == was.depth or depth <= now.depth < was.depth
 }
 
-fn note(edit nearest: Sighting?, depth: Size, walker: Size, found: [u64]) {
+fn note(
+  edit nearest: Sighting?,
+  depth: Size,
+  walker: Size,
+  found: [u64],
+  is_conflict: Bool = false,
+) {
   claim nearest?.depth == min((old nearest)?.depth else depth, depth)
 
-  if edit nearest is some(known) and (known.depth, known.walker) <= (depth, walker) {
-    if (known.depth, known.walker) == (depth, walker) { known.groups.extend(found) }
+  rank = (depth, is_conflict, walker)
+  if edit nearest is some(known) and known.rank() <= rank {
+    if known.rank() == rank { known.groups.extend(found) }
   } else {
-    nearest = Sighting { depth, walker, groups: found }
+    nearest = Sighting { depth, walker, groups: found, is_conflict }
   }
 }

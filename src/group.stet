@@ -71,9 +71,8 @@ pub fn of_state(packed: Space, state: [u64]) -> List<u64> {
   group
 }
 
-// Adds each group that's one leap further on to `out`, apart from reads that gain nothing by coming
-// after the last instruction. A search from the start makes them before it, and a run leads to the
-// same groups. It may stop once `out` has `most_words`. `live` keeps the surveys that it makes.
+// Adds each group that's one leap further on to `out`, apart from reads that aren't new. It may
+// stop once `out` has `most_words`. `live` keeps the surveys that it makes.
 pub inline fn add_new_leaps(
   packed: Space,
   group: [u64],
@@ -82,7 +81,18 @@ pub inline fn add_new_leaps(
   edit out: List<u64>,
 ) {
   if next_stop(packed, group) is some(stop) { add_run(packed, group, stop, edit out) }
+  add_new_reads(packed, group, most_words, edit live, edit out)
+}
 
+// Leaves out the reads that gain nothing by coming after the last instruction. A search from the
+// start makes them before it, and a run leads to the same groups.
+pub inline fn add_new_reads(
+  packed: Space,
+  group: [u64],
+  most_words: Int,
+  edit live: Map<View, List<Size>>,
+  edit out: List<u64>,
+) {
   stage = packed.stage(group)
   held = packed.held(group)
   :to_table(page) = held.entry else return
@@ -152,26 +162,35 @@ pub inline fn next_stop(packed: Space, group: [u64]) -> Size? {
   // A table can be read again after each flush. A frame only stops now and then, so that no leap
   // has more work to do than the limit counts it for.
   spacing = if held is :to_table(_) { 1 } else { packed.layout.bit_count }
-  sent = packed.sent_flushes(packed.walker.get(group))
-  passed = count_below(sent, packed.stage(group).flushes.end())
-  if sent.get((passed + 1).round_up(spacing) - 1) is some(number) {
-    stop = min(stop, packed.plan.flushes[number].instruction + 1)
-  }
-
-  stop
+  min(stop, flush_stop(packed, group, spacing) else stop)
 }
 
-// Adds the group that comes of running the instructions before `stop`, unless a wait on the way has
-// a flush stuck.
-pub inline fn add_run(packed: Space, group: [u64], stop: Size, edit out: List<u64>) {
+// Returns the next stage that follows a multiple of `spacing` of the walker's flushes.
+pub inline fn flush_stop(packed: Space, group: [u64], spacing: Size) -> Size? {
+  sent = packed.sent_flushes(packed.walker.get(group))
+  passed = count_below(sent, packed.stage(group).flushes.end())
+  packed.plan.flushes[try sent.get((passed + 1).round_up(spacing) - 1)].instruction + 1
+}
+
+// Returns the first flush that's stuck at a wait on the way to `stop`.
+pub inline fn first_stuck(packed: Space, group: [u64], stop: Size) -> Size? {
   (from, to) = (packed.stage(group), packed.plan.stages[stop])
   walker = packed.walker.get(group)
   for number in sent_between(packed, walker, from.flushes.first, to.flushes.first) {
     was_open =
       number < from.flushes.end() and packed.pending_flushes.has(group, number - from.flushes.first)
-    if not was_open and would_drop(packed, group, number) { return }
+    if not was_open and would_drop(packed, group, number) { return number }
   }
 
+  none
+}
+
+// Adds the group that comes of running the instructions before `stop`, unless a wait on the way has
+// a flush stuck.
+pub inline fn add_run(packed: Space, group: [u64], stop: Size, edit out: List<u64>) {
+  if first_stuck(packed, group, stop) is not none { return }
+
+  (from, to) = (packed.stage(group), packed.plan.stages[stop])
   edit after = push_copy(edit out, group)
   packed.next.set(edit after, u64(stop))
   if to.writes.first != from.writes.first { packed.pending_writes.clear(edit after) }

@@ -2,9 +2,173 @@
 //
 // Such a group is like any other, but a flush is only open if there has been a moment at which it
 // would have dropped neither link.
+//
+// The first walk is the one that finds the older value where the two come apart, and the search has
+// already followed it that far as a single walk. A flush that drops a link to a table drops all
+// those above it too. So in a shortest trace, the second walk begins in one of two ways:
+// - It forks: it keeps the link to the table in which they come apart, and shares every read so
+//   far.
+// - It starts from the root, once the first has passed that table.
+//
+// From then on, each read is put off until its last chance, which is one of these:
+// - The stage after a write that either walk can see. A trace has no use for later instructions, so
+//   it ends at such a stage.
+// - A barrier that lands a write which either walk may have to miss.
+// - A wait that has a flush stuck.
 import ./bits { push_copy }
 import ./group
+import ./rivals { Prospect, Rivals, Turn, earlier }
+import ./scenario { PageId }
 import ./space { Space, Walk }
+import ./survey { View }
+
+// The indexes that are worth reading in a table are the same for every link to it, so they're kept.
+pub data Surveys {
+  live: Map<View, List<Size>> = Map(),
+  urgent: Map<View, List<Size>> = Map(),
+  forks: Map<View, List<Size>> = Map(),
+}
+
+// Which reads can't be put off any longer: all, or those that a barrier could spoil.
+type Due = all | urgent
+
+// Does for any group what `group.add_new_leaps` does for a single walk, with the leaps that lead to
+// a conflict too.
+pub fn add_leaps(
+  packed: Space,
+  rivals: Rivals,
+  found: [u64],
+  most_words: Int,
+  edit surveys: Surveys,
+  edit out: List<u64>,
+) {
+  (following, forking) = (prospect(packed, rivals, found), fork_prospect(packed, rivals, found))
+  turn =
+    earlier(next_turn(packed, rivals, found, following), next_turn(packed, rivals, found, forking))
+  if next_stop(packed, rivals, found, turn) is some(stop) {
+    group.add_run(packed, found, stop, edit out)
+  }
+
+  is_single = packed.is_single(found)
+  if is_single {
+    group.add_new_reads(packed, found, most_words, edit surveys.live, edit out)
+  }
+
+  if due_reads(packed, rivals, found, forking) is not none {
+    add_forks(packed, rivals, found, most_words, edit surveys, edit out)
+  }
+
+  due = due_reads(packed, rivals, found, following) else return
+  for walk in Walk.all {
+    if is_single and walk is :first { continue }
+    :to_table(page) = packed.held_by(found, walk).entry else continue
+    view = view_at(packed, found, page)
+    if packed.forced_index(found, walk) is some(index) {
+      add_reads(packed, found, walk, [index], most_words, edit out)
+    } else if due is :all {
+      live = surveys.live.get_or_insert_by(view, () => survey.live_indexes(packed.plan, view))
+      add_reads(packed, found, walk, live, most_words, edit out)
+    } else {
+      urgent = surveys.urgent.get_or_insert_by(view, () => rivals.urgent_indexes(packed.plan, view))
+      add_reads(packed, found, walk, urgent, most_words, edit out)
+    }
+  }
+}
+
+fn view_at(packed: Space, found: [u64], page: PageId) -> View {
+  View { next: Size(packed.next.get(found)), page }
+}
+
+// Returns none unless the first walk may have found something that has a rival. Until that's run, a
+// walk from the root has no need to read as far down as the first has.
+fn prospect(packed: Space, rivals: Rivals, found: [u64]) -> Prospect? {
+  from = try rivals.stage_against(packed.plan, Size(packed.target.get(found)))
+  early_levels = if packed.is_single(found) {
+    packed.held(found).depth - 1
+  } else {
+    packed.plan.levels.size
+  }
+
+  Prospect { from, early_levels }
+}
+
+// Returns none unless a single walk holds a table that has a rival in it. Every core has the root,
+// so there's no need to fork there.
+fn fork_prospect(packed: Space, rivals: Rivals, found: [u64]) -> Prospect? {
+  if not packed.is_single(found) or packed.held(found).depth == 0 { return none }
+  from = try rivals.stage_within(packed.plan, try group.view_of(packed, found))
+  Prospect { from, early_levels: packed.plan.levels.size }
+}
+
+fn turn_from(packed: Space, rivals: Rivals, found: [u64], awaited: Prospect, stage: Size) -> Turn? {
+  rivals.first_turn(
+    packed.plan,
+    packed.prefix.get(found),
+    packed.address_size(found),
+    awaited,
+    stage,
+  )
+}
+
+fn next_turn(packed: Space, rivals: Rivals, found: [u64], awaited: Prospect?) -> Size? {
+  turn_from(packed, rivals, found, try awaited, Size(packed.next.get(found)) + 1)?.stage
+}
+
+// Returns the stage that the group runs to. A pair stops now and then, as a single frame does, and
+// goes no further than its last turn.
+fn next_stop(packed: Space, rivals: Rivals, found: [u64], turn: Size?) -> Size? {
+  stop = if packed.is_single(found) {
+    usual = try group.next_stop(packed, found)
+    min(turn else return usual, usual)
+  } else {
+    try earlier(try turn, group.flush_stop(packed, found, packed.layout.bit_count))
+  }
+
+  // A walk may get a flush unstuck by reading on, unless it has come to its frame.
+  stuck = group.first_stuck(packed, found, stop) else return stop
+  for walk in Walk.all {
+    held = packed.held_by(found, walk)
+    if held.entry is :to_frame(_, _)
+        and packed.is_dropped(found, held, packed.plan.flushes[stuck]) {
+      return none
+    }
+  }
+
+  wait = rivals.wait_for(packed.plan, stuck) else panic("it's stuck at a wait")
+  if wait > Size(packed.next.get(found)) { wait } else { none }
+}
+
+fn due_reads(packed: Space, rivals: Rivals, found: [u64], prospect_of: Prospect?) -> Due? {
+  (awaited, next) = (try prospect_of, Size(packed.next.get(found)))
+  turn = try turn_from(packed, rivals, found, awaited, next)
+  if turn.stage == next {
+    return if turn.is_end { :all } else { :urgent }
+  }
+
+  // A wait only hurries the start of a second walk if that can get past the first one's cell.
+  if not packed.is_at_wait(found) or (packed.is_single(found) and next < awaited.from) {
+    return none
+  }
+
+  if group.has_stuck_flush(packed, found, packed.stage(found)) { :all } else { none }
+}
+
+// Adds the pairs in which the second walk stays at a single one's table, and the first reads on.
+fn add_forks(
+  packed: Space,
+  rivals: Rivals,
+  found: [u64],
+  most_words: Int,
+  edit surveys: Surveys,
+  edit out: List<u64>,
+) {
+  view = group.view_of(packed, found) else return
+  var forked = copy found
+  packed.second.set(edit forked, packed.target.get(found))
+  packed.shared.set(edit forked, u64(packed.held(found).depth))
+  indexes = surveys.forks.get_or_insert_by(view, () => rivals.fork_indexes(packed.plan, view))
+  add_reads(packed, forked, :first, indexes, most_words, edit out)
+}
 
 // Adds the groups that come of one walk's reading these indexes, apart from those that can't lead
 // to a conflict. It stops once `out` has `most_words`.

@@ -1,4 +1,5 @@
 // These tests take a scenario's text to the report's, and hold that against the models.
+import random
 import ./coverage
 import ./frontier { Sighting }
 import ./model
@@ -44,7 +45,7 @@ test "the random worlds come to every verdict, often" {
 // The plain machine is all that vouches for a printed trace, so it has to refuse a wrong one.
 test "the plain machine and the model judge a damaged trace alike" (seed: u64) {
   set_time_limit(120s)
-  world = worlds.random_world(seed)
+  world = each(worlds.random_world(seed), random_world_with_conflicts(seed))
   given = parse.scenario_from(world.text())
   :violated(found) = search.explore(given, 1_000_000).verdict else return
   for position in 0..found.steps.size {
@@ -151,5 +152,56 @@ fn printed(given: Scenario, trace: Trace) -> model.Printed {
   model.Printed {
     headline: "unsafe: {violation_text(given, trace)}",
     steps: trace.steps.map(step => "{actor(step)} {step_text(given, step)}"),
+  }
+}
+
+// Returns the report's first line. The report has to be that of the same file with no `forbid`
+// line, unless the model has a conflict with a shorter trace.
+fn headline_with_conflicts(world: model.World) -> Text {
+  given = parse.scenario_from(world.text())
+  whole = search.explore(given, Int.max_value())
+  usual = search.explore(
+    parse.scenario_from(model.World { ..world, forbidden: [] }.text()),
+    Int.max_value(),
+  )
+  usual_size = if usual.verdict is :violated(trace) { trace.steps.size } else { Int.max_value() }
+  if model.first_conflict(world) is some(expected) and expected.steps.size < usual_size {
+    expect whole.verdict is :violated(trace) and printed(given, trace) == expected
+  } else {
+    expect whole.verdict == usual.verdict
+  }
+
+  text(given, whole).cut('\n').0
+}
+
+test "a forbid line only changes the report to the model's first trace to a conflict" (seed: u64) {
+  set_time_limit(120s)
+  _ = headline_with_conflicts(swaps.random_swaps(seed))
+}
+
+test "the random swaps come to every verdict, often" {
+  set_time_limit(240s)
+  headlines = List.filled_by(300, seed => headline_with_conflicts(swaps.random_swaps(u64(seed))))
+  for kind in ["no interleaving", "freed", "stale", "conflicting", "core 2 holds", "from 0.0.0"] {
+    expect headlines.count(line => line.contains(kind)) >= 3
+  }
+}
+
+fn random_world_with_conflicts(seed: u64) -> model.World {
+  var rng = random.new(~seed)
+  model.World { ..worlds.random_world(seed), forbidden: swaps.random_forbidden(edit rng) }
+}
+
+test "with conflicts too, no interleaving of all the cores has a shorter trace" (seed: u64) {
+  set_time_limit(120s)
+  world = random_world_with_conflicts(seed)
+  given = parse.scenario_from(world.text())
+  verdict = search.explore(given, Int.max_value()).verdict
+  if verdict is :violated(trace) {
+    found = printed(given, trace)
+    expect model.replay_printed(world, found.steps.map(line => line[..])) == found.headline
+    expect model.shortest_trace(world) == trace.steps.size
+  } else {
+    expect verdict == :safe and model.shortest_trace(world) is none
   }
 }

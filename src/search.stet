@@ -60,13 +60,14 @@ fn search(packed: Space, limit: StateLimit) -> Ending {
   }
 
   // A violation at depth n takes n + 1 steps. Every layer that could have a shorter trace than the
-  // verdict allows was looked at whole, and none of them has one.
+  // verdict allows was looked at whole, and none of them has one. A conflict shows a layer late.
   claim if verdict is :violated(trace) {
-    layers.size == trace.steps.size and result.frontier.is_clear(packed, trace.steps.size - 1)
+    0 <= layers.size - trace.steps.size <= packed.lag()
+      and result.frontier.is_clear(packed, trace.steps.size - 1)
   }
 
   claim if verdict is :inconclusive(cleared) {
-    layers.size >= cleared and result.frontier.is_clear(packed, cleared)
+    layers.size >= cleared + packed.lag() and result.frontier.is_clear(packed, cleared)
   }
 
   var frontier = Frontier.new(packed, group.first_groups(packed))
@@ -74,13 +75,13 @@ fn search(packed: Space, limit: StateLimit) -> Ending {
 
   while frontier.state_count < limit {
     invariant frontier.is_clear(packed, frontier.nearest?.depth)
-    invariant if frontier.nearest is some(known) { known.depth >= frontier.depth }
+    invariant if frontier.nearest is some(known) { known.depth >= frontier.depth - packed.lag() }
     invariant if frontier.state_count < limit { frontier.layers.size == frontier.depth + 1 }
 
     state_count = frontier.state_count
 
     // A whole layer is looked at before the next is begun, so the first trace is a shortest one.
-    if frontier.nearest is some(sighting) and sighting.depth == frontier.depth {
+    if frontier.nearest is some(sighting) and sighting.depth <= frontier.depth {
       trace = route.trace_to(packed, sighting)
       return Ending {
         finding: Finding { verdict: :violated(trace), state_count, state_bits },
@@ -95,6 +96,7 @@ fn search(packed: Space, limit: StateLimit) -> Ending {
     frontier.advance(packed, limit)
   }
 
-  finding = Finding { verdict: :inconclusive(frontier.depth), state_count: limit, state_bits }
+  cleared = max(frontier.depth - packed.lag(), 0)
+  finding = Finding { verdict: :inconclusive(cleared), state_count: limit, state_bits }
   Ending { finding, frontier }
 }

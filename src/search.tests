@@ -1,6 +1,7 @@
 import ./machine { Violation }
 import ./parse
 import ./plain
+import ./swaps
 import ./tangles
 import ./worlds
 
@@ -217,4 +218,20 @@ test "a search with a few dozen ways to a link finishes in time, at the largest 
 test "the limit stops a search in time, however many ways there are to a link" (seed: u64) {
   given = tangles.random_maze(seed, most_tables: 4, most_levels: 30, forks: 2)
   expect explore(given, 50_000).verdict is :safe | :inconclusive(_)
+}
+
+test "with conflicts too, each limit that's reached is inconclusive, and clears no trace" (
+  seed: u64,
+) {
+  set_time_limit(120s)
+  given = parse.scenario_from(swaps.random_swaps(seed).text())
+  whole = explore(given, Int.max_value())
+  for limit in 1..=whole.state_count {
+    stopped = explore(given, limit)
+    :inconclusive(cleared) = stopped.verdict else panic("a limit of {limit} is reached")
+    expect stopped.state_count == limit
+    if whole.verdict is :violated(trace) { expect cleared < trace.steps.size }
+  }
+
+  expect explore(given, whole.state_count + 1) == whole
 }

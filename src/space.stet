@@ -17,6 +17,7 @@
 import ./bits { Field, Flags, Layout }
 import ./machine { Link, Step, Violation }
 import ./plan { Cell, PackedFlush, Plan, Stage, Target, TargetId }
+import ./rivals { Rivals }
 import ./scenario { PageId, Scenario }
 
 pub type Walk = first | second
@@ -39,6 +40,7 @@ pub data Untried { cell: Size = 0, write: Size = 0, flush: Size = 0 }
 
 pub type Space {
   pub readonly plan: Plan,
+  pub readonly rivals: Rivals?,  // none unless some conflict is forbidden
   walkers: List<Size>,
   sent: List<List<Size>>,  // the numbers of the flushes that are sent to each walker
   pub readonly layout: Layout,
@@ -92,8 +94,10 @@ pub fn Space.new(given: Scenario) -> Space {
   shared = layout.add_field(if has_pairs { scenario.bits_for(plan.levels.size) } else { 0 })
   pending_writes = layout.add_flags(most_writes)
   pending_flushes = layout.add_flags(most_flushes)
+  rivals: Rivals? = if has_pairs { Rivals.new(plan) } else { none }
   Space {
     plan,
+    rivals,
     walkers,
     sent,
     layout,
@@ -127,6 +131,10 @@ fn flushes_sent_to(core: Size, flushes: [PackedFlush]) -> List<Size> {
 
   numbers
 }
+
+// A conflict only shows in the state after its last read, and any other violation in the state
+// before it. Returns by how many steps a violation can show late.
+pub fn Space.lag(self) -> Size { Int(@rivals is not none) }
 
 // Returns the states that the search starts from, one after another.
 pub fn Space.first_states(self) -> List<u64> {

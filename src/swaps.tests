@@ -20,7 +20,7 @@ pub fn random_forbidden(edit rng: Rng) -> List<Text> {
 
 pub fn random_swaps(seed: u64) -> World {
   var rng = random.new(seed)
-  (cores, levels, care) = (rng.between(1, 3), rng.between(1, 4), 0.6 + 0.4 * rng.float())
+  (cores, levels, care) = (rng.between(1, 3), rng.between(1, 4), 0.75 + 0.25 * rng.float())
   world = World { cores, tables: [], ops: [], forbidden: random_forbidden(edit rng) }
   var maker = Maker { rng, world, levels, care }
   for level in 1..=levels {
@@ -28,6 +28,15 @@ pub fn random_swaps(seed: u64) -> World {
   }
 
   for _ in 0..maker.rng.between(1, 3) { maker.swap() }
+
+  // Most swaps are harmless, so this looks for a last one that isn't.
+  for _ in 0..maker.rng.between(0, 12) {
+    if model.first_conflict(maker.world) is not none { break }
+    before = copy maker.world.ops
+    maker.swap()
+    if model.first_conflict(maker.world) is none { maker.world.ops = before }
+  }
+
   if maker.rng.chance(0.1) {
     op: Op = if maker.rng.chance(0.5) { :check } else { :free("x") }
     at = maker.rng.between(0, maker.world.ops.size)
@@ -90,6 +99,9 @@ fn Maker.stray_op(edit self) -> Op {
 fn Maker.flush(edit self) -> Op {
   var indexes = List.filled(@rng.between(0, @levels), "0"), cores = @all_cores()
   if not indexes.is_empty() and @rng.chance(0.4) { indexes[indexes.size - 1] = "1" }
-  if cores.size > 1 and @rng.chance(0.2) { _ = cores.remove(@rng.below(cores.size)) }
+  if cores.size > 1 and @rng.chance(0.3) {
+    _ = cores.remove(max(@rng.below(cores.size), @rng.below(cores.size)))
+  }
+
   :flush(if indexes.is_empty() { "all" } else { indexes.join(".") }, @rng.chance(0.3), cores)
 }
