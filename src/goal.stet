@@ -2,6 +2,8 @@
 // spares the route's scout from looking anywhere else.
 import ./frontier { Sighting }
 import ./group
+import ./pair
+import ./rivals { Prospect }
 import ./space { Move, Space, Walk }
 
 // The lists of numbers are sorted.
@@ -138,6 +140,20 @@ inline fn Goal.is_wrong_frame(self, packed: Space, target: Size) -> Bool {
 // Returns the next stage at which a group is worth a look, if any is.
 pub fn Goal.next_stop(self, packed: Space, found: [u64]) -> Size? {
   later = Size(packed.next.get(found)) + 1
-  may_read = @is_conflict or packed.held(found).entry is :to_table(_)
-  group.first_from(if may_read { @turns } else { @ends }, later)
+  if not @is_conflict {
+    return group.first_from(
+      if packed.held(found).entry is :to_table(_) { @turns } else { @ends },
+      later,
+    )
+  }
+
+  // A second walk can always read on, so it only stops at the turns of its own address.
+  rivals = packed.rivals else panic("a conflict is forbidden")
+  from = try group.first_from(@ends, later)
+  turn = try pair.next_turn(packed, rivals, found, Prospect {
+    from,
+    early_levels: packed.plan.levels.size,
+  })
+
+  pair.stop_short(packed, rivals, found, turn)
 }

@@ -110,7 +110,7 @@ fn turn_from(packed: Space, rivals: Rivals, found: [u64], awaited: Prospect, sta
   )
 }
 
-fn next_turn(packed: Space, rivals: Rivals, found: [u64], awaited: Prospect?) -> Size? {
+pub fn next_turn(packed: Space, rivals: Rivals, found: [u64], awaited: Prospect?) -> Size? {
   turn_from(packed, rivals, found, try awaited, Size(packed.next.get(found)) + 1)?.stage
 }
 
@@ -124,7 +124,12 @@ fn next_stop(packed: Space, rivals: Rivals, found: [u64], turn: Size?) -> Size? 
     try earlier(try turn, group.flush_stop(packed, found, packed.layout.bit_count))
   }
 
-  // A walk may get a flush unstuck by reading on, unless it has come to its frame.
+  stop_short(packed, rivals, found, stop)
+}
+
+// Returns the stop, or else the wait before it that has a flush stuck. A walk may open that flush
+// by reading on, unless it has come to its frame.
+pub fn stop_short(packed: Space, rivals: Rivals, found: [u64], stop: Size) -> Size? {
   stuck = group.first_stuck(packed, found, stop) else return stop
   for walk in Walk.all {
     held = packed.held_by(found, walk)

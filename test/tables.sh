@@ -6,15 +6,17 @@ ulimit -t 10
 cores=${1:-together}
 
 # Prints an update of $1 entries, on a machine with four levels and a full table beside them.
-#   $2  fill, split, unmap or protect
+#   $2  fill, split, unmap, protect, move or collapse
 #   $3  what follows each write: nothing (batch), a barrier and a flush (flush), or a wait too (wait)
 #   $4  what a flush names: a page, its leaves, or all
 #   $5  whom it's sent to: all cores (together), or each in turn (apart)
 #   $6  what's left out: nothing, each barrier, flush or wait, the last such, or the last core
+#   $7  the conflicts that are forbidden, if any. Then a last flush leaves nothing stale
 update() {
-  awk -v n="$1" -v kind="$2" -v order="$3" -v scope="$4" -v cores="$5" -v slip="$6" '
+  awk -v n="$1" -v kind="$2" -v order="$3" -v scope="$4" -v cores="$5" -v slip="$6" \
+    -v forbid="${7:-}" '
     function row(head, word, i) {
-      for (i = 0; i < n; i++) head = head " " word (word ~ /^[pq]$/ ? i : "")
+      for (i = 0; i < n; i++) head = head " " word (word ~ /^[pqr]$/ ? i : "")
       print head
     }
 
@@ -49,25 +51,40 @@ update() {
 
     function change_pages(i) {
       for (i = 0; i < n; i++) {
-        print "write leaf[" i "] = " (kind == "unmap" ? "empty" : "p" i ":ro")
+        print "write leaf[" i "] = " (kind == "protect" ? "p" i ":ro" : "empty")
         if (order != "batch" || i == n - 1) step("barrier", i == n - 1)
         if (order != "batch") flush("0.0.0." i, i == n - 1)
         if (order == "wait") step("wait", i == n - 1)
+        if (order == "wait" && kind == "move") print "write leaf[" i "] = r" i
       }
 
       if (order == "batch") for (i = 0; i < n; i++) flush("0.0.0." i, i == n - 1)
       if (order != "wait") step("wait", 1)
       if (kind == "unmap") for (i = 0; i < n; i++) print "free p" i
+      if (order != "wait" && kind == "move") for (i = 0; i < n; i++) print "write leaf[" i "] = r" i
+    }
+
+    function collapse(i) {
+      print "write middle[0] = empty"
+      step("barrier", 1)
+      for (i = 0; i < n; i++) {
+        flush("0.0.0." i, i == n - 1)
+        if (order == "wait" || i == n - 1) step("wait", i == n - 1)
+      }
+
+      print "write middle[0] = large"
     }
 
     BEGIN {
       is_new = kind == "fill" || kind == "split"
       print "cores 64"
       row("frames large", "p"); row("frames", "q")
+      if (kind == "move") row("frames", "r")
       row("table root level 1 = upper", "empty"); row("table upper level 2 = middle", "empty")
       print "table middle level 3 =", (kind == "fill" ? "empty" : is_new ? "large" : "leaf"), "other"
       row("table leaf level 4 =", is_new ? "junk" : "p"); row("table other level 4 =", "q")
-      if (is_new) link_table(); else change_pages()
+      if (is_new) link_table(); else if (kind == "collapse") collapse(); else change_pages()
+      if (forbid) print "barrier\nflush all\nwait\nforbid " forbid
     }'
 }
 
@@ -105,6 +122,27 @@ for slip in nothing barrier flush wait last-barrier last-flush last-wait last-co
 done
 
 for slip in nothing barrier; do check unmap batch page apart $slip; done
+
+# With no slip there's no conflict, and with any there's one that nothing else would have shown.
+check_conflicts() {
+  check "$@" 'remap resize'
+  [ "$5" = nothing ] || grep -q 'holds conflicting' out || { echo "$*: $(head -1 out)"; exit 1; }
+}
+
+for slip in nothing barrier flush wait last-barrier last-flush last-wait last-core; do
+  for order in batch flush wait; do check_conflicts move $order leaves "$cores" $slip; done
+  for order in batch wait; do check_conflicts collapse $order page "$cores" $slip; done
+  check_conflicts move wait page "$cores" $slip
+  check_conflicts move wait all together $slip
+
+  # Without its barrier, the new table shows junk before it can show a conflict.
+  case $slip in
+    *barrier) check split batch page "$cores" $slip 'remap resize' ;;
+    *) check_conflicts split batch page "$cores" $slip ;;
+  esac
+done
+
+check_conflicts collapse batch page apart barrier
 
 # Only the last page is freed here, and the end is far off, so the walker has to wait at the root for
 # the last flush.
