@@ -197,11 +197,46 @@ test "with conflicts too, no interleaving of all the cores has a shorter trace" 
   world = random_world_with_conflicts(seed)
   given = parse.scenario_from(world.text())
   verdict = search.explore(given, Int.max_value()).verdict
+  swept = sweep.answer(world).shortest
   if verdict is :violated(trace) {
     found = printed(given, trace)
     expect model.replay_printed(world, found.steps.map(line => line[..])) == found.headline
     expect model.shortest_trace(world) == trace.steps.size
+    expect swept is some(traces)
+      and traces.length == trace.steps.size
+      and traces.headlines.has(found.headline)
   } else {
-    expect verdict == :safe and model.shortest_trace(world) is none
+    expect verdict == :safe and model.shortest_trace(world) is none and swept is none
   }
+}
+
+// Returns the report's first line, once the sweep has agreed with it and with the trace's length.
+fn swept_conflict(world: model.World) -> Text {
+  given = parse.scenario_from(world.text())
+  whole = search.explore(given, Int.max_value())
+  headline = copy text(given, whole).cut('\n').0
+  if sweep.answer(world).shortest is some(traces) {
+    expect whole.verdict is :violated(trace) and trace.steps.size == traces.length
+    expect traces.headlines.has(headline)
+  } else {
+    expect whole.verdict == :safe
+  }
+
+  headline
+}
+
+test "the sweep agrees about conflicts, on swaps and on updates of a real size" (seed: u64) {
+  set_time_limit(120s)
+  _ = swept_conflict(swaps.random_swaps(seed))
+  _ = swept_conflict(updates.random_replacement(seed))
+}
+
+test "replacements of a real size are often safe, and often have a conflict" {
+  set_time_limit(240s)
+  headlines = List.filled_by(300, seed => swept_conflict(updates.random_replacement(u64(seed))))
+  for kind in ["no interleaving", "core 1 holds", "core 64 holds"] {
+    expect headlines.any(headline => headline.contains(kind))
+  }
+
+  expect 75 <= headlines.count(headline => headline.contains("conflicting")) <= 225
 }

@@ -2,6 +2,9 @@
 // the program. It doesn't search. It goes through the ops once for each core, keeps every way in
 // which that core could have come by a link, and adds up the steps that each way can't do without.
 //
+// For conflicts it does the same for every two walks to one address, which may share their first
+// reads.
+//
 // It takes for granted that only one core needs to walk, so report.tests holds it against the
 // first.
 import ./model { Op, World }
@@ -24,6 +27,9 @@ pub fn Way.covers(self, other: Way) -> Bool {
 // one more for each write that has to land.
 pub data Situation { core: Int, next: Int, link: Link, fewest_steps: Int }
 
+// Where two walks have got to, and how many reads that took.
+data Pair { one: Link, other: Link, reads: Int }
+
 // The length of the shortest traces, and the report's first line for each, without its core.
 data Nearest { length: Int, deeds: Set<Text> }
 
@@ -41,6 +47,7 @@ type Sweep {
   sent: List<Int>,  // the positions of the flushes that are sent to this core
   values: Map<Text, Map<Int, List<Text>>>,
   ways: Map<Link, List<Way>>,
+  pairs: Map<Pair, List<Way>>,
   next: Int = 0,
   unlanded: Map<Place, List<Int>> = Map(),  // the writes that the next barrier will force to land
   freed: Set<Text> = Set(),
@@ -59,8 +66,11 @@ fn Sweep.new(world: World, sent: [Int]) -> Sweep {
   }
 
   var ways = Map<Link, List<Way>>()
-  ways[Link { address: [], entry: world.tables[0].name }] = [Way {}]
-  Sweep { world, sent, values, ways }
+  var pairs = Map<Pair, List<Way>>()
+  root = Link { address: [], entry: world.tables[0].name }
+  ways[root] = [Way {}]
+  if not world.forbidden.is_empty() { pairs[Pair { one: root, other: root, reads: 0 }] = [Way {}] }
+  Sweep { world, sent, values, ways, pairs }
 }
 
 // Makes every read and access that the core can while the kernel stands where it is.
@@ -103,6 +113,68 @@ fn Sweep.use_link(edit self, link: Link) {
   }
 }
 
+fn Sweep.walk_pairs(edit self) {
+  var reads = 0
+  while @pairs.any((pair, _) => pair.reads >= reads) {
+    for pair in @pairs.keys().filter(pair => pair.reads == reads) {
+      for way in copy (@pairs.get(pair) else panic("it's a key")) {
+        @read_beside(pair.one, pair.other, way, reads + 1)
+        if pair.one != pair.other { @read_beside(pair.other, pair.one, way, reads + 1) }
+      }
+    }
+
+    reads += 1
+  }
+}
+
+// Makes each read from `link`, while the core keeps `kept`. Two walks at one link may both move on.
+fn Sweep.read_beside(edit self, link: Link, kept: Link, way: Way, reads: Int) {
+  places = @values.get(link.entry) else return
+  cells: List<(Int, List<Text>)> = if kept.address.get(link.address.size) is some(index) {
+    [(index, copy (places.get(index) else return))]
+  } else {
+    places.map((index, values) => (index, copy values))
+  }
+
+  for (index, values) in cells {
+    writes = copy (@unlanded.get(Place { name: link.entry, index }) else List<Int>())
+    landed = writes.count(write => way.landed.has(write))
+    for count in landed..values.size {
+      if values[count] is "empty" | "junk" { continue }
+      found = Link { address: link.address + [index], entry: values[count] }
+      further = Way { landed: way.landed + writes[landed..count], put_off: way.put_off }
+      if link == kept { @add_pair(found, found, further, reads) }
+      @add_pair(found, kept, further, reads)
+      if @is_conflict(found, kept) {
+        pair = "from {dotted(kept.address)} to {kept.entry} and from {dotted(found.address)} to {found.entry}"
+        @note_length(@forced_steps + further.landed.size + reads, "{conflict_deed}, {pair}")
+      }
+    }
+  }
+}
+
+fn Sweep.add_pair(edit self, one: Link, other: Link, take way: Way, reads: Int) {
+  way.put_off.retain(position => @drops(position, one) or @drops(position, other))
+  pair = if (one.address.size, one.entry[..]) <= (other.address.size, other.entry[..]) {
+    Pair { one, other, reads }
+  } else {
+    Pair { one: other, other: one, reads }
+  }
+
+  edit ways = @pairs.get_or_insert(pair, [])
+  if ways.any(known => known.covers(way)) { return }
+  ways.retain(known => not way.covers(known))
+  ways.push(way)
+}
+
+const conflict_deed = "holds conflicting translations"
+
+fn Sweep.is_conflict(self, one: Link, other: Link) -> Bool {
+  if @values.has(one.entry) or @values.has(other.entry) { return false }
+  if one.address != other.address { return @world.forbidden.has("resize") }
+  one.entry.cut(':').0 != other.entry.cut(':').0 and @world.forbidden.has("remap")
+}
+
 fn Sweep.misdeed(self, link: Link) -> Text? {
   page = link.entry.cut(':').0
   if @freed.has(page) {
@@ -135,7 +207,10 @@ fn Sweep.drops(self, position: Int, link: Link) -> Bool {
 }
 
 fn Sweep.note(edit self, link: Link, way: Way, deed: Str) {
-  length = @forced_steps + way.landed.size + link.address.size + 1
+  @note_length(@forced_steps + way.landed.size + link.address.size + 1, deed)
+}
+
+fn Sweep.note_length(edit self, length: Int, deed: Str) {
   if edit @nearest is some(known) and known.length <= length {
     if known.length == length { known.deeds.add(deed) }
   } else {
@@ -158,6 +233,8 @@ fn Sweep.run(edit self, op: Op) {
       for _, edit ways in @ways {
         ways = Set.of(ways.map(way => Way { put_off: way.put_off })).keys()
       }
+
+      for _, edit ways in @pairs { ways = ways.map(way => Way { put_off: way.put_off }) }
     }
     :flush(_, _, cores) => {
       @undelivered += cores.size
@@ -165,11 +242,21 @@ fn Sweep.run(edit self, op: Op) {
         if not (@sent.has(@next) and @drops(@next, link)) { continue }
         for edit way in @ways.get_or_insert(link, []) { way.put_off.push(@next) }
       }
+
+      for pair in @pairs.keys() {
+        if not (@sent.has(@next) and (@drops(@next, pair.one) or @drops(@next, pair.other))) {
+          continue
+        }
+
+        for edit way in @pairs.get_or_insert(pair, []) { way.put_off.push(@next) }
+      }
     }
     :wait => {
       @forced_steps += replace(edit @undelivered, 0)
       for _, edit ways in @ways { ways.retain(way => way.put_off.is_empty()) }
       @ways.retain((_, ways) => not ways.is_empty())
+      for _, edit ways in @pairs { ways.retain(way => way.put_off.is_empty()) }
+      @pairs.retain((_, ways) => not ways.is_empty())
     }
     :free(name) => { @freed.add(name) }
     :check => {}
@@ -188,6 +275,7 @@ fn nearest_for(
   var sweep = Sweep.new(world, sent)
   while sweep.forced_steps < (sweep.nearest?.length else Int.max_value()) {
     sweep.walk()
+    sweep.walk_pairs()
     for link, ways in sweep.ways {
       fewest_steps = sweep.forced_steps + link.address.size
       all_ways[Situation { core, next: sweep.next, link, fewest_steps }] = ways
@@ -217,6 +305,9 @@ pub fn answer(world: World) -> Answer {
 
 fn shortest_of(traces: [(Int, Text)]) -> Shortest? {
   length = try traces.map(found => found.0).min()
-  headlines = Set.of(traces.filter(found => found.0 == length).map(found => found.1))
-  Shortest { length, headlines }
+  tied = traces.filter(found => found.0 == length).map(found => found.1)
+
+  // A conflict loses a tie to any other violation.
+  others = tied.filter(headline => not headline.contains(conflict_deed))
+  Shortest { length, headlines: Set.of(if others.is_empty() { tied } else { others }) }
 }

@@ -2,6 +2,7 @@
 // to 512 entries, and dozens of writes and flushes under way at once.
 import random { Rng }
 import ./model { Op, Table, World }
+import ./swaps
 import ./sweep { dotted }
 import ./worlds
 
@@ -20,6 +21,31 @@ pub fn random_update(seed: u64) -> World {
 
   if maker.rng.chance(0.3) { maker.miss_core() }
   for _ in 0..maker.rng.between(0, 2) { maker.slip() }
+  maker.finished()
+}
+
+// Returns an update that breaks mappings and makes others in their place, often with a few slips,
+// on a machine that forbids some conflict.
+pub fn random_replacement(seed: u64) -> World {
+  var maker = Maker.new(seed, most_pages: 16)
+  maker.world.forbidden = swaps.random_forbidden(edit maker.rng)
+  match maker.rng.below(4) {
+    0 => maker.move_pages()
+    1 => maker.move_table()
+    2 => maker.collapse_table()
+    else => for _ in 0..maker.rng.between(10, 30) {
+      op = maker.random_op()
+      maker.world.ops.push(op)
+    }
+  }
+
+  if maker.world.ops.any(op => op is :flush(_, _, _)) and maker.rng.chance(0.3) {
+    maker.miss_core()
+  }
+
+  for _ in 0..maker.rng.between(0, 3) { maker.slip() }
+  maker.world.ops.retain(op => op is not :free(_))
+  maker.world.ops.append([:barrier, maker.flush([]), :wait])
   maker.finished()
 }
 
@@ -122,6 +148,24 @@ fn Maker.unlink_table(edit self) {
   }
 
   @world.ops.append([:wait, :free("t{level + 1}")])
+}
+
+// Moves the pages to another frame, a few at a time or all at once.
+fn Maker.move_pages(edit self) {
+  leaf = "t{@path.size + 1}"
+  for batch in (copy @mapped).chunks([1, 3, @mapped.size][@rng.below(3)]) {
+    is_leaves_only = @rng.chance(0.5)
+    @world.ops.append(batch.map(index => Op.write(leaf, index, "empty")) + [Op.barrier])
+    @world.ops.append(batch.map(index => @flush(@path + [index], is_leaves_only)) + [Op.wait])
+    @world.ops.append(batch.map(index => Op.write(leaf, index, "x")))
+  }
+}
+
+// Unlinks a table, and puts a large page in its place.
+fn Maker.collapse_table(edit self) {
+  @unlink_table()
+  :write(name, index, _) = copy @world.ops[0] else panic("it begins with the unlinking")
+  @world.ops.push(:write(name, index, "x"))
 }
 
 // Fills a table that held junk, and puts it in the leaf table's place.
