@@ -187,3 +187,17 @@ test "a walker that's left out has just the nearest violation that an earlier on
 
   expect left_out >= 300
 }
+
+// Each table has a twin with the same frames, so there are a great many pairs and no conflict.
+test "the limit bounds the memory, however many pairs of walks there are" {
+  var text = "cores 2\nforbid remap resize\nframes x\ntable root level 1 = a2\n"
+  for level in 2..=4 {
+    for name in ["a", "b"] {
+      entry: Text = if level == 4 { " x" } else { " {name}{level + 1}" }
+      text.add("table {name}{level} level {level} ={entry.repeat(20)}\n")
+    }
+  }
+
+  text.add("write root[0] = b2\nbarrier\nflush all\nwait")
+  expect_memory_within_limit(parse.scenario_from(text), each(20_000, 60_000))
+}

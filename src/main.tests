@@ -178,3 +178,230 @@ test "unmapping 512 pages on 64 cores is safe" with scenarios {
     expect run_command("in") == CommandResult { stdout: safe_report }
   })
 }
+
+fn expect_unsafe(input: Str, report: Str) {
+  with_file(input, () => {
+    expect run_command("in") == CommandResult { exit_code: 1, stdout: "{report}\n" }
+  })
+}
+
+test "a copy that takes a page's place with no break is a remap" with scenarios {
+  input = """
+    # Copy on write: the copy takes the page's place with no break.
+    cores 2
+    frames shared copy
+    table root level 1 = leaf empty
+    table leaf level 2 = empty shared:ro
+    forbid remap
+
+    write leaf[1] = copy
+    barrier
+    flush 0.1 leaves
+    wait
+    """
+  expect_unsafe(input, """
+    unsafe: core 1 holds conflicting translations, from 0.1 to shared:ro and from 0.1 to copy
+       1. core 1 reads root[0] for 0, and finds leaf
+       2. core 1 reads leaf[1] for 0.1, and finds shared:ro
+       3. kernel runs line 8: write leaf[1] = copy
+       4. memory shows line 8: write leaf[1] = copy
+       5. core 1 reads leaf[1] for 0.1, and finds copy
+    No trace is shorter.
+    """)
+}
+
+test "a core that's left out of the break holds both frames" with scenarios {
+  input = """
+    # Moves a page, but the first flush leaves out core 3.
+    forbid resize remap
+    cores 3
+    frames old new
+    table root level 1 = old
+
+    write root[0] = empty
+    barrier
+    flush 0 on 1 2
+    wait
+    write root[0] = new
+    barrier
+    flush all
+    wait
+    free old
+    """
+  expect_unsafe(input, """
+    unsafe: core 3 holds conflicting translations, from 0 to old and from 0 to new
+       1. core 3 reads root[0] for 0, and finds old
+       2. kernel runs line 7: write root[0] = empty
+       3. memory shows line 7: write root[0] = empty
+       4. kernel runs line 8: barrier
+       5. kernel runs line 9: flush 0 on 1 2
+       6. core 1 carries out line 9: flush 0 on 1 2
+       7. core 2 carries out line 9: flush 0 on 1 2
+       8. kernel runs line 10: wait
+       9. kernel runs line 11: write root[0] = new
+      10. memory shows line 11: write root[0] = new
+      11. core 3 reads root[0] for 0, and finds new
+    No trace is shorter.
+    """)
+}
+
+test "splitting a large page with no break is a resize" with scenarios {
+  input = """
+    # Splits a large page with no break.
+    cores 2
+    frames large low high
+    table root level 1 = empty large
+    table fresh level 2 = junk junk
+    forbid resize
+
+    write fresh[0] = low
+    write fresh[1] = high
+    barrier
+    write root[1] = fresh
+    barrier
+    flush 1
+    wait
+    """
+  expect_unsafe(input, """
+    unsafe: core 1 holds conflicting translations, from 1 to large and from 1.0 to low
+       1. core 1 reads root[1] for 1, and finds large
+       2. kernel runs line 8: write fresh[0] = low
+       3. memory shows line 8: write fresh[0] = low
+       4. kernel runs line 9: write fresh[1] = high
+       5. memory shows line 9: write fresh[1] = high
+       6. kernel runs line 10: barrier
+       7. kernel runs line 11: write root[1] = fresh
+       8. memory shows line 11: write root[1] = fresh
+       9. core 1 reads root[1] for 1, and finds fresh
+      10. core 1 reads fresh[0] for 1.0, and finds low
+    No trace is shorter.
+    """)
+}
+
+test "neither a split nor a new permission is a remap" with scenarios {
+  input = """
+    # Splits a page and write-protects another, with no break. Neither is a remap.
+    cores 2
+    frames large low high data
+    table root level 1 = data large
+    table fresh level 2 = junk junk
+    forbid remap
+
+    write fresh[0] = low
+    write fresh[1] = high
+    barrier
+    write root[1] = fresh
+    write root[0] = data:ro
+    barrier
+    flush all
+    wait
+    """
+  with_file(input, () => {
+    expect run_command("in") == CommandResult { stdout: safe_report }
+  })
+}
+
+test "a partial result that outlasts the break leads to a conflict" with scenarios {
+  input = """
+    # Collapses a table into a large page, but the first flush spares partial results.
+    cores 1
+    frames small large
+    table root level 1 = leaf
+    table leaf level 2 = empty small
+    forbid remap resize
+
+    write root[0] = empty
+    barrier
+    flush 0 leaves
+    wait
+    write root[0] = large
+    barrier
+    flush 0
+    wait
+    free leaf
+    """
+  expect_unsafe(input, """
+    unsafe: core 1 holds conflicting translations, from 0.1 to small and from 0 to large
+       1. core 1 reads root[0] for 0, and finds leaf
+       2. kernel runs line 8: write root[0] = empty
+       3. memory shows line 8: write root[0] = empty
+       4. kernel runs line 9: barrier
+       5. kernel runs line 10: flush 0 leaves
+       6. core 1 carries out line 10: flush 0 leaves
+       7. core 1 reads leaf[1] for 0.1, and finds small
+       8. kernel runs line 11: wait
+       9. kernel runs line 12: write root[0] = large
+      10. memory shows line 12: write root[0] = large
+      11. core 1 reads root[0] for 0, and finds large
+    No trace is shorter.
+    """)
+}
+
+test "a conflict loses a tie to another violation" with scenarios {
+  input = """
+    # A conflict and a freed frame both take four steps.
+    cores 1
+    frames old new
+    table root level 1 = old
+    forbid remap
+
+    write root[0] = new
+    free old
+    """
+  expect_unsafe(input, """
+    unsafe: core 1 accesses the freed frame old
+       1. core 1 reads root[0] for 0, and finds old
+       2. kernel runs line 7: write root[0] = new
+       3. kernel runs line 8: free old
+       4. core 1 accesses old at 0
+    No trace is shorter.
+    """)
+}
+
+test "moving 512 pages in one batch, on 64 cores, is safe" with scenarios {
+  (pages, copies) = (
+    List.filled_by(512, index => "p{index}").join(" "),
+    List.filled_by(512, index => "q{index}").join(" "),
+  )
+  input = """
+    cores 64
+    frames big {pages}
+    table pgd level 1 = pud{" empty".repeat(511)}
+    table pud level 2 = pmd{" empty".repeat(511)}
+    table pmd level 3 = pte big{" empty".repeat(510)}
+    table pte level 4 = {pages}
+    frames {copies}
+    forbid remap resize
+    {numbered(512, index => "write pte[{index}] = empty")}barrier
+    {numbered(512, index => "flush 0.0.0.{index} leaves")}wait
+    {numbered(512, index => "write pte[{index}] = q{index}")}barrier
+    flush all
+    wait
+    {numbered(512, index => "free p{index}")}
+    """
+  with_file(input, () => {
+    expect run_command("in") == CommandResult { stdout: safe_report }
+  })
+}
+
+test "a misspelled kind of conflict gets no verdict" with scenarios {
+  with_file("cores 1\nforbid remap resise\nframes data\ntable root level 1 = data\n", () => {
+    expect run_command("in") == refusal("in:2: expected 'remap' or 'resize', not 'resise'")
+  })
+}
+
+const copy_on_write: [u8] = embed "../examples/copy-on-write.txt"
+const collapse_table: [u8] = embed "../examples/collapse-table.txt"
+
+test "the examples' conflicts are only found with their forbid lines" with scenarios {
+  slipped = collapse_table.replace("flush 0  #", "flush 0 leaves #")
+  conflict = "unsafe: core 1 holds conflicting translations"
+  with_file(collapse_table, () => {
+    expect run_command("in") == CommandResult { stdout: safe_report }
+    expect headline(copy_on_write) == "{conflict}, from 0.1 to shared:ro and from 0.1 to copy"
+    expect headline(slipped) == "{conflict}, from 0.0 to low and from 0 to large"
+    for input in [copy copy_on_write, slipped] {
+      expect run_command("-", input: input.replace("forbid", "#")).stdout == safe_report
+    }
+  })
+}

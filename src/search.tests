@@ -187,7 +187,18 @@ const examples = embed "../examples/"
 
 test "the verdict is the plain search's on the examples" {
   for (_, bytes) in examples {
-    _ = verdict_as_plain(parse.scenario_from(bytes.utf8() else panic("it's text")), 100_000)
+    given = parse.scenario_from(bytes.utf8() else panic("it's text"))
+    usual = verdict_as_plain(Scenario { ..given, forbidden: [] }, 100_000)
+    if given.forbidden.is_empty() { continue }
+
+    // Conflicts are all that's wrong with the examples that forbid them.
+    verdict = explore(given, 100_000).verdict
+    expect usual == :safe
+    if plain.first_conflicts(Space.new(given)) is some((steps, _)) {
+      expect verdict is :violated(trace) and trace.steps.size == steps
+    } else {
+      expect verdict == :safe
+    }
   }
 }
 
