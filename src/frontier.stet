@@ -41,7 +41,7 @@ spec fn Frontier.layer(self) -> Layer { Layer { groups: @groups, width: @width }
 // the table that it holds, so no write there has had to land. A conflict's is one step back. Two
 // walks are never the shortest way to any other violation.
 fn steps_to_violation(packed: Space, found: [u64]) -> Int? {
-  if packed.rivals is not none and not packed.is_single(found) {
+  if not packed.is_single(found) {
     return if packed.has_conflict(found) { -1 } else { none }
   }
 
@@ -123,6 +123,8 @@ pub fn Frontier.advance(edit self, packed: Space, limit: Int) {
 fn Frontier.leap(edit self, packed: Space, limit: Int) {
   claim @groups.is_empty()
   claim waiting_words(@later) - waiting_words(old @later) <= @state_count - old @state_count
+
+  if @groups.is_empty() { return }
 
   earlier = @groups.take()
   var leaps = List<u64>(), surveys = Surveys {}
@@ -216,7 +218,7 @@ fn Frontier.inspect(edit self, packed: Space) {
 
     found = @groups.chunk(position, @width)
     var steps = 0
-    if packed.rivals is not none and not packed.is_single(found) {
+    if not packed.is_single(found) {
       if not packed.has_conflict(found) { continue }
       steps = -1
     } else if not group.is_forbidden(packed, found) {

@@ -17,7 +17,7 @@
 // them.
 import ./bits { push_copy }
 import ./plan { Cell, Stage, TargetId }
-import ./space { Space }
+import ./space { Exposure, Space }
 import ./survey { View }
 
 // Returns the depth of the group's first state.
@@ -61,10 +61,10 @@ pub fn of_state(packed: Space, state: [u64]) -> List<u64> {
   var group = copy state
   packed.others_done.set(edit group, 0)
   packed.pending_flushes.clear(edit group)
-  walker = packed.walker.get(state)
+  (walker, exposure) = (packed.walker.get(state), packed.exposure(state))
   for number in sent_between(packed, walker, stage.flushes.first, stage.flushes.end()) {
     slot = number - stage.flushes.first
-    if packed.pending_flushes.has(state, slot) and would_drop(packed, state, number) { continue }
+    if packed.pending_flushes.has(state, slot) and would_drop(packed, exposure, number) { continue }
     packed.pending_flushes.flip(edit group, slot)
   }
 
@@ -115,8 +115,7 @@ pub inline fn add_new_reads(
     // Only a walk to one of the flush's addresses is new, and only if it has carried out the flush.
     :flush(flush) => {
       if not packed.pending_flushes.has(group, stage.flushes.count - 1) { return }
-      sent = packed.plan.flushes[stage.flushes.end() - 1]
-      if not packed.shares_address(group, held, sent) { return }
+      if not packed.shares_address(group, packed.plan.flushes[stage.flushes.end() - 1]) { return }
       match flush.prefix.get(held.depth) {
         none => add_all_reads(packed, group, most_words, edit live, edit out)
         some(index) => if index < packed.plan.cells[page].size {
@@ -175,11 +174,13 @@ pub inline fn flush_stop(packed: Space, group: [u64], spacing: Size) -> Size? {
 // Returns the first flush that's stuck at a wait on the way to `stop`.
 pub inline fn first_stuck(packed: Space, group: [u64], stop: Size) -> Size? {
   (from, to) = (packed.stage(group), packed.plan.stages[stop])
-  walker = packed.walker.get(group)
+  if from.flushes.first == to.flushes.first { return none }
+
+  (walker, exposure) = (packed.walker.get(group), packed.exposure(group))
   for number in sent_between(packed, walker, from.flushes.first, to.flushes.first) {
     was_open =
       number < from.flushes.end() and packed.pending_flushes.has(group, number - from.flushes.first)
-    if not was_open and would_drop(packed, group, number) { return number }
+    if not was_open and would_drop(packed, exposure, number) { return number }
   }
 
   none
@@ -274,8 +275,8 @@ inline fn sent_between(packed: Space, walker: u64, first: Size, end: Size) -> [S
   sent[count_below(sent, first)..count_below(sent, end)]
 }
 
-inline fn would_drop(packed: Space, group: [u64], number: Size) -> Bool {
-  packed.is_link_dropped(group, packed.plan.flushes[number])
+inline fn would_drop(packed: Space, exposure: Exposure, number: Size) -> Bool {
+  exposure.loses_link(packed.plan.flushes[number])
 }
 
 // Returns whether the walker has been sent a flush that isn't open.
@@ -286,9 +287,12 @@ pub fn has_stuck_flush(packed: Space, group: [u64], stage: Stage) -> Bool {
 
 // Opens each of the walker's flushes from `first` on, if it can carry that out and keep its link.
 pub inline fn open_flushes(packed: Space, edit group: [u64], stage: Stage, first: Size) {
+  if first == stage.flushes.end() { return }
+
+  exposure = packed.exposure(group)
   for number in sent_between(packed, packed.walker.get(group), first, stage.flushes.end()) {
     slot = number - stage.flushes.first
-    if packed.pending_flushes.has(group, slot) or would_drop(packed, group, number) { continue }
+    if packed.pending_flushes.has(group, slot) or would_drop(packed, exposure, number) { continue }
     packed.pending_flushes.flip(edit group, slot)
   }
 }

@@ -131,14 +131,7 @@ fn next_stop(packed: Space, rivals: Rivals, found: [u64], turn: Size?) -> Size? 
 // by reading on, unless it has come to its frame.
 pub fn stop_short(packed: Space, rivals: Rivals, found: [u64], stop: Size) -> Size? {
   stuck = group.first_stuck(packed, found, stop) else return stop
-  for walk in Walk.all {
-    held = packed.held_by(found, walk)
-    if held.entry is :to_frame(_, _)
-        and packed.is_dropped(found, held, packed.plan.flushes[stuck]) {
-      return none
-    }
-  }
-
+  if packed.exposure(found).loses_frame(packed.plan.flushes[stuck]) { return none }
   wait = rivals.wait_for(packed.plan, stuck) else panic("it's stuck at a wait")
   if wait > Size(packed.next.get(found)) { wait } else { none }
 }

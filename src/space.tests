@@ -84,9 +84,9 @@ test "a second walk follows the first one's address, and either link can hold up
   expect space.pair_reads(state) == [:read(:second, 0), :read(:first, 1)]
 
   state = space.after(state, :read(:first, 1))
-  expect not space.is_link_dropped(state, space.plan.flushes[0])
+  expect not space.exposure(state).loses_link(space.plan.flushes[0])
   state = space.after(state, :read(:second, 0))
-  expect space.is_link_dropped(state, space.plan.flushes[0]) and space.read_count(state) == 3
+  expect space.exposure(state).loses_link(space.plan.flushes[0]) and space.read_count(state) == 3
 }
 
 test "a shared read moves both walks, and counts once" {
