@@ -25,8 +25,7 @@ pub type Rivals {
   of_overwritten: List<Size?>,  // by write: the rival of the value that it overwrites
   of_target: List<Size?>,       // the first rival of it, or of a link on any way to it
   in_table: List<List<Size>>,   // the rivals that are written to each table
-  unlinks: List<List<Size>>,    // each table's writes that overwrite a link to a table
-  branches: List<List<Size>>,   // each table's indexes that ever hold one
+  branches: List<List<Size>>,   // each table's indexes that ever hold a link to a table
   by_level: List<Stages>,
   by_index: Map<(Size, Size), Stages> = Map(),  // by level, and then index
   waits: List<Size> = [],
@@ -38,7 +37,6 @@ pub fn Rivals.new(plan: Plan) -> Rivals {
     of_overwritten: plan.writes.map(_ => none),
     of_target: plan.targets.map(_ => none),
     in_table: by_table,
-    unlinks: by_table,
     branches: by_table,
     by_level: plan.levels.map(_ => Stages {}),
   }
@@ -54,14 +52,17 @@ fn Rivals.add_table(edit self, plan: Plan, page: PageId) {
     cell = plan.cells[page][index]
     @add_rivals(plan, page, cell)
     for count in 0..=cell.writes.size {
-      if plan.targets[plan.target_after(cell, count)].entry is not :to_table(_) { continue }
-      if @branches[page].last() != index { @branches[page].push(index) }
-      if cell.writes.get(count) is some(write) { @unlinks[page].push(write) }
+      if not holds_table(plan, cell, count) { continue }
+      @branches[page].push(index)
+      break
     }
   }
 
   @in_table[page].sort()
-  @unlinks[page].sort()
+}
+
+fn holds_table(plan: Plan, cell: Cell, write_count: Size) -> Bool {
+  plan.targets[plan.target_after(cell, write_count)].entry is :to_table(_)
 }
 
 // The frames that have no rival yet don't conflict with each other, so one can stand for them all.
@@ -185,9 +186,10 @@ pub fn Rivals.fork_indexes(self, plan: Plan, view: View) -> List<Size> {
   is_at_barrier = plan.actions.get(view.next) is some(:barrier)
   var writes = open_writes(plan, view)
   if is_at_barrier {
-    unlinks = @unlinks[view.page]
-    for write in unlinks[unlinks.partition_point(write => write < window.end())..] {
-      if not (plan.writes[write].previous is some(previous) and previous >= window.end()) {
+    for index in @branches[view.page] {
+      cell = plan.cells[view.page][index]
+      count = plan.stages[view.next].run_count(cell)
+      if cell.writes.get(count) is some(write) and holds_table(plan, cell, count) {
         writes.push(write)
       }
     }
