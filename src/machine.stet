@@ -146,11 +146,15 @@ fn Machine.read(
       and (number == core or after.links == (old @cores)[number].links)
   }
 
-  // A conflict is with something that the core remembers, and no other read gives it such a pair.
+  // A conflict is with something that the core remembers.
   claim if result is :violated(:conflict(remembered)) { (old @cores)[core].links.has(remembered) }
-  claim if result == :taken {
+
+  // No other read gives a core a second frame for an address, or a page of another size over it.
+  claim if result == :taken and found is :to_frame(frame, _) {
     every held in (old @cores)[core].links {
-      not is_forbidden_pair(given, held, Link { prefix: link.prefix + [index], entry: found })
+      if held.entry is :to_frame(other, _) {
+        is_allowed_beside(given, held.prefix, link.prefix + [index], frame == other)
+      }
     }
   }
 
@@ -172,6 +176,14 @@ fn Machine.read(
 
   @cores[core].links.push_unique(learned)
   :taken
+}
+
+spec fn is_allowed_beside(given: Scenario, one: [Size], other: [Size], is_one_frame: Bool) -> Bool {
+  is_remap = one == other and not is_one_frame
+  is_resize = (one.size < other.size and other[..one.size] == one)
+    or (other.size < one.size and one[..other.size] == other)
+  not (is_remap and given.forbidden.has(:remap))
+    and not (is_resize and given.forbidden.has(:resize))
 }
 
 fn is_forbidden_pair(given: Scenario, one: Link, other: Link) -> Bool {
