@@ -1,7 +1,7 @@
 import ./coverage
 import ./parse
 import ./plain
-import ./scenario { Scenario }
+import ./scenario { Conflict, Scenario }
 import ./tangles
 
 // Returns each stage and link that any of the states has.
@@ -160,7 +160,8 @@ test "the limit bounds the memory, however wide the states are and however many 
 // Returns the depth of the nearest violation.
 fn nearest_from(packed: Space, first: [u64]) -> Size? {
   var frontier = Frontier.new(packed, first)
-  while not frontier.is_finished() and frontier.nearest?.depth != frontier.depth {
+  while not frontier.is_finished() {
+    if frontier.nearest is some(sighting) and sighting.depth <= frontier.depth { break }
     frontier.advance(packed, Int.max_value())
   }
 
@@ -169,9 +170,10 @@ fn nearest_from(packed: Space, first: [u64]) -> Size? {
 
 test "a walker that's left out has just the nearest violation that an earlier one has" {
   set_time_limit(120s)
+  forbidden: List<Conflict> = if each(false, true) { [:remap, :resize] } else { [] }
   var left_out = 0
   for seed in 0..1000 {
-    packed = Space.new(tangles.random_shootdown(u64(seed)))
+    packed = Space.new(Scenario { ..tangles.random_shootdown(u64(seed)), forbidden })
     kept = plain.split(packed, group.first_groups(packed))
     var depths = List<Size?>()
     for state in plain.first_layer(packed) {

@@ -136,8 +136,8 @@ pub fn stop_short(packed: Space, rivals: Rivals, found: [u64], stop: Size) -> Si
   if wait > Size(packed.next.get(found)) { wait } else { none }
 }
 
-fn due_reads(packed: Space, rivals: Rivals, found: [u64], prospect_of: Prospect?) -> Due? {
-  (awaited, next) = (try prospect_of, Size(packed.next.get(found)))
+fn due_reads(packed: Space, rivals: Rivals, found: [u64], expected: Prospect?) -> Due? {
+  (awaited, next) = (try expected, Size(packed.next.get(found)))
   turn = try turn_from(packed, rivals, found, awaited, next)
   if turn.stage == next {
     return if turn.is_end { :all } else { :urgent }
