@@ -32,7 +32,8 @@ There are none.
   the default limit within 10 seconds. So does the trace, if a barrier, a flush or a wait is left out.
   The exception is a `flush all` after every page, and README.md says when that needs a higher limit.
 - With both kinds of conflict forbidden, the same goes for moving 512 pages to new frames, in one batch
-  or page by page, for splitting a large page into 512, and for collapsing 512 into one.
+  or page by page, for splitting a large page into 512, and for collapsing 512 into one. README.md has
+  the exceptions.
 - The count of states is the same on every run, and is only printed with `--stats`.
 - If several traces are shortest, the same one is printed on every run. A conflict loses a tie to any
   other violation, on any core. Among conflicts, it's the lowest core, reading as early as it can, and
