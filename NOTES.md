@@ -1,7 +1,11 @@
 # Notes
 
 ## Open questions
-There are none.
+- What should `--needless` do if the update is safe, but the search with some line deleted reaches the
+  limit? The ticket doesn't say. For now rule 4 decides: that line is reported as inconclusive, the
+  others are still judged, and the exit code is 3, though the report begins with `safe:`.
+- Which count should `--stats` give with `--needless`? For now it's that of the largest search, so that
+  rule 6 holds of the whole run.
 
 ## Rules that must always hold
 1. Every trace that's reported replays, step by step, to the violation that it names.
@@ -16,6 +20,9 @@ There are none.
 9. A trace to a conflict ends with both of its translations remembered.
 10. Adding a `forbid` line at a file's end changes its verdict or trace only if a conflict has a strictly
     shorter trace, or the limit is reached.
+11. Deleting any one line that `--needless` lists as needless leaves the update safe.
+12. "Every barrier, flush and wait is needed" is only said if deleting each makes the update unsafe.
+13. Without `--needless`, no line is tried, so the option costs nothing and changes no report or count.
 
 ## Other rules
 - An entry is stale only at a `check` or at the end of the sequence.
@@ -35,6 +42,9 @@ There are none.
   or page by page, for splitting a large page into 512, and for collapsing 512 into one. README.md has
   the exceptions.
 - The count of states is the same on every run, and is only printed with `--stats`.
+- With `--needless`, each search has the whole limit to itself, as it would if the line were deleted by
+  hand. The 10 seconds above are for one search, and the option takes one for each line that it tries.
+- If the update's own search is inconclusive, `--needless` adds nothing to its report.
 - If several traces are shortest, the same one is printed on every run. A conflict loses a tie to any
   other violation, on any core. Among conflicts, it's the lowest core, reading as early as it can, and
   the lower address first. An address is lower than the longer ones that it begins. If two tables can
