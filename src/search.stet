@@ -38,6 +38,21 @@ pub fn explore(given: Scenario, limit: StateLimit) -> Finding {
   finding
 }
 
+pub type Safety = safe | unsafe | inconclusive
+
+// A finding without its trace, which can take far longer to make than the search does.
+pub data Summary { safety: Safety, state_count: Int, state_bits: Size }
+
+pub fn summarize(given: Scenario, limit: StateLimit) -> Summary {
+  packed = Space.new(given)
+  frontier = last_frontier(packed, limit)
+  Summary {
+    safety: safety_at(frontier, limit),
+    state_count: min(frontier.state_count, limit),
+    state_bits: packed.layout.bit_count,
+  }
+}
+
 // A finding, and the layer at which the search came to it.
 type Ending { finding: Finding, frontier: Frontier }
 
@@ -70,33 +85,40 @@ fn search(packed: Space, limit: StateLimit) -> Ending {
     layers.size >= cleared + packed.lag() and result.frontier.is_clear(packed, cleared)
   }
 
-  var frontier = Frontier.new(packed, group.first_groups(packed))
-  state_bits = packed.layout.bit_count
+  frontier = last_frontier(packed, limit)
+  ending: Verdict = match safety_at(frontier, limit) {
+    :safe => :safe
+    :unsafe => :violated(route.trace_to(packed, frontier.nearest else panic("it was sighted")))
+    :inconclusive => :inconclusive(max(frontier.depth - packed.lag(), 0))
+  }
 
+  (state_count, state_bits) = (min(frontier.state_count, limit), packed.layout.bit_count)
+  Ending { finding: Finding { verdict: ending, state_count, state_bits }, frontier }
+}
+
+// Goes on until it comes to a violation, finishes or reaches the limit.
+fn last_frontier(packed: Space, limit: StateLimit) -> Frontier {
+  var frontier = Frontier.new(packed, group.first_groups(packed))
   while frontier.state_count < limit {
     invariant frontier.is_clear(packed, frontier.nearest?.depth)
     invariant if frontier.nearest is some(known) { known.depth >= frontier.depth - packed.lag() }
     invariant if frontier.state_count < limit { frontier.layers.size == frontier.depth + 1 }
 
-    state_count = frontier.state_count
-
     // A whole layer is looked at before the next is begun, so the first trace is a shortest one.
-    if frontier.nearest is some(sighting) and sighting.depth <= frontier.depth {
-      trace = route.trace_to(packed, sighting)
-      return Ending {
-        finding: Finding { verdict: :violated(trace), state_count, state_bits },
-        frontier,
-      }
-    }
-
-    if frontier.is_finished() {
-      return Ending { finding: Finding { verdict: :safe, state_count, state_bits }, frontier }
-    }
-
+    if frontier.nearest is some(sighting) and sighting.depth <= frontier.depth { break }
+    if frontier.is_finished() { break }
     frontier.advance(packed, limit)
   }
 
-  cleared = max(frontier.depth - packed.lag(), 0)
-  finding = Finding { verdict: :inconclusive(cleared), state_count: limit, state_bits }
-  Ending { finding, frontier }
+  frontier
+}
+
+fn safety_at(last: Frontier, limit: StateLimit) -> Safety {
+  if last.state_count >= limit {
+    :inconclusive
+  } else if last.is_finished() {
+    :safe
+  } else {
+    :unsafe
+  }
 }

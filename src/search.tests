@@ -246,3 +246,19 @@ test "with conflicts too, each limit that's reached is inconclusive, and clears 
 
   expect explore(given, whole.state_count + 1) == whole
 }
+
+test "a summary has all of the finding but its trace, at any limit" (seed: u64, cut: u16) {
+  set_time_limit(120s)
+  given = each(tangles.random_scenario(seed), parse.scenario_from(swaps.random_swaps(seed).text()))
+  count = explore(given, Int.max_value()).state_count
+  for limit in [Int(cut) % count + 1, count, count + 1] {
+    Finding { verdict, state_count, state_bits } = explore(given, limit)
+    safety: Safety = match verdict {
+      :safe => :safe
+      :violated(_) => :unsafe
+      :inconclusive(_) => :inconclusive
+    }
+
+    expect summarize(given, limit) == Summary { safety, state_count, state_bits }
+  }
+}
