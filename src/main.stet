@@ -1,9 +1,10 @@
-// walkcheck [--max-states N] [--stats] FILE
+// walkcheck [--max-states N] [--needless] [--stats] FILE
 //
 // Reads a scenario, searches it, and prints the verdict.
 import cli
 import io
 import system
+import ./needless { Trial }
 import ./parse
 import ./report
 import ./search
@@ -13,9 +14,10 @@ const error_code = 2
 // Checks a page table update against the table walks of other cores.
 // Exits with 0 if it's safe, 1 if it's unsafe, 2 on an error and 3 if it's inconclusive.
 data Options {
-  file: cli.FileOrDash,                        // the tables and the update, or - for standard input
+  file: cli.FileOrDash,  // the tables and the update, or - for standard input
   max_states: search.StateLimit = 20_000_000,  // give up as inconclusive at this many states
-  stats: Bool,                                 // also print how many states the search took
+  needless: Bool,  // if it's safe, list each barrier, flush and wait that it can do without
+  stats: Bool,  // also print how many states the search took
 }
 
 Options is cli.Cli { file as "FILE", max_states as "--max-states N" }
@@ -49,7 +51,8 @@ fn check_file(options: Options) -> u8 {
   claim before io.write_stdout(bytes) { last report.text returned words and words.bytes == bytes }
   claim result == error_code or io.write_stdout returned _
   claim result == error_code
-    or (last search.explore returned found and result == report.exit_code(found.verdict))
+    or (last report.text(_, found, _, tried) returned _
+      and result == report.exit_code(found.verdict, tried))
 
   name = options.file.text()
   input = io.reader_or_stdin(options.file.path()).read_all() catch e {
@@ -63,11 +66,17 @@ fn check_file(options: Options) -> u8 {
   }
 
   finding = search.explore(scenario, options.max_states)
-  io.write_stdout(report.text(scenario, finding, options.stats)) catch e {
+  trials: List<Trial>? = if options.needless and finding.verdict is :safe {
+    needless.trials(scenario, options.max_states)
+  } else {
+    none
+  }
+
+  io.write_stdout(report.text(scenario, finding, options.stats, trials)) catch e {
     return report_error("the verdict couldn't be written: {e.unquoted()}")
   }
 
-  report.exit_code(finding.verdict)
+  report.exit_code(finding.verdict, trials)
 }
 
 fn main() -> u8 {

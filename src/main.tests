@@ -405,3 +405,144 @@ test "the examples' conflicts are only found with their forbid lines" with scena
     }
   })
 }
+
+// The first instruction after these is on line 6.
+const two_pages = """
+  cores 2
+  frames data other
+  table root level 1 = leaf empty
+  table leaf level 2 = data other
+  """
+
+fn update(sequence: Str) -> Text { "{two_pages}\n\n{sequence.replace("; ", "\n")}\n" }
+
+fn expect_listed(sequence: Str, lines: [Str]) {
+  listed = CommandResult { stdout: "{safe_report}{lines.join("\n")}\n" }
+  with_file(update(sequence), () => {
+    expect run_command("--needless in") == listed
+    expect run_command("--needless -", input: update(sequence)) == listed
+    expect run_command("in") == CommandResult { stdout: safe_report }
+  })
+}
+
+test "two barriers in a row are both needless" with scenarios {
+  expect_listed("write leaf[0] = empty; barrier; barrier; flush 0.0 leaves; wait; free data", [
+    "needless: line 7: barrier",
+    "needless: line 8: barrier",
+  ])
+}
+
+test "an update with nothing to spare, or nothing to try, says that all is needed" with scenarios {
+  expect_listed(
+    each("write root[0] = empty; barrier; flush 0; wait; free leaf", "write root[1] = other", ""),
+    ["Every barrier, flush and wait is needed."],
+  )
+}
+
+test "a needless line is quoted as in a trace, and a write or a check is never listed"
+    with scenarios {
+  expect_listed(
+    "write leaf[0] = data:ro; write root[1] = empty; barrier; # Core 1 is flushed twice.; "
+      + "flush   0.0 leaves  on 1   # to be sure; wait; flush 1; flush 0; wait; check",
+    [
+      "needless: line 10: flush 0.0 leaves on 1",
+      "needless: line 11: wait",
+      "needless: line 12: flush 1",
+    ],
+  )
+}
+
+test "a break is only needed if the file forbids the conflict" with scenarios {
+  shootdown = "barrier; flush 0.0 leaves; wait"
+  move = "write leaf[0] = empty; {shootdown}; write leaf[0] = other; {shootdown}"
+  lines: [Str; 6] = [
+    "needless: line 7: barrier",
+    "needless: line 8: flush 0.0 leaves",
+    "needless: line 9: wait",
+    "needless: line 11: barrier",
+    "needless: line 12: flush 0.0 leaves",
+    "needless: line 13: wait",
+  ]
+  if each(false, true) {
+    expect_listed("{move}; forbid remap", lines[3..])
+  } else {
+    expect_listed(move, lines)
+  }
+}
+
+test "a wait is needed before a check, and not between two cores' flushes" with scenarios {
+  expect_listed(
+    "write leaf[0] = data:ro; barrier; flush 0.0 leaves; wait; check; write leaf[1] = other:ro; "
+      + "barrier; flush 0.1 leaves on 1; wait; flush 0.1 leaves on 2; wait",
+    ["needless: line 14: wait"],
+  )
+}
+
+test "--needless adds nothing unless the update is safe" with scenarios {
+  stdout = """
+    unsafe: core 2 accesses the freed frame data
+       1. core 2 reads root[0] for 0, and finds leaf
+       2. core 2 reads leaf[0] for 0.0, and finds data
+       3. kernel runs line 6: write leaf[0] = empty
+       4. memory shows line 6: write leaf[0] = empty
+       5. kernel runs line 7: barrier
+       6. kernel runs line 8: barrier
+       7. kernel runs line 9: flush 0.0 leaves on 1
+       8. core 1 carries out line 9: flush 0.0 leaves on 1
+       9. kernel runs line 10: wait
+      10. kernel runs line 11: free data
+      11. core 2 accesses data at 0.0
+    No trace is shorter.
+    """
+  input = update("write leaf[0] = empty; barrier; barrier; flush 0.0 leaves on 1; wait; free data")
+  with_file(input, () => {
+    expect run_command("--needless in") == CommandResult { exit_code: 1, stdout: "{stdout}\n" }
+    expect run_command("--needless --stats in") == run_command("--stats in")
+    expect run_command("--needless -", input: update("barier"))
+      == refusal("-:6: a line can't begin with 'barier'")
+
+    stopped = run_command("--max-states 9 -", input: unmap)
+    expect stopped.exit_code == 3
+    expect run_command("--needless --max-states 9 -", input: unmap) == stopped
+  })
+}
+
+test "--help names --needless" with scenarios {
+  with_file("", () => { expect run_command("--help").stdout.contains("--needless") })
+}
+
+test "a line whose search reaches the limit is inconclusive, and the rest are judged"
+    with scenarios {
+  stdout = """
+    {safe_report}needless: line 7: barrier
+    needless: line 8: barrier
+    inconclusive: line 10: wait
+    Without each inconclusive line, the search reached its limit of 12 states. To go on, raise --max-states.
+    The search took 12 states of 12 bits.
+    """
+  input = update("write leaf[0] = empty; barrier; barrier; flush 0.0 leaves; wait; free data")
+  with_file(input, () => {
+    expect run_command("--needless --max-states 12 --stats in")
+      == CommandResult { exit_code: 3, stdout: "{stdout}\n" }
+  })
+}
+
+test "with --needless, the count is the highest limit that leaves anything open" with scenarios {
+  all_needed = "Every barrier, flush and wait is needed.\n"
+  whole = CommandResult {
+    stdout: "{safe_report}{all_needed}The search took 14 states of 12 bits.\n",
+  }
+
+  with_file(update("write root[0] = empty; barrier; flush 0; wait; free leaf"), () => {
+    expect run_command("--stats in").stdout == "{safe_report}The search took 8 states of 12 bits.\n"
+    for limit in 1..=14 {
+      stopped = run_command("--needless --max-states {limit} in")
+      expect stopped.exit_code == 3 and stopped.stdout.contains("inconclusive: ")
+      expect not stopped.stdout.contains(all_needed) and not stopped.stdout.contains("needless")
+    }
+
+    for limit in [15, Int.max_value()] {
+      expect run_command("--needless --stats --max-states {limit} in") == whole
+    }
+  })
+}

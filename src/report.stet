@@ -1,26 +1,41 @@
 // Puts what the search found into words.
 import ./machine { Link, Step }
+import ./needless { Trial }
 import ./route { Trace }
 import ./scenario { Entry, Instruction, Prefix, Scenario }
 import ./search { Finding, Verdict }
 
-pub fn exit_code(verdict: Verdict) -> u8 {
+// `trials` is none unless they were asked for, and the verdict is safe.
+pub fn exit_code(verdict: Verdict, trials: List<Trial>?) -> u8 {
   // A script that only asks whether the command succeeded never takes an unfinished search as safe.
-  claim (result == 0) == (verdict is :safe)
-  claim (result == 3) == (verdict is :inconclusive(_))
+  claim (result == 0) == (verdict is :safe and not has_unfinished(trials))
+  claim (result == 3)
+    == (verdict is :inconclusive(_) or (verdict is :safe and has_unfinished(trials)))
 
   match verdict {
-    :safe => 0
+    :safe => if trials is some(tried) and first_unfinished(tried) is not none { 3 } else { 0 }
     :violated(_) => 1
     :inconclusive(_) => 3
   }
 }
 
-pub fn text(given: Scenario, finding: Finding, has_stats: Bool = false) -> Text {
+spec fn has_unfinished(trials: List<Trial>?) -> Bool {
+  trials is some(tried) and any trial in tried { trial.summary.safety is :inconclusive }
+}
+
+fn first_unfinished(trials: [Trial]) -> read Trial? {
+  trials.first_where(trial => trial.summary.safety is :inconclusive)
+}
+
+pub fn text(
+  given: Scenario,
+  finding: Finding,
+  has_stats: Bool = false,
+  trials: List<Trial>? = none,
+) -> Text {
   claim result.starts_with("safe: ") == (finding.verdict is :safe)
   claim result.starts_with("inconclusive: ") == (finding.verdict is :inconclusive(_))
 
-  states = counted(finding.state_count, "state")
   var lines: Text = match finding.verdict {
     :safe => "safe: no interleaving reaches forbidden memory\nThe search finished.\n"
     :violated(trace) => {
@@ -28,16 +43,49 @@ pub fn text(given: Scenario, finding: Finding, has_stats: Bool = false) -> Text 
         + "No trace is shorter.\n"
     }
     :inconclusive(cleared) => {
-      "inconclusive: the search reached its limit of {states}\n"
+      "inconclusive: the search reached its limit of {counted(finding.state_count, "state")}\n"
         + "Any trace has more than {counted(cleared, "step")}. To go on, raise --max-states.\n"
     }
   }
 
-  if has_stats {
-    lines.add("The search took {states} of {counted(finding.state_bits, "bit")}.\n")
+  if trials is some(tried) { lines.add(trials_text(given, tried)) }
+  if has_stats { lines.add(stats_text(finding, trials else [])) }
+  lines
+}
+
+fn trials_text(given: Scenario, trials: [Trial]) -> Text {
+  if trials.all(trial => trial.summary.safety is :unsafe) {
+    return "Every barrier, flush and wait is needed.\n"
+  }
+
+  var lines = ""
+  for trial in trials {
+    match trial.summary.safety {
+      :safe => lines.add("needless: {quoted(given.sequence[trial.instruction])}\n")
+      :inconclusive => lines.add("inconclusive: {quoted(given.sequence[trial.instruction])}\n")
+      :unsafe => {}
+    }
+  }
+
+  if first_unfinished(trials) is some(trial) {
+    lines.add("Without each inconclusive line, the search reached its limit of ")
+    lines.add("{counted(trial.summary.state_count, "state")}. To go on, raise --max-states.\n")
   }
 
   lines
+}
+
+// This is of the largest search, so that any higher limit lets them all finish.
+fn stats_text(finding: Finding, trials: [Trial]) -> Text {
+  var count = finding.state_count, bits = finding.state_bits
+  for trial in trials {
+    if trial.summary.state_count > count {
+      count = trial.summary.state_count
+      bits = trial.summary.state_bits
+    }
+  }
+
+  "The search took {counted(count, "state")} of {counted(bits, "bit")}.\n"
 }
 
 fn counted(count: Int, noun: Str) -> Text {
