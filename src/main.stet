@@ -48,6 +48,18 @@ fn check_file(options: Options) -> u8 {
       and found == reported
   }
 
+  // Lines are tried just if that's asked for and the update is safe, in the same scenario and with
+  // the same limit.
+  claim if not options.needless { search.summarize never called }
+  claim before needless.trials(_, limit) { limit == options.max_states }
+  claim before report.text(described, reported, _, tried) {
+    if options.needless and reported.verdict is :safe {
+      last needless.trials(described) returned made and tried == made
+    } else {
+      tried is none
+    }
+  }
+
   claim before io.write_stdout(bytes) { last report.text returned words and words.bytes == bytes }
   claim result == error_code or io.write_stdout returned _
   claim result == error_code

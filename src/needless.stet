@@ -1,6 +1,6 @@
 // Tries an update without each of its barriers, flushes and waits, one at a time.
 import ./scenario { Action, Scenario }
-import ./search { StateLimit, Summary }
+import ./search { StateLimit, Summary, Verdict }
 
 // The search of an update without the instruction at this position. If it's safe, and so is the
 // whole update, then that instruction is needless.
@@ -8,6 +8,23 @@ pub data Trial { instruction: Size, summary: Summary }
 
 // The trials take turns, so that the limit still bounds the memory.
 pub fn trials(given: Scenario, limit: StateLimit) -> List<Trial> {
+  // Each barrier, flush and wait is tried once, in the file's order, and nothing else is.
+  claim every position, instruction in given.sequence {
+    (instruction.action is :barrier | :flush(_) | :wait)
+      == any trial in result { trial.instruction == position }
+  }
+
+  claim every later in 1..result.size { result[later - 1].instruction < result[later].instruction }
+
+  // Whoever deletes a line that's listed, and runs the checker again, is told that it's safe. For a
+  // line that's called needed, they get a trace.
+  claim every trial in result { trial.instruction < given.sequence.size }
+  claim every trial in result {
+    if search.explore(without(given, trial.instruction), limit) returns finding {
+      is_verdict(trial.summary, finding.verdict)
+    }
+  }
+
   var tried = List<Trial>()
   for position, instruction in given.sequence {
     if not is_candidate(instruction.action) { continue }
@@ -18,9 +35,20 @@ pub fn trials(given: Scenario, limit: StateLimit) -> List<Trial> {
   tried
 }
 
+spec fn is_verdict(summary: Summary, verdict: Verdict) -> Bool {
+  match summary.safety {
+    :safe => verdict is :safe
+    :unsafe => verdict is :violated(_)
+    :inconclusive => verdict is :inconclusive(_)
+  }
+}
+
 fn is_candidate(action: Action) -> Bool { action is :barrier | :flush(_) | :wait }
 
 fn without(given: Scenario, position: Size) -> Scenario {
+  claim result.sequence == given.sequence[..position] + given.sequence[position + 1..]
+  claim Scenario { ..result, sequence: given.sequence } == given
+
   var shorter = given
   _ = shorter.sequence.remove(position)
   shorter

@@ -53,10 +53,13 @@ pub fn text(
   lines
 }
 
+const all_needed = "Every barrier, flush and wait is needed.\n"
+
 fn trials_text(given: Scenario, trials: [Trial]) -> Text {
-  if trials.all(trial => trial.summary.safety is :unsafe) {
-    return "Every barrier, flush and wait is needed.\n"
-  }
+  // A line whose search didn't finish is never passed off as needed.
+  claim (result == all_needed) == every trial in trials { trial.summary.safety is :unsafe }
+
+  if trials.all(trial => trial.summary.safety is :unsafe) { return all_needed }
 
   var lines = ""
   for trial in trials {

@@ -44,6 +44,13 @@ pub type Safety = safe | unsafe | inconclusive
 pub data Summary { safety: Safety, state_count: Int, state_bits: Size }
 
 pub fn summarize(given: Scenario, limit: StateLimit) -> Summary {
+  // Leaving out the trace changes nothing else.
+  claim if explore(given, limit) returns whole {
+    (result.safety is :safe) == (whole.verdict is :safe)
+      and (result.safety is :inconclusive) == (whole.verdict is :inconclusive(_))
+      and result.state_count == whole.state_count
+  }
+
   packed = Space.new(given)
   frontier = last_frontier(packed, limit)
   Summary {
