@@ -157,3 +157,22 @@ update 512 protect flush all together nothing | sed 's/p[0-9]*:ro/large/' > in
 echo 'free large' >> in
 "$PROGRAM" in > out || [ $? = 1 ]
 grep -qF '34823. core 1 accesses large at 0.0.0.0' out
+
+# --needless takes a search for each barrier, flush and wait, and makes none of their traces.
+list_needless() {
+  update "$@" > in
+  "$PROGRAM" --needless in > out
+  tail -n +3 out > listed
+}
+
+list_needless 512 unmap batch page together nothing
+echo 'Every barrier, flush and wait is needed.' | cmp - listed
+
+# Only the shootdown that follows the move can go.
+list_needless 512 move batch leaves together nothing 'remap resize'
+grep -n '' in | tail -4 | head -3 | sed 's/^\([0-9]*\):/needless: line \1: /' | cmp - listed
+
+# The last wait would do for all the pages, and the update is safe without any one of the others.
+list_needless 128 unmap wait page together nothing
+grep -n '^wait' in | sed '$d; s/^\([0-9]*\):/needless: line \1: /' | cmp - listed
+for line in $(tr -cd '0-9\n' < listed); do sed "${line}d" in | "$PROGRAM" - > out; done
