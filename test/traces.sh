@@ -32,3 +32,57 @@ unmap 3 > in
 expect_trace 'unmapping 3 tables' 10762 '4221577987 526386'
 unmap 8 > in
 expect_trace 'unmapping 8 tables' 28682 '1954724221 1435496'
+
+# Any slip has its trace in time, however the pages were flushed on the way to it.
+
+# Protects the pages of $1 tables, in the way $2.
+begin() {
+  case $2 in
+    flush) pages "$1" "$protect"; echo wait ;;
+    wait) pages "$1" "$protect;wait" ;;
+    leaves) pages "$1" "$protect leaves"; echo wait ;;
+    batch) pages "$1" 'write tT[I] = P:ro'; echo barrier; pages "$1" 'flush 0.0.T.I'; echo wait ;;
+  esac
+}
+
+# Goes on to change those pages, with the slip $2.
+slip() {
+  unmapping='write tT[I] = empty'
+  shootdown='barrier;flush all;wait'
+  case $2 in
+    barrier) pages "$1" "$unmapping"; lines 'flush all;wait' ;;
+    each-barrier) pages "$1" "$unmapping;flush 0.0.T.I"; lines 'wait;barrier' ;;
+    barrier-leaves) pages "$1" "$unmapping;flush 0.0.T.I leaves"; echo wait ;;
+    barrier-waits) pages "$1" "$unmapping;flush 0.0.T.I;wait"; echo barrier ;;
+    flush) pages "$1" "$unmapping"; lines 'barrier;wait' ;;
+    wait) pages "$1" "$unmapping;barrier;flush 0.0.T.I" ;;
+    last-table) echo "write mid[$(($1 - 1))] = empty" ;;
+    free) pages "$1" 'free P' | tail -1 ;;
+    resize) lines "write upper[0] = big;$shootdown;forbid resize" ;;
+    break) lines 'write upper[0] = empty;barrier;flush all'; slip "$1" resize ;;
+    remap) pages "$1" "$unmapping"; pages "$1" 'write tT[I] = big'; echo 'forbid remap' ;;
+  esac
+}
+
+# Sets `length` to that of the report, for tables of $1 entries.
+measure() {
+  entries=$1
+  { machine 2 $tables; begin $tables "$2"; slip $tables "$3"; } > in
+  run
+  length=$(wc -l < out)
+}
+
+# A trace's length is linear in the number of entries, so two small updates say what it is for 512.
+for way in flush wait leaves batch; do
+  # With a wait for each page, the search for a resize takes seconds by itself.
+  tables=$([ $way = wait ] && echo 2 || echo 3)
+  for mistake in barrier each-barrier barrier-leaves barrier-waits flush wait last-table free \
+    resize break remap; do
+    measure 4 $way $mistake
+    small=$length
+    measure 8 $way $mistake
+    expected="1 $((small + (length - small) * 127))"
+    measure 512 $way $mistake
+    expect_equal "$way, and then $mistake" "$code $length" "$expected"
+  done
+done
