@@ -55,14 +55,14 @@ fn trace_sharing(packed: Space, sighting: Sighting, shared: u64) -> Trace {
   packed.shared.set(edit state, shared)
   var untried = Untried {}
   for _ in 0..sighting.depth {
-    move = scout.choose(packed, state, owes_wait, edit untried)
+    move = scout.choose(packed, state, steps.last(), owes_wait, edit untried)
     steps.push(packed.step(state, move))
     owes_wait = owes_wait_after(packed, state, move, owes_wait)
     state = packed.after(state, move)
   }
 
   (move, violation) = if sighting.is_conflict {
-    last = scout.choose(packed, state, owes_wait, edit untried)
+    last = scout.choose(packed, state, steps.last(), owes_wait, edit untried)
     :read(walk, _) = last else panic("a read commits a conflict")
     (last, Violation.conflict(packed.link(state, walk.other())))
   } else {
@@ -104,17 +104,19 @@ fn Scout.new(packed: Space, sighting: Sighting) -> Scout {
 //
 // A move that didn't lead on can't do so after a step that it could just as well have come before.
 // So a landing or a flush is only tried again after a read, and a read after a landing in its table
-// or a flush of the walker's.
+// or a flush of the walker's, if that has to do with its index.
 fn Scout.choose(
   edit self,
   packed: Space,
   state: [u64],
+  last: read Step?,
   owes_wait: Bool,
   edit untried: Untried,
 ) -> Move {
   // Two walks' reads are tried all at once, which leaves none for `next_move`.
   if @goal.is_conflict and untried.cell == 0 {
     for move in packed.pair_reads(state) {
+      if is_unchanged(packed, state, move, last) { continue }
       if not @is_on_route(packed, state, move, owes_wait) { continue }
       untried = Untried {}
       return move
@@ -124,6 +126,7 @@ fn Scout.choose(
   }
 
   while packed.next_move(state, edit untried) is some(move) {
+    if is_unchanged(packed, state, move, last) { continue }
     if not @is_on_route(packed, state, move, owes_wait) { continue }
     match move {
       :read(_, _) => untried = Untried {}
@@ -138,6 +141,19 @@ fn Scout.choose(
   }
 
   packed.last_move(state) else panic("some move leads on")
+}
+
+// Returns whether a move is a read, and the last step was a landing or a flush for another index.
+fn is_unchanged(packed: Space, state: [u64], move: Move, last: read Step?) -> Bool {
+  :read(walk, index) = move else return false
+  some(:land(instruction) | :flush(_, instruction)) = last else return false
+  changed = match packed.plan.actions[instruction] {
+    :write(place, _) => place.index
+    :flush(flush) => flush.prefix.get(packed.held_by(state, walk).depth) else index
+    else => panic("only a write or a flush is delayed")
+  }
+
+  changed != index
 }
 
 inline fn Scout.is_on_route(
