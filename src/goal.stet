@@ -11,7 +11,7 @@ pub type Goal {
   pub readonly depth: Size,  // that of the states which show the violation
   pub readonly is_conflict: Bool,
   ends: List<Size>,           // the stages at which a trace may end
-  turns: List<Size>,          // those, and the earlier ones at which a read may be needed
+  turns: List<Size>,          // those, and the earlier barriers that may need a read
   indexes: List<List<Size>>,  // those that its walk may take, by depth
   is_ending: List<Bool>,      // by target: whether a last link may lead there
   may_land: List<Bool>,       // by write
@@ -50,14 +50,12 @@ pub fn Goal.new(packed: Space, sighting: Sighting) -> Goal {
   }
 }
 
-// A read loses nothing by being put off, until a wait needs it to have opened a flush, or a barrier
-// lands a write that the walk may have to miss.
+// A read loses nothing by being put off, until a barrier lands a write that the walk may have to
+// miss. A wait can need it to have opened a flush too, but that depends on the group.
 fn turns_before(packed: Space, last: Size, ends: Set<Size>, indexes: [Set<Size>]) -> List<Size> {
   var turns = List<Size>(), is_path_written = false
   for stage, action in packed.plan.actions[..last] {
-    if ends.has(stage) or action is :wait or (action is :barrier and is_path_written) {
-      turns.push(stage)
-    }
+    if ends.has(stage) or (action is :barrier and is_path_written) { turns.push(stage) }
 
     if action is :barrier { is_path_written = false }
     if action is :write(place, _) {
@@ -105,7 +103,7 @@ pub fn Goal.indexes_for(self, packed: Space, found: [u64], walk: Walk) -> List<S
   (stage, next) = (packed.stage(found), Size(packed.next.get(found)))
   held = packed.held_by(found, walk)
   :to_table(page) = held.entry else return []
-  if group.first_from(@turns, next) != next { return [] }
+  if group.first_from(@turns, next) != next and not packed.is_at_wait(found) { return [] }
 
   // A flush may have to be opened before a wait, or before a second walk leaves the root.
   may_open = packed.is_at_wait(found) or (@is_conflict and packed.is_single(found))
@@ -140,20 +138,14 @@ inline fn Goal.is_wrong_frame(self, packed: Space, target: Size) -> Bool {
 // Returns the next stage at which a group is worth a look, if any is.
 pub fn Goal.next_stop(self, packed: Space, found: [u64]) -> Size? {
   later = Size(packed.next.get(found)) + 1
-  if not @is_conflict {
-    return group.first_from(
-      if packed.held(found).entry is :to_table(_) { @turns } else { @ends },
-      later,
-    )
+  turn = if @is_conflict {
+    // A second walk can always read on, so it only stops at the turns of its own address.
+    rivals = packed.rivals else panic("a conflict is forbidden")
+    from = try group.first_from(@ends, later)
+    pair.next_turn(packed, rivals, found, Prospect { from, early_levels: packed.plan.levels.size })
+  } else {
+    group.first_from(if packed.held(found).entry is :to_table(_) { @turns } else { @ends }, later)
   }
 
-  // A second walk can always read on, so it only stops at the turns of its own address.
-  rivals = packed.rivals else panic("a conflict is forbidden")
-  from = try group.first_from(@ends, later)
-  turn = try pair.next_turn(packed, rivals, found, Prospect {
-    from,
-    early_levels: packed.plan.levels.size,
-  })
-
-  pair.stop_short(packed, rivals, found, turn)
+  group.stop_short(packed, found, try turn)
 }

@@ -1,8 +1,8 @@
 import ./frontier { Frontier }
 import ./parse
 
-fn goal_of(sequence: Str) -> Goal {
-  packed = Space.new(parse.scenario_from("""
+fn space_with(sequence: Str) -> Space {
+  Space.new(parse.scenario_from("""
     cores 1
     frames x y
     table root level 1 = leaf empty
@@ -10,15 +10,26 @@ fn goal_of(sequence: Str) -> Goal {
     table fresh level 2 = empty
     {sequence.replace("; ", "\n")}
     """))
+}
 
+fn goal_of(sequence: Str) -> Goal {
+  packed = space_with(sequence)
   var frontier = Frontier.new(packed, packed.first_states())
   while frontier.nearest?.depth != frontier.depth { frontier.advance(packed, Int.max_value()) }
   Goal.new(packed, frontier.nearest else panic("it was just found"))
 }
 
-test "a read is only worth making at an end, a wait, or a barrier that changes the walk's path" {
+test "a read is only worth making at an end, or a barrier that changes the walk's path" {
   goal = goal_of("write root[1] = x; barrier; wait; write leaf[1] = x; barrier; free y; wait")
-  expect goal.indexes == [[0], [1]] and goal.ends == [6] and goal.turns == [2, 4, 6]
+  expect goal.indexes == [[0], [1]] and goal.ends == [6] and goal.turns == [4, 6]
+}
+
+test "a wait is only a stop for a group that has a flush stuck there" {
+  sequence = "flush 1; wait; flush 0.0; wait; free y"
+  (packed, goal) = (space_with(sequence), goal_of(sequence))
+  at_root = packed.first_states()
+  at_leaf = packed.after(at_root, :read(:first, 0))
+  expect goal.next_stop(packed, at_root) == 5 and goal.next_stop(packed, at_leaf) == 3
 }
 
 test "a write is only worth landing for a barrier, for the walk or for junk" {

@@ -172,7 +172,7 @@ pub inline fn flush_stop(packed: Space, group: [u64], spacing: Size) -> Size? {
 }
 
 // Returns the first flush that's stuck at a wait on the way to `stop`.
-pub inline fn first_stuck(packed: Space, group: [u64], stop: Size) -> Size? {
+inline fn first_stuck(packed: Space, group: [u64], stop: Size) -> Size? {
   (from, to) = (packed.stage(group), packed.plan.stages[stop])
   if from.flushes.first == to.flushes.first { return none }
 
@@ -184,6 +184,15 @@ pub inline fn first_stuck(packed: Space, group: [u64], stop: Size) -> Size? {
   }
 
   none
+}
+
+// Returns the stop, or else the wait before it that has a flush stuck. A walk may open that flush
+// by reading on, unless it has come to its frame.
+pub fn stop_short(packed: Space, group: [u64], stop: Size) -> Size? {
+  stuck = packed.plan.flushes[first_stuck(packed, group, stop) else return stop]
+  if packed.exposure(group).loses_frame(stuck) { return none }
+  wait = first_from(packed.plan.waits, stuck.instruction) else panic("it's stuck at a wait")
+  if wait > Size(packed.next.get(group)) { wait } else { none }
 }
 
 // Adds the group that comes of running the instructions before `stop`, unless a wait on the way has

@@ -45,9 +45,7 @@ pub fn add_leaps(
   (following, forking) = (prospect(packed, rivals, found), fork_prospect(packed, rivals, found))
   turn =
     earlier(next_turn(packed, rivals, found, following), next_turn(packed, rivals, found, forking))
-  if next_stop(packed, rivals, found, turn) is some(stop) {
-    group.add_run(packed, found, stop, edit out)
-  }
+  if next_stop(packed, found, turn) is some(stop) { group.add_run(packed, found, stop, edit out) }
 
   is_single = packed.is_single(found)
   if is_single {
@@ -116,7 +114,7 @@ pub fn next_turn(packed: Space, rivals: Rivals, found: [u64], awaited: Prospect?
 
 // Returns the stage that the group runs to. A pair stops now and then, as a single frame does, and
 // goes no further than its last turn.
-fn next_stop(packed: Space, rivals: Rivals, found: [u64], turn: Size?) -> Size? {
+fn next_stop(packed: Space, found: [u64], turn: Size?) -> Size? {
   stop = if packed.is_single(found) {
     usual = try group.next_stop(packed, found)
     min(turn else return usual, usual)
@@ -124,16 +122,7 @@ fn next_stop(packed: Space, rivals: Rivals, found: [u64], turn: Size?) -> Size? 
     try earlier(try turn, group.flush_stop(packed, found, packed.layout.bit_count))
   }
 
-  stop_short(packed, rivals, found, stop)
-}
-
-// Returns the stop, or else the wait before it that has a flush stuck. A walk may open that flush
-// by reading on, unless it has come to its frame.
-pub fn stop_short(packed: Space, rivals: Rivals, found: [u64], stop: Size) -> Size? {
-  stuck = group.first_stuck(packed, found, stop) else return stop
-  if packed.exposure(found).loses_frame(packed.plan.flushes[stuck]) { return none }
-  wait = rivals.wait_for(packed.plan, stuck) else panic("it's stuck at a wait")
-  if wait > Size(packed.next.get(found)) { wait } else { none }
+  group.stop_short(packed, found, stop)
 }
 
 fn due_reads(packed: Space, rivals: Rivals, found: [u64], expected: Prospect?) -> Due? {

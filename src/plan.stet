@@ -56,6 +56,7 @@ pub data Plan {
   freed_by: List<Size?>,         // the instruction that frees each page
   written_by: List<List<Size>>,  // the instructions that write to each table
   checks: List<Size>,            // the stages at which the kernel is checking
+  waits: List<Size>,             // and those at which it waits
 }
 
 pub fn Plan.new(given: Scenario) -> Plan {
@@ -77,6 +78,7 @@ pub fn Plan.new(given: Scenario) -> Plan {
     freed_by: given.names.map(_ => none),
     written_by: given.tables.map(_ => List<Size>()),
     checks: [],
+    waits: [],
   }
 
   for size in scenario.level_sizes(given.tables) { plan.add_level(scenario.bits_for(size)) }
@@ -165,6 +167,7 @@ fn Plan.add_sequence(edit self, given: Scenario, edit target_ids: Map<Target, Ta
         stage.depth += deliveries
         stage.flushes = Window { first: @flushes.size, count: 0 }
         deliveries = 0
+        @waits.push(position)
       }
       :free(page) => @freed_by[page] = position
       :check => @checks.push(position)

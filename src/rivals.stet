@@ -28,7 +28,6 @@ pub type Rivals {
   branches: List<List<Size>>,   // each table's indexes that ever hold a link to a table
   by_level: List<Stages>,
   by_index: Map<(Size, Size), Stages> = Map(),  // by level, and then index
-  waits: List<Size> = [],
 }
 
 pub fn Rivals.new(plan: Plan) -> Rivals {
@@ -113,8 +112,7 @@ fn Rivals.add_stages(edit self, plan: Plan) {
       :barrier => for write in window.first..window.end() {
         @edit_stages(plan, write, stages => stages.barriers.push(stage))
       }
-      :wait => @waits.push(stage)
-      :flush(_) | :free(_) | :check => {}
+      :flush(_) | :wait | :free(_) | :check => {}
     }
   }
 }
@@ -139,11 +137,6 @@ pub fn Rivals.stage_against(self, plan: Plan, target: TargetId) -> Size? {
 pub fn Rivals.stage_within(self, plan: Plan, view: View) -> Size? {
   rival = try first_from(@in_table[view.page], plan.stages[view.next].writes.first)
   plan.writes[rival].instruction + 1
-}
-
-// Returns the stage of the wait that a flush holds up, if one does come.
-pub fn Rivals.wait_for(self, plan: Plan, flush: Size) -> Size? {
-  first_from(@waits, plan.flushes[flush].instruction)
 }
 
 // Returns the first turn from `stage` on, for walks to any address with a packed prefix of `size`
