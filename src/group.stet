@@ -290,8 +290,59 @@ inline fn would_drop(packed: Space, exposure: Exposure, number: Size) -> Bool {
 
 // Returns whether the walker has been sent a flush that isn't open.
 pub fn has_stuck_flush(packed: Space, group: [u64], stage: Stage) -> Bool {
-  sent = sent_between(packed, packed.walker.get(group), stage.flushes.first, stage.flushes.end())
-  packed.pending_flushes.count(group) < sent.size
+  packed.pending_flushes.count(group) < sent_in_window(packed, group, stage).size
+}
+
+inline fn sent_in_window(packed: Space, group: [u64], stage: Stage) -> [Size] {
+  sent_between(packed, packed.walker.get(group), stage.flushes.first, stage.flushes.end())
+}
+
+// The flush has to be one of those that the walker has been sent since the last wait.
+inline fn is_stuck(packed: Space, group: [u64], stage: Stage, number: Size) -> Bool {
+  not packed.pending_flushes.has(group, number - stage.flushes.first)
+}
+
+pub fn earliest_stuck(packed: Space, group: [u64]) -> Size? {
+  stage = packed.stage(group)
+  if not has_stuck_flush(packed, group, stage) { return none }
+  sent_in_window(packed, group, stage).first_where(number => is_stuck(packed, group, stage, number))
+}
+
+// Returns the last stuck flush that no read at a later stage could open before its wait.
+pub fn last_obstacle(packed: Space, group: [u64]) -> Size? {
+  (stage, exposure) = (packed.stage(group), packed.exposure(group))
+  if not has_stuck_flush(packed, group, stage) { return none }
+  is_at_wait = packed.is_at_wait(group)
+  sent_in_window(packed, group, stage).last_where(number => {
+    is_stuck(packed, group, stage, number)
+      and (is_at_wait or exposure.loses_frame(packed.plan.flushes[number]))
+  })
+}
+
+// Returns the group with no flush stuck before the number `end`, which covers it.
+pub fn opened_before(packed: Space, group: [u64], end: Size) -> List<u64> {
+  var opened = copy group
+  stage = packed.stage(group)
+  if not has_stuck_flush(packed, group, stage) { return opened }
+  for number in sent_in_window(packed, group, stage) {
+    if number >= end { break }
+    if is_stuck(packed, group, stage, number) {
+      packed.pending_flushes.flip(edit opened, number - stage.flushes.first)
+    }
+  }
+
+  opened
+}
+
+// Returns the group with all its writes and flushes open, which covers any that overlaps it.
+pub fn widest(packed: Space, group: [u64]) -> List<u64> {
+  stage = packed.stage(group)
+  var opened = opened_before(packed, group, stage.flushes.end())
+  for slot in 0..stage.writes.count {
+    if not packed.pending_writes.has(group, slot) { packed.pending_writes.flip(edit opened, slot) }
+  }
+
+  opened
 }
 
 // Opens each of the walker's flushes from `first` on, if it can carry that out and keep its link.

@@ -63,8 +63,9 @@ pub inline fn GroupSet.add(edit self, group: [u64]) -> (Bool, Int) {
   (true, rival_count)
 }
 
-pub fn GroupSet.has_one_covering(self, group: [u64]) -> Bool {
-  @slots[@probe(group, (_, other) => covers(other, group))] != 0
+pub fn GroupSet.one_covering(self, group: [u64]) -> [u64]? {
+  at = @probe(group, (_, other) => covers(other, group))
+  if @slots[at] != 0 { @slots[at..at + group.size] } else { none }
 }
 
 pub fn GroupSet.has_one_covered_by(self, group: [u64]) -> Bool {

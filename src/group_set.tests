@@ -14,8 +14,9 @@ test "it finds the groups that a search of a list does" (drawn: List<[Word; 3]>)
   for words in drawn {
     group = words[..width].map(word => u64(word))
     overlapping = model.filter(other => key_of(other) == key_of(group))
-    is_covered = overlapping.any(other => has_bits_of(other, group))
-    expect set.has_one_covering(group) == is_covered
+    covering = overlapping.filter(other => has_bits_of(other, group))
+    is_covered = not covering.is_empty()
+    expect if set.one_covering(group) is some(found) { covering.has(found) } else { not is_covered }
     expect set.has_one_covered_by(group) == overlapping.any(other => has_bits_of(group, other))
     rival_count = overlapping.count(other => not has_bits_of(other, group))
     expect set.add(group) == (not is_covered, rival_count)

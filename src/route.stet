@@ -90,9 +90,17 @@ type Known { alive: GroupSet, dead: GroupSet }
 // Looks ahead by leaps. `known` is indexed by whether a wait is owed.
 type Scout { goal: Goal, known: [Known; 2] }
 
-// A group on the scout's stack. The groups above it come of the leaps that it's trying.
-type Visit { owes_wait: Bool, trying: Leaps? = none }
-type Leaps = run | reads
+// A group on the scout's stack, which comes of what the visit at `parent` is trying. All that it
+// has tried itself would have failed even with every flush before `blamed` open.
+type Visit { owes_wait: Bool, parent: Size? = none, trying: Leaps? = none, blamed: Size = no_flush }
+
+// If a stuck flush keeps a group from running, its widest group is tried in place of the run. That
+// obstacle is only to blame if the widest leads on, and otherwise no read can help either.
+type Leaps = run | widest(obstacle: Size) | reads
+
+type Answer = alive | dead(blamed: Size)
+
+const no_flush = Size.largest()
 
 fn Scout.new(packed: Space, sighting: Sighting) -> Scout {
   empty = GroupSet.new(group.key_mask(packed), packed.layout.word_count())
@@ -175,6 +183,11 @@ inline fn Scout.is_on_route(
 // skipped if that one is known first. So a group's run is tried before its reads, since a later
 // read has fewer flushes stuck, and a cell's values are tried from the one that takes the fewest
 // landings.
+//
+// But the route asks about earlier reads first, and after each flush that the walker carries out,
+// it asks about a group that no earlier one covers. So a dead group is remembered with all its
+// flushes open, up to the first that's to blame, and isn't gone through again until that one is
+// done.
 fn Scout.leads_on(edit self, packed: Space, take start: List<u64>, owes_wait: Bool) -> Bool {
   if @goal.is_dead_end(packed, start) { return false }
 
@@ -183,56 +196,98 @@ fn Scout.leads_on(edit self, packed: Space, take start: List<u64>, owes_wait: Bo
   var leaps = List<u64>()
   while visits.last() is some(visit) {
     top = groups.last_items(width)
-    answer: Bool? = match visit.trying {
+    answer: Answer? = match visit.trying {
       none => @quick_answer(packed, top, visit.owes_wait)
       some(:run) => none
+      some(:widest(_)) => :dead(visit.blamed)
       some(:reads) => {
-        _ = @known[Int(visit.owes_wait)].dead.add(top)
-        false
+        // A single walk's frames would take most of the room, and have only their runs to try.
+        if @goal.is_conflict or packed.held(top).entry is :to_table(_) {
+          _ = @known[Int(visit.owes_wait)].dead.add(group.opened_before(packed, top, visit.blamed))
+        }
+
+        :dead(visit.blamed)
       }
     }
 
     match answer {
-      some(true) => break
-      some(false) => {
+      some(:alive) => {
+        (held_up, blamed) = @note_alive(visits, groups, width) else return true
+        visits.truncate(held_up + 1)
+        visits[held_up] = Visit { ..visits[held_up], trying: :run, blamed }
+      }
+      some(:dead(blamed)) => {
+        if visit.parent is some(parent) { visits[parent].blame(blamed) }
         _ = visits.pop()
-        groups.truncate(groups.size - width)
       }
       none => {
         leaps.clear()
-        var owed = visit.owes_wait
-        if visit.trying is none {
-          if @goal.next_stop(packed, top) is some(stop) {
-            group.add_run(packed, top, stop, edit leaps)
-            has_waited = packed.plan.stages[stop].flushes.first > packed.stage(top).flushes.first
-            owed = owed and not has_waited
-          }
-
-          visits[visits.size - 1].trying = :run
-        } else {
-          @add_reads(packed, top, edit leaps)
-          visits[visits.size - 1].trying = :reads
-        }
-
+        parent = visits.size - 1
+        owed = @add_next_leaps(packed, top, edit visits[parent], edit leaps)
         for position in reverse 0..leaps.size / width {
           later = leaps.chunk(position, width)
           if @goal.is_dead_end(packed, later) { continue }
           groups.extend(later)
-          visits.push(Visit { owes_wait: owed })
+          visits.push(Visit { owes_wait: owed, parent })
         }
       }
     }
+
+    groups.truncate(visits.size * width)
   }
 
-  // The route never comes back to the start, and keeping one for each step would take a lot of
-  // room.
-  for position, visit in visits {
-    if position > 0 and visit.trying is not none {
-      _ = @known[Int(visit.owes_wait)].alive.add(groups.chunk(position, width))
+  false
+}
+
+fn Visit.blame(edit self, flush: Size) { @blamed = min(@blamed, flush) }
+
+// Remembers that the groups which lead to the top one are alive. If it comes to one that's only
+// trying its widest group, it stops there, and returns that visit's position and obstacle.
+fn Scout.note_alive(edit self, visits: [Visit], groups: [u64], width: Size) -> (Size, Size)? {
+  var position = visits.size - 1
+  while visits[position].parent is some(parent) {
+    if visits[parent].trying is some(:widest(obstacle)) { return (parent, obstacle) }
+
+    // The route never comes back to the start, and keeping one for each step would take a lot of
+    // room.
+    if parent > 0 {
+      _ = @known[Int(visits[parent].owes_wait)].alive.add(groups.chunk(parent, width))
     }
+
+    position = parent
   }
 
-  not visits.is_empty()
+  none
+}
+
+// Moves a visit on to its next leaps, and adds their groups to `out`. Returns whether those owe a
+// wait.
+inline fn Scout.add_next_leaps(
+  self,
+  packed: Space,
+  found: [u64],
+  edit visit: Visit,
+  edit out: List<u64>,
+) -> Bool {
+  if visit.trying is some(:run) {
+    visit.trying = :reads
+    @add_reads(packed, found, edit out)
+    return visit.owes_wait
+  }
+
+  visit.trying = :run
+  if @goal.next_stop(packed, found) is some(stop) {
+    group.add_run(packed, found, stop, edit out)
+    has_waited = packed.plan.stages[stop].flushes.first > packed.stage(found).flushes.first
+    return visit.owes_wait and not has_waited
+  }
+
+  if group.last_obstacle(packed, found) is some(flush) {
+    visit.trying = :widest(flush)
+    out.append(group.widest(packed, found))
+  }
+
+  visit.owes_wait
 }
 
 inline fn Scout.add_reads(self, packed: Space, found: [u64], edit out: List<u64>) {
@@ -260,17 +315,23 @@ inline fn Scout.add_reads(self, packed: Space, found: [u64], edit out: List<u64>
 }
 
 // Returns none if it takes a look at the group's leaps to tell.
-inline fn Scout.quick_answer(self, packed: Space, found: [u64], owes_wait: Bool) -> Bool? {
+inline fn Scout.quick_answer(self, packed: Space, found: [u64], owes_wait: Bool) -> Answer? {
   spare_steps = @goal.depth - group.depth(packed, found)
   known = @known[Int(owes_wait)]
-  if spare_steps < 0 or known.dead.has_one_covering(found) { return false }
-  if known.alive.has_one_covered_by(found) { return true }
-  if owes_wait { return none }
-  is_there = if @goal.is_conflict {
-    spare_steps == 0 and packed.has_conflict(found)
-  } else {
-    group.steps_to_violation(packed, found) == spare_steps
+  if spare_steps < 0 { return :dead(no_flush) }
+  if known.dead.one_covering(found) is some(larger) {
+    return :dead(group.earliest_stuck(packed, larger) else no_flush)
   }
 
-  if is_there { true } else { none }
+  if known.alive.has_one_covered_by(found) { return :alive }
+  if owes_wait { return none }
+
+  // A widest group is on no real trace, so it may get there with steps to spare.
+  is_there = if @goal.is_conflict {
+    packed.has_conflict(found)
+  } else {
+    group.steps_to_violation(packed, found) is some(steps) and steps <= spare_steps
+  }
+
+  if is_there { :alive } else { none }
 }

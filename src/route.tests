@@ -17,12 +17,14 @@ test "the trace is the plain search's" (seed: u64) {
   expect_plain_trace(tangles.random_scenario(seed))
 }
 
-// Any stage and link may end the trace, but no violation is this deep, so the scout has to go
-// everywhere. A walk's ways to a link only differ for the better in how many of its reads came
-// before the last barrier.
+// Any stage and link may end the trace, but the update is safe without its last free, so the scout
+// has to go everywhere. A walk's ways to a link only differ for the better in how many of its reads
+// came before the last barrier.
 test "the scout comes by each link in only a few ways, however many there are" (seed: u64) {
   set_time_limit(120s)
-  packed = Space.new(tangles.random_pile(seed, most_writes: 40).scenario)
+  var given = tangles.random_pile(seed, most_writes: 40).scenario
+  _ = given.sequence.pop()
+  packed = Space.new(given)
   var groups = List<u64>()
   for stage in 0..packed.plan.stages.size {
     for target in 0..packed.plan.targets.size {
@@ -79,4 +81,39 @@ test "a flush that has been carried out rules out a violation before the wait" {
 
   expect plain.verdict(given, 5000) is :violated(trace) and trace.steps.size == 7
   expect_plain_trace(given)
+}
+
+// If the flush weren't stuck, a walk could keep the table, and save the landing that links it
+// again.
+test "a trace is found though a stuck flush is all that rules out a shorter one" {
+  given = parse.scenario_from("""
+    cores 1
+    frames data
+    table root level 1 = leaf
+    table leaf level 2 = data
+    write root[0] = empty
+    barrier
+    flush all
+    wait
+    write root[0] = leaf
+    write leaf[0] = empty
+    """)
+
+  expect plain.verdict(given, 5000) is :violated(trace) and trace.steps.size == 12
+  expect_plain_trace(given)
+}
+
+// Only the last two pages go stale, and a walk that leaves the root has every later flush stuck
+// until it's past that flush's address.
+test "a read that's turned down after some flushes is made after the one that was to blame" {
+  flushes = each("0.0 0.1 0.2 0.3", "0.3 0.2 0.1 0.0", "0.0 0.3 0.1 0.2", "0.2 0 0.3 0.2")
+  after_each = each("", "write leaf[3] = data; barrier; ", "wait; ")
+  sequence = flushes.words().map(address => "flush {address}; {after_each}").join("")
+  expect_plain_trace(parse.scenario_from("""
+    cores 1
+    frames data
+    table root level 1 = leaf
+    table leaf level 2 = data data data data
+    {"{sequence}wait; write leaf[2] = empty; write leaf[3] = empty".replace("; ", "\n")}
+    """))
 }
