@@ -10,13 +10,14 @@ import ./space { Move, Space, Walk }
 pub type Goal {
   pub readonly depth: Size,  // that of the states which show the violation
   pub readonly is_conflict: Bool,
-  ends: List<Size>,           // the stages at which a trace may end
-  turns: List<Size>,          // those, and the earlier barriers that may need a read
+  ends: List<Size>,  // the stages at which a trace may end
+  turns: List<Size>,  // those, and the earlier barriers that may need a read
   indexes: List<List<Size>>,  // those that its walk may take, by depth
-  is_ending: List<Bool>,      // by target: whether a last link may lead there
-  may_land: List<Bool>,       // by write
-  last_window: Size,          // the first write that no barrier forces on any trace
-  most_landed: Size,          // how many writes a trace may have landed since its last barrier
+  is_ending: List<Bool>,  // by target: whether a last link may lead there
+  may_land: List<Bool>,  // by write
+  last_window: Size,  // the first write that no barrier forces on any trace
+  most_landed: Size,  // how many writes a trace may have landed since its last barrier
+  last_drops: Map<(Size, u64), Size?>,  // by the size and the prefix of an address
 }
 
 pub fn Goal.new(packed: Space, sighting: Sighting) -> Goal {
@@ -47,6 +48,7 @@ pub fn Goal.new(packed: Space, sighting: Sighting) -> Goal {
     may_land: useful_landings(packed, sighting, last_window),
     last_window,
     most_landed,
+    last_drops: if sighting.is_conflict { Map() } else { last_drops(packed, sighting) },
   }
 }
 
@@ -87,6 +89,35 @@ fn useful_landings(packed: Space, sighting: Sighting, last_window: Size) -> List
   is_useful
 }
 
+// A flush that would drop a trace's last link has to be open when that's read, if it's waited for.
+// Returns the last such flush for each address at which single walks end, and none go further.
+fn last_drops(packed: Space, sighting: Sighting) -> Map<(Size, u64), Size?> {
+  var drops = Map<(Size, u64), Size?>()
+  for found in sighting.groups.chunks(packed.layout.word_count()) {
+    (depth, prefix) = (packed.held(found).depth, packed.prefix.get(found))
+    for above in 0..depth {
+      drops[(above, prefix & packed.plan.prefix_masks[above])] = none
+    }
+
+    last = group.last_drop(packed, found)
+    edit known = drops.get_or_insert((depth, prefix), last)
+    known = if (known, last) is (some(one), some(other)) { min(one, other) } else { none }
+  }
+
+  drops
+}
+
+// Returns the flush that a single walk would never get past if it read this index now, as far as
+// that can be told without making the read's groups.
+pub fn Goal.obstacle_to_read(self, packed: Space, found: [u64], index: Size) -> Size? {
+  (depth, window) = (packed.held(found).depth, packed.stage(found).flushes)
+  prefix = packed.plan.extended(packed.prefix.get(found), depth, index)
+  flush = try (try @last_drops.get((depth + 1, prefix)))
+  if flush < window.first { return none }
+  is_open = flush < window.end() and packed.pending_flushes.has(found, flush - window.first)
+  if is_open { none } else { flush }
+}
+
 // Returns false for a move that no shortest trace makes from this state.
 pub fn Goal.allows(self, packed: Space, state: [u64], move: Move) -> Bool {
   match move {
@@ -113,12 +144,16 @@ pub fn Goal.indexes_for(self, packed: Space, found: [u64], walk: Walk) -> List<S
   if packed.forced_index(found, walk) is some(index) { return [index] }
   @indexes[held.depth].filter(index => {
     cell = packed.plan.cells[page].get(index) else return false
-    if is_last_chance { return true }
+    (landed, run) = (packed.landed_count(found, stage, cell), stage.run_count(cell))
 
     // A barrier only takes away what's being overwritten, here or further down.
-    landed = packed.landed_count(found, stage, cell)
-    landed < stage.run_count(cell)
-      or packed.plan.targets[packed.plan.target_after(cell, landed)].entry is :to_table(_)
+    for count in landed..=run {
+      target = packed.plan.target_after(cell, count)
+      if packed.plan.targets[target].entry is :to_table(_) { return true }
+      if @is_ending[target] and (is_last_chance or landed < run) { return true }
+    }
+
+    false
   })
 }
 

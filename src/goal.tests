@@ -38,3 +38,18 @@ test "a write is only worth landing for a barrier, for the walk or for junk" {
   expect goal_of("{junk}; write root[1] = empty; write root[1] = fresh").may_land
     == [true, true, false, true, true]
 }
+
+test "a last link isn't worth reading until the last flush that would drop it is open" {
+  sequence = "flush 0.1; flush 0.0; flush 0.1; flush 1; wait; flush 0.1; free y"
+  (packed, goal) = (space_with(sequence), goal_of(sequence))
+  runs_first = each(0..=4)
+  var state = packed.first_states()
+  for runs in 0..=4 {
+    if runs == runs_first { state = packed.after(state, :read(:first, 0)) }
+    if runs < 4 { state = packed.after(state, :run) }
+    if runs < runs_first { state = packed.after(state, :flush(0, runs)) }
+  }
+
+  expected: Size? = if runs_first < 3 { 2 } else { none }
+  expect goal.obstacle_to_read(packed, group.of_state(packed, state), 1) == expected
+}

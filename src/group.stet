@@ -319,6 +319,13 @@ pub fn last_obstacle(packed: Space, group: [u64]) -> Size? {
   })
 }
 
+// Returns the last flush that has been waited for, of those that would drop the group's link.
+pub fn last_drop(packed: Space, group: [u64]) -> Size? {
+  exposure = packed.exposure(group)
+  sent_between(packed, packed.walker.get(group), 0, packed.stage(group).flushes.first)
+    .last_where(number => would_drop(packed, exposure, number))
+}
+
 // Returns the group with no flush stuck before the number `end`, which covers it.
 pub fn opened_before(packed: Space, group: [u64], end: Size) -> List<u64> {
   var opened = copy group

@@ -271,7 +271,7 @@ inline fn Scout.add_next_leaps(
 ) -> Bool {
   if visit.trying is some(:run) {
     visit.trying = :reads
-    @add_reads(packed, found, edit out)
+    @add_reads(packed, found, edit visit, edit out)
     return visit.owes_wait
   }
 
@@ -290,15 +290,23 @@ inline fn Scout.add_next_leaps(
   visit.owes_wait
 }
 
-inline fn Scout.add_reads(self, packed: Space, found: [u64], edit out: List<u64>) {
+inline fn Scout.add_reads(
+  self,
+  packed: Space,
+  found: [u64],
+  edit visit: Visit,
+  edit out: List<u64>,
+) {
   if not @goal.is_conflict {
-    group.add_reads(
-      packed,
-      found,
-      @goal.indexes_for(packed, found, :first),
-      Int.max_value(),
-      edit out,
-    )
+    var indexes = List<Size>()
+    for index in @goal.indexes_for(packed, found, :first) {
+      match @goal.obstacle_to_read(packed, found, index) {
+        some(flush) => visit.blame(flush)
+        none => indexes.push(index)
+      }
+    }
+
+    group.add_reads(packed, found, indexes, Int.max_value(), edit out)
     return
   }
 
