@@ -3,6 +3,7 @@ import ./parse
 import ./plain
 import ./swaps
 import ./tangles
+import ./updates
 import ./worlds
 
 const leaf = 1
@@ -261,4 +262,14 @@ test "a summary has all of the finding but its trace, at any limit" (seed: u64, 
 
     expect summarize(given, limit) == Summary { safety, state_count, state_bits }
   }
+}
+
+test "checks multiply a search's count by a little, however many pages each comes after" (
+  seed: u64,
+) {
+  set_time_limit(240s)
+  checked = parse.scenario_from(updates.random_checked_update(seed).text())
+  sequence = checked.sequence.filter(instruction => instruction.action != :check)
+  plain_count = explore(Scenario { ..checked, sequence }, Int.max_value()).state_count
+  expect explore(checked, 4 * plain_count).verdict == :safe
 }

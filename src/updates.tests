@@ -77,7 +77,7 @@ fn Maker.new(seed: u64, most_pages: Int) -> Maker {
 }
 
 fn Maker.empty_entries(edit self, fewest: Int) -> List<Text> {
-  size = [fewest, fewest + 1, 64, 65, 512][@rng.below(5)]
+  size = max([fewest, fewest + 1, 64, 65, 512][@rng.below(5)], fewest)
   List.filled_by(size, _ => "empty")
 }
 
@@ -264,4 +264,28 @@ fn Maker.miss_core(edit self) {
 
 fn Maker.finished(self) -> World {
   World { ..@world, ops: worlds.without_dead_pages(@world.ops) }
+}
+
+// Returns a safe update of a few hundred pages, one at a time, with a check after each.
+pub fn random_checked_update(seed: u64) -> World {
+  var maker = Maker.new(seed, most_pages: 400)
+  leaf = "t{maker.path.size + 1}"
+  (kind, is_leaves_only) = (maker.rng.below(3), maker.rng.chance(0.5))
+  for page, index in copy maker.mapped {
+    maker.world.ops.append([
+      :write(leaf, index, if kind == 0 { "p{page}:ro" } else { "empty" }),
+      :barrier,
+    ])
+    first = maker.rng.between(1, 2)
+    rest = List.filled_by(maker.world.cores, core => core + 1).filter(core => core != first)
+    for cores in [rest, [first]] {
+      maker.world.ops.append([:flush(dotted(maker.path + [index]), is_leaves_only, cores), :wait])
+    }
+
+    if kind == 1 { maker.world.ops.push(:free("p{page}")) }
+    if kind == 2 { maker.world.ops.push(:write(leaf, index, "x")) }
+    maker.world.ops.push(:check)
+  }
+
+  maker.finished()
 }
