@@ -150,7 +150,8 @@ pub inline fn view_of(packed: Space, group: [u64]) -> View? {
 // the end of the sequence.
 pub inline fn next_stop(packed: Space, group: [u64]) -> Size? {
   next = Size(packed.next.get(group))
-  var stop = try first_from(packed.plan.checks, next + 1)
+  check = try first_from(packed.plan.checks, next + 1)
+  var stop = packed.plan.actions.size
   held = packed.held(group).entry
   (:to_table(page) | :to_frame(page, _)) = held else panic("a link leads to a page")
   if packed.plan.freed_by[page] is some(free) and free >= next { stop = min(stop, free + 1) }
@@ -161,7 +162,43 @@ pub inline fn next_stop(packed: Space, group: [u64]) -> Size? {
   // A table can be read again after each flush. A frame only stops now and then, so that no leap
   // has more work to do than the limit counts it for.
   spacing = if held is :to_table(_) { 1 } else { packed.layout.bit_count }
-  min(stop, flush_stop(packed, group, spacing) else stop)
+  stop = min(stop, flush_stop(packed, group, spacing) else stop)
+  if check >= stop { return stop }
+  if packed.stage(group).is_checking { check_stop(packed, group, check, stop) } else { check }
+}
+
+// Returns the check that a group goes on to, when it has just been looked at in one. Its link can't
+// go stale until something is written for its address, so it passes all the checks before that but
+// the last. A flush of its address ends the leap in the same way. Only these two give a walk new
+// ways to the link, so no check is passed at which such a way would have been merged with this one.
+fn check_stop(packed: Space, group: [u64], first: Size, stop: Size) -> Size {
+  checks = packed.plan.checks
+  second = first_from(checks, first + 1) else panic("the end is a check")
+  if second > stop or undisturbed_until(packed, group, second) < second { return first }
+  checks[count_below(checks, undisturbed_until(packed, group, stop) + 1) - 1]
+}
+
+// Returns the first instruction before `stop` that could be a write or a flush for the group's
+// address, or else `stop`. It looks at no more writes than the limit counts the leap for.
+fn undisturbed_until(packed: Space, group: [u64], stop: Size) -> Size {
+  (from, prefix, held) = (packed.stage(group), packed.prefix.get(group), packed.held(group))
+  var end = stop
+  for count, write in packed.plan.writes[from.writes.end()..packed.plan.stages[stop].writes.end()] {
+    level = packed.plan.targets[write.target].depth
+    is_on_way = level <= held.depth and packed.plan.index_at(prefix, level - 1) == write.index
+    if is_on_way or count == packed.layout.bit_count {
+      end = write.instruction
+      break
+    }
+  }
+
+  (walker, to) = (packed.walker.get(group), packed.plan.stages[end])
+  for number in sent_between(packed, walker, from.flushes.end(), to.flushes.end()) {
+    flush = packed.plan.flushes[number]
+    if packed.shares_address(group, flush) { return flush.instruction }
+  }
+
+  end
 }
 
 // Returns the next stage that follows a multiple of `spacing` of the walker's flushes.

@@ -66,6 +66,16 @@ test "a group only stops at a check, or after what could change its reads or fre
   expect first_stops("flush all on 2; flush all; wait") == [2, 2, 3]
 }
 
+test "a group at a check goes on to the last one before a write or a flush for its address" {
+  expect first_stops("check; check; check; barrier") == [4, 4, 4]
+  expect first_stops("barrier; check; check; check") == [1, 1, 1]
+  expect first_stops("check; check; write root[1] = data; check; check; write root[0] = leaf")
+    == [3, 4, 4]
+  expect first_stops("check; check; write leaf[0] = data; check; check; write leaf[1] = data")
+    == [6, 3, 4]
+  expect first_stops("check; flush 0.0; flush 0.1 on 2; check; check; flush 0.1; check")[2] == 4
+}
+
 test "a frame stops after as many flushes as it has bits" {
   sequence = "flush 1; wait; ".repeat(50)
   expect first_stops(sequence)[2] == 2 * space_with(sequence).layout.bit_count - 1

@@ -124,6 +124,49 @@ test "a file that's cut between lines is checked as far as it goes" with scenari
   })
 }
 
+test "a stale entry is found at a later check than the first" with scenarios {
+  input = """
+    # A table is unlinked, and only one of its two pages is flushed before the second check.
+    cores 1
+    frames low high other
+    table root level 1 = other leaf
+    table leaf level 2 = low high
+
+    write root[0] = other:ro
+    barrier
+    flush 0
+    wait
+    check
+    write root[1] = empty
+    barrier
+    flush 1.0
+    wait
+    check
+    flush all
+    wait
+    """
+  expect_unsafe(input, """
+    unsafe: core 1 uses a stale entry, which leads from 1.1 to high
+       1. core 1 reads root[1] for 1, and finds leaf
+       2. core 1 reads leaf[1] for 1.1, and finds high
+       3. kernel runs line 7: write root[0] = other:ro
+       4. memory shows line 7: write root[0] = other:ro
+       5. kernel runs line 8: barrier
+       6. kernel runs line 9: flush 0
+       7. core 1 carries out line 9: flush 0
+       8. kernel runs line 10: wait
+       9. kernel runs line 11: check
+      10. kernel runs line 12: write root[1] = empty
+      11. memory shows line 12: write root[1] = empty
+      12. kernel runs line 13: barrier
+      13. kernel runs line 14: flush 1.0
+      14. core 1 carries out line 14: flush 1.0
+      15. kernel runs line 15: wait
+      16. core 1 accesses high at 1.1
+    No trace is shorter.
+    """)
+}
+
 const safe_report = "safe: no interleaving reaches forbidden memory\nThe search finished.\n"
 
 // Returns a line for each number below `count`.

@@ -14,7 +14,7 @@ pub const root_target: TargetId = 0
 pub data Cell { initial: TargetId, writes: List<Size> }
 
 // `previous` is the number of the last write to the same cell before this one.
-pub data Write { instruction: Size, target: TargetId, previous: Size? }
+pub data Write { instruction: Size, index: Size, target: TargetId, previous: Size? }
 
 // A packed prefix holds each level's index in its own bits, with the root's lowest.
 pub data Level { shift: Size, mask: u64 }
@@ -147,7 +147,7 @@ fn Plan.add_sequence(edit self, given: Scenario, edit target_ids: Map<Target, Ta
         target = id_of(edit target_ids, Target { depth: given.tables[place.page].level, entry })
         edit cell = @cells[place.page][place.index]
         previous = cell.writes.last()
-        @writes.push(Write { instruction: position, target, previous })
+        @writes.push(Write { instruction: position, index: place.index, target, previous })
         cell.writes.push(@writes.size - 1)
         @written_by[place.page].push(position)
         stage.writes.count += 1

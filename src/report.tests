@@ -114,6 +114,20 @@ test "the sweep agrees with the finding on updates of a real size" (seed: u64, c
   _ = swept_headline(updates.random_update(seed), cut)
 }
 
+// A check at the start or after a wait is often passed, so the walks have several to leap over.
+test "the sweep agrees with the finding on updates that are full of checks" (seed: u64, cut: u8) {
+  set_time_limit(120s)
+  var rng = random.new(~seed)
+  var world = each(updates.random_update(seed), updates.random_tangle(seed))
+  var ops: List<model.Op> = [:check]
+  for op in world.ops {
+    ops.push(op)
+    if rng.chance(if op is :wait { 0.9 } else { 0.02 }) { ops.grow_by(rng.between(1, 3), :check) }
+  }
+
+  _ = swept_headline(model.World { ..world, ops }, cut)
+}
+
 test "the sweep agrees with the finding on tangles of a real size" (seed: u64, cut: u8) {
   set_time_limit(120s)
   _ = swept_headline(updates.random_tangle(seed), cut)

@@ -273,3 +273,20 @@ test "checks multiply a search's count by a little, however many pages each come
   plain_count = explore(Scenario { ..checked, sequence }, Int.max_value()).state_count
   expect explore(checked, 4 * plain_count).verdict == :safe
 }
+
+test "a slip is found at its own check, among any number of others" (seed: u64, choice: u16) {
+  set_time_limit(240s)
+  var given = parse.scenario_from(updates.random_checked_update(seed).text())
+  flushes = List
+    .filled_by(given.sequence.size, position => position)
+    .filter(position => given.sequence[position].action is :flush(_))
+  slip = flushes[Int(choice) % flushes.size]
+  _ = given.sequence.remove(slip)
+
+  // The page is freed or checked before the next is begun, and the trace ends there.
+  end = given.sequence[slip..].find_where(line => line.action is :check | :free(_))
+    else panic("each page has a check")
+  :violated(trace) = explore(given, Int.max_value()).verdict else panic("a core keeps the page")
+  expect trace.steps.count(step => step is :run(_))
+    == slip + end + Int(given.sequence[slip + end].action is :free(_))
+}

@@ -269,6 +269,15 @@ fn Maker.finished(self) -> World {
 // Returns a safe update of a few hundred pages, one at a time, with a check after each.
 pub fn random_checked_update(seed: u64) -> World {
   var maker = Maker.new(seed, most_pages: 400)
+
+  // Only one address is flushed for each page, so no other may lead to it.
+  for edit each_table in maker.world.tables {
+    kept = maker.path.get(each_table.level - 1) else continue
+    for index, edit entry in each_table.entries {
+      if index != kept and entry.starts_with("t") { entry = "empty" }
+    }
+  }
+
   leaf = "t{maker.path.size + 1}"
   (kind, is_leaves_only) = (maker.rng.below(3), maker.rng.chance(0.5))
   for page, index in copy maker.mapped {
