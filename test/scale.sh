@@ -27,3 +27,16 @@ expect_safe 'a check after each page'
 in_turn=$(for_each_core 'flush 0.0.T.I on C;wait')
 { machine 64 2; pages 1 "write tT[I] = P:ro;barrier;${in_turn}check"; } > in
 expect_safe 'a check after each page, and a wait for each core'
+
+# The first table's pages are unmapped, and flushed on one core at a time.
+one_by_one=$(for_each_core 'flush 0.0.T.I on C')
+for tables in 23 64; do
+  {
+    machine 64 $tables
+    pages 1 'write tT[I] = empty'
+    echo barrier
+    pages 1 "$one_by_one"
+    echo wait
+  } > in
+  expect_safe "unmapping one table of $tables"
+done
