@@ -290,3 +290,21 @@ test "a slip is found at its own check, among any number of others" (seed: u64, 
   expect trace.steps.count(step => step is :run(_))
     == slip + end + Int(given.sequence[slip + end].action is :free(_))
 }
+
+// Both machines declare the same tables and entries, but only the first can reach the full table.
+test "a table that the update has nothing to do with changes no finding or count" (seed: u64) {
+  set_time_limit(120s)
+  var world = each(worlds.random_world(seed), swaps.random_swaps(seed), updates.random_update(seed))
+  world.tables[0].entries.push("side")
+  world.frames.push("idle")
+  findings = ["full", "empty"].map(entry => {
+    tables = """
+      table side level 2 = {entry} idle
+      table unlinked level 2 = full empty
+      table full level 3 ={" idle idle:ro".repeat(8)}
+      """
+    explore(parse.scenario_from(world.text() + tables), Int.max_value())
+  })
+
+  expect findings[0] == findings[1]
+}
