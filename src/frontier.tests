@@ -103,10 +103,10 @@ test "a layer that's far larger than the room for it is cut short" {
     text.add("table t{level} level {level} ={" t{level + 1}".repeat(1000)}\n")
   }
 
-  packed = Space.new(parse.scenario_from(text))
+  packed = Space.new(parse.scenario_from("{text}free t3"))
   var frontier = Frontier.new(packed, packed.first_states())
   frontier.advance(packed, 5000)
-  expect frontier.state_count == 1001
+  expect frontier.state_count == 1002
   frontier.advance(packed, 5000)
   expect frontier.state_count == 5000 and frontier.groups.is_empty()
 }

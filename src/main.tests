@@ -124,6 +124,63 @@ test "a file that's cut between lines is checked as far as it goes" with scenari
   })
 }
 
+test "a frame that's freed is found through a table that isn't written" with scenarios {
+  input = """
+    # Frees a frame that a second table still maps.
+    cores 2
+    frames data other
+    table root level 1 = near far
+    table near level 2 = data
+    table far level 2 = other data:ro
+
+    write near[0] = empty
+    barrier
+    flush all
+    wait
+    free data
+    """
+  expect_unsafe(input, """
+    unsafe: core 1 accesses the freed frame data
+       1. kernel runs line 8: write near[0] = empty
+       2. memory shows line 8: write near[0] = empty
+       3. kernel runs line 9: barrier
+       4. kernel runs line 10: flush all
+       5. core 1 carries out line 10: flush all
+       6. core 1 reads root[1] for 1, and finds far
+       7. core 1 reads far[1] for 1.1, and finds data:ro
+       8. core 2 carries out line 10: flush all
+       9. kernel runs line 11: wait
+      10. kernel runs line 12: free data
+      11. core 1 accesses data:ro at 1.1
+    No trace is shorter.
+    """)
+}
+
+test "junk is found in a table that isn't written" with scenarios {
+  input = """
+    # The update is right, but a table beside it holds junk.
+    cores 2
+    frames data other
+    table root level 1 = near far
+    table near level 2 = data
+    table far level 2 = other junk
+
+    write near[0] = data:ro
+    barrier
+    flush 0.0
+    wait
+    """
+  stdout = """
+    unsafe: core 1 follows junk in far[1]
+       1. core 1 reads root[1] for 1, and finds far
+       2. core 1 reads far[1] for 1.1, and finds junk
+    No trace is shorter.
+    """
+  with_file(input, () => {
+    expect run_command("--needless in") == CommandResult { exit_code: 1, stdout: "{stdout}\n" }
+  })
+}
+
 test "a stale entry is found at a later check than the first" with scenarios {
   input = """
     # A table is unlinked, and only one of its two pages is flushed before the second check.
@@ -560,12 +617,12 @@ test "a line whose search reaches the limit is inconclusive, and the rest are ju
     {safe_report}needless: line 7: barrier
     needless: line 8: barrier
     inconclusive: line 10: wait
-    Without each inconclusive line, the search reached its limit of 12 states. To go on, raise --max-states.
-    The search took 12 states of 12 bits.
+    Without each inconclusive line, the search reached its limit of 10 states. To go on, raise --max-states.
+    The search took 10 states of 12 bits.
     """
   input = update("write leaf[0] = empty; barrier; barrier; flush 0.0 leaves; wait; free data")
   with_file(input, () => {
-    expect run_command("--needless --max-states 12 --stats in")
+    expect run_command("--needless --max-states 10 --stats in")
       == CommandResult { exit_code: 3, stdout: "{stdout}\n" }
   })
 }

@@ -1,6 +1,7 @@
 // Numbers a scenario's entries, writes and flushes, and works out what the search asks about each,
 // so that a state only needs a few small numbers and a flag for whatever is under way.
 import ./scenario { Action, Conflict, Entry, Flush, Prefix, Scenario, Table }
+import ./watch
 
 // An entry's value, together with how many levels a walk has read once it has read that entry.
 pub data Target { depth: Size, entry: Entry }
@@ -45,9 +46,10 @@ pub data Plan {
   forbidden: List<Conflict>,
   actions: List<Action>,
   targets: List<Target>,
-  cells: List<List<Cell>>,  // by table, and then by index
-  used: List<List<Size>>,   // for each table, the indexes of the cells that aren't always empty
-  junk: List<List<Size>>,   // and of those that ever hold junk
+  cells: List<List<Cell>>,    // by table, and then by index
+  used: List<List<Size>>,     // for each table, the indexes of the cells that aren't always empty
+  junk: List<List<Size>>,     // and of those that ever hold junk
+  watched: List<List<Size>>,  // and of those that the search has any need to read
   writes: List<Write>,
   flushes: List<PackedFlush>,
   levels: List<Level>,
@@ -70,6 +72,7 @@ pub fn Plan.new(given: Scenario) -> Plan {
     cells: [],
     used: [],
     junk: [],
+    watched: [],
     writes: [],
     flushes: [],
     levels: [],
@@ -87,6 +90,7 @@ pub fn Plan.new(given: Scenario) -> Plan {
   plan.targets = target_ids.keys()
   plan.used = plan.cells.map(cells => plan.used_indexes(cells))
   plan.junk = List.filled_by(plan.cells.size, page => plan.junk_indexes(page))
+  plan.watched = watch.watched_indexes(plan)
   plan
 }
 

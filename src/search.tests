@@ -87,14 +87,14 @@ test "every limit that the search reaches makes it inconclusive, and no other ch
   expect explore(given, whole.state_count + 1) == whole
 }
 
-// The walker is at the root, at the leaf table or at one of two frames, and leaps from the start to
+// The walker has no need to leave the root, and leaps from the start to
 // the end. After n writes to an unlinked table, any of the 2^n sets of them may have landed.
 test "a group counts once for each 64 bits, however many states it stands for" {
   (writes, words) = each((13, 1), (40, 1), (60, 2), (200, 4))
   var sequence = "table spare level 2 = {"empty ".repeat(writes)}"
   for index in 0..writes { sequence.add("; write spare[{index}] = data") }
   finding = explore(scenario_with(sequence), 100_000)
-  expect finding.verdict == :safe and finding.state_count == 4 * 2 * words
+  expect finding.verdict == :safe and finding.state_count == 2 * words
   expect finding.state_bits.ceil_div(64) == words
 }
 

@@ -46,6 +46,7 @@ ulimit -t 15
 {
   printf 'cores 2\nframes t5\n'
   for level in 1 2 3 4; do full_table $level t$((level + 1)); done
+  echo 'free t5'
 } > in
 expect 3 'Any trace has more than 3 steps'
 
@@ -63,6 +64,7 @@ expect 3 'Any trace has more than 1,542 steps'
   printf 'cores 2\nframes t5\n'
   echo 'table root level 1 =' $(seq 72 | sed 's/.*/t2/')
   for level in 2 3 4; do full_table $level t$((level + 1)); done
+  echo 'free t5'
 } > in
 expect 3 'Any trace has more than 4 steps'
 
