@@ -1,6 +1,6 @@
 # Makes and runs updates of many pages, for the scripts beside this one.
 set -eu
-ulimit -t 10  # This is for each run of the program.
+ulimit -t "${cpu_limit:-10}"  # This is in seconds, for each run of the program.
 entries=512
 
 # Prints a machine with $1 cores and four levels, whose $2 last-level tables each map $entries pages.
