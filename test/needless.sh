@@ -25,3 +25,12 @@ compare() {
 
 pages 1 "$protect;wait" > update
 compare protecting 64
+
+# The same goes for other updates, with less to search and more tables beside them.
+for forbid in '' 'forbid remap resize'; do
+  for entry in P:ro empty; do
+    echo "$forbid" > update
+    pages 1 "write tT[I] = $entry;barrier;flush 0.0.T.I leaves;wait" | head -1024 >> update
+    compare "writing $entry, with '$forbid'" 128
+  done
+done
