@@ -1,5 +1,6 @@
 // Tries an update without each of its barriers, flushes and waits, one at a time.
-import ./scenario { Action, Scenario }
+import ./plan { Chart }
+import ./scenario { Action, Instruction, Scenario }
 import ./search { StateLimit, Summary, Verdict }
 
 // The search of an update without the instruction at this position. If it's safe, and so is the
@@ -25,14 +26,32 @@ pub fn trials(given: Scenario, limit: StateLimit) -> List<Trial> {
     }
   }
 
-  var tried = List<Trial>()
+  // The tables can be far larger than the update, so they're only charted and copied once.
+  chart = Chart.new(given)
+  var tried = List<Trial>(), shorter = given
   for position, instruction in given.sequence {
+    invariant Scenario { ..shorter, sequence: given.sequence } == given
+
     if not is_candidate(instruction.action) { continue }
-    summary = search.summarize(without(given, position), limit)
+    shorter.sequence = given.sequence
+    _ = shorter.sequence.remove(position)
+    proof changes_are_kept(given.sequence, position)
+    summary = search.summarize(shorter, chart, limit)
     tried.push(Trial { instruction: position, summary })
   }
 
   tried
+}
+
+// So one chart does for all the trials.
+proof fn changes_are_kept(sequence: [Instruction], position: Size) {
+  require position < sequence.size, is_candidate(sequence[position].action)
+  claim identical(
+    plan.changes_in(sequence[..position] + sequence[position + 1..]),
+    plan.changes_in(sequence),
+  )
+
+  prove sequence == sequence[..position] + [sequence[position]] + sequence[position + 1..]
 }
 
 spec fn is_verdict(summary: Summary, verdict: Verdict) -> Bool {
@@ -45,11 +64,6 @@ spec fn is_verdict(summary: Summary, verdict: Verdict) -> Bool {
 
 fn is_candidate(action: Action) -> Bool { action is :barrier | :flush(_) | :wait }
 
-fn without(given: Scenario, position: Size) -> Scenario {
-  claim result.sequence == given.sequence[..position] + given.sequence[position + 1..]
-  claim Scenario { ..result, sequence: given.sequence } == given
-
-  var shorter = given
-  _ = shorter.sequence.remove(position)
-  shorter
+spec fn without(given: Scenario, position: Size) -> Scenario {
+  Scenario { ..given, sequence: given.sequence[..position] + given.sequence[position + 1..] }
 }

@@ -56,6 +56,7 @@ test "each trial has the whole limit, and is what a search of the shorter file g
   for trial in trials(given, limit) {
     var lines = text.lines()
     _ = lines.remove(given.sequence[trial.instruction].line_number - 1)
-    expect trial.summary == search.summarize(parse.scenario_from(lines.join("\n")), limit)
+    shorter = parse.scenario_from(lines.join("\n"))
+    expect trial.summary == search.summarize(shorter, Chart.new(shorter), limit)
   }
 }

@@ -1,6 +1,6 @@
 // Numbers a scenario's entries, writes and flushes, and works out what the search asks about each,
 // so that a state only needs a few small numbers and a flag for whatever is under way.
-import ./scenario { Action, Conflict, Entry, Flush, Prefix, Scenario, Table }
+import ./scenario { Action, Conflict, Entry, Flush, Instruction, Prefix, Scenario, Table }
 import ./watch
 
 // An entry's value, together with how many levels a walk has read once it has read that entry.
@@ -45,9 +45,10 @@ pub inline fn Stage.run_count(self, cell: Cell) -> Size {
 pub data Plan {
   forbidden: List<Conflict>,
   actions: List<Action>,
-  targets: List<Target>,
-  cells: List<List<Cell>>,    // by table, and then by index
-  used: List<List<Size>>,     // for each table, the indexes of the cells that aren't always empty
+  targets: Frozen<List<Target>>,
+  cells: Frozen<List<List<Cell>>>,  // by table, and then by index
+  // for each table, the indexes of the cells that aren't always empty
+  used: Frozen<List<List<Size>>>,
   junk: List<List<Size>>,     // and of those that ever hold junk
   watched: List<List<Size>>,  // and of those that the search has any need to read
   writes: List<Write>,
@@ -61,36 +62,68 @@ pub data Plan {
   waits: List<Size>,             // and those at which it waits
 }
 
-pub fn Plan.new(given: Scenario) -> Plan {
+pub fn Plan.new(given: Scenario) -> Plan { Chart.new(given).plan_for(given.sequence) }
+
+// All of a plan that's the same wherever the barriers, flushes, waits and checks are. Making it
+// takes a look at every entry, and the plans that are made from it share those.
+pub type Chart { unscheduled: Plan }
+
+pub fn Chart.new(given: Scenario) -> Chart {
+  chart_of(given.tables, given.names.size, given.forbidden, changes_in(given.sequence))
+}
+
+// Returns the writes and frees.
+pub fn changes_in(sequence: [Instruction]) -> List<Action> {
+  sequence
+    .map(instruction => instruction.action)
+    .filter(action => action is :write(_, _) | :free(_))
+}
+
+fn chart_of(tables: [Table], page_count: Size, forbidden: [Conflict], changes: [Action]) -> Chart {
   var target_ids = Map<Target, TargetId>()
   target_ids[Target { depth: 0, entry: :to_table(scenario.root) }] = root_target
 
+  var cells = List<List<Cell>>(), writes = List<Write>()
+  for each_table in tables { cells.push(cells_of(each_table, edit target_ids)) }
+  for position, change in changes {
+    :write(place, entry) = change else continue
+    target = id_of(edit target_ids, Target { depth: tables[place.page].level, entry })
+    edit cell = cells[place.page][place.index]
+    previous = cell.writes.last()
+    writes.push(Write { instruction: position, index: place.index, target, previous })
+    cell.writes.push(writes.size - 1)
+  }
+
   var plan = Plan {
-    forbidden: given.forbidden,
-    actions: given.sequence.map(instruction => instruction.action),
-    targets: [],
-    cells: [],
-    used: [],
+    forbidden,
+    actions: changes,
+    targets: Frozen.of(target_ids.keys()),
+    cells: Frozen.of(cells),
+    used: Frozen.of([]),
     junk: [],
     watched: [],
-    writes: [],
+    writes,
     flushes: [],
     levels: [],
     prefix_masks: [0],
     stages: [],
-    freed_by: given.names.map(_ => none),
-    written_by: given.tables.map(_ => List<Size>()),
+    freed_by: List.filled_by(page_count, _ => none),
+    written_by: tables.map(_ => List<Size>()),
     checks: [],
     waits: [],
   }
 
-  for size in scenario.level_sizes(given.tables) { plan.add_level(scenario.bits_for(size)) }
-  for each_table in given.tables { plan.cells.push(cells_of(each_table, edit target_ids)) }
-  plan.add_sequence(given, edit target_ids)
-  plan.targets = target_ids.keys()
-  plan.used = plan.cells.map(cells => plan.used_indexes(cells))
+  for size in scenario.level_sizes(tables) { plan.add_level(scenario.bits_for(size)) }
+  plan.used = Frozen.of(plan.cells.map(each_table => plan.used_indexes(each_table)))
   plan.junk = List.filled_by(plan.cells.size, page => plan.junk_indexes(page))
   plan.watched = watch.watched_indexes(plan)
+  Chart { unscheduled: plan }
+}
+
+// The sequence has to have the writes and frees that the chart was made for.
+pub fn Chart.plan_for(self, sequence: [Instruction]) -> Plan {
+  var plan = @unscheduled
+  plan.schedule(sequence)
   plan
 }
 
@@ -139,20 +172,17 @@ fn Plan.add_level(edit self, width: Int) {
   @prefix_masks.push(above | mask)
 }
 
-fn Plan.add_sequence(edit self, given: Scenario, edit target_ids: Map<Target, TargetId>) {
+fn Plan.schedule(edit self, sequence: [Instruction]) {
+  @actions = sequence.map(instruction => instruction.action)
   var stage = Stage {}
   var deliveries = 0  // the steps that it takes all the cores to carry out the stage's flushes
-  @stages.reserve_exact(given.sequence.size + 1)
-  for position, instruction in given.sequence {
+  @stages.reserve_exact(sequence.size + 1)
+  for position, instruction in sequence {
     @stages.push(Stage { ..stage, is_checking: instruction.action == :check })
     stage.depth += 1
     match instruction.action {
-      :write(place, entry) => {
-        target = id_of(edit target_ids, Target { depth: given.tables[place.page].level, entry })
-        edit cell = @cells[place.page][place.index]
-        previous = cell.writes.last()
-        @writes.push(Write { instruction: position, index: place.index, target, previous })
-        cell.writes.push(@writes.size - 1)
+      :write(place, _) => {
+        @writes[stage.writes.end()].instruction = position
         @written_by[place.page].push(position)
         stage.writes.count += 1
       }
@@ -165,7 +195,7 @@ fn Plan.add_sequence(edit self, given: Scenario, edit target_ids: Map<Target, Ta
       }
       :barrier => {
         stage.depth += stage.writes.count
-        stage.writes = Window { first: @writes.size, count: 0 }
+        stage.writes = Window { first: stage.writes.end(), count: 0 }
       }
       :wait => {
         stage.depth += deliveries
@@ -179,7 +209,7 @@ fn Plan.add_sequence(edit self, given: Scenario, edit target_ids: Map<Target, Ta
   }
 
   @stages.push(stage)
-  @checks.push(given.sequence.size)
+  @checks.push(sequence.size)
 }
 
 // Returns what a cell holds after this many of the writes to it.

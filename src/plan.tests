@@ -53,7 +53,7 @@ test "a stage's depth counts the landings and flushes that a barrier or a wait h
 }
 
 test "a cell is used unless it's always empty" {
-  expect plan_with("write leaf[4] = data").used == [[0, 1, 2], [0], [0, 1, 4]]
+  expect plan_with("write leaf[4] = data").used.value == [[0, 1, 2], [0], [0, 1, 4]]
 }
 
 test "only the cells that ever hold junk are searched for it" {

@@ -93,8 +93,12 @@ fn Rivals.note(edit self, target: TargetId, rival: Size) {
 
 // Gives each table's rival to all that can be found in it.
 fn Rivals.pass_down(edit self, plan: Plan) {
-  ids = List.filled_by(plan.targets.size, id => id).sorted_by(id => plan.targets[id].depth)
-  for id in ids {
+  var ids = List<TargetId>()
+  for id, target in plan.targets.value {
+    if target.entry is :to_table(_) { ids.push(id) }
+  }
+
+  for id in ids.sorted_by(id => plan.targets[id].depth) {
     (:to_table(page), some(rival)) = (plan.targets[id].entry, @of_target[id]) else continue
     for cell in plan.cells[page] {
       for count in 0..=cell.writes.size { @note(plan.target_after(cell, count), rival) }

@@ -3,6 +3,7 @@
 import ./frontier { Frontier }
 import ./group
 import ./machine
+import ./plan { Chart }
 import ./route { Trace }
 import ./scenario { Scenario }
 import ./space { Space }
@@ -43,7 +44,9 @@ pub type Safety = safe | unsafe | inconclusive
 // A finding without its trace, which can take far longer to make than the search does.
 pub data Summary { safety: Safety, state_count: Int, state_bits: Size }
 
-pub fn summarize(given: Scenario, limit: StateLimit) -> Summary {
+pub fn summarize(given: Scenario, chart: Chart, limit: StateLimit) -> Summary {
+  proved require identical(chart, Chart.new(given))
+
   // Leaving out the trace changes nothing else.
   claim if explore(given, limit) returns whole {
     (result.safety is :safe) == (whole.verdict is :safe)
@@ -51,7 +54,7 @@ pub fn summarize(given: Scenario, limit: StateLimit) -> Summary {
       and result.state_count == whole.state_count
   }
 
-  packed = Space.new(given)
+  packed = Space.of(given.cores, chart.plan_for(given.sequence))
   frontier = last_frontier(packed, limit)
   Summary {
     safety: safety_at(frontier, limit),

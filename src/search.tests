@@ -260,7 +260,7 @@ test "a summary has all of the finding but its trace, at any limit" (seed: u64, 
       :inconclusive(_) => :inconclusive
     }
 
-    expect summarize(given, limit) == Summary { safety, state_count, state_bits }
+    expect summarize(given, Chart.new(given), limit) == Summary { safety, state_count, state_bits }
   }
 }
 

@@ -18,7 +18,7 @@ import ./bits { Field, Flags, Layout }
 import ./machine { Link, Step, Violation }
 import ./plan { Cell, PackedFlush, Plan, Stage, Target, TargetId }
 import ./rivals { Rivals }
-import ./scenario { PageId, Scenario }
+import ./scenario { CoreCount, PageId, Scenario }
 
 pub type Walk = first | second
 
@@ -73,9 +73,10 @@ pub type Space {
     stage.writes.count <= @pending_writes.size and stage.flushes.count <= @pending_flushes.size
   }
 
-pub fn Space.new(given: Scenario) -> Space {
-  plan = Plan.new(given)
-  walkers = distinct_cores(given.cores, plan.flushes)
+pub fn Space.new(given: Scenario) -> Space { Space.of(given.cores, Plan.new(given)) }
+
+pub fn Space.of(cores: CoreCount, take plan: Plan) -> Space {
+  walkers = distinct_cores(cores, plan.flushes)
   sent = walkers.map(core => flushes_sent_to(core, plan.flushes))
   var most_writes = 0, most_flushes = 0
   for stage in plan.stages {
@@ -87,7 +88,7 @@ pub fn Space.new(given: Scenario) -> Space {
   next = layout.add_field(scenario.bits_for(plan.stages.size))
   walker = layout.add_field(scenario.bits_for(walkers.size))
   target = layout.add_field(scenario.bits_for(plan.targets.size))
-  others_done = layout.add_field(scenario.bits_for(most_flushes * (given.cores - 1) + 1))
+  others_done = layout.add_field(scenario.bits_for(most_flushes * (cores - 1) + 1))
   prefix = layout.add_field(plan.address_bits())
   has_pairs = not plan.forbidden.is_empty()
   second = layout.add_field(if has_pairs { scenario.bits_for(plan.targets.size) } else { 0 })

@@ -3,24 +3,25 @@
 cpu_limit=60
 . "$(dirname "$0")/pages.sh"
 
-# Sets `seconds` to the CPU time that --needless takes on the file in, and checks that it lists every
+# Prints the CPU time that --needless takes on the file update with $1 tables mapped, if it lists every
 # wait but the last.
-time_waits() {
-  ("$PROGRAM" --needless in > out || true; times > used)
-  seconds=$(tail -1 used | awk -F '[ms ]+' '{ print 60 * ($1 + $3) + $2 + $4 }')
-  waits=$(grep -n '^wait' in | sed '$d; s/^\([0-9]*\):/needless: line \1: /')
-  expect_equal "$1" "$(tail -n +3 out)" "$waits"
-}
+seconds_with() (
+  mkdir -p "$1"
+  cd "$1"
+  { machine 64 "$1"; cat ../update; } > in
+  ("$PROGRAM" --needless in > out; times > used)
+  grep -n '^wait' in | sed '$d; s/^\([0-9]*\):/needless: line \1: /' > waits
+  tail -n +3 out | cmp - waits >&2
+  tail -1 used | awk -F '[ms ]+' '{ print 60 * ($1 + $3) + $2 + $4 }'
+)
 
-# Runs the update in the file update with one table mapped, and then with $2.
+# Times one table against $2. They run side by side, so that a busy machine slows both.
 compare() {
-  { machine 64 1; cat update; } > in
-  time_waits "$1"
-  alone=$seconds
-  { machine 64 "$2"; cat update; } > in
-  time_waits "$1, with $2 tables"
-  awk "BEGIN { exit !($seconds <= 2 * $alone) }" \
-    || { echo "$1: took $seconds s with $2 tables, and $alone s with one"; exit 1; }
+  seconds_with 1 > alone &
+  seconds_with "$2" > beside
+  wait $!
+  awk "BEGIN { exit !($(cat beside) <= 2 * $(cat alone)) }" \
+    || { echo "$1: took $(cat beside) s with $2 tables, and $(cat alone) s with one"; exit 1; }
 }
 
 pages 1 "$protect;wait" > update
