@@ -92,7 +92,13 @@ type Scout { goal: Goal, known: [Known; 2] }
 
 // A group on the scout's stack, which comes of what the visit at `parent` is trying. All that it
 // has tried itself would have failed even with every flush before `blamed` open.
-type Visit { owes_wait: Bool, parent: Size? = none, trying: Leaps? = none, blamed: Size = no_flush }
+type Visit {
+  owes_wait: Bool,
+  parent: Size? = none,
+  trying: Leaps? = none,
+  unread: List<(Walk, Size)> = [],
+  blamed: Size = no_flush,
+}
 
 // If a stuck flush keeps a group from running, its widest group is tried in place of the run. That
 // obstacle is only to blame if the widest leads on, and otherwise no read can help either.
@@ -199,6 +205,7 @@ fn Scout.leads_on(edit self, packed: Space, take start: List<u64>, owes_wait: Bo
     answer: Answer? = match visit.trying {
       none => @quick_answer(packed, top, visit.owes_wait)
       some(:run) => none
+      some(:reads) if not visit.unread.is_empty() => none
       some(:widest(_)) => :dead(visit.blamed)
       some(:reads) => {
         // A single walk's frames would take most of the room, and have only their runs to try.
@@ -212,9 +219,10 @@ fn Scout.leads_on(edit self, packed: Space, take start: List<u64>, owes_wait: Bo
 
     match answer {
       some(:alive) => {
-        (held_up, blamed) = @note_alive(visits, groups, width) else return true
+        (held_up, obstacle) = @note_alive(visits, groups, width) else return true
         visits.truncate(held_up + 1)
-        visits[held_up] = Visit { ..visits[held_up], trying: :run, blamed }
+        visits[held_up].trying = :run
+        visits[held_up].blame(obstacle)
       }
       some(:dead(blamed)) => {
         if visit.parent is some(parent) { visits[parent].blame(blamed) }
@@ -271,7 +279,11 @@ inline fn Scout.add_next_leaps(
 ) -> Bool {
   if visit.trying is some(:run) {
     visit.trying = :reads
-    @add_reads(packed, found, edit visit, edit out)
+    visit.unread = @reads_of(packed, found)
+  }
+
+  if visit.trying is some(:reads) {
+    @add_read(packed, found, edit visit, edit out)
     return visit.owes_wait
   }
 
@@ -290,35 +302,36 @@ inline fn Scout.add_next_leaps(
   visit.owes_wait
 }
 
-inline fn Scout.add_reads(
+// Returns the walks and indexes that are worth reading, with the one to try first at the end.
+fn Scout.reads_of(self, packed: Space, found: [u64]) -> List<(Walk, Size)> {
+  walks: List<Walk> = if @goal.is_conflict { packed.distinct_walks(found) } else { [:first] }
+  var reads = List<(Walk, Size)>()
+  for walk in walks {
+    for index in @goal.indexes_for(packed, found, walk) { reads.push((walk, index)) }
+  }
+
+  reads.reverse()
+  reads
+}
+
+// Adds the groups of a visit's next read. The first often leads on, so the others are left for
+// later.
+inline fn Scout.add_read(
   self,
   packed: Space,
   found: [u64],
   edit visit: Visit,
   edit out: List<u64>,
 ) {
-  if not @goal.is_conflict {
-    var indexes = List<Size>()
-    for index in @goal.indexes_for(packed, found, :first) {
-      match @goal.obstacle_to_read(packed, found, index) {
-        some(flush) => visit.blame(flush)
-        none => indexes.push(index)
-      }
+  while out.is_empty() {
+    (walk, index) = visit.unread.pop() else return
+    if @goal.is_conflict {
+      pair.add_reads(packed, found, walk, [index], Int.max_value(), edit out)
+    } else if @goal.obstacle_to_read(packed, found, index) is some(flush) {
+      visit.blame(flush)
+    } else {
+      group.add_reads(packed, found, [index], Int.max_value(), edit out)
     }
-
-    group.add_reads(packed, found, indexes, Int.max_value(), edit out)
-    return
-  }
-
-  for walk in packed.distinct_walks(found) {
-    pair.add_reads(
-      packed,
-      found,
-      walk,
-      @goal.indexes_for(packed, found, walk),
-      Int.max_value(),
-      edit out,
-    )
   }
 }
 
