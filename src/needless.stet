@@ -50,8 +50,6 @@ proof fn changes_are_kept(sequence: [Instruction], position: Size) {
     plan.changes_in(sequence[..position] + sequence[position + 1..]),
     plan.changes_in(sequence),
   )
-
-  prove sequence == sequence[..position] + [sequence[position]] + sequence[position + 1..]
 }
 
 spec fn is_verdict(summary: Summary, verdict: Verdict) -> Bool {
