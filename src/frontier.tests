@@ -1,4 +1,5 @@
 import ./coverage
+import ./fixtures { scenario_with }
 import ./parse
 import ./plain
 import ./scenario { Conflict, Scenario }
@@ -61,15 +62,15 @@ test "groups that overlap have the plain search's states between them" {
   )
 
   ending = each("", "wait", "flush 0 on 2; wait; write a[0] = y; barrier")
-  expect_plain_layers(parse.scenario_from("""
+  declarations = """
     cores 3
     frames x y
     table root level 1 = c
     table a level 2 = empty
     table b level 2 = empty
     table c level 2 = x
-    {"{ways}; {ending}; barrier; flush all; wait".replace("; ", "\n")}
-    """))
+    """
+  expect_plain_layers(scenario_with(declarations, "{ways}; {ending}; barrier; flush all; wait"))
 }
 
 test "a link that's read from a new write opens the flushes that spare it" {

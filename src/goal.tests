@@ -1,19 +1,16 @@
+import ./fixtures { space_with }
 import ./frontier { Frontier }
-import ./parse
 
-fn space_with(sequence: Str) -> Space {
-  Space.new(parse.scenario_from("""
-    cores 1
-    frames x y
-    table root level 1 = leaf empty
-    table leaf level 2 = x y
-    table fresh level 2 = empty
-    {sequence.replace("; ", "\n")}
-    """))
-}
+const declarations = """
+  cores 1
+  frames x y
+  table root level 1 = leaf empty
+  table leaf level 2 = x y
+  table fresh level 2 = empty
+  """
 
 fn goal_of(sequence: Str) -> Goal {
-  packed = space_with(sequence)
+  packed = space_with(declarations, sequence)
   var frontier = Frontier.new(packed, packed.first_states())
   while frontier.nearest?.depth != frontier.depth { frontier.advance(packed, Int.max_value()) }
   Goal.new(packed, frontier.nearest else panic("it was just found"))
@@ -26,7 +23,7 @@ test "a read is only worth making at an end, or a barrier that changes the walk'
 
 test "a wait is only a stop for a group that has a flush stuck there" {
   sequence = "flush 1; wait; flush 0.0; wait; free y"
-  (packed, goal) = (space_with(sequence), goal_of(sequence))
+  (packed, goal) = (space_with(declarations, sequence), goal_of(sequence))
   at_root = packed.first_states()
   at_leaf = packed.after(at_root, :read(:first, 0))
   expect goal.next_stop(packed, at_root) == 5 and goal.next_stop(packed, at_leaf) == 3
@@ -41,7 +38,7 @@ test "a write is only worth landing for a barrier, for the walk or for junk" {
 
 test "a last link isn't worth reading until the last flush that would drop it is open" {
   sequence = "flush 0.1; flush 0.0; flush 0.1; flush 1; wait; flush 0.1; free y"
-  (packed, goal) = (space_with(sequence), goal_of(sequence))
+  (packed, goal) = (space_with(declarations, sequence), goal_of(sequence))
   runs_first = each(0..=4)
   var state = packed.first_states()
   for runs in 0..=4 {

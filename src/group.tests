@@ -1,16 +1,6 @@
-import ./parse
+import ./fixtures { one_page, space_with }
 import ./plain { State }
 import ./tangles
-
-fn space_with(sequence: Str) -> Space {
-  Space.new(parse.scenario_from("""
-    cores 3
-    frames data
-    table root level 1 = leaf empty
-    table leaf level 2 = empty data
-    {sequence.replace("; ", "\n")}
-    """))
-}
 
 fn leaps(packed: Space, group: [u64]) -> List<State> {
   var words = List<u64>()
@@ -25,7 +15,7 @@ fn leaps(packed: Space, group: [u64]) -> List<State> {
 
 // Takes the leaps at these positions, and returns the depths of those that can come next.
 fn depths_after(sequence: Str, taken: [Size]) -> List<Size> {
-  packed = space_with(sequence)
+  packed = space_with(one_page, sequence)
   var group = plain.first_layer(packed)[0]
   for position in taken { group = leaps(packed, group)[position] }
   leaps(packed, group).map(later => depth(packed, later))
@@ -49,7 +39,7 @@ test "a stuck flush holds up a wait, until the walk reads a link that it spares"
 
 // Returns where the root, the leaf table and the frame stop, from the first stage.
 fn first_stops(sequence: Str) -> List<Size?> {
-  packed = space_with(sequence)
+  packed = space_with(one_page, sequence)
   var group = plain.first_layer(packed)[0], stops: List<Size?> = [next_stop(packed, group)]
   for _ in 0..2 {
     group = leaps(packed, group).last() else panic("there's a read")
@@ -78,7 +68,7 @@ test "a group at a check goes on to the last one before a write or a flush for i
 
 test "a frame stops after as many flushes as it has bits" {
   sequence = "flush 1; wait; ".repeat(50)
-  expect first_stops(sequence)[2] == 2 * space_with(sequence).layout.bit_count - 1
+  expect first_stops(sequence)[2] == 2 * space_with(one_page, sequence).layout.bit_count - 1
 }
 
 test "a run leads where its instructions do one at a time" (seed: u64, choices: [u8; 8]) {

@@ -1,19 +1,16 @@
-import ./parse
+import ./fixtures { scenario_with }
 import ./scenario { Access }
 
 const leaf: PageId = 1
 const frame: PageId = 2
 const writable: Entry = :to_frame(frame, :read_write)
 
-fn scenario_with(sequence: Str) -> Scenario {
-  parse.scenario_from("""
-    cores 2
-    frames data
-    table root level 1 = leaf junk
-    table leaf level 2 = data data:ro
-    {sequence.replace("; ", "\n")}
-    """)
-}
+const declarations = """
+  cores 2
+  frames data
+  table root level 1 = leaf junk
+  table leaf level 2 = data data:ro
+  """
 
 fn leaf_link() -> Link { Link { prefix: [0], entry: :to_table(leaf) } }
 fn read_root() -> Step { :read(0, root_link(), 0, :to_table(leaf)) }
@@ -22,7 +19,7 @@ fn access_data() -> Step { :access(0, Link { prefix: [0, 0], entry: writable }) 
 
 // Returns the outcome of the last step. All those before it have to be taken.
 fn outcome(sequence: Str, steps: [Step]) -> Outcome {
-  given = scenario_with(sequence)
+  given = scenario_with(declarations, sequence)
   var machine = Machine.new(given), last = Outcome.taken
   for step in steps {
     expect last == :taken
@@ -103,7 +100,7 @@ test "a link that allows less than the tables do isn't stale" {
 }
 
 test "a replay has to end at its first violation, with no impossible step" {
-  given = scenario_with("free leaf")
+  given = scenario_with(declarations, "free leaf")
   expect replay(given, [read_root(), :run(0), read_leaf()]) == :freed_table(leaf)
   expect replay(given, []) is none
   expect replay(given, [read_root(), :run(0)]) is none

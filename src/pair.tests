@@ -1,11 +1,12 @@
 // Random worlds seldom need these turns, so each has a test of its own.
-import ./parse
+import ./fixtures { scenario_with }
 import ./search
 
 // Returns the numbers of the steps that are reads, in the trace to a conflict.
 fn read_steps(tables: Str, sequence: Str) -> List<Int> {
-  lines = "cores 1; frames x y; forbid remap resize; {tables}; {sequence}; barrier; flush all; wait"
-  verdict = search.explore(parse.scenario_from(lines.replace("; ", "\n")), 100_000).verdict
+  lines = "{tables}; {sequence}; barrier; flush all; wait"
+  given = scenario_with("cores 1\nframes x y\nforbid remap resize", lines)
+  verdict = search.explore(given, 100_000).verdict
   :violated(trace) = verdict else panic("there's a violation")
   expect trace.violation is :conflict(_)
   List

@@ -1,21 +1,18 @@
-import ./parse
+import ./fixtures { plan_with }
 
 const leaf: PageId = 1
 
-fn plan_with(sequence: Str) -> Plan {
-  Plan.new(parse.scenario_from("""
-    cores 1
-    frames x y z
-    table root level 1 = leaf empty
-    table leaf level 2 = x y
-    table fresh level 2 = empty
-    {sequence.replace("; ", "\n")}
-    """))
-}
+const declarations = """
+  cores 1
+  frames x y z
+  table root level 1 = leaf empty
+  table leaf level 2 = x y
+  table fresh level 2 = empty
+  """
 
 fn rivals_of_overwritten(forbid: Str, values: Str) -> List<Size?> {
   writes = values.words().map(value => "write root[1] = {value}").join("; ")
-  Rivals.new(plan_with("forbid {forbid}; {writes}")).of_overwritten[1..]
+  Rivals.new(plan_with(declarations, "forbid {forbid}; {writes}")).of_overwritten[1..]
 }
 
 test "a value's rival is the first later one that could make a forbidden pair with it" {
@@ -27,14 +24,14 @@ test "a value's rival is the first later one that could make a forbidden pair wi
 }
 
 test "what's found through a link has that link's rival, unless its own comes first" {
-  plan = plan_with("forbid remap; write leaf[1] = z; write root[0] = fresh")
+  plan = plan_with(declarations, "forbid remap; write leaf[1] = z; write root[0] = fresh")
   rivals = Rivals.new(plan)
   stages = plan.cells[leaf].map(cell => rivals.stage_against(plan, cell.initial))
   expect stages == [2, 1] and rivals.stage_against(plan, 0) is none
 }
 
 test "a turn is an end or a barrier on the walks' address, up to the last end" {
-  plan = plan_with("""
+  plan = plan_with(declarations, """
     forbid remap; write leaf[0] = empty; barrier; write leaf[1] = z; barrier
     write leaf[0] = z; barrier
     """)
@@ -49,7 +46,7 @@ test "a turn is an end or a barrier on the walks' address, up to the last end" {
 }
 
 test "walks only come apart once a rival has been run, or at a barrier" {
-  plan = plan_with("""
+  plan = plan_with(declarations, """
     forbid remap; write leaf[0] = empty; write leaf[1] = z; wait; barrier
     write leaf[0] = z; write root[0] = fresh
     """)
@@ -62,7 +59,8 @@ test "walks only come apart once a rival has been run, or at a barrier" {
 }
 
 test "a barrier only hurries the reads of what it overwrites, and of tables" {
-  plan = plan_with("forbid remap; write leaf[1] = empty; write root[1] = empty; barrier")
+  plan =
+    plan_with(declarations, "forbid remap; write leaf[1] = empty; write root[1] = empty; barrier")
   rivals = Rivals.new(plan)
   expect rivals.urgent_indexes(plan, View { next: 2, page: leaf }) == [1]
   expect rivals.urgent_indexes(plan, View { next: 2, page: 0 }) == [0]

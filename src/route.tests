@@ -1,3 +1,4 @@
+import ./fixtures { scenario_with }
 import ./frontier { Frontier }
 import ./parse
 import ./plain
@@ -108,12 +109,13 @@ test "a trace is found though a stuck flush is all that rules out a shorter one"
 test "a read that's turned down after some flushes is made after the one that was to blame" {
   flushes = each("0.0 0.1 0.2 0.3", "0.3 0.2 0.1 0.0", "0.0 0.3 0.1 0.2", "0.2 0 0.3 0.2")
   after_each = each("", "write leaf[3] = data; barrier; ", "wait; ")
-  sequence = flushes.words().map(address => "flush {address}; {after_each}").join("")
-  expect_plain_trace(parse.scenario_from("""
+  flushing = flushes.words().map(address => "flush {address}; {after_each}").join("")
+  sequence = "{flushing}wait; write leaf[2] = empty; write leaf[3] = empty"
+  declarations = """
     cores 1
     frames data
     table root level 1 = leaf
     table leaf level 2 = data data data data
-    {"{sequence}wait; write leaf[2] = empty; write leaf[3] = empty".replace("; ", "\n")}
-    """))
+    """
+  expect_plain_trace(scenario_with(declarations, sequence))
 }

@@ -1,3 +1,4 @@
+import ./fixtures { scenario_with }
 import ./machine { Violation }
 import ./parse
 import ./plain
@@ -9,20 +10,17 @@ import ./worlds
 const leaf = 1
 const frame = 3
 
-fn scenario_with(sequence: Str) -> Scenario {
-  parse.scenario_from("""
-    cores 2
-    frames data other
-    table root level 1 = leaf empty
-    table leaf level 2 = data other:ro
-    table fresh level 2 = junk
-    {sequence.replace("; ", "\n")}
-    """)
-}
+const declarations = """
+  cores 2
+  frames data other
+  table root level 1 = leaf empty
+  table leaf level 2 = data other:ro
+  table fresh level 2 = junk
+  """
 
 // Returns the violation and the length of its trace, or none if the sequence is safe.
 fn shortest(sequence: Str) -> (Violation, Size)? {
-  match explore(scenario_with(sequence), 100_000).verdict {
+  match explore(scenario_with(declarations, sequence), 100_000).verdict {
     :safe => none
     :violated(trace) => (trace.violation, trace.steps.size)
     :inconclusive(_) => panic("the limit is far above these searches")
@@ -74,7 +72,10 @@ test "an empty sequence is safe, and freeing the root isn't" {
 }
 
 test "every limit that the search reaches makes it inconclusive, and no other changes anything" {
-  given = scenario_with("write leaf[0] = empty; {each("", "barrier")}; flush 0; wait; free data")
+  given = scenario_with(
+    declarations,
+    "write leaf[0] = empty; {each("", "barrier")}; flush 0; wait; free data",
+  )
   whole = explore(given, 100_000)
   expect whole.verdict is not :inconclusive(_)
   for limit in 1..=whole.state_count {
@@ -93,14 +94,14 @@ test "a group counts once for each 64 bits, however many states it stands for" {
   (writes, words) = each((13, 1), (40, 1), (60, 2), (200, 4))
   var sequence = "table spare level 2 = {"empty ".repeat(writes)}"
   for index in 0..writes { sequence.add("; write spare[{index}] = data") }
-  finding = explore(scenario_with(sequence), 100_000)
+  finding = explore(scenario_with(declarations, sequence), 100_000)
   expect finding.verdict == :safe and finding.state_count == 2 * words
   expect finding.state_bits.ceil_div(64) == words
 }
 
 test "a state can take several words" {
   writes = "write fresh[0] = data; ".repeat(70)
-  expect explore(scenario_with(writes), 1).state_bits > 64
+  expect explore(scenario_with(declarations, writes), 1).state_bits > 64
   expect shortest("{writes} barrier; write root[1] = fresh") is none
   expect shortest("{writes} write root[1] = fresh") == (:junk_entry, 74)
 }

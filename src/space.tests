@@ -1,21 +1,12 @@
+import ./fixtures { one_page, space_with }
 import ./model
 import ./parse
 import ./plain
 import ./swaps
 
-fn space_with(sequence: Str) -> Space {
-  Space.new(parse.scenario_from("""
-    cores 3
-    frames data
-    table root level 1 = leaf empty
-    table leaf level 2 = empty data
-    {sequence.replace("; ", "\n")}
-    """))
-}
-
 // Takes these moves from the first walker's first state, and returns those that can come next.
 fn moves_after(sequence: Str, taken: [Move]) -> List<Move> {
-  space = space_with(sequence)
+  space = space_with(one_page, sequence)
   var state = plain.first_layer(space)[0]
   for move in taken {
     expect plain.moves(space, state).any(((possible, _)) => possible == move)
@@ -61,24 +52,24 @@ test "at a wait, the other cores carry out their flushes after the walker" {
 }
 
 test "cores that are sent the same flushes share a walker" {
-  expect space_with("flush all").walkers == [0]
-  expect space_with("flush all on 1 2").walkers == [0, 2]
-  expect space_with("flush all on 1 2; flush 0 on 2").walkers == [0, 1, 2]
+  expect space_with(one_page, "flush all").walkers == [0]
+  expect space_with(one_page, "flush all on 1 2").walkers == [0, 2]
+  expect space_with(one_page, "flush all on 1 2; flush 0 on 2").walkers == [0, 1, 2]
 }
 
 test "the state of an ordinary update takes 13 bits" {
-  space = space_with("write root[0] = empty; barrier; flush 0; wait; free leaf")
+  space = space_with(one_page, "write root[0] = empty; barrier; flush 0; wait; free leaf")
   expect space.layout.bit_count == 1 + 3 + 3 + 2 + 2 + 1 + 1
 }
 
 test "a move is spelled out with the walker's link" {
-  space = space_with("")
+  space = space_with(one_page, "")
   expect space.step(space.after(space.first_states(), :read(:first, 0)), :read(:first, 1))
     == :read(0, Link { prefix: [0], entry: :to_table(1) }, 1, :to_frame(2, :read_write))
 }
 
 test "a second walk follows the first one's address, and either link can hold up a flush" {
-  space = space_with("forbid resize; write root[1] = data; flush 0.0")
+  space = space_with(one_page, "forbid resize; write root[1] = data; flush 0.0")
   var state = space.first_states()
   for move in [Move.read(:first, 0), :run, :land(0), :run] { state = space.after(state, move) }
   expect space.pair_reads(state) == [:read(:second, 0), :read(:first, 1)]
@@ -90,7 +81,7 @@ test "a second walk follows the first one's address, and either link can hold up
 }
 
 test "a shared read moves both walks, and counts once" {
-  space = space_with("forbid remap")
+  space = space_with(one_page, "forbid remap")
   var state = space.first_states()
   space.shared.set(edit state, 1)
   state = space.after(state, :read(:first, 0))

@@ -1,0 +1,30 @@
+// Makes the small scenarios that tests write out by hand.
+import ./parse
+import ./plan { Plan }
+import ./scenario { Scenario }
+import ./space { Space }
+
+// Returns the text of a file. A semicolon and a space in the sequence stand for a line break.
+pub fn file_with(declarations: Str, sequence: Str) -> Text {
+  "{declarations}\n{sequence.replace("; ", "\n")}\n"
+}
+
+pub fn scenario_with(declarations: Str, sequence: Str) -> Scenario {
+  parse.scenario_from(file_with(declarations, sequence))
+}
+
+pub fn plan_with(declarations: Str, sequence: Str) -> Plan {
+  Plan.new(scenario_with(declarations, sequence))
+}
+
+pub fn space_with(declarations: Str, sequence: Str) -> Space {
+  Space.new(scenario_with(declarations, sequence))
+}
+
+// A machine that maps one frame, at the address 0.1.
+pub const one_page = """
+  cores 3
+  frames data
+  table root level 1 = leaf empty
+  table leaf level 2 = empty data
+  """
