@@ -85,9 +85,11 @@ test "a state of several words gives the same verdict as one of a single word" (
   expect text(wide_scenario, wide) == text(parse.scenario_from(world.text()), narrow)
 }
 
-// Holds a search against the sweep, apart from the steps of its trace, and returns the report's
-// first line. `cut` chooses a limit for a second search, which reaches it.
-fn swept_headline(world: model.World, cut: u8) -> Text {
+// A scenario's finding, the first line of its report, and what the sweep says of it.
+type Swept { given: Scenario, whole: Finding, headline: Text, answer: sweep.Answer }
+
+// Holds a search's verdict, its violation and its trace's length against the sweep's.
+fn swept_verdict(world: model.World) -> Swept {
   given = parse.scenario_from(world.text())
   answer = sweep.answer(world)
   whole = search.explore(given, Int.max_value())
@@ -99,6 +101,13 @@ fn swept_headline(world: model.World, cut: u8) -> Text {
     expect whole.verdict == :safe
   }
 
+  Swept { given, whole, headline, answer }
+}
+
+// Holds the ways to each link against the sweep's too, which it only has for single walks, and
+// returns the report's first line. `cut` chooses a limit for a second search, which reaches it.
+fn swept_headline(world: model.World, cut: u8) -> Text {
+  Swept { given, whole, headline, answer } = swept_verdict(world)
   end = Size(answer.shortest?.length else 1_000_000)
   coverage.expect_swept_ways(given, answer, end)
 
@@ -224,30 +233,18 @@ test "with conflicts too, no interleaving of all the cores has a shorter trace" 
   }
 }
 
-// Returns the report's first line, once the sweep has agreed with it and with the trace's length.
-fn swept_conflict(world: model.World) -> Text {
-  given = parse.scenario_from(world.text())
-  whole = search.explore(given, Int.max_value())
-  headline = copy text(given, whole).cut('\n').0
-  if sweep.answer(world).shortest is some(traces) {
-    expect whole.verdict is :violated(trace) and trace.steps.size == traces.length
-    expect traces.headlines.has(headline)
-  } else {
-    expect whole.verdict == :safe
-  }
-
-  headline
-}
-
 test "the sweep agrees about conflicts, on swaps and on updates of a real size" (seed: u64) {
   set_time_limit(120s)
-  _ = swept_conflict(swaps.random_swaps(seed))
-  _ = swept_conflict(updates.random_replacement(seed))
+  _ = swept_verdict(swaps.random_swaps(seed))
+  _ = swept_verdict(updates.random_replacement(seed))
 }
 
 test "replacements of a real size are often safe, and often have a conflict" {
   set_time_limit(240s)
-  headlines = List.filled_by(300, seed => swept_conflict(updates.random_replacement(u64(seed))))
+  headlines = List.filled_by(300, seed => {
+    swept_verdict(updates.random_replacement(u64(seed))).headline
+  })
+
   for kind in ["no interleaving", "core 1 holds", "core 64 holds"] {
     expect headlines.any(headline => headline.contains(kind))
   }

@@ -71,6 +71,14 @@ test "an empty sequence is safe, and freeing the root isn't" {
   expect shortest("free root") == (:freed_table(0), 2)
 }
 
+// `whole` is the finding of a search that finished, with a count of `limit` or more.
+fn expect_limit_reached(given: Scenario, whole: Finding, limit: StateLimit) {
+  stopped = explore(given, limit)
+  :inconclusive(cleared) = stopped.verdict else panic("a limit of {limit} is reached")
+  expect stopped.state_count == limit
+  if whole.verdict is :violated(trace) { expect cleared < trace.steps.size }
+}
+
 test "every limit that the search reaches makes it inconclusive, and no other changes anything" {
   given = scenario_with(
     declarations,
@@ -78,13 +86,7 @@ test "every limit that the search reaches makes it inconclusive, and no other ch
   )
   whole = explore(given, 100_000)
   expect whole.verdict is not :inconclusive(_)
-  for limit in 1..=whole.state_count {
-    cut = explore(given, limit)
-    :inconclusive(cleared) = cut.verdict else panic("a limit of {limit} is reached")
-    expect cut.state_count == limit
-    if whole.verdict is :violated(trace) { expect cleared < trace.steps.size }
-  }
-
+  for limit in 1..=whole.state_count { expect_limit_reached(given, whole, limit) }
   expect explore(given, whole.state_count + 1) == whole
 }
 
@@ -153,10 +155,7 @@ test "the verdict is the plain search's, at any limit that isn't reached" (seed:
 
   whole = explore(given, Int.max_value())
   for limit in [Int(cut) % whole.state_count + 1, whole.state_count] {
-    stopped = explore(given, limit)
-    :inconclusive(cleared) = stopped.verdict else panic("a limit of {limit} is reached")
-    expect stopped.state_count == limit
-    if whole.verdict is :violated(trace) { expect cleared < trace.steps.size }
+    expect_limit_reached(given, whole, limit)
   }
 
   for more in [0, Int(cut)] { expect explore(given, whole.state_count + 1 + more) == whole }
@@ -239,13 +238,7 @@ test "with conflicts too, each limit that's reached is inconclusive, and clears 
   set_time_limit(120s)
   given = parse.scenario_from(swaps.random_swaps(seed).text())
   whole = explore(given, Int.max_value())
-  for limit in 1..=whole.state_count {
-    stopped = explore(given, limit)
-    :inconclusive(cleared) = stopped.verdict else panic("a limit of {limit} is reached")
-    expect stopped.state_count == limit
-    if whole.verdict is :violated(trace) { expect cleared < trace.steps.size }
-  }
-
+  for limit in 1..=whole.state_count { expect_limit_reached(given, whole, limit) }
   expect explore(given, whole.state_count + 1) == whole
 }
 
