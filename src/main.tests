@@ -1,5 +1,6 @@
 // These tests run the real main on a simulated machine.
 import server/scenarios { CommandResult, run_command }
+import ./fixtures { file_with }
 
 fn with_file(contents: [u8], scene: fn()) {
   scenarios.run(main, autostart: false, files: [("in", contents)], scene)
@@ -7,6 +8,21 @@ fn with_file(contents: [u8], scene: fn()) {
 
 fn refusal(message: Str) -> CommandResult {
   CommandResult { exit_code: 2, stderr: "walkcheck: {message}\n" }
+}
+
+// The report's last line break is left off, as a string of several lines leaves it.
+fn reported(exit_code: u8, report: Str) -> CommandResult {
+  CommandResult { exit_code, stdout: "{report}\n" }
+}
+
+fn expect_safe(input: [u8]) {
+  with_file(input, () => {
+    expect run_command("in") == CommandResult { stdout: safe_report }
+  })
+}
+
+fn expect_unsafe(input: [u8], report: Str, command: Str = "in") {
+  with_file(input, () => { expect run_command(command) == reported(1, report) })
 }
 
 test "a file that can't be read gets no verdict" with scenarios {
@@ -48,7 +64,7 @@ test "a safe sequence exits with 0" with scenarios {
 }
 
 test "an unsafe sequence prints its trace, and exits with 1" with scenarios {
-  stdout = """
+  expect_unsafe(free_table, """
     unsafe: core 1 walks through the freed table leaf
        1. core 1 reads root[0] for 0, and finds leaf
        2. kernel runs line 7: write root[0] = empty
@@ -61,10 +77,7 @@ test "an unsafe sequence prints its trace, and exits with 1" with scenarios {
        9. kernel runs line 11: free leaf
       10. core 1 reads leaf[0] for 0.0, and finds data
     No trace is shorter.
-    """
-  with_file(free_table, () => {
-    expect run_command("in") == CommandResult { exit_code: 1, stdout: "{stdout}\n" }
-  })
+    """)
 }
 
 fn headline(input: [u8]) -> Text { run_command("-", input: input).stdout.cut('\n').0 }
@@ -83,7 +96,6 @@ test "reaching the state limit is inconclusive, and exits with 3" with scenarios
     stdout = "inconclusive: the search reached its limit of 9 states\n"
       + "Any trace has more than 6 steps. To go on, raise --max-states.\n"
     expect run_command("in --max-states 9") == CommandResult { exit_code: 3, stdout }
-    expect run_command("in --max-states 9").exit_code == 3
     expect run_command("in --max-states 10").exit_code == 0
     expect run_command("in --max-states 0")
       == refusal("--max-states must be at least 1 (see --help)")
@@ -111,8 +123,7 @@ test "a limit of one state is reached at once" with scenarios {
     The search took 1 state of 12 bits.
     """
   with_file(free_table, () => {
-    expect run_command("--stats --max-states 1 in")
-      == CommandResult { exit_code: 3, stdout: "{stdout}\n" }
+    expect run_command("--stats --max-states 1 in") == reported(3, stdout)
   })
 }
 
@@ -170,15 +181,16 @@ test "junk is found in a table that isn't written" with scenarios {
     flush 0.0
     wait
     """
-  stdout = """
-    unsafe: core 1 follows junk in far[1]
-       1. core 1 reads root[1] for 1, and finds far
-       2. core 1 reads far[1] for 1.1, and finds junk
-    No trace is shorter.
+  expect_unsafe(
+    input,
     """
-  with_file(input, () => {
-    expect run_command("--needless in") == CommandResult { exit_code: 1, stdout: "{stdout}\n" }
-  })
+      unsafe: core 1 follows junk in far[1]
+         1. core 1 reads root[1] for 1, and finds far
+         2. core 1 reads far[1] for 1.1, and finds junk
+      No trace is shorter.
+      """,
+    command: "--needless in",
+  )
 }
 
 test "a stale entry is found at a later check than the first" with scenarios {
@@ -238,9 +250,7 @@ fn filling(entries: Size, barrier: Str) -> Text {
 }
 
 test "filling a table of 512 entries is safe" with scenarios {
-  with_file(filling(512, "barrier\n"), () => {
-    expect run_command("in") == CommandResult { stdout: safe_report }
-  })
+  expect_safe(filling(512, "barrier\n"))
 }
 
 test "filling a table of 64 entries with no barrier has its trace" with scenarios {
@@ -248,41 +258,39 @@ test "filling a table of 64 entries with no barrier has its trace" with scenario
     "{"{index + 1}".pad_start(4)}. kernel runs line {index + 5}: write fresh[{index}] = data"
   })
 
-  stdout = """
+  expect_unsafe(filling(64, ""), """
     unsafe: core 1 follows junk in fresh[0]
     {writes}  65. kernel runs line 69: write root[0] = fresh
       66. memory shows line 69: write root[0] = fresh
       67. core 1 reads root[0] for 0, and finds fresh
       68. core 1 reads fresh[0] for 0.0, and finds junk
     No trace is shorter.
-    """
-  with_file(filling(64, ""), () => {
-    expect run_command("in") == CommandResult { exit_code: 1, stdout: "{stdout}\n" }
-  })
+    """)
 }
 
-test "unmapping 512 pages on 64 cores is safe" with scenarios {
-  pages = List.filled_by(512, index => "p{index}").join(" ")
-  input = """
+// Returns 512 names, such as p0 to p511.
+fn names(stem: Str) -> Text { List.filled_by(512, index => "{stem}{index}").join(" ") }
+
+// Returns the declarations of a machine with 64 cores and four levels, which maps 512 pages.
+fn large_machine() -> Text {
+  """
     cores 64
-    frames big {pages}
+    frames big {names("p")}
     table pgd level 1 = pud{" empty".repeat(511)}
     table pud level 2 = pmd{" empty".repeat(511)}
     table pmd level 3 = pte big{" empty".repeat(510)}
-    table pte level 4 = {pages}
+    table pte level 4 = {names("p")}
+    """
+}
+
+test "unmapping 512 pages on 64 cores is safe" with scenarios {
+  input = """
+    {large_machine()}
     {numbered(512, index => "write pte[{index}] = empty")}barrier
     {numbered(512, index => "flush 0.0.0.{index} leaves")}wait
     {numbered(512, index => "free p{index}")}
     """
-  with_file(input, () => {
-    expect run_command("in") == CommandResult { stdout: safe_report }
-  })
-}
-
-fn expect_unsafe(input: Str, report: Str) {
-  with_file(input, () => {
-    expect run_command("in") == CommandResult { exit_code: 1, stdout: "{report}\n" }
-  })
+  expect_safe(input)
 }
 
 test "a copy that takes a page's place with no break is a remap" with scenarios {
@@ -396,9 +404,7 @@ test "neither a split nor a new permission is a remap" with scenarios {
     flush all
     wait
     """
-  with_file(input, () => {
-    expect run_command("in") == CommandResult { stdout: safe_report }
-  })
+  expect_safe(input)
 }
 
 test "a partial result that outlasts the break leads to a conflict" with scenarios {
@@ -459,18 +465,9 @@ test "a conflict loses a tie to another violation" with scenarios {
 }
 
 test "moving 512 pages in one batch, on 64 cores, is safe" with scenarios {
-  (pages, copies) = (
-    List.filled_by(512, index => "p{index}").join(" "),
-    List.filled_by(512, index => "q{index}").join(" "),
-  )
   input = """
-    cores 64
-    frames big {pages}
-    table pgd level 1 = pud{" empty".repeat(511)}
-    table pud level 2 = pmd{" empty".repeat(511)}
-    table pmd level 3 = pte big{" empty".repeat(510)}
-    table pte level 4 = {pages}
-    frames {copies}
+    {large_machine()}
+    frames {names("q")}
     forbid remap resize
     {numbered(512, index => "write pte[{index}] = empty")}barrier
     {numbered(512, index => "flush 0.0.0.{index} leaves")}wait
@@ -479,9 +476,7 @@ test "moving 512 pages in one batch, on 64 cores, is safe" with scenarios {
     wait
     {numbered(512, index => "free p{index}")}
     """
-  with_file(input, () => {
-    expect run_command("in") == CommandResult { stdout: safe_report }
-  })
+  expect_safe(input)
 }
 
 test "a misspelled kind of conflict gets no verdict" with scenarios {
@@ -514,7 +509,7 @@ const two_pages = """
   table leaf level 2 = data other
   """
 
-fn update(sequence: Str) -> Text { "{two_pages}\n\n{sequence.replace("; ", "\n")}\n" }
+fn update(sequence: Str) -> Text { file_with("{two_pages}\n", sequence) }
 
 fn expect_listed(sequence: Str, lines: [Str]) {
   listed = CommandResult { stdout: "{safe_report}{lines.join("\n")}\n" }
@@ -596,7 +591,7 @@ test "--needless adds nothing unless the update is safe" with scenarios {
     """
   input = update("write leaf[0] = empty; barrier; barrier; flush 0.0 leaves on 1; wait; free data")
   with_file(input, () => {
-    expect run_command("--needless in") == CommandResult { exit_code: 1, stdout: "{stdout}\n" }
+    expect run_command("--needless in") == reported(1, stdout)
     expect run_command("--needless --stats in") == run_command("--stats in")
     expect run_command("--needless -", input: update("barier"))
       == refusal("-:6: a line can't begin with 'barier'")
@@ -622,8 +617,7 @@ test "a line whose search reaches the limit is inconclusive, and the rest are ju
     """
   input = update("write leaf[0] = empty; barrier; barrier; flush 0.0 leaves; wait; free data")
   with_file(input, () => {
-    expect run_command("--needless --max-states 10 --stats in")
-      == CommandResult { exit_code: 3, stdout: "{stdout}\n" }
+    expect run_command("--needless --max-states 10 --stats in") == reported(3, stdout)
   })
 }
 
