@@ -2,6 +2,16 @@
 import server/scenarios { CommandResult, run_command }
 import ./fixtures { file_with }
 
+const collapse_table: [u8] = embed "../examples/collapse-table.txt"
+const copy_on_write: [u8] = embed "../examples/copy-on-write.txt"
+const free_table: [u8] = embed "../examples/free-table.txt"
+const new_table: [u8] = embed "../examples/new-table.txt"
+const split_block: [u8] = embed "../examples/split-block.txt"
+const unmap: [u8] = embed "../examples/unmap.txt"
+const write_protect: [u8] = embed "../examples/write-protect.txt"
+
+const safe_report = "safe: no interleaving reaches forbidden memory\nThe search finished.\n"
+
 fn with_file(contents: [u8], scene: fn()) {
   scenarios.run(main, autostart: false, files: [("in", contents)], scene)
 }
@@ -24,6 +34,10 @@ fn expect_safe(input: [u8]) {
 fn expect_unsafe(input: [u8], report: Str, command: Str = "in") {
   with_file(input, () => { expect run_command(command) == reported(1, report) })
 }
+
+fn headline(input: [u8]) -> Text { run_command("-", input: input).stdout.cut('\n').0 }
+
+// Reading the file and the command line.
 
 test "a file that can't be read gets no verdict" with scenarios {
   with_file([0xff], () => {
@@ -48,11 +62,25 @@ test "an instruction that follows a lone CR isn't passed over" with scenarios {
   })
 }
 
-const unmap: [u8] = embed "../examples/unmap.txt"
-const split_block: [u8] = embed "../examples/split-block.txt"
-const free_table: [u8] = embed "../examples/free-table.txt"
-const new_table: [u8] = embed "../examples/new-table.txt"
-const write_protect: [u8] = embed "../examples/write-protect.txt"
+test "a misspelled kind of conflict gets no verdict" with scenarios {
+  with_file("cores 1\nforbid remap resise\nframes data\ntable root level 1 = data\n", () => {
+    expect run_command("in") == refusal("in:2: expected 'remap' or 'resize', not 'resise'")
+  })
+}
+
+test "a file that's cut between lines is checked as far as it goes" with scenarios {
+  input = "cores 2\nframes data\ntable root level 1 = data\nwrite root[0] = empty\nbarrier\nflush 0\nwait\n"
+  with_file("", () => {
+    expect run_command("-", input: input) == CommandResult { stdout: safe_report }
+    expect run_command("-", input: "{input}free root\n").exit_code == 1
+  })
+}
+
+test "--help names --needless" with scenarios {
+  with_file("", () => { expect run_command("--help").stdout.contains("--needless") })
+}
+
+// Verdicts and traces.
 
 test "a safe sequence exits with 0" with scenarios {
   with_file(unmap, () => {
@@ -80,58 +108,12 @@ test "an unsafe sequence prints its trace, and exits with 1" with scenarios {
     """)
 }
 
-fn headline(input: [u8]) -> Text { run_command("-", input: input).stdout.cut('\n').0 }
-
 test "each kind of violation is named" with scenarios {
   with_file("", () => {
     expect headline(new_table) == "unsafe: core 1 follows junk in fresh[0]"
     expect headline(write_protect)
       == "unsafe: core 3 uses a stale entry, which leads from 0.1 to data"
     expect headline(unmap.replace("wait\n", "")) == "unsafe: core 1 accesses the freed frame data"
-  })
-}
-
-test "reaching the state limit is inconclusive, and exits with 3" with scenarios {
-  with_file(unmap, () => {
-    stdout = "inconclusive: the search reached its limit of 9 states\n"
-      + "Any trace has more than 6 steps. To go on, raise --max-states.\n"
-    expect run_command("in --max-states 9") == CommandResult { exit_code: 3, stdout }
-    expect run_command("in --max-states 10").exit_code == 0
-    expect run_command("in --max-states 0")
-      == refusal("--max-states must be at least 1 (see --help)")
-  })
-}
-
-test "--stats adds a last line to each kind of report" with scenarios {
-  (input, options, states) = each(
-    (unmap, "", "9 states"),
-    (free_table, "", "10 states"),
-    (unmap, " --max-states 9", "9 states"),
-  )
-
-  with_file(input, () => {
-    usual = run_command("in{options}")
-    stdout = "{usual.stdout}The search took {states} of 12 bits.\n"
-    expect run_command("in --stats{options}") == CommandResult { ..usual, stdout }
-  })
-}
-
-test "a limit of one state is reached at once" with scenarios {
-  stdout = """
-    inconclusive: the search reached its limit of 1 state
-    Any trace has more than 0 steps. To go on, raise --max-states.
-    The search took 1 state of 12 bits.
-    """
-  with_file(free_table, () => {
-    expect run_command("--stats --max-states 1 in") == reported(3, stdout)
-  })
-}
-
-test "a file that's cut between lines is checked as far as it goes" with scenarios {
-  input = "cores 2\nframes data\ntable root level 1 = data\nwrite root[0] = empty\nbarrier\nflush 0\nwait\n"
-  with_file("", () => {
-    expect run_command("-", input: input) == CommandResult { stdout: safe_report }
-    expect run_command("-", input: "{input}free root\n").exit_code == 1
   })
 }
 
@@ -236,62 +218,7 @@ test "a stale entry is found at a later check than the first" with scenarios {
     """)
 }
 
-const safe_report = "safe: no interleaving reaches forbidden memory\nThe search finished.\n"
-
-// Returns a line for each number below `count`.
-fn numbered(count: Size, line: fn(Int) -> Text) -> Text {
-  List.filled_by(count, number => "{line(number)}\n").join("")
-}
-
-fn filling(entries: Size, barrier: Str) -> Text {
-  "cores 2\nframes data\ntable root level 1 = empty\ntable fresh level 2 ={" junk".repeat(entries)}\n"
-    + numbered(entries, index => "write fresh[{index}] = data")
-    + "{barrier}write root[0] = fresh\n"
-}
-
-test "filling a table of 512 entries is safe" with scenarios {
-  expect_safe(filling(512, "barrier\n"))
-}
-
-test "filling a table of 64 entries with no barrier has its trace" with scenarios {
-  writes = numbered(64, index => {
-    "{"{index + 1}".pad_start(4)}. kernel runs line {index + 5}: write fresh[{index}] = data"
-  })
-
-  expect_unsafe(filling(64, ""), """
-    unsafe: core 1 follows junk in fresh[0]
-    {writes}  65. kernel runs line 69: write root[0] = fresh
-      66. memory shows line 69: write root[0] = fresh
-      67. core 1 reads root[0] for 0, and finds fresh
-      68. core 1 reads fresh[0] for 0.0, and finds junk
-    No trace is shorter.
-    """)
-}
-
-// Returns 512 names, such as p0 to p511.
-fn names(stem: Str) -> Text { List.filled_by(512, index => "{stem}{index}").join(" ") }
-
-// Returns the declarations of a machine with 64 cores and four levels, which maps 512 pages.
-fn large_machine() -> Text {
-  """
-    cores 64
-    frames big {names("p")}
-    table pgd level 1 = pud{" empty".repeat(511)}
-    table pud level 2 = pmd{" empty".repeat(511)}
-    table pmd level 3 = pte big{" empty".repeat(510)}
-    table pte level 4 = {names("p")}
-    """
-}
-
-test "unmapping 512 pages on 64 cores is safe" with scenarios {
-  input = """
-    {large_machine()}
-    {numbered(512, index => "write pte[{index}] = empty")}barrier
-    {numbered(512, index => "flush 0.0.0.{index} leaves")}wait
-    {numbered(512, index => "free p{index}")}
-    """
-  expect_safe(input)
-}
+// Conflicts.
 
 test "a copy that takes a page's place with no break is a remap" with scenarios {
   input = """
@@ -464,6 +391,76 @@ test "a conflict loses a tie to another violation" with scenarios {
     """)
 }
 
+test "the examples' conflicts are only found with their forbid lines" with scenarios {
+  slipped = collapse_table.replace("flush 0  #", "flush 0 leaves #")
+  conflict = "unsafe: core 1 holds conflicting translations"
+  with_file(collapse_table, () => {
+    expect run_command("in") == CommandResult { stdout: safe_report }
+    expect headline(copy_on_write) == "{conflict}, from 0.1 to shared:ro and from 0.1 to copy"
+    expect headline(slipped) == "{conflict}, from 0.0 to low and from 0 to large"
+    for input in [copy copy_on_write, slipped] {
+      expect run_command("-", input: input.replace("forbid", "#")).stdout == safe_report
+    }
+  })
+}
+
+// Updates of a whole table.
+
+// Returns a line for each number below `count`.
+fn numbered(count: Size, line: fn(Int) -> Text) -> Text {
+  List.filled_by(count, number => "{line(number)}\n").join("")
+}
+
+fn filling(entries: Size, barrier: Str) -> Text {
+  "cores 2\nframes data\ntable root level 1 = empty\ntable fresh level 2 ={" junk".repeat(entries)}\n"
+    + numbered(entries, index => "write fresh[{index}] = data")
+    + "{barrier}write root[0] = fresh\n"
+}
+
+test "filling a table of 512 entries is safe" with scenarios {
+  expect_safe(filling(512, "barrier\n"))
+}
+
+test "filling a table of 64 entries with no barrier has its trace" with scenarios {
+  writes = numbered(64, index => {
+    "{"{index + 1}".pad_start(4)}. kernel runs line {index + 5}: write fresh[{index}] = data"
+  })
+
+  expect_unsafe(filling(64, ""), """
+    unsafe: core 1 follows junk in fresh[0]
+    {writes}  65. kernel runs line 69: write root[0] = fresh
+      66. memory shows line 69: write root[0] = fresh
+      67. core 1 reads root[0] for 0, and finds fresh
+      68. core 1 reads fresh[0] for 0.0, and finds junk
+    No trace is shorter.
+    """)
+}
+
+// Returns 512 names, such as p0 to p511.
+fn names(stem: Str) -> Text { List.filled_by(512, index => "{stem}{index}").join(" ") }
+
+// Returns the declarations of a machine with 64 cores and four levels, which maps 512 pages.
+fn large_machine() -> Text {
+  """
+    cores 64
+    frames big {names("p")}
+    table pgd level 1 = pud{" empty".repeat(511)}
+    table pud level 2 = pmd{" empty".repeat(511)}
+    table pmd level 3 = pte big{" empty".repeat(510)}
+    table pte level 4 = {names("p")}
+    """
+}
+
+test "unmapping 512 pages on 64 cores is safe" with scenarios {
+  input = """
+    {large_machine()}
+    {numbered(512, index => "write pte[{index}] = empty")}barrier
+    {numbered(512, index => "flush 0.0.0.{index} leaves")}wait
+    {numbered(512, index => "free p{index}")}
+    """
+  expect_safe(input)
+}
+
 test "moving 512 pages in one batch, on 64 cores, is safe" with scenarios {
   input = """
     {large_machine()}
@@ -479,27 +476,45 @@ test "moving 512 pages in one batch, on 64 cores, is safe" with scenarios {
   expect_safe(input)
 }
 
-test "a misspelled kind of conflict gets no verdict" with scenarios {
-  with_file("cores 1\nforbid remap resise\nframes data\ntable root level 1 = data\n", () => {
-    expect run_command("in") == refusal("in:2: expected 'remap' or 'resize', not 'resise'")
+// The limit and --stats.
+
+test "reaching the state limit is inconclusive, and exits with 3" with scenarios {
+  with_file(unmap, () => {
+    stdout = "inconclusive: the search reached its limit of 9 states\n"
+      + "Any trace has more than 6 steps. To go on, raise --max-states.\n"
+    expect run_command("in --max-states 9") == CommandResult { exit_code: 3, stdout }
+    expect run_command("in --max-states 10").exit_code == 0
+    expect run_command("in --max-states 0")
+      == refusal("--max-states must be at least 1 (see --help)")
   })
 }
 
-const copy_on_write: [u8] = embed "../examples/copy-on-write.txt"
-const collapse_table: [u8] = embed "../examples/collapse-table.txt"
-
-test "the examples' conflicts are only found with their forbid lines" with scenarios {
-  slipped = collapse_table.replace("flush 0  #", "flush 0 leaves #")
-  conflict = "unsafe: core 1 holds conflicting translations"
-  with_file(collapse_table, () => {
-    expect run_command("in") == CommandResult { stdout: safe_report }
-    expect headline(copy_on_write) == "{conflict}, from 0.1 to shared:ro and from 0.1 to copy"
-    expect headline(slipped) == "{conflict}, from 0.0 to low and from 0 to large"
-    for input in [copy copy_on_write, slipped] {
-      expect run_command("-", input: input.replace("forbid", "#")).stdout == safe_report
-    }
+test "a limit of one state is reached at once" with scenarios {
+  stdout = """
+    inconclusive: the search reached its limit of 1 state
+    Any trace has more than 0 steps. To go on, raise --max-states.
+    The search took 1 state of 12 bits.
+    """
+  with_file(free_table, () => {
+    expect run_command("--stats --max-states 1 in") == reported(3, stdout)
   })
 }
+
+test "--stats adds a last line to each kind of report" with scenarios {
+  (input, options, states) = each(
+    (unmap, "", "9 states"),
+    (free_table, "", "10 states"),
+    (unmap, " --max-states 9", "9 states"),
+  )
+
+  with_file(input, () => {
+    usual = run_command("in{options}")
+    stdout = "{usual.stdout}The search took {states} of 12 bits.\n"
+    expect run_command("in --stats{options}") == CommandResult { ..usual, stdout }
+  })
+}
+
+// Needless instructions.
 
 // The first instruction after these is on line 6.
 const two_pages = """
@@ -600,10 +615,6 @@ test "--needless adds nothing unless the update is safe" with scenarios {
     expect stopped.exit_code == 3
     expect run_command("--needless --max-states 9 -", input: unmap) == stopped
   })
-}
-
-test "--help names --needless" with scenarios {
-  with_file("", () => { expect run_command("--help").stdout.contains("--needless") })
 }
 
 test "a line whose search reaches the limit is inconclusive, and the rest are judged"
