@@ -68,6 +68,39 @@ test "a misspelled kind of conflict gets no verdict" with scenarios {
   })
 }
 
+test "a write to a freed table is a mistake" with scenarios {
+  input = """
+    cores 2
+    frames data
+    table root level 1 = leaf
+    table leaf level 2 = data
+
+    write root[0] = empty
+    free leaf
+    write leaf[0] = empty
+    """
+  with_file(input, () => {
+    expect run_command("in") == refusal("in:8: 'leaf' is written after it's freed")
+  })
+}
+
+test "tabs, CR LF and declarations that come last change no line's number or words" with scenarios {
+  input = "write\troot[0]  =  data:ro   # The declarations come last.\r\nbarrier\r\n\r\n"
+    + "flush\t0  on 2\r\nwait\r\ntable root level 1 = data\r\nframes data\r\ncores 2\r\n"
+  expect_unsafe(input, """
+    unsafe: core 1 uses a stale entry, which leads from 0 to data
+       1. core 1 reads root[0] for 0, and finds data
+       2. kernel runs line 1: write root[0] = data:ro
+       3. memory shows line 1: write root[0] = data:ro
+       4. kernel runs line 2: barrier
+       5. kernel runs line 4: flush 0 on 2
+       6. core 2 carries out line 4: flush 0 on 2
+       7. kernel runs line 5: wait
+       8. core 1 accesses data at 0
+    No trace is shorter.
+    """)
+}
+
 test "a file that's cut between lines is checked as far as it goes" with scenarios {
   input = "cores 2\nframes data\ntable root level 1 = data\nwrite root[0] = empty\nbarrier\nflush 0\nwait\n"
   with_file("", () => {
@@ -216,6 +249,93 @@ test "a stale entry is found at a later check than the first" with scenarios {
       16. core 1 accesses high at 1.1
     No trace is shorter.
     """)
+}
+
+test "a table that's mapped twice has to be flushed at both addresses" with scenarios {
+  input = """
+    # One table is mapped at two addresses, and only one of them is flushed.
+    cores 1
+    frames data
+    table root level 1 = leaf leaf
+    table leaf level 2 = data
+
+    write leaf[0] = empty
+    barrier
+    flush 0.0
+    wait
+    """
+  expect_unsafe(input, """
+    unsafe: core 1 uses a stale entry, which leads from 1.0 to data
+       1. core 1 reads root[1] for 1, and finds leaf
+       2. core 1 reads leaf[0] for 1.0, and finds data
+       3. kernel runs line 7: write leaf[0] = empty
+       4. memory shows line 7: write leaf[0] = empty
+       5. kernel runs line 8: barrier
+       6. kernel runs line 9: flush 0.0
+       7. core 1 carries out line 9: flush 0.0
+       8. kernel runs line 10: wait
+       9. core 1 accesses data at 1.0
+    No trace is shorter.
+    """)
+}
+
+test "a flush can overtake an earlier one" with scenarios {
+  input = """
+    # The second flush can overtake the first, so the table is read again between them.
+    cores 1
+    frames low high
+    table root level 1 = leaf
+    table leaf level 2 = low high
+
+    write root[0] = empty
+    barrier
+    flush 0.0
+    flush 0.1 leaves
+    wait
+    """
+  expect_unsafe(input, """
+    unsafe: core 1 uses a stale entry, which leads from 0.1 to high
+       1. core 1 reads root[0] for 0, and finds leaf
+       2. kernel runs line 7: write root[0] = empty
+       3. memory shows line 7: write root[0] = empty
+       4. kernel runs line 8: barrier
+       5. kernel runs line 9: flush 0.0
+       6. kernel runs line 10: flush 0.1 leaves
+       7. core 1 carries out line 10: flush 0.1 leaves
+       8. core 1 reads leaf[1] for 0.1, and finds high
+       9. core 1 carries out line 9: flush 0.0
+      10. kernel runs line 11: wait
+      11. core 1 accesses high at 0.1
+    No trace is shorter.
+    """)
+}
+
+test "no two frames overlap, so a part of a large page can be freed" with scenarios {
+  input = """
+    # Frees a part of a large page that's still mapped. No two frames overlap, so this is safe.
+    cores 2
+    forbid remap resize
+    frames large part
+    table root level 1 = large
+
+    free part
+    """
+  expect_safe(input)
+}
+
+test "a table that no walk can reach does no harm" with scenarios {
+  input = """
+    # The root never leads to the table, so neither its junk nor freeing it can do harm.
+    cores 2
+    frames data
+    table root level 1 = empty
+    table leaf level 2 = data junk
+
+    write leaf[0] = empty
+    free leaf
+    free data
+    """
+  expect_safe(input)
 }
 
 // Conflicts.
@@ -580,6 +700,28 @@ test "a break is only needed if the file forbids the conflict" with scenarios {
   }
 }
 
+test "the lines that make a new or wider mapping take effect are needless" with scenarios {
+  input = """
+    # Makes a page writable, and maps another. An empty or read-only entry does no harm.
+    cores 2
+    frames data other
+    table root level 1 = data:ro empty
+
+    write root[0] = data
+    write root[1] = other
+    barrier
+    flush 0
+    wait
+    check
+    """
+  stdout = """
+    {safe_report}needless: line 8: barrier
+    needless: line 9: flush 0
+    needless: line 10: wait
+    """
+  with_file(input, () => { expect run_command("--needless in") == reported(0, stdout) })
+}
+
 test "a wait is needed before a check, and not between two cores' flushes" with scenarios {
   expect_listed(
     "write leaf[0] = data:ro; barrier; flush 0.0 leaves; wait; check; write leaf[1] = other:ro; "
@@ -629,6 +771,33 @@ test "a line whose search reaches the limit is inconclusive, and the rest are ju
   input = update("write leaf[0] = empty; barrier; barrier; flush 0.0 leaves; wait; free data")
   with_file(input, () => {
     expect run_command("--needless --max-states 10 --stats in") == reported(3, stdout)
+  })
+}
+
+test "a doubled barrier can leave its wait inconclusive" with scenarios {
+  input = """
+    # Unmaps a page, with its barrier doubled.
+    cores 2
+    frames data
+    table root level 1 = leaf empty
+    table leaf level 2 = data empty
+
+    write leaf[0] = empty
+    barrier
+    barrier
+    flush 0.0
+    wait
+    free data
+    """
+  stdout = """
+    {safe_report}needless: line 8: barrier
+    needless: line 9: barrier
+    inconclusive: line 11: wait
+    Without each inconclusive line, the search reached its limit of 10 states. To go on, raise --max-states.
+    The search took 10 states of 12 bits.
+    """
+  with_file("", () => {
+    expect run_command("--needless --stats --max-states 10 -", input: input) == reported(3, stdout)
   })
 }
 
