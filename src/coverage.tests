@@ -1,4 +1,4 @@
-// Shows that the search loses no state at a watched address and makes none up, by spelling out what
+// Shows that the search loses no state at a touched address and makes none up, by spelling out what
 // its groups stand for.
 import ./frontier { Frontier }
 import ./group
@@ -39,19 +39,19 @@ pub fn expect_plain_states(packed: Space, layers: [List<State>]) {
   }
 
   for depth, states in layers {
-    watched = states.filter(state => is_watched(packed, packed.link(state, :first).prefix))
-    expect covered[depth] == Set.of(watched)
+    touched = states.filter(state => is_touched(packed, packed.link(state, :first).prefix))
+    expect covered[depth] == Set.of(touched)
     expect states.all(state => covered[depth].has(state) or packed.violation(state) is none)
   }
 }
 
-// Follows an address until it comes to an entry that's written, below which all is watched.
-fn is_watched(packed: Space, address: [Size]) -> Bool {
+// Follows an address until it comes to an entry that's written, below which all is touched.
+fn is_touched(packed: Space, address: [Size]) -> Bool {
   var page = scenario.root
   for index in address {
     cell = packed.plan.cells[page][index]
     if not cell.writes.is_empty() { return true }
-    if not packed.plan.watched[page].has(index) { return false }
+    if not packed.plan.touched[page].has(index) { return false }
     if packed.plan.targets[cell.initial].entry is :to_table(below) { page = below }
   }
 
@@ -122,7 +122,7 @@ pub fn expect_swept_ways(given: Scenario, answer: sweep.Answer, end: Size) {
   }
 
   for situation, swept in answer.ways {
-    if not is_watched(packed, situation.link.address.map(index => Size(index))) { continue }
+    if not is_touched(packed, situation.link.address.map(index => Size(index))) { continue }
     for way in swept {
       if situation.fewest_steps + way.landed.size >= end { continue }
       searched = ways.get(situation) else panic("the search lost {situation}")

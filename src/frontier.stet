@@ -20,7 +20,7 @@ fn Sighting.rank(self) -> (Size, Bool, Size) { (@depth, @is_conflict, @walker) }
 pub data Layer { groups: List<u64>, width: Size }
 
 // `state_count` is what the limit is on. It has each word of each group that's made, and of each
-// rival that a group is compared with, so it bounds both the memory and the work.
+// alternative that a group is compared with, so it bounds both the memory and the work.
 pub type Frontier {
   pub readonly depth: Size = 0,
   pub readonly state_count: Int = 0,
@@ -195,9 +195,9 @@ fn Frontier.take_in(edit self, packed: Space, arrivals: [u64], limit: Int) {
       seen.prefetch(arrivals.chunk(position - prefetch_distance, width))
     }
 
-    (is_new, rival_count) = seen.add(found)
+    (is_new, alternative_count) = seen.add(found)
     if is_new { @groups.extend(found) }
-    @state_count += rival_count * width
+    @state_count += alternative_count * width
   }
 }
 

@@ -118,7 +118,7 @@ pub inline fn add_new_reads(
       if not packed.shares_address(group, packed.plan.flushes[stage.flushes.end() - 1]) { return }
       match flush.prefix.get(held.depth) {
         none => add_all_reads(packed, group, most_words, edit live, edit out)
-        some(index) => if first_from(packed.plan.watched[page], index) == index {
+        some(index) => if first_from(packed.plan.touched[page], index) == index {
           add_reads(packed, group, [index], most_words, edit out)
         }
       }

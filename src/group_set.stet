@@ -1,7 +1,8 @@
 // A set of groups, in which those that overlap can be found together.
 //
 // Two groups overlap if they differ only in their flags. One covers the other, and has all of its
-// states, if it also has all of its flags. Otherwise it's the other's rival.
+// states, if it also has all of its flags. Otherwise it's an alternative to the other: a different
+// way to the same link.
 
 const min_slots = 4
 const cached_words = 8192
@@ -40,27 +41,27 @@ inline fn covers(larger: [u64], smaller: [u64]) -> Bool {
 }
 
 // Adds a group, unless one in the set covers it. If it covers any there, it takes the place of one.
-// Returns whether it was added, and how many rivals it had there.
+// Returns whether it was added, and how many alternatives to it were there.
 pub inline fn GroupSet.add(edit self, group: [u64]) -> (Bool, Int) {
   if 3 * @size >= 2 * @slot_count { @grow() }
 
-  var is_covered = false, rival_count = 0, replaced: Size? = none
+  var is_covered = false, alternative_count = 0, replaced: Size? = none
   free = @probe(group, (at, other) => {
     if covers(other, group) {
       is_covered = true
     } else {
-      rival_count += 1
+      alternative_count += 1
       if covers(group, other) { replaced = at }
     }
 
     false
   })
 
-  if is_covered { return (false, rival_count) }
+  if is_covered { return (false, alternative_count) }
   if replaced is none { @size += 1 }
   start = replaced else free
   @slots[start..start + group.size].copy_from(group)
-  (true, rival_count)
+  (true, alternative_count)
 }
 
 pub fn GroupSet.one_covering(self, group: [u64]) -> [u64]? {

@@ -18,8 +18,8 @@ test "it finds the groups that a search of a list does" (drawn: List<[Word; 3]>)
     is_covered = not covering.is_empty()
     expect if set.one_covering(group) is some(found) { covering.has(found) } else { not is_covered }
     expect set.has_one_covered_by(group) == overlapping.any(other => has_bits_of(group, other))
-    rival_count = overlapping.count(other => not has_bits_of(other, group))
-    expect set.add(group) == (not is_covered, rival_count)
+    alternative_count = overlapping.count(other => not has_bits_of(other, group))
+    expect set.add(group) == (not is_covered, alternative_count)
     if is_covered { continue }
     match model.find_last_where(
       other => key_of(other) == key_of(group) and has_bits_of(group, other)

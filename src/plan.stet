@@ -1,7 +1,7 @@
 // Numbers a scenario's entries, writes and flushes, and works out what the search asks about each,
 // so that a state only needs a few small numbers and a flag for whatever is under way.
 import ./scenario { Action, Conflict, Entry, Flush, Instruction, Prefix, Scenario, Table }
-import ./watch
+import ./touch
 
 // An entry's value, together with how many levels a walk has read once it has read that entry.
 pub data Target { depth: Size, entry: Entry }
@@ -50,7 +50,7 @@ pub data Plan {
   // for each table, the indexes of the cells that aren't always empty
   used: Frozen<List<List<Size>>>,
   junk: List<List<Size>>,     // and of those that ever hold junk
-  watched: List<List<Size>>,  // and of those that the search has any need to read
+  touched: List<List<Size>>,  // and of those that the search has any need to read
   writes: List<Write>,
   flushes: List<PackedFlush>,
   levels: List<Level>,
@@ -101,7 +101,7 @@ fn chart_of(tables: [Table], page_count: Size, forbidden: [Conflict], changes: [
     cells: Frozen.of(cells),
     used: Frozen.of([]),
     junk: [],
-    watched: [],
+    touched: [],
     writes,
     flushes: [],
     levels: [],
@@ -116,7 +116,7 @@ fn chart_of(tables: [Table], page_count: Size, forbidden: [Conflict], changes: [
   for size in scenario.level_sizes(tables) { plan.add_level(scenario.bits_for(size)) }
   plan.used = Frozen.of(plan.cells.map(each_table => plan.used_indexes(each_table)))
   plan.junk = List.filled_by(plan.cells.size, page => plan.junk_indexes(page))
-  plan.watched = watch.watched_indexes(plan)
+  plan.touched = touch.touched_indexes(plan)
   Chart { unscheduled: plan }
 }
 

@@ -25,7 +25,7 @@ pub type Rivals {
   of_overwritten: List<Size?>,  // by write: the rival of the value that it overwrites
   of_target: List<Size?>,       // the first rival of it, or of a link on any way to it
   in_table: List<List<Size>>,   // the rivals that are written to each table
-  branches: List<List<Size>>,   // each table's watched indexes that ever hold a link to a table
+  branches: List<List<Size>>,   // each table's touched indexes that ever hold a link to a table
   by_level: List<Stages>,
   by_index: Map<(Size, Size), Stages> = Map(),  // by level, and then index
 }
@@ -47,7 +47,7 @@ pub fn Rivals.new(plan: Plan) -> Rivals {
 }
 
 fn Rivals.add_table(edit self, plan: Plan, page: PageId) {
-  for index in plan.watched[page] {
+  for index in plan.touched[page] {
     cell = plan.cells[page][index]
     @add_rivals(plan, page, cell)
     for count in 0..=cell.writes.size {

@@ -7,9 +7,9 @@ import ./scenario { Entry, PageId }
 // A table, while the kernel stands before the instruction `next`.
 pub data View { next: Size, page: PageId }
 
-// Returns the watched indexes at which a walk can find a table or a frame.
+// Returns the touched indexes at which a walk can find a table or a frame.
 pub fn live_indexes(plan: Plan, view: View) -> List<Size> {
-  plan.watched[view.page].filter(index => is_live(plan, view, index))
+  plan.touched[view.page].filter(index => is_live(plan, view, index))
 }
 
 pub inline fn is_live(plan: Plan, view: View, index: Size) -> Bool {
