@@ -40,28 +40,28 @@ spec fn Frontier.layer(self) -> Layer { Layer { groups: @groups, width: @width }
 // The steps from the first state of a layer's group to its nearest violation. The walk hasn't read
 // the table that it holds, so no write there has had to land. A conflict's is one step back. Two
 // walks are never the shortest way to any other violation.
-fn steps_to_violation(packed: Space, found: [u64]) -> Int? {
-  if not packed.is_single(found) {
-    return if packed.has_conflict(found) { -1 } else { none }
+fn steps_to_violation(space: Space, found: [u64]) -> Int? {
+  if not space.is_single(found) {
+    return if space.has_conflict(found) { -1 } else { none }
   }
 
-  if group.is_forbidden(packed, found) { return 0 }
-  survey.steps_to_junk(packed.plan, try group.view_of(packed, found))
+  if group.is_forbidden(space, found) { return 0 }
+  survey.steps_to_junk(space.plan, try group.view_of(space, found))
 }
 
 // No group of this layer, which is at `depth`, has a violation before `end`. With no end, none has
 // one at all.
-spec fn Layer.is_clear(self, packed: Space, depth: Int, end: Int?) -> Bool {
+spec fn Layer.is_clear(self, space: Space, depth: Int, end: Int?) -> Bool {
   @width == 0 or every position in 0..@groups.size / @width {
-    if steps_to_violation(packed, @groups.chunk(position, @width)) is some(steps) {
+    if steps_to_violation(space, @groups.chunk(position, @width)) is some(steps) {
       end is some(first) and depth + steps >= first
     }
   }
 }
 
 // The same for all the layers so far.
-pub spec fn Frontier.is_clear(self, packed: Space, end: Int?) -> Bool {
-  every depth, layer in @layers { layer.is_clear(packed, depth, end) }
+pub spec fn Frontier.is_clear(self, space: Space, end: Int?) -> Bool {
+  every depth, layer in @layers { layer.is_clear(space, depth, end) }
 }
 
 // No group is left to leap from or waits at a later depth.
@@ -74,19 +74,19 @@ pub spec fn Frontier.words_kept(self) -> Int {
 
 spec fn waiting_words(later: Deque<List<u64>>) -> Int { later.map(groups => groups.size).sum() }
 
-pub fn Frontier.new(packed: Space, first: [u64]) -> Frontier {
+pub fn Frontier.new(space: Space, first: [u64]) -> Frontier {
   claim result.words_kept() <= result.state_count
   claim result.depth == 0 and result.layers == [result.layer()]
-  claim result.is_clear(packed, result.nearest?.depth)
+  claim result.is_clear(space, result.nearest?.depth)
 
   var frontier = Frontier {
     state_count: first.size,
-    key_mask: group.key_mask(packed),
-    width: packed.layout.word_count(),
+    key_mask: group.key_mask(space),
+    width: space.layout.word_count(),
   }
 
-  frontier.take_in(packed, first, Int.max_value())
-  frontier.inspect(packed)
+  frontier.take_in(space, first, Int.max_value())
+  frontier.inspect(space)
   frontier
 }
 
@@ -98,7 +98,7 @@ pub fn Frontier.is_finished(self) -> Bool {
 
 // Moves on to the next layer. It stops once the count reaches the limit, and the search can't go on
 // from there.
-pub fn Frontier.advance(edit self, packed: Space, limit: Int) {
+pub fn Frontier.advance(edit self, space: Space, limit: Int) {
   proved require @layers.size == @depth + 1
   claim @depth == old @depth + 1
   claim @layers == if @state_count < limit { old @layers + [@layer()] } else { old @layers }
@@ -106,21 +106,21 @@ pub fn Frontier.advance(edit self, packed: Space, limit: Int) {
   claim @words_kept() - (old self).words_kept() <= @state_count - old @state_count
 
   // No violation is missed or forgotten, and none is sighted at a depth that has been passed.
-  claim if (old self).is_clear(packed, (old @nearest)?.depth) { @is_clear(packed, @nearest?.depth) }
+  claim if (old self).is_clear(space, (old @nearest)?.depth) { @is_clear(space, @nearest?.depth) }
   claim if @nearest is some(now) {
-    now.depth >= @depth - packed.lag() or now.depth == (old @nearest)?.depth
+    now.depth >= @depth - space.lag() or now.depth == (old @nearest)?.depth
   }
 
-  @leap(packed, limit)
+  @leap(space, limit)
   @depth += 1
-  @forget_passed_stages(packed)
+  @forget_passed_stages(space)
   arrivals = @later.pop_front() else []
-  @take_in(packed, arrivals, limit)
-  if @state_count < limit { @inspect(packed) }
+  @take_in(space, arrivals, limit)
+  if @state_count < limit { @inspect(space) }
 }
 
 // Replaces the layer's groups with those that they lead to.
-fn Frontier.leap(edit self, packed: Space, limit: Int) {
+fn Frontier.leap(edit self, space: Space, limit: Int) {
   claim @groups.is_empty()
   claim waiting_words(@later) - waiting_words(old @later) <= @state_count - old @state_count
 
@@ -130,27 +130,27 @@ fn Frontier.leap(edit self, packed: Space, limit: Int) {
   var leaps = List<u64>(), surveys = Surveys {}
   for found in earlier.chunks(@width) {
     leaps.clear()
-    if packed.rivals is some(rivals) {
-      pair.add_leaps(packed, rivals, found, limit - @state_count, edit surveys, edit leaps)
+    if space.rivals is some(rivals) {
+      pair.add_leaps(space, rivals, found, limit - @state_count, edit surveys, edit leaps)
     } else {
-      group.add_new_leaps(packed, found, limit - @state_count, edit surveys.live, edit leaps)
+      group.add_new_leaps(space, found, limit - @state_count, edit surveys.live, edit leaps)
     }
 
     @state_count += leaps.size
     if @state_count >= limit { return }
-    put_off(packed, @depth, leaps, @width, edit @later)
+    put_off(space, @depth, leaps, @width, edit @later)
   }
 }
 
 // Adds groups to those that wait for the layers after `depth`.
-fn put_off(packed: Space, depth: Size, leaps: [u64], width: Size, edit later: Deque<List<u64>>) {
+fn put_off(space: Space, depth: Size, leaps: [u64], width: Size, edit later: Deque<List<u64>>) {
   claim waiting_words(later) <= waiting_words(old later) + leaps.size
 
   for position in 0..leaps.size / width {
     invariant waiting_words(later) == waiting_words(old later) + position * width
 
     after = leaps.chunk(position, width)
-    add_later(edit later, group.depth(packed, after) - depth, after)
+    add_later(edit later, group.depth(space, after) - depth, after)
   }
 }
 
@@ -167,9 +167,9 @@ fn add_later(edit later: Deque<List<u64>>, delay: Int, found: [u64]) {
 }
 
 // Lets go of each stage whose groups all begin at earlier depths.
-fn Frontier.forget_passed_stages(edit self, packed: Space) {
-  most_reads = packed.plan.levels.size * if packed.rivals is none { 1 } else { 2 }
-  while packed.plan.stages.get(@first_stage) is some(stage) {
+fn Frontier.forget_passed_stages(edit self, space: Space) {
+  most_reads = space.plan.levels.size * if space.rivals is none { 1 } else { 2 }
+  while space.plan.stages.get(@first_stage) is some(stage) {
     if stage.depth + most_reads + stage.writes.count >= @depth { return }
     if @seen.swap_remove(@first_stage) is some(passed) { @expected_size = passed.size }
     @first_stage += 1
@@ -178,7 +178,7 @@ fn Frontier.forget_passed_stages(edit self, packed: Space) {
 
 // Makes a layer of the arrivals that no other group covers. A link that has just been read tends to
 // cover one that has been held, so the latest are taken first.
-fn Frontier.take_in(edit self, packed: Space, arrivals: [u64], limit: Int) {
+fn Frontier.take_in(edit self, space: Space, arrivals: [u64], limit: Int) {
   claim @groups.size <= (old @groups).size + arrivals.size and @state_count >= old @state_count
 
   width = @width
@@ -187,7 +187,7 @@ fn Frontier.take_in(edit self, packed: Space, arrivals: [u64], limit: Int) {
 
     if @state_count >= limit { return }
     found = arrivals.chunk(position, width)
-    edit seen = @seen.get_or_insert_by(Size(packed.next.get(found)), () => {
+    edit seen = @seen.get_or_insert_by(Size(space.next.get(found)), () => {
       GroupSet.new(@key_mask, width, replace(edit @expected_size, 0))
     })
 
@@ -202,32 +202,32 @@ fn Frontier.take_in(edit self, packed: Space, arrivals: [u64], limit: Int) {
 }
 
 // Looks for violations in the groups of a layer, once it's whole.
-fn Frontier.inspect(edit self, packed: Space) {
-  claim @layers == old @layers + [@layer()] and @layer().is_clear(packed, @depth, @nearest?.depth)
-  claim has_come_nearer(old @nearest, @nearest, @depth - packed.lag())
+fn Frontier.inspect(edit self, space: Space) {
+  claim @layers == old @layers + [@layer()] and @layer().is_clear(space, @depth, @nearest?.depth)
+  claim has_come_nearer(old @nearest, @nearest, @depth - space.lag())
 
   @layers = proof_only(@layers + [@layer()])
   var junk = Map<View, Size?>()
   for position in 0..@groups.size / @width {
-    invariant every key, known in junk { known == survey.steps_to_junk(packed.plan, key) }
+    invariant every key, known in junk { known == survey.steps_to_junk(space.plan, key) }
     invariant every done in 0..position {
-      if steps_to_violation(packed, @groups.chunk(done, @width)) is some(more) {
+      if steps_to_violation(space, @groups.chunk(done, @width)) is some(more) {
         @nearest is some(known) and @depth + more >= known.depth
       }
     }
 
     found = @groups.chunk(position, @width)
     var steps = 0
-    if not packed.is_single(found) {
-      if not packed.has_conflict(found) { continue }
+    if not space.is_single(found) {
+      if not space.has_conflict(found) { continue }
       steps = -1
-    } else if not group.is_forbidden(packed, found) {
-      view = group.view_of(packed, found) else continue
+    } else if not group.is_forbidden(space, found) {
+      view = group.view_of(space, found) else continue
       steps =
-        junk.get_or_insert_by(view, () => survey.steps_to_junk(packed.plan, view)) else continue
+        junk.get_or_insert_by(view, () => survey.steps_to_junk(space.plan, view)) else continue
     }
 
-    note(edit @nearest, @depth + steps, Size(packed.walker.get(found)), found, steps < 0)
+    note(edit @nearest, @depth + steps, Size(space.walker.get(found)), found, steps < 0)
   }
 }
 

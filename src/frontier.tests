@@ -6,41 +6,41 @@ import ./scenario { Conflict, Scenario }
 import ./tangles
 
 // Returns each stage and link that any of the states has.
-fn links_of(packed: Space, states: [plain.State]) -> Set<[u64; 3]> {
+fn links_of(space: Space, states: [plain.State]) -> Set<[u64; 3]> {
   Set.of(states.map(state => [
-    packed.next.get(state),
-    packed.prefix.get(state),
-    packed.target.get(state),
+    space.next.get(state),
+    space.prefix.get(state),
+    space.target.get(state),
   ]))
 }
 
 // Goes on until a layer is empty or has a violation, or until some thousands of states are found.
 fn expect_plain_layers(given: Scenario) {
-  packed = Space.new(given)
-  var frontier = Frontier.new(packed, packed.first_states())
-  var states = plain.first_layer(packed)
+  space = Space.new(given)
+  var frontier = Frontier.new(space, space.first_states())
+  var states = plain.first_layer(space)
   var total = 0
   var layers: List<List<plain.State>> = [states]
   while not states.is_empty() and total < 5000 {
-    if states.first_where(state => packed.violation(state) is not none) is some(state) {
-      walker = Size(packed.walker.get(state))
+    if states.first_where(state => space.violation(state) is not none) is some(state) {
+      walker = Size(space.walker.get(state))
       violating = states.filter(
-        other => packed.walker.get(other) == walker and packed.violation(other) is not none
+        other => space.walker.get(other) == walker and space.violation(other) is not none
       )
       sighting = frontier.nearest else panic("there's a violation")
       expect sighting.depth == frontier.depth and sighting.walker == walker
-      expect links_of(packed, plain.split(packed, sighting.groups)) == links_of(packed, violating)
+      expect links_of(space, plain.split(space, sighting.groups)) == links_of(space, violating)
       break
     }
 
     expect frontier.nearest?.depth != frontier.depth
     total += states.size
-    states = plain.next_layer(packed, states)
-    frontier.advance(packed, Int.max_value())
+    states = plain.next_layer(space, states)
+    frontier.advance(space, Int.max_value())
     layers.push(states)
   }
 
-  coverage.expect_plain_states(packed, layers)
+  coverage.expect_plain_states(space, layers)
 }
 
 test "each layer has the plain search's states, and its violation" (seed: u64) {
@@ -104,24 +104,24 @@ test "a layer that's far larger than the room for it is cut short" {
     text.add("table t{level} level {level} ={" t{level + 1}".repeat(1000)}\n")
   }
 
-  packed = Space.new(parse.scenario_from("{text}free t3"))
-  var frontier = Frontier.new(packed, packed.first_states())
-  frontier.advance(packed, 5000)
+  space = Space.new(parse.scenario_from("{text}free t3"))
+  var frontier = Frontier.new(space, space.first_states())
+  frontier.advance(space, 5000)
   expect frontier.state_count == 1002
-  frontier.advance(packed, 5000)
+  frontier.advance(space, 5000)
   expect frontier.state_count == 5000 and frontier.groups.is_empty()
 }
 
 test "an empty layer doesn't finish the search while anything is left" {
-  packed = Space.new(parse.scenario_from("cores 1\ntable root level 1 = empty"))
-  var frontier = Frontier.new(packed, packed.first_states())
+  space = Space.new(parse.scenario_from("cores 1\ntable root level 1 = empty"))
+  var frontier = Frontier.new(space, space.first_states())
   expect not frontier.is_finished()
-  frontier.advance(packed, 10)
+  frontier.advance(space, 10)
   expect frontier.is_finished()
   match each(0..3) {
-    0 => frontier.groups = packed.first_states()
-    1 => frontier.later.push_back(packed.first_states())
-    else => note(edit frontier.nearest, 5, 0, packed.first_states())
+    0 => frontier.groups = space.first_states()
+    1 => frontier.later.push_back(space.first_states())
+    else => note(edit frontier.nearest, 5, 0, space.first_states())
   }
 
   expect not frontier.is_finished()
@@ -135,10 +135,10 @@ fn Frontier.word_count(self) -> Int {
 
 // At the default limit, six words for each state come to 960 MB.
 fn expect_memory_within_limit(given: Scenario, limit: Int) {
-  packed = Space.new(given)
-  var frontier = Frontier.new(packed, packed.first_states())
+  space = Space.new(given)
+  var frontier = Frontier.new(space, space.first_states())
   while frontier.state_count < limit and not frontier.is_finished() {
-    frontier.advance(packed, limit)
+    frontier.advance(space, limit)
     expect frontier.word_count() <= 6 * limit
   }
 }
@@ -159,11 +159,11 @@ test "the limit bounds the memory, however wide the states are and however many 
 }
 
 // Returns the depth of the nearest violation.
-fn nearest_from(packed: Space, first: [u64]) -> Size? {
-  var frontier = Frontier.new(packed, first)
+fn nearest_from(space: Space, first: [u64]) -> Size? {
+  var frontier = Frontier.new(space, first)
   while not frontier.is_finished() {
     if frontier.nearest is some(sighting) and sighting.depth <= frontier.depth { break }
-    frontier.advance(packed, Int.max_value())
+    frontier.advance(space, Int.max_value())
   }
 
   frontier.nearest?.depth
@@ -174,11 +174,11 @@ test "a walker that's left out has just the nearest violation that an earlier on
   forbidden: List<Conflict> = if each(false, true) { [:remap, :resize] } else { [] }
   var left_out = 0
   for seed in 0..1000 {
-    packed = Space.new(Scenario { ..tangles.random_shootdown(u64(seed)), forbidden })
-    kept = plain.split(packed, group.first_groups(packed))
+    space = Space.new(Scenario { ..tangles.random_shootdown(u64(seed)), forbidden })
+    kept = plain.split(space, group.first_groups(space))
     var depths = List<Size?>()
-    for state in plain.first_layer(packed) {
-      depth = nearest_from(packed, state)
+    for state in plain.first_layer(space) {
+      depth = nearest_from(space, state)
       if kept.has(state) {
         depths.push(depth)
       } else {

@@ -20,48 +20,47 @@ pub type Goal {
   last_drops: Map<(Size, u64), Size?>,  // by the size and the prefix of an address
 }
 
-pub fn Goal.new(packed: Space, sighting: Sighting) -> Goal {
-  var stages = Set<Size>(), indexes = List.filled(packed.plan.levels.size, Set<Size>())
-  var is_ending = List.filled(packed.plan.targets.size, false), most_landed = 0
+pub fn Goal.new(space: Space, sighting: Sighting) -> Goal {
+  var stages = Set<Size>(), indexes = List.filled(space.plan.levels.size, Set<Size>())
+  var is_ending = List.filled(space.plan.targets.size, false), most_landed = 0
   last_depth = sighting.depth + Int(sighting.is_conflict)
-  for found in sighting.groups.chunks(packed.layout.word_count()) {
-    stages.add(Size(packed.next.get(found)))
-    is_ending[Size(packed.target.get(found))] = true
-    is_ending[Size(packed.second.get(found))] = true
-    most_landed =
-      max(most_landed, last_depth - packed.stage(found).depth - packed.read_count(found))
-    for depth in 0..packed.address_size(found) {
-      indexes[depth].add(packed.plan.index_at(packed.prefix.get(found), depth))
+  for found in sighting.groups.chunks(space.layout.word_count()) {
+    stages.add(Size(space.next.get(found)))
+    is_ending[Size(space.target.get(found))] = true
+    is_ending[Size(space.second.get(found))] = true
+    most_landed = max(most_landed, last_depth - space.stage(found).depth - space.read_count(found))
+    for depth in 0..space.address_size(found) {
+      indexes[depth].add(space.plan.index_at(space.prefix.get(found), depth))
     }
   }
 
   ends = stages.keys().sorted()
   last = ends.last() else panic("a sighting has a group")
-  last_window = packed.plan.stages[last].writes.first
+  last_window = space.plan.stages[last].writes.first
   Goal {
     depth: last_depth,
     is_conflict: sighting.is_conflict,
     ends,
-    turns: turns_before(packed, last, stages, indexes),
+    turns: turns_before(space, last, stages, indexes),
     indexes: indexes.map(taken => taken.keys().sorted()),
     is_ending,
-    may_land: useful_landings(packed, sighting, last_window),
+    may_land: useful_landings(space, sighting, last_window),
     last_window,
     most_landed,
-    last_drops: if sighting.is_conflict { Map() } else { last_drops(packed, sighting) },
+    last_drops: if sighting.is_conflict { Map() } else { last_drops(space, sighting) },
   }
 }
 
 // A read loses nothing by being put off, until a barrier lands a write that the walk may have to
 // miss. A wait can need it to have opened a flush too, but that depends on the group.
-fn turns_before(packed: Space, last: Size, ends: Set<Size>, indexes: [Set<Size>]) -> List<Size> {
+fn turns_before(space: Space, last: Size, ends: Set<Size>, indexes: [Set<Size>]) -> List<Size> {
   var turns = List<Size>(), is_path_written = false
-  for stage, action in packed.plan.actions[..last] {
+  for stage, action in space.plan.actions[..last] {
     if ends.has(stage) or (action is :barrier and is_path_written) { turns.push(stage) }
 
     if action is :barrier { is_path_written = false }
     if action is :write(place, _) {
-      level = packed.plan.targets[packed.plan.cells[place.page][place.index].initial].depth
+      level = space.plan.targets[space.plan.cells[place.page][place.index].initial].depth
       if indexes[level - 1].has(place.index) { is_path_written = true }
     }
   }
@@ -72,17 +71,17 @@ fn turns_before(packed: Space, last: Size, ends: Set<Size>, indexes: [Set<Size>]
 
 // A landing is a wasted step unless a barrier forces it, the walk sees it, or it helps junk to
 // show.
-fn useful_landings(packed: Space, sighting: Sighting, last_window: Size) -> List<Bool> {
-  var is_useful = List.filled_by(packed.plan.writes.size, number => number < last_window)
-  for found in sighting.groups.chunks(packed.layout.word_count()) {
-    window = packed.stage(found).writes
+fn useful_landings(space: Space, sighting: Sighting, last_window: Size) -> List<Bool> {
+  var is_useful = List.filled_by(space.plan.writes.size, number => number < last_window)
+  for found in sighting.groups.chunks(space.layout.word_count()) {
+    window = space.stage(found).writes
     for slot in 0..window.count {
-      if not packed.pending_writes.has(found, slot) { is_useful[window.first + slot] = true }
+      if not space.pending_writes.has(found, slot) { is_useful[window.first + slot] = true }
     }
   }
 
-  for number, write in reverse packed.plan.writes {
-    if packed.plan.targets[write.target].entry is :junk { is_useful[number] = true }
+  for number, write in reverse space.plan.writes {
+    if space.plan.targets[write.target].entry is :junk { is_useful[number] = true }
     if is_useful[number] and write.previous is some(previous) { is_useful[previous] = true }
   }
 
@@ -91,15 +90,15 @@ fn useful_landings(packed: Space, sighting: Sighting, last_window: Size) -> List
 
 // A flush that would drop a trace's last link has to be open when that's read, if it's waited for.
 // Returns the last such flush for each address at which single walks end, and none go further.
-fn last_drops(packed: Space, sighting: Sighting) -> Map<(Size, u64), Size?> {
+fn last_drops(space: Space, sighting: Sighting) -> Map<(Size, u64), Size?> {
   var drops = Map<(Size, u64), Size?>()
-  for found in sighting.groups.chunks(packed.layout.word_count()) {
-    (depth, prefix) = (packed.held(found).depth, packed.prefix.get(found))
+  for found in sighting.groups.chunks(space.layout.word_count()) {
+    (depth, prefix) = (space.held(found).depth, space.prefix.get(found))
     for above in 0..depth {
-      drops[(above, prefix & packed.plan.prefix_masks[above])] = none
+      drops[(above, prefix & space.plan.prefix_masks[above])] = none
     }
 
-    last = group.last_drop(packed, found)
+    last = group.last_drop(space, found)
     edit known = drops.get_or_insert((depth, prefix), last)
     known = if (known, last) is (some(one), some(other)) { min(one, other) } else { none }
   }
@@ -109,47 +108,47 @@ fn last_drops(packed: Space, sighting: Sighting) -> Map<(Size, u64), Size?> {
 
 // Returns the flush that a single walk would never get past if it read this index now, as far as
 // that can be told without making the read's groups.
-pub fn Goal.obstacle_to_read(self, packed: Space, found: [u64], index: Size) -> Size? {
-  (depth, window) = (packed.held(found).depth, packed.stage(found).flushes)
-  prefix = packed.plan.extended(packed.prefix.get(found), depth, index)
+pub fn Goal.obstacle_to_read(self, space: Space, found: [u64], index: Size) -> Size? {
+  (depth, window) = (space.held(found).depth, space.stage(found).flushes)
+  prefix = space.plan.extended(space.prefix.get(found), depth, index)
   flush = try (try @last_drops.get((depth + 1, prefix)))
   if flush < window.first { return none }
-  is_open = flush < window.end() and packed.pending_flushes.has(found, flush - window.first)
+  is_open = flush < window.end() and space.pending_flushes.has(found, flush - window.first)
   if is_open { none } else { flush }
 }
 
 // Returns false for a move that no shortest trace makes from this state.
-pub fn Goal.allows(self, packed: Space, state: [u64], move: Move) -> Bool {
+pub fn Goal.allows(self, space: Space, state: [u64], move: Move) -> Bool {
   match move {
     :read(walk, index) => {
-      group.first_from(@indexes[packed.held_by(state, walk).depth], index) == index
+      group.first_from(@indexes[space.held_by(state, walk).depth], index) == index
     }
-    :land(instruction) => @may_land[packed.plan.stages[instruction].writes.end()]
+    :land(instruction) => @may_land[space.plan.stages[instruction].writes.end()]
     :run | :flush(_, _) | :access => true
   }
 }
 
 // Returns the indexes that a walk has to read now if it's to read them at all.
-pub fn Goal.indexes_for(self, packed: Space, found: [u64], walk: Walk) -> List<Size> {
-  (stage, next) = (packed.stage(found), Size(packed.next.get(found)))
-  held = packed.held_by(found, walk)
+pub fn Goal.indexes_for(self, space: Space, found: [u64], walk: Walk) -> List<Size> {
+  (stage, next) = (space.stage(found), Size(space.next.get(found)))
+  held = space.held_by(found, walk)
   :to_table(page) = held.entry else return []
-  if group.first_from(@turns, next) != next and not packed.is_at_wait(found) { return [] }
+  if group.first_from(@turns, next) != next and not space.is_at_wait(found) { return [] }
 
   // A flush may have to be opened before a wait, or before a second walk leaves the root.
-  may_open = packed.is_at_wait(found) or (@is_conflict and packed.is_single(found))
+  may_open = space.is_at_wait(found) or (@is_conflict and space.is_single(found))
   is_last_chance = group.first_from(@ends, next) == next
-    or (may_open and group.has_stuck_flush(packed, found, stage))
-  if packed.is_at_wait(found) and not is_last_chance { return [] }
-  if packed.forced_index(found, walk) is some(index) { return [index] }
+    or (may_open and group.has_stuck_flush(space, found, stage))
+  if space.is_at_wait(found) and not is_last_chance { return [] }
+  if space.forced_index(found, walk) is some(index) { return [index] }
   @indexes[held.depth].filter(index => {
-    cell = packed.plan.cells[page].get(index) else return false
-    (landed, run) = (packed.landed_count(found, stage, cell), stage.run_count(cell))
+    cell = space.plan.cells[page].get(index) else return false
+    (landed, run) = (space.landed_count(found, stage, cell), stage.run_count(cell))
 
     // A barrier only takes away what's being overwritten, here or further down.
     for count in landed..=run {
-      target = packed.plan.target_after(cell, count)
-      if packed.plan.targets[target].entry is :to_table(_) { return true }
+      target = space.plan.target_after(cell, count)
+      if space.plan.targets[target].entry is :to_table(_) { return true }
       if @is_ending[target] and (is_last_chance or landed < run) { return true }
     }
 
@@ -158,29 +157,29 @@ pub fn Goal.indexes_for(self, packed: Space, found: [u64], walk: Walk) -> List<S
 }
 
 // Returns true for a group that has landed too much, or holds a frame that no trace ends at.
-pub inline fn Goal.is_dead_end(self, packed: Space, found: [u64]) -> Bool {
-  window = packed.stage(found).writes
-  landed = window.count - packed.pending_writes.count(found)
+pub inline fn Goal.is_dead_end(self, space: Space, found: [u64]) -> Bool {
+  window = space.stage(found).writes
+  landed = window.count - space.pending_writes.count(found)
   if window.first == @last_window and landed > @most_landed { return true }
-  @is_wrong_frame(packed, Size(packed.target.get(found)))
-    or (@is_conflict and @is_wrong_frame(packed, Size(packed.second.get(found))))
+  @is_wrong_frame(space, Size(space.target.get(found)))
+    or (@is_conflict and @is_wrong_frame(space, Size(space.second.get(found))))
 }
 
-inline fn Goal.is_wrong_frame(self, packed: Space, target: Size) -> Bool {
-  packed.plan.targets[target].entry is :to_frame(_, _) and not @is_ending[target]
+inline fn Goal.is_wrong_frame(self, space: Space, target: Size) -> Bool {
+  space.plan.targets[target].entry is :to_frame(_, _) and not @is_ending[target]
 }
 
 // Returns the next stage at which a group is worth a look, if any is.
-pub fn Goal.next_stop(self, packed: Space, found: [u64]) -> Size? {
-  later = Size(packed.next.get(found)) + 1
+pub fn Goal.next_stop(self, space: Space, found: [u64]) -> Size? {
+  later = Size(space.next.get(found)) + 1
   turn = if @is_conflict {
     // A second walk can always read on, so it only stops at the turns of its own address.
-    rivals = packed.rivals else panic("a conflict is forbidden")
+    rivals = space.rivals else panic("a conflict is forbidden")
     from = try group.first_from(@ends, later)
-    pair.next_turn(packed, rivals, found, Prospect { from, early_levels: packed.plan.levels.size })
+    pair.next_turn(space, rivals, found, Prospect { from, early_levels: space.plan.levels.size })
   } else {
-    group.first_from(if packed.held(found).entry is :to_table(_) { @turns } else { @ends }, later)
+    group.first_from(if space.held(found).entry is :to_table(_) { @turns } else { @ends }, later)
   }
 
-  group.stop_short(packed, found, try turn)
+  group.stop_short(space, found, try turn)
 }

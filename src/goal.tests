@@ -10,10 +10,10 @@ const declarations = """
   """
 
 fn goal_of(sequence: Str) -> Goal {
-  packed = space_with(declarations, sequence)
-  var frontier = Frontier.new(packed, packed.first_states())
-  while frontier.nearest?.depth != frontier.depth { frontier.advance(packed, Int.max_value()) }
-  Goal.new(packed, frontier.nearest else panic("it was just found"))
+  space = space_with(declarations, sequence)
+  var frontier = Frontier.new(space, space.first_states())
+  while frontier.nearest?.depth != frontier.depth { frontier.advance(space, Int.max_value()) }
+  Goal.new(space, frontier.nearest else panic("it was just found"))
 }
 
 test "a read is only worth making at an end, or a barrier that changes the walk's path" {
@@ -23,10 +23,10 @@ test "a read is only worth making at an end, or a barrier that changes the walk'
 
 test "a wait is only a stop for a group that has a flush stuck there" {
   sequence = "flush 1; wait; flush 0.0; wait; free y"
-  (packed, goal) = (space_with(declarations, sequence), goal_of(sequence))
-  at_root = packed.first_states()
-  at_leaf = packed.after(at_root, :read(:first, 0))
-  expect goal.next_stop(packed, at_root) == 5 and goal.next_stop(packed, at_leaf) == 3
+  (space, goal) = (space_with(declarations, sequence), goal_of(sequence))
+  at_root = space.first_states()
+  at_leaf = space.after(at_root, :read(:first, 0))
+  expect goal.next_stop(space, at_root) == 5 and goal.next_stop(space, at_leaf) == 3
 }
 
 test "a write is only worth landing for a barrier, for the walk or for junk" {
@@ -38,15 +38,15 @@ test "a write is only worth landing for a barrier, for the walk or for junk" {
 
 test "a last link isn't worth reading until the last flush that would drop it is open" {
   sequence = "flush 0.1; flush 0.0; flush 0.1; flush 1; wait; flush 0.1; free y"
-  (packed, goal) = (space_with(declarations, sequence), goal_of(sequence))
+  (space, goal) = (space_with(declarations, sequence), goal_of(sequence))
   runs_first = each(0..=4)
-  var state = packed.first_states()
+  var state = space.first_states()
   for runs in 0..=4 {
-    if runs == runs_first { state = packed.after(state, :read(:first, 0)) }
-    if runs < 4 { state = packed.after(state, :run) }
-    if runs < runs_first { state = packed.after(state, :flush(0, runs)) }
+    if runs == runs_first { state = space.after(state, :read(:first, 0)) }
+    if runs < 4 { state = space.after(state, :run) }
+    if runs < runs_first { state = space.after(state, :flush(0, runs)) }
   }
 
   expected: Size? = if runs_first < 3 { 2 } else { none }
-  expect goal.obstacle_to_read(packed, group.of_state(packed, state), 1) == expected
+  expect goal.obstacle_to_read(space, group.of_state(space, state), 1) == expected
 }

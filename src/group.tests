@@ -2,23 +2,23 @@ import ./fixtures { one_page, space_with }
 import ./plain { State }
 import ./tangles
 
-fn leaps(packed: Space, group: [u64]) -> List<State> {
+fn leaps(space: Space, group: [u64]) -> List<State> {
   var words = List<u64>()
-  next = Size(packed.next.get(group))
-  if next < packed.plan.actions.size { add_run(packed, group, next + 1, edit words) }
-  if packed.held(group).entry is :to_table(page) {
-    add_reads(packed, group, packed.plan.used[page], Int.max_value(), edit words)
+  next = Size(space.next.get(group))
+  if next < space.plan.actions.size { add_run(space, group, next + 1, edit words) }
+  if space.held(group).entry is :to_table(page) {
+    add_reads(space, group, space.plan.used[page], Int.max_value(), edit words)
   }
 
-  plain.split(packed, words)
+  plain.split(space, words)
 }
 
 // Takes the leaps at these positions, and returns the depths of those that can come next.
 fn depths_after(sequence: Str, taken: [Size]) -> List<Size> {
-  packed = space_with(one_page, sequence)
-  var group = plain.first_layer(packed)[0]
-  for position in taken { group = leaps(packed, group)[position] }
-  leaps(packed, group).map(later => depth(packed, later))
+  space = space_with(one_page, sequence)
+  var group = plain.first_layer(space)[0]
+  for position in taken { group = leaps(space, group)[position] }
+  leaps(space, group).map(later => depth(space, later))
 }
 
 test "a barrier takes its landings with it, and a wait its flushes" {
@@ -39,11 +39,11 @@ test "a stuck flush holds up a wait, until the walk reads a link that it spares"
 
 // Returns where the root, the leaf table and the frame stop, from the first stage.
 fn first_stops(sequence: Str) -> List<Size?> {
-  packed = space_with(one_page, sequence)
-  var group = plain.first_layer(packed)[0], stops: List<Size?> = [next_stop(packed, group)]
+  space = space_with(one_page, sequence)
+  var group = plain.first_layer(space)[0], stops: List<Size?> = [next_stop(space, group)]
   for _ in 0..2 {
-    group = leaps(packed, group).last() else panic("there's a read")
-    stops.push(next_stop(packed, group))
+    group = leaps(space, group).last() else panic("there's a read")
+    stops.push(next_stop(space, group))
   }
 
   stops
@@ -72,35 +72,33 @@ test "a frame stops after as many flushes as it has bits" {
 }
 
 test "a run leads where its instructions do one at a time" (seed: u64, choices: [u8; 8]) {
-  packed = Space.new(tangles.random_scenario(seed))
-  var group = plain.first_layer(packed)[0]
+  space = Space.new(tangles.random_scenario(seed))
+  var group = plain.first_layer(space)[0]
   for choice in choices {
     var stepped = copy group
-    for stop in Size(packed.next.get(group)) + 1..packed.plan.stages.size {
+    for stop in Size(space.next.get(group)) + 1..space.plan.stages.size {
       var at_once = List<u64>(), further = List<u64>()
-      add_run(packed, group, stop, edit at_once)
-      if not stepped.is_empty() { add_run(packed, stepped, stop, edit further) }
+      add_run(space, group, stop, edit at_once)
+      if not stepped.is_empty() { add_run(space, stepped, stop, edit further) }
       expect at_once == further
       stepped = further
     }
 
-    later = leaps(packed, group)
+    later = leaps(space, group)
     if later.is_empty() { return }
     group = later[Int(choice) % later.size]
   }
 }
 
 // Returns the depth of the nearest violation that leaps can find, if it's no deeper than `most`.
-fn nearest_violation(packed: Space, most: Size) -> Size? {
-  var seen = Set.of(plain.first_layer(packed)), depths = List<Size>()
+fn nearest_violation(space: Space, most: Size) -> Size? {
+  var seen = Set.of(plain.first_layer(space)), depths = List<Size>()
   var waiting = seen.keys()
   while waiting.pop() is some(group) {
-    if steps_to_violation(packed, group) is some(steps) {
-      depths.push(depth(packed, group) + steps)
-    }
+    if steps_to_violation(space, group) is some(steps) { depths.push(depth(space, group) + steps) }
 
-    for later in leaps(packed, group) {
-      if depth(packed, later) <= most and seen.add(later) { waiting.push(later) }
+    for later in leaps(space, group) {
+      if depth(space, later) <= most and seen.add(later) { waiting.push(later) }
     }
   }
 
@@ -109,10 +107,10 @@ fn nearest_violation(packed: Space, most: Size) -> Size? {
 
 test "leaps find a violation at the depth that single steps do" (seed: u64) {
   given = tangles.random_scenario(seed)
-  packed = Space.new(given)
+  space = Space.new(given)
   match plain.verdict(given, 2000) {
-    :safe => expect nearest_violation(packed, 1000) is none
-    :violated(trace) => expect nearest_violation(packed, 1000) == trace.steps.size - 1
-    :inconclusive(cleared) => expect nearest_violation(packed, cleared - 1) is none
+    :safe => expect nearest_violation(space, 1000) is none
+    :violated(trace) => expect nearest_violation(space, 1000) == trace.steps.size - 1
+    :inconclusive(cleared) => expect nearest_violation(space, cleared - 1) is none
   }
 }

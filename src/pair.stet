@@ -35,56 +35,56 @@ type Due = all | urgent
 // Does for any group what `group.add_new_leaps` does for a single walk, with the leaps that lead to
 // a conflict too.
 pub fn add_leaps(
-  packed: Space,
+  space: Space,
   rivals: Rivals,
   found: [u64],
   most_words: Int,
   edit surveys: Surveys,
   edit out: List<u64>,
 ) {
-  (following, forking) = (prospect(packed, rivals, found), fork_prospect(packed, rivals, found))
+  (following, forking) = (prospect(space, rivals, found), fork_prospect(space, rivals, found))
   turn =
-    earlier(next_turn(packed, rivals, found, following), next_turn(packed, rivals, found, forking))
-  if next_stop(packed, found, turn) is some(stop) { group.add_run(packed, found, stop, edit out) }
+    earlier(next_turn(space, rivals, found, following), next_turn(space, rivals, found, forking))
+  if next_stop(space, found, turn) is some(stop) { group.add_run(space, found, stop, edit out) }
 
-  is_single = packed.is_single(found)
+  is_single = space.is_single(found)
   if is_single {
-    group.add_new_reads(packed, found, most_words, edit surveys.live, edit out)
+    group.add_new_reads(space, found, most_words, edit surveys.live, edit out)
   }
 
-  if due_reads(packed, rivals, found, forking) is not none {
-    add_forks(packed, rivals, found, most_words, edit surveys, edit out)
+  if due_reads(space, rivals, found, forking) is not none {
+    add_forks(space, rivals, found, most_words, edit surveys, edit out)
   }
 
-  due = due_reads(packed, rivals, found, following) else return
+  due = due_reads(space, rivals, found, following) else return
   for walk in Walk.all {
     if is_single and walk is :first { continue }
-    :to_table(page) = packed.held_by(found, walk).entry else continue
-    view = view_at(packed, found, page)
-    if packed.forced_index(found, walk) is some(index) {
-      add_reads(packed, found, walk, [index], most_words, edit out)
+    :to_table(page) = space.held_by(found, walk).entry else continue
+    view = view_at(space, found, page)
+    if space.forced_index(found, walk) is some(index) {
+      add_reads(space, found, walk, [index], most_words, edit out)
     } else if due is :all {
-      live = surveys.live.get_or_insert_by(view, () => survey.live_indexes(packed.plan, view))
-      add_reads(packed, found, walk, live, most_words, edit out)
+      live = surveys.live.get_or_insert_by(view, () => survey.live_indexes(space.plan, view))
+      add_reads(space, found, walk, live, most_words, edit out)
     } else {
-      urgent = surveys.urgent.get_or_insert_by(view, () => rivals.urgent_indexes(packed.plan, view))
-      add_reads(packed, found, walk, urgent, most_words, edit out)
+      urgent = surveys.urgent.get_or_insert_by(view, () => rivals.urgent_indexes(space.plan, view))
+      add_reads(space, found, walk, urgent, most_words, edit out)
     }
   }
 }
 
-fn view_at(packed: Space, found: [u64], page: PageId) -> View {
-  View { next: Size(packed.next.get(found)), page }
+fn view_at(space: Space, found: [u64], page: PageId) -> View {
+  View { next: Size(space.next.get(found)), page }
 }
 
 // Returns none unless the first walk may have found something that has a rival. Until that's run, a
 // walk from the root has no need to read as far down as the first has.
-fn prospect(packed: Space, rivals: Rivals, found: [u64]) -> Prospect? {
-  from = try rivals.stage_against(packed.plan, Size(packed.target.get(found)))
-  early_levels = if packed.is_single(found) {
-    packed.held(found).depth - 1
+fn prospect(space: Space, rivals: Rivals, found: [u64]) -> Prospect? {
+  from = try rivals.stage_against(space.plan, Size(space.target.get(found)))
+  early_levels = if space.is_single(found) {
+    space.held(found).depth - 1
   } else {
-    packed.plan.levels.size
+    space.plan.levels.size
   }
 
   Prospect { from, early_levels }
@@ -92,105 +92,97 @@ fn prospect(packed: Space, rivals: Rivals, found: [u64]) -> Prospect? {
 
 // Returns none unless a single walk holds a table that has a rival in it. Every core has the root,
 // so there's no need to fork there.
-fn fork_prospect(packed: Space, rivals: Rivals, found: [u64]) -> Prospect? {
-  if not packed.is_single(found) or packed.held(found).depth == 0 { return none }
-  from = try rivals.stage_within(packed.plan, try group.view_of(packed, found))
-  Prospect { from, early_levels: packed.plan.levels.size }
+fn fork_prospect(space: Space, rivals: Rivals, found: [u64]) -> Prospect? {
+  if not space.is_single(found) or space.held(found).depth == 0 { return none }
+  from = try rivals.stage_within(space.plan, try group.view_of(space, found))
+  Prospect { from, early_levels: space.plan.levels.size }
 }
 
-fn turn_from(packed: Space, rivals: Rivals, found: [u64], awaited: Prospect, stage: Size) -> Turn? {
-  rivals.first_turn(
-    packed.plan,
-    packed.prefix.get(found),
-    packed.address_size(found),
-    awaited,
-    stage,
-  )
+fn turn_from(space: Space, rivals: Rivals, found: [u64], awaited: Prospect, stage: Size) -> Turn? {
+  rivals.first_turn(space.plan, space.prefix.get(found), space.address_size(found), awaited, stage)
 }
 
-pub fn next_turn(packed: Space, rivals: Rivals, found: [u64], awaited: Prospect?) -> Size? {
-  turn_from(packed, rivals, found, try awaited, Size(packed.next.get(found)) + 1)?.stage
+pub fn next_turn(space: Space, rivals: Rivals, found: [u64], awaited: Prospect?) -> Size? {
+  turn_from(space, rivals, found, try awaited, Size(space.next.get(found)) + 1)?.stage
 }
 
 // Returns the stage that the group runs to. A pair stops now and then, as a single frame does, and
 // goes no further than its last turn.
-fn next_stop(packed: Space, found: [u64], turn: Size?) -> Size? {
-  stop = if packed.is_single(found) {
-    usual = try group.next_stop(packed, found)
+fn next_stop(space: Space, found: [u64], turn: Size?) -> Size? {
+  stop = if space.is_single(found) {
+    usual = try group.next_stop(space, found)
     min(turn else return usual, usual)
   } else {
-    try earlier(try turn, group.flush_stop(packed, found, packed.layout.bit_count))
+    try earlier(try turn, group.flush_stop(space, found, space.layout.bit_count))
   }
 
-  group.stop_short(packed, found, stop)
+  group.stop_short(space, found, stop)
 }
 
-fn due_reads(packed: Space, rivals: Rivals, found: [u64], expected: Prospect?) -> Due? {
-  (awaited, next) = (try expected, Size(packed.next.get(found)))
-  turn = try turn_from(packed, rivals, found, awaited, next)
+fn due_reads(space: Space, rivals: Rivals, found: [u64], expected: Prospect?) -> Due? {
+  (awaited, next) = (try expected, Size(space.next.get(found)))
+  turn = try turn_from(space, rivals, found, awaited, next)
   if turn.stage == next {
     return if turn.is_end { :all } else { :urgent }
   }
 
   // A wait only hurries the start of a second walk if that can get past the first one's cell.
-  if not packed.is_at_wait(found) or (packed.is_single(found) and next < awaited.from) {
-    return none
-  }
+  if not space.is_at_wait(found) or (space.is_single(found) and next < awaited.from) { return none }
 
-  if group.has_stuck_flush(packed, found, packed.stage(found)) { :all } else { none }
+  if group.has_stuck_flush(space, found, space.stage(found)) { :all } else { none }
 }
 
 // Adds the pairs in which the second walk stays at a single one's table, and the first reads on.
 fn add_forks(
-  packed: Space,
+  space: Space,
   rivals: Rivals,
   found: [u64],
   most_words: Int,
   edit surveys: Surveys,
   edit out: List<u64>,
 ) {
-  view = group.view_of(packed, found) else return
+  view = group.view_of(space, found) else return
   var forked = copy found
-  packed.second.set(edit forked, packed.target.get(found))
-  packed.shared.set(edit forked, u64(packed.held(found).depth))
-  indexes = surveys.forks.get_or_insert_by(view, () => rivals.fork_indexes(packed.plan, view))
-  add_reads(packed, forked, :first, indexes, most_words, edit out)
+  space.second.set(edit forked, space.target.get(found))
+  space.shared.set(edit forked, u64(space.held(found).depth))
+  indexes = surveys.forks.get_or_insert_by(view, () => rivals.fork_indexes(space.plan, view))
+  add_reads(space, forked, :first, indexes, most_words, edit out)
 }
 
 // Adds the groups that come of one walk's reading these indexes, apart from those that can't lead
 // to a conflict. It stops once `out` has `most_words`.
 pub fn add_reads(
-  packed: Space,
+  space: Space,
   found: [u64],
   walk: Walk,
   indexes: [Size],
   most_words: Int,
   edit out: List<u64>,
 ) {
-  (held, other) = (packed.held_by(found, walk), packed.held_by(found, walk.other()))
+  (held, other) = (space.held_by(found, walk), space.held_by(found, walk.other()))
   :to_table(page) = held.entry else return
-  stage = packed.stage(found)
-  is_shared = u64(held.depth) < packed.shared.get(found)
-  may_be_stuck = group.has_stuck_flush(packed, found, stage)
+  stage = space.stage(found)
+  is_shared = u64(held.depth) < space.shared.get(found)
+  may_be_stuck = group.has_stuck_flush(space, found, stage)
   for index in indexes {
-    cell = packed.plan.cells[page].get(index) else continue
-    group.each_value(packed, found, stage, cell, (id, landings) => {
-      target = packed.plan.targets[id]
+    cell = space.plan.cells[page].get(index) else continue
+    group.each_value(space, found, stage, cell, (id, landings) => {
+      target = space.plan.targets[id]
       is_useful = if is_shared {
         target.entry is :to_table(_)
       } else {
-        packed.plan.may_conflict(target, other)
+        space.plan.may_conflict(target, other)
       }
 
       if not is_useful or out.size >= most_words { return }
       edit after = push_copy(edit out, found)
-      packed.take_link(edit after, walk, index, id)
+      space.take_link(edit after, walk, index, id)
       for write in landings {
-        packed.pending_writes.flip(edit after, write - stage.writes.first)
+        space.pending_writes.flip(edit after, write - stage.writes.first)
       }
 
       if may_be_stuck {
-        group.open_flushes(packed, edit after, stage, stage.flushes.first)
+        group.open_flushes(space, edit after, stage, stage.flushes.first)
       }
     })
   }

@@ -20,8 +20,9 @@ pub data Write { instruction: Size, index: Size, target: TargetId, previous: Siz
 // A packed prefix holds each level's index in its own bits, with the root's lowest.
 pub data Level { shift: Size, mask: u64 }
 
-// `prefix` is packed, and `mask` covers the levels that it gives.
-pub data PackedFlush { instruction: Size, flush: Flush, prefix: u64, mask: u64 }
+// `given` is the flush as the file has it. `prefix` is packed, and `mask` covers the levels that
+// it has.
+pub data PackedFlush { instruction: Size, given: Flush, prefix: u64, mask: u64 }
 
 // The `count` numbers from `first` on.
 pub data Window { first: Size, count: Size }
@@ -189,7 +190,7 @@ fn Plan.schedule(edit self, sequence: [Instruction]) {
       :flush(flush) => {
         prefix = @pack(flush.prefix)
         mask = @prefix_masks[flush.prefix.size]
-        @flushes.push(PackedFlush { instruction: position, flush, prefix, mask })
+        @flushes.push(PackedFlush { instruction: position, given: flush, prefix, mask })
         stage.flushes.count += 1
         deliveries += flush.cores.count_ones()
       }
@@ -245,10 +246,10 @@ pub inline fn Plan.index_at(self, prefix: u64, depth: Size) -> Size {
   Size((prefix & level.mask) >> level.shift)
 }
 
-fn Plan.pack(self, prefix: Prefix) -> u64 {
-  var packed = u64(0)
-  for depth, index in prefix { packed = @extended(packed, depth, index) }
-  packed
+fn Plan.pack(self, indexes: Prefix) -> u64 {
+  var prefix = u64(0)
+  for depth, index in indexes { prefix = @extended(prefix, depth, index) }
+  prefix
 }
 
 pub fn Plan.unpack(self, prefix: u64, depth: Size) -> Prefix {

@@ -163,12 +163,12 @@ test "the route to the plain search's conflicts is the model's first trace" (see
   set_time_limit(120s)
   world = swaps.random_swaps(seed)
   given = parse.scenario_from(world.text())
-  packed = Space.new(given)
-  (steps, states) = plain.first_conflicts(packed) else return
-  walker = packed.walker.get(states[0])
-  groups = states.filter(state => packed.walker.get(state) == walker).flat_map(state => copy state)
+  space = Space.new(given)
+  (steps, states) = plain.first_conflicts(space) else return
+  walker = space.walker.get(states[0])
+  groups = states.filter(state => space.walker.get(state) == walker).flat_map(state => copy state)
   sighting = Sighting { depth: steps - 1, walker: Size(walker), groups, is_conflict: true }
-  expect printed(given, route.trace_to(packed, sighting)) == model.first_conflict(world)
+  expect printed(given, route.trace_to(space, sighting)) == model.first_conflict(world)
 }
 
 fn printed(given: Scenario, trace: Trace) -> model.Printed {

@@ -15,17 +15,17 @@ import ./space { Move, Space, Untried, Walk }
 pub data Trace { steps: List<Step>, violation: Violation }
 
 // The sighting has to be the nearest one.
-pub fn trace_to(packed: Space, sighting: Sighting) -> Trace {
+pub fn trace_to(space: Space, sighting: Sighting) -> Trace {
   claim result.steps.size == sighting.depth + 1
 
   // A state says from the start how many reads its walks will share, so each number gets its trace.
   var ways = Map<u64, List<u64>>(), first: Trace? = none
-  for found in sighting.groups.chunks(packed.layout.word_count()) {
-    ways.get_or_insert(packed.shared.get(found), []).extend(found)
+  for found in sighting.groups.chunks(space.layout.word_count()) {
+    ways.get_or_insert(space.shared.get(found), []).extend(found)
   }
 
   for shared, groups in ways {
-    trace = trace_sharing(packed, Sighting { ..sighting, groups }, shared)
+    trace = trace_sharing(space, Sighting { ..sighting, groups }, shared)
     if first is some(known) and ranks(known) <= ranks(trace) { continue }
     first = trace
   }
@@ -46,39 +46,39 @@ fn ranks(trace: Trace) -> List<(Size, List<Size>, Size)> {
   })
 }
 
-fn trace_sharing(packed: Space, sighting: Sighting, shared: u64) -> Trace {
+fn trace_sharing(space: Space, sighting: Sighting, shared: u64) -> Trace {
   claim result.steps.size == sighting.depth + 1
 
-  width = packed.layout.word_count()
-  var scout = Scout.new(packed, sighting), steps = List<Step>(), owes_wait = false
-  var state = copy packed.first_states().chunk(sighting.walker, width)
-  packed.shared.set(edit state, shared)
+  width = space.layout.word_count()
+  var scout = Scout.new(space, sighting), steps = List<Step>(), owes_wait = false
+  var state = copy space.first_states().chunk(sighting.walker, width)
+  space.shared.set(edit state, shared)
   var untried = Untried {}
   for _ in 0..sighting.depth {
-    move = scout.choose(packed, state, steps.last(), owes_wait, edit untried)
-    steps.push(packed.step(state, move))
-    owes_wait = owes_wait_after(packed, state, move, owes_wait)
-    state = packed.after(state, move)
+    move = scout.choose(space, state, steps.last(), owes_wait, edit untried)
+    steps.push(space.step(state, move))
+    owes_wait = owes_wait_after(space, state, move, owes_wait)
+    state = space.after(state, move)
   }
 
   (move, violation) = if sighting.is_conflict {
-    last = scout.choose(packed, state, steps.last(), owes_wait, edit untried)
+    last = scout.choose(space, state, steps.last(), owes_wait, edit untried)
     :read(walk, _) = last else panic("a read commits a conflict")
-    (last, Violation.conflict(packed.link(state, walk.other())))
+    (last, Violation.conflict(space.link(state, walk.other())))
   } else {
-    packed.violation(state) else panic("the route ends at a violation")
+    space.violation(state) else panic("the route ends at a violation")
   }
 
-  steps.push(packed.step(state, move))
+  steps.push(space.step(state, move))
   Trace { steps, violation }
 }
 
 // Carrying out a flush is a wasted step unless the kernel goes on to pass its next wait, so a
 // shortest trace that has taken one owes that wait.
-fn owes_wait_after(packed: Space, state: [u64], move: Move, owed: Bool) -> Bool {
+fn owes_wait_after(space: Space, state: [u64], move: Move, owed: Bool) -> Bool {
   match move {
     :flush(_, _) => true
-    :run => owed and not packed.is_at_wait(state)
+    :run => owed and not space.is_at_wait(state)
     :land(_) | :read(_, _) | :access => owed
   }
 }
@@ -108,10 +108,10 @@ type Answer = alive | dead(blamed: Size)
 
 const no_flush = Size.largest()
 
-fn Scout.new(packed: Space, sighting: Sighting) -> Scout {
-  empty = GroupSet.new(group.key_mask(packed), packed.layout.word_count())
+fn Scout.new(space: Space, sighting: Sighting) -> Scout {
+  empty = GroupSet.new(group.key_mask(space), space.layout.word_count())
   nothing = Known { alive: empty, dead: empty }
-  Scout { goal: Goal.new(packed, sighting), known: [nothing, nothing] }
+  Scout { goal: Goal.new(space, sighting), known: [nothing, nothing] }
 }
 
 // Returns the first move that leads on.
@@ -121,7 +121,7 @@ fn Scout.new(packed: Space, sighting: Sighting) -> Scout {
 // or a flush of the walker's, if that has to do with its index.
 fn Scout.choose(
   edit self,
-  packed: Space,
+  space: Space,
   state: [u64],
   last: read Step?,
   owes_wait: Bool,
@@ -129,9 +129,9 @@ fn Scout.choose(
 ) -> Move {
   // Two walks' reads are tried all at once, which leaves none for `next_move`.
   if @goal.is_conflict and untried.cell == 0 {
-    for move in packed.pair_reads(state) {
-      if is_unchanged(packed, state, move, last) { continue }
-      if not @is_on_route(packed, state, move, owes_wait) { continue }
+    for move in space.pair_reads(state) {
+      if is_unchanged(space, state, move, last) { continue }
+      if not @is_on_route(space, state, move, owes_wait) { continue }
       untried = Untried {}
       return move
     }
@@ -139,13 +139,13 @@ fn Scout.choose(
     untried.cell = Size.largest()
   }
 
-  while packed.next_move(state, edit untried) is some(move) {
-    if is_unchanged(packed, state, move, last) { continue }
-    if not @is_on_route(packed, state, move, owes_wait) { continue }
+  while space.next_move(state, edit untried) is some(move) {
+    if is_unchanged(space, state, move, last) { continue }
+    if not @is_on_route(space, state, move, owes_wait) { continue }
     match move {
       :read(_, _) => untried = Untried {}
-      :land(instruction) => if packed.plan.actions[instruction] is :write(place, _)
-          and Walk.all.any(walk => packed.held_by(state, walk).entry == :to_table(place.page)) {
+      :land(instruction) => if space.plan.actions[instruction] is :write(place, _)
+          and Walk.all.any(walk => space.held_by(state, walk).entry == :to_table(place.page)) {
         untried.cell = 0
       }
       else => untried.cell = 0
@@ -154,32 +154,26 @@ fn Scout.choose(
     return move
   }
 
-  packed.last_move(state) else panic("some move leads on")
+  space.last_move(state) else panic("some move leads on")
 }
 
 // Returns whether a move is a read, and the last step was a landing or a flush for another index.
-fn is_unchanged(packed: Space, state: [u64], move: Move, last: read Step?) -> Bool {
+fn is_unchanged(space: Space, state: [u64], move: Move, last: read Step?) -> Bool {
   :read(walk, index) = move else return false
   some(:land(instruction) | :flush(_, instruction)) = last else return false
-  changed = match packed.plan.actions[instruction] {
+  changed = match space.plan.actions[instruction] {
     :write(place, _) => place.index
-    :flush(flush) => flush.prefix.get(packed.held_by(state, walk).depth) else index
+    :flush(flush) => flush.prefix.get(space.held_by(state, walk).depth) else index
     else => panic("only a write or a flush is delayed")
   }
 
   changed != index
 }
 
-inline fn Scout.is_on_route(
-  edit self,
-  packed: Space,
-  state: [u64],
-  move: Move,
-  owed: Bool,
-) -> Bool {
-  if not @goal.allows(packed, state, move) { return false }
-  owes_wait = owes_wait_after(packed, state, move, owed)
-  @leads_on(packed, group.of_state(packed, packed.after(state, move)), owes_wait)
+inline fn Scout.is_on_route(edit self, space: Space, state: [u64], move: Move, owed: Bool) -> Bool {
+  if not @goal.allows(space, state, move) { return false }
+  owes_wait = owes_wait_after(space, state, move, owed)
+  @leads_on(space, group.of_state(space, space.after(state, move)), owes_wait)
 }
 
 // Returns whether a violation can be reached in time from a group. A sequence can be of any length,
@@ -194,8 +188,8 @@ inline fn Scout.is_on_route(
 // it asks about a group that no earlier one covers. So a dead group is remembered with all its
 // flushes open, up to the first that's to blame, and isn't gone through again until that one is
 // done.
-fn Scout.leads_on(edit self, packed: Space, take start: List<u64>, owes_wait: Bool) -> Bool {
-  if @goal.is_dead_end(packed, start) { return false }
+fn Scout.leads_on(edit self, space: Space, take start: List<u64>, owes_wait: Bool) -> Bool {
+  if @goal.is_dead_end(space, start) { return false }
 
   width = start.size
   var groups = start, visits: List<Visit> = [Visit { owes_wait }]
@@ -203,14 +197,14 @@ fn Scout.leads_on(edit self, packed: Space, take start: List<u64>, owes_wait: Bo
   while visits.last() is some(visit) {
     top = groups.last_items(width)
     answer: Answer? = match visit.trying {
-      none => @quick_answer(packed, top, visit.owes_wait)
+      none => @quick_answer(space, top, visit.owes_wait)
       some(:run) => none
       some(:reads) if not visit.unread.is_empty() => none
       some(:widest(_)) => :dead(visit.blamed)
       some(:reads) => {
         // A single walk's frames would take most of the room, and have only their runs to try.
-        if @goal.is_conflict or packed.held(top).entry is :to_table(_) {
-          _ = @known[Int(visit.owes_wait)].dead.add(group.opened_before(packed, top, visit.blamed))
+        if @goal.is_conflict or space.held(top).entry is :to_table(_) {
+          _ = @known[Int(visit.owes_wait)].dead.add(group.opened_before(space, top, visit.blamed))
         }
 
         :dead(visit.blamed)
@@ -231,10 +225,10 @@ fn Scout.leads_on(edit self, packed: Space, take start: List<u64>, owes_wait: Bo
       none => {
         leaps.clear()
         parent = visits.size - 1
-        owed = @add_next_leaps(packed, top, edit visits[parent], edit leaps)
+        owed = @add_next_leaps(space, top, edit visits[parent], edit leaps)
         for position in reverse 0..leaps.size / width {
           later = leaps.chunk(position, width)
-          if @goal.is_dead_end(packed, later) { continue }
+          if @goal.is_dead_end(space, later) { continue }
           groups.extend(later)
           visits.push(Visit { owes_wait: owed, parent })
         }
@@ -272,42 +266,42 @@ fn Scout.note_alive(edit self, visits: [Visit], groups: [u64], width: Size) -> (
 // wait.
 inline fn Scout.add_next_leaps(
   self,
-  packed: Space,
+  space: Space,
   found: [u64],
   edit visit: Visit,
   edit out: List<u64>,
 ) -> Bool {
   if visit.trying is some(:run) {
     visit.trying = :reads
-    visit.unread = @reads_of(packed, found)
+    visit.unread = @reads_of(space, found)
   }
 
   if visit.trying is some(:reads) {
-    @add_read(packed, found, edit visit, edit out)
+    @add_read(space, found, edit visit, edit out)
     return visit.owes_wait
   }
 
   visit.trying = :run
-  if @goal.next_stop(packed, found) is some(stop) {
-    group.add_run(packed, found, stop, edit out)
-    has_waited = packed.plan.stages[stop].flushes.first > packed.stage(found).flushes.first
+  if @goal.next_stop(space, found) is some(stop) {
+    group.add_run(space, found, stop, edit out)
+    has_waited = space.plan.stages[stop].flushes.first > space.stage(found).flushes.first
     return visit.owes_wait and not has_waited
   }
 
-  if group.last_obstacle(packed, found) is some(flush) {
+  if group.last_obstacle(space, found) is some(flush) {
     visit.trying = :widest(flush)
-    out.append(group.widest(packed, found))
+    out.append(group.widest(space, found))
   }
 
   visit.owes_wait
 }
 
 // Returns the walks and indexes that are worth reading, with the one to try first at the end.
-fn Scout.reads_of(self, packed: Space, found: [u64]) -> List<(Walk, Size)> {
-  walks: List<Walk> = if @goal.is_conflict { packed.distinct_walks(found) } else { [:first] }
+fn Scout.reads_of(self, space: Space, found: [u64]) -> List<(Walk, Size)> {
+  walks: List<Walk> = if @goal.is_conflict { space.distinct_walks(found) } else { [:first] }
   var reads = List<(Walk, Size)>()
   for walk in walks {
-    for index in @goal.indexes_for(packed, found, walk) { reads.push((walk, index)) }
+    for index in @goal.indexes_for(space, found, walk) { reads.push((walk, index)) }
   }
 
   reads.reverse()
@@ -316,32 +310,26 @@ fn Scout.reads_of(self, packed: Space, found: [u64]) -> List<(Walk, Size)> {
 
 // Adds the groups of a visit's next read. The first often leads on, so the others are left for
 // later.
-inline fn Scout.add_read(
-  self,
-  packed: Space,
-  found: [u64],
-  edit visit: Visit,
-  edit out: List<u64>,
-) {
+inline fn Scout.add_read(self, space: Space, found: [u64], edit visit: Visit, edit out: List<u64>) {
   while out.is_empty() {
     (walk, index) = visit.unread.pop() else return
     if @goal.is_conflict {
-      pair.add_reads(packed, found, walk, [index], Int.max_value(), edit out)
-    } else if @goal.obstacle_to_read(packed, found, index) is some(flush) {
+      pair.add_reads(space, found, walk, [index], Int.max_value(), edit out)
+    } else if @goal.obstacle_to_read(space, found, index) is some(flush) {
       visit.blame(flush)
     } else {
-      group.add_reads(packed, found, [index], Int.max_value(), edit out)
+      group.add_reads(space, found, [index], Int.max_value(), edit out)
     }
   }
 }
 
 // Returns none if it takes a look at the group's leaps to tell.
-inline fn Scout.quick_answer(self, packed: Space, found: [u64], owes_wait: Bool) -> Answer? {
-  spare_steps = @goal.depth - group.depth(packed, found)
+inline fn Scout.quick_answer(self, space: Space, found: [u64], owes_wait: Bool) -> Answer? {
+  spare_steps = @goal.depth - group.depth(space, found)
   known = @known[Int(owes_wait)]
   if spare_steps < 0 { return :dead(no_flush) }
   if known.dead.one_covering(found) is some(larger) {
-    return :dead(group.earliest_stuck(packed, larger) else no_flush)
+    return :dead(group.earliest_stuck(space, larger) else no_flush)
   }
 
   if known.alive.has_one_covered_by(found) { return :alive }
@@ -349,9 +337,9 @@ inline fn Scout.quick_answer(self, packed: Space, found: [u64], owes_wait: Bool)
 
   // A widest group is on no real trace, so it may get there with steps to spare.
   is_there = if @goal.is_conflict {
-    packed.has_conflict(found)
+    space.has_conflict(found)
   } else {
-    group.steps_to_violation(packed, found) is some(steps) and steps <= spare_steps
+    group.steps_to_violation(space, found) is some(steps) and steps <= spare_steps
   }
 
   if is_there { :alive } else { none }

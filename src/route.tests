@@ -7,10 +7,10 @@ import ./tangles
 
 fn expect_plain_trace(given: Scenario) {
   :violated(expected) = plain.verdict(given, 5000) else return
-  packed = Space.new(given)
-  var layer = Frontier.new(packed, packed.first_states())
-  for _ in 1..expected.steps.size { layer.advance(packed, Int.max_value()) }
-  expect trace_to(packed, layer.nearest else panic("there's a violation")) == expected
+  space = Space.new(given)
+  var layer = Frontier.new(space, space.first_states())
+  for _ in 1..expected.steps.size { layer.advance(space, Int.max_value()) }
+  expect trace_to(space, layer.nearest else panic("there's a violation")) == expected
 }
 
 test "the trace is the plain search's" (seed: u64) {
@@ -25,22 +25,22 @@ test "the scout comes by each link in only a few ways, however many there are" (
   set_time_limit(120s)
   var given = tangles.random_pile(seed, most_writes: 40).scenario
   _ = given.sequence.pop()
-  packed = Space.new(given)
+  space = Space.new(given)
   var groups = List<u64>()
-  for stage in 0..packed.plan.stages.size {
-    for target in 0..packed.plan.targets.size {
-      var found = packed.first_states()
-      packed.next.set(edit found, u64(stage))
-      packed.target.set(edit found, u64(target))
+  for stage in 0..space.plan.stages.size {
+    for target in 0..space.plan.targets.size {
+      var found = space.first_states()
+      space.next.set(edit found, u64(stage))
+      space.target.set(edit found, u64(target))
       groups.append(found)
     }
   }
 
-  var scout = Scout.new(packed, Sighting { depth: 1000, walker: 0, groups })
-  expect not scout.leads_on(packed, packed.first_states(), false)
+  var scout = Scout.new(space, Sighting { depth: 1000, walker: 0, groups })
+  expect not scout.leads_on(space, space.first_states(), false)
 
-  links = packed.plan.stages.size * packed.plan.targets.size
-  expect scout.known[0].dead.size <= links * (packed.plan.levels.size + 1)
+  links = space.plan.stages.size * space.plan.targets.size
+  expect scout.known[0].dead.size <= links * (space.plan.levels.size + 1)
 }
 
 // The frame is freed before the wait, and the root after it, and both traces have 8 steps. The

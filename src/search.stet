@@ -30,8 +30,8 @@ pub fn explore(given: Scenario, limit: StateLimit) -> Finding {
     most == limit and last Space.new(given) returned made and made == searched
   }
 
-  packed = Space.new(given)
-  finding = search(packed, limit).finding
+  space = Space.new(given)
+  finding = search(space, limit).finding
   if finding.verdict is :violated(trace) and machine.replay(given, trace.steps) != trace.violation {
     panic("the search found a trace that doesn't replay")
   }
@@ -54,19 +54,19 @@ pub fn summarize(given: Scenario, chart: Chart, limit: StateLimit) -> Summary {
       and result.state_count == whole.state_count
   }
 
-  packed = Space.of(given.cores, chart.plan_for(given.sequence))
-  frontier = last_frontier(packed, limit)
+  space = Space.of(given.cores, chart.plan_for(given.sequence))
+  frontier = last_frontier(space, limit)
   Summary {
     safety: safety_at(frontier, limit),
     state_count: min(frontier.state_count, limit),
-    state_bits: packed.layout.bit_count,
+    state_bits: space.layout.bit_count,
   }
 }
 
 // A finding, and the layer at which the search came to it.
 type Ending { finding: Finding, frontier: Frontier }
 
-fn search(packed: Space, limit: StateLimit) -> Ending {
+fn search(space: Space, limit: StateLimit) -> Ending {
   spec verdict = result.finding.verdict
   spec layers = result.frontier.layers
 
@@ -81,43 +81,43 @@ fn search(packed: Space, limit: StateLimit) -> Ending {
   claim if verdict is :safe {
     result.frontier.has_nothing_left()
       and layers.size == result.frontier.depth + 1
-      and result.frontier.is_clear(packed, none)
+      and result.frontier.is_clear(space, none)
   }
 
   // A violation at depth n takes n + 1 steps. Every layer that could have a shorter trace than the
   // verdict allows was looked at whole, and none of them has one. A conflict shows a layer late.
   claim if verdict is :violated(trace) {
-    0 <= layers.size - trace.steps.size <= packed.lag()
-      and result.frontier.is_clear(packed, trace.steps.size - 1)
+    0 <= layers.size - trace.steps.size <= space.lag()
+      and result.frontier.is_clear(space, trace.steps.size - 1)
   }
 
   claim if verdict is :inconclusive(cleared) {
-    layers.size >= cleared + packed.lag() and result.frontier.is_clear(packed, cleared)
+    layers.size >= cleared + space.lag() and result.frontier.is_clear(space, cleared)
   }
 
-  frontier = last_frontier(packed, limit)
+  frontier = last_frontier(space, limit)
   ending: Verdict = match safety_at(frontier, limit) {
     :safe => :safe
-    :unsafe => :violated(route.trace_to(packed, frontier.nearest else panic("it was sighted")))
-    :inconclusive => :inconclusive(max(frontier.depth - packed.lag(), 0))
+    :unsafe => :violated(route.trace_to(space, frontier.nearest else panic("it was sighted")))
+    :inconclusive => :inconclusive(max(frontier.depth - space.lag(), 0))
   }
 
-  (state_count, state_bits) = (min(frontier.state_count, limit), packed.layout.bit_count)
+  (state_count, state_bits) = (min(frontier.state_count, limit), space.layout.bit_count)
   Ending { finding: Finding { verdict: ending, state_count, state_bits }, frontier }
 }
 
 // Goes on until it comes to a violation, finishes or reaches the limit.
-fn last_frontier(packed: Space, limit: StateLimit) -> Frontier {
-  var frontier = Frontier.new(packed, group.first_groups(packed))
+fn last_frontier(space: Space, limit: StateLimit) -> Frontier {
+  var frontier = Frontier.new(space, group.first_groups(space))
   while frontier.state_count < limit {
-    invariant frontier.is_clear(packed, frontier.nearest?.depth)
-    invariant if frontier.nearest is some(known) { known.depth >= frontier.depth - packed.lag() }
+    invariant frontier.is_clear(space, frontier.nearest?.depth)
+    invariant if frontier.nearest is some(known) { known.depth >= frontier.depth - space.lag() }
     invariant if frontier.state_count < limit { frontier.layers.size == frontier.depth + 1 }
 
     // A whole layer is looked at before the next is begun, so the first trace is a shortest one.
     if frontier.nearest is some(sighting) and sighting.depth <= frontier.depth { break }
     if frontier.is_finished() { break }
-    frontier.advance(packed, limit)
+    frontier.advance(space, limit)
   }
 
   frontier

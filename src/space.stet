@@ -126,8 +126,8 @@ fn distinct_cores(count: Size, flushes: [PackedFlush]) -> List<Size> {
 
 fn flushes_sent_to(core: Size, flushes: [PackedFlush]) -> List<Size> {
   var numbers = List<Size>()
-  for number, packed in flushes {
-    if packed.flush.is_sent_to(core) { numbers.push(number) }
+  for number, flush in flushes {
+    if flush.given.is_sent_to(core) { numbers.push(number) }
   }
 
   numbers
@@ -313,10 +313,10 @@ fn Space.next_landing(self, state: [u64], stage: Stage, edit untried: Untried) -
 fn Space.next_flush(self, state: [u64], stage: Stage, edit untried: Untried) -> Move? {
   for number in max(untried.flush, stage.flushes.first)..stage.flushes.end() {
     untried.flush = number + 1
-    packed = @plan.flushes[number]
+    flush = @plan.flushes[number]
     if not @pending_flushes.has(state, number - stage.flushes.first) { continue }
-    if @exposure(state).loses_link(packed) { continue }
-    return :flush(@walking_core(state), packed.instruction)
+    if @exposure(state).loses_link(flush) { continue }
+    return :flush(@walking_core(state), flush.instruction)
   }
 
   none
@@ -341,30 +341,30 @@ inline fn Exposure.add(edit self, plan: Plan, held: Target) {
   if held.entry is :to_frame(_, _) { @frame_mask = mask & (@frame_mask else mask) }
 }
 
-pub inline fn Exposure.loses_link(self, packed: PackedFlush) -> Bool {
-  @overlaps(if packed.flush.is_leaves_only { @frame_mask } else { @link_mask }, packed)
+pub inline fn Exposure.loses_link(self, flush: PackedFlush) -> Bool {
+  @overlaps(if flush.given.is_leaves_only { @frame_mask } else { @link_mask }, flush)
 }
 
-pub fn Exposure.loses_frame(self, packed: PackedFlush) -> Bool { @overlaps(@frame_mask, packed) }
+pub fn Exposure.loses_frame(self, flush: PackedFlush) -> Bool { @overlaps(@frame_mask, flush) }
 
-inline fn Exposure.overlaps(self, mask: u64?, packed: PackedFlush) -> Bool {
-  mask is some(levels) and (@prefix ^ packed.prefix) & packed.mask & levels == 0
+inline fn Exposure.overlaps(self, mask: u64?, flush: PackedFlush) -> Bool {
+  mask is some(levels) and (@prefix ^ flush.prefix) & flush.mask & levels == 0
 }
 
 // Returns whether the first walk's link stands for any of a flush's addresses.
-pub inline fn Space.shares_address(self, state: [u64], packed: PackedFlush) -> Bool {
-  (@prefix.get(state) ^ packed.prefix) & packed.mask & @plan.prefix_masks[@held(state).depth] == 0
+pub inline fn Space.shares_address(self, state: [u64], flush: PackedFlush) -> Bool {
+  (@prefix.get(state) ^ flush.prefix) & flush.mask & @plan.prefix_masks[@held(state).depth] == 0
 }
 
 // Returns the next flush that a core other than the walker has to carry out before a wait can end.
 fn Space.next_other_flush(self, state: [u64], stage: Stage) -> Move? {
   var done = Int(@others_done.get(state))
   for slot in 0..stage.flushes.count {
-    packed = @plan.flushes[stage.flushes.first + slot]
-    var cores = packed.flush.cores & ~(u64(1) << @walking_core(state))
+    flush = @plan.flushes[stage.flushes.first + slot]
+    var cores = flush.given.cores & ~(u64(1) << @walking_core(state))
     if done < cores.count_ones() {
       for _ in 0..done { cores &= cores - 1 }  // This clears the lowest bit that's set.
-      return :flush(cores.trailing_zeros(), packed.instruction)
+      return :flush(cores.trailing_zeros(), flush.instruction)
     }
 
     done -= cores.count_ones()
