@@ -4,6 +4,7 @@ import ./frontier { Sighting }
 import ./group
 import ./pair
 import ./rivals { Prospect }
+import ./sorted { first_from }
 import ./space { Move, Space, Walk }
 
 // The lists of numbers are sorted.
@@ -120,9 +121,7 @@ pub fn Goal.obstacle_to_read(self, space: Space, found: [u64], index: Size) -> S
 // Returns false for a move that no shortest trace makes from this state.
 pub fn Goal.allows(self, space: Space, state: [u64], move: Move) -> Bool {
   match move {
-    :read(walk, index) => {
-      group.first_from(@indexes[space.held_by(state, walk).depth], index) == index
-    }
+    :read(walk, index) => sorted.has(@indexes[space.held_by(state, walk).depth], index)
     :land(instruction) => @may_land[space.plan.stages[instruction].writes.end()]
     :run | :flush(_, _) | :access => true
   }
@@ -133,12 +132,12 @@ pub fn Goal.indexes_for(self, space: Space, found: [u64], walk: Walk) -> List<Si
   (stage, next) = (space.stage(found), Size(space.next.get(found)))
   held = space.held_by(found, walk)
   :to_table(page) = held.entry else return []
-  if group.first_from(@turns, next) != next and not space.is_at_wait(found) { return [] }
+  if not sorted.has(@turns, next) and not space.is_at_wait(found) { return [] }
 
   // A flush may have to be opened before a wait, or before a second walk leaves the root.
   may_open = space.is_at_wait(found) or (@is_conflict and space.is_single(found))
-  is_last_chance = group.first_from(@ends, next) == next
-    or (may_open and group.has_stuck_flush(space, found, stage))
+  is_last_chance =
+    sorted.has(@ends, next) or (may_open and group.has_stuck_flush(space, found, stage))
   if space.is_at_wait(found) and not is_last_chance { return [] }
   if space.forced_index(found, walk) is some(index) { return [index] }
   @indexes[held.depth].filter(index => {
@@ -175,10 +174,10 @@ pub fn Goal.next_stop(self, space: Space, found: [u64]) -> Size? {
   turn = if @is_conflict {
     // A second walk can always read on, so it only stops at the turns of its own address.
     rivals = space.rivals else panic("a conflict is forbidden")
-    from = try group.first_from(@ends, later)
+    from = try first_from(@ends, later)
     pair.next_turn(space, rivals, found, Prospect { from, early_levels: space.plan.levels.size })
   } else {
-    group.first_from(if space.held(found).entry is :to_table(_) { @turns } else { @ends }, later)
+    first_from(if space.held(found).entry is :to_table(_) { @turns } else { @ends }, later)
   }
 
   group.stop_short(space, found, try turn)

@@ -17,6 +17,7 @@
 // them.
 import ./bits { push_copy }
 import ./plan { Cell, Stage, TargetId }
+import ./sorted { count_below, first_from }
 import ./space { Exposure, Space }
 import ./survey { View }
 
@@ -118,7 +119,7 @@ pub inline fn add_new_reads(
       if not space.shares_address(group, space.plan.flushes[stage.flushes.end() - 1]) { return }
       match flush.prefix.get(held.depth) {
         none => add_all_reads(space, group, most_words, edit live, edit out)
-        some(index) => if first_from(space.plan.touched[page], index) == index {
+        some(index) => if sorted.has(space.plan.touched[page], index) {
           add_reads(space, group, [index], most_words, edit out)
         }
       }
@@ -306,19 +307,9 @@ pub inline fn each_value(
   }
 }
 
-inline fn count_below(sorted: [Size], bound: Size) -> Size {
-  sorted.partition_point(number => number < bound)
-}
-
-// Returns the first of some sorted numbers that's `least` or more.
-pub inline fn first_from(sorted: [Size], least: Size) -> Size? {
-  sorted.get(count_below(sorted, least))
-}
-
 // Returns the numbers of a walker's flushes, from `first` up to `end`.
 inline fn sent_between(space: Space, walker: u64, first: Size, end: Size) -> [Size] {
-  sent = space.sent_flushes(walker)
-  sent[count_below(sent, first)..count_below(sent, end)]
+  sorted.between(space.sent_flushes(walker), first, end)
 }
 
 inline fn would_drop(space: Space, exposure: Exposure, number: Size) -> Bool {

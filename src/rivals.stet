@@ -4,9 +4,9 @@
 // The walks of a conflict have the same links up to some cell, in which the first finds one value
 // and the second finds a later one. A value's rival is the first later write to its cell that could
 // lead to a conflict in that way.
-import ./group { first_from }
 import ./plan { Cell, Plan, TargetId }
 import ./scenario { Entry, PageId, Place }
+import ./sorted { first_from }
 import ./survey { View }
 
 // The stages that matter to walks through some cells: those just after a write of a table or a
