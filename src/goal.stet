@@ -2,6 +2,7 @@
 // spares the route's scout from looking anywhere else.
 import ./frontier { Sighting }
 import ./group
+import ./lookahead
 import ./pair
 import ./rivals { Prospect }
 import ./sorted { first_from }
@@ -99,7 +100,7 @@ fn last_drops(space: Space, sighting: Sighting) -> Map<(Size, u64), Size?> {
       drops[(above, prefix & space.plan.prefix_masks[above])] = none
     }
 
-    last = group.last_drop(space, found)
+    last = lookahead.last_drop(space, found)
     edit known = drops.get_or_insert((depth, prefix), last)
     known = if (known, last) is (some(one), some(other)) { min(one, other) } else { none }
   }

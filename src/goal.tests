@@ -48,5 +48,5 @@ test "a last link isn't worth reading until the last flush that would drop it is
   }
 
   expected: Size? = if runs_first < 3 { 2 } else { none }
-  expect goal.obstacle_to_read(space, group.of_state(space, state), 1) == expected
+  expect goal.obstacle_to_read(space, lookahead.group_of(space, state), 1) == expected
 }

@@ -56,22 +56,6 @@ pub fn first_groups(space: Space) -> List<u64> {
   groups
 }
 
-// Returns the group of a state, which has it and all that its landings and flushes can lead to.
-pub fn of_state(space: Space, state: [u64]) -> List<u64> {
-  stage = space.stage(state)
-  var group = copy state
-  space.others_done.set(edit group, 0)
-  space.pending_flushes.clear(edit group)
-  (walker, exposure) = (space.walker.get(state), space.exposure(state))
-  for number in sent_between(space, walker, stage.flushes.first, stage.flushes.end()) {
-    slot = number - stage.flushes.first
-    if space.pending_flushes.has(state, slot) and would_drop(space, exposure, number) { continue }
-    space.pending_flushes.flip(edit group, slot)
-  }
-
-  group
-}
-
 // Adds each group that's one leap further on to `out`, apart from reads that aren't new. It may
 // stop once `out` has `most_words`. `live` keeps the surveys that it makes.
 pub inline fn add_new_leaps(
@@ -308,11 +292,11 @@ pub inline fn each_value(
 }
 
 // Returns the numbers of a walker's flushes, from `first` up to `end`.
-inline fn sent_between(space: Space, walker: u64, first: Size, end: Size) -> [Size] {
+pub inline fn sent_between(space: Space, walker: u64, first: Size, end: Size) -> [Size] {
   sorted.between(space.sent_flushes(walker), first, end)
 }
 
-inline fn would_drop(space: Space, exposure: Exposure, number: Size) -> Bool {
+pub inline fn would_drop(space: Space, exposure: Exposure, number: Size) -> Bool {
   exposure.loses_link(space.plan.flushes[number])
 }
 
@@ -321,63 +305,13 @@ pub fn has_stuck_flush(space: Space, group: [u64], stage: Stage) -> Bool {
   space.pending_flushes.count(group) < sent_in_window(space, group, stage).size
 }
 
-inline fn sent_in_window(space: Space, group: [u64], stage: Stage) -> [Size] {
+pub inline fn sent_in_window(space: Space, group: [u64], stage: Stage) -> [Size] {
   sent_between(space, space.walker.get(group), stage.flushes.first, stage.flushes.end())
 }
 
 // The flush has to be one of those that the walker has been sent since the last wait.
-inline fn is_stuck(space: Space, group: [u64], stage: Stage, number: Size) -> Bool {
+pub inline fn is_stuck(space: Space, group: [u64], stage: Stage, number: Size) -> Bool {
   not space.pending_flushes.has(group, number - stage.flushes.first)
-}
-
-pub fn earliest_stuck(space: Space, group: [u64]) -> Size? {
-  stage = space.stage(group)
-  if not has_stuck_flush(space, group, stage) { return none }
-  sent_in_window(space, group, stage).first_where(number => is_stuck(space, group, stage, number))
-}
-
-// Returns the last stuck flush that no read at a later stage could open before its wait.
-pub fn last_obstacle(space: Space, group: [u64]) -> Size? {
-  (stage, exposure) = (space.stage(group), space.exposure(group))
-  if not has_stuck_flush(space, group, stage) { return none }
-  is_at_wait = space.is_at_wait(group)
-  sent_in_window(space, group, stage).last_where(number => {
-    is_stuck(space, group, stage, number)
-      and (is_at_wait or exposure.loses_frame(space.plan.flushes[number]))
-  })
-}
-
-// Returns the last flush that has been waited for, of those that would drop the group's link.
-pub fn last_drop(space: Space, group: [u64]) -> Size? {
-  exposure = space.exposure(group)
-  sent_between(space, space.walker.get(group), 0, space.stage(group).flushes.first)
-    .last_where(number => would_drop(space, exposure, number))
-}
-
-// Returns the group with no flush stuck before the number `end`, which covers it.
-pub fn opened_before(space: Space, group: [u64], end: Size) -> List<u64> {
-  var opened = copy group
-  stage = space.stage(group)
-  if not has_stuck_flush(space, group, stage) { return opened }
-  for number in sent_in_window(space, group, stage) {
-    if number >= end { break }
-    if is_stuck(space, group, stage, number) {
-      space.pending_flushes.flip(edit opened, number - stage.flushes.first)
-    }
-  }
-
-  opened
-}
-
-// Returns the group with all its writes and flushes open, which covers any that overlaps it.
-pub fn widest(space: Space, group: [u64]) -> List<u64> {
-  stage = space.stage(group)
-  var opened = opened_before(space, group, stage.flushes.end())
-  for slot in 0..stage.writes.count {
-    if not space.pending_writes.has(group, slot) { space.pending_writes.flip(edit opened, slot) }
-  }
-
-  opened
 }
 
 // Opens each of the walker's flushes from `first` on, if it can carry that out and keep its link.
@@ -398,23 +332,4 @@ pub inline fn is_forbidden(space: Space, group: [u64]) -> Bool {
   (:to_table(page) | :to_frame(page, _)) = held.entry else panic("a link leads to a page")
   space.is_freed(page, Size(space.next.get(group)))
     or space.is_stale(group, space.stage(group), held)
-}
-
-// Returns how many steps it is from the group's first state to its nearest one that has a
-// violation, if any has. Only junk can take some landings to show. Unlike a survey, this allows for
-// writes that have landed in the table before the walk reads it, as they may have on a route.
-pub inline fn steps_to_violation(space: Space, group: [u64]) -> Size? {
-  if is_forbidden(space, group) { return 0 }
-  :to_table(page) = space.held(group).entry else return none
-  stage = space.stage(group)
-  var fewest: Size? = none
-  for index in space.plan.junk[page] {
-    each_value(space, group, stage, space.plan.cells[page][index], (found, landings) => {
-      if space.plan.targets[found].entry is :junk {
-        fewest = min(fewest else landings.size, landings.size)
-      }
-    })
-  }
-
-  fewest
 }

@@ -1,4 +1,5 @@
 import ./fixtures { one_page, space_with }
+import ./lookahead
 import ./plain { State }
 import ./tangles
 
@@ -95,7 +96,9 @@ fn nearest_violation(space: Space, most: Size) -> Size? {
   var seen = Set.of(plain.first_layer(space)), depths = List<Size>()
   var waiting = seen.keys()
   while waiting.pop() is some(group) {
-    if steps_to_violation(space, group) is some(steps) { depths.push(depth(space, group) + steps) }
+    if lookahead.steps_to_violation(space, group) is some(steps) {
+      depths.push(depth(space, group) + steps)
+    }
 
     for later in leaps(space, group) {
       if depth(space, later) <= most and seen.add(later) { waiting.push(later) }

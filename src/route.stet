@@ -7,6 +7,7 @@ import ./frontier { Sighting }
 import ./goal { Goal }
 import ./group
 import ./group_set { GroupSet }
+import ./lookahead
 import ./machine { Step, Violation }
 import ./pair
 import ./space { Move, Space, Untried, Walk }
@@ -173,7 +174,7 @@ fn is_unchanged(space: Space, state: [u64], move: Move, last: read Step?) -> Boo
 inline fn Scout.is_on_route(edit self, space: Space, state: [u64], move: Move, owed: Bool) -> Bool {
   if not @goal.allows(space, state, move) { return false }
   owes_wait = owes_wait_after(space, state, move, owed)
-  @leads_on(space, group.of_state(space, space.after(state, move)), owes_wait)
+  @leads_on(space, lookahead.group_of(space, space.after(state, move)), owes_wait)
 }
 
 // Returns whether a violation can be reached in time from a group. A sequence can be of any length,
@@ -204,7 +205,9 @@ fn Scout.leads_on(edit self, space: Space, take start: List<u64>, owes_wait: Boo
       some(:reads) => {
         // A single walk's frames would take most of the room, and have only their runs to try.
         if @goal.is_conflict or space.held(top).entry is :to_table(_) {
-          _ = @known[Int(visit.owes_wait)].dead.add(group.opened_before(space, top, visit.blamed))
+          _ = @known[Int(visit.owes_wait)].dead.add(
+            lookahead.opened_before(space, top, visit.blamed)
+          )
         }
 
         :dead(visit.blamed)
@@ -288,9 +291,9 @@ inline fn Scout.add_next_leaps(
     return visit.owes_wait and not has_waited
   }
 
-  if group.last_obstacle(space, found) is some(flush) {
+  if lookahead.last_obstacle(space, found) is some(flush) {
     visit.trying = :widest(flush)
-    out.append(group.widest(space, found))
+    out.append(lookahead.widest(space, found))
   }
 
   visit.owes_wait
@@ -329,7 +332,7 @@ inline fn Scout.quick_answer(self, space: Space, found: [u64], owes_wait: Bool) 
   known = @known[Int(owes_wait)]
   if spare_steps < 0 { return :dead(no_flush) }
   if known.dead.one_covering(found) is some(larger) {
-    return :dead(group.earliest_stuck(space, larger) else no_flush)
+    return :dead(lookahead.earliest_stuck(space, larger) else no_flush)
   }
 
   if known.alive.has_one_covered_by(found) { return :alive }
@@ -339,7 +342,7 @@ inline fn Scout.quick_answer(self, space: Space, found: [u64], owes_wait: Bool) 
   is_there = if @goal.is_conflict {
     space.has_conflict(found)
   } else {
-    group.steps_to_violation(space, found) is some(steps) and steps <= spare_steps
+    lookahead.steps_to_violation(space, found) is some(steps) and steps <= spare_steps
   }
 
   if is_there { :alive } else { none }

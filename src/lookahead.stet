@@ -1,0 +1,92 @@
+// What the making of a trace asks about a group, when it looks ahead from a state. The search needs
+// none of this.
+import ./group {
+  each_value, has_stuck_flush, is_forbidden, is_stuck, sent_between, sent_in_window, would_drop,
+}
+import ./space { Space }
+
+// Returns the group of a state, which has it and all that its landings and flushes can lead to.
+pub fn group_of(space: Space, state: [u64]) -> List<u64> {
+  stage = space.stage(state)
+  var group = copy state
+  space.others_done.set(edit group, 0)
+  space.pending_flushes.clear(edit group)
+  (walker, exposure) = (space.walker.get(state), space.exposure(state))
+  for number in sent_between(space, walker, stage.flushes.first, stage.flushes.end()) {
+    slot = number - stage.flushes.first
+    if space.pending_flushes.has(state, slot) and would_drop(space, exposure, number) { continue }
+    space.pending_flushes.flip(edit group, slot)
+  }
+
+  group
+}
+
+// Returns the first flush that the walker has been sent and that isn't open.
+pub fn earliest_stuck(space: Space, group: [u64]) -> Size? {
+  stage = space.stage(group)
+  if not has_stuck_flush(space, group, stage) { return none }
+  sent_in_window(space, group, stage).first_where(number => is_stuck(space, group, stage, number))
+}
+
+// Returns the last stuck flush that no read at a later stage could open before its wait.
+pub fn last_obstacle(space: Space, group: [u64]) -> Size? {
+  (stage, exposure) = (space.stage(group), space.exposure(group))
+  if not has_stuck_flush(space, group, stage) { return none }
+  is_at_wait = space.is_at_wait(group)
+  sent_in_window(space, group, stage).last_where(number => {
+    is_stuck(space, group, stage, number)
+      and (is_at_wait or exposure.loses_frame(space.plan.flushes[number]))
+  })
+}
+
+// Returns the last flush that has been waited for, of those that would drop the group's link.
+pub fn last_drop(space: Space, group: [u64]) -> Size? {
+  exposure = space.exposure(group)
+  sent_between(space, space.walker.get(group), 0, space.stage(group).flushes.first)
+    .last_where(number => would_drop(space, exposure, number))
+}
+
+// Returns the group with no flush stuck before the number `end`, which covers it.
+pub fn opened_before(space: Space, group: [u64], end: Size) -> List<u64> {
+  var opened = copy group
+  stage = space.stage(group)
+  if not has_stuck_flush(space, group, stage) { return opened }
+  for number in sent_in_window(space, group, stage) {
+    if number >= end { break }
+    if is_stuck(space, group, stage, number) {
+      space.pending_flushes.flip(edit opened, number - stage.flushes.first)
+    }
+  }
+
+  opened
+}
+
+// Returns the group with all its writes and flushes open, which covers any that overlaps it.
+pub fn widest(space: Space, group: [u64]) -> List<u64> {
+  stage = space.stage(group)
+  var opened = opened_before(space, group, stage.flushes.end())
+  for slot in 0..stage.writes.count {
+    if not space.pending_writes.has(group, slot) { space.pending_writes.flip(edit opened, slot) }
+  }
+
+  opened
+}
+
+// Returns how many steps it is from the group's first state to its nearest one that has a
+// violation, if any has. Only junk can take some landings to show. Unlike a survey, this allows for
+// writes that have landed in the table before the walk reads it, as they may have on a route.
+pub inline fn steps_to_violation(space: Space, group: [u64]) -> Size? {
+  if is_forbidden(space, group) { return 0 }
+  :to_table(page) = space.held(group).entry else return none
+  stage = space.stage(group)
+  var fewest: Size? = none
+  for index in space.plan.junk[page] {
+    each_value(space, group, stage, space.plan.cells[page][index], (found, landings) => {
+      if space.plan.targets[found].entry is :junk {
+        fewest = min(fewest else landings.size, landings.size)
+      }
+    })
+  }
+
+  fewest
+}
