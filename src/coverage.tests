@@ -1,7 +1,8 @@
 // Shows that the search loses no state at a touched address and makes none up, by spelling out what
 // its groups stand for.
 import ./frontier { Frontier }
-import ./group
+import ./group { first_depth }
+import ./leap
 import ./plain { State }
 import ./scenario { Scenario }
 import ./space { Move, Space }
@@ -14,8 +15,8 @@ fn groups_before(space: Space, end: Size) -> List<State> {
   while frontier.depth < end and not frontier.is_finished() {
     for found in plain.split(space, frontier.groups) {
       var words = copy found
-      for stage in Size(space.next.get(found)) + 1..(group.next_stop(space, found) else 0) {
-        group.add_run(space, found, stage, edit words)
+      for stage in Size(space.next.get(found)) + 1..(leap.next_stop(space, found) else 0) {
+        leap.add_run(space, found, stage, edit words)
       }
 
       groups.append(plain.split(space, words))
@@ -32,7 +33,7 @@ pub fn expect_plain_states(space: Space, layers: [List<State>]) {
   var covered = List.filled(layers.size, Set<State>())
   for found in groups_before(space, layers.size) {
     var states: List<State> = [first_state(space, found)]
-    for depth in group.depth(space, found)..layers.size {
+    for depth in first_depth(space, found)..layers.size {
       covered[depth].extend(states)
       states = after_open_steps(space, found, states)
     }
@@ -112,7 +113,7 @@ pub fn expect_swept_ways(given: Scenario, answer: sweep.Answer, end: Size) {
   space = Space.new(given)
   var ways = Map<Situation, List<Way>>()
   for found in groups_before(space, end) {
-    if group.depth(space, found) >= end { continue }
+    if first_depth(space, found) >= end { continue }
     ways.get_or_insert(situation_of(given, space, found), []).push(way_of(space, found))
   }
 

@@ -1,6 +1,7 @@
 // One layer of the breadth-first search: the groups whose first states are at one depth.
-import ./group
+import ./group { first_depth, is_forbidden, key_mask, view_of }
 import ./group_set { GroupSet }
+import ./leap
 import ./pair { Surveys }
 import ./space { Space }
 import ./survey { View }
@@ -45,8 +46,8 @@ fn steps_to_violation(space: Space, found: [u64]) -> Int? {
     return if space.has_conflict(found) { -1 } else { none }
   }
 
-  if group.is_forbidden(space, found) { return 0 }
-  survey.steps_to_junk(space.plan, try group.view_of(space, found))
+  if is_forbidden(space, found) { return 0 }
+  survey.steps_to_junk(space.plan, try view_of(space, found))
 }
 
 // No group of this layer, which is at `depth`, has a violation before `end`. With no end, none has
@@ -81,7 +82,7 @@ pub fn Frontier.new(space: Space, first: [u64]) -> Frontier {
 
   var frontier = Frontier {
     state_count: first.size,
-    key_mask: group.key_mask(space),
+    key_mask: key_mask(space),
     width: space.layout.word_count(),
   }
 
@@ -133,7 +134,7 @@ fn Frontier.leap(edit self, space: Space, limit: Int) {
     if space.rivals is some(rivals) {
       pair.add_leaps(space, rivals, found, limit - @state_count, edit surveys, edit leaps)
     } else {
-      group.add_new_leaps(space, found, limit - @state_count, edit surveys.live, edit leaps)
+      leap.add_new_leaps(space, found, limit - @state_count, edit surveys.live, edit leaps)
     }
 
     @state_count += leaps.size
@@ -150,7 +151,7 @@ fn put_off(space: Space, depth: Size, leaps: [u64], width: Size, edit later: Deq
     invariant waiting_words(later) == waiting_words(old later) + position * width
 
     after = leaps.chunk(position, width)
-    add_later(edit later, group.depth(space, after) - depth, after)
+    add_later(edit later, first_depth(space, after) - depth, after)
   }
 }
 
@@ -221,8 +222,8 @@ fn Frontier.inspect(edit self, space: Space) {
     if not space.is_single(found) {
       if not space.has_conflict(found) { continue }
       steps = -1
-    } else if not group.is_forbidden(space, found) {
-      view = group.view_of(space, found) else continue
+    } else if not is_forbidden(space, found) {
+      view = view_of(space, found) else continue
       steps =
         junk.get_or_insert_by(view, () => survey.steps_to_junk(space.plan, view)) else continue
     }

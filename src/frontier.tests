@@ -175,7 +175,7 @@ test "a walker that's left out has just the nearest violation that an earlier on
   var left_out = 0
   for seed in 0..1000 {
     space = Space.new(Scenario { ..tangles.random_shootdown(u64(seed)), forbidden })
-    kept = plain.split(space, group.first_groups(space))
+    kept = plain.split(space, leap.first_groups(space))
     var depths = List<Size?>()
     for state in plain.first_layer(space) {
       depth = nearest_from(space, state)

@@ -1,7 +1,8 @@
 // What a shortest trace can have any use for, as far as that can be told from where it may end. It
 // spares the route's scout from looking anywhere else.
 import ./frontier { Sighting }
-import ./group
+import ./group { has_stuck_flush }
+import ./leap
 import ./lookahead
 import ./pair
 import ./rivals { Prospect }
@@ -137,8 +138,7 @@ pub fn Goal.indexes_for(self, space: Space, found: [u64], walk: Walk) -> List<Si
 
   // A flush may have to be opened before a wait, or before a second walk leaves the root.
   may_open = space.is_at_wait(found) or (@is_conflict and space.is_single(found))
-  is_last_chance =
-    sorted.has(@ends, next) or (may_open and group.has_stuck_flush(space, found, stage))
+  is_last_chance = sorted.has(@ends, next) or (may_open and has_stuck_flush(space, found, stage))
   if space.is_at_wait(found) and not is_last_chance { return [] }
   if space.forced_index(found, walk) is some(index) { return [index] }
   @indexes[held.depth].filter(index => {
@@ -181,5 +181,5 @@ pub fn Goal.next_stop(self, space: Space, found: [u64]) -> Size? {
     first_from(if space.held(found).entry is :to_table(_) { @turns } else { @ends }, later)
   }
 
-  group.stop_short(space, found, try turn)
+  leap.stop_short(space, found, try turn)
 }

@@ -16,7 +16,8 @@
 // - A barrier that lands a write which either walk may have to miss.
 // - A wait that has a flush stuck.
 import ./bits { push_copy }
-import ./group
+import ./group { each_value, has_stuck_flush, open_flushes, view_of }
+import ./leap
 import ./rivals { Prospect, Rivals, Turn, earlier }
 import ./scenario { PageId }
 import ./space { Space, Walk }
@@ -32,7 +33,7 @@ pub data Surveys {
 // Which reads can't be put off any longer: all, or those that a barrier could spoil.
 type Due = all | urgent
 
-// Does for any group what `group.add_new_leaps` does for a single walk, with the leaps that lead to
+// Does for any group what `leap.add_new_leaps` does for a single walk, with the leaps that lead to
 // a conflict too.
 pub fn add_leaps(
   space: Space,
@@ -45,11 +46,11 @@ pub fn add_leaps(
   (following, forking) = (prospect(space, rivals, found), fork_prospect(space, rivals, found))
   turn =
     earlier(next_turn(space, rivals, found, following), next_turn(space, rivals, found, forking))
-  if next_stop(space, found, turn) is some(stop) { group.add_run(space, found, stop, edit out) }
+  if next_stop(space, found, turn) is some(stop) { leap.add_run(space, found, stop, edit out) }
 
   is_single = space.is_single(found)
   if is_single {
-    group.add_new_reads(space, found, most_words, edit surveys.live, edit out)
+    leap.add_new_reads(space, found, most_words, edit surveys.live, edit out)
   }
 
   if due_reads(space, rivals, found, forking) is not none {
@@ -94,7 +95,7 @@ fn prospect(space: Space, rivals: Rivals, found: [u64]) -> Prospect? {
 // so there's no need to fork there.
 fn fork_prospect(space: Space, rivals: Rivals, found: [u64]) -> Prospect? {
   if not space.is_single(found) or space.held(found).depth == 0 { return none }
-  from = try rivals.stage_within(space.plan, try group.view_of(space, found))
+  from = try rivals.stage_within(space.plan, try view_of(space, found))
   Prospect { from, early_levels: space.plan.levels.size }
 }
 
@@ -110,13 +111,13 @@ pub fn next_turn(space: Space, rivals: Rivals, found: [u64], awaited: Prospect?)
 // goes no further than its last turn.
 fn next_stop(space: Space, found: [u64], turn: Size?) -> Size? {
   stop = if space.is_single(found) {
-    usual = try group.next_stop(space, found)
+    usual = try leap.next_stop(space, found)
     min(turn else return usual, usual)
   } else {
-    try earlier(try turn, group.flush_stop(space, found, space.layout.bit_count))
+    try earlier(try turn, leap.flush_stop(space, found, space.layout.bit_count))
   }
 
-  group.stop_short(space, found, stop)
+  leap.stop_short(space, found, stop)
 }
 
 fn due_reads(space: Space, rivals: Rivals, found: [u64], expected: Prospect?) -> Due? {
@@ -129,7 +130,7 @@ fn due_reads(space: Space, rivals: Rivals, found: [u64], expected: Prospect?) ->
   // A wait only hurries the start of a second walk if that can get past the first one's cell.
   if not space.is_at_wait(found) or (space.is_single(found) and next < awaited.from) { return none }
 
-  if group.has_stuck_flush(space, found, space.stage(found)) { :all } else { none }
+  if has_stuck_flush(space, found, space.stage(found)) { :all } else { none }
 }
 
 // Adds the pairs in which the second walk stays at a single one's table, and the first reads on.
@@ -141,7 +142,7 @@ fn add_forks(
   edit surveys: Surveys,
   edit out: List<u64>,
 ) {
-  view = group.view_of(space, found) else return
+  view = view_of(space, found) else return
   var forked = copy found
   space.second.set(edit forked, space.target.get(found))
   space.shared.set(edit forked, u64(space.held(found).depth))
@@ -163,10 +164,10 @@ pub fn add_reads(
   :to_table(page) = held.entry else return
   stage = space.stage(found)
   is_shared = u64(held.depth) < space.shared.get(found)
-  may_be_stuck = group.has_stuck_flush(space, found, stage)
+  may_be_stuck = has_stuck_flush(space, found, stage)
   for index in indexes {
     cell = space.plan.cells[page].get(index) else continue
-    group.each_value(space, found, stage, cell, (id, landings) => {
+    each_value(space, found, stage, cell, (id, landings) => {
       target = space.plan.targets[id]
       is_useful = if is_shared {
         target.entry is :to_table(_)
@@ -181,9 +182,7 @@ pub fn add_reads(
         space.pending_writes.flip(edit after, write - stage.writes.first)
       }
 
-      if may_be_stuck {
-        group.open_flushes(space, edit after, stage, stage.flushes.first)
-      }
+      if may_be_stuck { open_flushes(space, edit after, stage, stage.flushes.first) }
     })
   }
 }

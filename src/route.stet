@@ -5,8 +5,9 @@
 // takes the first. That's the trace which a search of single states would come to first.
 import ./frontier { Sighting }
 import ./goal { Goal }
-import ./group
+import ./group { first_depth, key_mask }
 import ./group_set { GroupSet }
+import ./leap
 import ./lookahead
 import ./machine { Step, Violation }
 import ./pair
@@ -110,7 +111,7 @@ type Answer = alive | dead(blamed: Size)
 const no_flush = Size.largest()
 
 fn Scout.new(space: Space, sighting: Sighting) -> Scout {
-  empty = GroupSet.new(group.key_mask(space), space.layout.word_count())
+  empty = GroupSet.new(key_mask(space), space.layout.word_count())
   nothing = Known { alive: empty, dead: empty }
   Scout { goal: Goal.new(space, sighting), known: [nothing, nothing] }
 }
@@ -286,7 +287,7 @@ inline fn Scout.add_next_leaps(
 
   visit.trying = :run
   if @goal.next_stop(space, found) is some(stop) {
-    group.add_run(space, found, stop, edit out)
+    leap.add_run(space, found, stop, edit out)
     has_waited = space.plan.stages[stop].flushes.first > space.stage(found).flushes.first
     return visit.owes_wait and not has_waited
   }
@@ -321,14 +322,14 @@ inline fn Scout.add_read(self, space: Space, found: [u64], edit visit: Visit, ed
     } else if @goal.obstacle_to_read(space, found, index) is some(flush) {
       visit.blame(flush)
     } else {
-      group.add_reads(space, found, [index], Int.max_value(), edit out)
+      leap.add_reads(space, found, [index], Int.max_value(), edit out)
     }
   }
 }
 
 // Returns none if it takes a look at the group's leaps to tell.
 inline fn Scout.quick_answer(self, space: Space, found: [u64], owes_wait: Bool) -> Answer? {
-  spare_steps = @goal.depth - group.depth(space, found)
+  spare_steps = @goal.depth - first_depth(space, found)
   known = @known[Int(owes_wait)]
   if spare_steps < 0 { return :dead(no_flush) }
   if known.dead.one_covering(found) is some(larger) {

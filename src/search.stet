@@ -1,7 +1,7 @@
 // The breadth-first search. A state is only ever found at one depth, so the search goes a layer at
 // a time.
 import ./frontier { Frontier }
-import ./group
+import ./leap
 import ./machine
 import ./plan { Chart }
 import ./route { Trace }
@@ -108,7 +108,7 @@ fn search(space: Space, limit: StateLimit) -> Ending {
 
 // Goes on until it comes to a violation, finishes or reaches the limit.
 fn last_frontier(space: Space, limit: StateLimit) -> Frontier {
-  var frontier = Frontier.new(space, group.first_groups(space))
+  var frontier = Frontier.new(space, leap.first_groups(space))
   while frontier.state_count < limit {
     invariant frontier.is_clear(space, frontier.nearest?.depth)
     invariant if frontier.nearest is some(known) { known.depth >= frontier.depth - space.lag() }

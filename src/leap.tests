@@ -1,4 +1,5 @@
 import ./fixtures { one_page, space_with }
+import ./group { first_depth }
 import ./lookahead
 import ./plain { State }
 import ./tangles
@@ -19,7 +20,7 @@ fn depths_after(sequence: Str, taken: [Size]) -> List<Size> {
   space = space_with(one_page, sequence)
   var group = plain.first_layer(space)[0]
   for position in taken { group = leaps(space, group)[position] }
-  leaps(space, group).map(later => depth(space, later))
+  leaps(space, group).map(later => first_depth(space, later))
 }
 
 test "a barrier takes its landings with it, and a wait its flushes" {
@@ -97,11 +98,11 @@ fn nearest_violation(space: Space, most: Size) -> Size? {
   var waiting = seen.keys()
   while waiting.pop() is some(group) {
     if lookahead.steps_to_violation(space, group) is some(steps) {
-      depths.push(depth(space, group) + steps)
+      depths.push(first_depth(space, group) + steps)
     }
 
     for later in leaps(space, group) {
-      if depth(space, later) <= most and seen.add(later) { waiting.push(later) }
+      if first_depth(space, later) <= most and seen.add(later) { waiting.push(later) }
     }
   }
 
