@@ -13,10 +13,10 @@ import ./sweep { Link, Situation, Way }
 fn groups_before(space: Space, end: Size) -> List<State> {
   var frontier = Frontier.new(space, space.first_states()), groups = List<State>()
   while frontier.depth < end and not frontier.is_finished() {
-    for found in plain.split(space, frontier.groups) {
-      var words = copy found
-      for stage in Size(space.next.get(found)) + 1..(leap.next_stop(space, found) else 0) {
-        leap.add_run(space, found, stage, edit words)
+    for group in plain.split(space, frontier.groups) {
+      var words = copy group
+      for stage in Size(space.next.get(group)) + 1..(leap.next_stop(space, group) else 0) {
+        leap.add_run(space, group, stage, edit words)
       }
 
       groups.append(plain.split(space, words))
@@ -31,11 +31,11 @@ fn groups_before(space: Space, end: Size) -> List<State> {
 // Holds the groups' states against all of the plain search's, which come in layers.
 pub fn expect_plain_states(space: Space, layers: [List<State>]) {
   var covered = List.filled(layers.size, Set<State>())
-  for found in groups_before(space, layers.size) {
-    var states: List<State> = [first_state(space, found)]
-    for depth in first_depth(space, found)..layers.size {
+  for group in groups_before(space, layers.size) {
+    var states: List<State> = [first_state(space, group)]
+    for depth in first_depth(space, group)..layers.size {
       covered[depth].extend(states)
-      states = after_open_steps(space, found, states)
+      states = after_open_steps(space, group, states)
     }
   }
 
@@ -60,12 +60,12 @@ fn is_touched(space: Space, address: [Size]) -> Bool {
 }
 
 // Returns the instructions of the flushes that the walker has been sent and that aren't open.
-fn stuck_flushes(space: Space, found: [u64]) -> List<Int> {
-  window = space.stage(found).flushes
+fn stuck_flushes(space: Space, group: [u64]) -> List<Int> {
+  window = space.stage(group).flushes
   var stuck = List<Int>()
   for slot, sent in space.plan.flushes[window.first..window.first + window.count] {
-    if sent.given.is_sent_to(space.walking_core(found))
-        and not space.pending_flushes.has(found, slot) {
+    if sent.given.is_sent_to(space.walking_core(group))
+        and not space.pending_flushes.has(group, slot) {
       stuck.push(sent.instruction)
     }
   }
@@ -73,10 +73,10 @@ fn stuck_flushes(space: Space, found: [u64]) -> List<Int> {
   stuck
 }
 
-fn first_state(space: Space, found: [u64]) -> State {
-  window = space.stage(found).flushes
-  stuck = stuck_flushes(space, found)
-  var state = copy found
+fn first_state(space: Space, group: [u64]) -> State {
+  window = space.stage(group).flushes
+  stuck = stuck_flushes(space, group)
+  var state = copy group
   for slot, sent in space.plan.flushes[window.first..window.first + window.count] {
     if stuck.has(sent.instruction) { space.pending_flushes.flip(edit state, slot) }
   }
@@ -85,7 +85,7 @@ fn first_state(space: Space, found: [u64]) -> State {
 }
 
 // An open flush may be one that would drop the link, if the walk could have carried it out earlier.
-fn after_open_steps(space: Space, found: [u64], states: [State]) -> List<State> {
+fn after_open_steps(space: Space, group: [u64], states: [State]) -> List<State> {
   var later = Set<State>()
   for state in states {
     for (move, after) in plain.moves(space, state) {
@@ -94,8 +94,8 @@ fn after_open_steps(space: Space, found: [u64], states: [State]) -> List<State> 
       }
     }
 
-    for slot in 0..space.stage(found).flushes.count {
-      if space.pending_flushes.has(found, slot) and space.pending_flushes.has(state, slot) {
+    for slot in 0..space.stage(group).flushes.count {
+      if space.pending_flushes.has(group, slot) and space.pending_flushes.has(state, slot) {
         var after = copy state
         space.pending_flushes.flip(edit after, slot)
         later.add(after)
@@ -112,9 +112,9 @@ fn after_open_steps(space: Space, found: [u64], states: [State]) -> List<State> 
 pub fn expect_swept_ways(given: Scenario, answer: sweep.Answer, end: Size) {
   space = Space.new(given)
   var ways = Map<Situation, List<Way>>()
-  for found in groups_before(space, end) {
-    if first_depth(space, found) >= end { continue }
-    ways.get_or_insert(situation_of(given, space, found), []).push(way_of(space, found))
+  for group in groups_before(space, end) {
+    if first_depth(space, group) >= end { continue }
+    ways.get_or_insert(situation_of(given, space, group), []).push(way_of(space, group))
   }
 
   for situation, searched in ways {
@@ -132,29 +132,29 @@ pub fn expect_swept_ways(given: Scenario, answer: sweep.Answer, end: Size) {
   }
 }
 
-fn situation_of(given: Scenario, space: Space, found: [u64]) -> Situation {
-  held = space.held(found)
+fn situation_of(given: Scenario, space: Space, group: [u64]) -> Situation {
+  held = space.held(group)
   entry: Text = match held.entry {
     :to_table(page) | :to_frame(page, :read_write) => given.names[page]
     :to_frame(page, :read_only) => "{given.names[page]}:ro"
     :empty | :junk => panic("a link leads to a page")
   }
 
-  address = space.plan.unpack(space.prefix.get(found), held.depth).map(index => Int(index))
+  address = space.plan.unpack(space.prefix.get(group), held.depth).map(index => Int(index))
   Situation {
-    core: space.walking_core(found) + 1,
-    next: Int(space.next.get(found)),
+    core: space.walking_core(group) + 1,
+    next: Int(space.next.get(group)),
     link: Link { address, entry },
-    fewest_steps: space.stage(found).depth + held.depth,
+    fewest_steps: space.stage(group).depth + held.depth,
   }
 }
 
-fn way_of(space: Space, found: [u64]) -> Way {
-  window = space.stage(found).writes
+fn way_of(space: Space, group: [u64]) -> Way {
+  window = space.stage(group).writes
   var landed = List<Int>()
   for slot, write in space.plan.writes[window.first..window.first + window.count] {
-    if not space.pending_writes.has(found, slot) { landed.push(write.instruction) }
+    if not space.pending_writes.has(group, slot) { landed.push(write.instruction) }
   }
 
-  Way { landed, put_off: stuck_flushes(space, found) }
+  Way { landed, put_off: stuck_flushes(space, group) }
 }

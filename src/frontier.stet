@@ -41,13 +41,13 @@ spec fn Frontier.layer(self) -> Layer { Layer { groups: @groups, width: @width }
 // The steps from the first state of a layer's group to its nearest violation. The walk hasn't read
 // the table that it holds, so no write there has had to land. A conflict's is one step back. Two
 // walks are never the shortest way to any other violation.
-fn steps_to_violation(space: Space, found: [u64]) -> Int? {
-  if not space.is_single(found) {
-    return if space.has_conflict(found) { -1 } else { none }
+fn steps_to_violation(space: Space, group: [u64]) -> Int? {
+  if not space.is_single(group) {
+    return if space.has_conflict(group) { -1 } else { none }
   }
 
-  if is_forbidden(space, found) { return 0 }
-  survey.steps_to_junk(space.plan, try view_of(space, found))
+  if is_forbidden(space, group) { return 0 }
+  survey.steps_to_junk(space.plan, try view_of(space, group))
 }
 
 // No group of this layer, which is at `depth`, has a violation before `end`. With no end, none has
@@ -129,12 +129,12 @@ fn Frontier.leap(edit self, space: Space, limit: Int) {
 
   earlier = @groups.take()
   var leaps = List<u64>(), surveys = Surveys {}
-  for found in earlier.chunks(@width) {
+  for group in earlier.chunks(@width) {
     leaps.clear()
     if space.rivals is some(rivals) {
-      pair.add_leaps(space, rivals, found, limit - @state_count, edit surveys, edit leaps)
+      pair.add_leaps(space, rivals, group, limit - @state_count, edit surveys, edit leaps)
     } else {
-      leap.add_new_leaps(space, found, limit - @state_count, edit surveys.live, edit leaps)
+      leap.add_new_leaps(space, group, limit - @state_count, edit surveys.live, edit leaps)
     }
 
     @state_count += leaps.size
@@ -155,8 +155,8 @@ fn put_off(space: Space, depth: Size, leaps: [u64], width: Size, edit later: Deq
   }
 }
 
-fn add_later(edit later: Deque<List<u64>>, delay: Int, found: [u64]) {
-  claim waiting_words(later) == waiting_words(old later) + found.size
+fn add_later(edit later: Deque<List<u64>>, delay: Int, group: [u64]) {
+  claim waiting_words(later) == waiting_words(old later) + group.size
 
   while later.size < delay {
     invariant waiting_words(later) == waiting_words(old later)
@@ -164,7 +164,7 @@ fn add_later(edit later: Deque<List<u64>>, delay: Int, found: [u64]) {
     later.push_back([])
   }
 
-  later[delay - 1].extend(found)
+  later[delay - 1].extend(group)
 }
 
 // Lets go of each stage whose groups all begin at earlier depths.
@@ -187,8 +187,8 @@ fn Frontier.take_in(edit self, space: Space, arrivals: [u64], limit: Int) {
     invariant @groups.size + position * width <= (old @groups).size + arrivals.size
 
     if @state_count >= limit { return }
-    found = arrivals.chunk(position, width)
-    edit seen = @seen.get_or_insert_by(Size(space.next.get(found)), () => {
+    group = arrivals.chunk(position, width)
+    edit seen = @seen.get_or_insert_by(Size(space.next.get(group)), () => {
       GroupSet.new(@key_mask, width, replace(edit @expected_size, 0))
     })
 
@@ -196,8 +196,8 @@ fn Frontier.take_in(edit self, space: Space, arrivals: [u64], limit: Int) {
       seen.prefetch(arrivals.chunk(position - prefetch_distance, width))
     }
 
-    (is_new, alternative_count) = seen.add(found)
-    if is_new { @groups.extend(found) }
+    (is_new, alternative_count) = seen.add(group)
+    if is_new { @groups.extend(group) }
     @state_count += alternative_count * width
   }
 }
@@ -217,18 +217,18 @@ fn Frontier.inspect(edit self, space: Space) {
       }
     }
 
-    found = @groups.chunk(position, @width)
+    group = @groups.chunk(position, @width)
     var steps = 0
-    if not space.is_single(found) {
-      if not space.has_conflict(found) { continue }
+    if not space.is_single(group) {
+      if not space.has_conflict(group) { continue }
       steps = -1
-    } else if not is_forbidden(space, found) {
-      view = view_of(space, found) else continue
+    } else if not is_forbidden(space, group) {
+      view = view_of(space, group) else continue
       steps =
         junk.get_or_insert_by(view, () => survey.steps_to_junk(space.plan, view)) else continue
     }
 
-    note(edit @nearest, @depth + steps, Size(space.walker.get(found)), found, steps < 0)
+    note(edit @nearest, @depth + steps, Size(space.walker.get(group)), group, steps < 0)
   }
 }
 
@@ -243,15 +243,15 @@ fn note(
   edit nearest: Sighting?,
   depth: Size,
   walker: Size,
-  found: [u64],
+  group: [u64],
   is_conflict: Bool = false,
 ) {
   claim nearest?.depth == min((old nearest)?.depth else depth, depth)
 
   rank = (depth, is_conflict, walker)
   if edit nearest is some(known) and known.rank() <= rank {
-    if known.rank() == rank { known.groups.extend(found) }
+    if known.rank() == rank { known.groups.extend(group) }
   } else {
-    nearest = Sighting { depth, walker, groups: found, is_conflict }
+    nearest = Sighting { depth, walker, groups: group, is_conflict }
   }
 }

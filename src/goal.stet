@@ -27,13 +27,13 @@ pub fn Goal.new(space: Space, sighting: Sighting) -> Goal {
   var stages = Set<Size>(), indexes = List.filled(space.plan.levels.size, Set<Size>())
   var is_ending = List.filled(space.plan.targets.size, false), most_landed = 0
   last_depth = sighting.depth + Int(sighting.is_conflict)
-  for found in sighting.groups.chunks(space.layout.word_count()) {
-    stages.add(Size(space.next.get(found)))
-    is_ending[Size(space.target.get(found))] = true
-    is_ending[Size(space.second.get(found))] = true
-    most_landed = max(most_landed, last_depth - space.stage(found).depth - space.read_count(found))
-    for depth in 0..space.address_size(found) {
-      indexes[depth].add(space.plan.index_at(space.prefix.get(found), depth))
+  for group in sighting.groups.chunks(space.layout.word_count()) {
+    stages.add(Size(space.next.get(group)))
+    is_ending[Size(space.target.get(group))] = true
+    is_ending[Size(space.second.get(group))] = true
+    most_landed = max(most_landed, last_depth - space.stage(group).depth - space.read_count(group))
+    for depth in 0..space.address_size(group) {
+      indexes[depth].add(space.plan.index_at(space.prefix.get(group), depth))
     }
   }
 
@@ -76,10 +76,10 @@ fn turns_before(space: Space, last: Size, ends: Set<Size>, indexes: [Set<Size>])
 // show.
 fn useful_landings(space: Space, sighting: Sighting, last_window: Size) -> List<Bool> {
   var is_useful = List.filled_by(space.plan.writes.size, number => number < last_window)
-  for found in sighting.groups.chunks(space.layout.word_count()) {
-    window = space.stage(found).writes
+  for group in sighting.groups.chunks(space.layout.word_count()) {
+    window = space.stage(group).writes
     for slot in 0..window.count {
-      if not space.pending_writes.has(found, slot) { is_useful[window.first + slot] = true }
+      if not space.pending_writes.has(group, slot) { is_useful[window.first + slot] = true }
     }
   }
 
@@ -95,13 +95,13 @@ fn useful_landings(space: Space, sighting: Sighting, last_window: Size) -> List<
 // Returns the last such flush for each address at which single walks end, and none go further.
 fn last_drops(space: Space, sighting: Sighting) -> Map<(Size, u64), Size?> {
   var drops = Map<(Size, u64), Size?>()
-  for found in sighting.groups.chunks(space.layout.word_count()) {
-    (depth, prefix) = (space.held(found).depth, space.prefix.get(found))
+  for group in sighting.groups.chunks(space.layout.word_count()) {
+    (depth, prefix) = (space.held(group).depth, space.prefix.get(group))
     for above in 0..depth {
       drops[(above, prefix & space.plan.prefix_masks[above])] = none
     }
 
-    last = lookahead.last_drop(space, found)
+    last = lookahead.last_drop(space, group)
     edit known = drops.get_or_insert((depth, prefix), last)
     known = if (known, last) is (some(one), some(other)) { min(one, other) } else { none }
   }
@@ -111,12 +111,12 @@ fn last_drops(space: Space, sighting: Sighting) -> Map<(Size, u64), Size?> {
 
 // Returns the flush that a single walk would never get past if it read this index now, as far as
 // that can be told without making the read's groups.
-pub fn Goal.obstacle_to_read(self, space: Space, found: [u64], index: Size) -> Size? {
-  (depth, window) = (space.held(found).depth, space.stage(found).flushes)
-  prefix = space.plan.extended(space.prefix.get(found), depth, index)
+pub fn Goal.obstacle_to_read(self, space: Space, group: [u64], index: Size) -> Size? {
+  (depth, window) = (space.held(group).depth, space.stage(group).flushes)
+  prefix = space.plan.extended(space.prefix.get(group), depth, index)
   flush = try (try @last_drops.get((depth + 1, prefix)))
   if flush < window.first { return none }
-  is_open = flush < window.end() and space.pending_flushes.has(found, flush - window.first)
+  is_open = flush < window.end() and space.pending_flushes.has(group, flush - window.first)
   if is_open { none } else { flush }
 }
 
@@ -130,20 +130,20 @@ pub fn Goal.allows(self, space: Space, state: [u64], move: Move) -> Bool {
 }
 
 // Returns the indexes that a walk has to read now if it's to read them at all.
-pub fn Goal.indexes_for(self, space: Space, found: [u64], walk: Walk) -> List<Size> {
-  (stage, next) = (space.stage(found), Size(space.next.get(found)))
-  held = space.held_by(found, walk)
+pub fn Goal.indexes_for(self, space: Space, group: [u64], walk: Walk) -> List<Size> {
+  (stage, next) = (space.stage(group), Size(space.next.get(group)))
+  held = space.held_by(group, walk)
   :to_table(page) = held.entry else return []
-  if not sorted.has(@turns, next) and not space.is_at_wait(found) { return [] }
+  if not sorted.has(@turns, next) and not space.is_at_wait(group) { return [] }
 
   // A flush may have to be opened before a wait, or before a second walk leaves the root.
-  may_open = space.is_at_wait(found) or (@is_conflict and space.is_single(found))
-  is_last_chance = sorted.has(@ends, next) or (may_open and has_stuck_flush(space, found, stage))
-  if space.is_at_wait(found) and not is_last_chance { return [] }
-  if space.forced_index(found, walk) is some(index) { return [index] }
+  may_open = space.is_at_wait(group) or (@is_conflict and space.is_single(group))
+  is_last_chance = sorted.has(@ends, next) or (may_open and has_stuck_flush(space, group, stage))
+  if space.is_at_wait(group) and not is_last_chance { return [] }
+  if space.forced_index(group, walk) is some(index) { return [index] }
   @indexes[held.depth].filter(index => {
     cell = space.plan.cells[page].get(index) else return false
-    (landed, run) = (space.landed_count(found, stage, cell), stage.run_count(cell))
+    (landed, run) = (space.landed_count(group, stage, cell), stage.run_count(cell))
 
     // A barrier only takes away what's being overwritten, here or further down.
     for count in landed..=run {
@@ -157,12 +157,12 @@ pub fn Goal.indexes_for(self, space: Space, found: [u64], walk: Walk) -> List<Si
 }
 
 // Returns true for a group that has landed too much, or holds a frame that no trace ends at.
-pub inline fn Goal.is_dead_end(self, space: Space, found: [u64]) -> Bool {
-  window = space.stage(found).writes
-  landed = window.count - space.pending_writes.count(found)
+pub inline fn Goal.is_dead_end(self, space: Space, group: [u64]) -> Bool {
+  window = space.stage(group).writes
+  landed = window.count - space.pending_writes.count(group)
   if window.first == @last_window and landed > @most_landed { return true }
-  @is_wrong_frame(space, Size(space.target.get(found)))
-    or (@is_conflict and @is_wrong_frame(space, Size(space.second.get(found))))
+  @is_wrong_frame(space, Size(space.target.get(group)))
+    or (@is_conflict and @is_wrong_frame(space, Size(space.second.get(group))))
 }
 
 inline fn Goal.is_wrong_frame(self, space: Space, target: Size) -> Bool {
@@ -170,16 +170,16 @@ inline fn Goal.is_wrong_frame(self, space: Space, target: Size) -> Bool {
 }
 
 // Returns the next stage at which a group is worth a look, if any is.
-pub fn Goal.next_stop(self, space: Space, found: [u64]) -> Size? {
-  later = Size(space.next.get(found)) + 1
+pub fn Goal.next_stop(self, space: Space, group: [u64]) -> Size? {
+  later = Size(space.next.get(group)) + 1
   turn = if @is_conflict {
     // A second walk can always read on, so it only stops at the turns of its own address.
     rivals = space.rivals else panic("a conflict is forbidden")
     from = try first_from(@ends, later)
-    pair.next_turn(space, rivals, found, Prospect { from, early_levels: space.plan.levels.size })
+    pair.next_turn(space, rivals, group, Prospect { from, early_levels: space.plan.levels.size })
   } else {
-    first_from(if space.held(found).entry is :to_table(_) { @turns } else { @ends }, later)
+    first_from(if space.held(group).entry is :to_table(_) { @turns } else { @ends }, later)
   }
 
-  leap.stop_short(space, found, try turn)
+  leap.stop_short(space, group, try turn)
 }

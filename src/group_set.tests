@@ -16,7 +16,12 @@ test "it finds the groups that a search of a list does" (drawn: List<[Word; 3]>)
     overlapping = model.filter(other => key_of(other) == key_of(group))
     covering = overlapping.filter(other => has_bits_of(other, group))
     is_covered = not covering.is_empty()
-    expect if set.one_covering(group) is some(found) { covering.has(found) } else { not is_covered }
+    expect if set.one_covering(group) is some(larger) {
+      covering.has(larger)
+    } else {
+      not is_covered
+    }
+
     expect set.has_one_covered_by(group) == overlapping.any(other => has_bits_of(group, other))
     alternative_count = overlapping.count(other => not has_bits_of(other, group))
     expect set.add(group) == (not is_covered, alternative_count)

@@ -68,8 +68,8 @@ pub inline fn add_new_reads(
       cell = space.plan.cells[page][place.index]
       landed = space.landed_count(group, stage, cell)
       landings = cell.writes[landed..stage.run_count(cell)]
-      found = space.plan.target_after(cell, landed + landings.size)
-      add_read(space, group, stage, place.index, found, landings, true, edit out)
+      target = space.plan.target_after(cell, landed + landings.size)
+      add_read(space, group, stage, place.index, target, landings, true, edit out)
     }
     // Only a walk to one of the flush's addresses is new, and only if it has carried out the flush.
     :flush(flush) => {
@@ -215,9 +215,9 @@ pub fn add_reads(
   stage = space.stage(group)
   may_be_stuck = has_stuck_flush(space, group, stage)
   for index in indexes {
-    each_value(space, group, stage, space.plan.cells[page][index], (found, landings) => {
+    each_value(space, group, stage, space.plan.cells[page][index], (target, landings) => {
       if out.size >= most_words { return }
-      add_read(space, group, stage, index, found, landings, may_be_stuck, edit out)
+      add_read(space, group, stage, index, target, landings, may_be_stuck, edit out)
     })
   }
 }
@@ -227,14 +227,14 @@ inline fn add_read(
   group: [u64],
   stage: Stage,
   index: Size,
-  found: TargetId,
+  target: TargetId,
   landings: [Size],
   may_be_stuck: Bool,
   edit out: List<u64>,
 ) {
-  if space.plan.targets[found].entry is :empty | :junk { return }
+  if space.plan.targets[target].entry is :empty | :junk { return }
   edit after = push_copy(edit out, group)
-  space.target.set(edit after, u64(found))
+  space.target.set(edit after, u64(target))
   prefix = space.plan.extended(space.prefix.get(group), space.held(group).depth, index)
   space.prefix.set(edit after, prefix)
   for write in landings {

@@ -106,7 +106,7 @@ fn nearest_violation(space: Space, most: Size) -> Size? {
     }
   }
 
-  depths.filter(found => found <= most).min()
+  depths.filter(depth => depth <= most).min()
 }
 
 test "leaps find a violation at the depth that single steps do" (seed: u64) {

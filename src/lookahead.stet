@@ -81,8 +81,8 @@ pub inline fn steps_to_violation(space: Space, group: [u64]) -> Size? {
   stage = space.stage(group)
   var fewest: Size? = none
   for index in space.plan.junk[page] {
-    each_value(space, group, stage, space.plan.cells[page][index], (found, landings) => {
-      if space.plan.targets[found].entry is :junk {
+    each_value(space, group, stage, space.plan.cells[page][index], (target, landings) => {
+      if space.plan.targets[target].entry is :junk {
         fewest = min(fewest else landings.size, landings.size)
       }
     })

@@ -44,8 +44,8 @@ fn check_file(options: Options) -> u8 {
 
   claim before report.text(described, reported, has_stats) {
     has_stats == options.stats
-      and last search.explore(described) returned found
-      and found == reported
+      and last search.explore(described) returned finding
+      and finding == reported
   }
 
   // Lines are tried just if that's asked for and the update is safe, in the same scenario and with
@@ -63,8 +63,8 @@ fn check_file(options: Options) -> u8 {
   claim before io.write_stdout(bytes) { last report.text returned words and words.bytes == bytes }
   claim result == error_code or io.write_stdout returned _
   claim result == error_code
-    or (last report.text(_, found, _, tried) returned _
-      and result == report.exit_code(found.verdict, tried))
+    or (last report.text(_, reported, _, tried) returned _
+      and result == report.exit_code(reported.verdict, tried))
 
   name = options.file.text()
   input = io.reader_or_stdin(options.file.path()).read_all() catch e {

@@ -16,9 +16,9 @@ fn checked_trials(world: World, is_safe: fn(World) -> Bool) -> List<Safety> {
     expected.push((position, if is_safe(shorter) { :safe } else { :unsafe }))
   }
 
-  found = trials(parse.scenario_from(world.text()), Int.max_value())
-  expect found.map(trial => (trial.instruction, trial.summary.safety)) == expected
-  found.map(trial => trial.summary.safety)
+  tried = trials(parse.scenario_from(world.text()), Int.max_value())
+  expect tried.map(trial => (trial.instruction, trial.summary.safety)) == expected
+  tried.map(trial => trial.summary.safety)
 }
 
 fn is_safe_by_sweep(world: World) -> Bool { sweep.answer(world).shortest is none }
@@ -36,14 +36,14 @@ test "the sweep agrees with each trial, where conflicts are forbidden" (seed: u6
 test "safe updates of a real size have needed and needless lines, and the sweep agrees on each" {
   set_time_limit(240s)
   make: fn(u64) -> World = each(updates.random_update, updates.random_replacement)
-  var found = List<Safety>()
+  var verdicts = List<Safety>()
   for seed in 0..60 {
     world = make(u64(seed))
-    if is_safe_by_sweep(world) { found.append(checked_trials(world, is_safe_by_sweep)) }
+    if is_safe_by_sweep(world) { verdicts.append(checked_trials(world, is_safe_by_sweep)) }
   }
 
-  expect found.count(safety => safety is :safe) >= 10
-  expect found.count(safety => safety is :unsafe) >= 100
+  expect verdicts.count(safety => safety is :safe) >= 10
+  expect verdicts.count(safety => safety is :unsafe) >= 100
 }
 
 test "each trial has the whole limit, and is what a search of the shorter file gives" (

@@ -38,52 +38,52 @@ type Due = all | urgent
 pub fn add_leaps(
   space: Space,
   rivals: Rivals,
-  found: [u64],
+  group: [u64],
   most_words: Int,
   edit surveys: Surveys,
   edit out: List<u64>,
 ) {
-  (following, forking) = (prospect(space, rivals, found), fork_prospect(space, rivals, found))
+  (following, forking) = (prospect(space, rivals, group), fork_prospect(space, rivals, group))
   turn =
-    earlier(next_turn(space, rivals, found, following), next_turn(space, rivals, found, forking))
-  if next_stop(space, found, turn) is some(stop) { leap.add_run(space, found, stop, edit out) }
+    earlier(next_turn(space, rivals, group, following), next_turn(space, rivals, group, forking))
+  if next_stop(space, group, turn) is some(stop) { leap.add_run(space, group, stop, edit out) }
 
-  is_single = space.is_single(found)
+  is_single = space.is_single(group)
   if is_single {
-    leap.add_new_reads(space, found, most_words, edit surveys.live, edit out)
+    leap.add_new_reads(space, group, most_words, edit surveys.live, edit out)
   }
 
-  if due_reads(space, rivals, found, forking) is not none {
-    add_forks(space, rivals, found, most_words, edit surveys, edit out)
+  if due_reads(space, rivals, group, forking) is not none {
+    add_forks(space, rivals, group, most_words, edit surveys, edit out)
   }
 
-  due = due_reads(space, rivals, found, following) else return
+  due = due_reads(space, rivals, group, following) else return
   for walk in Walk.all {
     if is_single and walk is :first { continue }
-    :to_table(page) = space.held_by(found, walk).entry else continue
-    view = view_at(space, found, page)
-    if space.forced_index(found, walk) is some(index) {
-      add_reads(space, found, walk, [index], most_words, edit out)
+    :to_table(page) = space.held_by(group, walk).entry else continue
+    view = view_at(space, group, page)
+    if space.forced_index(group, walk) is some(index) {
+      add_reads(space, group, walk, [index], most_words, edit out)
     } else if due is :all {
       live = surveys.live.get_or_insert_by(view, () => survey.live_indexes(space.plan, view))
-      add_reads(space, found, walk, live, most_words, edit out)
+      add_reads(space, group, walk, live, most_words, edit out)
     } else {
       urgent = surveys.urgent.get_or_insert_by(view, () => rivals.urgent_indexes(space.plan, view))
-      add_reads(space, found, walk, urgent, most_words, edit out)
+      add_reads(space, group, walk, urgent, most_words, edit out)
     }
   }
 }
 
-fn view_at(space: Space, found: [u64], page: PageId) -> View {
-  View { next: Size(space.next.get(found)), page }
+fn view_at(space: Space, group: [u64], page: PageId) -> View {
+  View { next: Size(space.next.get(group)), page }
 }
 
 // Returns none unless the first walk may have found something that has a rival. Until that's run, a
 // walk from the root has no need to read as far down as the first has.
-fn prospect(space: Space, rivals: Rivals, found: [u64]) -> Prospect? {
-  from = try rivals.stage_against(space.plan, Size(space.target.get(found)))
-  early_levels = if space.is_single(found) {
-    space.held(found).depth - 1
+fn prospect(space: Space, rivals: Rivals, group: [u64]) -> Prospect? {
+  from = try rivals.stage_against(space.plan, Size(space.target.get(group)))
+  early_levels = if space.is_single(group) {
+    space.held(group).depth - 1
   } else {
     space.plan.levels.size
   }
@@ -93,59 +93,59 @@ fn prospect(space: Space, rivals: Rivals, found: [u64]) -> Prospect? {
 
 // Returns none unless a single walk holds a table that has a rival in it. Every core has the root,
 // so there's no need to fork there.
-fn fork_prospect(space: Space, rivals: Rivals, found: [u64]) -> Prospect? {
-  if not space.is_single(found) or space.held(found).depth == 0 { return none }
-  from = try rivals.stage_within(space.plan, try view_of(space, found))
+fn fork_prospect(space: Space, rivals: Rivals, group: [u64]) -> Prospect? {
+  if not space.is_single(group) or space.held(group).depth == 0 { return none }
+  from = try rivals.stage_within(space.plan, try view_of(space, group))
   Prospect { from, early_levels: space.plan.levels.size }
 }
 
-fn turn_from(space: Space, rivals: Rivals, found: [u64], awaited: Prospect, stage: Size) -> Turn? {
-  rivals.first_turn(space.plan, space.prefix.get(found), space.address_size(found), awaited, stage)
+fn turn_from(space: Space, rivals: Rivals, group: [u64], awaited: Prospect, stage: Size) -> Turn? {
+  rivals.first_turn(space.plan, space.prefix.get(group), space.address_size(group), awaited, stage)
 }
 
-pub fn next_turn(space: Space, rivals: Rivals, found: [u64], awaited: Prospect?) -> Size? {
-  turn_from(space, rivals, found, try awaited, Size(space.next.get(found)) + 1)?.stage
+pub fn next_turn(space: Space, rivals: Rivals, group: [u64], awaited: Prospect?) -> Size? {
+  turn_from(space, rivals, group, try awaited, Size(space.next.get(group)) + 1)?.stage
 }
 
 // Returns the stage that the group runs to. A pair stops now and then, as a single frame does, and
 // goes no further than its last turn.
-fn next_stop(space: Space, found: [u64], turn: Size?) -> Size? {
-  stop = if space.is_single(found) {
-    usual = try leap.next_stop(space, found)
+fn next_stop(space: Space, group: [u64], turn: Size?) -> Size? {
+  stop = if space.is_single(group) {
+    usual = try leap.next_stop(space, group)
     min(turn else return usual, usual)
   } else {
-    try earlier(try turn, leap.flush_stop(space, found, space.layout.bit_count))
+    try earlier(try turn, leap.flush_stop(space, group, space.layout.bit_count))
   }
 
-  leap.stop_short(space, found, stop)
+  leap.stop_short(space, group, stop)
 }
 
-fn due_reads(space: Space, rivals: Rivals, found: [u64], expected: Prospect?) -> Due? {
-  (awaited, next) = (try expected, Size(space.next.get(found)))
-  turn = try turn_from(space, rivals, found, awaited, next)
+fn due_reads(space: Space, rivals: Rivals, group: [u64], expected: Prospect?) -> Due? {
+  (awaited, next) = (try expected, Size(space.next.get(group)))
+  turn = try turn_from(space, rivals, group, awaited, next)
   if turn.stage == next {
     return if turn.is_end { :all } else { :urgent }
   }
 
   // A wait only hurries the start of a second walk if that can get past the first one's cell.
-  if not space.is_at_wait(found) or (space.is_single(found) and next < awaited.from) { return none }
+  if not space.is_at_wait(group) or (space.is_single(group) and next < awaited.from) { return none }
 
-  if has_stuck_flush(space, found, space.stage(found)) { :all } else { none }
+  if has_stuck_flush(space, group, space.stage(group)) { :all } else { none }
 }
 
 // Adds the pairs in which the second walk stays at a single one's table, and the first reads on.
 fn add_forks(
   space: Space,
   rivals: Rivals,
-  found: [u64],
+  group: [u64],
   most_words: Int,
   edit surveys: Surveys,
   edit out: List<u64>,
 ) {
-  view = view_of(space, found) else return
-  var forked = copy found
-  space.second.set(edit forked, space.target.get(found))
-  space.shared.set(edit forked, u64(space.held(found).depth))
+  view = view_of(space, group) else return
+  var forked = copy group
+  space.second.set(edit forked, space.target.get(group))
+  space.shared.set(edit forked, u64(space.held(group).depth))
   indexes = surveys.forks.get_or_insert_by(view, () => rivals.fork_indexes(space.plan, view))
   add_reads(space, forked, :first, indexes, most_words, edit out)
 }
@@ -154,30 +154,30 @@ fn add_forks(
 // to a conflict. It stops once `out` has `most_words`.
 pub fn add_reads(
   space: Space,
-  found: [u64],
+  group: [u64],
   walk: Walk,
   indexes: [Size],
   most_words: Int,
   edit out: List<u64>,
 ) {
-  (held, other) = (space.held_by(found, walk), space.held_by(found, walk.other()))
+  (held, other) = (space.held_by(group, walk), space.held_by(group, walk.other()))
   :to_table(page) = held.entry else return
-  stage = space.stage(found)
-  is_shared = u64(held.depth) < space.shared.get(found)
-  may_be_stuck = has_stuck_flush(space, found, stage)
+  stage = space.stage(group)
+  is_shared = u64(held.depth) < space.shared.get(group)
+  may_be_stuck = has_stuck_flush(space, group, stage)
   for index in indexes {
     cell = space.plan.cells[page].get(index) else continue
-    each_value(space, found, stage, cell, (id, landings) => {
-      target = space.plan.targets[id]
+    each_value(space, group, stage, cell, (target, landings) => {
+      reached = space.plan.targets[target]
       is_useful = if is_shared {
-        target.entry is :to_table(_)
+        reached.entry is :to_table(_)
       } else {
-        space.plan.may_conflict(target, other)
+        space.plan.may_conflict(reached, other)
       }
 
       if not is_useful or out.size >= most_words { return }
-      edit after = push_copy(edit out, found)
-      space.take_link(edit after, walk, index, id)
+      edit after = push_copy(edit out, group)
+      space.take_link(edit after, walk, index, target)
       for write in landings {
         space.pending_writes.flip(edit after, write - stage.writes.first)
       }

@@ -30,12 +30,12 @@ pub fn first_layer(space: Space) -> List<State> { split(space, space.first_state
 
 // Returns the states that are one step further on, in the order that they're found.
 pub fn next_layer(space: Space, frontier: [State]) -> List<State> {
-  var found = Set<State>()
+  var reached = Set<State>()
   for state in frontier {
-    found.extend(moves(space, state).map(((_, after)) => copy after))
+    reached.extend(moves(space, state).map(((_, after)) => copy after))
   }
 
-  found.keys()
+  reached.keys()
 }
 
 // Returns each move that can be made from a state, with the state that it leads to.
@@ -61,15 +61,15 @@ pub fn first_conflicts(space: Space) -> (Size, List<State>)? {
     conflicts = frontier.filter(state => space.has_conflict(state))
     if not conflicts.is_empty() { return (steps, conflicts) }
 
-    var found = Set<State>()
+    var reached = Set<State>()
     for state in frontier {
       var made = space.pair_reads(state), untried = Untried {}
       while space.next_delayed_move(state, edit untried) is some(move) { made.push(move) }
       if space.last_move(state) is some(move) { made.push(move) }
-      found.extend(made.map(move => space.after(state, move)))
+      reached.extend(made.map(move => space.after(state, move)))
     }
 
-    frontier = found.keys()
+    frontier = reached.keys()
     steps += 1
   }
 

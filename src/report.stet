@@ -103,9 +103,9 @@ fn violation_text(given: Scenario, trace: Trace) -> Text {
     (:stale_entry, :read(_, link, _, _) | :access(_, link)) => {
       "uses a stale entry, which leads {link_text(given, link)}"
     }
-    (:conflict(remembered), :read(_, link, index, entry)) => {
-      found = Link { prefix: link.prefix + [index], entry }
-      "holds conflicting translations, {link_text(given, remembered)} and {link_text(given, found)}"
+    (:conflict(remembered), :read(_, link, index, found)) => {
+      other = Link { prefix: link.prefix + [index], entry: found }
+      "holds conflicting translations, {link_text(given, remembered)} and {link_text(given, other)}"
     }
     (:junk_entry, :read(_, link, index, _)) => "follows junk in {place(given, link, index)}"
     else => panic("only a read or an access is a violation")

@@ -47,9 +47,9 @@ test "the plain machine and the model judge a damaged trace alike" (seed: u64) {
   set_time_limit(120s)
   world = each(worlds.random_world(seed), random_world_with_conflicts(seed))
   given = parse.scenario_from(world.text())
-  :violated(found) = search.explore(given, 1_000_000).verdict else return
-  for position in 0..found.steps.size {
-    for steps in damaged(found.steps, position) {
+  :violated(trace) = search.explore(given, 1_000_000).verdict else return
+  for position in 0..trace.steps.size {
+    for steps in damaged(trace.steps, position) {
       headline = machine.replay(given, steps)
         .map(violation => "unsafe: {violation_text(given, Trace { steps, violation })}")
       lines = steps.map(step => "{actor(step)} {step_text(given, step)}")
@@ -222,12 +222,12 @@ test "with conflicts too, no interleaving of all the cores has a shorter trace" 
   verdict = search.explore(given, Int.max_value()).verdict
   swept = sweep.answer(world).shortest
   if verdict is :violated(trace) {
-    found = printed(given, trace)
-    expect model.replay_printed(world, found.steps.map(line => line[..])) == found.headline
+    shown = printed(given, trace)
+    expect model.replay_printed(world, shown.steps.map(line => line[..])) == shown.headline
     expect model.shortest_trace(world) == trace.steps.size
     expect swept is some(traces)
       and traces.length == trace.steps.size
-      and traces.headlines.has(found.headline)
+      and traces.headlines.has(shown.headline)
   } else {
     expect verdict == :safe and model.shortest_trace(world) is none and swept is none
   }

@@ -22,8 +22,8 @@ pub fn trace_to(space: Space, sighting: Sighting) -> Trace {
 
   // A state says from the start how many reads its walks will share, so each number gets its trace.
   var ways = Map<u64, List<u64>>(), first: Trace? = none
-  for found in sighting.groups.chunks(space.layout.word_count()) {
-    ways.get_or_insert(space.shared.get(found), []).extend(found)
+  for group in sighting.groups.chunks(space.layout.word_count()) {
+    ways.get_or_insert(space.shared.get(group), []).extend(group)
   }
 
   for shared, groups in ways {
@@ -271,41 +271,41 @@ fn Scout.note_alive(edit self, visits: [Visit], groups: [u64], width: Size) -> (
 inline fn Scout.add_next_leaps(
   self,
   space: Space,
-  found: [u64],
+  group: [u64],
   edit visit: Visit,
   edit out: List<u64>,
 ) -> Bool {
   if visit.trying is some(:run) {
     visit.trying = :reads
-    visit.unread = @reads_of(space, found)
+    visit.unread = @reads_of(space, group)
   }
 
   if visit.trying is some(:reads) {
-    @add_read(space, found, edit visit, edit out)
+    @add_read(space, group, edit visit, edit out)
     return visit.owes_wait
   }
 
   visit.trying = :run
-  if @goal.next_stop(space, found) is some(stop) {
-    leap.add_run(space, found, stop, edit out)
-    has_waited = space.plan.stages[stop].flushes.first > space.stage(found).flushes.first
+  if @goal.next_stop(space, group) is some(stop) {
+    leap.add_run(space, group, stop, edit out)
+    has_waited = space.plan.stages[stop].flushes.first > space.stage(group).flushes.first
     return visit.owes_wait and not has_waited
   }
 
-  if lookahead.last_obstacle(space, found) is some(flush) {
+  if lookahead.last_obstacle(space, group) is some(flush) {
     visit.trying = :widest(flush)
-    out.append(lookahead.widest(space, found))
+    out.append(lookahead.widest(space, group))
   }
 
   visit.owes_wait
 }
 
 // Returns the walks and indexes that are worth reading, with the one to try first at the end.
-fn Scout.reads_of(self, space: Space, found: [u64]) -> List<(Walk, Size)> {
-  walks: List<Walk> = if @goal.is_conflict { space.distinct_walks(found) } else { [:first] }
+fn Scout.reads_of(self, space: Space, group: [u64]) -> List<(Walk, Size)> {
+  walks: List<Walk> = if @goal.is_conflict { space.distinct_walks(group) } else { [:first] }
   var reads = List<(Walk, Size)>()
   for walk in walks {
-    for index in @goal.indexes_for(space, found, walk) { reads.push((walk, index)) }
+    for index in @goal.indexes_for(space, group, walk) { reads.push((walk, index)) }
   }
 
   reads.reverse()
@@ -314,36 +314,36 @@ fn Scout.reads_of(self, space: Space, found: [u64]) -> List<(Walk, Size)> {
 
 // Adds the groups of a visit's next read. The first often leads on, so the others are left for
 // later.
-inline fn Scout.add_read(self, space: Space, found: [u64], edit visit: Visit, edit out: List<u64>) {
+inline fn Scout.add_read(self, space: Space, group: [u64], edit visit: Visit, edit out: List<u64>) {
   while out.is_empty() {
     (walk, index) = visit.unread.pop() else return
     if @goal.is_conflict {
-      pair.add_reads(space, found, walk, [index], Int.max_value(), edit out)
-    } else if @goal.obstacle_to_read(space, found, index) is some(flush) {
+      pair.add_reads(space, group, walk, [index], Int.max_value(), edit out)
+    } else if @goal.obstacle_to_read(space, group, index) is some(flush) {
       visit.blame(flush)
     } else {
-      leap.add_reads(space, found, [index], Int.max_value(), edit out)
+      leap.add_reads(space, group, [index], Int.max_value(), edit out)
     }
   }
 }
 
 // Returns none if it takes a look at the group's leaps to tell.
-inline fn Scout.quick_answer(self, space: Space, found: [u64], owes_wait: Bool) -> Answer? {
-  spare_steps = @goal.depth - first_depth(space, found)
+inline fn Scout.quick_answer(self, space: Space, group: [u64], owes_wait: Bool) -> Answer? {
+  spare_steps = @goal.depth - first_depth(space, group)
   known = @known[Int(owes_wait)]
   if spare_steps < 0 { return :dead(no_flush) }
-  if known.dead.one_covering(found) is some(larger) {
+  if known.dead.one_covering(group) is some(larger) {
     return :dead(lookahead.earliest_stuck(space, larger) else no_flush)
   }
 
-  if known.alive.has_one_covered_by(found) { return :alive }
+  if known.alive.has_one_covered_by(group) { return :alive }
   if owes_wait { return none }
 
   // A widest group is on no real trace, so it may get there with steps to spare.
   is_there = if @goal.is_conflict {
-    space.has_conflict(found)
+    space.has_conflict(group)
   } else {
-    lookahead.steps_to_violation(space, found) is some(steps) and steps <= spare_steps
+    lookahead.steps_to_violation(space, group) is some(steps) and steps <= spare_steps
   }
 
   if is_there { :alive } else { none }

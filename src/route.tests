@@ -29,10 +29,10 @@ test "the scout comes by each link in only a few ways, however many there are" (
   var groups = List<u64>()
   for stage in 0..space.plan.stages.size {
     for target in 0..space.plan.targets.size {
-      var found = space.first_states()
-      space.next.set(edit found, u64(stage))
-      space.target.set(edit found, u64(target))
-      groups.append(found)
+      var group = space.first_states()
+      space.next.set(edit group, u64(stage))
+      space.target.set(edit group, u64(target))
+      groups.append(group)
     }
   }
 

@@ -172,7 +172,7 @@ pub fn Space.pair_reads(self, state: [u64]) -> List<Move> {
     forced = @forced_index(state, walk)
     for index in @plan.used[page] {
       if (forced else index) != index { continue }
-      if @plan.targets[@found_by_read(state, walk, index)].entry is :empty | :junk { continue }
+      if @plan.targets[@target_of_read(state, walk, index)].entry is :empty | :junk { continue }
       reads.push(((held.depth, index, page), :read(walk, index)))
     }
   }
@@ -217,7 +217,7 @@ pub fn Space.after(self, state: [u64], move: Move) -> List<u64> {
       )
     }
     :flush(_, _) => @others_done.set(edit later, @others_done.get(state) + 1)
-    :read(walk, index) => @take_link(edit later, walk, index, @found_by_read(state, walk, index))
+    :read(walk, index) => @take_link(edit later, walk, index, @target_of_read(state, walk, index))
     :access => {}
   }
 
@@ -225,11 +225,11 @@ pub fn Space.after(self, state: [u64], move: Move) -> List<u64> {
 }
 
 // Moves a walk on by one level, or both if they share this read.
-pub fn Space.take_link(self, edit state: [u64], walk: Walk, index: Size, found: TargetId) {
+pub fn Space.take_link(self, edit state: [u64], walk: Walk, index: Size, target: TargetId) {
   depth = @held_by(state, walk).depth
   is_shared = u64(depth) < @shared.get(state)
-  if walk is :first or is_shared { @target.set(edit state, u64(found)) }
-  if walk is :second or is_shared { @second.set(edit state, u64(found)) }
+  if walk is :first or is_shared { @target.set(edit state, u64(target)) }
+  if walk is :second or is_shared { @second.set(edit state, u64(target)) }
   @prefix.set(edit state, @plan.extended(@prefix.get(state), depth, index))
 }
 
@@ -291,8 +291,8 @@ fn Space.next_read(self, state: [u64], stage: Stage, edit untried: Untried) -> M
   :to_table(page) = @held(state).entry else return none
   while @plan.used[page].get(untried.cell) is some(index) {
     untried.cell += 1
-    found = @visible_target(state, stage, @plan.cells[page][index])
-    if @plan.targets[found].entry is not :empty { return :read(:first, index) }
+    target = @visible_target(state, stage, @plan.cells[page][index])
+    if @plan.targets[target].entry is not :empty { return :read(:first, index) }
   }
 
   none
@@ -378,7 +378,7 @@ inline fn Space.has_landed(self, state: [u64], stage: Stage, write: Size) -> Boo
   slot < 0 or (slot < stage.writes.count and not @pending_writes.has(state, slot))
 }
 
-fn Space.found_by_read(self, state: [u64], walk: Walk, index: Size) -> TargetId {
+fn Space.target_of_read(self, state: [u64], walk: Walk, index: Size) -> TargetId {
   :to_table(page) = @held_by(state, walk).entry else panic("only a table is read")
   @visible_target(state, @stage(state), @plan.cells[page][index])
 }
@@ -446,7 +446,7 @@ pub fn Space.step(self, state: [u64], move: Move) -> Step {
     :flush(core, instruction) => :flush(core, instruction)
     :access => :access(@walking_core(state), @link(state, :first))
     :read(walk, index) => {
-      found = @plan.targets[@found_by_read(state, walk, index)].entry
+      found = @plan.targets[@target_of_read(state, walk, index)].entry
       :read(@walking_core(state), @link(state, walk), index, found)
     }
   }

@@ -93,6 +93,6 @@ test "a shared read moves both walks, and counts once" {
 test "two links are enough for the model's shortest trace to a conflict" (seed: u64) {
   set_time_limit(120s)
   world = swaps.random_swaps(seed)
-  found = plain.first_conflicts(Space.new(parse.scenario_from(world.text())))
-  expect found.map(((steps, _)) => steps) == model.first_conflict(world)?.steps.size
+  conflicts = plain.first_conflicts(Space.new(parse.scenario_from(world.text())))
+  expect conflicts.map(((steps, _)) => steps) == model.first_conflict(world)?.steps.size
 }
