@@ -64,8 +64,7 @@ fn stuck_flushes(space: Space, group: [u64]) -> List<Int> {
   window = space.stage(group).flushes
   var stuck = List<Int>()
   for slot, sent in space.plan.flushes[window.first..window.first + window.count] {
-    if sent.given.is_sent_to(space.walking_core(group))
-        and not space.pending_flushes.has(group, slot) {
+    if sent.given.is_sent_to(space.walking_core(group)) and not space.flush_flags.has(group, slot) {
       stuck.push(sent.instruction)
     }
   }
@@ -78,7 +77,7 @@ fn first_state(space: Space, group: [u64]) -> State {
   stuck = stuck_flushes(space, group)
   var state = copy group
   for slot, sent in space.plan.flushes[window.first..window.first + window.count] {
-    if stuck.has(sent.instruction) { space.pending_flushes.flip(edit state, slot) }
+    if stuck.has(sent.instruction) { space.flush_flags.flip(edit state, slot) }
   }
 
   state
@@ -95,9 +94,9 @@ fn after_open_steps(space: Space, group: [u64], states: [State]) -> List<State> 
     }
 
     for slot in 0..space.stage(group).flushes.count {
-      if space.pending_flushes.has(group, slot) and space.pending_flushes.has(state, slot) {
+      if space.flush_flags.has(group, slot) and space.flush_flags.has(state, slot) {
         var after = copy state
-        space.pending_flushes.flip(edit after, slot)
+        space.flush_flags.flip(edit after, slot)
         later.add(after)
       }
     }

@@ -1,7 +1,7 @@
 // What a shortest trace can have any use for, as far as that can be told from where it may end. It
 // spares the route's scout from looking anywhere else.
 import ./frontier { Sighting }
-import ./group { has_stuck_flush }
+import ./group { has_stuck_flush, is_open }
 import ./leap
 import ./lookahead
 import ./pair
@@ -112,12 +112,11 @@ fn last_drops(space: Space, sighting: Sighting) -> Map<(Size, u64), Size?> {
 // Returns the flush that a single walk would never get past if it read this index now, as far as
 // that can be told without making the read's groups.
 pub fn Goal.obstacle_to_read(self, space: Space, group: [u64], index: Size) -> Size? {
-  (depth, window) = (space.held(group).depth, space.stage(group).flushes)
+  (depth, stage) = (space.held(group).depth, space.stage(group))
   prefix = space.plan.extended(space.prefix.get(group), depth, index)
   flush = try (try @last_drops.get((depth + 1, prefix)))
-  if flush < window.first { return none }
-  is_open = flush < window.end() and space.pending_flushes.has(group, flush - window.first)
-  if is_open { none } else { flush }
+  if flush < stage.flushes.first { return none }
+  if flush < stage.flushes.end() and is_open(space, group, stage, flush) { none } else { flush }
 }
 
 // Returns false for a move that no shortest trace makes from this state.

@@ -10,7 +10,8 @@
 // - At a wait with no flush stuck, the group also has the states in which the walker has done all
 //   its flushes, and the other cores have done some of theirs.
 //
-// A group's first state is the one in which no open step has been taken.
+// A group's first state is the one in which no open step has been taken. So its open writes are
+// just those that are pending there, but a flush is pending there whether it's open or stuck.
 import ./plan { Cell, Stage, TargetId }
 import ./sorted
 import ./space { Exposure, Space }
@@ -71,18 +72,24 @@ pub inline fn would_drop(space: Space, exposure: Exposure, number: Size) -> Bool
   exposure.loses_link(space.plan.flushes[number])
 }
 
-// Returns whether the walker has been sent a flush that isn't open.
-pub fn has_stuck_flush(space: Space, group: [u64], stage: Stage) -> Bool {
-  space.pending_flushes.count(group) < sent_in_window(space, group, stage).size
-}
-
+// Returns the numbers of the flushes that the walker has been sent since the last wait.
 pub inline fn sent_in_window(space: Space, group: [u64], stage: Stage) -> [Size] {
   sent_between(space, space.walker.get(group), stage.flushes.first, stage.flushes.end())
 }
 
-// The flush has to be one of those that the walker has been sent since the last wait.
-pub inline fn is_stuck(space: Space, group: [u64], stage: Stage, number: Size) -> Bool {
-  not space.pending_flushes.has(group, number - stage.flushes.first)
+// The flush has to have been sent since the last wait. If it's the walker's and isn't open, it's
+// stuck.
+pub inline fn is_open(space: Space, group: [u64], stage: Stage, flush: Size) -> Bool {
+  space.flush_flags.has(group, flush - stage.flushes.first)
+}
+
+pub fn has_stuck_flush(space: Space, group: [u64], stage: Stage) -> Bool {
+  space.flush_flags.count(group) < sent_in_window(space, group, stage).size
+}
+
+// The flush has to be stuck.
+pub inline fn open_flush(space: Space, edit group: [u64], stage: Stage, flush: Size) {
+  space.flush_flags.flip(edit group, flush - stage.flushes.first)
 }
 
 // Opens each of the walker's flushes from `first` on, if it can carry that out and keep its link.
@@ -91,8 +98,9 @@ pub inline fn open_flushes(space: Space, edit group: [u64], stage: Stage, first:
 
   exposure = space.exposure(group)
   for number in sent_between(space, space.walker.get(group), first, stage.flushes.end()) {
-    slot = number - stage.flushes.first
-    if space.pending_flushes.has(group, slot) or would_drop(space, exposure, number) { continue }
-    space.pending_flushes.flip(edit group, slot)
+    if is_open(space, group, stage, number) or would_drop(space, exposure, number) { continue }
+    open_flush(space, edit group, stage, number)
   }
 }
+
+pub inline fn close_flushes(space: Space, edit group: [u64]) { space.flush_flags.clear(edit group) }

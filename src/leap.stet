@@ -5,7 +5,10 @@
 // groups at the stages that it passes are never made, but the one that it starts from stands for
 // them.
 import ./bits { push_copy }
-import ./group { each_value, has_stuck_flush, open_flushes, sent_between, view_of, would_drop }
+import ./group {
+  close_flushes, each_value, has_stuck_flush, is_open, open_flushes, sent_between, view_of,
+  would_drop,
+}
 import ./plan { Stage, TargetId }
 import ./sorted { count_below, first_from }
 import ./space { Space }
@@ -73,8 +76,9 @@ pub inline fn add_new_reads(
     }
     // Only a walk to one of the flush's addresses is new, and only if it has carried out the flush.
     :flush(flush) => {
-      if not space.pending_flushes.has(group, stage.flushes.count - 1) { return }
-      if not space.shares_address(group, space.plan.flushes[stage.flushes.end() - 1]) { return }
+      number = stage.flushes.end() - 1
+      if not is_open(space, group, stage, number) { return }
+      if not space.shares_address(group, space.plan.flushes[number]) { return }
       match flush.prefix.get(held.depth) {
         none => add_all_reads(space, group, most_words, edit live, edit out)
         some(index) => if sorted.has(space.plan.touched[page], index) {
@@ -168,8 +172,7 @@ inline fn first_stuck(space: Space, group: [u64], stop: Size) -> Size? {
 
   (walker, exposure) = (space.walker.get(group), space.exposure(group))
   for number in sent_between(space, walker, from.flushes.first, to.flushes.first) {
-    was_open =
-      number < from.flushes.end() and space.pending_flushes.has(group, number - from.flushes.first)
+    was_open = number < from.flushes.end() and is_open(space, group, from, number)
     if not was_open and would_drop(space, exposure, number) { return number }
   }
 
@@ -198,7 +201,7 @@ pub inline fn add_run(space: Space, group: [u64], stop: Size, edit out: List<u64
     space.pending_writes.flip(edit after, write - to.writes.first)
   }
 
-  if to.flushes.first != from.flushes.first { space.pending_flushes.clear(edit after) }
+  if to.flushes.first != from.flushes.first { close_flushes(space, edit after) }
   open_flushes(space, edit after, to, max(from.flushes.end(), to.flushes.first))
 }
 

@@ -1,7 +1,8 @@
 // What the making of a trace asks about a group, when it looks ahead from a state. The search needs
 // none of this.
 import ./group {
-  each_value, has_stuck_flush, is_forbidden, is_stuck, sent_between, sent_in_window, would_drop,
+  close_flushes, each_value, has_stuck_flush, is_forbidden, is_open, open_flush, sent_between,
+  sent_in_window, would_drop,
 }
 import ./space { Space }
 
@@ -10,12 +11,11 @@ pub fn group_of(space: Space, state: [u64]) -> List<u64> {
   stage = space.stage(state)
   var group = copy state
   space.others_done.set(edit group, 0)
-  space.pending_flushes.clear(edit group)
-  (walker, exposure) = (space.walker.get(state), space.exposure(state))
-  for number in sent_between(space, walker, stage.flushes.first, stage.flushes.end()) {
-    slot = number - stage.flushes.first
-    if space.pending_flushes.has(state, slot) and would_drop(space, exposure, number) { continue }
-    space.pending_flushes.flip(edit group, slot)
+  close_flushes(space, edit group)
+  exposure = space.exposure(state)
+  for number in sent_in_window(space, state, stage) {
+    if space.is_pending(state, stage, number) and would_drop(space, exposure, number) { continue }
+    open_flush(space, edit group, stage, number)
   }
 
   group
@@ -25,7 +25,8 @@ pub fn group_of(space: Space, state: [u64]) -> List<u64> {
 pub fn earliest_stuck(space: Space, group: [u64]) -> Size? {
   stage = space.stage(group)
   if not has_stuck_flush(space, group, stage) { return none }
-  sent_in_window(space, group, stage).first_where(number => is_stuck(space, group, stage, number))
+  sent_in_window(space, group, stage)
+    .first_where(number => not is_open(space, group, stage, number))
 }
 
 // Returns the last stuck flush that no read at a later stage could open before its wait.
@@ -34,7 +35,7 @@ pub fn last_obstacle(space: Space, group: [u64]) -> Size? {
   if not has_stuck_flush(space, group, stage) { return none }
   is_at_wait = space.is_at_wait(group)
   sent_in_window(space, group, stage).last_where(number => {
-    is_stuck(space, group, stage, number)
+    not is_open(space, group, stage, number)
       and (is_at_wait or exposure.loses_frame(space.plan.flushes[number]))
   })
 }
@@ -53,9 +54,7 @@ pub fn opened_before(space: Space, group: [u64], end: Size) -> List<u64> {
   if not has_stuck_flush(space, group, stage) { return opened }
   for number in sent_in_window(space, group, stage) {
     if number >= end { break }
-    if is_stuck(space, group, stage, number) {
-      space.pending_flushes.flip(edit opened, number - stage.flushes.first)
-    }
+    if not is_open(space, group, stage, number) { open_flush(space, edit opened, stage, number) }
   }
 
   opened

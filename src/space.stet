@@ -44,15 +44,18 @@ pub type Space {
   walkers: List<Size>,
   sent: List<List<Size>>,  // the numbers of the flushes that are sent to each walker
   pub readonly layout: Layout,
-  pub readonly next: Field,             // the kernel's next instruction
-  pub readonly walker: Field,           // a position in `walkers`
-  pub readonly prefix: Field,           // the prefix of the walker's link, or of its longer one
-  pub readonly target: Field,           // where the link leads
-  pub readonly second: Field,           // and where the second does, if any conflict is forbidden
-  pub readonly shared: Field,           // how many of their first reads the two walks make as one
-  pub readonly others_done: Field,      // the flushes that other cores have done for this wait
-  pub readonly pending_writes: Flags,   // by position in the stage's window
-  pub readonly pending_flushes: Flags,  // the same, for the walker
+  pub readonly next: Field,            // the kernel's next instruction
+  pub readonly walker: Field,          // a position in `walkers`
+  pub readonly prefix: Field,          // the prefix of the walker's link, or of its longer one
+  pub readonly target: Field,          // where the link leads
+  pub readonly second: Field,          // and where the second does, if any conflict is forbidden
+  pub readonly shared: Field,          // how many of their first reads the two walks make as one
+  pub readonly others_done: Field,     // the flushes that other cores have done for this wait
+  pub readonly pending_writes: Flags,  // by position in the stage's window
+
+  // The same for the walker's flushes. A state flags those that are pending and a group those that
+  // are open, so ask `is_pending` of one and `group.is_open` of the other.
+  pub readonly flush_flags: Flags,
 }
   // No two fields share a bit, none has bit 0, and the two rows of flags come after them all.
   claim every bit: Size {
@@ -65,12 +68,12 @@ pub type Space {
         + Int(@others_done.owns(bit))
       <= Int(0 < bit < @pending_writes.first_bit)
   }
-  claim @pending_writes.first_bit > 0 and @pending_writes.end() == @pending_flushes.first_bit
-  claim @pending_flushes.end() == @layout.bit_count
+  claim @pending_writes.first_bit > 0 and @pending_writes.end() == @flush_flags.first_bit
+  claim @flush_flags.end() == @layout.bit_count
 
   // Whatever can be under way has a flag.
   claim every stage in @plan.stages {
-    stage.writes.count <= @pending_writes.size and stage.flushes.count <= @pending_flushes.size
+    stage.writes.count <= @pending_writes.size and stage.flushes.count <= @flush_flags.size
   }
 
 pub fn Space.new(given: Scenario) -> Space { Space.of(given.cores, Plan.new(given)) }
@@ -94,7 +97,7 @@ pub fn Space.of(cores: CoreCount, take plan: Plan) -> Space {
   second = layout.add_field(if has_pairs { scenario.bits_for(plan.targets.size) } else { 0 })
   shared = layout.add_field(if has_pairs { scenario.bits_for(plan.levels.size) } else { 0 })
   pending_writes = layout.add_flags(most_writes)
-  pending_flushes = layout.add_flags(most_flushes)
+  flush_flags = layout.add_flags(most_flushes)
   rivals: Rivals? = if has_pairs { Rivals.new(plan) } else { none }
   Space {
     plan,
@@ -110,7 +113,7 @@ pub fn Space.of(cores: CoreCount, take plan: Plan) -> Space {
     shared,
     others_done,
     pending_writes,
-    pending_flushes,
+    flush_flags,
   }
 }
 
@@ -197,7 +200,7 @@ pub fn Space.last_move(self, state: [u64]) -> Move? {
   action = try @plan.actions.get(Size(@next.get(state)))
   if action is :barrier and @pending_writes.count(state) > 0 { return none }
   if action is not :wait { return :run }
-  if @pending_flushes.count(state) > 0 { return none }
+  if @flush_flags.count(state) > 0 { return none }
   @next_other_flush(state, @stage(state)) else :run
 }
 
@@ -211,10 +214,7 @@ pub fn Space.after(self, state: [u64], move: Move) -> List<u64> {
       @pending_writes.flip(edit later, @plan.stages[instruction].writes.end() - stage.writes.first)
     }
     :flush(core, instruction) if core == @walking_core(state) => {
-      @pending_flushes.flip(
-        edit later,
-        @plan.stages[instruction].flushes.end() - stage.flushes.first,
-      )
+      @flush_flags.flip(edit later, @plan.stages[instruction].flushes.end() - stage.flushes.first)
     }
     :flush(_, _) => @others_done.set(edit later, @others_done.get(state) + 1)
     :read(walk, index) => @take_link(edit later, walk, index, @target_of_read(state, walk, index))
@@ -239,7 +239,7 @@ fn Space.run(self, edit state: [u64], stage: Stage) {
   match @plan.actions[next] {
     :write(_, _) => @pending_writes.flip(edit state, stage.writes.count)
     :flush(flush) => if flush.is_sent_to(@walking_core(state)) {
-      @pending_flushes.flip(edit state, stage.flushes.count)
+      @flush_flags.flip(edit state, stage.flushes.count)
     }
     :wait => @others_done.set(edit state, 0)
     :barrier | :free(_) | :check => {}
@@ -314,12 +314,17 @@ fn Space.next_flush(self, state: [u64], stage: Stage, edit untried: Untried) -> 
   for number in max(untried.flush, stage.flushes.first)..stage.flushes.end() {
     untried.flush = number + 1
     flush = @plan.flushes[number]
-    if not @pending_flushes.has(state, number - stage.flushes.first) { continue }
+    if not @is_pending(state, stage, number) { continue }
     if @exposure(state).loses_link(flush) { continue }
     return :flush(@walking_core(state), flush.instruction)
   }
 
   none
+}
+
+// Returns whether the walker has yet to carry out a flush that was sent since the last wait.
+pub inline fn Space.is_pending(self, state: [u64], stage: Stage, flush: Size) -> Bool {
+  @flush_flags.has(state, flush - stage.flushes.first)
 }
 
 // What a flush has to overlap to drop one of the walker's links. A flush that overlaps a link
