@@ -240,9 +240,21 @@ inline fn add_read(
   space.target.set(edit after, u64(target))
   prefix = space.plan.extended(space.prefix.get(group), space.held(group).depth, index)
   space.prefix.set(edit after, prefix)
+  finish_read(space, edit after, stage, landings, may_be_stuck)
+}
+
+// Brings a group's flags up to date once a walk has taken a new link. The writes that it saw have
+// landed, and the link may spare a flush that was stuck.
+pub inline fn finish_read(
+  space: Space,
+  edit group: [u64],
+  stage: Stage,
+  landings: [Size],
+  may_be_stuck: Bool,
+) {
   for write in landings {
-    space.pending_writes.flip(edit after, write - stage.writes.first)
+    space.pending_writes.flip(edit group, write - stage.writes.first)
   }
 
-  if may_be_stuck { open_flushes(space, edit after, stage, stage.flushes.first) }
+  if may_be_stuck { open_flushes(space, edit group, stage, stage.flushes.first) }
 }

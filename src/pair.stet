@@ -16,7 +16,7 @@
 // - A barrier that lands a write which either walk may have to miss.
 // - A wait that has a flush stuck.
 import ./bits { push_copy }
-import ./group { each_value, has_stuck_flush, open_flushes, view_of }
+import ./group { each_value, has_stuck_flush, view_of }
 import ./leap
 import ./rivals { Prospect, Rivals, Turn, earlier }
 import ./scenario { PageId }
@@ -178,11 +178,7 @@ pub fn add_reads(
       if not is_useful or out.size >= most_words { return }
       edit after = push_copy(edit out, group)
       space.take_link(edit after, walk, index, target)
-      for write in landings {
-        space.pending_writes.flip(edit after, write - stage.writes.first)
-      }
-
-      if may_be_stuck { open_flushes(space, edit after, stage, stage.flushes.first) }
+      leap.finish_read(space, edit after, stage, landings, may_be_stuck)
     })
   }
 }
