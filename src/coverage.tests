@@ -50,10 +50,10 @@ pub fn expect_plain_states(space: Space, layers: [List<State>]) {
 fn is_touched(space: Space, address: [Size]) -> Bool {
   var page = scenario.root
   for index in address {
-    cell = space.plan.cells[page][index]
+    cell = space.plan.chart.cells[page][index]
     if not cell.writes.is_empty() { return true }
-    if not space.plan.touched[page].has(index) { return false }
-    if space.plan.targets[cell.initial].entry is :to_table(below) { page = below }
+    if not space.plan.chart.touched[page].has(index) { return false }
+    if space.plan.chart.targets[cell.initial].entry is :to_table(below) { page = below }
   }
 
   true
@@ -139,7 +139,7 @@ fn situation_of(given: Scenario, space: Space, group: [u64]) -> Situation {
     :empty | :junk => panic("a link leads to a page")
   }
 
-  address = space.plan.unpack(space.prefix.get(group), held.depth).map(index => Int(index))
+  address = space.plan.chart.unpack(space.prefix.get(group), held.depth).map(index => Int(index))
   Situation {
     core: space.walking_core(group) + 1,
     next: Int(space.next.get(group)),
@@ -151,8 +151,10 @@ fn situation_of(given: Scenario, space: Space, group: [u64]) -> Situation {
 fn way_of(space: Space, group: [u64]) -> Way {
   window = space.stage(group).writes
   var landed = List<Int>()
-  for slot, write in space.plan.writes[window.first..window.first + window.count] {
-    if not space.pending_writes.has(group, slot) { landed.push(write.instruction) }
+  for slot, instruction in space.plan.write_instructions[
+    window.first..window.first + window.count
+  ] {
+    if not space.pending_writes.has(group, slot) { landed.push(instruction) }
   }
 
   Way { landed, put_off: stuck_flushes(space, group) }

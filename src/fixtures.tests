@@ -1,4 +1,5 @@
 // Makes the small scenarios that tests write out by hand.
+import ./chart { Chart }
 import ./parse
 import ./plan { Plan }
 import ./scenario { Scenario }
@@ -11,6 +12,10 @@ pub fn file_with(declarations: Str, sequence: Str) -> Text {
 
 pub fn scenario_with(declarations: Str, sequence: Str) -> Scenario {
   parse.scenario_from(file_with(declarations, sequence))
+}
+
+pub fn chart_with(declarations: Str, sequence: Str) -> Chart {
+  Chart.new(scenario_with(declarations, sequence))
 }
 
 pub fn plan_with(declarations: Str, sequence: Str) -> Plan {

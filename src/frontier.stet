@@ -169,7 +169,7 @@ fn add_later(edit later: Deque<List<u64>>, delay: Int, group: [u64]) {
 
 // Lets go of each stage whose groups all begin at earlier depths.
 fn Frontier.forget_passed_stages(edit self, space: Space) {
-  most_reads = space.plan.levels.size * if space.rivals is none { 1 } else { 2 }
+  most_reads = space.plan.chart.levels.size * if space.rivals is none { 1 } else { 2 }
   while space.plan.stages.get(@first_stage) is some(stage) {
     if stage.depth + most_reads + stage.writes.count >= @depth { return }
     if @seen.swap_remove(@first_stage) is some(passed) { @expected_size = passed.size }

@@ -24,8 +24,8 @@ pub type Goal {
 }
 
 pub fn Goal.new(space: Space, sighting: Sighting) -> Goal {
-  var stages = Set<Size>(), indexes = List.filled(space.plan.levels.size, Set<Size>())
-  var is_ending = List.filled(space.plan.targets.size, false), most_landed = 0
+  var stages = Set<Size>(), indexes = List.filled(space.plan.chart.levels.size, Set<Size>())
+  var is_ending = List.filled(space.plan.chart.targets.size, false), most_landed = 0
   last_depth = sighting.depth + Int(sighting.is_conflict)
   for group in sighting.groups.chunks(space.layout.word_count()) {
     stages.add(Size(space.next.get(group)))
@@ -33,7 +33,7 @@ pub fn Goal.new(space: Space, sighting: Sighting) -> Goal {
     is_ending[Size(space.second.get(group))] = true
     most_landed = max(most_landed, last_depth - space.stage(group).depth - space.read_count(group))
     for depth in 0..space.address_size(group) {
-      indexes[depth].add(space.plan.index_at(space.prefix.get(group), depth))
+      indexes[depth].add(space.plan.chart.index_at(space.prefix.get(group), depth))
     }
   }
 
@@ -62,9 +62,9 @@ fn turns_before(space: Space, last: Size, ends: Set<Size>, indexes: [Set<Size>])
     if ends.has(stage) or (action is :barrier and is_path_written) { turns.push(stage) }
 
     if action is :barrier { is_path_written = false }
-    if action is :write(place, _) {
-      level = space.plan.targets[space.plan.cells[place.page][place.index].initial].depth
-      if indexes[level - 1].has(place.index) { is_path_written = true }
+    if action is :write(_, _) {
+      write = space.plan.chart.writes[space.plan.stages[stage].writes.end()]
+      if indexes[write.level - 1].has(write.place.index) { is_path_written = true }
     }
   }
 
@@ -75,7 +75,7 @@ fn turns_before(space: Space, last: Size, ends: Set<Size>, indexes: [Set<Size>])
 // A landing is a wasted step unless a barrier forces it, the walk sees it, or it helps junk to
 // show.
 fn useful_landings(space: Space, sighting: Sighting, last_window: Size) -> List<Bool> {
-  var is_useful = List.filled_by(space.plan.writes.size, number => number < last_window)
+  var is_useful = List.filled_by(space.plan.chart.writes.size, number => number < last_window)
   for group in sighting.groups.chunks(space.layout.word_count()) {
     window = space.stage(group).writes
     for slot in 0..window.count {
@@ -83,8 +83,8 @@ fn useful_landings(space: Space, sighting: Sighting, last_window: Size) -> List<
     }
   }
 
-  for number, write in reverse space.plan.writes {
-    if space.plan.targets[write.target].entry is :junk { is_useful[number] = true }
+  for number, write in reverse space.plan.chart.writes {
+    if space.plan.chart.targets[write.target].entry is :junk { is_useful[number] = true }
     if is_useful[number] and write.previous is some(previous) { is_useful[previous] = true }
   }
 
@@ -98,7 +98,7 @@ fn last_drops(space: Space, sighting: Sighting) -> Map<(Size, u64), Size?> {
   for group in sighting.groups.chunks(space.layout.word_count()) {
     (depth, prefix) = (space.held(group).depth, space.prefix.get(group))
     for above in 0..depth {
-      drops[(above, prefix & space.plan.prefix_masks[above])] = none
+      drops[(above, prefix & space.plan.chart.prefix_masks[above])] = none
     }
 
     last = lookahead.last_drop(space, group)
@@ -113,7 +113,7 @@ fn last_drops(space: Space, sighting: Sighting) -> Map<(Size, u64), Size?> {
 // that can be told without making the read's groups.
 pub fn Goal.obstacle_to_read(self, space: Space, group: [u64], index: Size) -> Size? {
   (depth, stage) = (space.held(group).depth, space.stage(group))
-  prefix = space.plan.extended(space.prefix.get(group), depth, index)
+  prefix = space.plan.chart.extended(space.prefix.get(group), depth, index)
   flush = try (try @last_drops.get((depth + 1, prefix)))
   if flush < stage.flushes.first { return none }
   if flush < stage.flushes.end() and is_open(space, group, stage, flush) { none } else { flush }
@@ -141,13 +141,13 @@ pub fn Goal.indexes_for(self, space: Space, group: [u64], walk: Walk) -> List<Si
   if space.is_at_wait(group) and not is_last_chance { return [] }
   if space.forced_index(group, walk) is some(index) { return [index] }
   @indexes[held.depth].filter(index => {
-    cell = space.plan.cells[page].get(index) else return false
+    cell = space.plan.chart.cells[page].get(index) else return false
     (landed, run) = (space.landed_count(group, stage, cell), stage.run_count(cell))
 
     // A barrier only takes away what's being overwritten, here or further down.
     for count in landed..=run {
-      target = space.plan.target_after(cell, count)
-      if space.plan.targets[target].entry is :to_table(_) { return true }
+      target = space.plan.chart.target_after(cell, count)
+      if space.plan.chart.targets[target].entry is :to_table(_) { return true }
       if @is_ending[target] and (is_last_chance or landed < run) { return true }
     }
 
@@ -165,7 +165,7 @@ pub inline fn Goal.is_dead_end(self, space: Space, group: [u64]) -> Bool {
 }
 
 inline fn Goal.is_wrong_frame(self, space: Space, target: Size) -> Bool {
-  space.plan.targets[target].entry is :to_frame(_, _) and not @is_ending[target]
+  space.plan.chart.targets[target].entry is :to_frame(_, _) and not @is_ending[target]
 }
 
 // Returns the next stage at which a group is worth a look, if any is.
@@ -175,7 +175,10 @@ pub fn Goal.next_stop(self, space: Space, group: [u64]) -> Size? {
     // A second walk can always read on, so it only stops at the turns of its own address.
     rivals = space.rivals else panic("a conflict is forbidden")
     from = try first_from(@ends, later)
-    pair.next_turn(space, rivals, group, Prospect { from, early_levels: space.plan.levels.size })
+    pair.next_turn(space, rivals, group, Prospect {
+      from,
+      early_levels: space.plan.chart.levels.size,
+    })
   } else {
     first_from(if space.held(group).entry is :to_table(_) { @turns } else { @ends }, later)
   }

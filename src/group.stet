@@ -12,7 +12,8 @@
 //
 // A group's first state is the one in which no open step has been taken. So its open writes are
 // just those that are pending there, but a flush is pending there whether it's open or stuck.
-import ./plan { Cell, Stage, TargetId }
+import ./chart { Cell, TargetId }
+import ./plan { Stage }
 import ./sorted
 import ./space { Exposure, Space }
 import ./survey { View }
@@ -59,7 +60,7 @@ pub inline fn each_value(
 ) {
   landed = space.landed_count(group, stage, cell)
   for count in landed..=stage.run_count(cell) {
-    visit(space.plan.target_after(cell, count), cell.writes[landed..count])
+    visit(space.plan.chart.target_after(cell, count), cell.writes[landed..count])
   }
 }
 

@@ -5,11 +5,12 @@
 // groups at the stages that it passes are never made, but the one that it starts from stands for
 // them.
 import ./bits { push_copy }
+import ./chart { TargetId }
 import ./group {
   close_flushes, each_value, has_stuck_flush, is_open, open_flushes, sent_between, view_of,
   would_drop,
 }
-import ./plan { Stage, TargetId }
+import ./plan { Stage }
 import ./sorted { count_below, first_from }
 import ./space { Space }
 import ./survey { View }
@@ -68,10 +69,10 @@ pub inline fn add_new_reads(
     :write(place, _) => if not space.pending_writes.has(group, stage.writes.count - 1) {
       add_all_reads(space, group, most_words, edit live, edit out)
     } else if place.page == page {
-      cell = space.plan.cells[page][place.index]
+      cell = space.plan.chart.cells[page][place.index]
       landed = space.landed_count(group, stage, cell)
       landings = cell.writes[landed..stage.run_count(cell)]
-      target = space.plan.target_after(cell, landed + landings.size)
+      target = space.plan.chart.target_after(cell, landed + landings.size)
       add_read(space, group, stage, place.index, target, landings, true, edit out)
     }
     // Only a walk to one of the flush's addresses is new, and only if it has carried out the flush.
@@ -81,7 +82,7 @@ pub inline fn add_new_reads(
       if not space.shares_address(group, space.plan.flushes[number]) { return }
       match flush.prefix.get(held.depth) {
         none => add_all_reads(space, group, most_words, edit live, edit out)
-        some(index) => if sorted.has(space.plan.touched[page], index) {
+        some(index) => if sorted.has(space.plan.chart.touched[page], index) {
           add_reads(space, group, [index], most_words, edit out)
         }
       }
@@ -140,11 +141,12 @@ fn check_stop(space: Space, group: [u64], first: Size, stop: Size) -> Size {
 fn undisturbed_until(space: Space, group: [u64], stop: Size) -> Size {
   (from, prefix, held) = (space.stage(group), space.prefix.get(group), space.held(group))
   var end = stop
-  for count, write in space.plan.writes[from.writes.end()..space.plan.stages[stop].writes.end()] {
-    level = space.plan.targets[write.target].depth
-    is_on_way = level <= held.depth and space.plan.index_at(prefix, level - 1) == write.index
+  writes = space.plan.chart.writes[from.writes.end()..space.plan.stages[stop].writes.end()]
+  for count, write in writes {
+    is_on_way = write.level <= held.depth
+      and space.plan.chart.index_at(prefix, write.level - 1) == write.place.index
     if is_on_way or count == space.layout.bit_count {
-      end = write.instruction
+      end = space.plan.write_instructions[from.writes.end() + count]
       break
     }
   }
@@ -218,7 +220,7 @@ pub fn add_reads(
   stage = space.stage(group)
   may_be_stuck = has_stuck_flush(space, group, stage)
   for index in indexes {
-    each_value(space, group, stage, space.plan.cells[page][index], (target, landings) => {
+    each_value(space, group, stage, space.plan.chart.cells[page][index], (target, landings) => {
       if out.size >= most_words { return }
       add_read(space, group, stage, index, target, landings, may_be_stuck, edit out)
     })
@@ -235,10 +237,10 @@ inline fn add_read(
   may_be_stuck: Bool,
   edit out: List<u64>,
 ) {
-  if space.plan.targets[target].entry is :empty | :junk { return }
+  if space.plan.chart.targets[target].entry is :empty | :junk { return }
   edit after = push_copy(edit out, group)
   space.target.set(edit after, u64(target))
-  prefix = space.plan.extended(space.prefix.get(group), space.held(group).depth, index)
+  prefix = space.plan.chart.extended(space.prefix.get(group), space.held(group).depth, index)
   space.prefix.set(edit after, prefix)
   finish_read(space, edit after, stage, landings, may_be_stuck)
 }

@@ -9,7 +9,7 @@ fn leaps(space: Space, group: [u64]) -> List<State> {
   next = Size(space.next.get(group))
   if next < space.plan.actions.size { add_run(space, group, next + 1, edit words) }
   if space.held(group).entry is :to_table(page) {
-    add_reads(space, group, space.plan.used[page], Int.max_value(), edit words)
+    add_reads(space, group, space.plan.chart.used[page], Int.max_value(), edit words)
   }
 
   plain.split(space, words)

@@ -79,9 +79,9 @@ pub inline fn steps_to_violation(space: Space, group: [u64]) -> Size? {
   :to_table(page) = space.held(group).entry else return none
   stage = space.stage(group)
   var fewest: Size? = none
-  for index in space.plan.junk[page] {
-    each_value(space, group, stage, space.plan.cells[page][index], (target, landings) => {
-      if space.plan.targets[target].entry is :junk {
+  for index in space.plan.chart.junk[page] {
+    each_value(space, group, stage, space.plan.chart.cells[page][index], (target, landings) => {
+      if space.plan.chart.targets[target].entry is :junk {
         fewest = min(fewest else landings.size, landings.size)
       }
     })

@@ -1,5 +1,5 @@
 // Tries an update without each of its barriers, flushes and waits, one at a time.
-import ./plan { Chart }
+import ./chart { Chart, changes_in }
 import ./scenario { Action, Instruction, Scenario }
 import ./search { StateLimit, Summary, Verdict }
 
@@ -46,10 +46,7 @@ pub fn trials(given: Scenario, limit: StateLimit) -> List<Trial> {
 // So one chart does for all the trials.
 proof fn changes_are_kept(sequence: [Instruction], position: Size) {
   require position < sequence.size, is_candidate(sequence[position].action)
-  claim identical(
-    plan.changes_in(sequence[..position] + sequence[position + 1..]),
-    plan.changes_in(sequence),
-  )
+  claim identical(changes_in(sequence[..position] + sequence[position + 1..]), changes_in(sequence))
 }
 
 spec fn is_verdict(summary: Summary, verdict: Verdict) -> Bool {

@@ -85,7 +85,7 @@ fn prospect(space: Space, rivals: Rivals, group: [u64]) -> Prospect? {
   early_levels = if space.is_single(group) {
     space.held(group).depth - 1
   } else {
-    space.plan.levels.size
+    space.plan.chart.levels.size
   }
 
   Prospect { from, early_levels }
@@ -96,7 +96,7 @@ fn prospect(space: Space, rivals: Rivals, group: [u64]) -> Prospect? {
 fn fork_prospect(space: Space, rivals: Rivals, group: [u64]) -> Prospect? {
   if not space.is_single(group) or space.held(group).depth == 0 { return none }
   from = try rivals.stage_within(space.plan, try view_of(space, group))
-  Prospect { from, early_levels: space.plan.levels.size }
+  Prospect { from, early_levels: space.plan.chart.levels.size }
 }
 
 fn turn_from(space: Space, rivals: Rivals, group: [u64], awaited: Prospect, stage: Size) -> Turn? {
@@ -166,9 +166,9 @@ pub fn add_reads(
   is_shared = u64(held.depth) < space.shared.get(group)
   may_be_stuck = has_stuck_flush(space, group, stage)
   for index in indexes {
-    cell = space.plan.cells[page].get(index) else continue
+    cell = space.plan.chart.cells[page].get(index) else continue
     each_value(space, group, stage, cell, (target, landings) => {
-      reached = space.plan.targets[target]
+      reached = space.plan.chart.targets[target]
       is_useful = if is_shared {
         reached.entry is :to_table(_)
       } else {

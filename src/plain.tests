@@ -50,7 +50,7 @@ pub fn moves(space: Space, state: [u64]) -> List<(Move, State)> {
 pub fn first_conflicts(space: Space) -> (Size, List<State>)? {
   var frontier = List<State>(), steps: Size = 0
   for first in first_layer(space) {
-    for shared in 0..space.plan.levels.size {
+    for shared in 0..space.plan.chart.levels.size {
       var state = copy first
       space.shared.set(edit state, u64(shared))
       frontier.push(state)

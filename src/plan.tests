@@ -1,5 +1,4 @@
 import ./fixtures { plan_with }
-import ./parse
 
 const declarations = """
   cores 1
@@ -8,12 +7,6 @@ const declarations = """
   table middle level 2 = leaf
   table leaf level 3 = data data empty empty empty
   """
-
-test "equal entries share a target, but only at the same level" {
-  cells = plan_with(declarations, "").cells
-  expect cells[0][0].initial == cells[0][2].initial and cells[2][0].initial == cells[2][1].initial
-  expect cells[0][1].initial != cells[2][0].initial
-}
 
 test "a barrier ends the window of writes, and a wait that of flushes" {
   stages = plan_with(
@@ -26,39 +19,13 @@ test "a barrier ends the window of writes, and a wait that of flushes" {
   expect stages.map(stage => stage.is_checking) == [false, false, false, true, false, false, true]
 }
 
-test "a write knows the one before it to the same entry" {
-  plan =
-    plan_with(declarations, "write leaf[0] = empty; write leaf[1] = empty; write leaf[0] = data")
-  expect plan.writes.map(write => write.previous) == [none, none, 0]
-  expect plan.cells[2][0].writes == [0, 2]
-}
-
-test "a prefix takes only the bits that its levels need, and reads back" {
-  plan = plan_with(declarations, "")
-  prefix: Prefix = [each(0..3), 0, each(0..5)]
-  expect plan.address_bits() == 2 + 0 + 3
-  expect plan.unpack(plan.pack(prefix), 3) == prefix
-}
-
-test "a prefix can fill a word, and go on through a table of one entry" {
-  var text = "cores 1\n"
-  for level in 1..=64 { text.add("table t{level} level {level} = empty empty\n") }
-  plan = Plan.new(parse.scenario_from(text + "table last level 65 = empty"))
-  prefix: Prefix = List.filled_by(65, depth => if depth < 64 { 1 } else { 0 })
-  expect plan.pack(prefix) == u64.max_value() and plan.unpack(u64.max_value(), 65) == prefix
-}
-
 test "a stage's depth counts the landings and flushes that a barrier or a wait has forced" {
   write = "write leaf[0] = empty"
   stages = plan_with(declarations, "{write}; {write}; flush all; barrier; {write}; wait").stages
   expect stages.map(stage => stage.depth) == [0, 1, 2, 3, 6, 7, 9]
 }
 
-test "a cell is used unless it's always empty" {
-  expect plan_with(declarations, "write leaf[4] = data").used.value == [[0, 1, 2], [0], [0, 1, 4]]
-}
-
-test "only the cells that ever hold junk are searched for it" {
-  sequence = "table fresh level 2 = empty junk; write fresh[1] = data; write leaf[3] = junk"
-  expect plan_with(declarations, sequence).junk == [[], [], [3], [1]]
+test "a write's instruction is its position among all the instructions" {
+  sequence = "barrier; write leaf[0] = empty; free data; wait; write root[1] = empty"
+  expect plan_with(declarations, sequence).write_instructions == [1, 4]
 }

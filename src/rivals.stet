@@ -4,8 +4,9 @@
 // The walks of a conflict have the same links up to some cell, in which the first finds one value
 // and the second finds a later one. A value's rival is the first later write to its cell that could
 // lead to a conflict in that way.
-import ./plan { Cell, Plan, TargetId }
-import ./scenario { Entry, PageId, Place }
+import ./chart { Cell, Chart, TargetId, Write }
+import ./plan { Plan }
+import ./scenario { Entry, PageId }
 import ./sorted { first_from }
 import ./survey { View }
 
@@ -31,27 +32,27 @@ pub type Rivals {
 }
 
 pub fn Rivals.new(plan: Plan) -> Rivals {
-  by_table = plan.cells.map(_ => List<Size>())
+  by_table = plan.chart.cells.map(_ => List<Size>())
   var rivals = Rivals {
-    of_overwritten: plan.writes.map(_ => none),
-    of_target: plan.targets.map(_ => none),
+    of_overwritten: plan.chart.writes.map(_ => none),
+    of_target: plan.chart.targets.map(_ => none),
     in_table: by_table,
     branches: by_table,
-    by_level: plan.levels.map(_ => Stages {}),
+    by_level: plan.chart.levels.map(_ => Stages {}),
   }
 
-  for page in 0..plan.cells.size { rivals.add_table(plan, page) }
-  rivals.pass_down(plan)
+  for page in 0..plan.chart.cells.size { rivals.add_table(plan, page) }
+  rivals.pass_down(plan.chart)
   rivals.add_stages(plan)
   rivals
 }
 
 fn Rivals.add_table(edit self, plan: Plan, page: PageId) {
-  for index in plan.touched[page] {
-    cell = plan.cells[page][index]
+  for index in plan.chart.touched[page] {
+    cell = plan.chart.cells[page][index]
     @add_rivals(plan, page, cell)
     for count in 0..=cell.writes.size {
-      if not holds_table(plan, cell, count) { continue }
+      if not holds_table(plan.chart, cell, count) { continue }
       @branches[page].push(index)
       break
     }
@@ -60,8 +61,8 @@ fn Rivals.add_table(edit self, plan: Plan, page: PageId) {
   @in_table[page].sort()
 }
 
-fn holds_table(plan: Plan, cell: Cell, write_count: Size) -> Bool {
-  plan.targets[plan.target_after(cell, write_count)].entry is :to_table(_)
+fn holds_table(chart: Chart, cell: Cell, write_count: Size) -> Bool {
+  chart.targets[chart.target_after(cell, write_count)].entry is :to_table(_)
 }
 
 // The frames that have no rival yet don't conflict with each other, so one can stand for them all.
@@ -69,17 +70,20 @@ fn holds_table(plan: Plan, cell: Cell, write_count: Size) -> Bool {
 fn Rivals.add_rivals(edit self, plan: Plan, page: PageId, cell: Cell) {
   var unrivaled = [List<Size>(), List<Size>()]
   for count, write in cell.writes {
-    overwritten = plan.targets[plan.target_after(cell, count)].entry
+    overwritten = plan.chart.targets[plan.chart.target_after(cell, count)].entry
     if is_page(overwritten) { unrivaled[Int(overwritten is :to_table(_))].push(count) }
 
-    written = plan.targets[plan.writes[write].target]
+    written = plan.chart.targets[plan.chart.writes[write].target]
     for edit counts in unrivaled {
       first = counts.first() else continue
-      if not plan.may_conflict(plan.targets[plan.target_after(cell, first)], written) { continue }
+      if not plan.may_conflict(plan.chart.targets[plan.chart.target_after(cell, first)], written) {
+        continue
+      }
+
       @in_table[page].push(write)
       for earlier in counts.take() {
         @of_overwritten[cell.writes[earlier]] = write
-        @note(plan.target_after(cell, earlier), write)
+        @note(plan.chart.target_after(cell, earlier), write)
       }
     }
   }
@@ -92,16 +96,16 @@ fn Rivals.note(edit self, target: TargetId, rival: Size) {
 }
 
 // Gives each table's rival to all that can be found in it.
-fn Rivals.pass_down(edit self, plan: Plan) {
+fn Rivals.pass_down(edit self, chart: Chart) {
   var ids = List<TargetId>()
-  for id, target in plan.targets.value {
+  for id, target in chart.targets.value {
     if target.entry is :to_table(_) { ids.push(id) }
   }
 
-  for id in ids.sorted_by(id => plan.targets[id].depth) {
-    (:to_table(page), some(rival)) = (plan.targets[id].entry, @of_target[id]) else continue
-    for cell in plan.cells[page] {
-      for count in 0..=cell.writes.size { @note(plan.target_after(cell, count), rival) }
+  for id in ids.sorted_by(id => chart.targets[id].depth) {
+    (:to_table(page), some(rival)) = (chart.targets[id].entry, @of_target[id]) else continue
+    for cell in chart.cells[page] {
+      for count in 0..=cell.writes.size { @note(chart.target_after(cell, count), rival) }
     }
   }
 }
@@ -111,36 +115,31 @@ fn Rivals.add_stages(edit self, plan: Plan) {
     window = plan.stages[stage].writes
     match action {
       :write(_, entry) => if is_page(entry) {
-        @edit_stages(plan, window.end(), stages => stages.ends.push(stage + 1))
+        @edit_stages(plan.chart.writes[window.end()], stages => stages.ends.push(stage + 1))
       }
-      :barrier => for write in window.first..window.end() {
-        @edit_stages(plan, write, stages => stages.barriers.push(stage))
+      :barrier => for write in plan.chart.writes[window.first..window.end()] {
+        @edit_stages(write, stages => stages.barriers.push(stage))
       }
       :flush(_) | :wait | :free(_) | :check => {}
     }
   }
 }
 
-fn Rivals.edit_stages(edit self, plan: Plan, write: Size, change: fn(edit Stages)) {
-  level = Size(plan.targets[plan.writes[write].target].depth - 1)
+fn Rivals.edit_stages(edit self, write: Write, change: fn(edit Stages)) {
+  level = Size(write.level - 1)
   change(edit @by_level[level])
-  change(edit @by_index.get_or_insert((level, place_of(plan, write).index), Stages {}))
-}
-
-fn place_of(plan: Plan, write: Size) -> Place {
-  :write(place, _) = plan.actions[plan.writes[write].instruction] else panic("it's a write")
-  place
+  change(edit @by_index.get_or_insert((level, write.place.index), Stages {}))
 }
 
 // Returns the first stage at which a rival of this target, or of a link before it, has been run.
 pub fn Rivals.stage_against(self, plan: Plan, target: TargetId) -> Size? {
-  plan.writes[try @of_target[target]].instruction + 1
+  plan.write_instructions[try @of_target[target]] + 1
 }
 
 // The same for the rivals in a table that no barrier has landed yet.
 pub fn Rivals.stage_within(self, plan: Plan, view: View) -> Size? {
   rival = try first_from(@in_table[view.page], plan.stages[view.next].writes.first)
-  plan.writes[rival].instruction + 1
+  plan.write_instructions[rival] + 1
 }
 
 // Returns the first turn from `stage` on, for walks to any address with a packed prefix of `size`
@@ -157,7 +156,7 @@ pub fn Rivals.first_turn(
   late = max(stage, prospect.from)
   for level, whole in @by_level {
     stages = if level < size {
-      @by_index.get((level, plan.index_at(prefix, level))) else continue
+      @by_index.get((level, plan.chart.index_at(prefix, level))) else continue
     } else {
       whole
     }
@@ -184,9 +183,9 @@ pub fn Rivals.fork_indexes(self, plan: Plan, view: View) -> List<Size> {
   var writes = open_writes(plan, view)
   if is_at_barrier {
     for index in @branches[view.page] {
-      cell = plan.cells[view.page][index]
+      cell = plan.chart.cells[view.page][index]
       count = plan.stages[view.next].run_count(cell)
-      if cell.writes.get(count) is some(write) and holds_table(plan, cell, count) {
+      if cell.writes.get(count) is some(write) and holds_table(plan.chart, cell, count) {
         writes.push(write)
       }
     }
@@ -195,13 +194,13 @@ pub fn Rivals.fork_indexes(self, plan: Plan, view: View) -> List<Size> {
   writes.retain(
     write => @of_overwritten[write] is some(rival) and (is_at_barrier or rival < window.end())
   )
-  Set.of(writes.map(write => place_of(plan, write).index)).keys()
+  Set.of(writes.map(write => plan.chart.writes[write].place.index)).keys()
 }
 
 // Returns the indexes of a table at which a barrier could take something away, there or further
 // down.
 pub fn Rivals.urgent_indexes(self, plan: Plan, view: View) -> List<Size> {
-  written = open_writes(plan, view).map(write => place_of(plan, write).index)
+  written = open_writes(plan, view).map(write => plan.chart.writes[write].place.index)
   Set.of(written + @branches[view.page]).keys().filter(index => survey.is_live(plan, view, index))
 }
 
@@ -210,5 +209,5 @@ fn open_writes(plan: Plan, view: View) -> List<Size> {
   window = plan.stages[view.next].writes
   List
     .filled_by(window.count, slot => Size(window.first + slot))
-    .filter(write => place_of(plan, write).page == view.page)
+    .filter(write => plan.chart.writes[write].place.page == view.page)
 }

@@ -26,7 +26,7 @@ test "a value's rival is the first later one that could make a forbidden pair wi
 test "what's found through a link has that link's rival, unless its own comes first" {
   plan = plan_with(declarations, "forbid remap; write leaf[1] = z; write root[0] = fresh")
   rivals = Rivals.new(plan)
-  stages = plan.cells[leaf].map(cell => rivals.stage_against(plan, cell.initial))
+  stages = plan.chart.cells[leaf].map(cell => rivals.stage_against(plan, cell.initial))
   expect stages == [2, 1] and rivals.stage_against(plan, 0) is none
 }
 

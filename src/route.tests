@@ -28,7 +28,7 @@ test "the scout comes by each link in only a few ways, however many there are" (
   space = Space.new(given)
   var groups = List<u64>()
   for stage in 0..space.plan.stages.size {
-    for target in 0..space.plan.targets.size {
+    for target in 0..space.plan.chart.targets.size {
       var group = space.first_states()
       space.next.set(edit group, u64(stage))
       space.target.set(edit group, u64(target))
@@ -39,8 +39,8 @@ test "the scout comes by each link in only a few ways, however many there are" (
   var scout = Scout.new(space, Sighting { depth: 1000, walker: 0, groups })
   expect not scout.leads_on(space, space.first_states(), false)
 
-  links = space.plan.stages.size * space.plan.targets.size
-  expect scout.known[0].dead.size <= links * (space.plan.levels.size + 1)
+  links = space.plan.stages.size * space.plan.chart.targets.size
+  expect scout.known[0].dead.size <= links * (space.plan.chart.levels.size + 1)
 }
 
 // The frame is freed before the wait, and the root after it, and both traces have 8 steps. The

@@ -1,9 +1,10 @@
 // The breadth-first search. A state is only ever found at one depth, so the search goes a layer at
 // a time.
+import ./chart { Chart }
 import ./frontier { Frontier }
 import ./leap
 import ./machine
-import ./plan { Chart }
+import ./plan { Plan }
 import ./route { Trace }
 import ./scenario { Scenario }
 import ./space { Space }
@@ -54,7 +55,7 @@ pub fn summarize(given: Scenario, chart: Chart, limit: StateLimit) -> Summary {
       and result.state_count == whole.state_count
   }
 
-  space = Space.of(given.cores, chart.plan_for(given.sequence))
+  space = Space.of(given.cores, Plan.of(given, chart))
   frontier = last_frontier(space, limit)
   Summary {
     safety: safety_at(frontier, limit),

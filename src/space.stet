@@ -15,8 +15,9 @@
 // What's left has a useful shape. A state shows how many instructions, landings, flushes and reads
 // led to it, so it's only ever found at one depth.
 import ./bits { Field, Flags, Layout }
+import ./chart { Cell, Chart, Target, TargetId, root_target }
 import ./machine { Link, Step, Violation }
-import ./plan { Cell, PackedFlush, Plan, Stage, Target, TargetId }
+import ./plan { PackedFlush, Plan, Stage }
 import ./rivals { Rivals }
 import ./scenario { CoreCount, PageId, Scenario }
 
@@ -90,12 +91,12 @@ pub fn Space.of(cores: CoreCount, take plan: Plan) -> Space {
   var layout = Layout.new()
   next = layout.add_field(scenario.bits_for(plan.stages.size))
   walker = layout.add_field(scenario.bits_for(walkers.size))
-  target = layout.add_field(scenario.bits_for(plan.targets.size))
+  target = layout.add_field(scenario.bits_for(plan.chart.targets.size))
   others_done = layout.add_field(scenario.bits_for(most_flushes * (cores - 1) + 1))
-  prefix = layout.add_field(plan.address_bits())
+  prefix = layout.add_field(plan.chart.address_bits())
   has_pairs = not plan.forbidden.is_empty()
-  second = layout.add_field(if has_pairs { scenario.bits_for(plan.targets.size) } else { 0 })
-  shared = layout.add_field(if has_pairs { scenario.bits_for(plan.levels.size) } else { 0 })
+  second = layout.add_field(if has_pairs { scenario.bits_for(plan.chart.targets.size) } else { 0 })
+  shared = layout.add_field(if has_pairs { scenario.bits_for(plan.chart.levels.size) } else { 0 })
   pending_writes = layout.add_flags(most_writes)
   flush_flags = layout.add_flags(most_flushes)
   rivals: Rivals? = if has_pairs { Rivals.new(plan) } else { none }
@@ -146,7 +147,7 @@ pub fn Space.first_states(self) -> List<u64> {
   for position in 0..@walkers.size {
     var state = bits.blank_state(@layout.word_count())
     @walker.set(edit state, u64(position))
-    @target.set(edit state, u64(plan.root_target))
+    @target.set(edit state, u64(root_target))
     states.append(state)
   }
 
@@ -173,9 +174,12 @@ pub fn Space.pair_reads(self, state: [u64]) -> List<Move> {
     held = @held_by(state, walk)
     :to_table(page) = held.entry else continue
     forced = @forced_index(state, walk)
-    for index in @plan.used[page] {
+    for index in @plan.chart.used[page] {
       if (forced else index) != index { continue }
-      if @plan.targets[@target_of_read(state, walk, index)].entry is :empty | :junk { continue }
+      if @plan.chart.targets[@target_of_read(state, walk, index)].entry is :empty | :junk {
+        continue
+      }
+
       reads.push(((held.depth, index, page), :read(walk, index)))
     }
   }
@@ -192,7 +196,7 @@ pub fn Space.distinct_walks(self, state: [u64]) -> List<Walk> {
 // Returns the index that a walk has to read next, if the other has gone further.
 pub fn Space.forced_index(self, state: [u64], walk: Walk) -> Size? {
   depth = @held_by(state, walk).depth
-  if depth < @address_size(state) { @plan.index_at(@prefix.get(state), depth) } else { none }
+  if depth < @address_size(state) { @plan.chart.index_at(@prefix.get(state), depth) } else { none }
 }
 
 // Returns the move that comes after those: the kernel's, or another core's that it's waiting for.
@@ -230,7 +234,7 @@ pub fn Space.take_link(self, edit state: [u64], walk: Walk, index: Size, target:
   is_shared = u64(depth) < @shared.get(state)
   if walk is :first or is_shared { @target.set(edit state, u64(target)) }
   if walk is :second or is_shared { @second.set(edit state, u64(target)) }
-  @prefix.set(edit state, @plan.extended(@prefix.get(state), depth, index))
+  @prefix.set(edit state, @plan.chart.extended(@prefix.get(state), depth, index))
 }
 
 fn Space.run(self, edit state: [u64], stage: Stage) {
@@ -253,15 +257,17 @@ pub inline fn Space.is_at_wait(self, state: [u64]) -> Bool {
 }
 
 // Returns where the walker's link leads.
-pub inline fn Space.held(self, state: [u64]) -> Target { @plan.targets[Size(@target.get(state))] }
+pub inline fn Space.held(self, state: [u64]) -> Target {
+  @plan.chart.targets[Size(@target.get(state))]
+}
 
 pub inline fn Space.held_by(self, state: [u64], walk: Walk) -> Target {
-  if walk is :first { @held(state) } else { @plan.targets[Size(@second.get(state))] }
+  if walk is :first { @held(state) } else { @plan.chart.targets[Size(@second.get(state))] }
 }
 
 // Returns whether the second walk is still at the root.
 pub inline fn Space.is_single(self, state: [u64]) -> Bool {
-  @rivals is none or @second.get(state) == u64(plan.root_target)
+  @rivals is none or @second.get(state) == u64(root_target)
 }
 
 // Returns how many indexes of their address the walks have chosen.
@@ -289,10 +295,10 @@ pub inline fn Space.sent_flushes(self, walker: u64) -> [Size] { @sent[Size(walke
 
 fn Space.next_read(self, state: [u64], stage: Stage, edit untried: Untried) -> Move? {
   :to_table(page) = @held(state).entry else return none
-  while @plan.used[page].get(untried.cell) is some(index) {
+  while @plan.chart.used[page].get(untried.cell) is some(index) {
     untried.cell += 1
-    target = @visible_target(state, stage, @plan.cells[page][index])
-    if @plan.targets[target].entry is not :empty { return :read(:first, index) }
+    target = @visible_target(state, stage, @plan.chart.cells[page][index])
+    if @plan.chart.targets[target].entry is not :empty { return :read(:first, index) }
   }
 
   none
@@ -301,10 +307,10 @@ fn Space.next_read(self, state: [u64], stage: Stage, edit untried: Untried) -> M
 fn Space.next_landing(self, state: [u64], stage: Stage, edit untried: Untried) -> Move? {
   for number in max(untried.write, stage.writes.first)..stage.writes.end() {
     untried.write = number + 1
-    write = @plan.writes[number]
     if @has_landed(state, stage, number) { continue }
-    if write.previous is some(previous) and not @has_landed(state, stage, previous) { continue }
-    return :land(write.instruction)
+    previous = @plan.chart.writes[number].previous
+    if previous is some(earlier) and not @has_landed(state, stage, earlier) { continue }
+    return :land(@plan.write_instructions[number])
   }
 
   none
@@ -334,14 +340,14 @@ pub type Exposure { prefix: u64, link_mask: u64? = none, frame_mask: u64? = none
 
 pub inline fn Space.exposure(self, state: [u64]) -> Exposure {
   var exposure = Exposure { prefix: @prefix.get(state) }
-  exposure.add(@plan, @held(state))
-  if not @is_single(state) { exposure.add(@plan, @held_by(state, :second)) }
+  exposure.add(@plan.chart, @held(state))
+  if not @is_single(state) { exposure.add(@plan.chart, @held_by(state, :second)) }
   exposure
 }
 
-inline fn Exposure.add(edit self, plan: Plan, held: Target) {
+inline fn Exposure.add(edit self, chart: Chart, held: Target) {
   if held.depth == 0 { return }
-  mask = plan.prefix_masks[held.depth]
+  mask = chart.prefix_masks[held.depth]
   @link_mask = mask & (@link_mask else mask)
   if held.entry is :to_frame(_, _) { @frame_mask = mask & (@frame_mask else mask) }
 }
@@ -358,7 +364,8 @@ inline fn Exposure.overlaps(self, mask: u64?, flush: PackedFlush) -> Bool {
 
 // Returns whether the first walk's link stands for any of a flush's addresses.
 pub inline fn Space.shares_address(self, state: [u64], flush: PackedFlush) -> Bool {
-  (@prefix.get(state) ^ flush.prefix) & flush.mask & @plan.prefix_masks[@held(state).depth] == 0
+  (@prefix.get(state) ^ flush.prefix) & flush.mask & @plan.chart.prefix_masks[@held(state).depth]
+    == 0
 }
 
 // Returns the next flush that a core other than the walker has to carry out before a wait can end.
@@ -385,12 +392,12 @@ inline fn Space.has_landed(self, state: [u64], stage: Stage, write: Size) -> Boo
 
 fn Space.target_of_read(self, state: [u64], walk: Walk, index: Size) -> TargetId {
   :to_table(page) = @held_by(state, walk).entry else panic("only a table is read")
-  @visible_target(state, @stage(state), @plan.cells[page][index])
+  @visible_target(state, @stage(state), @plan.chart.cells[page][index])
 }
 
 // Returns what a walk finds in a cell.
 inline fn Space.visible_target(self, state: [u64], stage: Stage, cell: Cell) -> TargetId {
-  @plan.target_after(cell, @landed_count(state, stage, cell))
+  @plan.chart.target_after(cell, @landed_count(state, stage, cell))
 }
 
 pub inline fn Space.landed_count(self, state: [u64], stage: Stage, cell: Cell) -> Size {
@@ -411,8 +418,8 @@ pub inline fn Space.violation(self, state: [u64]) -> (Move, Violation)? {
     :to_table(page) => {
       if @is_freed(page, next) { return (:read(:first, 0), :freed_table(page)) }
       if @is_stale(state, stage, held) { return (:read(:first, 0), :stale_entry) }
-      index = try @plan.cells[page].find_where(cell => {
-        @plan.targets[@visible_target(state, stage, cell)].entry is :junk
+      index = try @plan.chart.cells[page].find_where(cell => {
+        @plan.chart.targets[@visible_target(state, stage, cell)].entry is :junk
       })
 
       (:read(:first, index), :junk_entry)
@@ -429,12 +436,13 @@ pub inline fn Space.is_freed(self, page: PageId, next: Size) -> Bool {
 pub fn Space.is_stale(self, state: [u64], stage: Stage, held: Target) -> Bool {
   if not stage.is_checking { return false }
 
-  var current = @plan.targets[plan.root_target].entry
+  var current = @plan.chart.targets[root_target].entry
   for depth in 0..held.depth {
     :to_table(page) = current else return true
-    cell = @plan.cells[page].get(@plan.index_at(@prefix.get(state), depth)) else return true
-    written = @plan.target_after(cell, stage.run_count(cell))
-    current = @plan.targets[written].entry
+    cell =
+      @plan.chart.cells[page].get(@plan.chart.index_at(@prefix.get(state), depth)) else return true
+    written = @plan.chart.target_after(cell, stage.run_count(cell))
+    current = @plan.chart.targets[written].entry
   }
 
   match (held.entry, current) {
@@ -451,7 +459,7 @@ pub fn Space.step(self, state: [u64], move: Move) -> Step {
     :flush(core, instruction) => :flush(core, instruction)
     :access => :access(@walking_core(state), @link(state, :first))
     :read(walk, index) => {
-      found = @plan.targets[@target_of_read(state, walk, index)].entry
+      found = @plan.chart.targets[@target_of_read(state, walk, index)].entry
       :read(@walking_core(state), @link(state, walk), index, found)
     }
   }
@@ -459,5 +467,5 @@ pub fn Space.step(self, state: [u64], move: Move) -> Step {
 
 pub fn Space.link(self, state: [u64], walk: Walk) -> Link {
   held = @held_by(state, walk)
-  Link { prefix: @plan.unpack(@prefix.get(state), held.depth), entry: held.entry }
+  Link { prefix: @plan.chart.unpack(@prefix.get(state), held.depth), entry: held.entry }
 }

@@ -9,7 +9,7 @@ pub data View { next: Size, page: PageId }
 
 // Returns the touched indexes at which a walk can find a table or a frame.
 pub fn live_indexes(plan: Plan, view: View) -> List<Size> {
-  plan.touched[view.page].filter(index => is_live(plan, view, index))
+  plan.chart.touched[view.page].filter(index => is_live(plan, view, index))
 }
 
 pub inline fn is_live(plan: Plan, view: View, index: Size) -> Bool {
@@ -18,16 +18,18 @@ pub inline fn is_live(plan: Plan, view: View, index: Size) -> Bool {
 
 // Returns the fewest landings after which the table shows junk, if it can.
 pub fn steps_to_junk(plan: Plan, view: View) -> Size? {
-  plan.junk[view.page]
+  plan.chart.junk[view.page]
     .filter_map(index => fewest_landings(plan, view, index, entry => entry is :junk))
     .min()
 }
 
 fn fewest_landings(plan: Plan, view: View, index: Size, is_wanted: fn(Entry) -> Bool) -> Size? {
-  (stage, cell) = (plan.stages[view.next], plan.cells[view.page][index])
+  (stage, cell) = (plan.stages[view.next], plan.chart.cells[view.page][index])
   landed = cell.writes.partition_point(write => write < stage.writes.first)
   for count in landed..=stage.run_count(cell) {
-    if is_wanted(plan.targets[plan.target_after(cell, count)].entry) { return count - landed }
+    if is_wanted(plan.chart.targets[plan.chart.target_after(cell, count)].entry) {
+      return count - landed
+    }
   }
 
   none

@@ -1,4 +1,5 @@
-import ./fixtures { plan_with }
+import ./chart { Chart }
+import ./fixtures { chart_with }
 import ./parse
 
 const declarations = """
@@ -11,7 +12,7 @@ const declarations = """
   """
 
 // Returns the touched indexes of root, near, far and fresh.
-fn touched_by(sequence: Str) -> List<List<Size>> { plan_with(declarations, sequence).touched }
+fn touched_by(sequence: Str) -> List<List<Size>> { chart_with(declarations, sequence).touched }
 
 test "nothing is touched for a barrier, a flush, a wait or a check" {
   expect touched_by("barrier; flush 0.0; flush all; wait; check") == [[], [], [], []]
@@ -29,7 +30,7 @@ test "each way to a freed page is touched" {
 }
 
 test "the way to junk is touched, in whatever order the tables are declared" {
-  plan = Plan.new(parse.scenario_from("""
+  chart = Chart.new(parse.scenario_from("""
     cores 1
     frames x
     table root level 1 = first second
@@ -37,5 +38,5 @@ test "the way to junk is touched, in whatever order the tables are declared" {
     table low level 3 = x junk
     table second level 2 = x low
     """))
-  expect plan.touched == [[1], [], [1], [1]]
+  expect chart.touched == [[1], [], [1], [1]]
 }
