@@ -40,8 +40,8 @@ pub fn next_layer(space: Space, frontier: [State]) -> List<State> {
 
 // Returns each move that can be made from a state, with the state that it leads to.
 pub fn moves(space: Space, state: [u64]) -> List<(Move, State)> {
-  var made = List<Move>(), untried = Untried {}
-  while space.next_move(state, edit untried) is some(move) { made.push(move) }
+  var made = space.reads(state), untried = Untried {}
+  while space.next_delayed_move(state, edit untried) is some(move) { made.push(move) }
   if space.last_move(state) is some(move) { made.push(move) }
   made.map(move => (move, space.after(state, move)))
 }

@@ -51,37 +51,127 @@ fn ranks(trace: Trace) -> List<(Size, List<Size>, Size)> {
 fn trace_sharing(space: Space, sighting: Sighting, shared: u64) -> Trace {
   claim result.steps.size == sighting.depth + 1
 
-  width = space.layout.word_count()
-  var scout = Scout.new(space, sighting), steps = List<Step>(), owes_wait = false
-  var state = copy space.first_states().chunk(sighting.walker, width)
-  space.shared.set(edit state, shared)
-  var untried = Untried {}
-  for _ in 0..sighting.depth {
-    move = scout.choose(space, state, steps.last(), owes_wait, edit untried)
-    steps.push(space.step(state, move))
-    owes_wait = owes_wait_after(space, state, move, owes_wait)
-    state = space.after(state, move)
-  }
-
+  var route = Route.new(space, sighting, shared)
+  route.go(space, sighting.depth)
   (move, violation) = if sighting.is_conflict {
-    last = scout.choose(space, state, steps.last(), owes_wait, edit untried)
+    last = route.choose(space)
     :read(walk, _) = last else panic("a read commits a conflict")
-    (last, Violation.conflict(space.link(state, walk.other())))
+    (last, Violation.conflict(space.link(route.state, walk.other())))
   } else {
-    space.violation(state) else panic("the route ends at a violation")
+    space.violation(route.state) else panic("the route ends at a violation")
   }
 
-  steps.push(space.step(state, move))
+  route.end(space, move, violation)
+}
+
+// The steps that a trace has taken so far, and the state that they lead to.
+//
+// A move that didn't lead on can't do so after a step that it could just as well have come before.
+// So a landing or a flush is only tried again after a read, and a read after a landing in its table
+// or a flush of the walker's, if that has to do with its index.
+type Route {
+  scout: Scout,
+  state: List<u64>,
+  steps: List<Step> = [],
+  owes_wait: Bool = false,
+  untried_reads: Reads = :all,
+  untried: Untried = Untried {},  // the landings and flushes
+}
+
+// Some of a state's reads: all, those that an instruction's write or flush bears on, or none.
+type Reads = all | changed_by(instruction: Size) | nothing
+
+fn Route.new(space: Space, sighting: Sighting, shared: u64) -> Route {
+  claim result.steps.is_empty()
+
+  var state = copy space.first_states().chunk(sighting.walker, space.layout.word_count())
+  space.shared.set(edit state, shared)
+  Route { scout: Scout.new(space, sighting), state }
+}
+
+fn Route.go(edit self, space: Space, step_count: Size) {
+  claim @steps.size == (old @steps).size + step_count
+
+  for _ in 0..step_count {
+    move = @choose(space)
+    @steps.push(space.step(@state, move))
+    @owes_wait = @owes_wait_after(space, move)
+    @state = space.after(@state, move)
+  }
+}
+
+// The move has to commit the violation.
+fn Route.end(take self, space: Space, move: Move, violation: Violation) -> Trace {
+  claim result.steps.size == @steps.size + 1
+
+  last = space.step(@state, move)
+  var steps = take @steps
+  steps.push(last)
   Trace { steps, violation }
+}
+
+// Returns the first move that leads on, and notes which will be worth trying after it.
+fn Route.choose(edit self, space: Space) -> Move {
+  if @choose_read(space) is some(move) {
+    @untried_reads = :all
+    @untried = Untried {}
+    return move
+  }
+
+  while space.next_delayed_move(@state, edit @untried) is some(move) {
+    if not @leads_on(space, move) { continue }
+    @untried_reads = reads_changed_by(space, @state, move)
+    return move
+  }
+
+  @untried_reads = :nothing
+  space.last_move(@state) else panic("some move leads on")
+}
+
+fn Route.choose_read(edit self, space: Space) -> Move? {
+  if @untried_reads is :nothing { return none }
+  for move in if @scout.goal.is_conflict { space.pair_reads(@state) } else { space.reads(@state) } {
+    if @untried_reads is :changed_by(instruction)
+        and not bears_on(space, @state, instruction, move) {
+      continue
+    }
+
+    if @leads_on(space, move) { return move }
+  }
+
+  none
+}
+
+fn reads_changed_by(space: Space, state: [u64], delayed: Move) -> Reads {
+  (:land(instruction) | :flush(_, instruction)) = delayed else panic("it's a landing or a flush")
+  :write(place, _) = space.plan.actions[instruction] else return :changed_by(instruction)
+  is_held = Walk.all.any(walk => space.held_by(state, walk).entry == :to_table(place.page))
+  if is_held { :changed_by(instruction) } else { :nothing }
+}
+
+// Returns false if an instruction's write or flush is for another index than the read's.
+fn bears_on(space: Space, state: [u64], instruction: Size, move: Move) -> Bool {
+  :read(walk, index) = move else panic("it's a read")
+  match space.plan.actions[instruction] {
+    :write(place, _) => place.index == index
+    :flush(flush) => (flush.prefix.get(space.held_by(state, walk).depth) else index) == index
+    else => panic("only a write or a flush is delayed")
+  }
+}
+
+inline fn Route.leads_on(edit self, space: Space, move: Move) -> Bool {
+  if not @scout.goal.allows(space, @state, move) { return false }
+  group = lookahead.group_of(space, space.after(@state, move))
+  @scout.leads_on(space, group, @owes_wait_after(space, move))
 }
 
 // Carrying out a flush is a wasted step unless the kernel goes on to pass its next wait, so a
 // shortest trace that has taken one owes that wait.
-fn owes_wait_after(space: Space, state: [u64], move: Move, owed: Bool) -> Bool {
+fn Route.owes_wait_after(self, space: Space, move: Move) -> Bool {
   match move {
     :flush(_, _) => true
-    :run => owed and not space.is_at_wait(state)
-    :land(_) | :read(_, _) | :access => owed
+    :run => @owes_wait and not space.is_at_wait(@state)
+    :land(_) | :read(_, _) | :access => @owes_wait
   }
 }
 
@@ -114,68 +204,6 @@ fn Scout.new(space: Space, sighting: Sighting) -> Scout {
   empty = GroupSet.new(key_mask(space), space.layout.word_count())
   nothing = Known { alive: empty, dead: empty }
   Scout { goal: Goal.new(space, sighting), known: [nothing, nothing] }
-}
-
-// Returns the first move that leads on.
-//
-// A move that didn't lead on can't do so after a step that it could just as well have come before.
-// So a landing or a flush is only tried again after a read, and a read after a landing in its table
-// or a flush of the walker's, if that has to do with its index.
-fn Scout.choose(
-  edit self,
-  space: Space,
-  state: [u64],
-  last: read Step?,
-  owes_wait: Bool,
-  edit untried: Untried,
-) -> Move {
-  // Two walks' reads are tried all at once, which leaves none for `next_move`.
-  if @goal.is_conflict and untried.cell == 0 {
-    for move in space.pair_reads(state) {
-      if is_unchanged(space, state, move, last) { continue }
-      if not @is_on_route(space, state, move, owes_wait) { continue }
-      untried = Untried {}
-      return move
-    }
-
-    untried.cell = Size.largest()
-  }
-
-  while space.next_move(state, edit untried) is some(move) {
-    if is_unchanged(space, state, move, last) { continue }
-    if not @is_on_route(space, state, move, owes_wait) { continue }
-    match move {
-      :read(_, _) => untried = Untried {}
-      :land(instruction) => if space.plan.actions[instruction] is :write(place, _)
-          and Walk.all.any(walk => space.held_by(state, walk).entry == :to_table(place.page)) {
-        untried.cell = 0
-      }
-      else => untried.cell = 0
-    }
-
-    return move
-  }
-
-  space.last_move(state) else panic("some move leads on")
-}
-
-// Returns whether a move is a read, and the last step was a landing or a flush for another index.
-fn is_unchanged(space: Space, state: [u64], move: Move, last: read Step?) -> Bool {
-  :read(walk, index) = move else return false
-  some(:land(instruction) | :flush(_, instruction)) = last else return false
-  changed = match space.plan.actions[instruction] {
-    :write(place, _) => place.index
-    :flush(flush) => flush.prefix.get(space.held_by(state, walk).depth) else index
-    else => panic("only a write or a flush is delayed")
-  }
-
-  changed != index
-}
-
-inline fn Scout.is_on_route(edit self, space: Space, state: [u64], move: Move, owed: Bool) -> Bool {
-  if not @goal.allows(space, state, move) { return false }
-  owes_wait = owes_wait_after(space, state, move, owed)
-  @leads_on(space, lookahead.group_of(space, space.after(state, move)), owes_wait)
 }
 
 // Returns whether a violation can be reached in time from a group. A sequence can be of any length,

@@ -35,9 +35,9 @@ pub type Move =
   | read(Walk, index: Size)
   | access
 
-// How far a look through a state's moves has got: a position among the used cells of the walker's
-// table, and the numbers of a write and of a flush.
-pub data Untried { cell: Size = 0, write: Size = 0, flush: Size = 0 }
+// How far a look through a state's landings and flushes has got: the numbers of a write and of a
+// flush.
+pub data Untried { write: Size = 0, flush: Size = 0 }
 
 pub type Space {
   pub readonly plan: Plan,
@@ -154,16 +154,17 @@ pub fn Space.first_states(self) -> List<u64> {
   states
 }
 
-// Returns the next of a state's reads, landings and walker's flushes, in that order, and moves
-// `untried` past it. The state must have no violation.
-pub fn Space.next_move(self, state: [u64], edit untried: Untried) -> Move? {
-  @next_read(state, @stage(state), edit untried) else @next_delayed_move(state, edit untried)
-}
+// Returns the reads of a single walk, from the lowest index up. The state must have no violation.
+pub fn Space.reads(self, state: [u64]) -> List<Move> {
+  :to_table(page) = @held(state).entry else return []
+  (chart, stage) = (@plan.chart, @stage(state))
+  var reads = List<Move>()
+  for index in chart.used[page] {
+    target = @visible_target(state, stage, chart.cells[page][index])
+    if chart.targets[target].entry is not :empty { reads.push(:read(:first, index)) }
+  }
 
-// The same, without the reads.
-pub fn Space.next_delayed_move(self, state: [u64], edit untried: Untried) -> Move? {
-  stage = @stage(state)
-  @next_landing(state, stage, edit untried) else @next_flush(state, stage, edit untried)
+  reads
 }
 
 // Returns the reads of both walks, for a trace to a conflict. The lower address comes first, and
@@ -197,6 +198,13 @@ pub fn Space.distinct_walks(self, state: [u64]) -> List<Walk> {
 pub fn Space.forced_index(self, state: [u64], walk: Walk) -> Size? {
   depth = @held_by(state, walk).depth
   if depth < @address_size(state) { @plan.chart.index_at(@prefix.get(state), depth) } else { none }
+}
+
+// Returns the next of a state's landings and walker's flushes, in that order, and moves `untried`
+// past it. These come after its reads.
+pub fn Space.next_delayed_move(self, state: [u64], edit untried: Untried) -> Move? {
+  stage = @stage(state)
+  @next_landing(state, stage, edit untried) else @next_flush(state, stage, edit untried)
 }
 
 // Returns the move that comes after those: the kernel's, or another core's that it's waiting for.
@@ -292,17 +300,6 @@ pub inline fn Space.walking_core(self, state: [u64]) -> Size { @walkers[Size(@wa
 
 // Returns the numbers of all the flushes that are ever sent to a walker, in order.
 pub inline fn Space.sent_flushes(self, walker: u64) -> [Size] { @sent[Size(walker)] }
-
-fn Space.next_read(self, state: [u64], stage: Stage, edit untried: Untried) -> Move? {
-  :to_table(page) = @held(state).entry else return none
-  while @plan.chart.used[page].get(untried.cell) is some(index) {
-    untried.cell += 1
-    target = @visible_target(state, stage, @plan.chart.cells[page][index])
-    if @plan.chart.targets[target].entry is not :empty { return :read(:first, index) }
-  }
-
-  none
-}
 
 fn Space.next_landing(self, state: [u64], stage: Stage, edit untried: Untried) -> Move? {
   for number in max(untried.write, stage.writes.first)..stage.writes.end() {
