@@ -1,4 +1,15 @@
-// Looks ahead for a route: tells whether a group can still reach the violation in time.
+// Looks ahead for a route, and tells whether a group can still reach the violation in time. It's a
+// depth-first search by leaps, which remembers its answers.
+//
+// A walk can come by one link in a great many ways, most of which another covers. Those are only
+// skipped if that one is known first. So a group's run is tried before its reads, since a later
+// read has fewer flushes stuck, and a cell's values are tried from the one that takes the fewest
+// landings.
+//
+// But the route asks about earlier reads first, and after each flush that the walker carries out,
+// it asks about a group that no earlier one covers. So a dead group is remembered with all its
+// flushes open, up to the first that's to blame, and isn't gone through again until that one is
+// done.
 import ./frontier { Sighting }
 import ./goal { Goal }
 import ./group { first_depth, key_mask }
@@ -12,26 +23,42 @@ import ./space { Space, Walk }
 // can go wherever one that it covers can.
 type Known { alive: GroupSet, dead: GroupSet }
 
-// Looks ahead by leaps. `known` is indexed by whether a wait is owed.
+// `known` is indexed by whether a wait is owed.
 pub type Scout { pub readonly goal: Goal, known: [Known; 2] }
 
-// A group on the scout's stack, which comes of what the visit at `parent` is trying. All that it
-// has tried itself would have failed even with every flush before `blamed` open.
-type Visit {
-  owes_wait: Bool,
-  parent: Size? = none,
-  trying: Leaps? = none,
-  unread: List<(Walk, Size)> = [],
-  blamed: Size = no_flush,
-}
-
-// If a stuck flush keeps a group from running, its widest group is tried in place of the run. That
-// obstacle is only to blame if the widest leads on, and otherwise no read can help either.
-type Leaps = run | widest(obstacle: Size) | reads
-
+// A group is alive if it leads to the violation in time. A dead one would be dead even with every
+// flush before `blamed` open.
 type Answer = alive | dead(blamed: Size)
 
 const no_flush = Size.largest()
+
+// A group whose answer depends on those of its leaps.
+type Visit {
+  start: Size,  // where it is in `Stack.groups`
+  owes_wait: Bool,
+  awaited: Leap,
+  blamed: Size = no_flush,          // the first flush that any of its dead leaps blames
+  unread: List<(Walk, Size)> = [],  // the walks and indexes still to try, with the next at the end
+}
+
+// What a visit is trying. If a stuck flush keeps a group from running, its widest group is tried in
+// place of the run. That obstacle is only to blame if the widest is alive, and otherwise no read
+// can help either.
+type Leap = run | widest(obstacle: Size) | read
+
+// A sequence can be of any length, so the scout keeps its own stack. Each visit's group is one leap
+// on from the one before.
+type Stack {
+  width: Size,  // the words in each group
+  visits: List<Visit> = [],
+  groups: List<u64>,  // each visit's own, and then the untried ones of its leap, with the next last
+  leaps: List<u64> = [],  // room in which to make the groups of one leap
+}
+
+inline fn Stack.pop(edit self) {
+  visit = @visits.pop() else panic("there's a visit")
+  @groups.truncate(visit.start)
+}
 
 pub fn Scout.new(space: Space, sighting: Sighting) -> Scout {
   empty = GroupSet.new(key_mask(space), space.layout.word_count())
@@ -39,126 +66,107 @@ pub fn Scout.new(space: Space, sighting: Sighting) -> Scout {
   Scout { goal: Goal.new(space, sighting), known: [nothing, nothing] }
 }
 
-// Returns whether a violation can be reached in time from a group. A sequence can be of any length,
-// so this keeps its own stack.
-//
-// A walk can come by one link in a great many ways, most of which another covers. Those are only
-// skipped if that one is known first. So a group's run is tried before its reads, since a later
-// read has fewer flushes stuck, and a cell's values are tried from the one that takes the fewest
-// landings.
-//
-// But the route asks about earlier reads first, and after each flush that the walker carries out,
-// it asks about a group that no earlier one covers. So a dead group is remembered with all its
-// flushes open, up to the first that's to blame, and isn't gone through again until that one is
-// done.
+// Returns whether a group is alive.
 pub fn Scout.leads_on(edit self, space: Space, take start: List<u64>, owes_wait: Bool) -> Bool {
-  if @goal.is_dead_end(space, start) { return false }
+  var stack = Stack { width: start.size, groups: start }
 
-  width = start.size
-  var groups = start, visits: List<Visit> = [Visit { owes_wait }]
-  var leaps = List<u64>()
-  while visits.last() is some(visit) {
-    top = groups.last_items(width)
-    answer: Answer? = match visit.trying {
-      none => @quick_answer(space, top, visit.owes_wait)
-      some(:run) => none
-      some(:reads) if not visit.unread.is_empty() => none
-      some(:widest(_)) => :dead(visit.blamed)
-      some(:reads) => {
-        // A single walk's frames would take most of the room, and have only their runs to try.
-        if @goal.is_conflict or space.held(top).entry is :to_table(_) {
-          _ = @known[Int(visit.owes_wait)].dead.add(
-            lookahead.opened_before(space, top, visit.blamed)
-          )
-        }
-
-        :dead(visit.blamed)
+  // This is always the answer for the leap that the top visit is trying, and at last for the start.
+  var answer = @descend(space, edit stack, owes_wait)
+  while stack.visits.last() is some(visit) {
+    answer = match (visit.awaited, answer) {
+      (:run | :read, :alive) => @leave_alive(edit stack)
+      (:run, :dead(blamed)) | (:widest(blamed), :alive) => @begin_reads(space, edit stack, blamed)
+      (:read, :dead(blamed)) => @try_next_read(space, edit stack, blamed)
+      (:widest(_), :dead(_)) => {
+        stack.pop()
+        answer
       }
     }
-
-    match answer {
-      some(:alive) => {
-        (held_up, obstacle) = @note_alive(visits, groups, width) else return true
-        visits.truncate(held_up + 1)
-        visits[held_up].trying = :run
-        visits[held_up].blame(obstacle)
-      }
-      some(:dead(blamed)) => {
-        if visit.parent is some(parent) { visits[parent].blame(blamed) }
-        _ = visits.pop()
-      }
-      none => {
-        leaps.clear()
-        parent = visits.size - 1
-        owed = @add_next_leaps(space, top, edit visits[parent], edit leaps)
-        for position in reverse 0..leaps.size / width {
-          later = leaps.chunk(position, width)
-          if @goal.is_dead_end(space, later) { continue }
-          groups.extend(later)
-          visits.push(Visit { owes_wait: owed, parent })
-        }
-      }
-    }
-
-    groups.truncate(visits.size * width)
   }
 
-  false
+  answer is :alive
+}
+
+// Visits the stack's last group, and then each that its runs lead to. Returns the first answer that
+// takes no visit.
+inline fn Scout.descend(self, space: Space, edit stack: Stack, owed: Bool) -> Answer {
+  var owes_wait = owed
+  loop {
+    start = stack.groups.size - stack.width
+    group = stack.groups[start..]
+    if @quick_answer(space, group, owes_wait) is some(answer) {
+      stack.groups.truncate(start)
+      return answer
+    }
+
+    var visit = Visit { start, owes_wait, awaited: :run }
+    stack.leaps.clear()
+    if @goal.next_stop(space, group) is some(stop) {
+      leap.add_run(space, group, stop, edit stack.leaps)
+      has_waited = space.plan.stages[stop].flushes.first > space.stage(group).flushes.first
+      owes_wait = owes_wait and not has_waited
+    } else if lookahead.last_obstacle(space, group) is some(flush) {
+      visit.awaited = :widest(flush)
+      stack.leaps.append(lookahead.widest(space, group))
+    }
+
+    stack.visits.push(visit)
+    if stack.leaps.is_empty() { return :dead(no_flush) }
+    stack.groups.extend(stack.leaps)
+  }
+}
+
+// Goes on to the top visit's reads, once it can't get there by running.
+inline fn Scout.begin_reads(edit self, space: Space, edit stack: Stack, blamed: Size) -> Answer {
+  edit visit = stack.visits[stack.visits.size - 1]
+  visit.awaited = :read
+  visit.unread = @reads_of(space, stack.groups[visit.start..])
+  @try_next_read(space, edit stack, blamed)
+}
+
+// Tries the next group of the top visit's reads, after a dead leap. The first often leads on, so a
+// read's groups aren't made until its turn.
+inline fn Scout.try_next_read(edit self, space: Space, edit stack: Stack, blamed: Size) -> Answer {
+  edit visit = stack.visits[stack.visits.size - 1]
+  visit.blame(blamed)
+  while stack.groups.size == visit.start + stack.width {
+    (walk, index) = visit.unread.pop() else return @leave_dead(space, edit stack)
+    stack.leaps.clear()
+    obstacle = @add_read(space, stack.groups[visit.start..], walk, index, edit stack.leaps)
+    if obstacle is some(flush) { visit.blame(flush) }
+    for position in reverse 0..stack.leaps.size / stack.width {
+      stack.groups.extend(stack.leaps.chunk(position, stack.width))
+    }
+  }
+
+  owes_wait = visit.owes_wait
+  @descend(space, edit stack, owes_wait)
 }
 
 fn Visit.blame(edit self, flush: Size) { @blamed = min(@blamed, flush) }
 
-// Remembers that the groups which lead to the top one are alive. If it comes to one that's only
-// trying its widest group, it stops there, and returns that visit's position and obstacle.
-fn Scout.note_alive(edit self, visits: [Visit], groups: [u64], width: Size) -> (Size, Size)? {
-  var position = visits.size - 1
-  while visits[position].parent is some(parent) {
-    if visits[parent].trying is some(:widest(obstacle)) { return (parent, obstacle) }
-
-    // The route never comes back to the start, and keeping one for each step would take a lot of
-    // room.
-    if parent > 0 {
-      _ = @known[Int(visits[parent].owes_wait)].alive.add(groups.chunk(parent, width))
-    }
-
-    position = parent
+fn Scout.leave_alive(edit self, edit stack: Stack) -> Answer {
+  // The route never comes back to the start, and keeping one for each step would take a lot of
+  // room.
+  if stack.visits is [_, .., visit] {
+    _ = @known[Int(visit.owes_wait)].alive.add(stack.groups[visit.start..visit.start + stack.width])
   }
 
-  none
+  stack.pop()
+  :alive
 }
 
-// Moves a visit on to its next leaps, and adds their groups to `out`. Returns whether those owe a
-// wait.
-inline fn Scout.add_next_leaps(
-  self,
-  space: Space,
-  group: [u64],
-  edit visit: Visit,
-  edit out: List<u64>,
-) -> Bool {
-  if visit.trying is some(:run) {
-    visit.trying = :reads
-    visit.unread = @reads_of(space, group)
+inline fn Scout.leave_dead(edit self, space: Space, edit stack: Stack) -> Answer {
+  visit = stack.visits[stack.visits.size - 1]
+  (group, blamed) = (stack.groups[visit.start..], visit.blamed)
+
+  // A single walk's frames would take most of the room, and have only their runs to try.
+  if @goal.is_conflict or space.held(group).entry is :to_table(_) {
+    _ = @known[Int(visit.owes_wait)].dead.add(lookahead.opened_before(space, group, blamed))
   }
 
-  if visit.trying is some(:reads) {
-    @add_read(space, group, edit visit, edit out)
-    return visit.owes_wait
-  }
-
-  visit.trying = :run
-  if @goal.next_stop(space, group) is some(stop) {
-    leap.add_run(space, group, stop, edit out)
-    has_waited = space.plan.stages[stop].flushes.first > space.stage(group).flushes.first
-    return visit.owes_wait and not has_waited
-  }
-
-  if lookahead.last_obstacle(space, group) is some(flush) {
-    visit.trying = :widest(flush)
-    out.append(lookahead.widest(space, group))
-  }
-
-  visit.owes_wait
+  stack.pop()
+  :dead(blamed)
 }
 
 // Returns the walks and indexes that are worth reading, with the one to try first at the end.
@@ -173,23 +181,29 @@ fn Scout.reads_of(self, space: Space, group: [u64]) -> List<(Walk, Size)> {
   reads
 }
 
-// Adds the groups of a visit's next read. The first often leads on, so the others are left for
-// later.
-inline fn Scout.add_read(self, space: Space, group: [u64], edit visit: Visit, edit out: List<u64>) {
-  while out.is_empty() {
-    (walk, index) = visit.unread.pop() else return
-    if @goal.is_conflict {
-      pair.add_reads(space, group, walk, [index], Int.max_value(), edit out)
-    } else if @goal.obstacle_to_read(space, group, index) is some(flush) {
-      visit.blame(flush)
-    } else {
-      leap.add_reads(space, group, [index], Int.max_value(), edit out)
-    }
+// Adds the groups that come of a read, or else returns the flush that rules it out.
+inline fn Scout.add_read(
+  self,
+  space: Space,
+  group: [u64],
+  walk: Walk,
+  index: Size,
+  edit out: List<u64>,
+) -> Size? {
+  if @goal.is_conflict {
+    pair.add_reads(space, group, walk, [index], Int.max_value(), edit out)
+  } else if @goal.obstacle_to_read(space, group, index) is some(flush) {
+    return flush
+  } else {
+    leap.add_reads(space, group, [index], Int.max_value(), edit out)
   }
+
+  none
 }
 
 // Returns none if it takes a look at the group's leaps to tell.
 inline fn Scout.quick_answer(self, space: Space, group: [u64], owes_wait: Bool) -> Answer? {
+  if @goal.is_dead_end(space, group) { return :dead(no_flush) }
   spare_steps = @goal.depth - first_depth(space, group)
   known = @known[Int(owes_wait)]
   if spare_steps < 0 { return :dead(no_flush) }
