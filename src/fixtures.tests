@@ -1,5 +1,6 @@
 // Makes the small scenarios that tests write out by hand.
 import ./chart { Chart }
+import ./frontier { Frontier, Sighting }
 import ./parse
 import ./plan { Plan }
 import ./scenario { Scenario }
@@ -33,3 +34,20 @@ pub const one_page = """
   table root level 1 = leaf empty
   table leaf level 2 = empty data
   """
+
+// A machine that maps x at 0.0 and y at 0.1, and has a table to spare.
+const two_pages = """
+  cores 1
+  frames x y
+  table root level 1 = leaf empty
+  table leaf level 2 = x y
+  table fresh level 2 = empty
+  """
+
+// Returns the space of an unsafe sequence on that machine, and its nearest violation.
+pub fn sighted(sequence: Str) -> (Space, Sighting) {
+  space = space_with(two_pages, sequence)
+  var frontier = Frontier.new(space, space.first_states())
+  while frontier.nearest?.depth != frontier.depth { frontier.advance(space, Int.max_value()) }
+  (space, frontier.nearest else panic("it was just found"))
+}

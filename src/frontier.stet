@@ -10,9 +10,11 @@ import ./survey { View }
 const prefetch_distance = 12
 
 // A depth at which some states have a violation, the position of the first walker that has one
-// there, and that walker's groups that have them. The groups of a conflict have made the read that
-// commits it, so they're one step deeper.
+// there, and that walker's groups that have them.
 pub data Sighting { depth: Size, walker: Size, groups: List<u64>, is_conflict: Bool = false }
+
+// The groups of a conflict have made the read that commits it, so they're one step deeper.
+pub fn Sighting.group_depth(self) -> Size { @depth + Int(@is_conflict) }
 
 // The sighting with the lowest rank is the one to report. A conflict loses a tie on any core.
 fn Sighting.rank(self) -> (Size, Bool, Size) { (@depth, @is_conflict, @walker) }

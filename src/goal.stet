@@ -1,32 +1,26 @@
 // What a shortest trace can have any use for, as far as that can be told from where it may end. It
 // spares the route's scout from looking anywhere else.
 import ./frontier { Sighting }
-import ./group { has_stuck_flush, is_open }
-import ./leap
-import ./lookahead
-import ./pair
-import ./rivals { Prospect }
-import ./sorted { first_from }
+import ./group { has_stuck_flush }
+import ./sorted
 import ./space { Move, Space, Walk }
 
 // The lists of numbers are sorted.
 pub type Goal {
-  pub readonly depth: Size,  // that of the states which show the violation
-  pub readonly is_conflict: Bool,
-  ends: List<Size>,  // the stages at which a trace may end
-  turns: List<Size>,  // those, and the earlier barriers that may need a read
-  indexes: List<List<Size>>,  // those that its walk may take, by depth
-  is_ending: List<Bool>,  // by target: whether a last link may lead there
-  may_land: List<Bool>,  // by write
-  last_window: Size,  // the first write that no barrier forces on any trace
-  most_landed: Size,  // how many writes a trace may have landed since its last barrier
-  last_drops: Map<(Size, u64), Size?>,  // by the size and the prefix of an address
+  pub readonly depth: Size,        // that of the states which show the violation
+  pub readonly ends: List<Size>,   // the stages at which a trace may end
+  pub readonly turns: List<Size>,  // those, and the earlier barriers that may need a read
+  indexes: List<List<Size>>,       // those that its walk may take, by depth
+  is_ending: List<Bool>,           // by target: whether a last link may lead there
+  may_land: List<Bool>,            // by write
+  last_window: Size,               // the first write that no barrier forces on any trace
+  most_landed: Size,               // how many writes a trace may have landed since its last barrier
 }
 
 pub fn Goal.new(space: Space, sighting: Sighting) -> Goal {
   var stages = Set<Size>(), indexes = List.filled(space.plan.chart.levels.size, Set<Size>())
   var is_ending = List.filled(space.plan.chart.targets.size, false), most_landed = 0
-  last_depth = sighting.depth + Int(sighting.is_conflict)
+  last_depth = sighting.group_depth()
   for group in sighting.groups.chunks(space.layout.word_count()) {
     stages.add(Size(space.next.get(group)))
     is_ending[Size(space.target.get(group))] = true
@@ -42,7 +36,6 @@ pub fn Goal.new(space: Space, sighting: Sighting) -> Goal {
   last_window = space.plan.stages[last].writes.first
   Goal {
     depth: last_depth,
-    is_conflict: sighting.is_conflict,
     ends,
     turns: turns_before(space, last, stages, indexes),
     indexes: indexes.map(taken => taken.keys().sorted()),
@@ -50,7 +43,6 @@ pub fn Goal.new(space: Space, sighting: Sighting) -> Goal {
     may_land: useful_landings(space, sighting, last_window),
     last_window,
     most_landed,
-    last_drops: if sighting.is_conflict { Map() } else { last_drops(space, sighting) },
   }
 }
 
@@ -91,34 +83,6 @@ fn useful_landings(space: Space, sighting: Sighting, last_window: Size) -> List<
   is_useful
 }
 
-// A flush that would drop a trace's last link has to be open when that's read, if it's waited for.
-// Returns the last such flush for each address at which single walks end, and none go further.
-fn last_drops(space: Space, sighting: Sighting) -> Map<(Size, u64), Size?> {
-  var drops = Map<(Size, u64), Size?>()
-  for group in sighting.groups.chunks(space.layout.word_count()) {
-    (depth, prefix) = (space.held(group).depth, space.prefix.get(group))
-    for above in 0..depth {
-      drops[(above, prefix & space.plan.chart.prefix_masks[above])] = none
-    }
-
-    last = lookahead.last_drop(space, group)
-    edit known = drops.get_or_insert((depth, prefix), last)
-    known = if (known, last) is (some(one), some(other)) { min(one, other) } else { none }
-  }
-
-  drops
-}
-
-// Returns the flush that a single walk would never get past if it read this index now, as far as
-// that can be told without making the read's groups.
-pub fn Goal.obstacle_to_read(self, space: Space, group: [u64], index: Size) -> Size? {
-  (depth, stage) = (space.held(group).depth, space.stage(group))
-  prefix = space.plan.chart.extended(space.prefix.get(group), depth, index)
-  flush = try (try @last_drops.get((depth + 1, prefix)))
-  if flush < stage.flushes.first { return none }
-  if flush < stage.flushes.end() and is_open(space, group, stage, flush) { none } else { flush }
-}
-
 // Returns false for a move that no shortest trace makes from this state.
 pub fn Goal.allows(self, space: Space, state: [u64], move: Move) -> Bool {
   match move {
@@ -128,15 +92,22 @@ pub fn Goal.allows(self, space: Space, state: [u64], move: Move) -> Bool {
   }
 }
 
-// Returns the indexes that a walk has to read now if it's to read them at all.
-pub fn Goal.indexes_for(self, space: Space, group: [u64], walk: Walk) -> List<Size> {
+// Returns the indexes that a walk has to read now if it's to read them at all. `awaits_second`
+// says that a second walk has yet to leave the root.
+pub fn Goal.indexes_for(
+  self,
+  space: Space,
+  group: [u64],
+  walk: Walk,
+  awaits_second: Bool = false,
+) -> List<Size> {
   (stage, next) = (space.stage(group), Size(space.next.get(group)))
   held = space.held_by(group, walk)
   :to_table(page) = held.entry else return []
   if not sorted.has(@turns, next) and not space.is_at_wait(group) { return [] }
 
   // A flush may have to be opened before a wait, or before a second walk leaves the root.
-  may_open = space.is_at_wait(group) or (@is_conflict and space.is_single(group))
+  may_open = space.is_at_wait(group) or awaits_second
   is_last_chance = sorted.has(@ends, next) or (may_open and has_stuck_flush(space, group, stage))
   if space.is_at_wait(group) and not is_last_chance { return [] }
   if space.forced_index(group, walk) is some(index) { return [index] }
@@ -161,27 +132,9 @@ pub inline fn Goal.is_dead_end(self, space: Space, group: [u64]) -> Bool {
   landed = window.count - space.pending_writes.count(group)
   if window.first == @last_window and landed > @most_landed { return true }
   @is_wrong_frame(space, Size(space.target.get(group)))
-    or (@is_conflict and @is_wrong_frame(space, Size(space.second.get(group))))
+    or @is_wrong_frame(space, Size(space.second.get(group)))
 }
 
 inline fn Goal.is_wrong_frame(self, space: Space, target: Size) -> Bool {
   space.plan.chart.targets[target].entry is :to_frame(_, _) and not @is_ending[target]
-}
-
-// Returns the next stage at which a group is worth a look, if any is.
-pub fn Goal.next_stop(self, space: Space, group: [u64]) -> Size? {
-  later = Size(space.next.get(group)) + 1
-  turn = if @is_conflict {
-    // A second walk can always read on, so it only stops at the turns of its own address.
-    rivals = space.rivals else panic("a conflict is forbidden")
-    from = try first_from(@ends, later)
-    pair.next_turn(space, rivals, group, Prospect {
-      from,
-      early_levels: space.plan.chart.levels.size,
-    })
-  } else {
-    first_from(if space.held(group).entry is :to_table(_) { @turns } else { @ends }, later)
-  }
-
-  leap.stop_short(space, group, try turn)
 }

@@ -8,6 +8,7 @@ import ./lookahead
 import ./machine { Step, Violation }
 import ./scout { Scout }
 import ./space { Move, Space, Untried, Walk }
+import ./tactics { SingleWalk, Tactics, WalkPair }
 
 // The last step is the one that commits the violation.
 pub data Trace { steps: List<Step>, violation: Violation }
@@ -16,7 +17,17 @@ pub data Trace { steps: List<Step>, violation: Violation }
 pub fn trace_to(space: Space, sighting: Sighting) -> Trace {
   claim result.steps.size == sighting.depth + 1
 
-  // A state says from the start how many reads its walks will share, so each number gets its trace.
+  if sighting.is_conflict { return trace_to_conflict(space, sighting) }
+  var route = Route.new(space, sighting, SingleWalk.new(space, sighting))
+  route.go(space, sighting.depth)
+  (last, violation) = space.violation(route.state) else panic("the route ends at a violation")
+  route.end(space, last, violation)
+}
+
+// A state says from the start how many reads its walks will share, so each number gets its trace.
+fn trace_to_conflict(space: Space, sighting: Sighting) -> Trace {
+  claim result.steps.size == sighting.depth + 1
+
   var ways = Map<u64, List<u64>>(), first: Trace? = none
   for group in sighting.groups.chunks(space.layout.word_count()) {
     ways.get_or_insert(space.shared.get(group), []).extend(group)
@@ -29,6 +40,18 @@ pub fn trace_to(space: Space, sighting: Sighting) -> Trace {
   }
 
   first else panic("a sighting has a group")
+}
+
+fn trace_sharing(space: Space, sighting: Sighting, shared: u64) -> Trace {
+  claim result.steps.size == sighting.depth + 1
+
+  var route = Route.new(space, sighting, WalkPair {})
+  space.shared.set(edit route.state, shared)
+  route.go(space, sighting.depth)
+  last = route.choose(space)
+  :read(walk, _) = last else panic("a read commits a conflict")
+  remembered = space.link(route.state, walk.other())
+  route.end(space, last, :conflict(remembered))
 }
 
 // Of two traces by one core, the one with the lower ranks takes the first move where they part.
@@ -44,29 +67,13 @@ fn ranks(trace: Trace) -> List<(Size, List<Size>, Size)> {
   })
 }
 
-fn trace_sharing(space: Space, sighting: Sighting, shared: u64) -> Trace {
-  claim result.steps.size == sighting.depth + 1
-
-  var route = Route.new(space, sighting, shared)
-  route.go(space, sighting.depth)
-  (move, violation) = if sighting.is_conflict {
-    last = route.choose(space)
-    :read(walk, _) = last else panic("a read commits a conflict")
-    (last, Violation.conflict(space.link(route.state, walk.other())))
-  } else {
-    space.violation(route.state) else panic("the route ends at a violation")
-  }
-
-  route.end(space, move, violation)
-}
-
 // The steps that a trace has taken so far, and the state that they lead to.
 //
 // A move that didn't lead on can't do so after a step that it could just as well have come before.
 // So a landing or a flush is only tried again after a read, and a read after a landing in its table
 // or a flush of the walker's, if that has to do with its index.
-type Route {
-  scout: Scout,
+type Route<T: Tactics> {
+  scout: Scout<T>,
   state: List<u64>,
   steps: List<Step> = [],
   owes_wait: Bool = false,
@@ -77,12 +84,11 @@ type Route {
 // Some of a state's reads: all, those that an instruction's write or flush bears on, or none.
 type Reads = all | changed_by(instruction: Size) | nothing
 
-fn Route.new(space: Space, sighting: Sighting, shared: u64) -> Route {
+fn Route.new(space: Space, sighting: Sighting, take tactics: T) -> Route<T> {
   claim result.steps.is_empty()
 
-  var state = copy space.first_states().chunk(sighting.walker, space.layout.word_count())
-  space.shared.set(edit state, shared)
-  Route { scout: Scout.new(space, sighting), state }
+  state = copy space.first_states().chunk(sighting.walker, space.layout.word_count())
+  Route { scout: Scout.new(space, sighting, tactics), state }
 }
 
 fn Route.go(edit self, space: Space, step_count: Size) {
@@ -126,7 +132,7 @@ fn Route.choose(edit self, space: Space) -> Move {
 
 fn Route.choose_read(edit self, space: Space) -> Move? {
   if @untried_reads is :nothing { return none }
-  for move in if @scout.goal.is_conflict { space.pair_reads(@state) } else { space.reads(@state) } {
+  for move in @scout.tactics.reads(space, @state) {
     if @untried_reads is :changed_by(instruction)
         and not bears_on(space, @state, instruction, move) {
       continue

@@ -16,15 +16,15 @@ import ./group { first_depth, key_mask }
 import ./group_set { GroupSet }
 import ./leap
 import ./lookahead
-import ./pair
 import ./space { Space, Walk }
+import ./tactics { Tactics }
 
 // Groups that are known to lead to a violation in time, and groups that are known not to. A group
 // can go wherever one that it covers can.
 type Known { alive: GroupSet, dead: GroupSet }
 
 // `known` is indexed by whether a wait is owed.
-pub type Scout { pub readonly goal: Goal, known: [Known; 2] }
+pub type Scout<T: Tactics> { pub readonly goal: Goal, pub readonly tactics: T, known: [Known; 2] }
 
 // A group is alive if it leads to the violation in time. A dead one would be dead even with every
 // flush before `blamed` open.
@@ -60,10 +60,10 @@ inline fn Stack.pop(edit self) {
   @groups.truncate(visit.start)
 }
 
-pub fn Scout.new(space: Space, sighting: Sighting) -> Scout {
+pub fn Scout.new(space: Space, sighting: Sighting, take tactics: T) -> Scout<T> {
   empty = GroupSet.new(key_mask(space), space.layout.word_count())
   nothing = Known { alive: empty, dead: empty }
-  Scout { goal: Goal.new(space, sighting), known: [nothing, nothing] }
+  Scout { goal: Goal.new(space, sighting), tactics, known: [nothing, nothing] }
 }
 
 // Returns whether a group is alive.
@@ -101,7 +101,7 @@ inline fn Scout.descend(self, space: Space, edit stack: Stack, owed: Bool) -> An
 
     var visit = Visit { start, owes_wait, awaited: :run }
     stack.leaps.clear()
-    if @goal.next_stop(space, group) is some(stop) {
+    if @tactics.next_stop(@goal, space, group) is some(stop) {
       leap.add_run(space, group, stop, edit stack.leaps)
       has_waited = space.plan.stages[stop].flushes.first > space.stage(group).flushes.first
       owes_wait = owes_wait and not has_waited
@@ -120,7 +120,8 @@ inline fn Scout.descend(self, space: Space, edit stack: Stack, owed: Bool) -> An
 inline fn Scout.begin_reads(edit self, space: Space, edit stack: Stack, blamed: Size) -> Answer {
   edit visit = stack.visits[stack.visits.size - 1]
   visit.awaited = :read
-  visit.unread = @reads_of(space, stack.groups[visit.start..])
+  visit.unread = @tactics.due_reads(@goal, space, stack.groups[visit.start..])
+  visit.unread.reverse()
   @try_next_read(space, edit stack, blamed)
 }
 
@@ -132,7 +133,7 @@ inline fn Scout.try_next_read(edit self, space: Space, edit stack: Stack, blamed
   while stack.groups.size == visit.start + stack.width {
     (walk, index) = visit.unread.pop() else return @leave_dead(space, edit stack)
     stack.leaps.clear()
-    obstacle = @add_read(space, stack.groups[visit.start..], walk, index, edit stack.leaps)
+    obstacle = @tactics.add_read(space, stack.groups[visit.start..], walk, index, edit stack.leaps)
     if obstacle is some(flush) { visit.blame(flush) }
     for position in reverse 0..stack.leaps.size / stack.width {
       stack.groups.extend(stack.leaps.chunk(position, stack.width))
@@ -159,46 +160,12 @@ fn Scout.leave_alive(edit self, edit stack: Stack) -> Answer {
 inline fn Scout.leave_dead(edit self, space: Space, edit stack: Stack) -> Answer {
   visit = stack.visits[stack.visits.size - 1]
   (group, blamed) = (stack.groups[visit.start..], visit.blamed)
-
-  // A single walk's frames would take most of the room, and have only their runs to try.
-  if @goal.is_conflict or space.held(group).entry is :to_table(_) {
+  if @tactics.is_worth_remembering(space, group) {
     _ = @known[Int(visit.owes_wait)].dead.add(lookahead.opened_before(space, group, blamed))
   }
 
   stack.pop()
   :dead(blamed)
-}
-
-// Returns the walks and indexes that are worth reading, with the one to try first at the end.
-fn Scout.reads_of(self, space: Space, group: [u64]) -> List<(Walk, Size)> {
-  walks: List<Walk> = if @goal.is_conflict { space.distinct_walks(group) } else { [:first] }
-  var reads = List<(Walk, Size)>()
-  for walk in walks {
-    for index in @goal.indexes_for(space, group, walk) { reads.push((walk, index)) }
-  }
-
-  reads.reverse()
-  reads
-}
-
-// Adds the groups that come of a read, or else returns the flush that rules it out.
-inline fn Scout.add_read(
-  self,
-  space: Space,
-  group: [u64],
-  walk: Walk,
-  index: Size,
-  edit out: List<u64>,
-) -> Size? {
-  if @goal.is_conflict {
-    pair.add_reads(space, group, walk, [index], Int.max_value(), edit out)
-  } else if @goal.obstacle_to_read(space, group, index) is some(flush) {
-    return flush
-  } else {
-    leap.add_reads(space, group, [index], Int.max_value(), edit out)
-  }
-
-  none
 }
 
 // Returns none if it takes a look at the group's leaps to tell.
@@ -212,14 +179,5 @@ inline fn Scout.quick_answer(self, space: Space, group: [u64], owes_wait: Bool) 
   }
 
   if known.alive.has_one_covered_by(group) { return :alive }
-  if owes_wait { return none }
-
-  // A widest group is on no real trace, so it may get there with steps to spare.
-  is_there = if @goal.is_conflict {
-    space.has_conflict(group)
-  } else {
-    lookahead.steps_to_violation(space, group) is some(steps) and steps <= spare_steps
-  }
-
-  if is_there { :alive } else { none }
+  if not owes_wait and @tactics.has_arrived(space, group, spare_steps) { :alive } else { none }
 }

@@ -1,3 +1,4 @@
+import ./tactics { SingleWalk }
 import ./tangles
 
 // Any stage and link may end the trace, but the update is safe without its last free, so the scout
@@ -18,7 +19,8 @@ test "the scout comes by each link in only a few ways, however many there are" (
     }
   }
 
-  var scout = Scout.new(space, Sighting { depth: 1000, walker: 0, groups })
+  sighting = Sighting { depth: 1000, walker: 0, groups }
+  var scout = Scout.new(space, sighting, SingleWalk.new(space, sighting))
   expect not scout.leads_on(space, space.first_states(), false)
 
   links = space.plan.stages.size * space.plan.chart.targets.size
