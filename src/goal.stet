@@ -1,7 +1,9 @@
 // What a shortest trace can have any use for, as far as that can be told from where it may end. It
 // spares the route's scout from looking anywhere else.
+import ./chart { Cell }
 import ./frontier { Sighting }
 import ./group { has_stuck_flush }
+import ./plan { Stage }
 import ./sorted
 import ./space { Move, Space, Walk }
 
@@ -92,38 +94,54 @@ pub fn Goal.allows(self, space: Space, state: [u64], move: Move) -> Bool {
   }
 }
 
-// Returns the indexes that a walk has to read now if it's to read them at all. `awaits_second`
-// says that a second walk has yet to leave the root.
-pub fn Goal.indexes_for(
+// Adds the reads that a walk has to make now if it's to make them at all. `awaits_second` says that
+// a second walk has yet to leave the root.
+pub inline fn Goal.add_due_reads(
   self,
   space: Space,
   group: [u64],
   walk: Walk,
+  edit reads: List<(Walk, Size)>,
   awaits_second: Bool = false,
-) -> List<Size> {
+) {
   (stage, next) = (space.stage(group), Size(space.next.get(group)))
   held = space.held_by(group, walk)
-  :to_table(page) = held.entry else return []
-  if not sorted.has(@turns, next) and not space.is_at_wait(group) { return [] }
+  :to_table(page) = held.entry else return
+  if not sorted.has(@turns, next) and not space.is_at_wait(group) { return }
 
   // A flush may have to be opened before a wait, or before a second walk leaves the root.
   may_open = space.is_at_wait(group) or awaits_second
   is_last_chance = sorted.has(@ends, next) or (may_open and has_stuck_flush(space, group, stage))
-  if space.is_at_wait(group) and not is_last_chance { return [] }
-  if space.forced_index(group, walk) is some(index) { return [index] }
-  @indexes[held.depth].filter(index => {
-    cell = space.plan.chart.cells[page].get(index) else return false
-    (landed, run) = (space.landed_count(group, stage, cell), stage.run_count(cell))
+  if space.is_at_wait(group) and not is_last_chance { return }
+  if space.forced_index(group, walk) is some(index) {
+    reads.push((walk, index))
+    return
+  }
 
-    // A barrier only takes away what's being overwritten, here or further down.
-    for count in landed..=run {
-      target = space.plan.chart.target_after(cell, count)
-      if space.plan.chart.targets[target].entry is :to_table(_) { return true }
-      if @is_ending[target] and (is_last_chance or landed < run) { return true }
-    }
+  cells = space.plan.chart.cells[page]
+  for index in @indexes[held.depth] {
+    cell = cells.get(index) else continue
+    if @is_due(space, group, stage, cell, is_last_chance) { reads.push((walk, index)) }
+  }
+}
 
-    false
-  })
+// A barrier only takes away what's being overwritten, in this cell or further down.
+inline fn Goal.is_due(
+  self,
+  space: Space,
+  group: [u64],
+  stage: Stage,
+  cell: Cell,
+  is_last_chance: Bool,
+) -> Bool {
+  (landed, run) = (space.landed_count(group, stage, cell), stage.run_count(cell))
+  for count in landed..=run {
+    target = space.plan.chart.target_after(cell, count)
+    if space.plan.chart.targets[target].entry is :to_table(_) { return true }
+    if @is_ending[target] and (is_last_chance or landed < run) { return true }
+  }
+
+  false
 }
 
 // Returns true for a group that has landed too much, or holds a frame that no trace ends at.

@@ -19,7 +19,7 @@ import ./chart { Cell, Chart, Target, TargetId, root_target }
 import ./machine { Link, Step, Violation }
 import ./plan { PackedFlush, Plan, Stage }
 import ./rivals { Rivals }
-import ./scenario { CoreCount, PageId, Scenario }
+import ./scenario { CoreCount, Entry, PageId, Scenario }
 
 pub type Walk = first | second
 
@@ -433,7 +433,7 @@ pub inline fn Space.is_freed(self, page: PageId, next: Size) -> Bool {
 pub fn Space.is_stale(self, state: [u64], stage: Stage, held: Target) -> Bool {
   if not stage.is_checking { return false }
 
-  var current = @plan.chart.targets[root_target].entry
+  var current = Entry.to_table(scenario.root)
   for depth in 0..held.depth {
     :to_table(page) = current else return true
     cell =

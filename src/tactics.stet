@@ -76,7 +76,9 @@ pub SingleWalk is Tactics {
   }
 
   fn due_reads(self, goal: Goal, space: Space, group: [u64]) -> List<(Walk, Size)> {
-    goal.indexes_for(space, group, :first).map(index => (Walk.first, index))
+    var reads = List<(Walk, Size)>()
+    goal.add_due_reads(space, group, :first, edit reads)
+    reads
   }
 
   fn add_read(
@@ -118,8 +120,7 @@ pub WalkPair is Tactics {
   fn due_reads(self, goal: Goal, space: Space, group: [u64]) -> List<(Walk, Size)> {
     var reads = List<(Walk, Size)>()
     for walk in space.distinct_walks(group) {
-      indexes = goal.indexes_for(space, group, walk, awaits_second: space.is_single(group))
-      for index in indexes { reads.push((walk, index)) }
+      goal.add_due_reads(space, group, walk, edit reads, awaits_second: space.is_single(group))
     }
 
     reads
