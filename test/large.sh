@@ -1,6 +1,6 @@
 #!/bin/sh
 # Runs large searches, some of which reach the default state limit, through the built $PROGRAM.
-set -eu
+. "$(dirname "$0")/helpers.sh"
 
 # Prints a scenario that fills a new table of $1 entries, runs the lines $2, and links the table.
 fill_table() {
@@ -11,23 +11,19 @@ fill_table() {
   printf '%b\nwrite root[0] = fresh\n' "$2"
 }
 
-# Runs the program on the file in, and checks its exit code and a part of what it prints.
-expect() {
-  code=0
-  "$PROGRAM" in > out || code=$?
-  if [ "$code" != "$1" ] || ! grep -qF -- "$2" out; then
-    echo "expected $1 and '$2', but got $code: $(cat out)"
-    exit 1
-  fi
+# Checks that the file in reaches the default limit, with traces of up to $2 steps ruled out.
+expect_limit_reached() {
+  run in
+  expect_result "$1" 3 "Any trace has more than $2 steps"
 }
 
 fill_table 24 barrier > in
-expect 0 'The search finished.'
+expect_safe 'filling a table'
 
-# This trace lies beyond millions of states: 21 writes, their 21 landings, and
-# the barrier, the free, the link, its landing and two reads.
+# This trace has 21 writes, their 21 landings, the barrier, the free, the link, its landing and two
+# reads.
 fill_table 21 'barrier\nfree fresh' > in
-expect 1 '48. core 1 reads fresh[0] for 0.0, and finds data'
+expect_unsafe 'freeing a table before its link' '48. core 1 reads fresh[0] for 0.0, and finds data'
 
 # The look-ahead for this trace goes through 40,000 instructions, with 7 steps to each 4 of them.
 {
@@ -35,20 +31,20 @@ expect 1 '48. core 1 reads fresh[0] for 0.0, and finds data'
   seq 10000 | awk '{ print "write root[1] = empty\nbarrier\nflush 1\nwait" }'
   echo 'free data'
 } > in
-expect 1 '70003. core 1 accesses data at 0'
+expect_unsafe '40,000 instructions' '70003. core 1 accesses data at 0'
 
 # Prints the table t$1, at level $1, whose 512 entries are all $2.
 full_table() { echo "table t$1 level $1 =" $(seq 512 | sed "s/.*/$2/"); }
 
-# These reach the limit at 20 million links to one table. Each takes a second or two, and took 25 or
-# more when that table was searched for junk at every link.
-ulimit -t 15
+# These reach the limit at 20 million links to one table. There's only time to search that table
+# for junk once, and not at every link.
+cpu_limit=15
 {
   printf 'cores 2\nframes t5\n'
   for level in 1 2 3 4; do full_table $level t$((level + 1)); done
   echo 'free t5'
 } > in
-expect 3 'Any trace has more than 3 steps'
+expect_limit_reached 'a freed frame below full tables' 3
 
 {
   printf 'cores 2\nframes data\ntable root level 1 = empty\n'
@@ -57,7 +53,7 @@ expect 3 'Any trace has more than 3 steps'
   seq 0 511 | awk '{ print "write t5[" $1 "] = data\nbarrier" }'
   echo 'write root[0] = t2'
 } > in
-expect 3 'Any trace has more than 1,542 steps'
+expect_limit_reached 'a table whose junk is overwritten' 1,542
 
 # Here the layer of 19 million links is whole, so each is looked at. The limit comes in the next.
 {
@@ -66,10 +62,10 @@ expect 3 'Any trace has more than 1,542 steps'
   for level in 2 3 4; do full_table $level t$((level + 1)); done
   echo 'free t5'
 } > in
-expect 3 'Any trace has more than 4 steps'
+expect_limit_reached 'a whole layer of 19 million links' 4
 
-# These searches take milliseconds, and so should their traces. In the first, a walk that's let in
-# by the last write can come by the frame in 61^3 ways.
+# These searches are small, and their traces mustn't cost more. In the first, a walk that's let in by
+# the last write can come by the frame in 61^3 ways.
 {
   printf 'cores 2\nframes t5\ntable t1 level 1 = empty\n'
   for level in 2 3 4; do
@@ -78,24 +74,24 @@ expect 3 'Any trace has more than 4 steps'
   done
   printf 'write t1[0] = t2\nbarrier\nflush all\nwait\nfree t5\n'
 } > in
-expect 1 '373. core 1 accesses t5 at 0.0.0.0'
+expect_unsafe 'many ways to a frame' '373. core 1 accesses t5 at 0.0.0.0'
 
 {
   printf 'cores 2\nframes x y z\ntable root level 1 = x\n'
   seq 500 | awk '{ print "write root[0] = y\nwrite root[0] = x" }'
   printf 'write root[0] = z\nbarrier\nflush all\nwait\nfree z\n'
 } > in
-expect 1 '2010. core 1 accesses z at 0'
+expect_unsafe 'an entry that goes back and forth' '2010. core 1 accesses z at 0'
 
 # Here the states are wide, since 512 writes are under way when the tables are linked.
-ulimit -t 10
+cpu_limit=10
 {
   printf 'cores 2\nframes t6\ntable t1 level 1 = empty\n'
   for level in 2 3 4 5; do full_table $level t$((level + 1)); done
   seq 512 | sed 's/.*/write t5[0] = t6/'
   echo 'write t1[0] = t2'
 } > in
-expect 3 'Any trace has more than 518 steps'
+expect_limit_reached 'wide states' 518
 
 # The look-ahead for this trace starts from 100,000 states of 12 KB each.
 {
@@ -103,7 +99,7 @@ expect 3 'Any trace has more than 518 steps'
   seq 100000 | sed 's/.*/write spare[0] = data/'
   printf 'barrier\nfree data\n'
 } > in
-expect 1 '200004. core 1 accesses data at 0'
+expect_unsafe '100,000 writes under way' '200004. core 1 accesses data at 0'
 
 # Millions of links lead to a table whose entries have all been emptied. None has a state to show for
 # a look at each entry, so the limit wouldn't count such looks.
@@ -116,7 +112,7 @@ for before in junk data; do
     seq 0 511 | awk '{ print "write t5[" $1 "] = empty\nbarrier" }'
     echo 'write root[0] = t2'
   } > in
-  expect 0 'The search finished.'
+  expect_safe "an emptied table that held $before"
 done
 
 # Each of these 1,024 pages is mapped and unmapped with no barrier, so each has a shortest trace with
@@ -128,4 +124,4 @@ done
   seq 0 1023 | awk '{ print "write leaf[" $1 "] = empty\nflush 0." $1 }'
   echo wait
 } > in
-expect 1 '5125. core 1 accesses data at 0.0'
+expect_unsafe 'pages that are mapped and unmapped' '5125. core 1 accesses data at 0.0'

@@ -1,7 +1,17 @@
 #!/bin/sh
 # Times --needless through the built $PROGRAM. Tables that an update doesn't touch mustn't slow it much.
-cpu_limit=60
+. "$(dirname "$0")/helpers.sh"
 . "$(dirname "$0")/pages.sh"
+
+# Checks that the last run found the file in safe, and listed just the lines that it's given, as
+# `grep -n` prints them.
+expect_listed() {
+  { echo "$safe_report"; sed 's/^\([0-9]*\):/needless: line \1: /'; } > expected
+  expect_equal "$1" "$code" 0
+  cmp -s expected out || fail "$1" "the list differs: $(diff expected out | head -5)"
+}
+
+all_waits_but_the_last() { grep -n '^wait' in | sed '$d'; }
 
 # Prints the CPU time that --needless takes on the file update with $1 tables mapped, if it lists every
 # wait but the last.
@@ -9,9 +19,12 @@ seconds_with() (
   mkdir -p "$1"
   cd "$1"
   { machine 64 "$1"; cat ../update; } > in
-  ("$PROGRAM" --needless in > out; times > used)
-  grep -n '^wait' in | sed '$d; s/^\([0-9]*\):/needless: line \1: /' > waits
-  tail -n +3 out | cmp - waits >&2
+  cpu_limit=60
+  (
+    run --needless in
+    times > used
+    all_waits_but_the_last | expect_listed "$1 tables"
+  )
   tail -1 used | awk -F '[ms ]+' '{ print 60 * ($1 + $3) + $2 + $4 }'
 )
 

@@ -1,6 +1,5 @@
-# Makes and runs updates of many pages, for the scripts beside this one.
-set -eu
-ulimit -t "${cpu_limit:-10}"  # This is in seconds, for each run of the program.
+# Prints machines and updates, for the scripts beside this one.
+
 entries=512
 
 # Prints a machine with $1 cores and four levels, whose $2 last-level tables each map $entries pages.
@@ -27,14 +26,3 @@ pages() {
 }
 
 protect='write tT[I] = P:ro;barrier;flush 0.0.T.I'
-
-# Runs the program on the file in, with any options, and sets `code` to its exit code.
-run() {
-  code=0
-  "$PROGRAM" "$@" in > out || code=$?
-}
-
-# Fails, with the description $1, unless $2 is $3.
-expect_equal() {
-  [ "$2" = "$3" ] || { echo "$1: expected '$3', but got '$2': $(head -1 out)"; exit 1; }
-}

@@ -1,13 +1,8 @@
 #!/bin/sh
 # Runs updates of 512 pages on 64 cores through the built $PROGRAM, at the default limit and in 10
 # seconds of CPU, with much beside them that shouldn't count.
+. "$(dirname "$0")/helpers.sh"
 . "$(dirname "$0")/pages.sh"
-
-expect_safe() {
-  run
-  expect_equal "$1" "$code $(cat out)" "0 safe: no interleaving reaches forbidden memory
-The search finished."
-}
 
 # Prints the lines $1 for each core, with its number in place of each C.
 for_each_core() { seq 64 | awk -v lines="$1" '{ s = lines; gsub("C", $1, s); printf "%s;", s }'; }

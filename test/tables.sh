@@ -1,20 +1,19 @@
 #!/bin/sh
 # Runs updates of a whole table, on 64 cores, through the built $PROGRAM at the default limit. Each
 # has 10 seconds of CPU. With the argument "apart", each flush is sent to one core at a time.
-set -eu
-ulimit -t 10
+. "$(dirname "$0")/helpers.sh"
 cores=${1:-together}
 
-# Prints an update of $1 entries, on a machine with four levels and a full table beside them.
-#   $2  fill, split, unmap, protect, move or collapse
-#   $3  what follows each write: nothing (batch), a barrier and a flush (flush), or a wait too (wait)
-#   $4  what a flush names: a page, its leaves, or all
-#   $5  whom it's sent to: all cores (together), or each in turn (apart)
-#   $6  what's left out: nothing, each barrier, flush or wait, the last such, or the last core
-#   $7  the conflicts that are forbidden, if any. Then a last flush leaves nothing stale
-update() {
-  awk -v n="$1" -v kind="$2" -v order="$3" -v scope="$4" -v cores="$5" -v slip="$6" \
-    -v forbid="${7:-}" '
+# Prints an update of a table's $entries entries, on a machine with a full table beside it.
+#   $1  fill, split, unmap, protect, move or collapse
+#   $2  what follows each write: nothing (batch), a barrier and a flush (flush), or a wait too (wait)
+#   $3  what a flush names: a page, its leaves, or all
+#   $4  whom it's sent to: all cores (together), or each in turn (apart)
+#   $5  what's left out: nothing, each barrier, flush or wait, the last such, or the last core
+#   $6  the conflicts that are forbidden, if any. Then a last flush leaves nothing stale
+table_update() {
+  awk -v n="$entries" -v kind="$1" -v order="$2" -v scope="$3" -v cores="$4" -v slip="$5" \
+    -v forbid="${6:-}" '
     function row(head, word, i) {
       for (i = 0; i < n; i++) head = head " " word (word ~ /^[pqr]$/ ? i : "")
       print head
@@ -88,27 +87,8 @@ update() {
     }'
 }
 
-# Sets `code` to the program's exit code on an update, and `lines` to the length of its report.
-run() {
-  update "$@" > in
-  code=0
-  "$PROGRAM" in > out || code=$?
-  lines=$(wc -l < out)
-}
-
-# A trace's length is linear in the number of entries. So two small updates, of a size at which the
-# tests compare the program with their references, say how long it is for 512.
-check() {
-  run 4 "$@"
-  small=$lines
-  run 8 "$@"
-  expected="$([ "$5" = nothing ] && echo 0 || echo 1) $((small + (lines - small) * 127))"
-  run 512 "$@"
-  if [ "$code $lines" != "$expected" ]; then
-    echo "$*: expected the exit code and lines $expected, but got $code $lines: $(head -1 out)"
-    exit 1
-  fi
-}
+# Takes the arguments of table_update. The update has to be safe just if it has no slip.
+check() { expect_in_proportion "$*" "$([ "$5" = nothing ] && echo 0 || echo 1)" table_update "$@"; }
 
 for slip in nothing barrier last-barrier; do check fill batch page together $slip; done
 for slip in nothing barrier flush wait last-barrier last-flush last-wait last-core; do
@@ -126,7 +106,7 @@ for slip in nothing barrier; do check unmap batch page apart $slip; done
 # With no slip there's no conflict, and with any there's one that nothing else would have shown.
 check_conflicts() {
   check "$@" 'remap resize'
-  [ "$5" = nothing ] || grep -q 'holds conflicting' out || { echo "$*: $(head -1 out)"; exit 1; }
+  [ "$5" = nothing ] || expect_text "$*" 'holds conflicting'
 }
 
 for slip in nothing barrier flush wait last-barrier last-flush last-wait last-core; do
@@ -146,33 +126,37 @@ check_conflicts collapse batch page apart barrier
 
 # Only the last page is freed here, and the end is far off, so the walker has to wait at the root for
 # the last flush.
-update 512 unmap flush page together barrier | sed '/^free/d' > in
+table_update unmap flush page together barrier | sed '/^free/d' > in
 printf 'free p511\nbarrier\n' >> in
-"$PROGRAM" in > out || [ $? = 1 ]
-grep -qF '33799. core 1 accesses p511 at 0.0.0.511' out
+expect_unsafe 'freeing the last page' '33799. core 1 accesses p511 at 0.0.0.511'
 
 # Every address leads to one frame, which is freed while it's mapped. Each has a shortest trace, and
 # none can begin before the last flush.
-update 512 protect flush all together nothing | sed 's/p[0-9]*:ro/large/' > in
+table_update protect flush all together nothing | sed 's/p[0-9]*:ro/large/' > in
 echo 'free large' >> in
-"$PROGRAM" in > out || [ $? = 1 ]
-grep -qF '34823. core 1 accesses large at 0.0.0.0' out
+expect_unsafe 'freeing a frame with many addresses' '34823. core 1 accesses large at 0.0.0.0'
 
 # --needless takes a search for each barrier, flush and wait, and makes none of their traces.
 list_needless() {
-  update "$@" > in
-  "$PROGRAM" --needless in > out
+  table_update "$@" > in
+  run --needless in
+  expect_equal "$*" "$code" 0
   tail -n +3 out > listed
 }
 
-list_needless 512 unmap batch page together nothing
+list_needless unmap batch page together nothing
 echo 'Every barrier, flush and wait is needed.' | cmp - listed
 
 # Only the shootdown that follows the move can go.
-list_needless 512 move batch leaves together nothing 'remap resize'
+list_needless move batch leaves together nothing 'remap resize'
 grep -n '' in | tail -4 | head -3 | sed 's/^\([0-9]*\):/needless: line \1: /' | cmp - listed
 
 # The last wait would do for all the pages, and the update is safe without any one of the others.
-list_needless 128 unmap wait page together nothing
+entries=128
+list_needless unmap wait page together nothing
 grep -n '^wait' in | sed '$d; s/^\([0-9]*\):/needless: line \1: /' | cmp - listed
-for line in $(tr -cd '0-9\n' < listed); do sed "${line}d" in | "$PROGRAM" - > out; done
+mv in whole
+for line in $(tr -cd '0-9\n' < listed); do
+  sed "${line}d" whole > in
+  expect_safe "without line $line"
+done

@@ -1,10 +1,11 @@
 #!/bin/sh
 # Makes long traces through the built $PROGRAM, each in 10 seconds of CPU. The limit doesn't bound that.
+. "$(dirname "$0")/helpers.sh"
 . "$(dirname "$0")/pages.sh"
 
 # Checks the exit code, the number of steps $2 and the report's checksum $3.
 expect_trace() {
-  run
+  run in
   expect_equal "$1" "$code $(($(wc -l < out) - 2)) $(cksum < out)" "1 $2 $3"
 }
 
@@ -64,25 +65,18 @@ slip() {
   esac
 }
 
-# Sets `length` to that of the report, for tables of $1 entries.
-measure() {
-  entries=$1
-  { machine 2 $tables; begin $tables "$2"; slip $tables "$3"; } > in
-  run
-  length=$(wc -l < out)
+# Protects the pages of $1 tables in the way $2, and goes on with the slip $3.
+late_slip() {
+  machine 2 "$1"
+  begin "$1" "$2"
+  slip "$1" "$3"
 }
 
-# A trace's length is linear in the number of entries, so two small updates say what it is for 512.
 for way in flush wait leaves batch; do
   # With a wait for each page, the search for a resize takes seconds by itself.
   tables=$([ $way = wait ] && echo 2 || echo 3)
   for mistake in barrier each-barrier barrier-leaves barrier-waits flush wait last-table free \
     resize break remap; do
-    measure 4 $way $mistake
-    small=$length
-    measure 8 $way $mistake
-    expected="1 $((small + (length - small) * 127))"
-    measure 512 $way $mistake
-    expect_equal "$way, and then $mistake" "$code $length" "$expected"
+    expect_in_proportion "$way, and then $mistake" 1 late_slip $tables $way $mistake
   done
 done

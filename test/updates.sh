@@ -1,8 +1,7 @@
 #!/bin/sh
-# Runs updates of 6 million single states or more through the built $PROGRAM, on a machine with 8 cores and
-# four levels. The answers are those of a search that visits the states one by one. The files are
-# left in the working folder, for timing.
-set -eu
+# Runs updates with many steps under way through the built $PROGRAM, on a machine with 8 cores and
+# four levels. The answers are those of a search that visits the states one by one.
+. "$(dirname "$0")/helpers.sh"
 
 # Prints the line $2 for each number below $1, with that number in place of each @.
 numbered() { seq 0 $(($1 - 1)) | awk -v line="$2" '{ s = line; gsub("@", $1, s); print s }'; }
@@ -47,31 +46,26 @@ split() {
   printf 'write middle[1] = empty\n%b\nwrite middle[1] = fresh\n' "$3"
 }
 
-# Runs the program on the file $1, and checks its exit code, a part of what it prints, and the
-# checksum of all of it.
-expect() {
-  code=0
-  "$PROGRAM" "$1" > out || code=$?
-  if [ "$code" != "$2" ] || ! grep -qF -- "$3" out || [ "$(cksum < out)" != "$4" ]; then
-    echo "$1: expected $2, '$3' and $4, but got $code and $(cksum < out): $(cat out)"
-    exit 1
-  fi
+# Checks a part of the report, $2, and the checksum of all of it.
+expect_report() {
+  expect_unsafe "$1" "$2"
+  expect_equal "$1" "$(cksum < out)" "$3"
 }
 
-unmap 17 '' > unmap
-expect unmap 0 'safe: no' '2069989109 68'
+unmap 17 '' > in
+expect_safe 'unmapping 17 pages'
 
-unmap 16 ' on 1 2 3 4 5 6 7' > missed-core
-expect missed-core 1 'core 8 accesses the freed frame p15' '2919253381 9482'
+unmap 16 ' on 1 2 3 4 5 6 7' > in
+expect_report 'a missed core' 'core 8 accesses the freed frame p15' '2919253381 9482'
 
-protect > protect
-expect protect 0 'safe: no' '2069989109 68'
+protect > in
+expect_safe 'protecting 16 pages'
 
-split 32 16 'barrier\nflush 0.0.1\nwait\ncheck' > split
-expect split 0 'safe: no' '2069989109 68'
+split 32 16 'barrier\nflush 0.0.1\nwait\ncheck' > in
+expect_safe 'splitting a large page into 16'
 
-split 32 16 'flush 0.0.1\nwait' > no-barrier
-expect no-barrier 1 'stale entry, which leads from 0.0.1 to large' '217922285 1589'
+split 32 16 'flush 0.0.1\nwait' > in
+expect_report 'a split with no barrier' 'stale entry, which leads from 0.0.1 to large' '217922285 1589'
 
-split 512 512 'barrier\nflush 0.0.1\nwait\ncheck' > large-split
-expect large-split 0 'safe: no' '2069989109 68'
+split 512 512 'barrier\nflush 0.0.1\nwait\ncheck' > in
+expect_safe 'splitting a large page into 512'
