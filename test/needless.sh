@@ -1,7 +1,7 @@
 #!/bin/sh
 # Times --needless through the built $PROGRAM. Tables that an update doesn't touch mustn't slow it much.
 . "$(dirname "$0")/helpers.sh"
-. "$(dirname "$0")/pages.sh"
+. "$(dirname "$0")/makers.sh"
 
 # Checks that the last run found the file in safe, and listed just the lines that it's given, as
 # `grep -n` prints them.

@@ -2,7 +2,7 @@
 # Runs updates of 512 pages on 64 cores through the built $PROGRAM, at the default limit and in 10
 # seconds of CPU, with much beside them that shouldn't count.
 . "$(dirname "$0")/helpers.sh"
-. "$(dirname "$0")/pages.sh"
+. "$(dirname "$0")/makers.sh"
 
 # Prints the lines $1 for each core, with its number in place of each C.
 for_each_core() { seq 64 | awk -v lines="$1" '{ s = lines; gsub("C", $1, s); printf "%s;", s }'; }

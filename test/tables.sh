@@ -2,6 +2,7 @@
 # Runs updates of a whole table, on 64 cores, through the built $PROGRAM at the default limit. Each
 # has 10 seconds of CPU. With the argument "apart", each flush is sent to one core at a time.
 . "$(dirname "$0")/helpers.sh"
+. "$(dirname "$0")/makers.sh"
 cores=${1:-together}
 
 # Prints an update of a table's $entries entries, on a machine with a full table beside it.
@@ -12,13 +13,18 @@ cores=${1:-together}
 #   $5  what's left out: nothing, each barrier, flush or wait, the last such, or the last core
 #   $6  the conflicts that are forbidden, if any. Then a last flush leaves nothing stale
 table_update() {
+  sizes="$((entries + 1)) $((entries + 1))"
+  case $1 in
+    fill | split)
+      machine 64 1 "$sizes" "$([ "$1" = fill ] && echo empty || echo big) t0"
+      table fresh 4 "$(numbered "$entries" junk)"
+      ;;
+    *) machine 64 2 "$sizes" ;;
+  esac
+
+  case $1 in fill | split | move) echo frames $(numbered "$entries" new@) ;; esac
   awk -v n="$entries" -v kind="$1" -v order="$2" -v scope="$3" -v cores="$4" -v slip="$5" \
     -v forbid="${6:-}" '
-    function row(head, word, i) {
-      for (i = 0; i < n; i++) head = head " " word (word ~ /^[pqr]$/ ? i : "")
-      print head
-    }
-
     function is_kept(word, is_last) { return slip != word && !(is_last && slip == "last-" word) }
     function step(word, is_last) { if (is_kept(word, is_last)) print word }
 
@@ -36,53 +42,48 @@ table_update() {
 
     function link_table(i) {
       for (i = 0; i < n; i++) {
-        print "write leaf[" i "] = p" i
+        print "write fresh[" i "] = new" i
         if (order != "batch" || i == n - 1) step("barrier", i == n - 1)
       }
 
       if (kind == "split") {
-        print "write middle[0] = empty"
+        print "write mid[0] = empty"
         step("barrier", 1); flush("0.0.0", 1); step("wait", 1)
       }
 
-      print "write middle[0] = leaf"
+      print "write mid[0] = fresh"
     }
 
     function change_pages(i) {
       for (i = 0; i < n; i++) {
-        print "write leaf[" i "] = " (kind == "protect" ? "p" i ":ro" : "empty")
+        print "write t0[" i "] = " (kind == "protect" ? "p" i ":ro" : "empty")
         if (order != "batch" || i == n - 1) step("barrier", i == n - 1)
         if (order != "batch") flush("0.0.0." i, i == n - 1)
         if (order == "wait") step("wait", i == n - 1)
-        if (order == "wait" && kind == "move") print "write leaf[" i "] = r" i
+        if (order == "wait" && kind == "move") print "write t0[" i "] = new" i
       }
 
       if (order == "batch") for (i = 0; i < n; i++) flush("0.0.0." i, i == n - 1)
       if (order != "wait") step("wait", 1)
       if (kind == "unmap") for (i = 0; i < n; i++) print "free p" i
-      if (order != "wait" && kind == "move") for (i = 0; i < n; i++) print "write leaf[" i "] = r" i
+      if (order != "wait" && kind == "move") for (i = 0; i < n; i++) print "write t0[" i "] = new" i
     }
 
     function collapse(i) {
-      print "write middle[0] = empty"
+      print "write mid[0] = empty"
       step("barrier", 1)
       for (i = 0; i < n; i++) {
         flush("0.0.0." i, i == n - 1)
         if (order == "wait" || i == n - 1) step("wait", i == n - 1)
       }
 
-      print "write middle[0] = large"
+      print "write mid[0] = big"
     }
 
     BEGIN {
-      is_new = kind == "fill" || kind == "split"
-      print "cores 64"
-      row("frames large", "p"); row("frames", "q")
-      if (kind == "move") row("frames", "r")
-      row("table root level 1 = upper", "empty"); row("table upper level 2 = middle", "empty")
-      print "table middle level 3 =", (kind == "fill" ? "empty" : is_new ? "large" : "leaf"), "other"
-      row("table leaf level 4 =", is_new ? "junk" : "p"); row("table other level 4 =", "q")
-      if (is_new) link_table(); else if (kind == "collapse") collapse(); else change_pages()
+      if (kind == "fill" || kind == "split") link_table()
+      else if (kind == "collapse") collapse()
+      else change_pages()
       if (forbid) print "barrier\nflush all\nwait\nforbid " forbid
     }'
 }
@@ -132,9 +133,9 @@ expect_unsafe 'freeing the last page' '33799. core 1 accesses p511 at 0.0.0.511'
 
 # Every address leads to one frame, which is freed while it's mapped. Each has a shortest trace, and
 # none can begin before the last flush.
-table_update protect flush all together nothing | sed 's/p[0-9]*:ro/large/' > in
-echo 'free large' >> in
-expect_unsafe 'freeing a frame with many addresses' '34823. core 1 accesses large at 0.0.0.0'
+table_update protect flush all together nothing | sed 's/p[0-9]*:ro/big/' > in
+echo 'free big' >> in
+expect_unsafe 'freeing a frame with many addresses' '34823. core 1 accesses big at 0.0.0.0'
 
 # --needless takes a search for each barrier, flush and wait, and makes none of their traces.
 list_needless() {

@@ -1,7 +1,7 @@
 #!/bin/sh
 # Makes long traces through the built $PROGRAM, each in 10 seconds of CPU. The limit doesn't bound that.
 . "$(dirname "$0")/helpers.sh"
-. "$(dirname "$0")/pages.sh"
+. "$(dirname "$0")/makers.sh"
 
 # Checks the exit code, the number of steps $2 and the report's checksum $3.
 expect_trace() {
