@@ -1,5 +1,6 @@
 #!/bin/sh
-# Times --needless through the built $PROGRAM. Tables that an update doesn't touch mustn't slow it much.
+# Runs --needless on large updates. It takes a search for each barrier, flush and wait, and makes none
+# of their traces.
 . "$(dirname "$0")/helpers.sh"
 . "$(dirname "$0")/makers.sh"
 
@@ -12,6 +13,30 @@ expect_listed() {
 }
 
 all_waits_but_the_last() { grep -n '^wait' in | sed '$d'; }
+
+table_update unmap batch page together nothing > in
+run --needless in
+expect_equal 'unmapping in one batch' "$code $(cat out)" "0 $safe_report
+Every barrier, flush and wait is needed."
+
+# Only the shootdown that follows the move can go.
+table_update move batch leaves together nothing 'remap resize' > in
+run --needless in
+grep -n '' in | tail -4 | head -3 | expect_listed 'moving in one batch'
+
+# The last wait would do for all the pages, and the update is safe without any one of the others.
+(
+  entries=128
+  table_update unmap wait page together nothing | tee whole > in
+  run --needless in
+  all_waits_but_the_last | expect_listed 'a wait for each page'
+  for line in $(all_waits_but_the_last | cut -d : -f 1); do
+    sed "${line}d" whole > in
+    expect_safe "without the wait on line $line"
+  done
+)
+
+# Tables that an update doesn't touch mustn't slow it much.
 
 # Prints the CPU time that --needless takes on the file update with $1 tables mapped, if it lists every
 # wait but the last.

@@ -1,8 +1,29 @@
 #!/bin/sh
-# Runs updates of 512 pages on 64 cores through the built $PROGRAM, at the default limit and in 10
-# seconds of CPU, with much beside them that shouldn't count.
+# Runs large updates that are safe. Each has to get its verdict in time, at the default limit.
 . "$(dirname "$0")/helpers.sh"
 . "$(dirname "$0")/makers.sh"
+
+# These have a few dozen writes and flushes under way at once, or hundreds.
+fill_table 24 barrier > in
+expect_safe 'filling a table'
+
+sparse_unmap 17 '' > in
+expect_safe 'unmapping 17 pages'
+
+{
+  sparse_machine 32
+  numbered 16 'write t0[@] = p@:ro;barrier;flush 0.0.0.@'
+  echo wait
+} > in
+expect_safe 'protecting 16 pages'
+
+sparse_split 32 16 'barrier;flush 0.0.1;wait;check' > in
+expect_safe 'splitting a large page into 16'
+
+sparse_split 512 512 'barrier;flush 0.0.1;wait;check' > in
+expect_safe 'splitting a large page into 512'
+
+# The rest change 512 pages on 64 cores, with checks or untouched tables that mustn't cost much.
 
 # Prints the lines $1 for each core, with its number in place of each C.
 for_each_core() { seq 64 | awk -v lines="$1" '{ s = lines; gsub("C", $1, s); printf "%s;", s }'; }
