@@ -14,3 +14,7 @@ barrier
 flush 0
 wait
 free leaf
+
+# --needless lists lines 13 to 15. They only make the large page take effect, and until it does, a
+# walk finds an empty entry, which does no harm here. A kernel that can't take a spurious fault still
+# needs them.

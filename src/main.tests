@@ -722,6 +722,15 @@ test "the lines that make a new or wider mapping take effect are needless" with 
   with_file(input, () => { expect run_command("--needless in") == reported(0, stdout) })
 }
 
+test "--needless lists the lines that the collapse's example says it does" with scenarios {
+  stdout = """
+    {safe_report}needless: line 13: barrier
+    needless: line 14: flush 0
+    needless: line 15: wait
+    """
+  with_file(collapse_table, () => { expect run_command("--needless in") == reported(0, stdout) })
+}
+
 test "a wait is needed before a check, and not between two cores' flushes" with scenarios {
   expect_listed(
     "write leaf[0] = data:ro; barrier; flush 0.0 leaves; wait; check; write leaf[1] = other:ro; "
