@@ -12,12 +12,12 @@
 //
 // A group's first state is the one in which no open step has been taken. So its open writes are
 // just those that are pending there, but a flush is pending there whether it's open or stuck.
+import ./bits
 import ./chart { Cell, TargetId }
 import ./plan { Stage }
 import ./sorted
 import ./space { Exposure, Space }
 import ./survey { View }
-import ./bits
 
 // Returns the depth of the group's first state.
 pub inline fn first_depth(space: Space, group: [u64]) -> Size {

@@ -94,7 +94,7 @@ pub SingleWalk is Tactics {
     none
   }
 
-  fn has_arrived(self, space: Space, group: [u64], spare_steps: Int) -> Bool {
+  inline fn has_arrived(self, space: Space, group: [u64], spare_steps: Int) -> Bool {
     lookahead.steps_to_violation(space, group) is some(steps) and steps <= spare_steps
   }
 
